@@ -1,0 +1,45 @@
+// What one side held when it was scanned.
+import sorted { SortedMap }
+import system { FileTime, FsError }
+import unix
+import ./verdict { Content, Digest }
+
+// What the system says of a file without reading it. Any write moves `changed`, and no program can
+// set that back.
+pub data Stamp { inode: Int, size: Int, modified: FileTime, changed: FileTime }
+
+pub fn Stamp.of(metadata: unix.Metadata) -> Stamp {
+  unix.Metadata { inode, size, modified, changed, .. } = metadata
+  Stamp { inode, size, modified, changed }
+}
+
+// Whether this is the same file with the same contents, though it may have been renamed.
+pub fn Stamp.is_unedited_since(self, earlier: Stamp) -> Bool {
+  Stamp { ..self, changed: earlier.changed } == earlier
+}
+
+// A regular file or a folder.
+pub data Entry {
+  is_folder: Bool,
+  stamp: Stamp,
+  // Whether it had been left alone for a while. If not, someone may be partway through a change,
+  // and another write could still leave the same stamp.
+  is_settled: Bool,
+  digest: Digest? = none,  // This is none for a folder, and for a file that hasn't been read.
+}
+
+pub fn Entry.content(self) -> Content {
+  if @is_folder {
+    :folder
+  } else {
+    :file(@digest else panic("a file is read before it's compared"))
+  }
+}
+
+// Why a scan didn't look at or below a path.
+pub type Skip = restricted | special | unreadable(FsError)
+
+pub data Tree {
+  entries: SortedMap<Text, Entry> = SortedMap.new(),
+  skipped: Map<Text, Skip> = Map(),
+}
