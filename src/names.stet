@@ -8,7 +8,7 @@ pub const marker = ".restricted"
 // Where each side keeps its record of the last agreed state.
 pub const record_folder = ".alike"
 
-const max_name_bytes = 255  // This limit is Linux's.
+pub const max_name_bytes = 255  // This limit is Linux's.
 const max_label_bytes = 60
 const max_extension_bytes = 20
 
