@@ -1,0 +1,150 @@
+// One side's folder, and the changes that the watcher makes to it. People go on working after a
+// scan, so each change looks again, and fails with :changed if the scan is out of date.
+import file_details
+import io
+import unix
+import ./names
+import ./spares
+import ./tree { Entry, Stamp }
+import ./verdict { Digest }
+
+pub data Replica { top: io.Folder, label: Text }
+
+// What a copy expects to find at its path, and so what becomes of that.
+pub type Occupant = nobody | outdated(Digest) | rival
+
+// `kept` is the new name of the file that was there, if it held someone's work.
+pub data Copied { entry: Entry, kept: Text? }
+
+// Fails if `folder`, or any folder above it, is restricted by now.
+fn Replica.check_unrestricted(self, folder: Str) {
+  for above in [""] + names.lineage(folder) {
+    if @top.exists(names.join(above, names.marker)) { fail @top.error(above, :changed) }
+  }
+}
+
+// What's written to an open file after it has been replaced would go to the wrong one.
+fn Replica.check_closed(self, path: Str) {
+  if @top.is_open_for_writing(path) == true { fail @top.error(path, :busy) }
+}
+
+// Reads the file that a scan saw, and fails if it's no longer that one from start to end.
+pub fn Replica.read(self, path: Str, seen: Stamp, use_chunk: fn([u8]) fails io.Error) -> Digest {
+  file = @top.open(path)
+  before = Stamp.of(file_details.metadata_of(file))
+  if not before.is_unedited_since(seen) { fail file.error(:changed) }
+  digest = spares.digest_of(file, use_chunk)
+  if Stamp.of(file_details.metadata_of(file)) != before { fail file.error(:changed) }
+  digest
+}
+
+// Copies a file from the other side. It appears whole or not at all.
+pub fn Replica.copy_from(
+  self,
+  source: Replica,
+  path: Str,
+  seen: Stamp,
+  occupant: Occupant,
+) -> Copied {
+  source.check_unrestricted(names.parent(path))
+  @check_unrestricted(names.parent(path))
+  @check_closed(path)
+  @top.with_parent(path, (folder, name) => {
+    draft = spares.draft_name()
+    replacing: Str? = if occupant is :nobody { none } else { name }
+    file = folder.create_new(draft, replacing, mode: source.mode_of(path) | 0o400)
+    {
+      entry = fill_draft(file, source, path, seen)
+
+      // A long copy leaves time for someone to mark a folder.
+      source.check_unrestricted(names.parent(path))
+      @check_unrestricted(names.parent(path))
+      Copied { kept: @publish(folder, draft, name, entry, occupant), entry }
+    } catch e {
+      // If this fails too, the next scan finds the draft.
+      as_cleanup(() => spares.remove_draft(folder, draft)) catch _ {}
+      fail e
+    }
+  })
+}
+
+fn Replica.mode_of(self, path: Str) -> Int { @metadata_of(path).mode & 0o777 }
+
+fn Replica.metadata_of(self, path: Str) -> unix.Metadata {
+  file_details.metadata_in(@top, path) else fail @top.error(path, :changed)
+}
+
+fn fill_draft(draft: io.File, source: Replica, path: Str, seen: Stamp) -> Entry {
+  digest = source.read(path, seen, chunk => draft.add(chunk))
+  file_details.set_metadata(draft, modified: seen.modified) catch e {
+    // Some shares let nobody set a time.
+    if e.reason is not :denied | :unsupported { fail e }
+  }
+
+  draft.sync()
+  stamp = Stamp.of(file_details.metadata_of(draft))
+  Entry { is_folder: false, stamp, is_settled: false, digest }
+}
+
+fn Replica.publish(
+  self,
+  folder: io.Folder,
+  draft: Str,
+  name: Str,
+  written: Entry,
+  occupant: Occupant,
+) -> Text? {
+  // The spare holds the new contents before the swap, and the old ones after it.
+  var expendable: List<Digest> = [written.digest else panic("a draft has a digest")]
+  match occupant {
+    :nobody => {
+      folder.rename_new(draft, name, durable: false)
+      return none
+    }
+    :outdated(digest) => expendable.push(digest)
+    :rival => {}
+  }
+
+  spare = spares.spare_name(name, expendable)
+  folder.rename_new(draft, spare, durable: false)
+  if not folder.swap(spare, name, durable: false) {
+    // This disk can't swap, so the name is free for a moment.
+    folder.rename_new(spare, draft, durable: false)
+    folder.rename_new(name, spare, durable: false)
+    folder.rename_new(draft, name, durable: false)
+  }
+
+  spares.dispose(folder, spare, @label)
+}
+
+// Removes a file if it still has the contents that were deleted on the other side.
+pub fn Replica.remove_file(self, path: Str, deleted: Digest) {
+  @check_unrestricted(names.parent(path))
+  @check_closed(path)
+  @top.with_parent(path, (folder, name) => {
+    spare = spares.spare_name(name, [deleted])
+    folder.rename_new(name, spare, durable: false)
+    if spares.dispose(folder, spare, @label) is not none { fail folder.error(name, :changed) }
+  })
+}
+
+// Makes a file a labeled copy, and returns its new name.
+pub fn Replica.set_aside(self, path: Str) -> Text {
+  @check_unrestricted(names.parent(path))
+  if @metadata_of(path).kind is not :file { fail @top.error(path, :changed) }
+  @top.with_parent(path, (folder, name) => spares.set_aside(folder, name, name, @label))
+}
+
+// Makes an empty folder that's no more open than `like` is on the other side.
+pub fn Replica.make_folder(self, path: Str, source: Replica, like: Str) -> Entry {
+  source.check_unrestricted(like)
+  @check_unrestricted(names.parent(path))
+  mode = source.mode_of(like) | 0o700
+  @top.with_parent(path, (folder, name) => folder.make_folders(name, mode: mode, durable: false))
+  Entry { is_folder: true, stamp: Stamp.of(@metadata_of(path)), is_settled: true }
+}
+
+pub fn Replica.remove_empty_folder(self, path: Str) {
+  @check_unrestricted(names.parent(path))
+  if not @top.remove_folder_if_empty(path, durable: false) { fail @top.error(path, :changed) }
+}

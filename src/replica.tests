@@ -1,0 +1,79 @@
+import file_details
+import io
+import sha256
+import system { FakeDisk, FileTime }
+import ./staff { contents, here, make_folder, save }
+import ./tree { Stamp }
+
+with Fs, Disk, FileInfo, FileControl = FakeDisk.new()
+
+fn side(label: Str) -> Replica {
+  make_folder(label)
+  Replica { top: here().subfolder(label), label }
+}
+
+fn look(path: Str) -> Stamp { Stamp.of(side("studio").metadata_of(path)) }
+
+fn copy_over(path: Str, seen: Stamp, occupant: Occupant = :nobody) -> Copied {
+  side("gallery").copy_from(side("studio"), path, seen, occupant)
+}
+
+test "a copy has its source's bytes, mode and time" {
+  save("studio/a", "new")
+  file_details.set_metadata(here(), "studio/a", mode: 0o750, modified: FileTime.from_seconds(9))
+  expect copy_over("a", look("a")).entry.digest == sha256.sha256("new")
+  expect contents("gallery") == ["a=new"]
+  copied = side("gallery").metadata_of("a")
+  expect copied.mode == 0o750 and copied.modified == FileTime.from_seconds(9)
+}
+
+test "a copy replaces only the contents that it expects, whether or not the disk can swap" {
+  Fs.supports_swaps = each(true, false)
+  save("studio/a", "new")
+  save("gallery/a", "old")
+  _ = copy_over("a", look("a"), :outdated(sha256.sha256("old")))
+  expect contents("gallery") == ["a=new"]
+
+  save("gallery/a", "edit")
+  expect copy_over("a", look("a")) fails io.Error { reason: :exists, .. }
+  _ = copy_over("a", look("a"), each(:rival, :outdated(sha256.sha256("old"))))
+  expect contents("gallery") == ["a=new", "a (conflict from gallery)=edit"]
+}
+
+test "a file that's open for writing is neither replaced nor removed" {
+  save("studio/a", "new")
+  save("gallery/a", "old")
+  _writer = here().open_to_write("gallery/a")
+  expect copy_over("a", look("a"), :rival) fails io.Error { reason: :busy, .. }
+  expect side("gallery").remove_file("a", sha256.sha256("old")) fails io.Error { reason: :busy, .. }
+  expect contents("gallery") == ["a=old"]
+}
+
+test "a file that was edited or restricted after the scan isn't copied" {
+  save("studio/d/a", "new")
+  make_folder("gallery/d")
+  seen = look("d/a")
+  save(each("studio/d/a", "studio/d/.restricted", "studio/.restricted"), "")
+  expect copy_over("d/a", seen) fails io.Error { reason: :changed, .. }
+  expect contents("gallery") == ["d/"]
+}
+
+test "a full disk leaves no part of a copy" {
+  save("studio/a", "x".repeat(10_000))
+  make_folder("gallery")
+  Fs.free_bytes = 5000
+  expect copy_over("a", look("a")) fails io.Error { reason: :full, .. }
+  expect contents("gallery").is_empty()
+}
+
+test "a file that was edited after the scan isn't removed, and nor is its folder" {
+  save("gallery/d/a", "edit")
+  gallery = side("gallery")
+  expect gallery.remove_file("d/a", sha256.sha256("old")) fails io.Error { reason: :changed, .. }
+  expect gallery.remove_empty_folder("d") fails io.Error { reason: :changed, .. }
+  expect contents("gallery") == ["d/a=edit"]
+
+  gallery.remove_file("d/a", sha256.sha256("edit"))
+  gallery.remove_empty_folder("d")
+  expect contents("gallery").is_empty()
+}
