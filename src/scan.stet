@@ -3,6 +3,7 @@ import file_details
 import io
 import system { FileTime }
 import unix
+import ./holds { Reason }
 import ./names
 import ./tree { Entry, Stamp, Tree }
 
@@ -18,7 +19,7 @@ pub fn scan(top: io.Folder) -> Tree {
   while to_visit.pop() is some(path) {
     add_folder(edit found, top.subfolder(path), path, edit to_visit) catch e {
       if e.reason is :canceled { fail e }
-      found.skipped[path] = :unreadable(e.reason)
+      found.skipped[path] = Reason.of(e.reason)
     }
   }
 
@@ -38,7 +39,7 @@ fn add_folder(edit found: Tree, folder: io.Folder, path: Str, edit to_visit: Lis
     below = names.join(path, name)
     if below == names.record_folder { continue }
     match file_details.metadata_in(folder, name) {
-      none => found.skipped[below] = :unreadable(:missing)
+      none => found.skipped[below] = :changing
       some(_) if name == names.record_folder => found.skipped[below] = :special
       some(metadata) if metadata.kind is :file => _ = found.entries.put(below, entry_for(metadata))
       some(metadata) if metadata.kind is :folder => to_visit.push(below)

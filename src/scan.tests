@@ -22,7 +22,7 @@ test "a link or an unreadable folder is skipped, and isn't taken for missing" {
   save("d/a", "x")
   file_details.make_symlink("d", "link")
   file_details.chmod("d", 0)
-  expect scan(here()).skipped == Map.of_pairs([("link", :special), ("d", :unreadable(:denied))])
+  expect scan(here()).skipped == Map.of_pairs([("link", :special), ("d", :failed(:denied))])
 }
 
 test "a change settles after a second, or three if the disk's clock is coarse" {

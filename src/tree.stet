@@ -1,7 +1,8 @@
 // What one side held when it was scanned.
 import sorted { SortedMap }
-import system { FileTime, FsError }
+import system { FileTime }
 import unix
+import ./holds { Reason }
 import ./verdict { Content, Digest }
 
 // What the system says of a file without reading it. Any write moves `changed`, and no program can
@@ -36,10 +37,7 @@ pub fn Entry.content(self) -> Content {
   }
 }
 
-// Why a scan didn't look at or below a path.
-pub type Skip = restricted | special | unreadable(FsError)
-
 pub data Tree {
   entries: SortedMap<Text, Entry> = SortedMap.new(),
-  skipped: Map<Text, Skip> = Map(),
+  skipped: Map<Text, Reason> = Map(),  // Nothing is known of what's at or below these.
 }

@@ -1,0 +1,38 @@
+// The paths that a round leaves alone on both sides, with everything below them.
+import system { FsError }
+import ./names
+import ./sides { Side }
+
+pub type Reason = restricted | special | changing | failed(FsError)
+
+// Some failures only say that a person got there first.
+pub fn Reason.of(failure: FsError) -> Reason {
+  if failure is :changed | :missing { :changing } else { :failed(failure) }
+}
+
+// Whether there's work left that a later round may manage.
+pub table Reason.is_unfinished(self) -> Bool {
+  :restricted or :special => false
+  :changing or :failed(_) => true
+}
+
+pub data Hold { side: Side, path: Text, reason: Reason }
+
+pub type Holds { pub readonly all: Set<Hold>, paths: Set<Text>, restricted: Set<Text> }
+
+pub fn Holds.new() -> Holds { Holds { all: Set(), paths: Set(), restricted: Set() } }
+
+pub fn Holds.add(edit self, side: Side, path: Str, reason: Reason) {
+  @all.add(Hold { side, path, reason })
+  @paths.add(path)
+  if reason is :restricted { @restricted.add(path) }
+}
+
+pub fn Holds.covers(self, path: Str) -> Bool { is_within(path, @paths) }
+
+pub fn Holds.restricts(self, path: Str) -> Bool { is_within(path, @restricted) }
+
+fn is_within(path: Str, tops: Set<Text>) -> Bool {
+  if tops.is_empty() { return false }
+  tops.has("") or names.lineage(path).any(above => tops.has(above))
+}

@@ -1,0 +1,152 @@
+// Compares the two sides path by path, and lists the steps that make them alike.
+import ./holds { Holds }
+import ./names
+import ./replica { Occupant }
+import ./sides { Both, Side, both }
+import ./tree { Tree }
+import ./verdict { Content, Digest, Version }
+
+// `expected` is what each side would have at a path if nobody had changed it.
+pub data Comparison {
+  trees: Both<Tree>,
+  expected: Both<Map<Text, Content>>,
+  holds: Holds = Holds.new(),
+}
+
+pub type Action =
+  | copy_file(Occupant)
+  | make_folder
+  | set_aside
+  | remove_file(Digest)
+  | remove_folder
+
+// `side` is the one that the step changes.
+pub data Step { side: Side, path: Text, action: Action }
+
+// Holds what the scans skipped, and what people may be partway through changing.
+pub fn Comparison.hold_unready(edit self) {
+  for side in Side.all {
+    for path, reason in @trees.on(side).skipped { @holds.add(side, path, reason) }
+    for path in @unsettled_paths(side) { @wait_for(side, path) }
+  }
+}
+
+fn Comparison.unsettled_paths(self, side: Side) -> List<Text> {
+  entries = @trees.on(side).entries
+  var paths = List<Text>()
+  for (path, entry) in entries.pairs() {
+    if not entry.is_settled { paths.push(path) }
+  }
+
+  // What has only just gone may be partway through a save, or may have moved during the scan.
+  for path, _ in @expected.on(side.other()) {
+    if not entries.has(path) and entries.get(names.parent(path))?.is_settled == false {
+      paths.push(path)
+    }
+  }
+
+  paths
+}
+
+// A folder that's arriving or leaving waits as a whole. That keeps a restricted one from being
+// copied while `cp -r` has yet to write its marker, or `rm -r` has already removed it.
+pub fn Comparison.wait_for(edit self, side: Side, path: Str) {
+  if names.lineage(path).first_where(above => not @is_shared_folder(above)) is some(outermost) {
+    @holds.add(side, outermost, :changing)
+  }
+}
+
+fn Comparison.is_shared_folder(self, path: Str) -> Bool {
+  Side.all.all(side => {
+    @expected.on(side).get(path) == :folder and @trees.on(side).entries.get(path)?.is_folder == true
+  })
+}
+
+// Removals come first and from the bottom up, so that a folder is empty and a name is free in time.
+// Every file that isn't held has to have been read.
+pub fn Comparison.steps(self) -> List<Step> {
+  needed = both(side => @needed_folders(side))
+  var removals = List<Step>(), additions = List<Step>()
+  for path in @free_paths() {
+    for step in steps_at(path, both(side => @version(side, path, needed.on(side)))) {
+      is_removal = step.action is :remove_file(_) | :remove_folder
+      if is_removal { removals.push(step) } else { additions.push(step) }
+    }
+  }
+
+  removals.reversed() + additions
+}
+
+fn Comparison.free_paths(self) -> List<Text> {
+  var paths = @trees.left.entries.keys() + @trees.right.entries.keys()
+  paths.sort()
+  paths.dedup()
+  paths.retain(path => not @holds.covers(path))
+  paths
+}
+
+// The folders that can't be deleted, because something in them has changed or is held.
+fn Comparison.needed_folders(self, side: Side) -> Set<Text> {
+  var kept = @holds.all.map(hold => copy hold.path)
+  for (path, entry) in @trees.on(side).entries.pairs() {
+    if not @holds.covers(path) and @expected.on(side).get(path) != entry.content() {
+      kept.push(path)
+    }
+  }
+
+  var folders = Set<Text>()
+  for path in kept {
+    for above in names.lineage(names.parent(path)) { folders.add(above) }
+  }
+
+  folders
+}
+
+fn Comparison.version(self, side: Side, path: Str, needed_folders: Set<Text>) -> Version {
+  entry = @trees.on(side).entries.get(path) else return Version { content: :absent }
+  content = entry.content()
+  is_needed = entry.is_folder and needed_folders.has(path)
+  is_changed = is_needed or @expected.on(side).get(path) != content
+  Version { content, is_changed, modified: entry.stamp.modified.moment() }
+}
+
+fn steps_at(path: Str, versions: Both<Version>) -> List<Step> {
+  // Sides that are alike are left alone, whoever wrote them, and sides that differ never are.
+  claim result.is_empty() == (versions.left.content == versions.right.content)
+
+  // A step only gives up what nobody has changed, and it names exactly those contents.
+  claim every step in result {
+    ours = versions.on(step.side)
+    match step.action {
+      :remove_file(digest) | :copy_file(:outdated(digest)) => {
+        ours.content == :file(digest) and not ours.is_changed
+      }
+      :remove_folder => ours.content is :folder and not ours.is_changed
+      :copy_file(:nobody | :rival) | :make_folder | :set_aside => true
+    }
+  }
+
+  (source, is_clash) = match verdict.decide(versions) {
+    :alike => return []
+    :carry(from) => (from, false)
+    :clash(winner) => (winner, true)
+  }
+
+  side = source.other()
+  (wanted, present) = (versions.on(source).content, versions.on(side).content)
+  actions(wanted, present, is_clash).map(action => Step { side, path, action })
+}
+
+table actions(wanted: Content, present: Content, is_clash: Bool) -> List<Action> {
+  :absent  | :absent       | _     => []
+  :absent  | :folder       | _     => [:remove_folder]
+  :absent  | :file(digest) | _     => [:remove_file(digest)]
+  :folder  | :absent       | _     => [:make_folder]
+  :folder  | :folder       | _     => []
+  :folder  | :file(digest) | false => [:remove_file(digest), :make_folder]
+  :folder  | :file(_)      | true  => [:set_aside, :make_folder]
+  :file(_) | :absent       | _     => [:copy_file(:nobody)]
+  :file(_) | :folder       | _     => [:remove_folder, :copy_file(:nobody)]
+  :file(_) | :file(digest) | false => [:copy_file(:outdated(digest))]
+  :file(_) | :file(_)      | true  => [:copy_file(:rival)]
+}

@@ -1,0 +1,73 @@
+import sha256
+import system { FileTime }
+import ./sides { Both, both }
+import ./tree { Entry, Stamp, Tree }
+
+// Reads a listing such as "d/ d/a=1 b=2*", where a star marks what hasn't settled.
+fn tree_of(listing: Str) -> Tree {
+  var built = Tree {}
+  zero = FileTime.from_seconds(0)
+  for word in "/ {listing}".words() {
+    (path, text) = word.trim_suffix("*").cut('=')
+    _ = built.entries.put(path.trim_suffix("/"), Entry {
+      is_folder: text is none,
+      stamp: Stamp { inode: 0, size: 0, modified: zero, changed: zero },
+      is_settled: not word.ends_with("*"),
+      digest: text.map(bytes => sha256.sha256(bytes)),
+    })
+  }
+
+  built
+}
+
+fn planned(agreed: Str, left: Str, right: Str) -> Text {
+  before = tree_of(agreed).entries
+  var comparison = Comparison {
+    trees: Both { left: tree_of(left), right: tree_of(right) },
+    expected: both(
+      _ => Map.of(before.keys(), path => (copy path, before.get(path)?.content() else :absent))
+    ),
+  }
+
+  comparison.hold_unready()
+  comparison.steps().map(step => "{step.side} {verb(step.action)} {step.path}").join(", ")
+}
+
+table verb(action: Action) -> Str {
+  :copy_file(:nobody)               => "gets"
+  :copy_file(:outdated(_))          => "replaces"
+  :copy_file(:rival)                => "labels and gets"
+  :make_folder                      => "makes"
+  :set_aside                        => "labels"
+  :remove_file(_) or :remove_folder => "removes"
+}
+
+test "folders are made from the top down, and removed from the bottom up" {
+  expect planned("", "d/ d/a=1", "") == "right makes d, right gets d/a"
+  expect planned("d/ d/a=1", "", "d/ d/a=1") == "right removes d/a, right removes d"
+}
+
+test "an edit brings back its deleted folder, but not the rest of what was in it" {
+  expect planned("d/ d/a=1 d/b=1", "", "d/ d/a=2 d/b=1")
+    == "right removes d/b, left makes d, left gets d/a"
+}
+
+test "a file and a folder can take each other's place" {
+  expect planned("a=1", "a/", "a=1") == "right removes a, right makes a"
+  expect planned("a/ a/b=1", "a=1", "a/ a/b=1")
+    == "right removes a/b, right removes a, right gets a"
+  expect planned("a=1", "a/", "a=2") == "right labels a, right makes a"
+  expect planned("a/ a/b=1", "a=1", "a/ a/b=2") == "left labels a, left makes a, left gets a/b"
+}
+
+test "a file that's being written waits, and holds up nothing else in a shared folder" {
+  expect planned("d/", "d/* d/a=1* d/b=1", "d/") == "right gets d/b"
+}
+
+test "a new folder waits until all of it has settled" {
+  expect planned("", "d/ d/a=1 d/e/ d/e/b=1*", "") == ""
+}
+
+test "a deletion waits until its folder has settled" {
+  expect planned("d/ d/a=1", "d/*", "d/ d/a=1") == ""
+}
