@@ -1,0 +1,53 @@
+// The last agreed state. Each side keeps its own record of it, and a path counts as agreed only if
+// both records say the same. So a side that's wiped, swapped or restored from a backup, or a crash
+// between the two saves, can make the watcher forget an agreement but never invent one. What's
+// forgotten counts as new work, and so is kept.
+import bytes { Bytes }
+import io
+import ./names
+import ./replica { Replica }
+import ./sides { Both }
+import ./tree { Entry, Stamp }
+import ./verdict { Content, Digest }
+
+pub data Record { entries: Map<Text, Entry> = Map() }
+  where entries.all((_, entry) => entry.is_folder or entry.digest is not none)
+
+pub Record is Bytes { is_saved = true }
+
+const record_path = "{names.record_folder}/record"
+
+pub fn load(side: Replica) -> Record {
+  saved = side.top.read(record_path) catch io.Error { reason: :missing, .. } { return Record {} }
+  bytes.try_decode<Record>(saved) else {
+    Log.line("alike: {side.label}: the record is damaged, so every file counts as new")
+    Record {}
+  }
+}
+
+// The record lists names that not everyone may see, so it's private.
+pub fn Record.save(self, side: Replica) {
+  side.top.make_folders(names.record_folder, mode: 0o700)
+  side.top.save(record_path, bytes.encode(self))
+}
+
+pub fn agreed(records: Both<Record>) -> Map<Text, Content> {
+  var contents = Map<Text, Content>()
+  for path, entry in records.left.entries {
+    if records.right.content_at(path) == entry.content() { contents[path] = entry.content() }
+  }
+
+  contents
+}
+
+pub fn Record.content_at(self, path: Str) -> Content { @entries.get(path)?.content() else :absent }
+
+// The files that needn't be read again while they have these stamps.
+pub fn Record.known_digests(self) -> Map<Stamp, Digest> {
+  var known = Map<Stamp, Digest>()
+  for _, entry in @entries {
+    if entry.is_settled and entry.digest is some(digest) { known[entry.stamp] = digest }
+  }
+
+  known
+}

@@ -1,0 +1,34 @@
+import system { FakeDisk, FakeLog, FileTime }
+import ./replica { Replica }
+import ./sides { Both }
+import ./staff { here }
+import ./tree { Entry, Stamp }
+
+with Fs, Disk, FileInfo, FileControl = FakeDisk.new(), Log = FakeLog.new()
+
+fn file(number: u8, is_settled: Bool = true) -> Entry {
+  zero = FileTime.from_seconds(0)
+  stamp = Stamp { inode: number, size: 0, modified: zero, changed: zero }
+  Entry { is_folder: false, stamp, is_settled, digest: [number; 32] }
+}
+
+test "a record reads back, and a missing or damaged one agrees to nothing" {
+  side = Replica { top: here(), label: "studio" }
+  expect load(side) == Record {}
+  saved = Record { entries: Map.of_pairs([("a", file(1))]) }
+  saved.save(side)
+  expect load(side) == saved
+  staff.save(record_path, "damage")
+  expect load(side) == Record {}
+}
+
+test "only what both records say is agreed" {
+  left = Record { entries: Map.of_pairs([("a", file(1)), ("b", file(2)), ("c", file(3))]) }
+  right = Record { entries: Map.of_pairs([("a", file(1)), ("b", file(9)), ("d", file(4))]) }
+  expect agreed(Both { left, right }).keys() == ["a"]
+}
+
+test "a stamp that hadn't settled doesn't stand for its file's contents" {
+  saved = Record { entries: Map.of_pairs([("a", file(1)), ("b", file(2, is_settled: false))]) }
+  expect saved.known_digests().keys() == [file(1).stamp]
+}
