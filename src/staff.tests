@@ -1,7 +1,12 @@
 // What people do to the folders in tests, and what they then see there.
 import io
+import tasks
 import time
+import ./holds { Holds }
 import ./names
+import ./replica { Replica }
+import ./round
+import ./sides { Both, both }
 
 pub fn here() -> io.Folder { io.Folder.open_to_edit(".") }
 
@@ -27,4 +32,41 @@ pub fn contents(top: Str) -> List<Text> {
       else => "{shown}@"
     }
   })
+}
+
+pub fn delete(path: Str) { here().remove_tree(path) }
+
+pub fn replicas() -> Both<Replica> {
+  both(side => {
+    label = if side is :left { "studio" } else { "gallery" }
+    make_folder(label)
+    Replica { top: here().subfolder(label), label }
+  })
+}
+
+pub fn run_round() -> Holds {
+  _ = tasks.sleep(5s)
+  round.run(replicas())
+}
+
+// Runs rounds until nothing is waiting. The second carries any labeled copies.
+pub fn catch_up() {
+  for _ in 0..3 {
+    if not run_round().all.any(hold => hold.reason is :changing) { return }
+  }
+
+  panic("the folders never came to rest")
+}
+
+// Gives both sides these files, each holding "old".
+pub fn share(paths: [Str]) {
+  for path in paths { save("studio/{path}", "old") }
+  catch_up()
+}
+
+// Catches up, and returns what both sides then hold.
+pub fn outcome() -> List<Text> {
+  catch_up()
+  expect contents("studio") == contents("gallery")
+  contents("studio")
 }

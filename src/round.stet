@@ -1,0 +1,141 @@
+// One round: scan both sides, carry what has changed, and record what they then agree on.
+//
+// A round never asks who made a change, only whether contents differ from the record. That's how
+// echoes are recognized: the watcher's own writes are in the record before it looks again.
+import tasks
+import ./holds { Holds, Reason }
+import ./names
+import ./plan { Comparison, Step }
+import ./record { Record }
+import ./replica { Replica }
+import ./scan
+import ./sides { Both, Side, both }
+import ./tree { Entry }
+import ./verdict { Content }
+
+// Returns what it had to leave alone. A failure at one path only holds that path.
+pub fn run(replicas: Both<Replica>) -> Holds {
+  records = both(side => record.load(replicas.on(side)))
+  agreed = record.agreed(records)
+  var comparison = Comparison {
+    trees: both(side => scan.scan(replicas.on(side).top)),
+    expected: both(_ => copy agreed),
+  }
+
+  comparison.hold_unready()
+  for side in Side.all {
+    read_files(edit comparison, side, replicas.on(side), records.on(side))
+  }
+
+  take_steps(edit comparison, comparison.steps(), replicas)
+
+  next = both(side => next_record(comparison, side, records.on(side), agreed))
+  as_cleanup(() => save_records(replicas, records, next))
+  comparison.holds
+}
+
+fn read_files(edit comparison: Comparison, side: Side, source: Replica, saved: Record) {
+  known = saved.known_digests()
+  comparison.trees.on(side).entries.update_all((path, edit entry) => {
+    if entry.is_folder or comparison.holds.covers(path) { return }
+    entry.digest = (known.get(entry.stamp) else source.read(path, entry.stamp, _ => {})) catch e {
+      if tasks.is_canceled() { fail e }
+      comparison.holds.add(side, path, Reason.of(e.reason))
+      return
+    }
+  })
+}
+
+fn take_steps(edit comparison: Comparison, steps: [Step], replicas: Both<Replica>) {
+  for step in steps {
+    if comparison.holds.covers(step.path) { continue }
+    if tasks.is_canceled() {
+      comparison.holds.add(step.side, step.path, :changing)
+      continue
+    }
+
+    take_step(edit comparison, step, replicas) catch e {
+      comparison.holds.add(step.side, step.path, Reason.of(e.reason))
+    }
+  }
+}
+
+// Makes one change on disk, and the same one in that side's tree.
+fn take_step(edit comparison: Comparison, step: Step, replicas: Both<Replica>) {
+  Step { side, path, action } = step
+  (target, source) = (replicas.on(side), replicas.on(side.other()))
+  var written: Entry? = none, labeled: Text? = none
+  match action {
+    :copy_file(occupant) => {
+      seen = comparison.trees.on(side.other()).entries.get(path) else panic("a copy has a source")
+      copied = target.copy_from(source, path, seen.stamp, occupant)
+      (written, labeled) = (copied.entry, copied.kept)
+    }
+    :make_folder => written = target.make_folder(path, source, path)
+    :set_aside => labeled = target.set_aside(path)
+    :remove_file(digest) => target.remove_file(path, digest)
+    :remove_folder => target.remove_empty_folder(path)
+  }
+
+  edit entries = comparison.trees.on(side).entries
+  _ = if written is some(entry) { entries.put(path, entry) } else { entries.remove(path) }
+  if labeled is some(name) {
+    // The next round finds the labeled copy, and carries it like any new file.
+    kept = names.join(names.parent(path), name)
+    comparison.holds.add(side, kept, :changing)
+    Console.line("clash: {path} from {target.label} is kept as {kept}")
+  }
+
+  if action is not :set_aside {
+    verb = if written is none { "deleted" } else { "copied" }
+    Console.line("{source.label} -> {target.label}: {verb} {path}")
+  }
+}
+
+// A held path keeps its old agreement. A restricted one loses it, so that deleting the other side's
+// old copy can't delete anything once the mark is lifted.
+fn next_record(
+  comparison: Comparison,
+  side: Side,
+  saved: Record,
+  agreed: Map<Text, Content>,
+) -> Record {
+  var entries = Map<Text, Entry>()
+  for path, _ in agreed {
+    if comparison.holds.covers(path) and not comparison.holds.restricts(path) {
+      entries[path] = saved.entries[path]
+    }
+  }
+
+  theirs = comparison.trees.on(side.other()).entries
+  for (path, entry) in comparison.trees.on(side).entries.pairs() {
+    if path.is_empty() or comparison.holds.covers(path) { continue }
+    if theirs.get(path)?.content() == entry.content() { entries[path] = entry }
+  }
+
+  Record { entries }
+}
+
+// The disks are synced first. If a power cut undid something that the records count as agreed, that
+// would look like a person's change.
+fn save_records(replicas: Both<Replica>, saved: Both<Record>, next: Both<Record>) {
+  for side in Side.all {
+    replicas.on(side).top.sync_all(paths_to_sync(saved.on(side), next.on(side)))
+  }
+
+  for side in Side.all {
+    if next.on(side) != saved.on(side) { next.on(side).save(replicas.on(side)) }
+  }
+}
+
+fn paths_to_sync(saved: Record, next: Record) -> List<Text> {
+  var paths = Set<Text>()
+  for path in saved.entries.keys() + next.entries.keys() {
+    if saved.content_at(path) != next.content_at(path) {
+      paths.add(path)
+      paths.add(names.parent(path))
+    }
+  }
+
+  paths.keys().filter(path => path.is_empty() or next.entries.has(path))
+}

@@ -1,0 +1,122 @@
+import file_details
+import system { FakeDisk }
+import ./holds { Hold }
+import ./staff { catch_up, contents, delete, here, make_folder, outcome, run_round, save, share }
+
+with Fs, Disk, FileInfo, FileControl = FakeDisk.new()
+
+test "the first round merges the folders, and deletes nothing" {
+  save("studio/d/a", "1")
+  save("studio/same", "2")
+  save("gallery/same", "2")
+  make_folder("gallery/empty")
+  expect outcome() == ["d/a=1", "empty/", "same=2"]
+}
+
+test "edits and deletions go in both directions" {
+  share(["a", "b", "c", "d/e"])
+  save("studio/a", "studio")
+  save("gallery/b", "gallery")
+  delete("studio/c")
+  delete("gallery/d")
+  expect outcome() == ["a=studio", "b=gallery"]
+}
+
+test "an edit wins over the deletion of its file or its folder" {
+  share(["d/a"])
+  (editor, deleter) = each(("studio", "gallery"), ("gallery", "studio"))
+  save("{editor}/d/a", "edit")
+  delete(each("{deleter}/d", "{deleter}/d/a"))
+  expect outcome() == ["d/a=edit"]
+}
+
+test "two different edits both survive" {
+  share(["a.txt"])
+  save("gallery/a.txt", "first")
+  save("studio/a.txt", "second")
+  expect outcome() == ["a (conflict from gallery).txt=first", "a.txt=second"]
+}
+
+test "an edit that keeps the size and the time is still seen" {
+  share(["a"])
+  catch_up()
+  file = here().open_to_write("gallery/a")
+  modified = file.stat().modified
+  file.write_at(0, "new")
+  file_details.set_metadata(file, modified: modified)
+  file.close()
+  expect outcome() == ["a=new"]
+}
+
+test "the watcher's own writes don't come back" {
+  share(["a", "d/b"])
+  printed = Console.line.calls.size
+  catch_up()
+  expect Console.line.calls.size == printed
+
+  // By now even the records are at rest.
+  changes = Fs.changes_tried
+  both_sides = staff.replicas()
+  changes_to_open = Fs.changes_tried - changes
+  _ = run(both_sides)
+  expect Fs.changes_tried == changes + changes_to_open
+}
+
+test "a side that's replaced by an empty folder is filled again" {
+  share(["a", "d/b"])
+  delete("gallery")
+  expect outcome() == ["a=old", "d/b=old"]
+}
+
+test "a side that's restored from a backup undoes no later work" {
+  share(["a"])
+  backup = here().read("gallery/.alike/record")
+  save("studio/a", "later")
+  share(["b"])
+  save("gallery/a", "old")
+  delete("gallery/b")
+  here().save("gallery/.alike/record", backup)
+  expect outcome() == ["a=old", "a (conflict from studio)=later", "b=old"]
+}
+
+test "what can't be read isn't taken for deleted, and keeps its agreement" {
+  share(["d/a", "d/b"])
+  file_details.chmod("studio/d", 0)
+  save("gallery/d/a", "edit")
+  expect run_round().all.keys() == [Hold { side: :left, path: "d", reason: :failed(:denied) }]
+  file_details.chmod("studio/d", 0o755)
+  expect outcome() == ["d/a=edit", "d/b=old"]
+}
+
+test "nothing goes into or out of a restricted folder" {
+  share(["donors/a", "donors/b"])
+  for path in ["studio/donors/.restricted", "studio/donors/a"] { save(path, "secret") }
+  save("gallery/donors/c", "theirs")
+  delete("gallery/donors/b")
+  catch_up()
+  expect contents("studio/donors") == [".restricted=secret", "a=secret", "b=old"]
+  expect contents("gallery/donors") == ["a=old", "c=theirs"]
+}
+
+test "lifting a restriction carries no deletion from that time" {
+  share(["donors/a"])
+  share(["donors/.restricted"])
+  delete("gallery/donors")
+  delete("studio/donors/.restricted")
+  expect outcome() == ["donors/a=old"]
+}
+
+test "a restricted folder outlives the deletion of the folder around it" {
+  share(["d/a", "d/donors/.restricted"])
+  delete("gallery/d")
+  catch_up()
+  expect contents("studio") == ["d/donors/.restricted=old"]
+  expect contents("gallery") == ["d/"]
+}
+
+test "a link into a restricted folder carries nothing" {
+  share(["donors/.restricted", "donors/a"])
+  file_details.make_symlink_below(here(), "studio/link", each("donors", "donors/a"))
+  catch_up()
+  expect contents("gallery").is_empty()
+}
