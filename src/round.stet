@@ -74,7 +74,14 @@ fn take_step(edit comparison: Comparison, step: Step, replicas: Both<Replica>) {
     :make_folder => written = target.make_folder(path, source, path)
     :set_aside => labeled = target.set_aside(path)
     :remove_file(digest) => target.remove_file(path, digest)
-    :remove_folder => target.remove_empty_folder(path)
+    :remove_folder => {
+      // An earlier step may have failed to empty it.
+      if not comparison.trees.on(side).below(path).is_empty() {
+        fail target.top.error(path, :not_empty)
+      }
+
+      target.remove_empty_folder(path)
+    }
   }
 
   edit entries = comparison.trees.on(side).entries
@@ -86,9 +93,10 @@ fn take_step(edit comparison: Comparison, step: Step, replicas: Both<Replica>) {
     Console.line("clash: {path} from {target.label} is kept as {kept}")
   }
 
-  if action is not :set_aside {
-    verb = if written is none { "deleted" } else { "copied" }
-    Console.line("{source.label} -> {target.label}: {verb} {path}")
+  if written is not none {
+    Console.line("copied {path} to {target.label}")
+  } else if labeled is none {
+    Console.line("deleted {path} in {target.label}")
   }
 }
 

@@ -93,6 +93,6 @@ pub fn tidy(folder: io.Folder, name: Str, side_label: Str) {
   if name.starts_with(draft_prefix) {
     remove_draft(folder, name)
   } else if dispose(folder, name, side_label) is some(kept) {
-    Console.line("{side_label}: recovered {folder.name_of(kept)}")
+    Console.line("recovered {folder.name_of(kept)}")
   }
 }

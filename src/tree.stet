@@ -41,3 +41,8 @@ pub data Tree {
   entries: SortedMap<Text, Entry> = SortedMap.new(),
   skipped: Map<Text, Reason> = Map(),  // Nothing is known of what's at or below these.
 }
+
+// The paths of all the entries below a folder other than the top, in order.
+pub fn Tree.below(self, folder: Str) -> List<Text> {
+  sorted.with_prefix(@entries.iter(), "{folder}/").map((path, _) => copy path)
+}
