@@ -34,6 +34,21 @@ pub fn lineage(path: Str) -> List<Str> {
   paths
 }
 
+// Returns these paths and every folder above them but the top, with each folder before its
+// contents.
+pub fn with_ancestors(paths: [Text]) -> List<Text> {
+  var all = Set<Text>()
+  for path in paths {
+    var rest = path[..]
+    while not rest.is_empty() and all.add(rest) { rest = parent(rest) }
+  }
+
+  all.keys().sorted()
+}
+
+// Returns what becomes of `path`, which is at or below `from`, when that's renamed to `to`.
+pub fn moved(path: Str, from: Str, to: Str) -> Text { to + path[from.size..] }
+
 // Returns what to call the folder at the absolute path `ours`. It's the last name that tells it
 // from `theirs`, so /srv/studio/catalog is "studio" beside /srv/gallery/catalog.
 pub fn label(ours: Str, theirs: Str) -> Text {

@@ -6,6 +6,8 @@ test "paths come apart and go together" {
   expect join("", "a") == "a" and join("a", "b") == "a/b"
   expect lineage("a/b/c") == ["a", "a/b", "a/b/c"]
   expect lineage("").is_empty()
+  expect with_ancestors(["b", "a/b/c"]) == ["a", "a/b", "a/b/c", "b"]
+  expect moved("a/b/c", "a/b", "d") == "d/c"
 }
 
 test "a side is called by the name that sets it apart" {

@@ -42,11 +42,11 @@ pub fn agreed(records: Both<Record>) -> Map<Text, Content> {
 
 pub fn Record.content_at(self, path: Str) -> Content { @entries.get(path)?.content() else :absent }
 
-// The files that needn't be read again while they have these stamps.
-pub fn Record.known_digests(self) -> Map<Stamp, Digest> {
-  var known = Map<Stamp, Digest>()
+// The files that needn't be opened again while they have these stamps.
+pub fn Record.known_files(self) -> Map<Stamp, Entry> {
+  var known = Map<Stamp, Entry>()
   for _, entry in @entries {
-    if entry.is_settled and entry.digest is some(digest) { known[entry.stamp] = digest }
+    if entry.is_settled and not entry.is_folder { known[entry.stamp] = entry }
   }
 
   known

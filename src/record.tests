@@ -30,5 +30,5 @@ test "only what both records say is agreed" {
 
 test "a stamp that hadn't settled doesn't stand for its file's contents" {
   saved = Record { entries: Map.of_pairs([("a", file(1)), ("b", file(2, is_settled: false))]) }
-  expect saved.known_digests().keys() == [file(1).stamp]
+  expect saved.known_files().keys() == [file(1).stamp]
 }

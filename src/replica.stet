@@ -83,7 +83,7 @@ fn fill_draft(draft: io.File, source: Replica, path: Str, seen: Stamp) -> Entry 
 
   draft.sync()
   stamp = Stamp.of(file_details.metadata_of(draft))
-  Entry { is_folder: false, stamp, is_settled: false, digest }
+  Entry { is_folder: false, stamp, born: tree.birth_of(draft.handle), is_settled: false, digest }
 }
 
 fn Replica.publish(
@@ -141,7 +141,9 @@ pub fn Replica.make_folder(self, path: Str, source: Replica, like: Str) -> Entry
   @check_unrestricted(names.parent(path))
   mode = source.mode_of(like) | 0o700
   @top.with_parent(path, (folder, name) => folder.make_folders(name, mode: mode, durable: false))
-  Entry { is_folder: true, stamp: Stamp.of(@metadata_of(path)), is_settled: true }
+  made = @top.subfolder(path)
+  stamp = Stamp.of(file_details.metadata_of(made))
+  Entry { is_folder: true, stamp, born: tree.birth_of(made.handle), is_settled: true }
 }
 
 pub fn Replica.remove_empty_folder(self, path: Str) {

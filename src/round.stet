@@ -18,14 +18,12 @@ pub fn run(replicas: Both<Replica>) -> Holds {
   records = both(side => record.load(replicas.on(side)))
   agreed = record.agreed(records)
   var comparison = Comparison {
-    trees: both(side => scan.scan(replicas.on(side).top)),
+    trees: both(side => scan.scan(replicas.on(side).top, records.on(side).known_files())),
     expected: both(_ => copy agreed),
   }
 
   comparison.hold_unready()
-  for side in Side.all {
-    read_files(edit comparison, side, replicas.on(side), records.on(side))
-  }
+  for side in Side.all { read_files(edit comparison, side, replicas.on(side)) }
 
   take_steps(edit comparison, comparison.steps(), replicas)
 
@@ -34,11 +32,10 @@ pub fn run(replicas: Both<Replica>) -> Holds {
   comparison.holds
 }
 
-fn read_files(edit comparison: Comparison, side: Side, source: Replica, saved: Record) {
-  known = saved.known_digests()
+fn read_files(edit comparison: Comparison, side: Side, source: Replica) {
   comparison.trees.on(side).entries.update_all((path, edit entry) => {
-    if entry.is_folder or comparison.holds.covers(path) { return }
-    entry.digest = (known.get(entry.stamp) else source.read(path, entry.stamp, _ => {})) catch e {
+    if entry.is_folder or entry.digest is not none or comparison.holds.covers(path) { return }
+    entry.digest = source.read(path, entry.stamp, _ => {}) catch e {
       if tasks.is_canceled() { fail e }
       comparison.holds.add(side, path, Reason.of(e.reason))
       return
@@ -67,7 +64,7 @@ fn take_step(edit comparison: Comparison, step: Step, replicas: Both<Replica>) {
   var written: Entry? = none, labeled: Text? = none
   match action {
     :copy_file(occupant) => {
-      seen = comparison.trees.on(side.other()).entries.get(path) else panic("a copy has a source")
+      seen = comparison.trees.on(side.other()).entry(path)
       copied = target.copy_from(source, path, seen.stamp, occupant)
       (written, labeled) = (copied.entry, copied.kept)
     }

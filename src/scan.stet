@@ -12,46 +12,60 @@ pub const settle_time = 1s
 // FAT keeps its times in steps of 2 s.
 const coarse_settle_time = 3s
 
+type Scan { known: Map<Stamp, Entry>, found: Tree = Tree {}, to_visit: List<Text> = [] }
+
 // Fails only if the top can't be read, or the task is canceled.
-pub fn scan(top: io.Folder) -> Tree {
-  var found = Tree {}, to_visit = List<Text>()
-  add_folder(edit found, top, "", edit to_visit)
-  while to_visit.pop() is some(path) {
-    add_folder(edit found, top.subfolder(path), path, edit to_visit) catch e {
+pub fn scan(top: io.Folder, take known: Map<Stamp, Entry> = Map()) -> Tree {
+  var progress = Scan { known }
+  progress.add_folder(top, "")
+  while progress.to_visit.pop() is some(path) {
+    progress.add_folder(top.subfolder(path), path) catch e {
       if e.reason is :canceled { fail e }
-      found.skipped[path] = Reason.of(e.reason)
+      progress.found.skipped[path] = Reason.of(e.reason)
     }
   }
 
-  found
+  progress.found
 }
 
-fn add_folder(edit found: Tree, folder: io.Folder, path: Str, edit to_visit: List<Text>) {
+fn Scan.add_folder(edit self, folder: io.Folder, path: Str) {
   listing = folder.list_names()
   if listing.has(names.marker) {
-    found.skipped[path] = :restricted
+    @found.skipped[path] = :restricted
     return
   }
 
   // This comes after the listing, so that a change during it leaves the folder unsettled.
-  _ = found.entries.put(path, entry_for(file_details.metadata_of(folder)))
+  own = entry_for(file_details.metadata_of(folder), tree.birth_of(folder.handle))
+  _ = @found.entries.put(path, own)
   for name in listing {
     below = names.join(path, name)
     if below == names.record_folder { continue }
     match file_details.metadata_in(folder, name) {
-      none => found.skipped[below] = :changing
-      some(_) if name == names.record_folder => found.skipped[below] = :special
-      some(metadata) if metadata.kind is :file => _ = found.entries.put(below, entry_for(metadata))
-      some(metadata) if metadata.kind is :folder => to_visit.push(below)
-      some(_) => found.skipped[below] = :special
+      none => @found.skipped[below] = :changing
+      some(_) if name == names.record_folder => @found.skipped[below] = :special
+      some(metadata) if metadata.kind is :file => {
+        _ = @found.entries.put(below, @file_entry(folder, name, metadata))
+      }
+      some(metadata) if metadata.kind is :folder => @to_visit.push(below)
+      some(_) => @found.skipped[below] = :special
     }
   }
 }
 
-fn entry_for(metadata: unix.Metadata) -> Entry {
+fn Scan.file_entry(self, folder: io.Folder, name: Str, metadata: unix.Metadata) -> Entry {
+  if @known.get(Stamp.of(metadata)) is some(entry) { return entry }
+
+  // A file that can't be opened is reported when it's read.
+  born = tree.birth_of(folder.open(name).handle) catch _ { none }
+  entry_for(metadata, born)
+}
+
+fn entry_for(metadata: unix.Metadata, born: Int?) -> Entry {
   Entry {
     is_folder: metadata.kind is :folder,
     stamp: Stamp.of(metadata),
+    born,
     is_settled: has_settled(metadata.changed, Clock.now()),
   }
 }

@@ -23,10 +23,16 @@ pub fn Stamp.is_unedited_since(self, earlier: Stamp) -> Bool {
 pub data Entry {
   is_folder: Bool,
   stamp: Stamp,
+  born: Int? = none,  // Its time of creation tells it from a later one that reuses its inode.
   // Whether it had been left alone for a while. If not, someone may be partway through a change,
   // and another write could still leave the same stamp.
   is_settled: Bool,
   digest: Digest? = none,  // This is none for a folder, and for a file that hasn't been read.
+}
+
+// Returns none on a disk that doesn't keep such times.
+pub fn birth_of(handle: system.OpenFile) -> Int? {
+  if unix.FileInfo.id_of(handle) is :ok(identity) { identity.created } else { none }
 }
 
 pub fn Entry.content(self) -> Content {
@@ -45,4 +51,8 @@ pub data Tree {
 // The paths of all the entries below a folder other than the top, in order.
 pub fn Tree.below(self, folder: Str) -> List<Text> {
   sorted.with_prefix(@entries.iter(), "{folder}/").map((path, _) => copy path)
+}
+
+pub fn Tree.entry(self, path: Str) -> Entry {
+  @entries.get(path) else panic("this path came from the tree")
 }
