@@ -22,6 +22,10 @@ pub fn parent(path: Str) -> Str {
 
 pub fn last(path: Str) -> Str { path.cut_last('/').1 else path }
 
+pub fn is_below(path: Str, folder: Str) -> Bool {
+  path.strip_prefix(folder)?.starts_with("/") == true
+}
+
 // Returns the paths on the way down to `path`, which is the last of them. The top isn't one.
 pub fn lineage(path: Str) -> List<Str> {
   var paths = List<Str>(), rest = path[..]

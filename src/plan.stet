@@ -27,7 +27,9 @@ pub data Step { side: Side, path: Text, action: Action }
 pub fn Comparison.hold_unready(edit self) {
   for side in Side.all {
     for path, reason in @trees.on(side).skipped { @holds.add(side, path, reason) }
-    for path in @unsettled_paths(side) { @wait_for(side, path) }
+    for path in @unsettled_paths(side) {
+      if @unit_of_waiting(path) is some(unit) { @holds.add(side, unit, :changing) }
+    }
   }
 }
 
@@ -48,12 +50,11 @@ fn Comparison.unsettled_paths(self, side: Side) -> List<Text> {
   paths
 }
 
+// Returns what has to wait while `path` is changing, which is nothing if it's a shared folder.
 // A folder that's arriving or leaving waits as a whole. That keeps a restricted one from being
 // copied while `cp -r` has yet to write its marker, or `rm -r` has already removed it.
-pub fn Comparison.wait_for(edit self, side: Side, path: Str) {
-  if names.lineage(path).first_where(above => not @is_shared_folder(above)) is some(outermost) {
-    @holds.add(side, outermost, :changing)
-  }
+pub fn Comparison.unit_of_waiting(self, path: Str) -> Text? {
+  names.lineage(path).first_where(above => not @is_shared_folder(above))
 }
 
 fn Comparison.is_shared_folder(self, path: Str) -> Bool {

@@ -6,7 +6,6 @@ import bytes { Bytes }
 import io
 import ./names
 import ./replica { Replica }
-import ./sides { Both }
 import ./tree { Entry, Stamp }
 import ./verdict { Content, Digest }
 
@@ -31,13 +30,9 @@ pub fn Record.save(self, side: Replica) {
   side.top.save(record_path, bytes.encode(self))
 }
 
-pub fn agreed(records: Both<Record>) -> Map<Text, Content> {
-  var contents = Map<Text, Content>()
-  for path, entry in records.left.entries {
-    if records.right.content_at(path) == entry.content() { contents[path] = entry.content() }
-  }
-
-  contents
+// The part of this record that the other side's bears out.
+pub fn Record.agreed_with(self, other: Record) -> Record {
+  Record { entries: @entries.filter((path, entry) => other.content_at(path) == entry.content()) }
 }
 
 pub fn Record.content_at(self, path: Str) -> Content { @entries.get(path)?.content() else :absent }

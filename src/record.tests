@@ -1,6 +1,5 @@
 import system { FakeDisk, FakeLog, FileTime }
 import ./replica { Replica }
-import ./sides { Both }
 import ./staff { here }
 import ./tree { Entry, Stamp }
 
@@ -25,7 +24,7 @@ test "a record reads back, and a missing or damaged one agrees to nothing" {
 test "only what both records say is agreed" {
   left = Record { entries: Map.of_pairs([("a", file(1)), ("b", file(2)), ("c", file(3))]) }
   right = Record { entries: Map.of_pairs([("a", file(1)), ("b", file(9)), ("d", file(4))]) }
-  expect agreed(Both { left, right }).keys() == ["a"]
+  expect left.agreed_with(right).entries.keys() == ["a"]
 }
 
 test "a stamp that hadn't settled doesn't stand for its file's contents" {

@@ -150,3 +150,19 @@ pub fn Replica.remove_empty_folder(self, path: Str) {
   @check_unrestricted(names.parent(path))
   if not @top.remove_folder_if_empty(path, durable: false) { fail @top.error(path, :changed) }
 }
+
+// Renames what the scan saw at `from`, unless that would replace something or move a restricted
+// folder.
+pub fn Replica.rename(self, from: Str, to: Str, seen: Entry) {
+  @check_unrestricted(names.parent(from))
+  @check_unrestricted(names.parent(to))
+  if @metadata_of(from).inode != seen.stamp.inode or (seen.is_folder and @has_marker_below(from)) {
+    fail @top.error(from, :changed)
+  }
+
+  @top.rename_new(from, to, durable: false)
+}
+
+fn Replica.has_marker_below(self, folder: Str) -> Bool {
+  @top.walk(folder, _ => true).any(found => names.last(found.name) == names.marker)
+}

@@ -7,29 +7,58 @@ import ./holds { Holds, Reason }
 import ./names
 import ./plan { Comparison, Step }
 import ./record { Record }
+import ./renames
 import ./replica { Replica }
 import ./scan
 import ./sides { Both, Side, both }
+import ./trail { Trail, Whereabouts }
 import ./tree { Entry }
 import ./verdict { Content }
 
 // Returns what it had to leave alone. A failure at one path only holds that path.
 pub fn run(replicas: Both<Replica>) -> Holds {
   records = both(side => record.load(replicas.on(side)))
-  agreed = record.agreed(records)
-  var comparison = Comparison {
-    trees: both(side => scan.scan(replicas.on(side).top, records.on(side).known_files())),
-    expected: both(_ => copy agreed),
+  agreed = both(side => records.on(side).agreed_with(records.on(side.other())))
+  trees = both(side => scan.scan(replicas.on(side).top, records.on(side).known_files()))
+  trails = both(side => Trail.new(agreed.on(side).entries, trees.on(side)))
+
+  renamed = renames.carry(replicas, trees, trails)
+  whereabouts = trail.whereabouts(renamed.trails, agreed.left.entries.keys())
+  expected = both(side => expected_contents(side, agreed.on(side), whereabouts))
+  var comparison = Comparison { trees: take renamed.trees, expected }
+  comparison.hold_unready()
+  for origin, reason in renamed.postponed {
+    hold_rename(edit comparison, whereabouts[origin], reason)
   }
 
-  comparison.hold_unready()
   for side in Side.all { read_files(edit comparison, side, replicas.on(side)) }
 
   take_steps(edit comparison, comparison.steps(), replicas)
 
-  next = both(side => next_record(comparison, side, records.on(side), agreed))
+  next = both(side => next_record(comparison, side, agreed.on(side), whereabouts))
   as_cleanup(() => save_records(replicas, records, next))
   comparison.holds
+}
+
+fn expected_contents(
+  side: Side,
+  agreed: Record,
+  whereabouts: Map<Text, Whereabouts>,
+) -> Map<Text, Content> {
+  var expected = Map<Text, Content>()
+  for origin, entry in agreed.entries {
+    Whereabouts { path, places } = whereabouts[origin]
+    if places.on(side) == path { expected[path] = entry.content() }
+  }
+
+  expected
+}
+
+fn hold_rename(edit comparison: Comparison, renamed: Whereabouts, reason: Reason) {
+  for side in Side.all {
+    place = renamed.places.on(side) else panic("both sides have what's being renamed")
+    comparison.holds.add(side, comparison.unit_of_waiting(place) else place, reason)
+  }
 }
 
 fn read_files(edit comparison: Comparison, side: Side, source: Replica) {
@@ -102,14 +131,15 @@ fn take_step(edit comparison: Comparison, step: Step, replicas: Both<Replica>) {
 fn next_record(
   comparison: Comparison,
   side: Side,
-  saved: Record,
-  agreed: Map<Text, Content>,
+  agreed: Record,
+  whereabouts: Map<Text, Whereabouts>,
 ) -> Record {
   var entries = Map<Text, Entry>()
-  for path, _ in agreed {
-    if comparison.holds.covers(path) and not comparison.holds.restricts(path) {
-      entries[path] = saved.entries[path]
-    }
+  for origin, entry in agreed.entries {
+    Whereabouts { path, places } = whereabouts[origin]
+    paths: [Str; 3] = [path, places.left else path, places.right else path]
+    is_held = paths.any(one => comparison.holds.covers(one))
+    if is_held and not paths.any(one => comparison.holds.restricts(one)) { entries[path] = entry }
   }
 
   theirs = comparison.trees.on(side.other()).entries

@@ -34,6 +34,11 @@ pub fn contents(top: Str) -> List<Text> {
   })
 }
 
+pub fn rename(from: Str, to: Str) {
+  make_folder(names.parent(to))
+  here().rename(from, to)
+}
+
 pub fn delete(path: Str) { here().remove_tree(path) }
 
 pub fn replicas() -> Both<Replica> {

@@ -3,6 +3,7 @@
 //
 // A thing's *origin* is the path that it had in the agreed state, and its *place* is where it is.
 import ./names
+import ./sides { Both, both }
 import ./tree { Entry, Tree }
 
 pub type Trail { places: Map<Text, Text>, origins: Map<Text, Text> }
@@ -80,4 +81,35 @@ fn Trail.home(self, origin: Str) -> Text? {
 // The origins of the things that were themselves renamed or moved.
 pub fn Trail.moved(self) -> List<Text> {
   @places.filter_map((origin, place) => if @home(origin) == place { none } else { copy origin })
+}
+
+// Treats the thing as deleted, and what's in its place as new.
+pub fn Trail.forget(edit self, origin: Str) {
+  if @places.swap_remove(origin) is some(place) { @origins.swap_remove(place) }
+}
+
+// Follows one entry that the watcher has moved.
+pub fn Trail.relocate(edit self, from: Str, to: Str) {
+  if @origins.swap_remove(from) is some(origin) { @link(origin, to) }
+}
+
+// `path` is where the sides now agree that a thing belongs. Anywhere else it counts as new work,
+// which is why a rename wins over a deletion, and rival renames leave both names.
+pub data Whereabouts { path: Text, places: Both<Text?> }
+
+// Returns the whereabouts of each origin, once the renames have been carried.
+pub fn whereabouts(trails: Both<Trail>, origins: [Text]) -> Map<Text, Whereabouts> {
+  var all = Map<Text, Whereabouts>()
+  for origin in names.with_ancestors(origins) {
+    places = both(side => trails.on(side).place(origin))
+    path = if places.left is some(place) and places.right == place {
+      copy place
+    } else {
+      names.join(all.get(names.parent(origin))?.path else "", names.last(origin))
+    }
+
+    all[origin] = Whereabouts { path, places }
+  }
+
+  all
 }

@@ -3,6 +3,7 @@ import sorted { SortedMap }
 import system { FileTime }
 import unix
 import ./holds { Reason }
+import ./names
 import ./verdict { Content, Digest }
 
 // What the system says of a file without reading it. Any write moves `changed`, and no program can
@@ -55,4 +56,26 @@ pub fn Tree.below(self, folder: Str) -> List<Text> {
 
 pub fn Tree.entry(self, path: Str) -> Entry {
   @entries.get(path) else panic("this path came from the tree")
+}
+
+// Whether a folder has to stay where it is, since something in it is restricted or may be.
+pub fn Tree.is_pinned(self, folder: Str) -> Bool {
+  @skipped.any((path, reason) => reason is not :special and names.is_below(path, folder))
+}
+
+// Moves an entry and all that's below it, and returns the paths that those entries had.
+pub fn Tree.rename(edit self, from: Str, to: Str) -> List<Text> {
+  var paths = @below(from)
+  paths.push(from)
+  for path in paths {
+    entry = @entries.remove(path) else panic("this path came from the tree")
+    _ = @entries.put(names.moved(path, from, to), entry)
+  }
+
+  for path, reason in @skipped.filter((path, _) => names.is_below(path, from)) {
+    @skipped.swap_remove(path)
+    @skipped[names.moved(path, from, to)] = reason
+  }
+
+  paths
 }

@@ -1,0 +1,166 @@
+// Carries renames across before any contents are compared, so that an edit on one side meets its
+// file under the name that the other side gave it.
+//
+// A rename here never replaces anything. One that can't be made is left to the comparison, which
+// sees it as a new file and a deletion.
+import ./holds { Reason }
+import ./names
+import ./replica { Replica }
+import ./sides { Both, Side }
+import ./trail { Trail }
+import ./tree { Tree }
+
+pub type Renames {
+  pub trees: Both<Tree>,
+  pub trails: Both<Trail>,
+  pub postponed: Map<Text, Reason> = Map(),  // by origin, as the rest are
+  pending: Map<Text, Side> = Map(),          // the side where someone made the rename
+  rivals: Set<Text> = Set(),                 // renamed on both sides
+  ready: Deque<Text> = Deque(),
+  waiters: Map<Text, List<Text>> = Map(),  // the renames that this one is in the way of
+}
+
+type Obstacle = behind(origin: Text) | not_now(Reason) | impossible
+
+// A folder that a rename needs, and the one on the other side that it stands for.
+data Waypoint { path: Text, like: Text }
+
+// `side` is the one that has yet to make the move.
+data Move { side: Side, from: Text, to: Text, through: List<Waypoint> }
+
+pub fn carry(replicas: Both<Replica>, take trees: Both<Tree>, take trails: Both<Trail>) -> Renames {
+  var renames = Renames { trees, trails }
+  renames.rivals =
+    Set.of(renames.trails.left.moved()).intersection(Set.of(renames.trails.right.moved()))
+  for side in Side.all {
+    for origin in renames.trails.on(side).moved() { renames.add(origin, side) }
+  }
+
+  while not renames.pending.is_empty() {
+    match renames.ready.pop_front() {
+      some(origin) => if renames.pending.has(origin) { renames.attempt(origin, replicas) }
+      // They're all waiting for each other, as when two names were swapped.
+      none => renames.give_up(renames.first_in_the_way())
+    }
+  }
+
+  renames.report_rivals()
+  renames
+}
+
+fn Renames.add(edit self, origin: Str, mover: Side) {
+  is_known = @rivals.has(origin) or @pending.has(origin) or @postponed.has(origin)
+  if is_known or @trails.on(mover.other()).place(origin) is none { return }
+  @pending[origin] = mover
+  @ready.push_back(origin)
+}
+
+fn Renames.place(self, side: Side, origin: Str) -> Text {
+  @trails.on(side).place(origin) else panic("both sides have what's being renamed")
+}
+
+fn Renames.first_in_the_way(self) -> Text { @waiters.key_at(0) }
+
+fn Renames.attempt(edit self, origin: Str, replicas: Both<Replica>) {
+  move = @move_for(origin)
+  if move.from == move.to { return @finish(origin) }
+  match @obstacle(origin, move) {
+    some(:behind(other)) => @waiters.get_or_insert(other, []).push(origin)
+    some(:not_now(reason)) => @postpone(origin, reason)
+    some(:impossible) => @give_up(origin)
+    none => {
+      @make(move, replicas) catch e { return @postpone(origin, Reason.of(e.reason)) }
+      @finish(origin)
+    }
+  }
+}
+
+// The thing goes into the same folder as on the mover's side, whatever this side calls that.
+fn Renames.move_for(self, origin: Str) -> Move {
+  mover = @pending[origin]
+  (side, wanted) = (mover.other(), @place(mover, origin))
+  var folder = "", through = List<Waypoint>()
+  for like in names.lineage(names.parent(wanted)) {
+    if @trails.on(mover).origin(like) is some(known)
+        and @trails.on(side).place(known) is some(path) {
+      folder = path
+      through.clear()
+    } else {
+      folder = names.join(folder, names.last(like))
+      through.push(Waypoint { path: folder, like })
+    }
+  }
+
+  Move { side, from: @place(side, origin), to: names.join(folder, names.last(wanted)), through }
+}
+
+fn Renames.obstacle(self, origin: Str, move: Move) -> Obstacle? {
+  (mover, target) = (move.side.other(), @trees.on(move.side))
+
+  // This may be the first half of an editor's save.
+  renamed = @trees.on(mover).entry(@place(mover, origin))
+  if not renamed.is_folder and not renamed.is_settled { return :not_now(:changing) }
+  if renamed.is_folder and target.is_pinned(move.from) { return :impossible }
+
+  for path in names.lineage(move.to) {
+    if path == move.from or target.skipped.has(path) { return :impossible }
+    if @trails.on(move.side).origin(path) is some(other) {
+      if @pending.get(other) == mover { return :behind(other) }
+      if @postponed.get(other) is some(reason) { return :not_now(reason) }
+    }
+
+    entry = try target.entries.get(path)
+    if path == move.to or not entry.is_folder { return :impossible }
+  }
+
+  none
+}
+
+fn Renames.make(edit self, move: Move, replicas: Both<Replica>) {
+  (target, source) = (replicas.on(move.side), replicas.on(move.side.other()))
+  edit changed = @trees.on(move.side)
+  for folder in move.through {
+    if not changed.entries.has(folder.path) {
+      _ = changed.entries.put(folder.path, target.make_folder(folder.path, source, folder.like))
+    }
+  }
+
+  target.rename(move.from, move.to, changed.entry(move.from))
+  for path in changed.rename(move.from, move.to) {
+    @trails.on(move.side).relocate(path, names.moved(path, move.from, move.to))
+  }
+
+  Console.line("renamed {move.from} to {move.to} in {target.label}")
+}
+
+fn Renames.finish(edit self, origin: Str) {
+  @pending.swap_remove(origin)
+  for waiter in @waiters.swap_remove(origin) else [] { @ready.push_back(waiter) }
+}
+
+fn Renames.postpone(edit self, origin: Str, reason: Reason) {
+  @postponed[origin] = reason
+  @finish(origin)
+}
+
+// If a folder can't be moved whole, the things in it are moved one by one.
+fn Renames.give_up(edit self, origin: Str) {
+  mover = @pending[origin]
+  place = @place(mover, origin)
+  @finish(origin)
+  @trails.on(mover).forget(origin)
+  for path in @trees.on(mover).below(place) {
+    if names.parent(path) == place and @trails.on(mover).origin(path) is some(inside) {
+      @add(inside, mover)
+    }
+  }
+}
+
+fn Renames.report_rivals(self) {
+  for origin in @rivals {
+    (left, right) = (@place(:left, origin), @place(:right, origin))
+    if left != right {
+      Console.line("clash: {origin} is kept as both {left} and {right}")
+    }
+  }
+}

@@ -1,0 +1,110 @@
+import file_details
+import system { FakeDisk }
+import ./staff { catch_up, contents, delete, here, outcome, rename, run_round, save, share }
+
+with Fs, Disk, FileInfo, FileControl = FakeDisk.new()
+
+test "edits, new files and deletions follow a renamed folder" {
+  share(["spring/a", "spring/b", "spring/c"])
+  (mover, editor) = each(("studio", "gallery"), ("gallery", "studio"))
+  untouched = here().stat("{editor}/spring/c")
+  rename("{mover}/spring", "{mover}/past/2027")
+  save("{editor}/spring/a", "edit")
+  save("{editor}/spring/d", "new")
+  delete("{editor}/spring/b")
+  expect outcome() == ["past/2027/a=edit", "past/2027/c=old", "past/2027/d=new"]
+  expect here().stat("{editor}/past/2027/c") == untouched
+}
+
+test "a file and its folder can be renamed on different sides" {
+  share(["d/a", "b"])
+  rename("studio/d", "studio/e")
+  rename("gallery/d/a", "gallery/d/x")
+  rename("gallery/b", "gallery/d/b")
+  save("studio/e/a", "edit")
+  expect outcome() == ["e/b=old", "e/x=edit"]
+}
+
+test "two edits in a renamed folder clash under its new name" {
+  share(["d/a"])
+  rename("studio/d", "studio/e")
+  save("studio/e/a", "ours")
+  save("gallery/d/a", "theirs")
+  expect outcome() == ["e/a=ours", "e/a (conflict from gallery)=theirs"]
+}
+
+test "a rename wins over a deletion" {
+  share(["a", "d/b"])
+  for name in ["a", "d"] {
+    rename("studio/{name}", "studio/{name}2")
+    delete("gallery/{name}")
+  }
+
+  expect outcome() == ["a2=old", "d2/b=old"]
+}
+
+test "rival renames leave both names, and the same rename leaves one" {
+  share(["a", "b"])
+  for side in ["studio", "gallery"] {
+    rename("{side}/a", "{side}/{side}")
+    rename("{side}/b", "{side}/c")
+  }
+
+  expect outcome() == ["c=old", "gallery=old", "studio=old"]
+}
+
+test "an edit follows its file through a renumbering" {
+  share(["1", "2", "3"])
+  for number in reverse 1..4 { rename("studio/{number}", "studio/{number + 1}") }
+  save("gallery/1", "edit")
+  expect outcome() == ["2=edit", "3=old", "4=old"]
+}
+
+test "an edit follows its file when two folders swap names" {
+  share(["d/a", "e/b"])
+  for (from, to) in [("d", "t"), ("e", "d"), ("t", "e")] { rename("studio/{from}", "studio/{to}") }
+  save("gallery/d/a", "edit")
+  expect outcome() == ["d/b=old", "e/a=edit"]
+}
+
+test "two folders that are moved into each other both survive" {
+  share(["d/a", "e/b"])
+  rename("studio/d", "studio/e/d")
+  rename("gallery/e", "gallery/d/e")
+  expect outcome() == ["d/e/b=old", "d/e/d/a=old"]
+}
+
+test "a rename to a name that the other side has just used is a clash" {
+  share(["a"])
+  rename("studio/a", "studio/b")
+  save("gallery/b", "new")
+  expect outcome() == ["b=new", "b (conflict from studio)=old"]
+}
+
+test "a rename that fails is tried again" {
+  share(["d/a"])
+  rename("studio/d/a", "studio/b")
+  save("gallery/d/a", "edit")
+  file_details.chmod("gallery/d", 0o555)
+  expect run_round().all.any(hold => hold.reason == :failed(:denied))
+  file_details.chmod("gallery/d", 0o755)
+  expect outcome() == ["b=edit", "d/"]
+}
+
+test "a restricted folder stays where it is when the other side renames the one around it" {
+  share(["d/a", "d/e/b", "d/e/donors/.restricted"])
+  rename("gallery/d", "gallery/x")
+  save("studio/d/e/b", "edit")
+  catch_up()
+  expect contents("studio") == ["d/e/donors/.restricted=old", "x/a=old", "x/e/b=edit"]
+  expect contents("gallery") == ["d/e/", "x/a=old", "x/e/b=edit"]
+}
+
+test "a restricted folder stays restricted when its own side moves it, or moves a file in" {
+  share(["a", "d/b", "d/donors/.restricted"])
+  rename("studio/d", "studio/x")
+  rename("studio/a", "studio/x/donors/a")
+  catch_up()
+  expect contents("studio") == ["x/b=old", "x/donors/.restricted=old", "x/donors/a=old"]
+  expect contents("gallery") == ["x/b=old"]
+}
