@@ -1,3 +1,4 @@
+// alike watch FOLDER OTHER
 // alike sync FOLDER OTHER
 //
 // Keeps two folders alike, without discarding anyone's work.
@@ -6,13 +7,15 @@ import io
 import sockets
 import tasks
 import ./names
+import ./once
 import ./replica { Replica }
-import ./runner
 import ./sides { Both }
+import ./watcher
 
 // Keeps two folders alike. A folder that holds a file named .restricted stays where it is.
 type Command =
-  | sync(folder: cli.File, other: cli.File)  // make the folders alike, and exit
+  | watch(folder: cli.File, other: cli.File)  // keep the folders alike until stopped
+  | sync(folder: cli.File, other: cli.File)   // make the folders alike, and exit
 
 Command is cli.Cli
 
@@ -59,7 +62,11 @@ fn with_folders(left: Path, right: Path, work: fn(Both<Replica>) -> Bool fails i
 
 fn run(command: Command) -> u8 {
   match command {
-    :sync(left, right) => with_folders(left.path(), right.path(), runner.sync)
+    :watch(left, right) => with_folders(left.path(), right.path(), replicas => {
+      watcher.watch(Both { left: left.path(), right: right.path() }, replicas)
+      true
+    })
+    :sync(left, right) => with_folders(left.path(), right.path(), once.sync)
   }
 }
 

@@ -1,6 +1,8 @@
 // These tests run the real main on a simulated machine.
 import file_details
-import server/scenarios { CommandResult, main_host, read_file, run_command, wait, write_file }
+import server/scenarios {
+  CommandResult, main_host, read_file, run_command, start_command, wait, write_file,
+}
 import ./staff
 
 fn with_folders_that_differ(scene: fn()) {
@@ -46,5 +48,80 @@ test "folders that are missing, nested or the same are refused" with scenarios {
       "sync gallery {each("missing", "studio/a", "gallery/d", "./gallery", ".", "")}"
     )
     expect ran.exit_code == 2 and ran.stdout == ""
+  })
+}
+
+fn start_watcher() -> scenarios.HostProcess {
+  process = start_command("watch studio gallery")
+  wait(10s)
+  process
+}
+
+test "the watcher catches up, follows both sides, and carries each change once" with scenarios {
+  with_folders_that_differ(() => {
+    process = start_watcher()
+    caught_up = process.stdout()
+    expect read_file("gallery/a") == "1" and read_file("studio/d/b") == "2"
+
+    write_file("gallery/a", "3")
+    write_file("studio/d/b", "4")
+    wait(5s)
+    expect read_file("studio/a") == "3" and read_file("gallery/d/b") == "4"
+
+    wait(1m)
+    changes = main_host().edit_disk(disk => disk.changes_tried)
+    wait(5m)
+    expect main_host().edit_disk(disk => disk.changes_tried) == changes
+    expect process.stdout() == "{caught_up}copied a to studio\ncopied d/b to gallery\n"
+
+    process.signal(:term)
+    expect process.wait_for_exit(1s) == 143 and process.stderr() == ""
+  })
+}
+
+test "a file that's never quiet doesn't hold up the others" with scenarios {
+  with_folders_that_differ(() => {
+    _ = start_watcher()
+    write_file("studio/a", "edit")
+    for count in 0..20 {
+      write_file("studio/log", "{count}")
+      wait(500ms)
+    }
+
+    expect read_file("gallery/a") == "edit" and read_file("gallery/log") is none
+  })
+}
+
+test "a full disk is reported once, and the copy is made when there's room" with scenarios {
+  with_folders_that_differ(() => {
+    process = start_watcher()
+    write_file("studio/big", "x".repeat(50_000))
+    main_host().edit_disk(disk => { disk.free_bytes = 20_000 })
+    wait(5m)
+    main_host().edit_disk(disk => { disk.free_bytes = 1_000_000 })
+    wait(2m)
+    expect read_file("gallery/big")?.size == 50_000
+    expect process.stderr() == "alike: gallery/big: the disk is full\n"
+  })
+}
+
+test "a second copy of the program is refused" with scenarios {
+  with_folders_that_differ(() => {
+    _ = start_watcher()
+    stderr = "alike: another alike is using gallery\n"
+    expect run_command("sync gallery studio") == CommandResult { exit_code: 2, stderr }
+  })
+}
+
+test "the watcher stops, and deletes nothing, if a folder goes away" with scenarios {
+  with_folders_that_differ(() => {
+    process = start_watcher()
+    is_moved = each(true, false)
+    main_host().run_function(() => {
+      if is_moved { staff.rename("gallery", "attic/gallery") } else { staff.delete("gallery") }
+    })
+
+    expect process.wait_for_exit(10s) == 1
+    expect read_file("studio/a") == "1" and read_file("studio/d/b") == "2"
   })
 }

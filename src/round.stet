@@ -3,7 +3,7 @@
 // A round never asks who made a change, only whether contents differ from the record. That's how
 // echoes are recognized: the watcher's own writes are in the record before it looks again.
 import tasks
-import ./holds { Holds, Reason }
+import ./holds { Hold, Holds, Reason }
 import ./names
 import ./plan { Comparison, Step }
 import ./record { Record }
@@ -173,4 +173,15 @@ fn paths_to_sync(saved: Record, next: Record) -> List<Text> {
   }
 
   paths.keys().filter(path => path.is_empty() or next.entries.has(path))
+}
+
+pub fn report(hold: Hold, replicas: Both<Replica>) {
+  place = replicas.on(hold.side).top.name_of(hold.path)
+  match hold.reason {
+    :restricted => Console.line("restricted: {place}")
+    :special => Console.line("skipped: {place} isn't an ordinary file or folder")
+    :changing => Log.line("alike: {place}: still changing")
+    :failed(:busy) => Log.line("alike: {place}: in use, so it's left for later")
+    :failed(failure) => Log.line("alike: {place}: {failure}")
+  }
 }
