@@ -33,9 +33,19 @@ pub fn Replica.read(self, path: Str, seen: Stamp, use_chunk: fn([u8]) fails io.E
   file = @top.open(path)
   before = Stamp.of(file_details.metadata_of(file))
   if not before.is_unedited_since(seen) { fail file.error(:changed) }
-  digest = spares.digest_of(file, use_chunk)
-  if Stamp.of(file_details.metadata_of(file)) != before { fail file.error(:changed) }
+
+  // A chunk is checked before it's passed on, since it may have been written after a restriction.
+  digest = spares.digest_of(file, chunk => {
+    check_unchanged(file, before)
+    use_chunk(chunk)
+  })
+
+  check_unchanged(file, before)
   digest
+}
+
+fn check_unchanged(file: io.File, before: Stamp) {
+  if Stamp.of(file_details.metadata_of(file)) != before { fail file.error(:changed) }
 }
 
 // Copies a file from the other side. It appears whole or not at all.
@@ -56,7 +66,8 @@ pub fn Replica.copy_from(
     {
       entry = fill_draft(file, source, path, seen)
 
-      // A long copy leaves time for someone to mark a folder.
+      // A long copy leaves time for someone to mark a folder, or move it into a marked one.
+      if source.metadata_of(path).inode != seen.inode { fail source.top.error(path, :changed) }
       source.check_unrestricted(names.parent(path))
       @check_unrestricted(names.parent(path))
       Copied { kept: @publish(folder, draft, name, entry, occupant), entry }

@@ -19,7 +19,7 @@ import ./verdict { Content }
 pub fn run(replicas: Both<Replica>) -> Holds {
   records = both(side => record.load(replicas.on(side)))
   agreed = both(side => records.on(side).agreed_with(records.on(side.other())))
-  trees = both(side => scan.scan(replicas.on(side).top, records.on(side).known_files()))
+  trees = both(side => scan.scan(replicas.on(side), records.on(side).known_files()))
   trails = both(side => Trail.new(agreed.on(side).entries, trees.on(side)))
 
   renamed = renames.carry(replicas, trees, trails)
@@ -31,6 +31,7 @@ pub fn run(replicas: Both<Replica>) -> Holds {
     hold_rename(edit comparison, whereabouts[origin], reason)
   }
 
+  for side in Side.all { hold_unseen(edit comparison, side, whereabouts) }
   for side in Side.all { read_files(edit comparison, side, replicas.on(side)) }
 
   take_steps(edit comparison, comparison.steps(), replicas)
@@ -58,6 +59,16 @@ fn hold_rename(edit comparison: Comparison, renamed: Whereabouts, reason: Reason
   for side in Side.all {
     place = renamed.places.on(side) else panic("both sides have what's being renamed")
     comparison.holds.add(side, comparison.unit_of_waiting(place) else place, reason)
+  }
+}
+
+// What seems to be gone from a side may only be in a part that the scan missed.
+fn hold_unseen(edit comparison: Comparison, side: Side, whereabouts: Map<Text, Whereabouts>) {
+  if not comparison.trees.on(side).has_gaps() { return }
+  for _, thing in whereabouts {
+    if thing.places.on(side) is none and thing.places.on(side.other()) is some(place) {
+      comparison.holds.add(side, comparison.unit_of_waiting(place) else place, :changing)
+    }
   }
 }
 

@@ -1,10 +1,13 @@
 // Lists a side. It follows no link, and looks no further into a restricted folder than its marker.
+// On the way, it finishes or undoes whatever an interrupted round left there.
 import file_details
 import io
 import system { FileTime }
 import unix
 import ./holds { Reason }
 import ./names
+import ./replica { Replica }
+import ./spares
 import ./tree { Entry, Stamp, Tree }
 
 pub const settle_time = 1s
@@ -12,14 +15,14 @@ pub const settle_time = 1s
 // FAT keeps its times in steps of 2 s.
 const coarse_settle_time = 3s
 
-type Scan { known: Map<Stamp, Entry>, found: Tree = Tree {}, to_visit: List<Text> = [] }
+type Scan { label: Str, known: Map<Stamp, Entry>, found: Tree = Tree {}, to_visit: List<Text> = [] }
 
 // Fails only if the top can't be read, or the task is canceled.
-pub fn scan(top: io.Folder, take known: Map<Stamp, Entry> = Map()) -> Tree {
-  var progress = Scan { known }
-  progress.add_folder(top, "")
+pub fn scan(side: Replica, take known: Map<Stamp, Entry> = Map()) -> Tree {
+  var progress = Scan { label: side.label, known }
+  progress.add_folder(side.top, "")
   while progress.to_visit.pop() is some(path) {
-    progress.add_folder(top.subfolder(path), path) catch e {
+    progress.add_folder(side.top.subfolder(path), path) catch e {
       if e.reason is :canceled { fail e }
       progress.found.skipped[path] = Reason.of(e.reason)
     }
@@ -33,6 +36,11 @@ fn Scan.add_folder(edit self, folder: io.Folder, path: Str) {
   if listing.has(names.marker) {
     @found.skipped[path] = :restricted
     return
+  }
+
+  if listing.any(spares.is_temporary) {
+    for name in listing.filter(spares.is_temporary) { spares.tidy(folder, name, @label) }
+    return @add_folder(folder, path)
   }
 
   // This comes after the listing, so that a change during it leaves the folder unsettled.

@@ -1,19 +1,22 @@
 import file_details
 import system { FakeDisk, FileTime }
+import ./replica { Replica }
 import ./staff { here, save }
 
 with Fs, Disk, FileInfo, FileControl = FakeDisk.new()
 
+fn studio() -> Replica { Replica { top: here(), label: "studio" } }
+
 test "a scan finds files and folders, but not the record" {
   for path in ["a", "d/e/f", ".hidden", ".alike/record"] { save(path, "x") }
-  found = scan(here())
+  found = scan(studio())
   expect found.entries.keys() == ["", ".hidden", "a", "d", "d/e", "d/e/f"]
   expect found.skipped.is_empty()
 }
 
 test "a scan learns no name inside a restricted folder" {
   for path in ["d/private/.restricted", "d/private/a", "d/private/e/b"] { save(path, "x") }
-  found = scan(here())
+  found = scan(studio())
   expect found.entries.keys() == ["", "d"]
   expect found.skipped == Map.of_pairs([("d/private", :restricted)])
 }
@@ -22,7 +25,7 @@ test "a link or an unreadable folder is skipped, and isn't taken for missing" {
   save("d/a", "x")
   file_details.make_symlink("d", "link")
   file_details.chmod("d", 0)
-  expect scan(here()).skipped == Map.of_pairs([("link", :special), ("d", :failed(:denied))])
+  expect scan(studio()).skipped == Map.of_pairs([("link", :special), ("d", :failed(:denied))])
 }
 
 test "a change settles after a second, or three if the disk's clock is coarse" {

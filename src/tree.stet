@@ -58,6 +58,12 @@ pub fn Tree.entry(self, path: Str) -> Entry {
   @entries.get(path) else panic("this path came from the tree")
 }
 
+// Whether the scan missed a part that a later one may see. A folder that's denied doesn't count, or
+// lost+found would be a gap for good.
+pub fn Tree.has_gaps(self) -> Bool {
+  @skipped.any((_, reason) => reason.is_unfinished() and reason != :failed(:denied))
+}
+
 // Whether a folder has to stay where it is, since something in it is restricted or may be.
 pub fn Tree.is_pinned(self, folder: Str) -> Bool {
   @skipped.any((path, reason) => reason is not :special and names.is_below(path, folder))

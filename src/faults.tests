@@ -1,0 +1,126 @@
+// Interrupts the real main at each of its file operations, with a fault or with a person's save.
+import sim
+import server/scenarios { main_host, read_file, run_command, wait, write_file }
+import ./main as program
+import ./staff
+
+fn on_disk<R>(work: fn() -> R) -> R { main_host().run_function(work) }
+
+fn sync() -> Int {
+  wait(5s)
+  run_command("sync studio gallery").exit_code
+}
+
+// Starts with these files on both sides, then makes `changes`, and syncs the disk.
+fn with_changes(shared: [Str], changes: fn(), scene: fn()) {
+  scenarios.run(program.main, autostart: false, () => {
+    for path in shared {
+      for side in ["studio", "gallery"] { write_file("{side}/{path}", "old") }
+    }
+
+    expect sync() == 0
+    on_disk(changes)
+    on_disk(() => staff.here().sync_tree())
+    wait(5s)
+    scene()
+  })
+}
+
+fn outcome() -> List<Text> {
+  expect sync() == 0
+  studio = on_disk(() => staff.contents("studio"))
+  expect on_disk(() => staff.contents("gallery")) == studio
+  studio
+}
+
+test "whatever fails, an edit and a deletion are carried in the end" with scenarios {
+  with_changes(
+    ["a", "b"],
+    () => {
+      staff.save("studio/a", "edit")
+      staff.delete("gallery/b")
+    },
+    () => {
+      supports_swaps = each(true, false)
+      main_host().edit_disk(disk => { disk.supports_swaps = supports_swaps })
+      _ = simulate(() => run_command("sync studio gallery"))
+      expect outcome() == ["a=edit"]
+    },
+  )
+}
+
+test "whatever fails, two edits in a renamed folder both survive" with scenarios {
+  with_changes(
+    ["d/a"],
+    () => {
+      staff.rename("studio/d", "studio/e")
+      staff.save("gallery/d/a", "theirs")
+      staff.save("studio/e/a", "ours")
+    },
+    () => {
+      _ = simulate(() => run_command("sync studio gallery"))
+      expect outcome() == ["e/a=ours", "e/a (conflict from gallery)=theirs"]
+    },
+  )
+}
+
+const operations = 200
+
+// Pauses `sync` before one of its file operations, and runs `interruption` then, or else after it.
+fn interrupt_sync<R: Owned>(interruption: concurrent fn() -> R) -> R {
+  operation = each(1..=operations)
+  (_, interrupted) = sim.pause_at_file_operation(
+    operation,
+    1m,
+    () => run_command("sync studio gallery"),
+    _ => interruption(),
+  )
+
+  if operation == operations { expect interrupted is none }  // So no operation was left out.
+  interrupted else interruption()
+}
+
+test "a save survives at any moment of a replacement" with scenarios {
+  with_changes(
+    ["a"],
+    () => staff.save("studio/a", "edit"),
+    () => {
+      overwritten = interrupt_sync(() => {
+        seen = read_file("gallery/a")
+        write_file("gallery/a", "late")
+        seen
+      })
+
+      // Once the edit has arrived, a save over it is just the next edit.
+      texts = outcome().map(line => copy line.cut('=').1 else "").sorted().join(" ")
+      expect texts == if overwritten == "edit" { "late" } else { "edit late" }
+    },
+  )
+}
+
+test "a save survives at any moment of a deletion" with scenarios {
+  with_changes(
+    ["d/a"],
+    () => staff.delete("studio/d"),
+    () => {
+      interrupt_sync(() => write_file("gallery/d/a", "late"))
+      expect outcome() == ["d/a=late"]
+    },
+  )
+}
+
+test "what's written after a folder is marked stays there, whenever that happens" with scenarios {
+  with_changes(
+    ["d/a"],
+    () => staff.save("studio/d/a", "edit"),
+    () => {
+      interrupt_sync(() => {
+        for name in [".restricted", "a", "b"] { write_file("studio/d/{name}", "secret") }
+      })
+
+      expect sync() == 0
+      expect on_disk(() => staff.contents("gallery")) is ["d/a=old"] | ["d/a=edit"]
+      expect scenarios.count_writes_containing("secret") == 0
+    },
+  )
+}
