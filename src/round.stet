@@ -3,6 +3,7 @@
 // A round never asks who made a change, only whether contents differ from the record. That's how
 // echoes are recognized: the watcher's own writes are in the record before it looks again.
 import tasks
+import ./agreement { Agreement }
 import ./holds { Hold, Holds, Reason }
 import ./names
 import ./plan { Comparison, Step }
@@ -13,46 +14,31 @@ import ./scan
 import ./sides { Both, Side, both }
 import ./trail { Trail, Whereabouts }
 import ./tree { Entry }
-import ./verdict { Content }
 
 // Returns what it had to leave alone. A failure at one path only holds that path.
 pub fn run(replicas: Both<Replica>) -> Holds {
-  records = both(side => record.load(replicas.on(side)))
-  agreed = both(side => records.on(side).agreed_with(records.on(side.other())))
-  trees = both(side => scan.scan(replicas.on(side), records.on(side).known_files()))
+  saved = both(side => record.load(replicas.on(side)))
+  agreed = both(side => saved.on(side).agreed_with(saved.on(side.other())))
+  trees = both(side => scan.scan(replicas.on(side), saved.on(side).known_files()))
   trails = both(side => Trail.new(agreed.on(side).entries, trees.on(side)))
 
   renamed = renames.carry(replicas, trees, trails)
   whereabouts = trail.whereabouts(renamed.trails, agreed.left.entries.keys())
-  expected = both(side => expected_contents(side, agreed.on(side), whereabouts))
+  last = Agreement { saved, agreed, whereabouts }
+  expected = both(side => last.expected(side))
   var comparison = Comparison { trees: take renamed.trees, expected }
+
   comparison.hold_unready()
   for origin, reason in renamed.postponed {
-    hold_rename(edit comparison, whereabouts[origin], reason)
+    hold_rename(edit comparison, last.whereabouts[origin], reason)
   }
 
-  for side in Side.all { hold_unseen(edit comparison, side, whereabouts) }
+  for side in Side.all { hold_unseen(edit comparison, side, last.whereabouts) }
   for side in Side.all { read_files(edit comparison, side, replicas.on(side)) }
 
   take_steps(edit comparison, comparison.steps(), replicas)
-
-  next = both(side => next_record(comparison, side, agreed.on(side), whereabouts))
-  as_cleanup(() => save_records(replicas, records, next))
+  as_cleanup(() => last.renew(comparison, replicas))
   comparison.holds
-}
-
-fn expected_contents(
-  side: Side,
-  agreed: Record,
-  whereabouts: Map<Text, Whereabouts>,
-) -> Map<Text, Content> {
-  var expected = Map<Text, Content>()
-  for origin, entry in agreed.entries {
-    Whereabouts { path, places } = whereabouts[origin]
-    if places.on(side) == path { expected[path] = entry.content() }
-  }
-
-  expected
 }
 
 fn hold_rename(edit comparison: Comparison, renamed: Whereabouts, reason: Reason) {
@@ -135,55 +121,6 @@ fn take_step(edit comparison: Comparison, step: Step, replicas: Both<Replica>) {
   } else if labeled is none {
     Console.line("deleted {path} in {target.label}")
   }
-}
-
-// A held path keeps its old agreement. A restricted one loses it, so that deleting the other side's
-// old copy can't delete anything once the mark is lifted.
-fn next_record(
-  comparison: Comparison,
-  side: Side,
-  agreed: Record,
-  whereabouts: Map<Text, Whereabouts>,
-) -> Record {
-  var entries = Map<Text, Entry>()
-  for origin, entry in agreed.entries {
-    Whereabouts { path, places } = whereabouts[origin]
-    paths: [Str; 3] = [path, places.left else path, places.right else path]
-    is_held = paths.any(one => comparison.holds.covers(one))
-    if is_held and not paths.any(one => comparison.holds.restricts(one)) { entries[path] = entry }
-  }
-
-  theirs = comparison.trees.on(side.other()).entries
-  for (path, entry) in comparison.trees.on(side).entries.pairs() {
-    if path.is_empty() or comparison.holds.covers(path) { continue }
-    if theirs.get(path)?.content() == entry.content() { entries[path] = entry }
-  }
-
-  Record { entries }
-}
-
-// The disks are synced first. If a power cut undid something that the records count as agreed, that
-// would look like a person's change.
-fn save_records(replicas: Both<Replica>, saved: Both<Record>, next: Both<Record>) {
-  for side in Side.all {
-    replicas.on(side).top.sync_all(paths_to_sync(saved.on(side), next.on(side)))
-  }
-
-  for side in Side.all {
-    if next.on(side) != saved.on(side) { next.on(side).save(replicas.on(side)) }
-  }
-}
-
-fn paths_to_sync(saved: Record, next: Record) -> List<Text> {
-  var paths = Set<Text>()
-  for path in saved.entries.keys() + next.entries.keys() {
-    if saved.content_at(path) != next.content_at(path) {
-      paths.add(path)
-      paths.add(names.parent(path))
-    }
-  }
-
-  paths.keys().filter(path => path.is_empty() or next.entries.has(path))
 }
 
 pub fn report(hold: Hold, replicas: Both<Replica>) {
