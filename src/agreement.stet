@@ -1,10 +1,11 @@
 // The last agreed state as one round sees it, and how that round's work becomes the next one.
 import ./names
-import ./plan { Comparison }
+import ./plan { Comparison, Step }
 import ./record { Record }
 import ./replica { Replica }
 import ./sides { Both, Side, both }
 import ./trail { Whereabouts }
+import ./tree { Tree }
 import ./verdict { Content }
 
 pub data Agreement {
@@ -14,14 +15,42 @@ pub data Agreement {
 }
 
 // What a side would have at each path if nobody had changed it.
-pub fn Agreement.expected(self, side: Side) -> Map<Text, Content> {
+pub fn Agreement.expected(self, side: Side, found: Tree) -> Map<Text, Content> {
   var expected = Map<Text, Content>()
   for origin, entry in @agreed.on(side).entries {
     Whereabouts { path, places } = @whereabouts[origin]
-    if places.on(side) == path { expected[path] = entry.content() }
+    if places.on(side) == path and not @may_be_put_back(side, origin, found.entry(path)) {
+      expected[path] = entry.content()
+    }
   }
 
   expected
+}
+
+// If a round was cut off after it carried a change, someone may since have put the old contents
+// back. That's new work, though it matches the record.
+fn Agreement.may_be_put_back(self, side: Side, origin: Str, entry: tree.Entry) -> Bool {
+  if @agreed.on(side).superseded.has(origin) { return true }
+  if entry.is_folder or not @agreed.on(side.other()).superseded.has(origin) { return false }
+
+  // Inodes aren't compared, since some disks number them anew after a restart.
+  recorded = @agreed.on(side).entries[origin]
+  entry.born != recorded.born or entry.stamp.modified != recorded.stamp.modified
+}
+
+// Notes in the record of `source` that these steps are about to carry its changes across.
+pub fn Agreement.announce(edit self, source: Side, steps: [Step], folder: Replica) {
+  paths = Set.of(steps.map(step => copy step.path))
+  edit noted = @agreed.on(source).superseded
+  known = noted.size
+  for origin, thing in @whereabouts {
+    if paths.has(thing.path) { noted.add(origin) }
+  }
+
+  if noted.size > known {
+    @saved.on(source).superseded = noted
+    @saved.on(source).save(folder)
+  }
 }
 
 // Records what the sides agree on after a round. The disks are synced first, since if a power cut
@@ -47,6 +76,7 @@ fn Agreement.next_record(self, comparison: Comparison, side: Side) -> Record {
     paths: [Str; 3] = [path, places.left else path, places.right else path]
     if paths.any(one => holds.covers(one)) and not paths.any(one => holds.restricts(one)) {
       next.entries[path] = entry
+      if @agreed.on(side).superseded.has(origin) { next.superseded.add(path) }
     }
   }
 
@@ -54,6 +84,7 @@ fn Agreement.next_record(self, comparison: Comparison, side: Side) -> Record {
     if path.is_empty() or holds.covers(path) { continue }
     if trees.on(side.other()).entries.get(path)?.content() == entry.content() {
       next.entries[path] = entry
+      next.superseded.swap_remove(path)
     }
   }
 

@@ -64,6 +64,32 @@ test "whatever fails, two edits in a renamed folder both survive" with scenarios
   )
 }
 
+test "whatever fails, a deleted file that someone puts back stays" with scenarios {
+  with_changes(
+    ["a"],
+    () => staff.delete("studio/a"),
+    () => {
+      path = each("studio/a", "gallery/a")
+      _ = simulate(() => run_command("sync studio gallery"))
+      is_gone = read_file(path) is none
+      if is_gone { on_disk(() => staff.save(path, "old")) }
+      expect outcome().join(" ") == if is_gone { "a=old" } else { "" }
+    },
+  )
+}
+
+test "whatever fails, an edit that someone takes back isn't made again" with scenarios {
+  with_changes(
+    ["a"],
+    () => staff.save("studio/a", "edit"),
+    () => {
+      _ = simulate(() => run_command("sync studio gallery"))
+      write_file("studio/a", "old")
+      expect outcome().first() == "a=old"
+    },
+  )
+}
+
 const operations = 200
 
 // Pauses `sync` before one of its file operations, and runs `interruption` then, or else after it.

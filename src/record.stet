@@ -9,7 +9,8 @@ import ./replica { Replica }
 import ./tree { Entry, Stamp }
 import ./verdict { Content, Digest }
 
-pub data Record { entries: Map<Text, Entry> = Map() }
+// `superseded` has the paths where a change of this side's may have been carried across already.
+pub data Record { entries: Map<Text, Entry> = Map(), superseded: Set<Text> = Set() }
   where entries.all((_, entry) => entry.is_folder or entry.digest is not none)
 
 pub Record is Bytes { is_saved = true }
@@ -32,7 +33,10 @@ pub fn Record.save(self, side: Replica) {
 
 // The part of this record that the other side's bears out.
 pub fn Record.agreed_with(self, other: Record) -> Record {
-  Record { entries: @entries.filter((path, entry) => other.content_at(path) == entry.content()) }
+  Record {
+    ..self,
+    entries: @entries.filter((path, entry) => other.content_at(path) == entry.content()),
+  }
 }
 
 pub fn Record.content_at(self, path: Str) -> Content { @entries.get(path)?.content() else :absent }

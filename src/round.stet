@@ -24,8 +24,8 @@ pub fn run(replicas: Both<Replica>) -> Holds {
 
   renamed = renames.carry(replicas, trees, trails)
   whereabouts = trail.whereabouts(renamed.trails, agreed.left.entries.keys())
-  last = Agreement { saved, agreed, whereabouts }
-  expected = both(side => last.expected(side))
+  var last = Agreement { saved, agreed, whereabouts }
+  expected = both(side => last.expected(side, renamed.trees.on(side)))
   var comparison = Comparison { trees: take renamed.trees, expected }
 
   comparison.hold_unready()
@@ -36,7 +36,15 @@ pub fn run(replicas: Both<Replica>) -> Holds {
   for side in Side.all { hold_unseen(edit comparison, side, last.whereabouts) }
   for side in Side.all { read_files(edit comparison, side, replicas.on(side)) }
 
-  take_steps(edit comparison, comparison.steps(), replicas)
+  steps = comparison.steps()
+  for source in Side.all {
+    outgoing = steps.filter(step => step.side != source)
+    last.announce(source, outgoing, replicas.on(source)) catch e {
+      for step in outgoing { comparison.holds.add(source, step.path, Reason.of(e.reason)) }
+    }
+  }
+
+  take_steps(edit comparison, steps, replicas)
   as_cleanup(() => last.renew(comparison, replicas))
   comparison.holds
 }
