@@ -45,6 +45,7 @@ pub fn run(replicas: Both<Replica>) -> Holds {
   }
 
   take_steps(edit comparison, steps, replicas)
+  for side in Side.all { make_way(edit comparison, side, replicas.on(side)) }
   as_cleanup(() => last.renew(comparison, replicas))
   comparison.holds
 }
@@ -75,6 +76,17 @@ fn read_files(edit comparison: Comparison, side: Side, source: Replica) {
       return
     }
   })
+}
+
+// A file that has the name of the other side's restricted folder can only cross with a label.
+fn make_way(edit comparison: Comparison, side: Side, folder: Replica) {
+  for path, reason in comparison.trees.on(side.other()).skipped {
+    entry = comparison.trees.on(side).entries.get(path) else continue
+    if reason is not :restricted or entry.is_folder or not entry.is_settled { continue }
+    note_clash(edit comparison.holds, side, folder, path, folder.set_aside(path)) catch e {
+      comparison.holds.add(side, path, Reason.of(e.reason))
+    }
+  }
 }
 
 fn take_steps(edit comparison: Comparison, steps: [Step], replicas: Both<Replica>) {
@@ -117,18 +129,19 @@ fn take_step(edit comparison: Comparison, step: Step, replicas: Both<Replica>) {
 
   edit entries = comparison.trees.on(side).entries
   _ = if written is some(entry) { entries.put(path, entry) } else { entries.remove(path) }
-  if labeled is some(name) {
-    // The next round finds the labeled copy, and carries it like any new file.
-    kept = names.join(names.parent(path), name)
-    comparison.holds.add(side, kept, :changing)
-    Console.line("clash: {path} from {target.label} is kept as {kept}")
-  }
-
+  if labeled is some(name) { note_clash(edit comparison.holds, side, target, path, name) }
   if written is not none {
     Console.line("copied {path} to {target.label}")
   } else if labeled is none {
     Console.line("deleted {path} in {target.label}")
   }
+}
+
+// The next round finds the labeled copy, and carries it like any new file.
+fn note_clash(edit held: Holds, side: Side, folder: Replica, path: Str, labeled: Str) {
+  kept = names.join(names.parent(path), labeled)
+  held.add(side, kept, :changing)
+  Console.line("clash: {path} from {folder.label} is kept as {kept}")
 }
 
 pub fn report(hold: Hold, replicas: Both<Replica>) {

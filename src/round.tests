@@ -120,3 +120,10 @@ test "a link into a restricted folder carries nothing" {
   catch_up()
   expect contents("gallery").is_empty()
 }
+
+test "a file that's named like the other side's restricted folder crosses with a label" {
+  share(["donors/.restricted"])
+  save("gallery/donors", "mine")
+  catch_up()
+  expect contents("studio") == ["donors (conflict from gallery)=mine", "donors/.restricted=old"]
+}

@@ -1,0 +1,132 @@
+// Tries the rules in NOTES.md on random work. Every save writes a text that no other does, so each
+// piece of work can be followed without knowing how the watcher settles things.
+import io
+import system { FakeDisk }
+import tasks
+import ./round
+import ./staff { catch_up, contents }
+
+with Fs, Disk, FileInfo, FileControl = FakeDisk.new()
+
+type Room = studio | gallery
+type Name = a | b | c
+type Place = one(Name) | two(Name, Name) | three(Name, Name, Name)
+type Deed = save(Place) | delete(Place) | rename(Place, Place) | make_folder(Place)
+
+type Event =
+  | in_studio(Deed)
+  | in_gallery(Deed)
+  | restrict(Room, Place)
+  | watcher_looks(after_a_pause: Bool)
+
+fn Place.path(self, room: Room) -> Text {
+  match self {
+    :one(first) => "{room}/{first}"
+    :two(first, second) => "{room}/{first}/{second}"
+    :three(first, second, third) => "{room}/{first}/{second}/{third}"
+  }
+}
+
+// A deed that makes no sense, such as a save over a folder, does nothing.
+fn Deed.attempt(self, room: Room, text: Str) {
+  match self {
+    :save(place) => staff.save(place.path(room), text)
+    :delete(place) => staff.delete(place.path(room))
+    :rename(from, to) => staff.rename(from.path(room), to.path(room))
+    :make_folder(place) => staff.make_folder(place.path(room))
+  } catch io.Error(_) {}
+}
+
+fn start_alike() {
+  for path in ["a/a", "a/b/a", "a/b/b", "b/a", "b/c", "c"] { staff.save("studio/{path}", path) }
+  catch_up()
+}
+
+fn texts(lines: [Text]) -> Set<Text> {
+  Set.of(lines.filter_map(line => line.cut('=').1.map(text => copy text)))
+}
+
+fn restricted_folders(lines: [Text]) -> List<Text> {
+  lines.filter_map(line => line.strip_suffix(".restricted=").map(folder => copy folder))
+}
+
+fn is_in(line: Str, folders: [Text]) -> Bool { folders.any(folder => line.starts_with(folder)) }
+
+fn restricted_part(room: Room) -> List<Text> {
+  lines = contents(room.name)
+  lines.filter(line => is_in(line, restricted_folders(lines)))
+}
+
+fn open_part(room: Room) -> List<Text> {
+  lines = contents(room.name)
+  lines.filter(line => not is_in(line, restricted_folders(lines)))
+}
+
+// `owed` is the work that no person has deleted or saved over, and `public` is the work that has
+// been outside a restricted folder.
+type Witness { owed: Set<Text>, public: Set<Text> }
+
+fn Witness.watch_person(edit self, room: Room, deed: Deed, text: Str) {
+  before = contents(room.name)
+  deed.attempt(room, text)
+  after = contents(room.name)
+  @owed.retain(work => copies(after, work) >= copies(before, work))
+  if copies(after, text) > 0 { @owed.add(text) }
+  @public.add_all(texts(open_part(room)))
+}
+
+fn copies(lines: [Text], text: Str) -> Int { lines.count(line => line.ends_with("={text}")) }
+
+fn Witness.watch_watcher(self, work: fn() fails io.Error) {
+  restricted = Room.all.map(restricted_part)
+  had = Room.all.map(room => texts(contents(room.name)))
+  work()
+  has = Room.all.map(room => texts(contents(room.name)))
+  expect Room.all.map(restricted_part) == restricted
+  for index in 0..2 { expect @public.has_all(has[index].difference(had[index])) }
+  expect has[0].union(has[1]).has_all(@owed)
+}
+
+test "no work is lost, nothing restricted moves, and the sides end up alike" (events: List<Event>) {
+  start_alike()
+  var witness = Witness { owed: texts(contents("studio")), public: texts(contents("studio")) }
+  for number, event in events {
+    match event {
+      :in_studio(deed) => witness.watch_person(:studio, deed, "{number}")
+      :in_gallery(deed) => witness.watch_person(:gallery, deed, "{number}")
+      :restrict(room, place) => staff.save(
+        "{place.path(room)}/.restricted",
+        "",
+      ) catch io.Error(_) {}
+      :watcher_looks(after_a_pause) => {
+        if after_a_pause { _ = tasks.sleep(5s) }
+        witness.watch_watcher(() => { _ = round.run(staff.replicas()) })
+      }
+    }
+  }
+
+  witness.watch_watcher(catch_up)
+  (studio, gallery) = (contents("studio"), contents("gallery"))
+  apart = restricted_folders(studio + gallery)
+  for line in studio + gallery {
+    is_excused = is_in(line, apart) or apart.any(folder => folder.starts_with(line))
+    expect is_excused or (studio.has(line) and gallery.has(line))
+  }
+
+  catch_up()
+  expect (contents("studio"), contents("gallery")) == (studio, gallery)
+}
+
+test "if only one side works, the other becomes its exact copy" (
+  deeds: List<(Deed, Bool)>,
+  room: Room,
+) {
+  start_alike()
+  for number, (deed, is_then_synced) in deeds {
+    deed.attempt(room, "{number}")
+    if is_then_synced or number == deeds.size - 1 {
+      wanted = contents(room.name)
+      expect staff.outcome() == wanted
+    }
+  }
+}
