@@ -11,7 +11,6 @@ import ./verdict { Content, Digest }
 
 // `superseded` has the paths where a change of this side's may have been carried across already.
 pub data Record { entries: Map<Text, Entry> = Map(), superseded: Set<Text> = Set() }
-  where entries.all((_, entry) => entry.is_folder or entry.digest is not none)
 
 pub Record is Bytes { is_saved = true }
 
@@ -19,10 +18,15 @@ const record_path = "{names.record_folder}/record"
 
 pub fn load(side: Replica) -> Record {
   saved = side.top.read(record_path) catch io.Error { reason: :missing, .. } { return Record {} }
-  bytes.try_decode<Record>(saved) else {
-    Log.line("alike: {side.label}: the record is damaged, so every file counts as new")
-    Record {}
-  }
+  if bytes.try_decode<Record>(saved) is some(record) and record.is_whole() { return record }
+  Log.line("alike: {side.label}: the record is damaged, so every file counts as new")
+  Record {}
+}
+
+fn Record.is_whole(self) -> Bool {
+  @entries.all(
+    (path, entry) => not path.is_empty() and (entry.is_folder or entry.digest is not none)
+  )
 }
 
 // The record lists names that not everyone may see, so it's private.

@@ -18,9 +18,18 @@ pub data Copied { entry: Entry, kept: Text? }
 
 // Fails if `folder`, or any folder above it, is restricted by now.
 fn Replica.check_unrestricted(self, folder: Str) {
-  for above in [""] + names.lineage(folder) {
-    if @top.exists(names.join(above, names.marker)) { fail @top.error(above, :changed) }
+  check_unmarked(@top)
+  if folder.is_empty() { return }
+  var reached: io.Folder? = none
+  for name in folder.split('/') {
+    next = if reached is some(above) { above.subfolder(name) } else { @top.subfolder(name) }
+    check_unmarked(next)
+    reached = next
   }
+}
+
+fn check_unmarked(folder: io.Folder) {
+  if folder.exists(names.marker) { fail folder.error(names.marker, :changed) }
 }
 
 // What's written to an open file after it has been replaced would go to the wrong one.
