@@ -14,3 +14,19 @@
 5. An edit follows its file when the other side renames the file or its folder.
 6. A crash, a failing disk or a save at the wrong moment loses nobody's work.
 7. Once people stop, the two folders end up alike, however long the watcher was down.
+
+## Other rules
+- In a clash of two edits with the same time, the folder that's named first keeps the name.
+- A folder keeps its name against a file, even if the folder is restricted. The file gets the label.
+- A label has the last part of the side's path that differs from the other's, and the date in UTC. A number is added if that name is taken, and a long name is shortened to fit.
+- An edit inside a deleted folder brings back the folder, but not its untouched files. A rename of the folder brings back all of it.
+- Saving the same bytes again is no edit, and nor is a change of mode, owner or time.
+- If a file is renamed and a new one takes its name, as when an editor makes a backup, that's an edit and a new file.
+- A rename onto a name that's taken, or of a file with several hard links, is carried as a copy and a deletion. An edit on the other side then survives under the old name.
+- On a disk that keeps no times of creation, the same goes for a file that's both renamed and edited on one side.
+- Moving something into a restricted folder, or one that the watcher may not read, deletes the other side's untouched copy.
+- When a mark is lifted, the two sides' copies are merged as if they had never met.
+- The folders above a restricted one exist on both sides, so they come back empty if they're deleted.
+- A marker in a side's top folder restricts everything. One above the top isn't looked for.
+- A deletion waits until its folder has been still for a second, and while a read on its side is failing for a reason other than permissions. On a disk with coarse times, such as FAT, these waits are three seconds.
+- Names that begin with `.alike-draft-` or `.alike-spare-` are the watcher's own, and it removes or renames such files. Nothing named `.alike` is carried.
