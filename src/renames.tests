@@ -1,5 +1,6 @@
 import file_details
 import system { FakeDisk }
+import ./disks { Births }
 import ./staff { catch_up, contents, delete, here, outcome, rename, run_round, save, share }
 
 with Fs, Disk, FileInfo, FileControl = FakeDisk.new()
@@ -107,4 +108,24 @@ test "a restricted folder stays restricted when its own side moves it, or moves 
   catch_up()
   expect contents("studio") == ["x/b=old", "x/donors/.restricted=old", "x/donors/a=old"]
   expect contents("gallery") == ["x/b=old"]
+}
+
+test "a file that's renamed and written in place is known by its time of creation"
+    with FileInfo = Births.new(:with_births) {
+  share(["a"])
+  rename("studio/a", "studio/b")
+  save("gallery/a", "theirs")
+  staff.write_in_place("studio/b", "ours")
+  expect outcome() == ["b=ours", "b (conflict from gallery)=theirs"]
+}
+
+test "a new file that gets a deleted one's inode is no rename"
+    with FileInfo = Births.new(each(disks.Kind.all)) {
+  share(["a"])
+  inode = here().stat("studio/a")?.inode
+  save("gallery/a", "edit")
+  here().remove("studio/a")
+  staff.write_in_place("studio/b", "new")
+  expect here().stat("studio/b")?.inode == inode
+  expect outcome() == ["a=edit", "b=new"]
 }

@@ -3,6 +3,7 @@
 import io
 import system { FakeDisk }
 import tasks
+import ./disks { Births }
 import ./round
 import ./staff { catch_up, contents }
 
@@ -11,7 +12,13 @@ with Fs, Disk, FileInfo, FileControl = FakeDisk.new()
 type Room = studio | gallery
 type Name = a | b | c
 type Place = one(Name) | two(Name, Name) | three(Name, Name, Name)
-type Deed = save(Place) | delete(Place) | rename(Place, Place) | make_folder(Place)
+
+type Deed =
+  | save(Place)
+  | write_in_place(Place)
+  | delete(Place)
+  | rename(Place, Place)
+  | make_folder(Place)
 
 type Event =
   | in_studio(Deed)
@@ -31,6 +38,7 @@ fn Place.path(self, room: Room) -> Text {
 fn Deed.attempt(self, room: Room, text: Str) {
   match self {
     :save(place) => staff.save(place.path(room), text)
+    :write_in_place(place) => staff.write_in_place(place.path(room), text)
     :delete(place) => staff.delete(place.path(room))
     :rename(from, to) => staff.rename(from.path(room), to.path(room))
     :make_folder(place) => staff.make_folder(place.path(room))
@@ -87,7 +95,10 @@ fn Witness.watch_watcher(self, work: fn() fails io.Error) {
   expect has[0].union(has[1]).has_all(@owed)
 }
 
-test "no work is lost, nothing restricted moves, and the sides end up alike" (events: List<Event>) {
+test "no work is lost, nothing restricted moves, and the sides end up alike" (
+  events: List<Event>,
+  disk: disks.Kind,
+) with FileInfo = Births.new(disk) {
   start_alike()
   var witness = Witness { owed: texts(contents("studio")), public: texts(contents("studio")) }
   for number, event in events {
@@ -120,7 +131,8 @@ test "no work is lost, nothing restricted moves, and the sides end up alike" (ev
 test "if only one side works, the other becomes its exact copy" (
   deeds: List<(Deed, Bool)>,
   room: Room,
-) {
+  disk: disks.Kind,
+) with FileInfo = Births.new(disk) {
   start_alike()
   for number, (deed, is_then_synced) in deeds {
     deed.attempt(room, "{number}")

@@ -18,6 +18,14 @@ pub fn save(path: Str, text: Str) {
   here().save(path, text)
 }
 
+// Saves a file as `echo text > path` does, so that it keeps its inode.
+pub fn write_in_place(path: Str, text: Str) {
+  make_folder(names.parent(path))
+  file = here().open_to_write(path)
+  file.resize(0)
+  file.write_at(0, text)
+}
+
 // Lists all that's below a folder but the record: "path=text" for a file, and "path/" for an empty
 // folder. The date is left out of labels.
 pub fn contents(top: Str) -> List<Text> {
