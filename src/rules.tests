@@ -11,7 +11,10 @@ with Fs, Disk, FileInfo, FileControl = FakeDisk.new()
 
 type Room = studio | gallery
 type Name = a | b | c
-type Place = one(Name) | two(Name, Name) | three(Name, Name, Name)
+
+// Most names lead nowhere, so `existing` picks one of the things that are there, however it's
+// named.
+type Place = existing(u8) | one(Name) | two(Name, Name) | three(Name, Name, Name)
 
 type Deed =
   | save(Place)
@@ -24,14 +27,20 @@ type Event =
   | in_studio(Deed)
   | in_gallery(Deed)
   | restrict(Room, Place)
+  | lift_mark(Room, pick: u8)
   | watcher_looks(after_a_pause: Bool)
 
 fn Place.path(self, room: Room) -> Text {
   match self {
+    :existing(pick) => picked(staff.paths(room.name), pick) else "{room}/a"
     :one(first) => "{room}/{first}"
     :two(first, second) => "{room}/{first}/{second}"
     :three(first, second, third) => "{room}/{first}/{second}/{third}"
   }
+}
+
+fn picked(paths: [Text], pick: u8) -> Text? {
+  if paths.is_empty() { none } else { paths[pick % paths.size] }
 }
 
 // A deed that makes no sense, such as a save over a folder, does nothing.
@@ -55,7 +64,7 @@ fn texts(lines: [Text]) -> Set<Text> {
 }
 
 fn restricted_folders(lines: [Text]) -> List<Text> {
-  lines.filter_map(line => line.strip_suffix(".restricted=").map(folder => copy folder))
+  lines.filter_map(line => line.cut('=').0.strip_suffix(".restricted").map(folder => copy folder))
 }
 
 fn is_in(line: Str, folders: [Text]) -> Bool { folders.any(folder => line.starts_with(folder)) }
@@ -70,28 +79,35 @@ fn open_part(room: Room) -> List<Text> {
   lines.filter(line => not is_in(line, restricted_folders(lines)))
 }
 
-// `owed` is the work that no person has deleted or saved over, and `public` is the work that has
-// been outside a restricted folder.
-type Witness { owed: Set<Text>, public: Set<Text> }
+fn lift_mark(room: Room, pick: u8) {
+  folder = picked(restricted_folders(contents(room.name)), pick) else return
+  staff.delete("{room}/{folder}.restricted")
+}
 
-fn Witness.watch_person(edit self, room: Room, deed: Deed, text: Str) {
+// `owed` is the work that no person has deleted or saved over.
+type Witness { owed: Set<Text> }
+
+fn Witness.watch_person(edit self, room: Room, text: Str, work: fn() fails io.Error) {
   before = contents(room.name)
-  deed.attempt(room, text)
+  work() catch _ {}
   after = contents(room.name)
-  @owed.retain(work => copies(after, work) >= copies(before, work))
+  @owed.retain(earlier => copies(after, earlier) >= copies(before, earlier))
   if copies(after, text) > 0 { @owed.add(text) }
-  @public.add_all(texts(open_part(room)))
 }
 
 fn copies(lines: [Text], text: Str) -> Int { lines.count(line => line.ends_with("={text}")) }
 
 fn Witness.watch_watcher(self, work: fn() fails io.Error) {
   restricted = Room.all.map(restricted_part)
+  public = Room.all.map(room => texts(open_part(room)))
   had = Room.all.map(room => texts(contents(room.name)))
   work()
   has = Room.all.map(room => texts(contents(room.name)))
   expect Room.all.map(restricted_part) == restricted
-  for index in 0..2 { expect @public.has_all(has[index].difference(had[index])) }
+  for index in 0..2 {
+    expect public[1 - index].has_all(has[index].difference(had[index]))
+  }
+
   expect has[0].union(has[1]).has_all(@owed)
 }
 
@@ -100,15 +116,16 @@ test "no work is lost, nothing restricted moves, and the sides end up alike" (
   disk: disks.Kind,
 ) with FileInfo = Births.new(disk) {
   start_alike()
-  var witness = Witness { owed: texts(contents("studio")), public: texts(contents("studio")) }
+  var witness = Witness { owed: texts(contents("studio")) }
   for number, event in events {
+    text = "{number}"
     match event {
-      :in_studio(deed) => witness.watch_person(:studio, deed, "{number}")
-      :in_gallery(deed) => witness.watch_person(:gallery, deed, "{number}")
-      :restrict(room, place) => staff.save(
-        "{place.path(room)}/.restricted",
-        "",
-      ) catch io.Error(_) {}
+      :in_studio(deed) => witness.watch_person(:studio, text, () => deed.attempt(:studio, text))
+      :in_gallery(deed) => witness.watch_person(:gallery, text, () => deed.attempt(:gallery, text))
+      :restrict(room, place) => {
+        witness.watch_person(room, text, () => staff.save("{place.path(room)}/.restricted", text))
+      }
+      :lift_mark(room, pick) => witness.watch_person(room, text, () => lift_mark(room, pick))
       :watcher_looks(after_a_pause) => {
         if after_a_pause { _ = tasks.sleep(5s) }
         witness.watch_watcher(() => { _ = round.run(staff.replicas()) })

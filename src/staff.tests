@@ -42,6 +42,12 @@ pub fn contents(top: Str) -> List<Text> {
   })
 }
 
+// The paths of all that's below a folder but the record, each starting with `top`.
+pub fn paths(top: Str) -> List<Text> {
+  found = here().walk(top, below => below != names.record_folder)
+  found.filter(entry => entry.name != names.record_folder).map(entry => names.join(top, entry.name))
+}
+
 pub fn rename(from: Str, to: Str) {
   make_folder(names.parent(to))
   here().rename(from, to)
@@ -72,8 +78,8 @@ pub fn catch_up() {
 }
 
 // Gives both sides these files, each holding "old".
-pub fn share(paths: [Str]) {
-  for path in paths { save("studio/{path}", "old") }
+pub fn share(files: [Str]) {
+  for path in files { save("studio/{path}", "old") }
   catch_up()
 }
 
