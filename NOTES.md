@@ -4,6 +4,7 @@
 - **How is a folder marked as restricted?** The spec doesn't say. Here it holds something named `.restricted`.
 - **Does "stay where they are" also forbid a move on the folder's own side?** Here it does. If the other side renames or deletes the folder around a restricted one, everything else follows, and the restricted folder keeps its path.
 - **Should marking a folder take back the copy that the other side already has?** Here it doesn't, since that could discard work. The old copy is left alone.
+- **Is a file restricted if it has one hard link inside a restricted folder and another outside?** Here it is, since a leak can't be undone. The outer name is reported and left alone. So is any file with a name that the watcher can't find, while some folder on its side can't be searched.
 - **Is a rename someone's work?** Here it is. It wins over a deletion, and if the two sides give one thing different names, it's kept under both, with no label.
 
 ## Rules that must always hold

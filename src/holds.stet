@@ -3,7 +3,12 @@ import system { FsError }
 import ./names
 import ./sides { Side }
 
-pub type Reason = restricted | special | changing | failed(FsError)
+pub type Reason =
+  | restricted
+  | linked  // a file that has another name in a restricted folder, or may have
+  | special
+  | changing
+  | failed(FsError)
 
 // Some failures only say that a person got there first.
 pub fn Reason.of(failure: FsError) -> Reason {
@@ -12,8 +17,8 @@ pub fn Reason.of(failure: FsError) -> Reason {
 
 // Whether there's work left that a later round may manage.
 pub table Reason.is_unfinished(self) -> Bool {
-  :restricted or :special => false
-  :changing or :failed(_) => true
+  :restricted or :linked or :special => false
+  :changing or :failed(_)            => true
 }
 
 pub data Hold { side: Side, path: Text, reason: Reason }

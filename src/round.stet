@@ -148,6 +148,7 @@ pub fn report(hold: Hold, replicas: Both<Replica>) {
   place = replicas.on(hold.side).top.name_of(hold.path)
   match hold.reason {
     :restricted => Console.line("restricted: {place}")
+    :linked => Console.line("skipped: {place} may have another name in a restricted folder")
     :special => Console.line("skipped: {place} isn't an ordinary file or folder")
     :changing => Log.line("alike: {place}: still changing")
     :failed(:busy) => Log.line("alike: {place}: in use, so it's left for later")

@@ -121,6 +121,32 @@ test "a link into a restricted folder carries nothing" {
   expect contents("gallery").is_empty()
 }
 
+test "a hard link to a restricted file carries nothing, until the mark is lifted" {
+  share(["a", "donors/.restricted"])
+  staff.link("studio/a", "studio/donors/2027/a")
+  staff.write_in_place("studio/donors/2027/a", "secret")
+  expect run_round().all.has(Hold { side: :left, path: "a", reason: :linked })
+  expect contents("gallery") == ["a=old"]
+  delete("studio/donors/.restricted")
+  expect outcome() == ["a=secret", "donors/2027/a=secret"]
+}
+
+test "a file with an unseen name waits while any folder can't be searched" {
+  share(["donors/.restricted", "donors/2027/a"])
+  staff.link("studio/donors/2027/a", "studio/a")
+  file_details.chmod(each("studio/donors", "studio/donors/2027"), 0)
+  catch_up()
+  expect contents("gallery").is_empty()
+}
+
+test "hard links that lead to nothing restricted are carried" {
+  share(["donors/.restricted"])
+  save("studio/a", "new")
+  staff.link("studio/a", each("backup/a", "studio/b"))
+  catch_up()
+  expect contents("gallery").has("a=new")
+}
+
 test "a file that's named like the other side's restricted folder crosses with a label" {
   share(["donors/.restricted"])
   save("gallery/donors", "mine")

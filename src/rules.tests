@@ -5,7 +5,7 @@ import system { FakeDisk }
 import tasks
 import ./disks { Births }
 import ./round
-import ./staff { catch_up, contents }
+import ./staff { catch_up, contents, here }
 
 with Fs, Disk, FileInfo, FileControl = FakeDisk.new()
 
@@ -21,6 +21,7 @@ type Deed =
   | write_in_place(Place)
   | delete(Place)
   | rename(Place, Place)
+  | link(Place, Place)
   | make_folder(Place)
 
 type Event =
@@ -50,6 +51,7 @@ fn Deed.attempt(self, room: Room, text: Str) {
     :write_in_place(place) => staff.write_in_place(place.path(room), text)
     :delete(place) => staff.delete(place.path(room))
     :rename(from, to) => staff.rename(from.path(room), to.path(room))
+    :link(from, to) => staff.link(from.path(room), to.path(room))
     :make_folder(place) => staff.make_folder(place.path(room))
   } catch io.Error(_) {}
 }
@@ -74,10 +76,23 @@ fn restricted_part(room: Room) -> List<Text> {
   lines.filter(line => is_in(line, restricted_folders(lines)))
 }
 
-fn open_part(room: Room) -> List<Text> {
-  lines = contents(room.name)
-  lines.filter(line => not is_in(line, restricted_folders(lines)))
+// Returns the files that have no name in a restricted folder, and then those that have one.
+fn files_by_secrecy(room: Room) -> (List<Text>, List<Text>) {
+  folders = restricted_folders(contents(room.name)).map(folder => "{room}/{folder}")
+  files = staff.paths(room.name).filter(path => here().stat(path)?.kind == :file)
+  secret = files.filter(path => is_in(path, folders)).map(inode)
+  (files.filter(path => not secret.has(inode(path))), files.filter(path => secret.has(inode(path))))
 }
+
+fn public_texts(room: Room) -> Set<Text> {
+  Set.of(files_by_secrecy(room).0.map(path => here().read_text(path)))
+}
+
+fn secret_files(room: Room) -> List<Text> {
+  files_by_secrecy(room).1.map(path => copy path.trim_prefix("{room}/"))
+}
+
+fn inode(path: Str) -> Int? { here().stat(path)?.inode }
 
 fn lift_mark(room: Room, pick: u8) {
   folder = picked(restricted_folders(contents(room.name)), pick) else return
@@ -99,7 +114,7 @@ fn copies(lines: [Text], text: Str) -> Int { lines.count(line => line.ends_with(
 
 fn Witness.watch_watcher(self, work: fn() fails io.Error) {
   restricted = Room.all.map(restricted_part)
-  public = Room.all.map(room => texts(open_part(room)))
+  public = Room.all.map(public_texts)
   had = Room.all.map(room => texts(contents(room.name)))
   work()
   has = Room.all.map(room => texts(contents(room.name)))
@@ -135,7 +150,8 @@ test "no work is lost, nothing restricted moves, and the sides end up alike" (
 
   witness.watch_watcher(catch_up)
   (studio, gallery) = (contents("studio"), contents("gallery"))
-  apart = restricted_folders(studio + gallery)
+  secret = Room.all.flat_map(secret_files).flat_map(path => ["{path}=", "{path}/"])
+  apart = restricted_folders(studio + gallery) + secret
   for line in studio + gallery {
     is_excused = is_in(line, apart) or apart.any(folder => folder.starts_with(line))
     expect is_excused or (studio.has(line) and gallery.has(line))

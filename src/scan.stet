@@ -1,10 +1,11 @@
-// Lists a side. It follows no link, and looks no further into a restricted folder than its marker.
+// Lists a side. It follows no link, and lists nothing that's in a restricted folder.
 // On the way, it finishes or undoes whatever an interrupted round left there.
 import file_details
 import io
 import system { FileTime }
 import unix
 import ./holds { Reason }
+import ./links { Links }
 import ./names
 import ./replica { Replica }
 import ./spares
@@ -15,7 +16,13 @@ pub const settle_time = 1s
 // FAT keeps its times in steps of 2 s.
 const coarse_settle_time = 3s
 
-type Scan { label: Str, known: Map<Stamp, Entry>, found: Tree = Tree {}, to_visit: List<Text> = [] }
+type Scan {
+  label: Str,
+  known: Map<Stamp, Entry>,
+  found: Tree = Tree {},
+  to_visit: List<Text> = [],
+  links: Links = Links.new(),
+}
 
 // Fails only if the top can't be read, or the task is canceled.
 pub fn scan(side: Replica, take known: Map<Stamp, Entry> = Map()) -> Tree {
@@ -26,6 +33,11 @@ pub fn scan(side: Replica, take known: Map<Stamp, Entry> = Map()) -> Tree {
       if e.reason is :canceled { fail e }
       progress.found.skipped[path] = Reason.of(e.reason)
     }
+  }
+
+  for path in progress.links.restricted_paths(side.top, progress.found) {
+    _ = progress.found.entries.remove(path)
+    progress.found.skipped[path] = :linked
   }
 
   progress.found
@@ -54,6 +66,7 @@ fn Scan.add_folder(edit self, folder: io.Folder, path: Str) {
       some(_) if name == names.record_folder => @found.skipped[below] = :special
       some(metadata) if metadata.kind is :file => {
         _ = @found.entries.put(below, @file_entry(folder, name, metadata))
+        @links.note(below, metadata)
       }
       some(metadata) if metadata.kind is :folder => @to_visit.push(below)
       some(_) => @found.skipped[below] = :special

@@ -1,4 +1,5 @@
 // What people do to the folders in tests, and what they then see there.
+import file_details
 import io
 import tasks
 import time
@@ -51,6 +52,11 @@ pub fn paths(top: Str) -> List<Text> {
 pub fn rename(from: Str, to: Str) {
   make_folder(names.parent(to))
   here().rename(from, to)
+}
+
+pub fn link(from: Str, to: Str) {
+  make_folder(names.parent(to))
+  file_details.make_hard_link_in(here(), from, to)
 }
 
 pub fn delete(path: Str) { here().remove_tree(path) }

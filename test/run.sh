@@ -24,3 +24,14 @@ ln -s .. studio/link
 test "$(grep -c '^skipped: ' out)" = 2
 test ! -e gallery/pipe
 test ! -e gallery/link
+
+mkdir studio/donors backup
+echo secret > studio/donors/gifts
+touch studio/donors/.restricted
+ln studio/donors/gifts studio/gifts
+echo public > studio/poster
+ln studio/poster backup/poster
+"$PROGRAM" sync studio gallery > out
+grep -qx 'skipped: studio/gifts may have another name in a restricted folder' out
+test ! -e gallery/gifts
+cmp studio/poster gallery/poster
