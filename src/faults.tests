@@ -150,3 +150,23 @@ test "what's written after a folder is marked stays there, whenever that happens
     },
   )
 }
+
+test "a restricted folder that takes a file's place keeps it, whenever that happens"
+    with scenarios {
+  with_changes(
+    ["a"],
+    () => staff.save("studio/a", "edit"),
+    () => {
+      supports_swaps = each(true, false)
+      main_host().edit_disk(disk => { disk.supports_swaps = supports_swaps })
+      interrupt_sync(() => on_disk(() => {
+        staff.delete("gallery/a")
+        staff.save("gallery/a/.restricted", "secret")
+      }))
+
+      expect sync() == 0
+      expect on_disk(() => staff.contents("gallery"))
+        == ["a (conflict from studio)=edit", "a/.restricted=secret"]
+    },
+  )
+}

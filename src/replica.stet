@@ -32,6 +32,11 @@ fn check_unmarked(folder: io.Folder) {
   if folder.exists(names.marker) { fail folder.error(names.marker, :changed) }
 }
 
+// A folder that has taken a file's place may be restricted, or hold one that is.
+fn check_is_file(folder: io.Folder, name: Str) {
+  if folder.stat(name)?.kind != :file { fail folder.error(name, :changed) }
+}
+
 // What's written to an open file after it has been replaced would go to the wrong one.
 fn Replica.check_closed(self, path: Str) {
   if @top.is_open_for_writing(path) == true { fail @top.error(path, :busy) }
@@ -74,6 +79,7 @@ pub fn Replica.copy_from(
     file = folder.create_new(draft, replacing, mode: source.mode_of(path) | 0o400)
     {
       entry = fill_draft(file, source, path, seen)
+      file.close()  // A file that's open for writing can't be swapped back out.
 
       // A long copy leaves time for someone to mark a folder, or move it into a marked one.
       if source.metadata_of(path).inode != seen.inode { fail source.top.error(path, :changed) }
@@ -125,16 +131,26 @@ fn Replica.publish(
     :rival => {}
   }
 
+  check_is_file(folder, name)
   spare = spares.spare_name(name, expendable)
   folder.rename_new(draft, spare, durable: false)
-  if not folder.swap(spare, name, durable: false) {
-    // This disk can't swap, so the name is free for a moment.
-    folder.rename_new(spare, draft, durable: false)
-    folder.rename_new(name, spare, durable: false)
-    folder.rename_new(draft, name, durable: false)
-  }
+  exchange(folder, spare, name, draft)
 
-  spares.dispose(folder, spare, @label)
+  // A folder that has only just taken the name gets it back.
+  is_folder = folder.stat(spare)?.kind == :folder
+  if is_folder { exchange(folder, spare, name, draft) }
+  kept = spares.dispose(folder, spare, @label)
+  if is_folder { fail folder.error(name, :changed) }
+  kept
+}
+
+fn exchange(folder: io.Folder, spare: Str, name: Str, free_name: Str) {
+  if folder.swap(spare, name, durable: false) { return }
+
+  // This disk can't swap, so the name is free for a moment.
+  folder.rename_new(spare, free_name, durable: false)
+  folder.rename_new(name, spare, durable: false)
+  folder.rename_new(free_name, name, durable: false)
 }
 
 // Removes a file if it still has the contents that were deleted on the other side.
@@ -142,6 +158,7 @@ pub fn Replica.remove_file(self, path: Str, deleted: Digest) {
   @check_unrestricted(names.parent(path))
   @check_closed(path)
   @top.with_parent(path, (folder, name) => {
+    check_is_file(folder, name)
     spare = spares.spare_name(name, [deleted])
     folder.rename_new(name, spare, durable: false)
     if spares.dispose(folder, spare, @label) is not none { fail folder.error(name, :changed) }
@@ -151,8 +168,10 @@ pub fn Replica.remove_file(self, path: Str, deleted: Digest) {
 // Makes a file a labeled copy, and returns its new name.
 pub fn Replica.set_aside(self, path: Str) -> Text {
   @check_unrestricted(names.parent(path))
-  if @metadata_of(path).kind is not :file { fail @top.error(path, :changed) }
-  @top.with_parent(path, (folder, name) => spares.set_aside(folder, name, name, @label))
+  @top.with_parent(path, (folder, name) => {
+    check_is_file(folder, name)
+    spares.set_aside(folder, name, name, @label)
+  })
 }
 
 // Makes an empty folder that's no more open than `like` is on the other side.

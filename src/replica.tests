@@ -58,6 +58,25 @@ test "a file that was edited or restricted after the scan isn't copied" {
   expect contents("gallery") == ["d/"]
 }
 
+test "a restricted folder that took a file's place after the scan isn't moved" {
+  save("studio/a", "new")
+  save("gallery/a/.restricted", "")
+  gallery = side("gallery")
+  before = gallery.metadata_of("a")
+  old_digest = sha256.sha256("old")
+  expect copy_over("a", look("a"), each(:rival, :outdated(old_digest))) fails io.Error {
+    reason: :is_folder,
+    ..,
+  }
+
+  expect gallery.remove_file("a", old_digest) fails io.Error { reason: :changed, .. }
+  expect gallery.set_aside("a") fails io.Error { reason: :changed, .. }
+  expect contents("gallery") == ["a/.restricted="]
+
+  // Even a rename and back would move this.
+  expect gallery.metadata_of("a").changed == before.changed
+}
+
 test "a full disk leaves no part of a copy" {
   save("studio/a", "x".repeat(10_000))
   make_folder("gallery")
