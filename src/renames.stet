@@ -102,13 +102,17 @@ fn Renames.obstacle(self, origin: Str, move: Move) -> Obstacle? {
   if not renamed.is_folder and not renamed.is_settled { return :not_now(:changing) }
   if renamed.is_folder and target.is_pinned(move.from) { return :impossible }
 
-  for path in names.lineage(move.to) {
-    if path == move.from or target.skipped.has(path) { return :impossible }
-    if @trails.on(move.side).origin(path) is some(other) {
+  // The deepest rename on the way is waited for, since it may leave the folders above it behind.
+  way = names.lineage(move.to)
+  for path in reverse way {
+    if path != move.from and @trails.on(move.side).origin(path) is some(other) {
       if @pending.get(other) == mover { return :behind(other) }
       if @postponed.get(other) is some(reason) { return :not_now(reason) }
     }
+  }
 
+  for path in way {
+    if path == move.from or target.skipped.has(path) { return :impossible }
     entry = try target.entries.get(path)
     if path == move.to or not entry.is_folder { return :impossible }
   }

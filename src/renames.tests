@@ -68,6 +68,24 @@ test "an edit follows its file when two folders swap names" {
   expect outcome() == ["d/b=old", "e/a=edit"]
 }
 
+test "a new file follows a folder that's moved into its own former subfolder" {
+  share(["d/a", "d/e/b"])
+  rename("studio/d/e", "studio/e")
+  rename("studio/d", "studio/e/d")
+  save("gallery/d/c", "new")
+  expect outcome() == ["e/b=old", "e/d/a=old", "e/d/c=new"]
+}
+
+test "new files follow folders that are stacked in a new order" {
+  share(["a/x", "p/y", "p/q/z"])
+  for (from, to) in [("p/q", "q"), ("a", "q/a"), ("p", "q/a/p")] {
+    rename("studio/{from}", "studio/{to}")
+  }
+
+  for folder in ["a", "p"] { save("gallery/{folder}/new", folder) }
+  expect outcome() == ["q/a/new=a", "q/a/p/new=p", "q/a/p/y=old", "q/a/x=old", "q/z=old"]
+}
+
 test "two folders that are moved into each other both survive" {
   share(["d/a", "e/b"])
   rename("studio/d", "studio/e/d")

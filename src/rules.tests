@@ -5,11 +5,10 @@ import system { FakeDisk }
 import tasks
 import ./disks { Births }
 import ./round
-import ./staff { catch_up, contents, here }
+import ./staff { Room, catch_up, contents, here }
 
 with Fs, Disk, FileInfo, FileControl = FakeDisk.new()
 
-type Room = studio | gallery
 type Name = a | b | c
 
 // Most names lead nowhere, so `existing` picks one of the things that are there, however it's

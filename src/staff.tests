@@ -9,6 +9,8 @@ import ./replica { Replica }
 import ./round
 import ./sides { Both, both }
 
+pub type Room = studio | gallery
+
 pub fn here() -> io.Folder { io.Folder.open_to_edit(".") }
 
 pub fn make_folder(path: Str) { here().make_folders(path) }
