@@ -1,30 +1,45 @@
 // std's fake disk reuses inodes as ext4 does, but keeps no times of creation. This adds them, since
 // renames are recognized in another way on a disk that has them.
-import system { OpenFile }
-import unix { FileControl, FileIdentity, FileInfo }
+import system { FakeDisk, OpenFile }
+import tasks
+import unix { FileIdentity, FileInfo }
+import ./staff { here }
+import ./tree
 
 pub type Kind = with_births | without_births
 
-pub shared type Births { kind: Kind, count: Int = 0 }
+pub shared type Births { kind: Kind }
 
 pub fn Births.new(kind: Kind) -> Births { Births { kind } }
 
-// An attribute lasts exactly as long as its file does, whatever that's called.
-const attribute = "user.born"
-
 pub Births is FileInfo {
-  fn id_of(edit self, file: OpenFile) -> FileInfo.id_of {
+  // The fake sets a file's time of access when it's created, and never again.
+  fn id_of(self, file: OpenFile) -> FileInfo.id_of {
     if @kind is :without_births { return :unsupported }
-    if FileInfo.get_attribute(file, attribute) is :ok(born) {
-      return :ok(FileIdentity { mount: 0, created: born.to_int() })
+    match FileInfo.stat_of(file) {
+      :ok(metadata) => :ok(FileIdentity { mount: 0, created: metadata.accessed.to_nanos() })
+      :failed(failure) => :failed(failure)
     }
-
-    @count += 1
-    :done = FileControl.set_attribute(file, attribute, "{@count}") else panic("can't note a birth")
-    :ok(FileIdentity { mount: 0, created: @count })
   }
 
   forward stat, stat_of, open_parent, read_folder, read_names, read_link_in, disk_space
   forward get_attribute, read_attributes, check_access, has_writer_in, real_path_of
   forward take_cause, forget_causes, are_new_files_private
+}
+
+with Fs, Disk, FileInfo, FileControl = FakeDisk.new()
+
+fn birth_of(path: Str) -> Int? { tree.birth_of(here().open(path).handle) }
+
+test "a time of creation lasts as long as its file" with FileInfo = Births.new(:with_births) {
+  staff.save("d/a", "old")
+  born = birth_of("d/a")
+  _ = tasks.sleep(1s)
+  staff.write_in_place("d/a", "edit")
+  staff.rename("d/a", "d/b")
+  expect staff.contents("d") == ["b=edit"]
+  expect born is not none and birth_of("d/b") == born
+
+  staff.save("d/b", "new")
+  expect birth_of("d/b") != born
 }

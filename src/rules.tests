@@ -156,8 +156,10 @@ test "no work is lost, nothing restricted moves, and the sides end up alike" (
     expect is_excused or (studio.has(line) and gallery.has(line))
   }
 
+  printed = Console.line.calls.size
   catch_up()
   expect (contents("studio"), contents("gallery")) == (studio, gallery)
+  expect Console.line.calls.size == printed
 }
 
 test "if only one side works, the other becomes its exact copy" (
@@ -174,3 +176,22 @@ test "if only one side works, the other becomes its exact copy" (
     }
   }
 }
+
+// Each round has only just written what the next turn works on, so an echo would undo a deletion or
+// make a clash.
+test "if the sides take turns, nothing comes back to the one that worked" (
+  turns: List<(Room, Deed, Deed)>,
+  disk: disks.Kind,
+) with FileInfo = Births.new(disk) {
+  start_alike()
+  for number, (room, first, second) in turns {
+    first.attempt(room, "{number} first")
+    second.attempt(room, "{number} second")
+    (wanted, stats) = (contents(room.name), stats_in(room))
+    expect staff.run_round().all.is_empty()
+    expect contents("studio") == wanted and contents("gallery") == wanted
+    expect stats_in(room) == stats
+  }
+}
+
+fn stats_in(room: Room) -> List<io.Stat?> { staff.paths(room.name).map(path => here().stat(path)) }

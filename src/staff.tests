@@ -73,7 +73,9 @@ pub fn replicas() -> Both<Replica> {
 
 pub fn run_round() -> Holds {
   _ = tasks.sleep(5s)
-  round.run(replicas())
+  held = round.run(replicas())
+  _ = tasks.sleep(10ms)  // Nobody's next file is created at the same instant as the round's last.
+  held
 }
 
 // Runs rounds until nothing is waiting. The second carries any labeled copies.
