@@ -1,6 +1,7 @@
 // Compares the two sides path by path, and lists the steps that make them alike.
 import ./holds { Holds }
 import ./names
+import ./outcome
 import ./replica { Occupant }
 import ./sides { Both, Side, both }
 import ./tree { Tree }
@@ -124,6 +125,34 @@ fn steps_at(path: Str, versions: Both<Version>) -> List<Step> {
       }
       :remove_folder => ours.content is :folder and not ours.is_changed
       :copy_file(:nobody | :rival) | :make_folder | :set_aside => true
+    }
+  }
+
+  // Each step fits what it finds, and after the last the sides are alike.
+  claim every step in result { step.path == path }
+  claim outcome.of_steps(result, versions) is some(end) and end.left == end.right
+
+  // Work keeps its name, unless the other side has different work there. Then both versions are
+  // kept, one under the name and the other with a label. Nothing else that's changed gets a label.
+  claim every side: Side {
+    (ours, theirs) = (versions.on(side), versions.on(side.other()))
+    if ours.is_changed
+        and ours.content is not :absent
+        and outcome.of_steps(result, versions) is some(end) {
+      if theirs.is_changed and theirs.content is not :absent and theirs.content != ours.content {
+        (end.left == ours.content and end.labeled == theirs.content)
+          or (end.left == theirs.content and end.labeled == ours.content)
+      } else {
+        end.left == ours.content and end.labeled is :absent
+      }
+    }
+  }
+
+  // What one side has deleted and the other hasn't touched is gone from both.
+  claim every side: Side {
+    is_deleted = versions.on(side).content is :absent and not versions.on(side.other()).is_changed
+    if is_deleted and outcome.of_steps(result, versions) is some(end) {
+      end.left is :absent and end.labeled is :absent
     }
   }
 
