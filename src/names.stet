@@ -16,6 +16,11 @@ pub fn join(folder: Str, name: Str) -> Text {
   if folder.is_empty() { name } else { "{folder}/{name}" }
 }
 
+// Whether `path` is `top`, or is anywhere below it.
+pub spec fn is_within(path: [u8], top: [u8]) -> Bool {
+  top.is_empty() or path == top or (top.is_prefix_of(path) and path[top.size] == '/')
+}
+
 pub fn parent(path: Str) -> Str {
   if path.cut_last('/') is (folder, some(_)) { folder } else { "" }
 }
@@ -23,13 +28,26 @@ pub fn parent(path: Str) -> Str {
 pub fn last(path: Str) -> Str { path.cut_last('/').1 else path }
 
 pub fn is_below(path: Str, folder: Str) -> Bool {
+  claim if not folder.is_empty() { result == (path != folder and is_within(path, folder)) }
+
   path.strip_prefix(folder)?.starts_with("/") == true
 }
 
 // Returns the paths on the way down to `path`, which is the last of them. The top isn't one.
 pub fn lineage(path: Str) -> List<Str> {
+  claim every above in result { not above.is_empty() and is_within(path, above) }
+  claim every top: Text {
+    if not top.is_empty() and is_within(path, top) { result.has(top) }
+  }
+
   var paths = List<Str>(), rest = path[..]
   while not rest.is_empty() {
+    invariant is_within(path, rest)
+    invariant every above in paths { not above.is_empty() and is_within(path, above) }
+    invariant every top: Text {
+      if not top.is_empty() and is_within(path, top) { paths.has(top) or is_within(rest, top) }
+    }
+
     paths.push(rest)
     rest = parent(rest)
   }

@@ -26,9 +26,20 @@ pub data Step { side: Side, path: Text, action: Action }
 
 // Holds what the scans skipped, and what people may be partway through changing.
 pub fn Comparison.hold_unready(edit self) {
-  for side in Side.all {
-    for path, reason in @trees.on(side).skipped { @holds.add(side, path, reason) }
+  claim every side: Side { @holds.has_skips(side, (old @trees).on(side).skipped) }
+
+  for done, side in Side.all {
+    invariant identical(@trees, old @trees)
+    invariant every earlier in Side.all[..done] {
+      @holds.has_skips(earlier, @trees.on(earlier).skipped)
+    }
+
+    spec before = @holds
+    @holds.add_skips(side, @trees.on(side).skipped)
     for path in @unsettled_paths(side) {
+      invariant identical(@trees, old @trees)
+      invariant @holds.includes(before) and @holds.has_skips(side, @trees.on(side).skipped)
+
       if @unit_of_waiting(path) is some(unit) { @holds.add(side, unit, :changing) }
     }
   }
@@ -67,6 +78,8 @@ fn Comparison.is_shared_folder(self, path: Str) -> Bool {
 // Removals come first and from the bottom up, so that a folder is empty and a name is free in time.
 // Every file that isn't held has to have been read.
 pub fn Comparison.steps(self) -> List<Step> {
+  claim every step in result { not @holds.is_over(step.path) }
+
   needed = both(side => @needed_folders(side))
   var removals = List<Step>(), additions = List<Step>()
   for path in @free_paths() {
@@ -80,6 +93,8 @@ pub fn Comparison.steps(self) -> List<Step> {
 }
 
 fn Comparison.free_paths(self) -> List<Text> {
+  claim every path in result { not @holds.is_over(path) }
+
   var paths = @trees.left.entries.keys() + @trees.right.entries.keys()
   paths.sort()
   paths.dedup()

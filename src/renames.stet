@@ -29,6 +29,8 @@ data Waypoint { path: Text, like: Text }
 data Move { side: Side, from: Text, to: Text, through: List<Waypoint> }
 
 pub fn carry(replicas: Both<Replica>, take trees: Both<Tree>, take trails: Both<Trail>) -> Renames {
+  claim every side: Side { result.trees.on(side).keeps_restricted((old trees).on(side)) }
+
   var renames = Renames { trees, trails }
   renames.rivals =
     Set.of(renames.trails.left.moved()).intersection(Set.of(renames.trails.right.moved()))
@@ -37,6 +39,10 @@ pub fn carry(replicas: Both<Replica>, take trees: Both<Tree>, take trails: Both<
   }
 
   while not renames.pending.is_empty() {
+    invariant every side: Side {
+      renames.trees.on(side).keeps_restricted((old trees).on(side))
+    }
+
     match renames.ready.pop_front() {
       some(origin) => if renames.pending.has(origin) { renames.attempt(origin, replicas) }
       // They're all waiting for each other, as when two names were swapped.
@@ -62,6 +68,8 @@ fn Renames.place(self, side: Side, origin: Str) -> Text {
 fn Renames.first_in_the_way(self) -> Text { @waiters.key_at(0) }
 
 fn Renames.attempt(edit self, origin: Str, replicas: Both<Replica>) {
+  claim every side: Side { @trees.on(side).keeps_restricted((old @trees).on(side)) }
+
   move = @move_for(origin)
   if move.from == move.to { return @finish(origin) }
   match @obstacle(origin, move) {
@@ -95,12 +103,14 @@ fn Renames.move_for(self, origin: Str) -> Move {
 }
 
 fn Renames.obstacle(self, origin: Str, move: Move) -> Obstacle? {
+  claim if @trees.on(move.side).has_restricted_below(move.from) { result is not none }
+
   (mover, target) = (move.side.other(), @trees.on(move.side))
 
   // This may be the first half of an editor's save.
   renamed = @trees.on(mover).entry(@place(mover, origin))
   if not renamed.is_folder and not renamed.is_settled { return :not_now(:changing) }
-  if renamed.is_folder and target.is_pinned(move.from) { return :impossible }
+  if target.is_pinned(move.from) { return :impossible }
 
   // The deepest rename on the way is waited for, since it may leave the folders above it behind.
   way = names.lineage(move.to)
@@ -121,6 +131,10 @@ fn Renames.obstacle(self, origin: Str, move: Move) -> Obstacle? {
 }
 
 fn Renames.make(edit self, move: Move, replicas: Both<Replica>) {
+  // A folder is never moved with a restricted one in it.
+  proved require not @trees.on(move.side).has_restricted_below(move.from)
+  claim every side: Side { @trees.on(side).keeps_restricted((old @trees).on(side)) }
+
   (target, source) = (replicas.on(move.side), replicas.on(move.side.other()))
   edit changed = @trees.on(move.side)
   for folder in move.through {

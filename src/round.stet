@@ -17,9 +17,19 @@ import ./tree { Entry }
 
 // Returns what it had to leave alone. A failure at one path only holds that path.
 pub fn run(replicas: Both<Replica>) -> Holds {
+  // Nothing is copied, made or deleted in a folder that either side's scan found restricted.
+  claim before take_step(_, step, _) {
+    every side: Side {
+      any scan.scan(scanned, _) returned found {
+        identical(scanned, replicas.on(side)) and not found.restricts(step.path)
+      }
+    }
+  }
+
   saved = both(side => record.load(replicas.on(side)))
   agreed = both(side => saved.on(side).agreed_with(saved.on(side.other())))
   trees = both(side => scan.scan(replicas.on(side), saved.on(side).known_files()))
+  spec as_scanned = trees
   trails = both(side => Trail.new(agreed.on(side).entries, trees.on(side)))
 
   renamed = renames.carry(replicas, trees, trails)
@@ -27,16 +37,19 @@ pub fn run(replicas: Both<Replica>) -> Holds {
   var last = Agreement { saved, agreed, whereabouts }
   expected = both(side => last.expected(side, renamed.trees.on(side)))
   var comparison = Comparison { trees: take renamed.trees, expected }
-
-  comparison.hold_unready()
-  for origin, reason in renamed.postponed {
-    hold_rename(edit comparison, last.whereabouts[origin], reason)
-  }
-
-  for side in Side.all { hold_unseen(edit comparison, side, last.whereabouts) }
-  for side in Side.all { read_files(edit comparison, side, replicas.on(side)) }
+  hold_or_read(edit comparison, renamed.postponed, last.whereabouts, replicas)
 
   steps = comparison.steps()
+  prove every side: Side {
+    every path, reason in as_scanned.on(side).skipped {
+      if reason is :restricted { comparison.holds.all.has(Hold { side, path, reason }) }
+    }
+  }
+
+  prove every step in steps {
+    not as_scanned.left.restricts(step.path) and not as_scanned.right.restricts(step.path)
+  }
+
   for source in Side.all {
     outgoing = steps.filter(step => step.side != source)
     last.announce(source, outgoing, replicas.on(source)) catch e {
@@ -50,7 +63,41 @@ pub fn run(replicas: Both<Replica>) -> Holds {
   comparison.holds
 }
 
+// Holds what can't be compared now, and reads the other files.
+fn hold_or_read(
+  edit comparison: Comparison,
+  postponed: Map<Text, Reason>,
+  whereabouts: Map<Text, Whereabouts>,
+  replicas: Both<Replica>,
+) {
+  claim every side: Side {
+    comparison.holds.has_skips(side, (old comparison.trees).on(side).skipped)
+  }
+
+  comparison.hold_unready()
+  spec skips = comparison.holds
+  for origin, reason in postponed {
+    invariant comparison.holds.includes(skips)
+
+    hold_rename(edit comparison, whereabouts[origin], reason)
+  }
+
+  for side in Side.all {
+    invariant comparison.holds.includes(skips)
+
+    hold_unseen(edit comparison, side, whereabouts)
+  }
+
+  for side in Side.all {
+    invariant comparison.holds.includes(skips)
+
+    read_files(edit comparison, side, replicas.on(side))
+  }
+}
+
 fn hold_rename(edit comparison: Comparison, renamed: Whereabouts, reason: Reason) {
+  claim comparison.holds.includes(old comparison.holds)
+
   for side in Side.all {
     place = renamed.places.on(side) else panic("both sides have what's being renamed")
     comparison.holds.add(side, comparison.unit_of_waiting(place) else place, reason)
@@ -59,6 +106,8 @@ fn hold_rename(edit comparison: Comparison, renamed: Whereabouts, reason: Reason
 
 // What seems to be gone from a side may only be in a part that the scan missed.
 fn hold_unseen(edit comparison: Comparison, side: Side, whereabouts: Map<Text, Whereabouts>) {
+  claim comparison.holds.includes(old comparison.holds)
+
   if not comparison.trees.on(side).has_gaps() { return }
   for _, thing in whereabouts {
     if thing.places.on(side) is none and thing.places.on(side.other()) is some(place) {
@@ -68,6 +117,8 @@ fn hold_unseen(edit comparison: Comparison, side: Side, whereabouts: Map<Text, W
 }
 
 fn read_files(edit comparison: Comparison, side: Side, source: Replica) {
+  claim comparison.holds.includes(old comparison.holds)
+
   comparison.trees.on(side).entries.update_all((path, edit entry) => {
     if entry.is_folder or entry.digest is not none or comparison.holds.covers(path) { return }
     entry.digest = source.read(path, entry.stamp, _ => {}) catch e {
@@ -90,6 +141,8 @@ fn make_way(edit comparison: Comparison, side: Side, folder: Replica) {
 }
 
 fn take_steps(edit comparison: Comparison, steps: [Step], replicas: Both<Replica>) {
+  claim before take_step(_, step, _) { steps.has(step) }
+
   for step in steps {
     if comparison.holds.covers(step.path) { continue }
     if tasks.is_canceled() {

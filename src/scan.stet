@@ -44,6 +44,18 @@ pub fn scan(side: Replica, take known: Map<Stamp, Entry> = Map()) -> Tree {
 }
 
 fn Scan.add_folder(edit self, folder: io.Folder, path: Str) {
+  // A folder that has a marker is noted as restricted, and nothing in it is listed or tidied.
+  claim if succeeds
+      and any io.Folder.list_names(_, _) returned listing { listing.has(names.marker) } {
+    @found.skipped.get(path) == :restricted
+      and identical(@found.entries, old @found.entries)
+      and @to_visit == old @to_visit
+  }
+
+  claim before spares.tidy(_, _, _) {
+    last io.Folder.list_names returned listing and not listing.has(names.marker)
+  }
+
   listing = folder.list_names()
   if listing.has(names.marker) {
     @found.skipped[path] = :restricted

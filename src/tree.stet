@@ -49,6 +49,21 @@ pub data Tree {
   skipped: Map<Text, Reason> = Map(),  // Nothing is known of what's at or below these.
 }
 
+pub spec fn Tree.restricts(self, path: [u8]) -> Bool {
+  any top, reason in @skipped { reason is :restricted and names.is_within(path, top) }
+}
+
+// Whether each folder that was restricted in `earlier` still is, under the same path.
+pub spec fn Tree.keeps_restricted(self, earlier: Tree) -> Bool {
+  every top, reason in earlier.skipped {
+    if reason is :restricted { @skipped.get(top) == :restricted }
+  }
+}
+
+pub spec fn Tree.has_restricted_below(self, folder: Str) -> Bool {
+  any top, reason in @skipped { reason is :restricted and names.is_below(top, folder) }
+}
+
 // The paths of all the entries below a folder other than the top, in order.
 pub fn Tree.below(self, folder: Str) -> List<Text> {
   sorted.with_prefix(@entries.iter(), "{folder}/").map((path, _) => copy path)
@@ -71,6 +86,9 @@ pub fn Tree.is_pinned(self, folder: Str) -> Bool {
 
 // Moves an entry and all that's below it, and returns the paths that those entries had.
 pub fn Tree.rename(edit self, from: Str, to: Str) -> List<Text> {
+  proved require not @has_restricted_below(from)
+  claim @keeps_restricted(old self)
+
   var paths = @below(from)
   paths.push(from)
   for path in paths {
@@ -80,7 +98,7 @@ pub fn Tree.rename(edit self, from: Str, to: Str) -> List<Text> {
 
   for path, reason in @skipped.filter((path, _) => names.is_below(path, from)) {
     @skipped.swap_remove(path)
-    @skipped[names.moved(path, from, to)] = reason
+    _ = @skipped.get_or_insert(names.moved(path, from, to), reason)
   }
 
   paths
