@@ -11,6 +11,11 @@ import ./once
 import ./replica { Replica }
 import ./sides { Both }
 import ./watcher
+import ./record
+import ./spares
+import ./round
+import ./renames
+import ./scan
 
 // Keeps two folders alike. A folder that holds a file named .restricted stays where it is.
 type Command =
@@ -18,6 +23,31 @@ type Command =
   | sync(folder: cli.File, other: cli.File)   // make the folders alike, and exit
 
 Command is cli.Cli
+
+// Whatever changes a person's files is one of these methods of Replica, which all look for markers
+// first, or is the tidying of an unmarked folder.
+claim never uses files except [
+  files.read,
+  io.Folder.open_to_edit,
+  io.Folder.lock,
+  io.Folder.sync_all,
+  record.Record.save,
+  spares.tidy,
+  Replica.copy_from,
+  Replica.remove_file,
+  Replica.set_aside,
+  Replica.make_folder,
+  Replica.remove_empty_folder,
+  Replica.rename,
+]
+
+// So the claims on `take_step` and on its callers cover every copy and deletion.
+claim never uses Replica.copy_from except [round.take_step]
+claim never uses Replica.remove_file except [round.take_step]
+claim never uses Replica.remove_empty_folder except [round.take_step]
+claim never uses round.take_step except [round.run]
+claim never uses Replica.rename except [renames.Renames.make]
+claim never uses spares.tidy except [scan.Scan.add_folder]
 
 const unfinished = 1
 const cannot_start = 2

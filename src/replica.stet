@@ -16,8 +16,36 @@ pub type Occupant = nobody | outdated(Digest) | rival
 // `kept` is the new name of the file that was there, if it held someone's work.
 pub data Copied { entry: Entry, kept: Text? }
 
+// Whether this call has looked for markers at and above `folder`, and found none.
+spec fn Replica.was_cleared(self, folder: Str) -> Bool {
+  any Replica.check_unrestricted(side, checked) returned _ {
+    identical(side, self) and checked == folder
+  }
+}
+
 // Fails if `folder`, or any folder above it, is restricted by now.
 fn Replica.check_unrestricted(self, folder: Str) {
+  // It goes down from the top, a name at a time, and looks in each folder on the way.
+  claim before io.Folder.subfolder(above, name) {
+    depth = io.Folder.subfolder.calls.size
+    depth < folder.parts('/').size
+      and name == folder.parts('/')[depth]
+      and if depth == 0 {
+        identical(above, @top)
+      } else {
+        any io.Folder.subfolder(_, _) returned opened { identical(above, opened) }
+      }
+  }
+
+  claim if succeeds { was_unmarked(@top) }
+  claim if succeeds {
+    after io.Folder.subfolder(_, _) returned opened { was_unmarked(opened) }
+  }
+
+  claim if succeeds and not folder.is_empty() {
+    io.Folder.subfolder.calls.size == folder.parts('/').size
+  }
+
   check_unmarked(@top)
   if folder.is_empty() { return }
   var reached: io.Folder? = none
@@ -25,6 +53,12 @@ fn Replica.check_unrestricted(self, folder: Str) {
     next = if reached is some(above) { above.subfolder(name) } else { @top.subfolder(name) }
     check_unmarked(next)
     reached = next
+  }
+}
+
+spec fn was_unmarked(folder: io.Folder) -> Bool {
+  any io.Folder.exists(searched, name) returned false {
+    identical(searched, folder) and name == ".restricted"
   }
 }
 
@@ -70,6 +104,20 @@ pub fn Replica.copy_from(
   seen: Stamp,
   occupant: Occupant,
 ) -> Copied {
+  // Both sides are cleared before a copy begins, and again before it gets its name.
+  claim before io.Folder.with_parent(top, target, _) {
+    identical(top, @top)
+      and target == path
+      and source.was_cleared(names.parent(path))
+      and @was_cleared(names.parent(path))
+  }
+
+  claim before Replica.publish {
+    after fill_draft(_, _, _, _) returned _ {
+      source.was_cleared(names.parent(path)) and @was_cleared(names.parent(path))
+    }
+  }
+
   source.check_unrestricted(names.parent(path))
   @check_unrestricted(names.parent(path))
   @check_closed(path)
@@ -155,6 +203,10 @@ fn exchange(folder: io.Folder, spare: Str, name: Str, free_name: Str) {
 
 // Removes a file if it still has the contents that were deleted on the other side.
 pub fn Replica.remove_file(self, path: Str, deleted: Digest) {
+  claim before io.Folder.with_parent(top, target, _) {
+    identical(top, @top) and target == path and @was_cleared(names.parent(path))
+  }
+
   @check_unrestricted(names.parent(path))
   @check_closed(path)
   @top.with_parent(path, (folder, name) => {
@@ -167,6 +219,10 @@ pub fn Replica.remove_file(self, path: Str, deleted: Digest) {
 
 // Makes a file a labeled copy, and returns its new name.
 pub fn Replica.set_aside(self, path: Str) -> Text {
+  claim before io.Folder.with_parent(top, target, _) {
+    identical(top, @top) and target == path and @was_cleared(names.parent(path))
+  }
+
   @check_unrestricted(names.parent(path))
   @top.with_parent(path, (folder, name) => {
     check_is_file(folder, name)
@@ -176,6 +232,13 @@ pub fn Replica.set_aside(self, path: Str) -> Text {
 
 // Makes an empty folder that's no more open than `like` is on the other side.
 pub fn Replica.make_folder(self, path: Str, source: Replica, like: Str) -> Entry {
+  claim before io.Folder.with_parent(top, target, _) {
+    identical(top, @top)
+      and target == path
+      and @was_cleared(names.parent(path))
+      and source.was_cleared(like)
+  }
+
   source.check_unrestricted(like)
   @check_unrestricted(names.parent(path))
   mode = source.mode_of(like) | 0o700
@@ -186,6 +249,10 @@ pub fn Replica.make_folder(self, path: Str, source: Replica, like: Str) -> Entry
 }
 
 pub fn Replica.remove_empty_folder(self, path: Str) {
+  claim before io.Folder.remove_folder_if_empty(top, target, _) {
+    identical(top, @top) and @was_cleared(names.parent(target))
+  }
+
   @check_unrestricted(names.parent(path))
   if not @top.remove_folder_if_empty(path, durable: false) { fail @top.error(path, :changed) }
 }
@@ -193,6 +260,13 @@ pub fn Replica.remove_empty_folder(self, path: Str) {
 // Renames what the scan saw at `from`, unless that would replace something or move a restricted
 // folder.
 pub fn Replica.rename(self, from: Str, to: Str, seen: Entry) {
+  claim before io.Folder.rename_new(top, moved, target, _, _) {
+    identical(top, @top)
+      and @was_cleared(names.parent(moved))
+      and @was_cleared(names.parent(target))
+      and (not seen.is_folder or Replica.has_marker_below(folder: moved) returned false)
+  }
+
   @check_unrestricted(names.parent(from))
   @check_unrestricted(names.parent(to))
   if @metadata_of(from).inode != seen.stamp.inode or (seen.is_folder and @has_marker_below(from)) {

@@ -2,6 +2,7 @@ import file_details
 import io
 import sha256
 import system { FakeDisk, FileTime }
+import ./scan
 import ./staff { contents, here, make_folder, save }
 import ./tree { Stamp }
 
@@ -75,6 +76,16 @@ test "a restricted folder that took a file's place after the scan isn't moved" {
 
   // Even a rename and back would move this.
   expect gallery.metadata_of("a").changed == before.changed
+}
+
+test "nothing is renamed out of, into or along with a folder that was marked after the scan" {
+  for path in ["d/e/f/a", "x/b"] { save("gallery/{path}", "old") }
+  gallery = side("gallery")
+  seen = scan.scan(gallery).entry("d/e")
+  save("gallery/{each("d", "d/e", "d/e/f", "x")}/.restricted", "")
+  before = contents("gallery")
+  expect gallery.rename("d/e", "x/e", seen) fails io.Error { reason: :changed, .. }
+  expect contents("gallery") == before
 }
 
 test "a full disk leaves no part of a copy" {
