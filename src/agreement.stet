@@ -14,8 +14,20 @@ pub data Agreement {
   whereabouts: Map<Text, Whereabouts>,
 }
 
+// Whether this side has the thing at `path`, and the sides agree that it belongs there.
+pub spec fn Agreement.is_in_place(self, side: Side, origin: Text, path: Text) -> Bool {
+  @whereabouts.get(origin) is some(thing) and thing.path == path and thing.places.on(side) == path
+}
+
 // What a side would have at each path if nobody had changed it.
 pub fn Agreement.expected(self, side: Side, found: Tree) -> Map<Text, Content> {
+  // Only the agreed contents of the thing that belongs at a path are expected there.
+  claim every path, content in result {
+    any origin, entry in @agreed.on(side).entries {
+      entry.has(content) and @is_in_place(side, origin, path)
+    }
+  }
+
   var expected = Map<Text, Content>()
   for origin, entry in @agreed.on(side).entries {
     Whereabouts { path, places } = @whereabouts[origin]

@@ -24,6 +24,15 @@ pub type Action =
 // `side` is the one that the step changes.
 pub data Step { side: Side, path: Text, action: Action }
 
+// What the step deletes or overwrites.
+pub spec fn Step.gives_up(self) -> Content {
+  match @action {
+    :remove_file(digest) | :copy_file(:outdated(digest)) => :file(digest)
+    :remove_folder => :folder
+    :copy_file(:nobody | :rival) | :make_folder | :set_aside => :absent
+  }
+}
+
 // Holds what the scans skipped, and what people may be partway through changing.
 pub fn Comparison.hold_unready(edit self) {
   claim every side: Side { @holds.has_skips(side, (old @trees).on(side).skipped) }
@@ -75,15 +84,28 @@ fn Comparison.is_shared_folder(self, path: Str) -> Bool {
   })
 }
 
+// A step may not touch a held path, and may only give up what its side would have there if nobody
+// had changed it.
+pub spec fn Comparison.allows(self, step: Step) -> Bool {
+  not @holds.is_over(step.path)
+    and (step.gives_up() is :absent or @expected.on(step.side).get(step.path) == step.gives_up())
+}
+
 // Removals come first and from the bottom up, so that a folder is empty and a name is free in time.
 // Every file that isn't held has to have been read.
 pub fn Comparison.steps(self) -> List<Step> {
-  claim every step in result { not @holds.is_over(step.path) }
+  claim every step in result { @allows(step) }
 
   needed = both(side => @needed_folders(side))
   var removals = List<Step>(), additions = List<Step>()
   for path in @free_paths() {
-    for step in steps_at(path, both(side => @version(side, path, needed.on(side)))) {
+    invariant every step in removals + additions { @allows(step) }
+
+    steps = steps_at(path, both(side => @version(side, path, needed.on(side))))
+    prove every step in steps { @allows(step) }
+    for step in steps {
+      invariant every earlier in removals + additions { @allows(earlier) }
+
       is_removal = step.action is :remove_file(_) | :remove_folder
       if is_removal { removals.push(step) } else { additions.push(step) }
     }
@@ -120,6 +142,19 @@ fn Comparison.needed_folders(self, side: Side) -> Set<Text> {
 }
 
 fn Comparison.version(self, side: Side, path: Str, needed_folders: Set<Text>) -> Version {
+  claim if @trees.on(side).entries.get(path) is some(entry) {
+    entry.has(result.content)
+  } else {
+    result.content is :absent
+  }
+
+  // A file counts as changed exactly if it isn't what's expected. So does a folder, unless it's
+  // needed.
+  claim result.content is :absent
+    or result.is_changed
+      == (@expected.on(side).get(path) != result.content
+        or (result.content is :folder and needed_folders.has(path)))
+
   entry = @trees.on(side).entries.get(path) else return Version { content: :absent }
   content = entry.content()
   is_needed = entry.is_folder and needed_folders.has(path)

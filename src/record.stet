@@ -35,8 +35,28 @@ pub fn Record.save(self, side: Replica) {
   side.top.save(record_path, bytes.encode(self))
 }
 
+pub spec fn Record.has(self, path: Text, content: Content) -> Bool {
+  @entries.get(path) is some(entry) and entry.has(content)
+}
+
+pub spec fn Record.has_anywhere(self, content: Content) -> Bool {
+  any _, entry in @entries { entry.has(content) }
+}
+
 // The part of this record that the other side's bears out.
 pub fn Record.agreed_with(self, other: Record) -> Record {
+  claim every path: Text {
+    every content: Content {
+      result.has(path, content) == (@has(path, content) and other.has(path, content))
+    }
+  }
+
+  claim every content: Content {
+    if result.has_anywhere(content) { @has_anywhere(content) and other.has_anywhere(content) }
+  }
+
+  claim result.superseded == @superseded
+
   Record {
     ..self,
     entries: @entries.filter((path, entry) => other.content_at(path) == entry.content()),

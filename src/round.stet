@@ -26,6 +26,15 @@ pub fn run(replicas: Both<Replica>) -> Holds {
     }
   }
 
+  // Nothing is deleted or overwritten unless both sides' saved records have those very contents.
+  claim before take_step(_, step, _) {
+    step.gives_up() is :absent or every side: Side {
+      any record.load(loaded) returned saved {
+        identical(loaded, replicas.on(side)) and saved.has_anywhere(step.gives_up())
+      }
+    }
+  }
+
   saved = both(side => record.load(replicas.on(side)))
   agreed = both(side => saved.on(side).agreed_with(saved.on(side.other())))
   trees = both(side => scan.scan(replicas.on(side), saved.on(side).known_files()))
@@ -36,6 +45,16 @@ pub fn run(replicas: Both<Replica>) -> Holds {
   whereabouts = trail.whereabouts(renamed.trails, agreed.left.entries.keys())
   var last = Agreement { saved, agreed, whereabouts }
   expected = both(side => last.expected(side, renamed.trees.on(side)))
+  prove every side: Side {
+    every _, content in expected.on(side) { last.agreed.on(side).has_anywhere(content) }
+  }
+
+  prove every side: Side {
+    every _, content in expected.on(side) {
+      last.saved.left.has_anywhere(content) and last.saved.right.has_anywhere(content)
+    }
+  }
+
   var comparison = Comparison { trees: take renamed.trees, expected }
   hold_or_read(edit comparison, renamed.postponed, last.whereabouts, replicas)
 
@@ -48,6 +67,12 @@ pub fn run(replicas: Both<Replica>) -> Holds {
 
   prove every step in steps {
     not as_scanned.left.restricts(step.path) and not as_scanned.right.restricts(step.path)
+  }
+
+  prove every step in steps {
+    step.gives_up() is :absent
+      or (last.saved.left.has_anywhere(step.gives_up())
+        and last.saved.right.has_anywhere(step.gives_up()))
   }
 
   for source in Side.all {
@@ -73,6 +98,8 @@ fn hold_or_read(
   claim every side: Side {
     comparison.holds.has_skips(side, (old comparison.trees).on(side).skipped)
   }
+
+  claim identical(comparison.expected, old comparison.expected)
 
   comparison.hold_unready()
   spec skips = comparison.holds

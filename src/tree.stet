@@ -36,7 +36,17 @@ pub fn birth_of(handle: system.OpenFile) -> Int? {
   if unix.FileInfo.id_of(handle) is :ok(identity) { identity.created } else { none }
 }
 
+pub spec fn Entry.has(self, content: Content) -> Bool {
+  match content {
+    :absent => false
+    :folder => @is_folder
+    :file(digest) => not @is_folder and @digest == digest
+  }
+}
+
 pub fn Entry.content(self) -> Content {
+  claim @has(result)
+
   if @is_folder {
     :folder
   } else {
