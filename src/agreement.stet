@@ -19,12 +19,23 @@ pub spec fn Agreement.is_in_place(self, side: Side, origin: Text, path: Text) ->
   @whereabouts.get(origin) is some(thing) and thing.path == path and thing.places.on(side) == path
 }
 
+pub spec fn Agreement.is_superseded(self, origin: Text) -> Bool {
+  @agreed.left.superseded.has(origin) or @agreed.right.superseded.has(origin)
+}
+
 // What a side would have at each path if nobody had changed it.
 pub fn Agreement.expected(self, side: Side, found: Tree) -> Map<Text, Content> {
   // Only the agreed contents of the thing that belongs at a path are expected there.
   claim every path, content in result {
     any origin, entry in @agreed.on(side).entries {
       entry.has(content) and @is_in_place(side, origin, path)
+    }
+  }
+
+  // Something is expected wherever an agreed thing is in place, unless a round was cut off.
+  claim every origin, _ in @agreed.on(side).entries {
+    every path: Text {
+      if @is_in_place(side, origin, path) and not @is_superseded(origin) { result.has(path) }
     }
   }
 
@@ -68,6 +79,16 @@ pub fn Agreement.announce(edit self, source: Side, steps: [Step], folder: Replic
 // Records what the sides agree on after a round. The disks are synced first, since if a power cut
 // undid something that the records count as agreed, that would look like a person's change.
 pub fn Agreement.renew(self, comparison: Comparison, replicas: Both<Replica>) {
+  claim if succeeds {
+    every side: Side {
+      wanted = @next_record(comparison, side)
+      wanted == @saved.on(side)
+        or any Record.save(written, folder) returned _ {
+          written == wanted and identical(folder, replicas.on(side))
+        }
+    }
+  }
+
   next = both(side => @next_record(comparison, side))
   for side in Side.all {
     replicas.on(side).top.sync_all(paths_to_sync(@saved.on(side), next.on(side)))
@@ -78,9 +99,25 @@ pub fn Agreement.renew(self, comparison: Comparison, replicas: Both<Replica>) {
   }
 }
 
+spec fn remembers(next: Record, done: Comparison, path: Text) -> Bool {
+  every content: Content {
+    if done.is_alike(path, content) { next.has(path, content) and not next.superseded.has(path) }
+  }
+}
+
 // A held path keeps its old agreement. A restricted one loses it, so that deleting the other side's
 // old copy can't delete anything once the mark is lifted.
 fn Agreement.next_record(self, comparison: Comparison, side: Side) -> Record {
+  // Whatever is alike after a round is recorded, whoever wrote it.
+  claim every path: Text { remembers(result, comparison, path) }
+
+  // No agreement is invented. What's recorded is on both sides now, or was agreed before.
+  claim every path, entry in result.entries {
+    (any _, earlier in @agreed.on(side).entries { identical(earlier, entry) })
+      or (comparison.trees.on(side.other()).entries.get(path) is some(theirs)
+        and any content: Content { entry.has(content) and theirs.has(content) })
+  }
+
   Comparison { trees, holds, .. } = comparison
   var next = Record {}
   for origin, entry in @agreed.on(side).entries {
@@ -92,7 +129,26 @@ fn Agreement.next_record(self, comparison: Comparison, side: Side) -> Record {
     }
   }
 
-  for (path, entry) in trees.on(side).entries.pairs() {
+  spec is_valid = trees.on(side).entries.is_valid()
+  spec listed = trees.on(side).entries.entries()
+  for done, (path, entry) in trees.on(side).entries.pairs() {
+    invariant if is_valid {
+      _rest.is_valid() and done + _rest.remaining().size == listed.size
+    }
+
+    invariant if is_valid {
+      identical(_rest.remaining(), listed[done..].map(item => (item.key, item.value)))
+    }
+
+    invariant if is_valid {
+      every i in 0..done { remembers(next, comparison, listed[i].key) }
+    }
+
+    prove if is_valid {
+      listed[done].key == path and identical(listed[done].value, entry)
+    }
+
+    prove if is_valid { trees.on(side).entries.get(path) == entry }
     if path.is_empty() or holds.covers(path) { continue }
     if trees.on(side.other()).entries.get(path)?.content() == entry.content() {
       next.entries[path] = entry
@@ -113,4 +169,34 @@ fn paths_to_sync(saved: Record, next: Record) -> List<Text> {
   }
 
   paths.keys().filter(path => path.is_empty() or next.entries.has(path))
+}
+
+// The watcher's own writes don't come back. What one round leaves alike is what the next expects on
+// each side, so long as it finds that this thing, and no other, is at the path.
+pub proof fn what_was_left_alike_is_expected(
+  last: Agreement,
+  done: Comparison,
+  next: Agreement,
+  side: Side,
+  found: Tree,
+  path: Text,
+  content: Content,
+) {
+  require done.is_alike(path, content)
+  require identical(
+    next.agreed.left,
+    last.next_record(done, :left).agreed_with(last.next_record(done, :right)),
+  )
+  require identical(
+    next.agreed.right,
+    last.next_record(done, :right).agreed_with(last.next_record(done, :left)),
+  )
+  require every origin: Text { next.is_in_place(side, origin, path) == (origin == path) }
+
+  claim if next.expected(side, found) returns expected { expected.get(path) == content }
+
+  prove next.agreed.on(side).has(path, content)
+  prove not next.is_superseded(path)
+  prove next.is_in_place(side, path, path)
+  prove if next.expected(side, found) returns expected { expected.has(path) }
 }

@@ -84,6 +84,14 @@ fn Comparison.is_shared_folder(self, path: Str) -> Bool {
   })
 }
 
+// Whether both sides have these contents at a path that isn't held.
+pub spec fn Comparison.is_alike(self, path: Text, content: Content) -> Bool {
+  not path.is_empty()
+    and not @holds.is_over(path)
+    and @trees.left.has(path, content)
+    and @trees.right.has(path, content)
+}
+
 // A step may not touch a held path, and may only give up what its side would have there if nobody
 // had changed it.
 pub spec fn Comparison.allows(self, step: Step) -> Bool {

@@ -185,6 +185,17 @@ fn take_steps(edit comparison: Comparison, steps: [Step], replicas: Both<Replica
 
 // Makes one change on disk, and the same one in that side's tree.
 fn take_step(edit comparison: Comparison, step: Step, replicas: Both<Replica>) {
+  // A copy is noted in its side's tree, which is how it comes to be recorded.
+  claim if succeeds
+      and step.action is :copy_file(_)
+      and (old comparison.trees).on(step.side).entries.is_valid() {
+    any Replica.copy_from(target, _, path, _, _) returned copied {
+      identical(target, replicas.on(step.side))
+        and path == step.path
+        and comparison.trees.on(step.side).entries.get(path) == copied.entry
+    }
+  }
+
   Step { side, path, action } = step
   (target, source) = (replicas.on(side), replicas.on(side.other()))
   var written: Entry? = none, labeled: Text? = none

@@ -59,6 +59,11 @@ pub data Tree {
   skipped: Map<Text, Reason> = Map(),  // Nothing is known of what's at or below these.
 }
 
+// The first condition is SortedMap's own rule, which all of its methods keep.
+pub spec fn Tree.has(self, path: Text, content: Content) -> Bool {
+  @entries.is_valid() and @entries.get(path) is some(entry) and entry.has(content)
+}
+
 pub spec fn Tree.restricts(self, path: [u8]) -> Bool {
   any top, reason in @skipped { reason is :restricted and names.is_within(path, top) }
 }
