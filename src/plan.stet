@@ -92,6 +92,17 @@ pub spec fn Comparison.is_alike(self, path: Text, content: Content) -> Bool {
     and @trees.right.has(path, content)
 }
 
+// Whether one side has something at a path that the other doesn't.
+spec fn Comparison.differs_at(self, path: Text) -> Bool {
+  @trees.left.entries.is_valid() and @trees.right.entries.is_valid() and any content: Content {
+    @trees.left.has(path, content) != @trees.right.has(path, content)
+  }
+}
+
+spec fn has_step_at(steps: [Step], path: Text) -> Bool {
+  any step in steps { step.path == path }
+}
+
 // A step may not touch a held path, and may only give up what its side would have there if nobody
 // had changed it.
 pub spec fn Comparison.allows(self, step: Step) -> Bool {
@@ -104,14 +115,34 @@ pub spec fn Comparison.allows(self, step: Step) -> Bool {
 pub fn Comparison.steps(self) -> List<Step> {
   claim every step in result { @allows(step) }
 
+  // No difference is passed over, unless it's held.
+  claim every path: Text {
+    if @differs_at(path) and not @holds.is_over(path) { has_step_at(result, path) }
+  }
+
   needed = both(side => @needed_folders(side))
   var removals = List<Step>(), additions = List<Step>()
-  for path in @free_paths() {
+  paths = @free_paths()
+  for done, path in paths {
+    invariant every earlier in paths[..done] {
+      if @differs_at(earlier) {
+        has_step_at(removals, earlier) or has_step_at(additions, earlier)
+      }
+    }
+
     invariant every step in removals + additions { @allows(step) }
 
     steps = steps_at(path, both(side => @version(side, path, needed.on(side))))
     prove every step in steps { @allows(step) }
-    for step in steps {
+    prove if @differs_at(path) { not steps.is_empty() }
+    for taken, step in steps {
+      invariant every earlier in paths[..done] {
+        if @differs_at(earlier) {
+          has_step_at(removals, earlier) or has_step_at(additions, earlier)
+        }
+      }
+
+      invariant taken == 0 or has_step_at(removals, path) or has_step_at(additions, path)
       invariant every earlier in removals + additions { @allows(earlier) }
 
       is_removal = step.action is :remove_file(_) | :remove_folder
@@ -124,10 +155,37 @@ pub fn Comparison.steps(self) -> List<Step> {
 
 fn Comparison.free_paths(self) -> List<Text> {
   claim every path in result { not @holds.is_over(path) }
+  claim every path: Text {
+    if @differs_at(path) and not @holds.is_over(path) { result.has(path) }
+  }
 
   var paths = @trees.left.entries.keys() + @trees.right.entries.keys()
+  prove every path: Text {
+    if @trees.left.entries.is_valid() and @trees.left.entries.get(path) is not none {
+      @trees.left.entries.keys().has(path)
+    }
+  }
+
+  prove every path: Text {
+    if @trees.right.entries.is_valid() and @trees.right.entries.get(path) is not none {
+      @trees.right.entries.keys().has(path)
+    }
+  }
+
+  prove every path: Text {
+    if @differs_at(path) { paths.has(path) }
+  }
+
   paths.sort()
+  prove every path: Text {
+    if @differs_at(path) { paths.has(path) }
+  }
+
   paths.dedup()
+  prove every path: Text {
+    if @differs_at(path) { paths.has(path) }
+  }
+
   paths.retain(path => not @holds.covers(path))
   paths
 }
