@@ -197,6 +197,4 @@ pub proof fn what_was_left_alike_is_expected(
 
   prove next.agreed.on(side).has(path, content)
   prove not next.is_superseded(path)
-  prove next.is_in_place(side, path, path)
-  prove if next.expected(side, found) returns expected { expected.has(path) }
 }

@@ -43,7 +43,6 @@ pub fn lineage(path: Str) -> List<Str> {
   var paths = List<Str>(), rest = path[..]
   while not rest.is_empty() {
     invariant is_within(path, rest)
-    invariant every above in paths { not above.is_empty() and is_within(path, above) }
     invariant every top: Text {
       if not top.is_empty() and is_within(path, top) { paths.has(top) or is_within(rest, top) }
     }

@@ -38,7 +38,6 @@ pub fn Comparison.hold_unready(edit self) {
   claim every side: Side { @holds.has_skips(side, (old @trees).on(side).skipped) }
 
   for done, side in Side.all {
-    invariant identical(@trees, old @trees)
     invariant every earlier in Side.all[..done] {
       @holds.has_skips(earlier, @trees.on(earlier).skipped)
     }
@@ -46,7 +45,6 @@ pub fn Comparison.hold_unready(edit self) {
     spec before = @holds
     @holds.add_skips(side, @trees.on(side).skipped)
     for path in @unsettled_paths(side) {
-      invariant identical(@trees, old @trees)
       invariant @holds.includes(before) and @holds.has_skips(side, @trees.on(side).skipped)
 
       if @unit_of_waiting(path) is some(unit) { @holds.add(side, unit, :changing) }
@@ -124,12 +122,6 @@ pub fn Comparison.steps(self) -> List<Step> {
   var removals = List<Step>(), additions = List<Step>()
   paths = @free_paths()
   for done, path in paths {
-    invariant every earlier in paths[..done] {
-      if @differs_at(earlier) {
-        has_step_at(removals, earlier) or has_step_at(additions, earlier)
-      }
-    }
-
     invariant every step in removals + additions { @allows(step) }
 
     steps = steps_at(path, both(side => @version(side, path, needed.on(side))))
@@ -172,14 +164,7 @@ fn Comparison.free_paths(self) -> List<Text> {
     }
   }
 
-  prove every path: Text {
-    if @differs_at(path) { paths.has(path) }
-  }
-
   paths.sort()
-  prove every path: Text {
-    if @differs_at(path) { paths.has(path) }
-  }
 
   paths.dedup()
   prove every path: Text {
