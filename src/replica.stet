@@ -264,14 +264,19 @@ pub fn Replica.rename(self, from: Str, to: Str, seen: Entry) {
     identical(top, @top)
       and @was_cleared(names.parent(moved))
       and @was_cleared(names.parent(target))
-      and (not seen.is_folder or Replica.has_marker_below(folder: moved) returned false)
+      and (Replica.has_marker_below(folder: moved) returned false
+        or (any Replica.metadata_of(_, looked_at) returned found {
+          looked_at == moved and found.kind is not :folder
+        }))
   }
 
   @check_unrestricted(names.parent(from))
   @check_unrestricted(names.parent(to))
-  if @metadata_of(from).inode != seen.stamp.inode or (seen.is_folder and @has_marker_below(from)) {
-    fail @top.error(from, :changed)
-  }
+
+  // An inode may have been reused, even by a folder in place of a file.
+  found = @metadata_of(from)
+  is_same = found.inode == seen.stamp.inode and (found.kind is :folder) == seen.is_folder
+  if not is_same or (seen.is_folder and @has_marker_below(from)) { fail @top.error(from, :changed) }
 
   @top.rename_new(from, to, durable: false)
 }

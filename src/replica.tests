@@ -88,6 +88,25 @@ test "nothing is renamed out of, into or along with a folder that was marked aft
   expect contents("gallery") == before
 }
 
+test "a restricted folder that got a file's name and inode after the scan isn't renamed" {
+  save("gallery/a", "old")
+  gallery = side("gallery")
+  seen = scan.scan(gallery).entry("a")
+  here().remove("gallery/a")
+  save("gallery/a/.restricted", "")
+  expect gallery.metadata_of("a").inode == seen.stamp.inode
+  expect gallery.rename("a", "b", seen) fails io.Error { reason: :changed, .. }
+  expect contents("gallery") == ["a/.restricted="]
+}
+
+test "a file that was replaced after the scan isn't renamed" {
+  save("gallery/a", "old")
+  gallery = side("gallery")
+  seen = scan.scan(gallery).entry("a")
+  save("gallery/a", "other")
+  expect gallery.rename("a", "b", seen) fails io.Error { reason: :changed, .. }
+}
+
 test "a full disk leaves no part of a copy" {
   save("studio/a", "x".repeat(10_000))
   make_folder("gallery")
