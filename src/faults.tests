@@ -106,14 +106,19 @@ fn interrupt_sync<R: Owned>(interruption: concurrent fn() -> R) -> R {
   interrupted else interruption()
 }
 
+fn save_either_way(path: Str, text: Str, is_in_place: Bool) {
+  on_disk(() => if is_in_place { staff.write_in_place(path, text) } else { staff.save(path, text) })
+}
+
 test "a save survives at any moment of a replacement" with scenarios {
   with_changes(
     ["a"],
     () => staff.save("studio/a", "edit"),
     () => {
+      is_in_place = each(true, false)
       overwritten = interrupt_sync(() => {
         seen = read_file("gallery/a")
-        write_file("gallery/a", "late")
+        save_either_way("gallery/a", "late", is_in_place)
         seen
       })
 
@@ -129,7 +134,8 @@ test "a save survives at any moment of a deletion" with scenarios {
     ["d/a"],
     () => staff.delete("studio/d"),
     () => {
-      interrupt_sync(() => write_file("gallery/d/a", "late"))
+      is_in_place = each(true, false)
+      interrupt_sync(() => save_either_way("gallery/d/a", "late", is_in_place))
       expect outcome() == ["d/a=late"]
     },
   )
@@ -147,6 +153,32 @@ test "what's written after a folder is marked stays there, whenever that happens
       expect sync() == 0
       expect on_disk(() => staff.contents("gallery")) is ["d/a=old"] | ["d/a=edit"]
       expect scenarios.count_writes_containing("secret") == 0
+    },
+  )
+}
+
+test "what's written to a file after it's moved or linked into a restricted folder stays there"
+    with scenarios {
+  with_changes(
+    ["a"],
+    () => {
+      staff.save("studio/donors/.restricted", "")
+      staff.save("studio/a", "edit")
+    },
+    () => {
+      is_linked = each(true, false)
+      interrupt_sync(() => on_disk(() => {
+        if is_linked {
+          staff.link("studio/a", "studio/donors/a")
+        } else {
+          staff.rename("studio/a", "studio/donors/a")
+        }
+
+        staff.write_in_place("studio/donors/a", "secret")
+      }))
+
+      expect sync() == 0
+      expect on_disk(() => staff.contents("gallery")).all(line => line is "a=old" | "a=edit")
     },
   )
 }

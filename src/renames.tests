@@ -1,6 +1,8 @@
 import file_details
 import system { FakeDisk }
+import tasks
 import ./disks { Births }
+import ./round
 import ./staff { catch_up, contents, delete, here, outcome, rename, run_round, save, share }
 
 with Fs, Disk, FileInfo, FileControl = FakeDisk.new()
@@ -117,6 +119,36 @@ test "a restricted folder stays where it is when the other side renames the one 
   catch_up()
   expect contents("studio") == ["d/e/donors/.restricted=old", "x/a=old", "x/e/b=edit"]
   expect contents("gallery") == ["d/e/", "x/a=old", "x/e/b=edit"]
+}
+
+test "a folder that can't be read stays where it is, since it may be restricted" {
+  share(["d/a", "d/donors/b"])
+  save("studio/d/donors/.restricted", "")
+  file_details.chmod("studio/d/donors", 0)
+  rename("gallery/d", "gallery/x")
+  catch_up()
+  file_details.chmod("studio/d/donors", 0o755)
+  expect contents("studio")
+    == ["d/donors/.restricted=", "d/donors/b=old", "x/a=old", "x/donors/b=old"]
+}
+
+test "a round in the middle of an editor's save doesn't take its backup for a rename" {
+  share(["a"])
+  save("gallery/a", "theirs")
+  _ = tasks.sleep(5s)
+  rename("studio/a", "studio/a~")
+  _ = round.run(staff.replicas())
+  save("studio/a", "ours")
+  expect outcome() == ["a=ours", "a (conflict from gallery)=theirs", "a~=old"]
+}
+
+test "a link goes along with its folder, and doesn't keep the old one there" {
+  share(["d/a"])
+  file_details.make_symlink_below(here(), "studio/d/link", "a")
+  rename("gallery/d", "gallery/e")
+  catch_up()
+  expect contents("studio") == ["e/a=old", "e/link@"]
+  expect contents("gallery") == ["e/a=old"]
 }
 
 test "a restricted folder stays restricted when its own side moves it, or moves a file in" {

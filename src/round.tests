@@ -1,6 +1,8 @@
 import file_details
 import system { FakeDisk }
+import ./disks { Births }
 import ./holds { Hold }
+import ./record { Record }
 import ./staff { catch_up, contents, delete, here, make_folder, outcome, run_round, save, share }
 
 with Fs, Disk, FileInfo, FileControl = FakeDisk.new()
@@ -77,6 +79,21 @@ test "a side that's restored from a backup undoes no later work" {
   delete("gallery/b")
   here().save("gallery/.alike/record", backup)
   expect outcome() == ["a=old", "a (conflict from studio)=later", "b=old"]
+}
+
+test "a file that's put back with its old time, after a round was cut off, stays"
+    with FileInfo = Births.new(:with_births) {
+  share(["a"])
+  modified = here().stat("gallery/a")?.modified
+  for side in ["studio", "gallery"] { delete("{side}/a") }
+
+  // This is the record of a round that stopped just after it had carried the deletion.
+  both = staff.replicas()
+  studio = both.left
+  Record { ..record.load(studio), superseded: Set.of(["a"]) }.save(studio)
+  save("gallery/a", "old")
+  file_details.set_metadata(here(), "gallery/a", modified: modified)
+  expect outcome() == ["a=old"]
 }
 
 test "what can't be read isn't taken for deleted, and keeps its agreement" {
