@@ -8,14 +8,14 @@ import sockets
 import tasks
 import ./names
 import ./once
-import ./replica { Replica }
-import ./sides { Both }
-import ./watcher
 import ./record
-import ./spares
-import ./round
 import ./renames
+import ./replica { Replica }
+import ./round
 import ./scan
+import ./sides { Both }
+import ./spares
+import ./watcher
 
 // Keeps two folders alike. A folder that holds a file named .restricted stays where it is.
 type Command =

@@ -22,6 +22,12 @@ pub spec fn is_within(path: [u8], top: [u8]) -> Bool {
 }
 
 pub fn parent(path: Str) -> Str {
+  // It's the nearest folder above the path, so a walk up to it passes all the others.
+  claim is_within(path, result) and (result != path or path.is_empty())
+  claim every top: Text {
+    if top != path and is_within(path, top) { is_within(result, top) }
+  }
+
   if path.cut_last('/') is (folder, some(_)) { folder } else { "" }
 }
 

@@ -165,7 +165,6 @@ fn Comparison.free_paths(self) -> List<Text> {
   }
 
   paths.sort()
-
   paths.dedup()
   prove every path: Text {
     if @differs_at(path) { paths.has(path) }

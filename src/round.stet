@@ -35,6 +35,9 @@ pub fn run(replicas: Both<Replica>) -> Holds {
     }
   }
 
+  // A round only succeeds if it has recorded its work.
+  claim if succeeds { Agreement.renew returned _ }
+
   saved = both(side => record.load(replicas.on(side)))
   agreed = both(side => saved.on(side).agreed_with(saved.on(side.other())))
   trees = both(side => scan.scan(replicas.on(side), saved.on(side).known_files()))
@@ -183,8 +186,27 @@ fn take_steps(edit comparison: Comparison, steps: [Step], replicas: Both<Replica
   }
 }
 
+spec fn is_aimed_at(step: Step, target: Replica, path: Str, replicas: Both<Replica>) -> Bool {
+  identical(target, replicas.on(step.side)) and path == step.path
+}
+
 // Makes one change on disk, and the same one in that side's tree.
 fn take_step(edit comparison: Comparison, step: Step, replicas: Both<Replica>) {
+  // It copies or deletes just what the step says.
+  claim before Replica.copy_from(target, source, path, _, occupant) {
+    is_aimed_at(step, target, path, replicas)
+      and identical(source, replicas.on(step.side.other()))
+      and step.action == :copy_file(occupant)
+  }
+
+  claim before Replica.remove_file(target, path, digest) {
+    is_aimed_at(step, target, path, replicas) and step.action == :remove_file(digest)
+  }
+
+  claim before Replica.remove_empty_folder(target, path) {
+    is_aimed_at(step, target, path, replicas) and step.action is :remove_folder
+  }
+
   // A copy is noted in its side's tree, which is how it comes to be recorded.
   claim if succeeds
       and step.action is :copy_file(_)

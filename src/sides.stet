@@ -7,6 +7,8 @@ pub table Side.other(self) -> Side {
   :right => :left
 }
 
+claim every side: Side { side.other() != side }
+
 // One value for each side.
 pub data Both<T> { left: T, right: T }
 
