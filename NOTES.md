@@ -5,6 +5,7 @@
 - **Does "stay where they are" also forbid a move on the folder's own side?** Here it does. If the other side renames or deletes the folder around a restricted one, everything else follows, and the restricted folder keeps its path.
 - **Should marking a folder take back the copy that the other side already has?** Here it doesn't, since that could discard work. The old copy is left alone.
 - **Is a file restricted if it has one hard link inside a restricted folder and another outside?** Here it is, since a leak can't be undone. The outer name is reported and left alone. So is any file with a name that the watcher can't find, while some folder on its side can't be searched.
+- **Must an edit follow its file when two files swap names?** Here it doesn't. The swap is carried as two edits, so an edit on the other side clashes under the old name, and both versions survive. When two folders swap names, edits do follow.
 - **Is a rename someone's work?** Here it is. It wins over a deletion, and if the two sides give one thing different names, it's kept under both, with no label.
 
 ## Rules that must always hold
@@ -24,7 +25,7 @@
 - Saving the same bytes again is no edit, and nor is a change of mode, owner or time.
 - If a file is renamed and a new one takes its name, as when an editor makes a backup, that's an edit and a new file.
 - A rename onto a name that's taken, or of a file with several hard links, is carried as a copy and a deletion. An edit on the other side then survives under the old name.
-- On a disk that keeps no times of creation, the same goes for a file that's both renamed and edited on one side.
+- The same goes for a file that one side both renames and saves by replacing it, before the watcher has seen either. On a disk that keeps no times of creation, it goes for a write in place too, and a renamed folder is only recognized if something in it has kept its name.
 - Moving something into a restricted folder, or one that the watcher may not read, deletes the other side's untouched copy.
 - When a mark is lifted, the two sides' copies are merged as if they had never met.
 - The folders above a restricted one exist on both sides, so they come back empty if they're deleted.

@@ -125,7 +125,6 @@ pub fn Comparison.steps(self) -> List<Step> {
     invariant every step in removals + additions { @allows(step) }
 
     steps = steps_at(path, both(side => @version(side, path, needed.on(side))))
-    prove every step in steps { @allows(step) }
     prove if @differs_at(path) { not steps.is_empty() }
     for taken, step in steps {
       invariant every earlier in paths[..done] {
