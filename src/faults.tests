@@ -202,3 +202,23 @@ test "a restricted folder that takes a file's place keeps it, whenever that happ
     },
   )
 }
+
+// A large side takes seconds to scan, so a round may go on long after a person has stopped.
+fn during_slow_sync(work: concurrent fn()) {
+  interrupt_sync(() => {
+    on_disk(work)
+    wait(5s)
+  })
+}
+
+test "an edit follows its folder, if that's moved to where a slow scan has already been"
+    with scenarios {
+  with_changes(
+    ["a/show/list", "z/b"],
+    () => staff.save("gallery/a/show/list", "edit"),
+    () => {
+      during_slow_sync(() => staff.rename("studio/a/show", "studio/z/show"))
+      expect outcome() == ["a/", "z/b=old", "z/show/list=edit"]
+    },
+  )
+}
