@@ -222,3 +222,24 @@ test "an edit follows its folder, if that's moved to where a slow scan has alrea
     },
   )
 }
+
+test "edits follow whatever is moved, wherever it goes, at any moment of a slow round"
+    with scenarios {
+  files = ["a/show/list", "z/b"]
+  from = each("a", "a/show", "a/show/list", "z", "z/b")
+  to = each("moved", "a/moved", "z/moved")
+  if to.starts_with("{from}/") { return }
+  with_changes(
+    files,
+    () => {},
+    () => {
+      during_slow_sync(() => {
+        staff.rename("studio/{from}", "studio/{to}")
+        for path in files { staff.save("gallery/{path}", "edit") }
+      })
+
+      wanted = on_disk(() => staff.contents("studio")).map(line => line.replace("=old", "=edit"))
+      expect outcome() == wanted
+    },
+  )
+}
