@@ -81,7 +81,7 @@ test "a restricted folder that took a file's place after the scan isn't moved" {
 test "nothing is renamed out of, into or along with a folder that was marked after the scan" {
   for path in ["d/e/f/a", "x/b"] { save("gallery/{path}", "old") }
   gallery = side("gallery")
-  seen = scan.scan(gallery).entry("d/e")
+  seen = scan.scan(gallery, Clock.now()).entry("d/e")
   save("gallery/{each("d", "d/e", "d/e/f", "x")}/.restricted", "")
   before = contents("gallery")
   expect gallery.rename("d/e", "x/e", seen) fails io.Error { reason: :changed, .. }
@@ -91,7 +91,7 @@ test "nothing is renamed out of, into or along with a folder that was marked aft
 test "a restricted folder that got a file's name and inode after the scan isn't renamed" {
   save("gallery/a", "old")
   gallery = side("gallery")
-  seen = scan.scan(gallery).entry("a")
+  seen = scan.scan(gallery, Clock.now()).entry("a")
   here().remove("gallery/a")
   save("gallery/a/.restricted", "")
   expect gallery.metadata_of("a").inode == seen.stamp.inode
@@ -102,7 +102,7 @@ test "a restricted folder that got a file's name and inode after the scan isn't 
 test "a file that was replaced after the scan isn't renamed" {
   save("gallery/a", "old")
   gallery = side("gallery")
-  seen = scan.scan(gallery).entry("a")
+  seen = scan.scan(gallery, Clock.now()).entry("a")
   save("gallery/a", "other")
   expect gallery.rename("a", "b", seen) fails io.Error { reason: :changed, .. }
 }

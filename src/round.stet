@@ -20,7 +20,7 @@ pub fn run(replicas: Both<Replica>) -> Holds {
   // Nothing is copied, made or deleted in a folder that either side's scan found restricted.
   claim before take_step(_, step, _) {
     every side: Side {
-      any scan.scan(scanned, _) returned found {
+      any scan.scan(scanned, _, _) returned found {
         identical(scanned, replicas.on(side)) and not found.restricts(step.path)
       }
     }
@@ -38,9 +38,10 @@ pub fn run(replicas: Both<Replica>) -> Holds {
   // A round only succeeds if it has recorded its work.
   claim if succeeds { Agreement.renew returned _ }
 
+  began = Clock.now()
   saved = both(side => record.load(replicas.on(side)))
   agreed = both(side => saved.on(side).agreed_with(saved.on(side.other())))
-  trees = both(side => scan.scan(replicas.on(side), saved.on(side).known_files()))
+  trees = both(side => scan.scan(replicas.on(side), began, saved.on(side).known_files()))
   spec as_scanned = trees
   trails = both(side => Trail.new(agreed.on(side).entries, trees.on(side)))
 

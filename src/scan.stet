@@ -18,15 +18,16 @@ const coarse_settle_time = 3s
 
 type Scan {
   label: Str,
+  began: Moment,
   known: Map<Stamp, Entry>,
   found: Tree = Tree {},
   to_visit: List<Text> = [],
   links: Links = Links.new(),
 }
 
-// Fails only if the top can't be read, or the task is canceled.
-pub fn scan(side: Replica, take known: Map<Stamp, Entry> = Map()) -> Tree {
-  var progress = Scan { label: side.label, known }
+// `began` is when the round did. Fails only if the top can't be read, or the task is canceled.
+pub fn scan(side: Replica, began: Moment, take known: Map<Stamp, Entry> = Map()) -> Tree {
+  var progress = Scan { label: side.label, began, known }
   progress.add_folder(side.top, "")
   while progress.to_visit.pop() is some(path) {
     progress.add_folder(side.top.subfolder(path), path) catch e {
@@ -68,7 +69,7 @@ fn Scan.add_folder(edit self, folder: io.Folder, path: Str) {
   }
 
   // This comes after the listing, so that a change during it leaves the folder unsettled.
-  own = entry_for(file_details.metadata_of(folder), tree.birth_of(folder.handle))
+  own = @entry_for(file_details.metadata_of(folder), tree.birth_of(folder.handle))
   _ = @found.entries.put(path, own)
   for name in listing {
     below = names.join(path, name)
@@ -91,20 +92,25 @@ fn Scan.file_entry(self, folder: io.Folder, name: Str, metadata: unix.Metadata) 
 
   // A file that can't be opened is reported when it's read.
   born = tree.birth_of(folder.open(name).handle) catch _ { none }
-  entry_for(metadata, born)
+  @entry_for(metadata, born)
 }
 
-fn entry_for(metadata: unix.Metadata, born: Int?) -> Entry {
+fn Scan.entry_for(self, metadata: unix.Metadata, born: Int?) -> Entry {
   Entry {
     is_folder: metadata.kind is :folder,
     stamp: Stamp.of(metadata),
     born,
-    is_settled: has_settled(metadata.changed, Clock.now()),
+    is_settled: has_settled(metadata.changed, @began, Clock.now()),
   }
 }
 
+// The wait has to be over when the round begins. However long ago a change during it was, the round
+// may have seen only half of that change.
+//
 // A time far in the future comes from a wrong clock, and isn't waited for.
-fn has_settled(changed: FileTime, now: Moment) -> Bool {
+fn has_settled(changed: FileTime, began: Moment, now: Moment) -> Bool {
+  claim if began <= changed.moment() <= now { not result }
+
   wait = if changed.subsecond_nanos == 0 { coarse_settle_time } else { settle_time }
-  now - changed.moment() >= wait or changed.moment() - now >= wait
+  began - changed.moment() >= wait or changed.moment() - now >= wait
 }
