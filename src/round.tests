@@ -170,3 +170,22 @@ test "a file that's named like the other side's restricted folder crosses with a
   catch_up()
   expect contents("studio") == ["donors (conflict from gallery)=mine", "donors/.restricted=old"]
 }
+
+test "a copy of a file that one record still lists survives a power cut" {
+  share(["d/a"])
+  for path in ["gallery/d/a", "studio/.alike"] { delete(path) }
+  here().sync_tree()
+  catch_up()
+  Disk.restart(each(0..10))
+  expect outcome() == ["d/a=old"]
+}
+
+test "an edit that has brought back its deleted folder survives a power cut" {
+  share(["d/e/a"])
+  delete("gallery/d/e")
+  save("studio/d/e/a", "edit")
+  here().sync_tree()
+  catch_up()
+  Disk.restart(each(0..10))
+  expect outcome() == ["d/e/a=edit"]
+}
