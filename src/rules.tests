@@ -195,3 +195,18 @@ test "if the sides take turns, nothing comes back to the one that worked" (
 }
 
 fn stats_in(room: Room) -> List<io.Stat?> { staff.paths(room.name).map(path => here().stat(path)) }
+
+// A side's record may be lost too, so that the other's lists what the round has to copy again.
+test "a power cut undoes nothing that a round has finished" (
+  deeds: List<(Room, Deed)>,
+  forgetful: Room?,
+  disk: disks.Kind,
+) with FileInfo = Births.new(disk) {
+  start_alike()
+  for number, (room, deed) in deeds { deed.attempt(room, "{number}") }
+  if forgetful is some(room) { staff.delete("{room}/.alike") }
+  here().sync_tree()
+  finished = staff.outcome()
+  Disk.restart(0)  // This loses all that wasn't synced.
+  expect contents("studio") == finished and contents("gallery") == finished
+}
