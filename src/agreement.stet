@@ -159,10 +159,11 @@ fn Agreement.next_record(self, comparison: Comparison, side: Side) -> Record {
   next
 }
 
+// Whole entries are compared, since a thing that has been put back has the contents that it had.
 fn paths_to_sync(saved: Record, next: Record) -> List<Text> {
   var paths = Set<Text>()
   for path in saved.entries.keys() + next.entries.keys() {
-    if saved.content_at(path) != next.content_at(path) {
+    if saved.entries.get(path) != next.entries.get(path) {
       paths.add(path)
       paths.add(names.parent(path))
     }
