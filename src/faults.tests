@@ -243,3 +243,18 @@ test "edits follow whatever is moved, wherever it goes, at any moment of a slow 
     },
   )
 }
+
+fn empty_out(top: Str) {
+  for name in staff.here().list_names(top) { staff.delete("{top}/{name}") }
+}
+
+test "a side that's emptied during a round, record and all, is filled again" with scenarios {
+  with_changes(
+    ["a", "d/b"],
+    () => staff.save("studio/c", "new"),
+    () => {
+      during_slow_sync(() => empty_out("gallery"))
+      expect outcome() == ["a=old", "c=new", "d/b=old"]
+    },
+  )
+}
