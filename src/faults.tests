@@ -2,6 +2,7 @@
 import sim
 import server/scenarios { main_host, read_file, run_command, wait, write_file }
 import ./main as program
+import ./names
 import ./staff
 
 fn on_disk<R>(work: fn() -> R) -> R { main_host().run_function(work) }
@@ -257,4 +258,37 @@ test "a side that's emptied during a round, record and all, is filled again" wit
       expect outcome() == ["a=old", "c=new", "d/b=old"]
     },
   )
+}
+
+// The other side gains a file before each round. A backup from before the first round is empty.
+test "a side that's put back as it once was costs the other nothing, whenever that happens"
+    with scenarios {
+  (restored, kept) = each(("gallery", "studio"), ("studio", "gallery"))
+  (backup_round, restore_round) = each((0, 0), (0, 1), (1, 1), (1, 2))
+  scenarios.run(program.main, autostart: false, () => {
+    on_disk(() => staff.make_folder(restored))
+    var backup = List<(Text, List<u8>)>()
+    for round in 0..=restore_round {
+      if round == backup_round { backup = on_disk(() => back_up(restored)) }
+      write_file("{kept}/{round}", "work")
+      if round < restore_round { expect sync() == 0 }
+    }
+
+    wanted = on_disk(() => staff.contents(kept))
+    wait(5s)
+    during_slow_sync(() => {
+      empty_out(restored)
+      for (path, bytes) in backup {
+        staff.make_folder(names.parent(path))
+        staff.here().save(path, bytes)
+      }
+    })
+
+    expect outcome() == wanted
+  })
+}
+
+fn back_up(top: Str) -> List<(Text, List<u8>)> {
+  files = staff.here().walk(top, _ => true).filter(entry => entry.stat.kind is :file)
+  files.map(file => ("{top}/{file.name}", staff.here().read("{top}/{file.name}")))
 }
