@@ -5,11 +5,12 @@ import ./record { Record }
 import ./replica { Replica }
 import ./sides { Both, Side, both }
 import ./trail { Whereabouts }
-import ./tree { Tree }
+import ./tree { Stamp, Tree }
 import ./verdict { Content }
 
 pub data Agreement {
   saved: Both<Record>,   // as they are on disk
+  stamps: Both<Stamp>,   // of the files that they're in
   agreed: Both<Record>,  // the parts that match
   whereabouts: Map<Text, Whereabouts>,
 }
@@ -72,7 +73,7 @@ pub fn Agreement.announce(edit self, source: Side, steps: [Step], folder: Replic
 
   if noted.size > known {
     @saved.on(source).superseded = noted
-    @saved.on(source).save(folder)
+    @stamps.on(source) = @saved.on(source).save(folder, @stamps.on(source))
   }
 }
 
@@ -83,7 +84,7 @@ pub fn Agreement.renew(self, comparison: Comparison, replicas: Both<Replica>) {
     every side: Side {
       wanted = @next_record(comparison, side)
       wanted == @saved.on(side)
-        or any Record.save(written, folder) returned _ {
+        or any Record.save(written, folder, _) returned _ {
           written == wanted and identical(folder, replicas.on(side))
         }
     }
@@ -95,7 +96,9 @@ pub fn Agreement.renew(self, comparison: Comparison, replicas: Both<Replica>) {
   }
 
   for side in Side.all {
-    if next.on(side) != @saved.on(side) { next.on(side).save(replicas.on(side)) }
+    if next.on(side) != @saved.on(side) {
+      _ = next.on(side).save(replicas.on(side), @stamps.on(side))
+    }
   }
 }
 

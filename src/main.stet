@@ -31,6 +31,7 @@ claim never uses files except [
   io.Folder.open_to_edit,
   io.Folder.lock,
   io.Folder.sync_all,
+  record.establish,
   record.Record.save,
   spares.tidy,
   Replica.copy_from,

@@ -3,6 +3,7 @@
 // between the two saves, can make the watcher forget an agreement but never invent one. What's
 // forgotten counts as new work, and so is kept.
 import bytes { Bytes }
+import file_details
 import io
 import ./names
 import ./replica { Replica }
@@ -29,10 +30,30 @@ fn Record.is_whole(self) -> Bool {
   )
 }
 
-// The record lists names that not everyone may see, so it's private.
-pub fn Record.save(self, side: Replica) {
-  side.top.make_folders(names.record_folder, mode: 0o700)
-  side.top.save(record_path, bytes.encode(self))
+// Returns the stamp of a side's record. A side that has none gets an empty one, so that `save` can
+// tell if it's wiped during its first round too.
+pub fn establish(side: Replica) -> Stamp {
+  if not side.top.exists(record_path) {
+    // The record lists names that not everyone may see, so it's private.
+    side.top.make_folders(names.record_folder, mode: 0o700)
+    side.top.save(record_path, bytes.encode(Record {}))
+  }
+
+  stamp_of(side.top, record_path)
+}
+
+// Returns the new stamp. Fails unless the record is still the one that `replacing` is the stamp of:
+// if the side has been wiped or restored since, this one would make its missing files deletions.
+pub fn Record.save(self, side: Replica, replacing: Stamp) -> Stamp {
+  side.top.with_parent(record_path, (folder, name) => {
+    if not stamp_of(folder, name).is_unedited_since(replacing) { fail folder.error(name, :changed) }
+    folder.save(name, bytes.encode(self))
+    stamp_of(folder, name)
+  })
+}
+
+fn stamp_of(folder: io.Folder, path: Str) -> Stamp {
+  Stamp.of(file_details.metadata_in(folder, path) else fail folder.error(path, :missing))
 }
 
 pub spec fn Record.has(self, path: Text, content: Content) -> Bool {

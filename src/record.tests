@@ -1,3 +1,4 @@
+import io
 import system { FakeDisk, FakeLog, FileTime }
 import ./replica { Replica }
 import ./staff { here }
@@ -15,10 +16,22 @@ test "a record reads back, and a missing or damaged one agrees to nothing" {
   side = Replica { top: here(), label: "studio" }
   expect load(side) == Record {}
   saved = Record { entries: Map.of_pairs([("a", file(1))]) }
-  saved.save(side)
+  _ = saved.save(side, establish(side))
   expect load(side) == saved
   staff.save(record_path, "damage")
   expect load(side) == Record {}
+}
+
+test "a record only replaces the one that the round last saw" {
+  side = Replica { top: here(), label: "studio" }
+  first = Record { entries: Map.of_pairs([("a", file(1))]) }
+  empty_stamp = establish(side)
+  first_stamp = first.save(side, empty_stamp)
+  expect Record {}.save(side, empty_stamp) fails io.Error { reason: :changed, .. }
+  expect load(side) == first and establish(side) == first_stamp
+
+  staff.delete(each(".alike", record_path))
+  expect first.save(side, first_stamp) fails io.Error { reason: :missing, .. }
 }
 
 test "only what both records say is agreed" {

@@ -31,8 +31,8 @@ test "a file and its folder can be renamed on different sides" {
 test "two edits in a renamed folder clash under its new name" {
   share(["d/a"])
   rename("studio/d", "studio/e")
-  save("studio/e/a", "ours")
   save("gallery/d/a", "theirs")
+  save("studio/e/a", "ours")
   expect outcome() == ["e/a=ours", "e/a (conflict from gallery)=theirs"]
 }
 

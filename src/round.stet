@@ -39,6 +39,7 @@ pub fn run(replicas: Both<Replica>) -> Holds {
   claim if succeeds { Agreement.renew returned _ }
 
   began = Clock.now()
+  stamps = both(side => record.establish(replicas.on(side)))
   saved = both(side => record.load(replicas.on(side)))
   agreed = both(side => saved.on(side).agreed_with(saved.on(side.other())))
   trees = both(side => scan.scan(replicas.on(side), began, saved.on(side).known_files()))
@@ -47,7 +48,7 @@ pub fn run(replicas: Both<Replica>) -> Holds {
 
   renamed = renames.carry(replicas, trees, trails)
   whereabouts = trail.whereabouts(renamed.trails, agreed.left.entries.keys())
-  var last = Agreement { saved, agreed, whereabouts }
+  var last = Agreement { saved, stamps, agreed, whereabouts }
   expected = both(side => last.expected(side, renamed.trees.on(side)))
   prove every side: Side {
     every _, content in expected.on(side) { last.agreed.on(side).has_anywhere(content) }

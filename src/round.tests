@@ -90,7 +90,8 @@ test "a file that's put back with its old time, after a round was cut off, stays
   // This is the record of a round that stopped just after it had carried the deletion.
   both = staff.replicas()
   studio = both.left
-  Record { ..record.load(studio), superseded: Set.of(["a"]) }.save(studio)
+  cut_off = Record { ..record.load(studio), superseded: Set.of(["a"]) }
+  _ = cut_off.save(studio, record.establish(studio))
   save("gallery/a", "old")
   file_details.set_metadata(here(), "gallery/a", modified: modified)
   expect outcome() == ["a=old"]
