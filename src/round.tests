@@ -1,7 +1,7 @@
 import file_details
 import system { FakeDisk }
 import ./disks { Births }
-import ./holds { Hold }
+import ./holds { Hold, Holds }
 import ./record { Record }
 import ./staff { catch_up, contents, delete, here, make_folder, outcome, run_round, save, share }
 
@@ -189,4 +189,21 @@ test "an edit that has brought back its deleted folder survives a power cut" {
   catch_up()
   Disk.restart(each(0..10))
   expect outcome() == ["d/e/a=edit"]
+}
+
+test "a link or an unreadable file in a renamed folder doesn't keep a round from being recorded" {
+  share(["d/a"])
+  if each(true, false) {
+    delete("gallery/d/a")
+    file_details.make_symlink_below(here(), "gallery/d/a", "b")
+  } else {
+    file_details.chmod("gallery/d/a", 0)
+  }
+
+  staff.rename("studio/d", "studio/e")
+  save("studio/b", "new")
+  _ = run_round() catch _ { Holds.new() }
+  delete("studio/b")
+  _ = run_round() catch _ { Holds.new() }
+  expect not here().exists("studio/b") and not here().exists("gallery/b")
 }
