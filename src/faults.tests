@@ -1,4 +1,5 @@
 // Interrupts the real main at each of its file operations, with a fault or with a person's save.
+import file_details
 import sim
 import server/scenarios { main_host, read_file, run_command, wait, write_file }
 import ./main as program
@@ -291,4 +292,30 @@ test "a side that's put back as it once was costs the other nothing, whenever th
 fn back_up(top: Str) -> List<(Text, List<u8>)> {
   files = staff.here().walk(top, _ => true).filter(entry => entry.stat.kind is :file)
   files.map(file => ("{top}/{file.name}", staff.here().read("{top}/{file.name}")))
+}
+
+test "a round's copies don't come back, whatever is put out of its reach meanwhile" with scenarios {
+  with_changes(
+    ["old"],
+    () => {
+      for path in ["a", "d/b"] { staff.save("studio/{path}", "new") }
+    },
+    () => {
+      path = "{each("studio", "gallery")}/{each("d", "d/b")}"
+      is_link = each(true, false)
+      during_slow_sync(() => {
+        if not staff.here().exists(path) { return }
+        if is_link {
+          staff.delete(path)
+          file_details.make_symlink_below(staff.here(), path, "elsewhere")
+        } else {
+          file_details.set_metadata(staff.here(), path, mode: 0)
+        }
+      })
+
+      on_disk(() => staff.delete("studio/a"))
+      _ = sync()
+      expect read_file("studio/a") is none and read_file("gallery/a") is none
+    },
+  )
 }
