@@ -92,7 +92,7 @@ pub fn Agreement.renew(self, comparison: Comparison, replicas: Both<Replica>) {
 
   next = both(side => @next_record(comparison, side))
   for side in Side.all {
-    replicas.on(side).top.sync_all(paths_to_sync(@saved.on(side), next.on(side)))
+    replicas.on(side).sync(paths_to_sync(@saved.on(side), next.on(side)))
   }
 
   for side in Side.all {

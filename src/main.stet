@@ -6,6 +6,7 @@ import cli
 import io
 import sockets
 import tasks
+import unix
 import ./names
 import ./once
 import ./record
@@ -30,7 +31,9 @@ claim never uses files except [
   files.read,
   io.Folder.open_to_edit,
   io.Folder.lock,
+  io.Folder.sync,
   io.Folder.sync_all,
+  unix.FileControl.sync_filesystem,
   record.establish,
   record.Record.save,
   spares.tidy,

@@ -284,3 +284,18 @@ pub fn Replica.rename(self, from: Str, to: Str, seen: Entry) {
 fn Replica.has_marker_below(self, folder: Str) -> Bool {
   @top.walk(folder, _ => true).any(found => names.last(found.name) == names.marker)
 }
+
+// Makes these paths durable. One that's now a link, or can't be read, doesn't stop the rest.
+pub fn Replica.sync(self, paths: [Text]) {
+  @top.sync_all(paths) catch io.Error { reason: :link | :denied, .. } {
+    match unix.FileControl.sync_filesystem(@top.handle) {
+      :done => {}
+      // Some disks can't be synced as a whole.
+      :failed(:invalid | :unsupported) => for path in paths {
+        @top.sync(path) catch io.Error { reason: :link | :denied, .. } {}
+      }
+      :failed(failure) => fail @top.error("", failure)
+      :canceled | :timed_out | :malformed => fail @top.error("", :canceled)
+    }
+  }
+}

@@ -126,3 +126,14 @@ test "a file that was edited after the scan isn't removed, and nor is its folder
   gallery.remove_empty_folder("d")
   expect contents("gallery").is_empty()
 }
+
+test "a link doesn't keep other paths from being synced, even if the disk can't be as a whole" {
+  gallery = side("gallery")
+  file_details.make_symlink_below(here(), "gallery/link", "a")
+  here().sync_tree()
+  here().save("gallery/a", "new", durable: false)
+  if each(true, false) { FileControl.sync_filesystem.answer_next(:failed(:invalid)) }
+  gallery.sync(["link", "a", ""])
+  Disk.restart(0)
+  expect contents("gallery") == ["a=new", "link@"]
+}

@@ -1,7 +1,7 @@
 import file_details
 import system { FakeDisk }
 import ./disks { Births }
-import ./holds { Hold, Holds }
+import ./holds { Hold }
 import ./record { Record }
 import ./staff { catch_up, contents, delete, here, make_folder, outcome, run_round, save, share }
 
@@ -202,8 +202,8 @@ test "a link or an unreadable file in a renamed folder doesn't keep a round from
 
   staff.rename("studio/d", "studio/e")
   save("studio/b", "new")
-  _ = run_round() catch _ { Holds.new() }
+  _ = run_round()
   delete("studio/b")
-  _ = run_round() catch _ { Holds.new() }
+  _ = run_round()
   expect not here().exists("studio/b") and not here().exists("gallery/b")
 }
