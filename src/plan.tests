@@ -20,15 +20,18 @@ fn tree_of(listing: Str) -> Tree {
   built
 }
 
-fn planned(agreed: Str, left: Str, right: Str) -> Text {
+fn comparison_of(agreed: Str, left: Str, right: Str) -> Comparison {
   before = tree_of(agreed).entries
-  var comparison = Comparison {
+  Comparison {
     trees: Both { left: tree_of(left), right: tree_of(right) },
     expected: both(
       _ => Map.of(before.keys(), path => (copy path, before.get(path)?.content() else :absent))
     ),
   }
+}
 
+fn planned(agreed: Str, left: Str, right: Str) -> Text {
+  var comparison = comparison_of(agreed, left, right)
   comparison.hold_unready()
   comparison.steps().map(step => "{step.side} {verb(step.action)} {step.path}").join(", ")
 }
@@ -70,4 +73,11 @@ test "a new folder waits until all of it has settled" {
 
 test "a deletion waits until its folder has settled" {
   expect planned("d/ d/a=1", "d/*", "d/ d/a=1") == ""
+}
+
+test "a new folder waits if a part of it went during the scan" {
+  var comparison = comparison_of("", "d/ d/secret=1", "")
+  comparison.trees.left.skipped["d/e"] = :changing
+  comparison.hold_unready()
+  expect comparison.steps().is_empty()
 }

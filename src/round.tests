@@ -1,5 +1,6 @@
 import file_details
 import system { FakeDisk }
+import tasks
 import ./disks { Births }
 import ./holds { Hold }
 import ./record { Record }
@@ -206,4 +207,18 @@ test "a link or an unreadable file in a renamed folder doesn't keep a round from
   delete("studio/b")
   _ = run_round()
   expect not here().exists("studio/b") and not here().exists("gallery/b")
+}
+
+test "a restricted folder that's copied into a deleted one's place stays there"
+    with FileInfo = Births.new(:with_births) {
+  share(["donors/a"])
+  delete("studio/donors")
+  for name in ["a", "b", "c", "d", "e", ".restricted"] {
+    save("studio/donors/{name}", "secret")
+    _ = tasks.sleep(400ms)
+    _ = run(staff.replicas())
+  }
+
+  catch_up()
+  expect contents("gallery") == ["donors/a=old"]
 }
