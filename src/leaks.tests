@@ -1,0 +1,79 @@
+// `cp -r` and `rm -r` leave a restricted folder without its marker for a while. Here they take
+// seconds, but never stall for one, so nothing in the folder may cross.
+import sim
+import system { FakeDisk }
+import tasks
+import server/scenarios { main_host, run_command, wait, write_file }
+import ./disks { Births }
+import ./main as program
+import ./round
+import ./staff { contents }
+
+const pause = 400ms
+
+// What had the folder's name, until just before the copy began.
+type Forerunner = nothing | deleted_file | deleted_folder | renamed_folder | their_new_folder
+
+fn Forerunner.clear_the_way(self) {
+  match self {
+    :nothing => {}
+    :deleted_file | :deleted_folder => {
+      staff.share([if self is :deleted_file { "donors" } else { "donors/2027/a" }])
+      staff.delete("studio/donors")
+    }
+    :renamed_folder => {
+      staff.share(["donors/2027/a"])
+      staff.rename("studio/donors", "studio/past")
+    }
+    :their_new_folder => staff.save("gallery/donors/2027/a", "theirs")
+  }
+}
+
+test "cp -r leaks nothing, whatever had the name before"
+    with Fs, Disk, FileInfo, FileControl = FakeDisk.new() {
+  with FileInfo = Births.new(:with_births) {
+    staff.share(["show/a"])
+    each(Forerunner.all).clear_the_way()
+    if each(true, false) { staff.rename("studio/show", "studio/donors/show") }
+    for name in ["a", "b", "2027/a", "2027/b", "2027/c", "2027/d", "2027/e", ".restricted"] {
+      staff.save("studio/donors/{name}", "secret")
+      _ = tasks.sleep(pause)
+      _ = round.run(staff.replicas())
+    }
+
+    staff.catch_up()
+    expect not contents("gallery").any(line => line.ends_with("=secret"))
+  }
+}
+
+// The first round's scans are among this many file operations.
+const operations = 100
+
+test "rm -r leaks nothing, wherever a round stalls" with scenarios {
+  folders = each(["x", "y"], ["y", "x"]).map(name => "studio/donors/{name}")
+  files = folders.map(folder => List.filled_by(4, number => "{folder}/{number}"))
+  (marker, last) = ("studio/donors/.restricted", "studio/donors/list")
+  order = [[marker], files[0], [folders[0]], files[1], [folders[1], last, "studio/donors"]]
+  scenarios.run(program.main, autostart: false, files: [("gallery/a", "old")], () => {
+    for path in [marker, last] + files[0] + files[1] { write_file(path, "secret") }
+    wait(5s)
+    (start, operation) = (pause * each(0..10), each(1..=operations))
+    _ = tasks.all(
+      () => {
+        wait(start)
+        sim.pause_at_file_operation(
+          operation,
+          1m,
+          () => run_command("sync studio gallery"),
+          _ => wait(3 * pause),
+        )
+      },
+      () => for path in order.flat_map(paths => copy paths) {
+        main_host().run_function(() => staff.delete(path))
+        wait(pause)
+      },
+    )
+
+    expect scenarios.count_writes_containing("secret") == 0
+  })
+}
