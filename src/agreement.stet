@@ -62,6 +62,20 @@ fn Agreement.may_be_put_back(self, side: Side, origin: Str, entry: tree.Entry) -
   entry.born != recorded.born or entry.stamp.modified != recorded.stamp.modified
 }
 
+// The places where either side has made a new folder instead of an agreed one.
+pub fn Agreement.replaced_folders(self, trees: Both<Tree>) -> Set<Text> {
+  var places = Set<Text>()
+  for side in Side.all {
+    for origin, entry in @agreed.on(side).entries {
+      if entry.is_folder and @whereabouts[origin].places.on(side) is some(place) {
+        if not trees.on(side).entry(place).may_be(entry) { places.add(place) }
+      }
+    }
+  }
+
+  places
+}
+
 // Notes in the record of `source` that these steps are about to carry its changes across.
 pub fn Agreement.announce(edit self, source: Side, steps: [Step], folder: Replica) {
   paths = Set.of(steps.map(step => copy step.path))

@@ -11,6 +11,7 @@ import ./verdict { Content, Digest, Version }
 pub data Comparison {
   trees: Both<Tree>,
   expected: Both<Map<Text, Content>>,
+  replaced: Set<Text> = Set(),  // new folders that have the names of agreed ones
   holds: Holds = Holds.new(),
 }
 
@@ -59,6 +60,10 @@ fn Comparison.unsettled_paths(self, side: Side) -> List<Text> {
     if not entry.is_settled { paths.push(path) }
   }
 
+  for path, reason in @trees.on(side).skipped {
+    if reason is :changing { paths.push(path) }
+  }
+
   // What has only just gone may be partway through a save, or may have moved during the scan.
   for path, _ in @expected.on(side.other()) {
     if not entries.has(path) and entries.get(names.parent(path))?.is_settled == false {
@@ -77,7 +82,7 @@ pub fn Comparison.unit_of_waiting(self, path: Str) -> Text? {
 }
 
 fn Comparison.is_shared_folder(self, path: Str) -> Bool {
-  Side.all.all(side => {
+  not @replaced.has(path) and Side.all.all(side => {
     @expected.on(side).get(path) == :folder and @trees.on(side).entries.get(path)?.is_folder == true
   })
 }

@@ -60,7 +60,8 @@ pub fn run(replicas: Both<Replica>) -> Holds {
     }
   }
 
-  var comparison = Comparison { trees: take renamed.trees, expected }
+  replaced = last.replaced_folders(renamed.trees)
+  var comparison = Comparison { trees: take renamed.trees, expected, replaced }
   hold_or_read(edit comparison, renamed.postponed, last.whereabouts, replicas)
 
   steps = comparison.steps()

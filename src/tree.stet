@@ -31,6 +31,11 @@ pub data Entry {
   digest: Digest? = none,  // This is none for a folder, and for a file that hasn't been read.
 }
 
+// Without times of creation, this is also true of a new thing that has reused the inode.
+pub fn Entry.may_be(self, earlier: Entry) -> Bool {
+  if @born is none { @stamp.inode == earlier.stamp.inode } else { @born == earlier.born }
+}
+
 // Returns none on a disk that doesn't keep such times.
 pub fn birth_of(handle: system.OpenFile) -> Int? {
   if unix.FileInfo.id_of(handle) is :ok(identity) { identity.created } else { none }
