@@ -179,3 +179,11 @@ test "a new file that gets a deleted one's inode is no rename"
   expect here().stat("studio/b")?.inode == inode
   expect outcome() == ["a=edit", "b=new"]
 }
+
+test "a folder that the watcher made for a rename doesn't come back" {
+  share(["spring/a"])
+  rename("studio/spring", "studio/new folder/spring")
+  _ = round.run(staff.replicas())
+  rename("studio/new folder", "studio/past")
+  expect outcome() == ["past/spring/a=old"]
+}
