@@ -210,3 +210,25 @@ test "a power cut undoes nothing that a round has finished" (
   Disk.restart(0)  // This loses all that wasn't synced.
   expect contents("studio") == finished and contents("gallery") == finished
 }
+
+type Haste = no_round | round_at_once | round_after_a_pause
+
+// A round that comes at once carries some of the work, and holds the rest.
+test "nothing comes back to the one side that works, however soon a round follows" (
+  deeds: List<(Deed, Haste)>,
+  room: Room,
+  disk: disks.Kind,
+) with FileInfo = Births.new(disk) {
+  start_alike()
+  var wanted = contents(room.name)
+  for number, (deed, haste) in deeds {
+    deed.attempt(room, "{number}")
+    wanted = contents(room.name)
+    if haste is :round_after_a_pause { _ = tasks.sleep(5s) }
+    if haste is not :no_round { _ = round.run(staff.replicas()) }
+    _ = tasks.sleep(10ms)  // Nobody's next file is created at the same instant as the round's last.
+    expect contents(room.name) == wanted
+  }
+
+  expect staff.outcome() == wanted
+}
