@@ -146,6 +146,16 @@ fn Agreement.next_record(self, comparison: Comparison, side: Side) -> Record {
     }
   }
 
+  // Even in a held part, a folder that the watcher has made mustn't count as someone's work.
+  for path in comparison.made {
+    entry = trees.on(side).entries.get(path) else continue
+    theirs = trees.on(side.other()).entries.get(path) else continue
+    if entry.is_folder and theirs.is_folder {
+      next.entries[path] = entry
+      next.superseded.swap_remove(path)
+    }
+  }
+
   spec is_valid = trees.on(side).entries.is_valid()
   spec listed = trees.on(side).entries.entries()
   for done, (path, entry) in trees.on(side).entries.pairs() {
@@ -181,12 +191,12 @@ fn paths_to_sync(saved: Record, next: Record) -> List<Text> {
   var paths = Set<Text>()
   for path in saved.entries.keys() + next.entries.keys() {
     if saved.entries.get(path) != next.entries.get(path) {
-      paths.add(path)
+      if next.entries.has(path) { paths.add(path) }
       paths.add(names.parent(path))
     }
   }
 
-  paths.keys().filter(path => path.is_empty() or next.entries.has(path))
+  paths.keys()
 }
 
 // The watcher's own writes don't come back. What one round leaves alike is what the next expects on

@@ -12,6 +12,7 @@ pub data Comparison {
   trees: Both<Tree>,
   expected: Both<Map<Text, Content>>,
   replaced: Set<Text> = Set(),  // new folders that have the names of agreed ones
+  made: Set<Text> = Set(),      // folders that this round has already carried, for a rename
   holds: Holds = Holds.new(),
 }
 
@@ -55,14 +56,7 @@ pub fn Comparison.hold_unready(edit self) {
 
 fn Comparison.unsettled_paths(self, side: Side) -> List<Text> {
   entries = @trees.on(side).entries
-  var paths = List<Text>()
-  for (path, entry) in entries.pairs() {
-    if not entry.is_settled { paths.push(path) }
-  }
-
-  for path, reason in @trees.on(side).skipped {
-    if reason is :changing { paths.push(path) }
-  }
+  var paths = @trees.on(side).changing_paths()
 
   // What has only just gone may be partway through a save, or may have moved during the scan.
   for path, _ in @expected.on(side.other()) {

@@ -13,6 +13,7 @@ import ./tree { Tree }
 pub type Renames {
   pub trees: Both<Tree>,
   pub trails: Both<Trail>,
+  pub made: Set<Text> = Set(),               // the folders that were made on the way
   pub postponed: Map<Text, Reason> = Map(),  // by origin, as the rest are
   pending: Map<Text, Side> = Map(),          // the side where someone made the rename
   rivals: Set<Text> = Set(),                 // renamed on both sides
@@ -36,6 +37,7 @@ pub fn carry(replicas: Both<Replica>, take trees: Both<Tree>, take trails: Both<
     Set.of(renames.trails.left.moved()).intersection(Set.of(renames.trails.right.moved()))
   for side in Side.all {
     for origin in renames.trails.on(side).moved() { renames.add(origin, side) }
+    renames.wait_for_new_folders(side)
   }
 
   while not renames.pending.is_empty() {
@@ -59,6 +61,17 @@ fn Renames.add(edit self, origin: Str, mover: Side) {
   if is_known or @trails.on(mover.other()).place(origin) is none { return }
   @pending[origin] = mover
   @ready.push_back(origin)
+}
+
+// A new folder waits until all of it has settled, and so does whatever has been moved into it.
+fn Renames.wait_for_new_folders(edit self, mover: Side) {
+  changing = Set.of(names.with_ancestors(@trees.on(mover).changing_paths()))
+  for origin, _ in @pending.filter((_, side) => side == mover) {
+    is_early = names.lineage(@place(mover, origin))
+      .any(above => changing.has(above) and @trails.on(mover).origin(above) is none)
+
+    if is_early { @postpone(origin, :changing) }
+  }
 }
 
 fn Renames.place(self, side: Side, origin: Str) -> Text {
@@ -140,6 +153,7 @@ fn Renames.make(edit self, move: Move, replicas: Both<Replica>) {
   for folder in move.through {
     if not changed.entries.has(folder.path) {
       _ = changed.entries.put(folder.path, target.make_folder(folder.path, source, folder.like))
+      @made.add(folder.path)
     }
   }
 

@@ -187,3 +187,13 @@ test "a folder that the watcher made for a rename doesn't come back" {
   rename("studio/new folder", "studio/past")
   expect outcome() == ["past/spring/a=old"]
 }
+
+test "a folder that was made for a rename is recorded, even while someone writes in it" {
+  share(["spring/a"])
+  rename("studio/spring", "studio/new folder/spring")
+  _ = tasks.sleep(5s)
+  save("gallery/spring/a", "edit")
+  _ = round.run(staff.replicas())
+  rename("studio/new folder", "studio/past")
+  expect outcome() == ["past/spring/a=edit"]
+}

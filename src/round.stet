@@ -61,7 +61,13 @@ pub fn run(replicas: Both<Replica>) -> Holds {
   }
 
   replaced = last.replaced_folders(renamed.trees)
-  var comparison = Comparison { trees: take renamed.trees, expected, replaced }
+  var comparison = Comparison {
+    trees: take renamed.trees,
+    expected,
+    replaced,
+    made: take renamed.made,
+  }
+
   hold_or_read(edit comparison, renamed.postponed, last.whereabouts, replicas)
 
   steps = comparison.steps()

@@ -99,6 +99,16 @@ pub fn Tree.has_gaps(self) -> Bool {
   @skipped.any((_, reason) => reason.is_unfinished() and reason != :failed(:denied))
 }
 
+// The paths of all that someone may be partway through changing.
+pub fn Tree.changing_paths(self) -> List<Text> {
+  var paths = @skipped.filter((_, reason) => reason is :changing).keys()
+  for (path, entry) in @entries.pairs() {
+    if not entry.is_settled { paths.push(path) }
+  }
+
+  paths
+}
+
 // Whether a folder has to stay where it is, since something in it is restricted or may be.
 pub fn Tree.is_pinned(self, folder: Str) -> Bool {
   @skipped.any((path, reason) => reason is not :linked | :special and names.is_below(path, folder))
