@@ -222,3 +222,11 @@ test "a restricted folder that's copied into a deleted one's place stays there"
   catch_up()
   expect contents("gallery") == ["donors/a=old"]
 }
+
+test "the loser of a clash gets a label, even if its name is long" {
+  name = "{"絵".repeat(75)}.txt"
+  share([name])
+  save("gallery/{name}", "first")
+  save("studio/{name}", "second")
+  expect outcome() == ["{"絵".repeat(72)} (conflict from gallery).txt=first", "{name}=second"]
+}
