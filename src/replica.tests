@@ -3,6 +3,7 @@ import io
 import sha256
 import system { FakeDisk, FileTime }
 import ./scan
+import ./spares
 import ./staff { contents, here, make_folder, save }
 import ./tree { Stamp }
 
@@ -136,4 +137,26 @@ test "a link doesn't keep other paths from being synced, even if the disk can't 
   gallery.sync(["link", "a", ""])
   Disk.restart(0)
   expect contents("gallery") == ["a=new", "link@"]
+}
+
+test "a file that's kept has its whole name or a label, however long the name is" {
+  name = "n".repeat(each(1..=255))
+  (old_digest, label) = (sha256.sha256("old"), " (conflict from gallery)")
+  gallery = side("gallery")
+  save("gallery/{name}", "edit")
+  expect gallery.remove_file(name, old_digest) fails io.Error { reason: :changed, .. }
+  expect contents("gallery") == ["{name}=edit"]
+
+  save("studio/{name}", "new")
+  _ = copy_over(name, look(name), each(:rival, :outdated(old_digest)))
+  expect contents("gallery").sorted()
+    == ["{name.first_bytes(220)}{label}=edit", "{name}=new"].sorted()
+}
+
+test "a file that a crash left hidden comes back with its whole name or a label" {
+  name = "{"n".repeat(each(0..=251))}{each("n", "🎨")}"
+  save("gallery/{spares.spare_name(name, [sha256.sha256("old")])}", "edit")
+  _ = scan.scan(side("gallery"), Clock.now())
+  [kept] = contents("gallery") else panic("there's one file")
+  expect kept == "{name}=edit" or kept.ends_with(" (conflict from gallery)=edit")
 }
