@@ -187,7 +187,7 @@ fn Replica.publish(
   // A folder that has only just taken the name gets it back.
   is_folder = folder.stat(spare)?.kind == :folder
   if is_folder { exchange(folder, spare, name, draft) }
-  kept = spares.dispose(folder, spare, @label)
+  kept = spares.dispose(folder, spare, @label, name)
   if is_folder { fail folder.error(name, :changed) }
   kept
 }
@@ -213,7 +213,7 @@ pub fn Replica.remove_file(self, path: Str, deleted: Digest) {
     check_is_file(folder, name)
     spare = spares.spare_name(name, [deleted])
     folder.rename_new(name, spare, durable: false)
-    if spares.dispose(folder, spare, @label) is not none { fail folder.error(name, :changed) }
+    if spares.dispose(folder, spare, @label, name) is not none { fail folder.error(name, :changed) }
   })
 }
 

@@ -13,6 +13,7 @@ import ./verdict { Digest }
 
 const draft_prefix = ".alike-draft-"
 const spare_prefix = ".alike-spare-"
+const max_char_bytes = 4
 
 // A draft is a copy that's still being written. It's never anyone's only one.
 pub fn draft_name() -> Text { draft_prefix + codec.hex(Random.bytes(8)) }
@@ -40,7 +41,8 @@ pub fn digest_of(file: io.File, use_chunk: fn([u8]) fails io.Error) -> Digest {
 }
 
 // Removes a spare if it holds nobody's work. Otherwise gives it a visible name, and returns that.
-pub fn dispose(folder: io.Folder, spare: Str, side_label: Str) -> Text? {
+// `known_name` is the name that it had, since a spare's only has room for the end of a long one.
+pub fn dispose(folder: io.Folder, spare: Str, side_label: Str, known_name: Str? = none) -> Text? {
   claim before io.Folder.remove(_, removed, _) {
     removed == spare and last is_expendable(_, removed) returned true
   }
@@ -50,8 +52,10 @@ pub fn dispose(folder: io.Folder, spare: Str, side_label: Str) -> Text? {
     return none
   }
 
-  name = former_name(spare)
-  if take_name(folder, spare, name) { name } else { set_aside(folder, spare, name, side_label) }
+  name = known_name else former_name(spare)
+  is_whole = known_name is not none or spare.size + max_char_bytes <= names.max_name_bytes
+  if is_whole and take_name(folder, spare, name) { return name }
+  set_aside(folder, spare, name, side_label)
 }
 
 fn is_expendable(folder: io.Folder, spare: Str) -> Bool {
