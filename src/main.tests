@@ -125,3 +125,22 @@ test "the watcher stops, and deletes nothing, if a folder goes away" with scenar
     expect read_file("studio/a") == "1" and read_file("studio/d/b") == "2"
   })
 }
+
+test "a folder that's named like a draft is reported, and the rest is carried" with scenarios {
+  files: [(Str, [u8])] = [
+    ("studio/.alike-draft-old/n.txt", "n\n"),
+    ("studio/list.txt", "Heron\n"),
+    ("gallery/hours.txt", "9 to 5\n"),
+  ]
+
+  scenarios.run(main, autostart: false, files: files, () => {
+    stdout = """
+      copied hours.txt to studio
+      copied list.txt to gallery
+      skipped: studio/.alike-draft-old has a reserved name
+
+      """
+    expect sync() == CommandResult { stdout }
+    expect read_file("studio/.alike-draft-old/n.txt") == "n\n"
+  })
+}
