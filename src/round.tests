@@ -230,3 +230,47 @@ test "the loser of a clash gets a label, even if its name is long" {
   save("studio/{name}", "second")
   expect outcome() == ["{"絵".repeat(72)} (conflict from gallery).txt=first", "{name}=second"]
 }
+
+type Oddity = file | link | empty_folder | full_folder
+
+test "whatever has one of the watcher's names, the rest is carried and no folder is touched" {
+  share(["d/a"])
+  (side, folder) = (each("studio", "gallery"), each("", "d/", "new/"))
+  odd = "{side}/{folder}.alike-{each("draft-", "draft-old", "spare-", "spare-old")}"
+  oddity = each(Oddity.all)
+  save("{side}/{folder}b", "new")
+  match oddity {
+    :file => save(odd, "odd")
+    :link => file_details.make_symlink_below(here(), odd, "b")
+    :empty_folder => make_folder(odd)
+    :full_folder => save("{odd}/e/n", "odd")
+  }
+
+  before = here().stat(odd)
+  catch_up()
+  expect not run_round().all.any(hold => hold.reason.is_unfinished())
+  for room in ["studio", "gallery"] { expect contents(room).has("{folder}b=new") }
+  if oddity is :empty_folder | :full_folder {
+    expect here().stat(odd) == before
+    expect (contents("studio") + contents("gallery")).count(line => line.contains(".alike-")) == 1
+  }
+}
+
+test "a folder with a reserved name goes along with a rename, unless it has a restricted one" {
+  share(["d/a"])
+  name = each("n", ".restricted", "donors/.restricted")
+  save("studio/d/.alike-draft-old/{name}", "odd")
+  staff.rename("gallery/d", "gallery/e")
+  catch_up()
+  folder = if name == "n" { "e" } else { "d" }
+  expect contents("studio") == ["{folder}/.alike-draft-old/{name}=odd", "e/a=old"]
+}
+
+test "a hard link to a restricted file carries nothing, even from a folder with a reserved name" {
+  folder = "studio/.alike-draft-old{each("", "/donors")}"
+  for name in [".restricted", "a"] { save("{folder}/{name}", "secret") }
+  staff.link("{folder}/a", "studio/a")
+  save("studio/b", "new")
+  catch_up()
+  expect contents("gallery") == ["b=new"]
+}
