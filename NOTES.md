@@ -37,4 +37,4 @@
 - The folders above a restricted one exist on both sides, so they come back empty if they're deleted.
 - A marker in a side's top folder restricts everything.
 - A deletion waits until its folder has been still for a second, and while a read on its side is failing for a reason other than permissions. On a disk with coarse times, such as FAT, these waits are three seconds.
-- Names that begin with `.alike-draft-` or `.alike-spare-` are the watcher's own, and it removes or renames such files. Nothing named `.alike` is carried.
+- Names that begin with `.alike-draft-` or `.alike-spare-` are the watcher's own, and it removes or renames such files. Such a folder is reported and left alone, except that `.alike-spare-…-NAME` gets NAME back, since a crash can leave a person's folder so. Nothing named `.alike` is carried.

@@ -30,7 +30,7 @@ pub fn scan(side: Replica, began: Moment, take known: Map<Stamp, Entry> = Map())
   var progress = Scan { label: side.label, began, known }
   progress.add_folder(side.top, "")
   while progress.to_visit.pop() is some(path) {
-    progress.add_folder(side.top.subfolder(path), path) catch e {
+    progress.visit(side.top, path) catch e {
       if e.reason is :canceled { fail e }
       progress.found.skipped[path] = Reason.of(e.reason)
     }
@@ -42,6 +42,11 @@ pub fn scan(side: Replica, began: Moment, take known: Map<Stamp, Entry> = Map())
   }
 
   progress.found
+}
+
+fn Scan.visit(edit self, top: io.Folder, path: Str) {
+  if spares.is_temporary(names.last(path)) { return @skip_reserved(top, path) }
+  @add_folder(top.subfolder(path), path)
 }
 
 fn Scan.add_folder(edit self, folder: io.Folder, path: Str) {
@@ -63,8 +68,9 @@ fn Scan.add_folder(edit self, folder: io.Folder, path: Str) {
     return
   }
 
-  if listing.any(spares.is_temporary) {
-    for name in listing.filter(spares.is_temporary) { spares.tidy(folder, name, @label) }
+  leftovers = listing.filter(name => spares.is_leftover(folder, name))
+  if not leftovers.is_empty() {
+    for name in leftovers { spares.tidy(folder, name, @label) }
     return @add_folder(folder, path)
   }
 
@@ -83,6 +89,17 @@ fn Scan.add_folder(edit self, folder: io.Folder, path: Str) {
       }
       some(metadata) if metadata.kind is :folder => @to_visit.push(below)
       some(_) => @found.skipped[below] = :special
+    }
+  }
+}
+
+// Nothing in such a folder is carried, but a restricted one there still mustn't be moved, or be
+// copied through a hard link.
+fn Scan.skip_reserved(edit self, top: io.Folder, path: Str) {
+  @found.skipped[path] = :reserved
+  for inside in top.walk(path, _ => true) {
+    if names.last(inside.name) == names.marker {
+      @found.skipped[names.parent(names.join(path, inside.name))] = :restricted
     }
   }
 }

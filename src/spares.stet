@@ -29,6 +29,13 @@ pub fn is_temporary(name: Str) -> Bool {
   name.starts_with(draft_prefix) or name.starts_with(spare_prefix)
 }
 
+// Whether an interrupted round may have left this. A folder only becomes a spare by taking a file's
+// place, and then its name says what it was called.
+pub fn is_leftover(folder: io.Folder, name: Str) -> Bool {
+  if not is_temporary(name) { return false }
+  folder.stat(name)?.kind != :folder or name.strip_prefix(spare_prefix)?.has('-') == true
+}
+
 // Reads all of a file, and passes each chunk to `use_chunk` as well.
 pub fn digest_of(file: io.File, use_chunk: fn([u8]) fails io.Error) -> Digest {
   var hash = Sha256.new()

@@ -111,7 +111,9 @@ pub fn Tree.changing_paths(self) -> List<Text> {
 
 // Whether a folder has to stay where it is, since something in it is restricted or may be.
 pub fn Tree.is_pinned(self, folder: Str) -> Bool {
-  @skipped.any((path, reason) => reason is not :linked | :special and names.is_below(path, folder))
+  @skipped.any(
+    (path, reason) => reason is not :linked | :special | :reserved and names.is_below(path, folder)
+  )
 }
 
 // Moves an entry and all that's below it, and returns the paths that those entries had.
