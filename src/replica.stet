@@ -118,6 +118,15 @@ pub fn Replica.copy_from(
     }
   }
 
+  // By then the file that was read still has that path, so it's in none of the restricted folders.
+  claim before Replica.publish {
+    after fill_draft(_, _, _, _) returned _ {
+      any Replica.metadata_of(side, looked_at) returned found {
+        identical(side, source) and looked_at == path and found.inode == seen.inode
+      }
+    }
+  }
+
   source.check_unrestricted(names.parent(path))
   @check_unrestricted(names.parent(path))
   @check_closed(path)

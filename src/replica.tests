@@ -1,7 +1,7 @@
 import file_details
 import io
 import sha256
-import system { FakeDisk, FileTime }
+import system { Disk, FakeDisk, FileTime, OpenFile }
 import ./scan
 import ./spares
 import ./staff { contents, here, make_folder, save }
@@ -58,6 +58,39 @@ test "a file that was edited or restricted after the scan isn't copied" {
   save(each("studio/d/a", "studio/d/.restricted", "studio/.restricted"), "")
   expect copy_over("d/a", seen) fails io.Error { reason: :changed, .. }
   expect contents("gallery") == ["d/"]
+}
+
+// A disk on which someone moves `from` into a restricted folder while a file is being synced.
+type MoveDuringSync { from: Text, is_replaced: Bool }
+
+MoveDuringSync is Disk {
+  fn sync_yielding(self, file: OpenFile, whole: Bool) -> Disk.sync_yielding {
+    {
+      here().rename(@from, "studio/donors/moved", durable: false)
+      if @is_replaced { staff.write_in_place("studio/d/a", "other") }
+    } catch e {
+      panic("{e}")
+    }
+
+    :done
+  }
+
+  forward open, open_like, open_to_change, open_above, save_target, draft, draft_in_turn, draft_like
+  forward create_to_replace, publish, copy_range, read_at, read_at_yielding, write_at, sync, resize
+  forward reserve, truncate_and_reopen, size, stat_file, lock, is_locked, sync_parent, unlink
+  forward keep_open, free_space, close, real_path
+}
+
+test "a file that's moved into a restricted folder while its draft is synced isn't copied" {
+  for path in ["studio/d/a", "studio/donors/.restricted"] { save(path, "secret") }
+  make_folder("gallery/d")
+  (studio, gallery, seen) = (side("studio"), side("gallery"), look("d/a"))
+  from = each("studio/d/a", "studio/d")
+  with Disk = MoveDuringSync { from, is_replaced: each(true, false) } {
+    expect gallery.copy_from(studio, "d/a", seen, :nobody) fails io.Error { reason: :changed, .. }
+  }
+
+  expect here().exists("studio/donors/moved") and contents("gallery") == ["d/"]
 }
 
 test "a restricted folder that took a file's place after the scan isn't moved" {
