@@ -1,7 +1,7 @@
 // Interrupts the real main at each of its file operations, with a fault or with a person's save.
 import file_details
 import sim
-import server/scenarios { main_host, read_file, run_command, wait, write_file }
+import server/scenarios { main_host, read_file, run_command, start_command, wait, write_file }
 import ./main as program
 import ./names
 import ./staff
@@ -317,6 +317,30 @@ test "a round's copies don't come back, whatever is put out of its reach meanwhi
       on_disk(() => staff.delete("studio/a"))
       _ = sync()
       expect read_file("studio/a") is none and read_file("gallery/a") is none
+    },
+  )
+}
+
+test "the gallery follows the studio's changes to what a killed round had copied" with scenarios {
+  with_changes(
+    ["old"],
+    () => {
+      for number in 0..10 { staff.save("studio/new/{number}", "first") }
+    },
+    () => {
+      process = start_command("sync studio gallery")
+      while read_file("gallery/new/2") is none { wait(1ms) }
+      process.signal(:kill)
+      _ = process.wait_for_exit(1s)
+      expect read_file("gallery/new/9") is none
+      wanted = on_disk(() => {
+        staff.delete("studio/new/0")
+        staff.save("studio/new/1", "second")
+        staff.rename("studio/new/2", "studio/new/renamed")
+        staff.contents("studio")
+      })
+
+      expect outcome() == wanted
     },
   )
 }
