@@ -3,6 +3,7 @@
 import io
 import system { FakeDisk }
 import tasks
+import ./crashes { Ending, cut_short }
 import ./disks { Births }
 import ./round
 import ./staff { Room, catch_up, contents, here }
@@ -227,6 +228,25 @@ test "nothing comes back to the one side that works, however soon a round follow
     if haste is :round_after_a_pause { _ = tasks.sleep(5s) }
     if haste is not :no_round { _ = round.run(staff.replicas()) }
     _ = tasks.sleep(10ms)  // Nobody's next file is created at the same instant as the round's last.
+    expect contents(room.name) == wanted
+  }
+
+  expect staff.outcome() == wanted
+}
+
+// Rounds that are cut short may follow each other, so one may carry on from another's work.
+test "nothing comes back to the one side that works, however its rounds end" (
+  turns: List<(Deed, Deed, u8, Ending)>,
+  room: Room,
+  disk: disks.Kind,
+) with FileInfo = Births.new(disk) {
+  start_alike()
+  var wanted = contents(room.name)
+  for number, (first, second, changes, ending) in turns {
+    first.attempt(room, "{number} first")
+    second.attempt(room, "{number} second")
+    wanted = contents(room.name)
+    _ = cut_short(changes % 50, ending)
     expect contents(room.name) == wanted
   }
 

@@ -1,0 +1,128 @@
+// Cuts a round short at each change that it makes to the disk, and then lets people go on working.
+import file_details
+import system { FakeDisk }
+import tasks
+import ./disks { Births }
+import ./record
+import ./round
+import ./staff { contents, delete, here, make_folder, outcome, rename, save, share }
+
+with Fs, Disk, FileInfo, FileControl = FakeDisk.new()
+
+// A disk that stops taking changes is left as a kill would leave it.
+pub type Ending = disk_stops | one_error | power_cut(seed: u8)
+
+// Runs a round that meets `ending` after this many changes. Returns whether it got that far.
+pub fn cut_short(changes: Int, ending: Ending) -> Bool {
+  _ = tasks.sleep(5s)
+  replicas = staff.replicas()
+  here().sync_tree()
+  before = Fs.changes_tried
+  match ending {
+    :disk_stops => Fs.failing_changes = [changes] + List.filled(1000, 0)
+    :one_error => Fs.failing_changes = [changes]
+    :power_cut(_) => Fs.power_loss_after = changes
+  }
+
+  _ = round.run(replicas) catch _ {}
+  was_cut = Fs.changes_tried - before >= changes
+  Fs.failing_changes = []
+  if ending is :power_cut(seed) { Disk.restart(seed) }
+  _ = tasks.sleep(5s)
+  was_cut
+}
+
+const max_changes = 90
+
+// Chooses each ending at each change in turn.
+pub fn cut_short_anywhere() {
+  changes = each(0..=max_changes)
+  was_cut = cut_short(changes, each(:disk_stops, :one_error, :power_cut(0), :power_cut(1)))
+  if changes == max_changes { expect not was_cut }  // So no change was left out.
+}
+
+type Sequel = deletes | edits | renames | takes_it_back
+
+test "wherever a round ends, the other side just follows what's done next"
+    with FileInfo = Births.new(each(disks.Kind.all)) {
+  set_time_limit(120s)
+  share(["a", "d/b", "d/c"])
+  rename("studio/d", "studio/past/e")
+  for path in ["a", "past/e/b", "past/e/new/x"] { save("studio/{path}", "first") }
+  cut_short_anywhere()
+  match each(Sequel.all) {
+    :deletes => for path in ["a", "past"] { delete("studio/{path}") }
+    :edits => for path in ["a", "past/e/b", "past/e/new/x"] { save("studio/{path}", "second") }
+    :renames => {
+      for (from, to) in [("a", "z"), ("past/e/new", "newer"), ("past/e", "f"), ("past", "gone")] {
+        rename("studio/{from}", "studio/{to}")
+      }
+    }
+    :takes_it_back => {
+      rename("studio/past/e", "studio/d")
+      for path in ["past", "d/new"] { delete("studio/{path}") }
+      for path in ["a", "d/b"] { save("studio/{path}", "old") }
+    }
+  }
+
+  wanted = contents("studio")
+  expect outcome() == wanted
+}
+
+// Returns whether the round was recorded even so. A deletion is then carried like any other.
+fn start_copying() -> Bool {
+  share(["old"])
+  save("studio/d/a", "new")
+  make_folder("studio/empty")
+  cut_short_anywhere()
+  record.load(staff.replicas().left).entries.size > 1
+}
+
+test "wherever a round ends, a copy that's missing afterwards is made again"
+    with FileInfo = Births.new(each(disks.Kind.all)) {
+  if start_copying() { return }
+  delete(each("gallery/d", "gallery/d/a"))
+  expect outcome() == ["d/a=new", "empty/", "old=old"]
+}
+
+test "wherever a round ends, what's then taken across by hand is kept"
+    with FileInfo = Births.new(each(disks.Kind.all)) {
+  if start_copying() { return }
+  if each(true, false) {
+    for name in ["d", "empty"] {
+      delete("gallery/{name}")
+      rename("studio/{name}", "gallery/{name}")
+    }
+
+    expect outcome() == ["d/a=new", "empty/", "old=old"]
+  } else {
+    // As `mv` does between two disks. The copy may get the inode that the watcher's had.
+    delete("gallery/d/a")
+    staff.write_in_place("gallery/d/a", "new")
+    file_details.set_metadata(here(), "gallery/d/a", modified: here().stat("studio/d/a")?.modified)
+    delete("studio/d")
+    expect outcome() == ["d/a=new", "empty/", "old=old"]
+  }
+}
+
+test "wherever a round ends, a side that's then wiped or restored deletes nothing"
+    with FileInfo = Births.new(:with_births) {
+  share(["old"])
+  backups = ["studio", "gallery"].map(side => here().read("{side}/.alike/record"))
+  save("studio/d/a", "new")
+  cut_short_anywhere()
+  (index, side, other) = each((0, "studio", "gallery"), (1, "gallery", "studio"))
+  kept = contents(other).filter(line => line is "old=old" | "d/a=new")
+  if each(true, false) {
+    delete(side)
+  } else {
+    // The backup is copied over what's there, so the rest of .alike stays.
+    for name in here().list_names(side) {
+      if name is not "old" | ".alike" { delete("{side}/{name}") }
+    }
+
+    here().save("{side}/.alike/record", backups[index])
+  }
+
+  expect Set.of(outcome()).has_all(Set.of(kept))
+}
