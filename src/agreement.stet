@@ -101,6 +101,7 @@ pub fn Agreement.renew(self, comparison: Comparison, replicas: Both<Replica>) {
         or any Record.save(written, folder, _) returned _ {
           written == wanted and identical(folder, replicas.on(side))
         }
+        or any record.save_both(written, _, _) returned _ { written.on(side) == wanted }
     }
   }
 
@@ -109,10 +110,10 @@ pub fn Agreement.renew(self, comparison: Comparison, replicas: Both<Replica>) {
     replicas.on(side).sync(paths_to_sync(@saved.on(side), next.on(side)))
   }
 
-  for side in Side.all {
-    if next.on(side) != @saved.on(side) {
-      _ = next.on(side).save(replicas.on(side), @stamps.on(side))
-    }
+  match Side.all.filter(side => next.on(side) != @saved.on(side)) {
+    [] => {}
+    [side] => _ = next.on(side).save(replicas.on(side), @stamps.on(side))
+    else => record.save_both(next, replicas, @stamps)
   }
 }
 

@@ -34,7 +34,8 @@ claim never uses files except [
   io.Folder.sync,
   io.Folder.sync_all,
   unix.FileControl.sync_filesystem,
-  record.establish,
+  record.prepare,
+  record.save_both,
   record.Record.save,
   spares.tidy,
   Replica.copy_from,

@@ -1,12 +1,16 @@
 // The last agreed state. Each side keeps its own record of it, and a path counts as agreed only if
-// both records say the same. So a side that's wiped, swapped or restored from a backup, or a crash
-// between the two saves, can make the watcher forget an agreement but never invent one. What's
-// forgotten counts as new work, and so is kept.
+// both records say the same. So a side that's wiped, swapped or restored from a backup can make the
+// watcher forget an agreement but never invent one. What's forgotten counts as new work, and so is
+// kept.
 import bytes { Bytes }
+import codec
 import file_details
 import io
+import sha256
 import ./names
 import ./replica { Replica }
+import ./sides { Both, both }
+import ./spares
 import ./tree { Entry, Stamp }
 import ./verdict { Content, Digest }
 
@@ -16,6 +20,7 @@ pub data Record { entries: Map<Text, Entry> = Map(), superseded: Set<Text> = Set
 pub Record is Bytes { is_saved = true }
 
 const record_path = "{names.record_folder}/record"
+const staged_prefix = "{names.record_folder}/next-"
 
 pub fn load(side: Replica) -> Record {
   saved = side.top.read(record_path) catch io.Error { reason: :missing, .. } { return Record {} }
@@ -30,9 +35,15 @@ fn Record.is_whole(self) -> Bool {
   )
 }
 
+// Gets both records ready to be loaded, and returns their stamps.
+pub fn prepare(replicas: Both<Replica>) -> Both<Stamp> {
+  stamps = both(side => establish(replicas.on(side)))
+  both(side => finish_saving(replicas.on(side), stamps.on(side), replicas.on(side.other())))
+}
+
 // Returns the stamp of a side's record. A side that has none gets an empty one, so that `save` can
 // tell if it's wiped during its first round too.
-pub fn establish(side: Replica) -> Stamp {
+fn establish(side: Replica) -> Stamp {
   if not side.top.exists(record_path) {
     // The record lists names that not everyone may see, so it's private.
     side.top.make_folders(names.record_folder, mode: 0o700)
@@ -40,6 +51,13 @@ pub fn establish(side: Replica) -> Stamp {
   }
 
   stamp_of(side.top, record_path)
+}
+
+// The paths in a side's record folder that begin with `prefix`.
+pub fn own_files(side: Replica, prefix: Str) -> List<Text> {
+  side.top.list_names(names.record_folder)
+    .map(name => names.join(names.record_folder, name))
+    .filter(path => path.starts_with(prefix))
 }
 
 // Returns the new stamp. Fails unless the record is still the one that `replacing` is the stamp of:
@@ -50,6 +68,42 @@ pub fn Record.save(self, side: Replica, replacing: Stamp) -> Stamp {
     folder.save(name, bytes.encode(self))
     stamp_of(folder, name)
   })
+}
+
+// Saves both records or neither, since one alone would make the watcher forget its own work. The
+// right one waits under another name until the left is saved, so the next round can finish the job.
+pub fn save_both(next: Both<Record>, replicas: Both<Replica>, replacing: Both<Stamp>) {
+  Both { left, right } = replicas
+  staged = staged_path(bytes.encode(next.left), replacing.right)
+  right.top.save(staged, bytes.encode(next.right))
+  _ = next.left.save(left, replacing.left)
+  if not stamp_of(right.top, record_path).is_unedited_since(replacing.right) {
+    fail right.top.error(record_path, :changed)
+  }
+
+  right.top.rename(staged, record_path)
+}
+
+// A staged record's name says which record it goes with, and which it's to replace. So it's void if
+// either side is restored meanwhile.
+fn staged_path(partner: [u8], replacing: Stamp) -> Text {
+  Stamp { inode, modified, .. } = replacing
+  "{staged_prefix}{codec.hex(sha256.sha256(partner))}-{inode}-{modified}"
+}
+
+// Puts a staged record in place if its partner was saved, and returns the stamp of the side's
+// record.
+fn finish_saving(side: Replica, stamp: Stamp, other: Replica) -> Stamp {
+  for staged in own_files(side, staged_prefix) {
+    if staged == staged_path(other.top.read(record_path), stamp) {
+      other.top.sync(names.record_folder)
+      side.top.rename(staged, record_path)
+    } else {
+      spares.remove_own_file(side.top, staged)
+    }
+  }
+
+  stamp_of(side.top, record_path)
 }
 
 fn stamp_of(folder: io.Folder, path: Str) -> Stamp {

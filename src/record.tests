@@ -1,6 +1,7 @@
 import io
 import system { FakeDisk, FakeLog, FileTime }
 import ./replica { Replica }
+import ./sides { Both, both }
 import ./staff { here }
 import ./tree { Entry, Stamp }
 
@@ -32,6 +33,31 @@ test "a record only replaces the one that the round last saw" {
 
   staff.delete(each(".alike", record_path))
   expect first.save(side, first_stamp) fails io.Error { reason: :missing, .. }
+}
+
+test "both records are saved or neither, wherever the power fails" {
+  replicas = staff.replicas()
+  next = both(side => Record { entries: Map.of_pairs([("{side}", file(1))]) })
+  stamps = prepare(replicas)
+  changes = each(0..=20)
+  Fs.power_loss_after = changes
+  is_saved = {
+    save_both(next, replicas, stamps)
+    true
+  } catch _ {
+    false
+  }
+
+  if changes == 20 { expect is_saved }  // So no change was left out.
+  Disk.restart(each(0..4))
+
+  // The folders may be named the other way round next time.
+  var reopened = staff.replicas()
+  if each(true, false) { swap(edit reopened.left, edit reopened.right) }
+  _ = prepare(reopened)
+  loaded = both(side => load(staff.replicas().on(side)))
+  expect loaded == next or (not is_saved and loaded == both(_ => Record {}))
+  expect here().list_names("gallery/.alike").all(name => not name.starts_with("next-"))
 }
 
 test "only what both records say is agreed" {

@@ -39,7 +39,7 @@ pub fn run(replicas: Both<Replica>) -> Holds {
   claim if succeeds { Agreement.renew returned _ }
 
   began = Clock.now()
-  stamps = both(side => record.establish(replicas.on(side)))
+  stamps = record.prepare(replicas)
   saved = both(side => record.load(replicas.on(side)))
   agreed = both(side => saved.on(side).agreed_with(saved.on(side.other())))
   trees = both(side => scan.scan(replicas.on(side), began, saved.on(side).known_files()))

@@ -92,7 +92,7 @@ test "a file that's put back with its old time, after a round was cut off, stays
   both = staff.replicas()
   studio = both.left
   cut_off = Record { ..record.load(studio), superseded: Set.of(["a"]) }
-  _ = cut_off.save(studio, record.establish(studio))
+  _ = cut_off.save(studio, record.prepare(both).left)
   save("gallery/a", "old")
   file_details.set_metadata(here(), "gallery/a", modified: modified)
   expect outcome() == ["a=old"]

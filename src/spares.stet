@@ -99,6 +99,12 @@ pub fn remove_draft(folder: io.Folder, draft: Str) {
   folder.remove(draft, durable: false)
 }
 
+pub fn remove_own_file(top: io.Folder, path: Str) {
+  require names.parent(path) == names.record_folder
+
+  top.remove(path, durable: false)
+}
+
 // Deals with a draft or a spare that a crash or a failure left behind.
 pub fn tidy(folder: io.Folder, name: Str, side_label: Str) {
   if name.starts_with(draft_prefix) {
