@@ -1,17 +1,16 @@
 // The last agreed state as one round sees it, and how that round's work becomes the next one.
+import ./journal { Journal }
 import ./names
 import ./plan { Comparison, Step }
 import ./record { Record }
 import ./replica { Replica }
 import ./sides { Both, Side, both }
 import ./trail { Whereabouts }
-import ./tree { Stamp, Tree }
+import ./tree { Tree }
 import ./verdict { Content }
 
 pub data Agreement {
-  saved: Both<Record>,   // as they are on disk
-  stamps: Both<Stamp>,   // of the files that they're in
-  agreed: Both<Record>,  // the parts that match
+  agreed: Both<Record>,  // the parts of the records that match, and what the journal adds
   whereabouts: Map<Text, Whereabouts>,
 }
 
@@ -77,27 +76,29 @@ pub fn Agreement.replaced_folders(self, trees: Both<Tree>) -> Set<Text> {
 }
 
 // Notes in the record of `source` that these steps are about to carry its changes across.
-pub fn Agreement.announce(edit self, source: Side, steps: [Step], folder: Replica) {
+pub fn Agreement.announce(
+  edit self,
+  source: Side,
+  steps: [Step],
+  edit log: Journal,
+  folder: Replica,
+) {
   paths = Set.of(steps.map(step => copy step.path))
-  edit noted = @agreed.on(source).superseded
-  known = noted.size
+  var origins = List<Text>()
   for origin, thing in @whereabouts {
-    if paths.has(thing.path) { noted.add(origin) }
+    if paths.has(thing.path) and @agreed.on(source).superseded.add(origin) { origins.push(origin) }
   }
 
-  if noted.size > known {
-    @saved.on(source).superseded = noted
-    @stamps.on(source) = @saved.on(source).save(folder, @stamps.on(source))
-  }
+  if not origins.is_empty() { log.supersede(source, origins, folder) }
 }
 
 // Records what the sides agree on after a round. The disks are synced first, since if a power cut
 // undid something that the records count as agreed, that would look like a person's change.
-pub fn Agreement.renew(self, comparison: Comparison, replicas: Both<Replica>) {
+pub fn Agreement.renew(self, comparison: Comparison, log: Journal, replicas: Both<Replica>) {
   claim if succeeds {
     every side: Side {
       wanted = @next_record(comparison, side)
-      wanted == @saved.on(side)
+      wanted == log.saved.on(side)
         or any Record.save(written, folder, _) returned _ {
           written == wanted and identical(folder, replicas.on(side))
         }
@@ -107,14 +108,16 @@ pub fn Agreement.renew(self, comparison: Comparison, replicas: Both<Replica>) {
 
   next = both(side => @next_record(comparison, side))
   for side in Side.all {
-    replicas.on(side).sync(paths_to_sync(@saved.on(side), next.on(side)))
+    replicas.on(side).sync(paths_to_sync(log.saved.on(side), next.on(side)))
   }
 
-  match Side.all.filter(side => next.on(side) != @saved.on(side)) {
+  match Side.all.filter(side => next.on(side) != log.saved.on(side)) {
     [] => {}
-    [side] => _ = next.on(side).save(replicas.on(side), @stamps.on(side))
-    else => record.save_both(next, replicas, @stamps)
+    [side] => _ = next.on(side).save(replicas.on(side), log.stamps.on(side))
+    else => record.save_both(next, replicas, log.stamps)
   }
+
+  for side in Side.all { journal.clear(replicas.on(side)) }
 }
 
 spec fn remembers(next: Record, done: Comparison, path: Text) -> Bool {

@@ -92,10 +92,13 @@ test "whatever fails, an edit that someone takes back isn't made again" with sce
   )
 }
 
-const operations = 200
+const usual_operations = 250
 
 // Pauses `sync` before one of its file operations, and runs `interruption` then, or else after it.
-fn interrupt_sync<R: Owned>(interruption: concurrent fn() -> R) -> R {
+fn interrupt_sync<R: Owned>(
+  interruption: concurrent fn() -> R,
+  operations: Int = usual_operations,
+) -> R {
   operation = each(1..=operations)
   (_, interrupted) = sim.pause_at_file_operation(
     operation,
@@ -206,11 +209,11 @@ test "a restricted folder that takes a file's place keeps it, whenever that happ
 }
 
 // A large side takes seconds to scan, so a round may go on long after a person has stopped.
-fn during_slow_sync(work: concurrent fn()) {
+fn during_slow_sync(work: concurrent fn(), operations: Int = usual_operations) {
   interrupt_sync(() => {
     on_disk(work)
     wait(5s)
-  })
+  }, operations)
 }
 
 test "an edit follows its folder, if that's moved to where a slow scan has already been"
@@ -312,7 +315,7 @@ test "a round's copies don't come back, whatever is put out of its reach meanwhi
         } else {
           file_details.set_metadata(staff.here(), path, mode: 0)
         }
-      })
+      }, 350)
 
       on_disk(() => staff.delete("studio/a"))
       _ = sync()

@@ -7,6 +7,7 @@ import io
 import sockets
 import tasks
 import unix
+import ./journal
 import ./names
 import ./once
 import ./record
@@ -37,11 +38,15 @@ claim never uses files except [
   record.prepare,
   record.save_both,
   record.Record.save,
+  journal.Journal.write,
+  journal.clear,
   spares.tidy,
   Replica.copy_from,
   Replica.remove_file,
   Replica.set_aside,
+  Replica.draft_folder,
   Replica.make_folder,
+  Replica.discard,
   Replica.remove_empty_folder,
   Replica.rename,
 ]

@@ -14,8 +14,11 @@ import ./spares
 import ./tree { Entry, Stamp }
 import ./verdict { Content, Digest }
 
-// `superseded` has the paths where a change of this side's may have been carried across already.
-pub data Record { entries: Map<Text, Entry> = Map(), superseded: Set<Text> = Set() }
+pub data Record {
+  entries: Map<Text, Entry> = Map(),
+  superseded: Set<Text> = Set(),  // where a change of this side's may have been carried already
+  open_rounds: List<Text> = [],   // those since the record was renewed that may be in the journal
+}
 
 pub Record is Bytes { is_saved = true }
 

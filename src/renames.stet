@@ -4,11 +4,12 @@
 // A rename here never replaces anything. One that can't be made is left to the comparison, which
 // sees it as a new file and a deletion.
 import ./holds { Reason }
+import ./journal { Journal }
 import ./names
 import ./replica { Replica }
 import ./sides { Both, Side }
 import ./trail { Trail }
-import ./tree { Tree }
+import ./tree { Entry, Tree }
 
 pub type Renames {
   pub trees: Both<Tree>,
@@ -29,7 +30,12 @@ data Waypoint { path: Text, like: Text }
 // `side` is the one that has yet to make the move.
 data Move { side: Side, from: Text, to: Text, through: List<Waypoint> }
 
-pub fn carry(replicas: Both<Replica>, take trees: Both<Tree>, take trails: Both<Trail>) -> Renames {
+pub fn carry(
+  replicas: Both<Replica>,
+  take trees: Both<Tree>,
+  take trails: Both<Trail>,
+  edit log: Journal,
+) -> Renames {
   claim every side: Side { result.trees.on(side).keeps_restricted((old trees).on(side)) }
 
   var renames = Renames { trees, trails }
@@ -46,7 +52,7 @@ pub fn carry(replicas: Both<Replica>, take trees: Both<Tree>, take trails: Both<
     }
 
     match renames.ready.pop_front() {
-      some(origin) => if renames.pending.has(origin) { renames.attempt(origin, replicas) }
+      some(origin) => if renames.pending.has(origin) { renames.attempt(origin, edit log, replicas) }
       // They're all waiting for each other, as when two names were swapped.
       none => renames.give_up(renames.first_in_the_way())
     }
@@ -80,7 +86,7 @@ fn Renames.place(self, side: Side, origin: Str) -> Text {
 
 fn Renames.first_in_the_way(self) -> Text { @waiters.key_at(0) }
 
-fn Renames.attempt(edit self, origin: Str, replicas: Both<Replica>) {
+fn Renames.attempt(edit self, origin: Str, edit log: Journal, replicas: Both<Replica>) {
   claim every side: Side { @trees.on(side).keeps_restricted((old @trees).on(side)) }
 
   move = @move_for(origin)
@@ -90,7 +96,7 @@ fn Renames.attempt(edit self, origin: Str, replicas: Both<Replica>) {
     some(:not_now(reason)) => @postpone(origin, reason)
     some(:impossible) => @give_up(origin)
     none => {
-      @make(move, replicas) catch e { return @postpone(origin, Reason.of(e.reason)) }
+      @make(move, edit log, replicas) catch e { return @postpone(origin, Reason.of(e.reason)) }
       @finish(origin)
     }
   }
@@ -143,26 +149,57 @@ fn Renames.obstacle(self, origin: Str, move: Move) -> Obstacle? {
   none
 }
 
-fn Renames.make(edit self, move: Move, replicas: Both<Replica>) {
+fn Renames.make(edit self, move: Move, edit log: Journal, replicas: Both<Replica>) {
   // A folder is never moved with a restricted one in it.
   proved require not @trees.on(move.side).has_restricted_below(move.from)
   claim every side: Side { @trees.on(side).keeps_restricted((old @trees).on(side)) }
 
-  (target, source) = (replicas.on(move.side), replicas.on(move.side.other()))
-  edit changed = @trees.on(move.side)
   for folder in move.through {
-    if not changed.entries.has(folder.path) {
-      _ = changed.entries.put(folder.path, target.make_folder(folder.path, source, folder.like))
+    if not @trees.on(move.side).entries.has(folder.path) {
+      made = @make_waypoint(move.side, folder, edit log, replicas)
+      _ = @trees.on(move.side).entries.put(folder.path, made)
       @made.add(folder.path)
     }
   }
 
+  target = replicas.on(move.side)
+  edit changed = @trees.on(move.side)
   target.rename(move.from, move.to, changed.entry(move.from))
   for path in changed.rename(move.from, move.to) {
     @trails.on(move.side).relocate(path, names.moved(path, move.from, move.to))
   }
 
   Console.line("renamed {move.from} to {move.to} in {target.label}")
+}
+
+fn Renames.make_waypoint(
+  self,
+  side: Side,
+  folder: Waypoint,
+  edit log: Journal,
+  replicas: Both<Replica>,
+) -> Entry {
+  (target, source) = (replicas.on(side), replicas.on(side.other()))
+  key = @key_at(side.other(), folder.like, log)
+  original = @trees.on(side.other()).entry(folder.like)
+  draft = target.draft_folder(names.parent(folder.path), source, folder.like)
+  {
+    log.write(side, [journal.arrival(key, original, draft.entry)], replicas)
+    target.make_folder(folder.path, draft, source, folder.like)
+  } catch e {
+    target.discard(draft)
+    fail e
+  }
+
+  draft.entry
+}
+
+// What the journal would call a new thing at this place on the mover's side.
+fn Renames.key_at(self, mover: Side, place: Str, log: Journal) -> Text {
+  log.new_key(place, above => {
+    origin = try @trails.on(mover).origin(above)
+    if @trails.on(mover.other()).place(origin) is none { none } else { origin }
+  })
 }
 
 fn Renames.finish(edit self, origin: Str) {

@@ -96,13 +96,15 @@ fn check_unchanged(file: io.File, before: Stamp) {
   if Stamp.of(file_details.metadata_of(file)) != before { fail file.error(:changed) }
 }
 
-// Copies a file from the other side. It appears whole or not at all.
+// Copies a file from the other side. It appears whole or not at all, and only after `note` has been
+// told which file it is.
 pub fn Replica.copy_from(
   self,
   source: Replica,
   path: Str,
   seen: Stamp,
   occupant: Occupant,
+  note: fn(Entry) fails io.Error,
 ) -> Copied {
   // Both sides are cleared before a copy begins, and again before it gets its name.
   claim before io.Folder.with_parent(top, target, _) {
@@ -110,7 +112,7 @@ pub fn Replica.copy_from(
       and target == path
       and source.was_cleared(names.parent(path))
       and @was_cleared(names.parent(path))
-  }
+  } except [note]
 
   claim before Replica.publish {
     after fill_draft(_, _, _, _) returned _ {
@@ -137,6 +139,7 @@ pub fn Replica.copy_from(
     {
       entry = fill_draft(file, source, path, seen)
       file.close()  // A file that's open for writing can't be swapped back out.
+      note(entry)
 
       // A long copy leaves time for someone to mark a folder, or move it into a marked one.
       if source.metadata_of(path).inode != seen.inode { fail source.top.error(path, :changed) }
@@ -239,9 +242,32 @@ pub fn Replica.set_aside(self, path: Str) -> Text {
   })
 }
 
-// Makes an empty folder that's no more open than `like` is on the other side.
-pub fn Replica.make_folder(self, path: Str, source: Replica, like: Str) -> Entry {
-  claim before io.Folder.with_parent(top, target, _) {
+// An empty folder that has a hidden name for now, so that it can be noted before anyone sees it.
+pub data FolderDraft { path: Text, entry: Entry }
+
+// Makes a draft inside `folder` that's no more open than `like` is on the other side.
+pub fn Replica.draft_folder(self, folder: Str, source: Replica, like: Str) -> FolderDraft {
+  claim before io.Folder.with_parent(top, _, _) { identical(top, @top) and @was_cleared(folder) }
+
+  @check_unrestricted(folder)
+  (path, mode) = (names.join(folder, spares.draft_name()), source.mode_of(like) | 0o700)
+  @top.with_parent(path, (above, name) => {
+    above.make_folders(name, mode: mode, durable: false)
+    made = above.subfolder(name)
+    stamp = Stamp.of(file_details.metadata_of(made))
+    entry = Entry { is_folder: true, stamp, born: tree.birth_of(made.handle), is_settled: true }
+    FolderDraft { path, entry }
+  })
+}
+
+// If this fails, the next scan finds the draft.
+pub fn Replica.discard(self, draft: FolderDraft) {
+  as_cleanup(() => @top.with_parent(draft.path, spares.remove_draft)) catch _ {}
+}
+
+// Gives the draft of the other side's folder `like` its name.
+pub fn Replica.make_folder(self, path: Str, draft: FolderDraft, source: Replica, like: Str) {
+  claim before io.Folder.rename_new(top, _, target, _, _) {
     identical(top, @top)
       and target == path
       and @was_cleared(names.parent(path))
@@ -250,11 +276,9 @@ pub fn Replica.make_folder(self, path: Str, source: Replica, like: Str) -> Entry
 
   source.check_unrestricted(like)
   @check_unrestricted(names.parent(path))
-  mode = source.mode_of(like) | 0o700
-  @top.with_parent(path, (folder, name) => folder.make_folders(name, mode: mode, durable: false))
-  made = @top.subfolder(path)
-  stamp = Stamp.of(file_details.metadata_of(made))
-  Entry { is_folder: true, stamp, born: tree.birth_of(made.handle), is_settled: true }
+  @top.rename_new(draft.path, path, durable: false) catch io.Error { reason: :exists, .. } {
+    fail @top.error(path, :changed)
+  }
 }
 
 pub fn Replica.remove_empty_folder(self, path: Str) {

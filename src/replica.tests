@@ -17,7 +17,7 @@ fn side(label: Str) -> Replica {
 fn look(path: Str) -> Stamp { Stamp.of(side("studio").metadata_of(path)) }
 
 fn copy_over(path: Str, seen: Stamp, occupant: Occupant = :nobody) -> Copied {
-  side("gallery").copy_from(side("studio"), path, seen, occupant)
+  side("gallery").copy_from(side("studio"), path, seen, occupant, _ => {})
 }
 
 test "a copy has its source's bytes, mode and time" {
@@ -87,7 +87,10 @@ test "a file that's moved into a restricted folder while its draft is synced isn
   (studio, gallery, seen) = (side("studio"), side("gallery"), look("d/a"))
   from = each("studio/d/a", "studio/d")
   with Disk = MoveDuringSync { from, is_replaced: each(true, false) } {
-    expect gallery.copy_from(studio, "d/a", seen, :nobody) fails io.Error { reason: :changed, .. }
+    expect gallery.copy_from(studio, "d/a", seen, :nobody, _ => {}) fails io.Error {
+      reason: :changed,
+      ..,
+    }
   }
 
   expect here().exists("studio/donors/moved") and contents("gallery") == ["d/"]

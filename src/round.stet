@@ -5,9 +5,11 @@
 import tasks
 import ./agreement { Agreement }
 import ./holds { Hold, Holds, Reason }
+import ./journal { Journal }
 import ./names
 import ./plan { Comparison, Step }
 import ./record { Record }
+import ./recovery { Recovered }
 import ./renames
 import ./replica { Replica }
 import ./scan
@@ -18,7 +20,7 @@ import ./tree { Entry }
 // Returns what it had to leave alone. A failure at one path only holds that path.
 pub fn run(replicas: Both<Replica>) -> Holds {
   // Nothing is copied, made or deleted in a folder that either side's scan found restricted.
-  claim before take_step(_, step, _) {
+  claim before take_step(_, step, _, _, _) {
     every side: Side {
       any scan.scan(scanned, _, _) returned found {
         identical(scanned, replicas.on(side)) and not found.restricts(step.path)
@@ -27,7 +29,7 @@ pub fn run(replicas: Both<Replica>) -> Holds {
   }
 
   // Nothing is deleted or overwritten unless both sides' saved records have those very contents.
-  claim before take_step(_, step, _) {
+  claim before take_step(_, step, _, _, _) {
     step.gives_up() is :absent or every side: Side {
       any record.load(loaded) returned saved {
         identical(loaded, replicas.on(side)) and saved.has_anywhere(step.gives_up())
@@ -41,14 +43,18 @@ pub fn run(replicas: Both<Replica>) -> Holds {
   began = Clock.now()
   stamps = record.prepare(replicas)
   saved = both(side => record.load(replicas.on(side)))
-  agreed = both(side => saved.on(side).agreed_with(saved.on(side.other())))
+  spec as_loaded = saved
+  notes = journal.load(saved, replicas)
   trees = both(side => scan.scan(replicas.on(side), began, saved.on(side).known_files()))
   spec as_scanned = trees
+  matching = both(side => saved.on(side).agreed_with(saved.on(side.other())))
+  Recovered { agreed, keys } = take recovery.recover(matching, notes, trees)
+  var log = Journal.new(saved, stamps, keys)
   trails = both(side => Trail.new(agreed.on(side).entries, trees.on(side)))
 
-  renamed = renames.carry(replicas, trees, trails)
+  renamed = renames.carry(replicas, trees, trails, edit log)
   whereabouts = trail.whereabouts(renamed.trails, agreed.left.entries.keys())
-  var last = Agreement { saved, stamps, agreed, whereabouts }
+  var last = Agreement { agreed, whereabouts }
   expected = both(side => last.expected(side, renamed.trees.on(side)))
   prove every side: Side {
     every _, content in expected.on(side) { last.agreed.on(side).has_anywhere(content) }
@@ -56,7 +62,7 @@ pub fn run(replicas: Both<Replica>) -> Holds {
 
   prove every side: Side {
     every _, content in expected.on(side) {
-      last.saved.left.has_anywhere(content) and last.saved.right.has_anywhere(content)
+      as_loaded.left.has_anywhere(content) and as_loaded.right.has_anywhere(content)
     }
   }
 
@@ -83,20 +89,20 @@ pub fn run(replicas: Both<Replica>) -> Holds {
 
   prove every step in steps {
     step.gives_up() is :absent
-      or (last.saved.left.has_anywhere(step.gives_up())
-        and last.saved.right.has_anywhere(step.gives_up()))
+      or (as_loaded.left.has_anywhere(step.gives_up())
+        and as_loaded.right.has_anywhere(step.gives_up()))
   }
 
   for source in Side.all {
     outgoing = steps.filter(step => step.side != source)
-    last.announce(source, outgoing, replicas.on(source)) catch e {
+    last.announce(source, outgoing, edit log, replicas.on(source)) catch e {
       for step in outgoing { comparison.holds.add(source, step.path, Reason.of(e.reason)) }
     }
   }
 
-  take_steps(edit comparison, steps, replicas)
+  take_steps(edit comparison, steps, renamed.trails, edit log, replicas)
   for side in Side.all { make_way(edit comparison, side, replicas.on(side)) }
-  as_cleanup(() => last.renew(comparison, replicas))
+  as_cleanup(() => last.renew(comparison, log, replicas))
   comparison.holds
 }
 
@@ -179,8 +185,14 @@ fn make_way(edit comparison: Comparison, side: Side, folder: Replica) {
   }
 }
 
-fn take_steps(edit comparison: Comparison, steps: [Step], replicas: Both<Replica>) {
-  claim before take_step(_, step, _) { steps.has(step) }
+fn take_steps(
+  edit comparison: Comparison,
+  steps: [Step],
+  trails: Both<Trail>,
+  edit log: Journal,
+  replicas: Both<Replica>,
+) {
+  claim before take_step(_, step, _, _, _) { steps.has(step) }
 
   for step in steps {
     if comparison.holds.covers(step.path) { continue }
@@ -189,7 +201,7 @@ fn take_steps(edit comparison: Comparison, steps: [Step], replicas: Both<Replica
       continue
     }
 
-    take_step(edit comparison, step, replicas) catch e {
+    take_step(edit comparison, step, trails, edit log, replicas) catch e {
       comparison.holds.add(step.side, step.path, Reason.of(e.reason))
     }
   }
@@ -200,9 +212,15 @@ spec fn is_aimed_at(step: Step, target: Replica, path: Str, replicas: Both<Repli
 }
 
 // Makes one change on disk, and the same one in that side's tree.
-fn take_step(edit comparison: Comparison, step: Step, replicas: Both<Replica>) {
+fn take_step(
+  edit comparison: Comparison,
+  step: Step,
+  trails: Both<Trail>,
+  edit log: Journal,
+  replicas: Both<Replica>,
+) {
   // It copies or deletes just what the step says.
-  claim before Replica.copy_from(target, source, path, _, occupant) {
+  claim before Replica.copy_from(target, source, path, _, occupant, _) {
     is_aimed_at(step, target, path, replicas)
       and identical(source, replicas.on(step.side.other()))
       and step.action == :copy_file(occupant)
@@ -220,7 +238,7 @@ fn take_step(edit comparison: Comparison, step: Step, replicas: Both<Replica>) {
   claim if succeeds
       and step.action is :copy_file(_)
       and (old comparison.trees).on(step.side).entries.is_valid() {
-    any Replica.copy_from(target, _, path, _, _) returned copied {
+    any Replica.copy_from(target, _, path, _, _, _) returned copied {
       identical(target, replicas.on(step.side))
         and path == step.path
         and comparison.trees.on(step.side).entries.get(path) == copied.entry
@@ -233,10 +251,25 @@ fn take_step(edit comparison: Comparison, step: Step, replicas: Both<Replica>) {
   match action {
     :copy_file(occupant) => {
       seen = comparison.trees.on(side.other()).entry(path)
-      copied = target.copy_from(source, path, seen.stamp, occupant)
+      copied = target.copy_from(source, path, seen.stamp, occupant, made => {
+        log.write(side, [journal.arrival(key_at(path, trails, log), seen, made)], replicas)
+      })
+
       (written, labeled) = (copied.entry, copied.kept)
     }
-    :make_folder => written = target.make_folder(path, source, path)
+    :make_folder => {
+      seen = comparison.trees.on(side.other()).entry(path)
+      draft = target.draft_folder(names.parent(path), source, path)
+      {
+        log.write(side, [journal.arrival(key_at(path, trails, log), seen, draft.entry)], replicas)
+        target.make_folder(path, draft, source, path)
+      } catch e {
+        target.discard(draft)
+        fail e
+      }
+
+      written = draft.entry
+    }
     :set_aside => labeled = target.set_aside(path)
     :remove_file(digest) => target.remove_file(path, digest)
     :remove_folder => {
@@ -257,6 +290,14 @@ fn take_step(edit comparison: Comparison, step: Step, replicas: Both<Replica>) {
   } else if labeled is none {
     Console.line("deleted {path} in {target.label}")
   }
+}
+
+// What the journal calls a copy at this path.
+fn key_at(path: Str, trails: Both<Trail>, log: Journal) -> Text {
+  log.new_key(path, above => {
+    origin = trails.left.origin(above)
+    if origin == trails.right.origin(above) { origin } else { none }
+  })
 }
 
 // The next round finds the labeled copy, and carries it like any new file.

@@ -13,10 +13,11 @@ import ./verdict { Digest }
 
 const draft_prefix = ".alike-draft-"
 const spare_prefix = ".alike-spare-"
+const draft_id_bytes = 8
 const max_char_bytes = 4
 
 // A draft is a copy that's still being written. It's never anyone's only one.
-pub fn draft_name() -> Text { draft_prefix + codec.hex(Random.bytes(8)) }
+pub fn draft_name() -> Text { draft_prefix + codec.hex(Random.bytes(draft_id_bytes)) }
 
 pub fn spare_name(name: Str, expendable: [Digest]) -> Text {
   start = "{spare_prefix}{expendable.map(tag).join(".")}-"
@@ -30,10 +31,13 @@ pub fn is_temporary(name: Str) -> Bool {
 }
 
 // Whether an interrupted round may have left this. A folder only becomes a spare by taking a file's
-// place, and then its name says what it was called.
+// place, and then its name says what it was called. The draft of a folder is empty.
 pub fn is_leftover(folder: io.Folder, name: Str) -> Bool {
   if not is_temporary(name) { return false }
-  folder.stat(name)?.kind != :folder or name.strip_prefix(spare_prefix)?.has('-') == true
+  if folder.stat(name)?.kind != :folder { return true }
+  if name.strip_prefix(spare_prefix) is some(rest) { return rest.has('-') }
+  codec.from_hex(name.trim_prefix(draft_prefix))?.size == draft_id_bytes
+    and folder.list_names(name).is_empty()
 }
 
 // Reads all of a file, and passes each chunk to `use_chunk` as well.

@@ -1,0 +1,162 @@
+// What the watcher has done since the records were last renewed. Each change is noted on the side
+// that gets it, and the note is synced before the change is made. So a note only says what may have
+// happened, and src/recovery looks at the folders to see what did.
+//
+// A round's notes only count while both records name that round. So they're void once it has been
+// recorded, or once either side has been wiped or restored.
+//
+// Paths shift as things are renamed, so a note names a thing by a *key*. That's its path in the
+// saved records, or for a new thing, its folder's key and then its name with the round's tag.
+import bytes { Bytes }
+import codec
+import crc
+import io
+import ./names
+import ./record { Record }
+import ./replica { Replica }
+import ./sides { Both, Side }
+import ./spares
+import ./tree { Entry, Stamp }
+
+// A file or a folder of the watcher's that's about to get its name.
+pub data Arrival { key: Text, original: Entry, made: Entry, noted: Moment }
+
+pub type Note = | arrival(Arrival)
+
+pub Note is Bytes { is_saved = true }
+
+// A copy has the contents that were read for it, whatever the scan found.
+pub fn arrival(take key: Text, original: Entry, made: Entry) -> Note {
+  :arrival(Arrival {
+    key,
+    original: Entry { ..original, digest: made.digest },
+    made,
+    noted: Clock.now(),
+  })
+}
+
+// `side` is the one that the watcher was changing.
+pub data Noted { side: Side, note: Note }
+
+const file_prefix = "{names.record_folder}/journal-"
+
+// No name has this in it.
+const tag_start = '\0'
+
+// Returns the name in the last part of a key.
+pub fn name_in(key: Str) -> Str { names.last(key).cut(tag_start).0 }
+
+// Returns the notes that count, with each round's after the one's before.
+pub fn load(saved: Both<Record>, replicas: Both<Replica>) -> List<Noted> {
+  var all = List<Noted>()
+  for round in saved.left.open_rounds.filter(round => saved.right.open_rounds.has(round)) {
+    for side in Side.all {
+      path = file_prefix + round
+      written = replicas.on(side).top.read(path) catch io.Error { reason: :missing, .. } {
+        continue
+      }
+
+      for note in decode(written) { all.push(Noted { side, note }) }
+    }
+  }
+
+  all
+}
+
+const header_size = 8
+
+fn encode(note: Note) -> List<u8> {
+  body = bytes.encode(note)
+  concat([u32(body.size).le_bytes(), crc.crc32(0, body).le_bytes(), body])
+}
+
+// A crash may have torn the last notes, but then their changes weren't made.
+fn decode(written: [u8]) -> List<Note> {
+  var notes = List<Note>(), rest = written[..]
+  while rest.le32(0) is some(size) and rest.slice(header_size, header_size + size) is some(body) {
+    if rest.le32(4) != crc.crc32(0, body) { break }
+    notes.push(bytes.try_decode<Note>(body) else break)
+    rest = rest[header_size + size..]
+  }
+
+  notes
+}
+
+// One round's part of the journal.
+pub type Journal {
+  pub readonly saved: Both<Record>,  // as they are on disk
+  pub readonly stamps: Both<Stamp>,  // of the files that they're in
+  keys: Map<Text, Text>,             // by origin, unless that's the key
+  round: Text,
+  files: Both<io.Appender?> = Both { left: none, right: none },
+  failure: io.Error? = none,  // why the records couldn't be made to name this round
+}
+
+pub fn Journal.new(
+  take saved: Both<Record>,
+  stamps: Both<Stamp>,
+  take keys: Map<Text, Text>,
+) -> Journal {
+  Journal { saved, stamps, keys, round: codec.hex(Random.bytes(8)) }
+}
+
+fn Journal.key_of(self, origin: Str) -> Text { @keys.get(origin) else origin }
+
+// Returns the key for a new thing at `place`. `origin_at` knows the agreed folders above it.
+pub fn Journal.new_key(self, place: Str, origin_at: fn(Str) -> Text?) -> Text {
+  var key = ""
+  for path in names.lineage(place) {
+    key = if path != place and origin_at(path) is some(origin) {
+      @key_of(origin)
+    } else {
+      names.join(key, "{names.last(path)}{Char(tag_start)}{@round}")
+    }
+  }
+
+  key
+}
+
+// Adds these to the superseded things in a side's record.
+pub fn Journal.supersede(edit self, side: Side, origins: [Text], folder: Replica) {
+  for origin in origins { @saved.on(side).superseded.add(@key_of(origin)) }
+  @save(side, folder)
+}
+
+fn Journal.save(edit self, side: Side, folder: Replica) {
+  edit rounds = @saved.on(side).open_rounds
+  earlier = rounds.size
+  rounds.push_unique(@round)
+  @stamps.on(side) = @saved.on(side).save(folder, @stamps.on(side)) catch e {
+    @saved.on(side).open_rounds.truncate(earlier)
+    fail e
+  }
+}
+
+// Once this returns, the notes count, whatever becomes of the round.
+pub fn Journal.write(edit self, side: Side, notes: [Note], replicas: Both<Replica>) {
+  @open_round(replicas)
+  if @files.on(side) is none {
+    @files.on(side) = replicas.on(side).top.open_appender(file_prefix + @round)
+  }
+
+  edit file = @files.on(side) else panic("it has just been opened")
+  file.add(notes.flat_map(encode))
+  file.sync()
+}
+
+// A record may be large, so one that can't be saved isn't tried again for each copy.
+fn Journal.open_round(edit self, replicas: Both<Replica>) {
+  if @failure is some(earlier) { fail earlier }
+  for side in Side.all {
+    if @saved.on(side).open_rounds.has(@round) { continue }
+    @save(side, replicas.on(side)) catch e {
+      @failure = e
+      fail e
+    }
+  }
+}
+
+// Removes a side's notes, once the records have been renewed.
+pub fn clear(side: Replica) {
+  for path in record.own_files(side, file_prefix) { spares.remove_own_file(side.top, path) }
+}
