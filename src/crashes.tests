@@ -69,6 +69,26 @@ test "wherever a round ends, the other side just follows what's done next"
   expect outcome() == wanted
 }
 
+test "wherever a round ends, an edit that followed a rename can be edited again"
+    with FileInfo = Births.new(each(disks.Kind.all)) {
+  share(["d/a"])
+  (mover, editor) = each(("studio", "gallery"), ("gallery", "studio"))
+  rename("{mover}/d/a", "{mover}/b")
+  staff.write_in_place("{editor}/d/a", "first")
+  cut_short_anywhere()
+  staff.write_in_place("{editor}/{if here().exists("{editor}/b") { "b" } else { "d/a" }}", "second")
+  expect outcome() == ["b=second", "d/"]
+}
+
+test "wherever a round ends, what's done to one of its copies is carried back"
+    with FileInfo = Births.new(:with_births) {
+  _ = start_copying()
+  if not here().exists("gallery/d/a") { return }
+  staff.write_in_place("gallery/d/a", "edit")
+  rename("gallery/d", "gallery/e")
+  expect outcome() == ["e/a=edit", "empty/", "old=old"]
+}
+
 // Returns whether the round was recorded even so. A deletion is then carried like any other.
 fn start_copying() -> Bool {
   share(["old"])

@@ -16,12 +16,22 @@ import ./record { Record }
 import ./replica { Replica }
 import ./sides { Both, Side }
 import ./spares
-import ./tree { Entry, Stamp }
+import ./tree { Entry, Stamp, Tree }
 
 // A file or a folder of the watcher's that's about to get its name.
 pub data Arrival { key: Text, original: Entry, made: Entry, noted: Moment }
 
-pub type Note = | arrival(Arrival)
+// Where a thing is, whatever the folders above it are called. `folder` is an inode.
+pub data Spot { folder: Int, name: Text }
+
+pub fn Spot.of(place: Str, found: Tree) -> Spot {
+  Spot { folder: found.entry(names.parent(place)).stamp.inode, name: names.last(place) }
+}
+
+// A rename that the watcher is about to make. `to` is the key that a new thing would have there.
+pub data Move { key: Text, to: Text, seen: Entry, from: Spot }
+
+pub type Note = arrival(Arrival) | move(Move)
 
 pub Note is Bytes { is_saved = true }
 
@@ -46,10 +56,11 @@ const tag_start = '\0'
 // Returns the name in the last part of a key.
 pub fn name_in(key: Str) -> Str { names.last(key).cut(tag_start).0 }
 
-// Returns the notes that count, with each round's after the one's before.
+// Returns the notes that count, a round at a time. A round makes its renames before its copies.
 pub fn load(saved: Both<Record>, replicas: Both<Replica>) -> List<Noted> {
   var all = List<Noted>()
   for round in saved.left.open_rounds.filter(round => saved.right.open_rounds.has(round)) {
+    start = all.size
     for side in Side.all {
       path = file_prefix + round
       written = replicas.on(side).top.read(path) catch io.Error { reason: :missing, .. } {
@@ -58,6 +69,8 @@ pub fn load(saved: Both<Record>, replicas: Both<Replica>) -> List<Noted> {
 
       for note in decode(written) { all.push(Noted { side, note }) }
     }
+
+    all[start..].sort_by(noted => noted.note is :arrival(_))
   }
 
   all
@@ -100,7 +113,7 @@ pub fn Journal.new(
   Journal { saved, stamps, keys, round: codec.hex(Random.bytes(8)) }
 }
 
-fn Journal.key_of(self, origin: Str) -> Text { @keys.get(origin) else origin }
+pub fn Journal.key_of(self, origin: Str) -> Text { @keys.get(origin) else origin }
 
 // Returns the key for a new thing at `place`. `origin_at` knows the agreed folders above it.
 pub fn Journal.new_key(self, place: Str, origin_at: fn(Str) -> Text?) -> Text {

@@ -1,8 +1,8 @@
 // Works out what the records would have said if the rounds in the journal had been recorded.
-import ./journal { Arrival, Noted }
+import ./journal { Arrival, Move, Noted, Spot }
 import ./names
 import ./record { Record }
-import ./sides { Both, Side, both }
+import ./sides { Both, both }
 import ./tree { Entry, Tree }
 
 // `keys` has what the journal calls each origin, or is empty if that's the origin itself.
@@ -11,56 +11,100 @@ pub data Recovered { agreed: Both<Record>, keys: Map<Text, Text> = Map() }
 // A copy gets its name within this time of its note, even by a coarse clock.
 const landing_time = 3s
 
-// A copy counts as agreed if that very file or folder is on its side. A missing one may never have
-// got its name, so it's no deletion, and one that only matches is a person's.
 pub fn recover(take agreed: Both<Record>, notes: [Noted], trees: Both<Tree>) -> Recovered {
   if notes.is_empty() { return Recovered { agreed } }
-  places = both(side => places_by_inode(trees.on(side)))
-  var by_key = agreed, ranks = Map<Text, Int>()
+  sightings = Both { left: Sightings.new(trees.left), right: Sightings.new(trees.right) }
+  var layout = Layout {}, by_key = agreed
   for index, noted in notes {
-    Noted { side, note } = noted
-    :arrival(arrival) = note
-    candidates = places.on(side).get(arrival.made.stamp.inode) else continue
-    if candidates.any(place => is_copy(arrival, place, trees.on(side).entry(place))) {
-      by_key.on(side).entries[arrival.key] = arrival.made
-      by_key.on(side.other()).entries[arrival.key] = arrival.original
-      ranks[arrival.key] = index + 1
+    if noted.note is :move(move) and sightings.on(noted.side).show_move(move) {
+      layout.homes[move.key] = move.to
+      layout.ranks[move.key] = index + 1
     }
   }
 
-  keys = keys_by_path(by_key.left.entries, ranks)
+  for index, noted in notes {
+    :arrival(arrival) = noted.note else continue
+    if sightings.on(noted.side).show_arrival(arrival, was_moved: layout.homes.has(arrival.key)) {
+      by_key.on(noted.side).entries[arrival.key] = arrival.made
+      by_key.on(noted.side.other()).entries[arrival.key] = arrival.original
+      _ = layout.ranks.get_or_insert(arrival.key, index + 1)
+    }
+  }
+
+  keys = layout.keys_by_path(by_key.left.entries)
   Recovered { agreed: both(side => by_path(by_key.on(side), keys)), keys }
 }
 
-fn places_by_inode(found: Tree) -> Map<Int, List<Text>> {
+// What a scan found, by inode.
+type Sightings { found: read Tree, places: Map<Int, List<Text>> }
+
+fn Sightings.new(found: Tree) -> Sightings {
   var places = Map<Int, List<Text>>()
   for (path, entry) in found.entries.pairs() {
     places.get_or_insert(entry.stamp.inode, []).push(path)
   }
 
-  places
+  Sightings { found, places }
 }
 
-// Whether `entry`, which has the inode of the watcher's copy, is that copy. Without times of
-// creation, a person's may have reused the inode, so only one that's untouched can be told.
-fn is_copy(arrival: Arrival, place: Str, entry: Entry) -> Bool {
-  made = arrival.made
-  if entry.is_folder != made.is_folder or entry.born != made.born { return false }
-  if entry.born is not none { return true }
-  if entry.is_folder { return names.last(place) == journal.name_in(arrival.key) }
-  entry.stamp.is_unedited_since(made.stamp)
-    and entry.stamp.changed.moment() <= arrival.noted + landing_time
+// Whether the thing that `noted` describes is anywhere that `fits`.
+fn Sightings.any(self, noted: Entry, fits: fn(Str, Entry) -> Bool) -> Bool {
+  places = @places.get(noted.stamp.inode) else return false
+  places.any(place => {
+    entry = @found.entry(place)
+    entry.is_folder == noted.is_folder and entry.born == noted.born and fits(place, entry)
+  })
 }
 
-// If several things come to one path, the one that was noted last has taken the others' place.
-fn keys_by_path(entries: Map<Text, Entry>, ranks: Map<Text, Int>) -> Map<Text, Text> {
-  all = names.with_ancestors(entries.keys())
-  var keys = Map<Text, Text>()
-  for key in all.sorted_by(key => (entries.has(key), ranks.get(key) else 0)) {
-    keys[names.lineage(key).map(journal.name_in).join("/")] = key
-  }
+// A rename was made if the thing has left its spot, and has the name that it was to get.
+fn Sightings.show_move(self, move: Move) -> Bool {
+  @any(move.seen, (place, _) => {
+    names.last(place) == journal.name_in(move.to) and Spot.of(place, @found) != move.from
+  })
+}
 
-  keys
+// A copy was made if that very file or folder is there. A missing one may never have got its name,
+// so it's no deletion, and one that only matches is a person's. Without times of creation, a
+// person's may have reused the inode, so the watcher's can only be told while it's untouched.
+fn Sightings.show_arrival(self, arrival: Arrival, was_moved: Bool) -> Bool {
+  @any(arrival.made, (place, entry) => {
+    if entry.born is not none or was_moved { return true }
+    if entry.is_folder { return names.last(place) == journal.name_in(arrival.key) }
+    entry.stamp.is_unedited_since(arrival.made.stamp)
+      and entry.stamp.changed.moment() <= arrival.noted + landing_time
+  })
+}
+
+// Where the keys lead, now that the watcher has moved some things.
+type Layout {
+  homes: Map<Text, Text> = Map(),  // where each of those went
+  ranks: Map<Text, Int> = Map(),   // how late each thing came to its place, if the watcher put it there
+  placed: Map<Text, Placed?> = Map(),
+}
+
+// `rank` is the highest on the way down to it.
+data Placed { path: Text, rank: Int }
+
+// Returns none if the moves put the thing inside itself, so that its agreement is forgotten.
+fn Layout.place(edit self, key: Str) -> Placed? {
+  if key.is_empty() { return Placed { path: "", rank: 0 } }
+  if @placed.get(key) is some(known) { return known }
+  @placed[key] = none
+  home: Text = @homes.get(key) else key
+  folder = try @place(names.parent(home))
+  placed = Placed { path: names.join(folder.path, journal.name_in(home)), rank: max(folder.rank, @rank(key)) }
+  @placed[key] = placed
+  placed
+}
+
+fn Layout.rank(self, key: Str) -> Int { @ranks.get(key) else 0 }
+
+// If several things come to one path, the last that the watcher put there has replaced the others.
+fn Layout.keys_by_path(edit self, entries: Map<Text, Entry>) -> Map<Text, Text> {
+  for key in entries.keys() { _ = @place(key) }
+  var all = @placed.filter_map((key, placed) => (copy key, try placed))
+  all.sort_by(((key, placed)) => (entries.has(key), @rank(key), placed.rank))
+  Map.of(all, ((key, placed)) => (copy placed.path, copy key))
 }
 
 fn by_path(by_key: Record, keys: Map<Text, Text>) -> Record {

@@ -4,7 +4,7 @@
 // A rename here never replaces anything. One that can't be made is left to the comparison, which
 // sees it as a new file and a deletion.
 import ./holds { Reason }
-import ./journal { Journal }
+import ./journal { Journal, Note, Spot }
 import ./names
 import ./replica { Replica }
 import ./sides { Both, Side }
@@ -18,6 +18,7 @@ pub type Renames {
   pub postponed: Map<Text, Reason> = Map(),  // by origin, as the rest are
   pending: Map<Text, Side> = Map(),          // the side where someone made the rename
   rivals: Set<Text> = Set(),                 // renamed on both sides
+  noted: Set<Text> = Set(),  // already in the journal
   ready: Deque<Text> = Deque(),
   waiters: Map<Text, List<Text>> = Map(),  // the renames that this one is in the way of
 }
@@ -96,10 +97,34 @@ fn Renames.attempt(edit self, origin: Str, edit log: Journal, replicas: Both<Rep
     some(:not_now(reason)) => @postpone(origin, reason)
     some(:impossible) => @give_up(origin)
     none => {
+      if not @noted.has(origin) and not @note_pending(move.side, edit log, replicas) { return }
       @make(move, edit log, replicas) catch e { return @postpone(origin, Reason.of(e.reason)) }
       @finish(origin)
     }
   }
+}
+
+// Notes all the renames that a side has yet to make, since each write to the journal takes a sync.
+// If that fails, it postpones them and returns false.
+fn Renames.note_pending(edit self, side: Side, edit log: Journal, replicas: Both<Replica>) -> Bool {
+  origins = @pending.filter((origin, mover) => mover != side and not @noted.has(origin)).keys()
+  log.write(side, origins.map(origin => @note_for(side, origin, log)), replicas) catch e {
+    for origin in origins { @postpone(origin, Reason.of(e.reason)) }
+    return false
+  }
+
+  @noted.extend(origins)
+  true
+}
+
+fn Renames.note_for(self, side: Side, origin: Str, log: Journal) -> Note {
+  (mover, from) = (side.other(), @place(side, origin))
+  :move(journal.Move {
+    key: log.key_of(origin),
+    to: @key_at(mover, @place(mover, origin), log),
+    seen: @trees.on(side).entry(from),
+    from: Spot.of(from, @trees.on(side)),
+  })
 }
 
 // The thing goes into the same folder as on the mover's side, whatever this side calls that.
@@ -191,6 +216,8 @@ fn Renames.make_waypoint(
     fail e
   }
 
+  // If a power cut undid the folder, it could take with it what had been moved in.
+  target.sync([names.parent(folder.path)])
   draft.entry
 }
 
