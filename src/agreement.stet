@@ -75,7 +75,8 @@ pub fn Agreement.replaced_folders(self, trees: Both<Tree>) -> Set<Text> {
   places
 }
 
-// Notes in the record of `source` that these steps are about to carry its changes across.
+// Notes in the record of `source` that these steps are about to carry its changes across, and
+// makes durable what they'll copy.
 pub fn Agreement.announce(
   edit self,
   source: Side,
@@ -83,6 +84,8 @@ pub fn Agreement.announce(
   edit log: Journal,
   folder: Replica,
 ) {
+  copies = steps.filter(step => step.action is :copy_file(_) | :make_folder)
+  folder.sync_with_ancestors(copies.map(step => copy step.path))
   paths = Set.of(steps.map(step => copy step.path))
   var origins = List<Text>()
   for origin, thing in @whereabouts {
@@ -98,17 +101,22 @@ pub fn Agreement.renew(self, comparison: Comparison, log: Journal, replicas: Bot
   claim if succeeds {
     every side: Side {
       wanted = @next_record(comparison, side)
-      wanted == log.saved.on(side)
+      log.saved.on(side).agrees_as(wanted)
         or any Record.save(written, folder, _) returned _ {
-          written == wanted and identical(folder, replicas.on(side))
+          written.agrees_as(wanted) and identical(folder, replicas.on(side))
         }
-        or any record.save_both(written, _, _) returned _ { written.on(side) == wanted }
+        or any record.save_both(written, _, _) returned _ { written.on(side).agrees_as(wanted) }
     }
   }
 
-  next = both(side => @next_record(comparison, side))
+  next = both(side => Record {
+    ..@next_record(comparison, side),
+    arriving: log.in_doubt(side, comparison.holds),
+    leaving: log.in_doubt(side.other(), comparison.holds),
+  })
+
   for side in Side.all {
-    replicas.on(side).sync(paths_to_sync(log.saved.on(side), next.on(side)))
+    replicas.on(side).sync(paths_to_sync(log.saved.on(side), @agreed.on(side), next.on(side)))
   }
 
   match Side.all.filter(side => next.on(side) != log.saved.on(side)) {
@@ -191,13 +199,18 @@ fn Agreement.next_record(self, comparison: Comparison, side: Side) -> Record {
 }
 
 // Whole entries are compared, since a thing that has been put back has the contents that it had.
-fn paths_to_sync(saved: Record, next: Record) -> List<Text> {
+// What only the journal had is in `agreed`, and its removal has to last too.
+fn paths_to_sync(saved: Record, agreed: Record, next: Record) -> List<Text> {
   var paths = Set<Text>()
   for path in saved.entries.keys() + next.entries.keys() {
     if saved.entries.get(path) != next.entries.get(path) {
       if next.entries.has(path) { paths.add(path) }
       paths.add(names.parent(path))
     }
+  }
+
+  for path, _ in agreed.entries {
+    if not next.entries.has(path) { paths.add(names.parent(path)) }
   }
 
   paths.keys()

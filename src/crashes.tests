@@ -12,12 +12,15 @@ with Fs, Disk, FileInfo, FileControl = FakeDisk.new()
 // A disk that stops taking changes is left as a kill would leave it.
 pub type Ending = disk_stops | one_error | power_cut(seed: u8)
 
-// Runs a round that meets `ending` after this many changes. Returns whether it got that far.
-pub fn cut_short(changes: Int, ending: Ending) -> Bool {
+// The fake's power cut can leave a moved thing under both names, which a journaling disk's can't.
+// No program could tell that from a link that a person had made, so exact tests leave it out.
+pub type Cut = in_time | too_late | split_a_move
+
+// Runs a round that meets `ending` after this many changes.
+pub fn cut_short(changes: Int, ending: Ending) -> Cut {
   _ = tasks.sleep(5s)
   replicas = staff.replicas()
-  here().sync_tree()
-  before = Fs.changes_tried
+  (before, counts) = (Fs.changes_tried, name_counts())
   match ending {
     :disk_stops => Fs.failing_changes = [changes] + List.filled(1000, 0)
     :one_error => Fs.failing_changes = [changes]
@@ -29,16 +32,30 @@ pub fn cut_short(changes: Int, ending: Ending) -> Bool {
   Fs.failing_changes = []
   if ending is :power_cut(seed) { Disk.restart(seed) }
   _ = tasks.sleep(5s)
-  was_cut
+  if name_counts().any((inode, count) => count > (counts.get(inode) else 1)) {
+    return :split_a_move
+  }
+
+  if was_cut { :in_time } else { :too_late }
 }
 
-const max_changes = 90
+// How many names each inode has.
+fn name_counts() -> Map<Int?, Int> {
+  var counts = Map<Int?, Int>()
+  for path in staff.paths("studio") + staff.paths("gallery") {
+    counts.increment(here().stat(path)?.inode)
+  }
 
-// Chooses each ending at each change in turn.
-pub fn cut_short_anywhere() {
+  counts
+}
+
+// Chooses each ending at each change in turn. What people have done so far is safely on disk.
+pub fn cut_short_anywhere(max_changes: Int = 70) -> Cut {
+  here().sync_tree()
   changes = each(0..=max_changes)
-  was_cut = cut_short(changes, each(:disk_stops, :one_error, :power_cut(0), :power_cut(1)))
-  if changes == max_changes { expect not was_cut }  // So no change was left out.
+  cut = cut_short(changes, each(:disk_stops, :one_error, :power_cut(0), :power_cut(1)))
+  if changes == max_changes { expect cut is :too_late }  // So no change was left out.
+  cut
 }
 
 type Sequel = deletes | edits | renames | takes_it_back
@@ -49,7 +66,7 @@ test "wherever a round ends, the other side just follows what's done next"
   share(["a", "d/b", "d/c"])
   rename("studio/d", "studio/past/e")
   for path in ["a", "past/e/b", "past/e/new/x"] { save("studio/{path}", "first") }
-  cut_short_anywhere()
+  if cut_short_anywhere(110) is :split_a_move { return }
   match each(Sequel.all) {
     :deletes => for path in ["a", "past"] { delete("studio/{path}") }
     :edits => for path in ["a", "past/e/b", "past/e/new/x"] { save("studio/{path}", "second") }
@@ -75,7 +92,7 @@ test "wherever a round ends, an edit that followed a rename can be edited again"
   (mover, editor) = each(("studio", "gallery"), ("gallery", "studio"))
   rename("{mover}/d/a", "{mover}/b")
   staff.write_in_place("{editor}/d/a", "first")
-  cut_short_anywhere()
+  if cut_short_anywhere() is :split_a_move { return }
   staff.write_in_place("{editor}/{if here().exists("{editor}/b") { "b" } else { "d/a" }}", "second")
   expect outcome() == ["b=second", "d/"]
 }
@@ -89,12 +106,28 @@ test "wherever a round ends, what's done to one of its copies is carried back"
   expect outcome() == ["e/a=edit", "empty/", "old=old"]
 }
 
+test "a power cut that undoes a person's work doesn't get the watcher's copy of it deleted"
+    with FileInfo = Births.new(each(disks.Kind.all)) {
+  share(["a", "b"])
+  here().sync_tree()
+  here().make_folders("studio/d", durable: false)
+  match each(0..3) {
+    0 => here().save("studio/d/new", "work", durable: false)
+    1 => staff.write_in_place("studio/a", "work")
+    else => here().rename("studio/b", "studio/d/b", durable: false)
+  }
+
+  _ = cut_short(each(0..70), :power_cut(each(0, 1, 2, 3)))
+  survived = contents("gallery").filter(line => line is "d/new=work" | "a=work" | "d/b=old")
+  expect Set.of(outcome()).has_all(Set.of(survived))
+}
+
 // Returns whether the round was recorded even so. A deletion is then carried like any other.
 fn start_copying() -> Bool {
   share(["old"])
   save("studio/d/a", "new")
   make_folder("studio/empty")
-  cut_short_anywhere()
+  _ = cut_short_anywhere()
   record.load(staff.replicas().left).entries.size > 1
 }
 
@@ -103,6 +136,17 @@ test "wherever a round ends, a copy that's missing afterwards is made again"
   if start_copying() { return }
   delete(each("gallery/d", "gallery/d/a"))
   expect outcome() == ["d/a=new", "empty/", "old=old"]
+}
+
+test "wherever a round ends, a copy that the next can't see doesn't come back later"
+    with FileInfo = Births.new(each(disks.Kind.all)) {
+  _ = start_copying()
+  if not here().exists("gallery/d") { return }
+  file_details.chmod("gallery/d", 0)
+  for _ in 0..2 { _ = staff.run_round() }
+  file_details.chmod("gallery/d", 0o755)
+  delete("studio/d")
+  expect outcome() == ["empty/", "old=old"]
 }
 
 test "wherever a round ends, what's then taken across by hand is kept"
@@ -130,7 +174,7 @@ test "wherever a round ends, a side that's then wiped or restored deletes nothin
   share(["old"])
   backups = ["studio", "gallery"].map(side => here().read("{side}/.alike/record"))
   save("studio/d/a", "new")
-  cut_short_anywhere()
+  _ = cut_short_anywhere()
   (index, side, other) = each((0, "studio", "gallery"), (1, "gallery", "studio"))
   kept = contents(other).filter(line => line is "old=old" | "d/a=new")
   if each(true, false) {

@@ -11,6 +11,7 @@ import bytes { Bytes }
 import codec
 import crc
 import io
+import ./holds { Holds }
 import ./names
 import ./record { Record }
 import ./replica { Replica }
@@ -20,6 +21,11 @@ import ./tree { Entry, Stamp, Tree }
 
 // A file or a folder of the watcher's that's about to get its name.
 pub data Arrival { key: Text, original: Entry, made: Entry, noted: Moment }
+
+// A copy has the contents that were read for it, whatever the scan found.
+pub fn Arrival.new(take key: Text, original: Entry, made: Entry) -> Arrival {
+  Arrival { key, original: Entry { ..original, digest: made.digest }, made, noted: Clock.now() }
+}
 
 // Where a thing is, whatever the folders above it are called. `folder` is an inode.
 pub data Spot { folder: Int, name: Text }
@@ -35,16 +41,6 @@ pub type Note = arrival(Arrival) | move(Move)
 
 pub Note is Bytes { is_saved = true }
 
-// A copy has the contents that were read for it, whatever the scan found.
-pub fn arrival(take key: Text, original: Entry, made: Entry) -> Note {
-  :arrival(Arrival {
-    key,
-    original: Entry { ..original, digest: made.digest },
-    made,
-    noted: Clock.now(),
-  })
-}
-
 // `side` is the one that the watcher was changing.
 pub data Noted { side: Side, note: Note }
 
@@ -53,12 +49,22 @@ const file_prefix = "{names.record_folder}/journal-"
 // No name has this in it.
 const tag_start = '\0'
 
+fn key_in(folder_key: Str, name: Str, tag: Str) -> Text {
+  names.join(folder_key, "{name}{Char(tag_start)}{tag}")
+}
+
 // Returns the name in the last part of a key.
 pub fn name_in(key: Str) -> Str { names.last(key).cut(tag_start).0 }
 
 // Returns the notes that count, a round at a time. A round makes its renames before its copies.
 pub fn load(saved: Both<Record>, replicas: Both<Replica>) -> List<Noted> {
   var all = List<Noted>()
+  for side in Side.all {
+    for arrival in saved.on(side).arriving.intersection(saved.on(side.other()).leaving) {
+      all.push(Noted { side, note: :arrival(arrival) })
+    }
+  }
+
   for round in saved.left.open_rounds.filter(round => saved.right.open_rounds.has(round)) {
     start = all.size
     for side in Side.all {
@@ -97,20 +103,22 @@ fn decode(written: [u8]) -> List<Note> {
 
 // One round's part of the journal.
 pub type Journal {
-  pub readonly saved: Both<Record>,  // as they are on disk
-  pub readonly stamps: Both<Stamp>,  // of the files that they're in
-  keys: Map<Text, Text>,             // by origin, unless that's the key
+  pub readonly saved: Both<Record>,       // as they are on disk
+  pub readonly stamps: Both<Stamp>,       // of the files that they're in
+  keys: Map<Text, Text>,                  // by origin, unless that's the key
+  unconfirmed: Both<Map<Text, Arrival>>,  // by path, the copies that aren't known to have been made
   round: Text,
   files: Both<io.Appender?> = Both { left: none, right: none },
-  failure: io.Error? = none,  // why the records couldn't be made to name this round
+  failures: Both<io.Error?> = Both { left: none, right: none },
 }
 
 pub fn Journal.new(
   take saved: Both<Record>,
   stamps: Both<Stamp>,
   take keys: Map<Text, Text>,
+  take unconfirmed: Both<Map<Text, Arrival>>,
 ) -> Journal {
-  Journal { saved, stamps, keys, round: codec.hex(Random.bytes(8)) }
+  Journal { saved, stamps, keys, unconfirmed, round: codec.hex(Random.bytes(8)) }
 }
 
 pub fn Journal.key_of(self, origin: Str) -> Text { @keys.get(origin) else origin }
@@ -122,7 +130,7 @@ pub fn Journal.new_key(self, place: Str, origin_at: fn(Str) -> Text?) -> Text {
     key = if path != place and origin_at(path) is some(origin) {
       @key_of(origin)
     } else {
-      names.join(key, "{names.last(path)}{Char(tag_start)}{@round}")
+      key_in(key, names.last(path), @round)
     }
   }
 
@@ -145,28 +153,53 @@ fn Journal.save(edit self, side: Side, folder: Replica) {
   }
 }
 
-// Once this returns, the notes count, whatever becomes of the round.
-pub fn Journal.write(edit self, side: Side, notes: [Note], replicas: Both<Replica>) {
-  @open_round(replicas)
-  if @files.on(side) is none {
-    @files.on(side) = replicas.on(side).top.open_appender(file_prefix + @round)
-  }
-
-  edit file = @files.on(side) else panic("it has just been opened")
-  file.add(notes.flat_map(encode))
-  file.sync()
+pub fn Journal.note_moves(edit self, side: Side, moves: [Move], replicas: Both<Replica>) {
+  @write(side, moves.map(move => Note.move(move)), replicas)
 }
 
-// A record may be large, so one that can't be saved isn't tried again for each copy.
-fn Journal.open_round(edit self, replicas: Both<Replica>) {
-  if @failure is some(earlier) { fail earlier }
-  for side in Side.all {
-    if @saved.on(side).open_rounds.has(@round) { continue }
-    @save(side, replicas.on(side)) catch e {
-      @failure = e
-      fail e
-    }
+// Each arrival comes with the path that it's to have.
+pub fn Journal.note_arrivals(
+  edit self,
+  side: Side,
+  arrivals: [(Text, Arrival)],
+  replicas: Both<Replica>,
+) {
+  @write(side, arrivals.map(((_, arrival)) => Note.arrival(arrival)), replicas)
+  for (path, arrival) in arrivals { @unconfirmed.on(side)[path] = arrival }
+}
+
+pub fn Journal.confirm(edit self, side: Side, path: Str) { @unconfirmed.on(side).swap_remove(path) }
+
+// The notes that the next records have to keep. At a held path, a step may have failed after its
+// copy got its name, or an earlier round's copy may be out of sight.
+pub fn Journal.in_doubt(self, side: Side, holds: Holds) -> Set<Arrival> {
+  Set.of(@unconfirmed.on(side).filter_map((path, arrival) => {
+    if not holds.covers(path) or holds.restricts(path) { return none }
+    Arrival { ..arrival, key: key_in(names.parent(path), names.last(path), "") }
+  }))
+}
+
+// Once this returns, the notes count, whatever becomes of the round. After a failure it takes no
+// more for that side, since it may take a save of both records to find that the disk is still full.
+fn Journal.write(edit self, side: Side, notes: [Note], replicas: Both<Replica>) {
+  if @failures.on(side) is some(earlier) { fail earlier }
+  {
+    if @files.on(side) is none { @open(side, replicas) }
+    edit file = @files.on(side) else panic("it has just been opened")
+    file.add(notes.flat_map(encode))
+    file.sync()
+  } catch e {
+    @failures.on(side) = e
+    fail e
   }
+}
+
+fn Journal.open(edit self, side: Side, replicas: Both<Replica>) {
+  for either in Side.all {
+    if not @saved.on(either).open_rounds.has(@round) { @save(either, replicas.on(either)) }
+  }
+
+  @files.on(side) = replicas.on(side).top.open_appender(file_prefix + @round)
 }
 
 // Removes a side's notes, once the records have been renewed.

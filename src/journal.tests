@@ -4,7 +4,7 @@ fn note_of(key: Str) -> Note {
   zero = FileTime.from_seconds(0)
   stamp = Stamp { inode: 1, size: 0, modified: zero, changed: zero }
   folder = Entry { is_folder: true, stamp, is_settled: true }
-  arrival(key, folder, folder)
+  :arrival(Arrival(key, folder, folder))
 }
 
 test "a torn journal gives the notes before the tear, and no others" {

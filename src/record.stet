@@ -7,6 +7,7 @@ import codec
 import file_details
 import io
 import sha256
+import ./journal { Arrival }
 import ./names
 import ./replica { Replica }
 import ./sides { Both, both }
@@ -18,6 +19,9 @@ pub data Record {
   entries: Map<Text, Entry> = Map(),
   superseded: Set<Text> = Set(),  // where a change of this side's may have been carried already
   open_rounds: List<Text> = [],   // those since the record was renewed that may be in the journal
+  // Copies to and from this side that may have been made, at paths that the last round left alone.
+  arriving: Set<Arrival> = Set(),
+  leaving: Set<Arrival> = Set(),
 }
 
 pub Record is Bytes { is_saved = true }
@@ -67,7 +71,7 @@ pub fn own_files(side: Replica, prefix: Str) -> List<Text> {
 // if the side has been wiped or restored since, this one would make its missing files deletions.
 pub fn Record.save(self, side: Replica, replacing: Stamp) -> Stamp {
   side.top.with_parent(record_path, (folder, name) => {
-    if not stamp_of(folder, name).is_unedited_since(replacing) { fail folder.error(name, :changed) }
+    check_unreplaced(folder, name, replacing)
     folder.save(name, bytes.encode(self))
     stamp_of(folder, name)
   })
@@ -78,13 +82,15 @@ pub fn Record.save(self, side: Replica, replacing: Stamp) -> Stamp {
 pub fn save_both(next: Both<Record>, replicas: Both<Replica>, replacing: Both<Stamp>) {
   Both { left, right } = replicas
   staged = staged_path(bytes.encode(next.left), replacing.right)
+  check_unreplaced(right.top, record_path, replacing.right)
   right.top.save(staged, bytes.encode(next.right))
   _ = next.left.save(left, replacing.left)
-  if not stamp_of(right.top, record_path).is_unedited_since(replacing.right) {
-    fail right.top.error(record_path, :changed)
-  }
-
+  check_unreplaced(right.top, record_path, replacing.right)
   right.top.rename(staged, record_path)
+}
+
+fn check_unreplaced(folder: io.Folder, path: Str, seen: Stamp) {
+  if not stamp_of(folder, path).is_unedited_since(seen) { fail folder.error(path, :changed) }
 }
 
 // A staged record's name says which record it goes with, and which it's to replace. So it's void if
@@ -115,6 +121,10 @@ fn stamp_of(folder: io.Folder, path: Str) -> Stamp {
 
 pub spec fn Record.has(self, path: Text, content: Content) -> Bool {
   @entries.get(path) is some(entry) and entry.has(content)
+}
+
+pub spec fn Record.agrees_as(self, other: Record) -> Bool {
+  @entries == other.entries and @superseded == other.superseded
 }
 
 pub spec fn Record.has_anywhere(self, content: Content) -> Bool {

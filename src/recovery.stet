@@ -5,16 +5,20 @@ import ./record { Record }
 import ./sides { Both, both }
 import ./tree { Entry, Tree }
 
-// `keys` has what the journal calls each origin, or is empty if that's the origin itself.
-pub data Recovered { agreed: Both<Record>, keys: Map<Text, Text> = Map() }
+pub data Recovered {
+  agreed: Both<Record>,
+  keys: Map<Text, Text> = Map(),  // what the journal calls each origin, unless that's the origin
+  unconfirmed: Both<Map<Text, Arrival>> = Both { left: Map(), right: Map() },  // by path
+}
 
 // A copy gets its name within this time of its note, even by a coarse clock.
 const landing_time = 3s
 
 pub fn recover(take agreed: Both<Record>, notes: [Noted], trees: Both<Tree>) -> Recovered {
-  if notes.is_empty() { return Recovered { agreed } }
+  var recovered = Recovered { agreed }
+  if notes.is_empty() { return recovered }
   sightings = Both { left: Sightings.new(trees.left), right: Sightings.new(trees.right) }
-  var layout = Layout {}, by_key = agreed
+  var layout = Layout {}
   for index, noted in notes {
     if noted.note is :move(move) and sightings.on(noted.side).show_move(move) {
       layout.homes[move.key] = move.to
@@ -23,16 +27,26 @@ pub fn recover(take agreed: Both<Record>, notes: [Noted], trees: Both<Tree>) -> 
   }
 
   for index, noted in notes {
-    :arrival(arrival) = noted.note else continue
-    if sightings.on(noted.side).show_arrival(arrival, was_moved: layout.homes.has(arrival.key)) {
-      by_key.on(noted.side).entries[arrival.key] = arrival.made
-      by_key.on(noted.side.other()).entries[arrival.key] = arrival.original
+    Noted { side, note } = noted
+    :arrival(arrival) = note else continue
+    Placed { path, .. } = layout.place(arrival.key) else continue
+
+    // A later round has found it already, if that set out to move, replace or delete it.
+    was_found = layout.homes.has(arrival.key)
+      or recovered.agreed.on(side.other()).superseded.has(arrival.key)
+
+    if was_found or sightings.on(side).show_arrival(arrival, path) {
+      recovered.agreed.on(side).entries[arrival.key] = arrival.made
+      recovered.agreed.on(side.other()).entries[arrival.key] = arrival.original
       _ = layout.ranks.get_or_insert(arrival.key, index + 1)
+    } else {
+      recovered.unconfirmed.on(side)[path] = arrival
     }
   }
 
-  keys = layout.keys_by_path(by_key.left.entries)
-  Recovered { agreed: both(side => by_path(by_key.on(side), keys)), keys }
+  recovered.keys = layout.keys_by_path(recovered.agreed.left.entries)
+  recovered.agreed = both(side => by_path(recovered.agreed.on(side), recovered.keys))
+  recovered
 }
 
 // What a scan found, by inode.
@@ -66,19 +80,21 @@ fn Sightings.show_move(self, move: Move) -> Bool {
 // A copy was made if that very file or folder is there. A missing one may never have got its name,
 // so it's no deletion, and one that only matches is a person's. Without times of creation, a
 // person's may have reused the inode, so the watcher's can only be told while it's untouched.
-fn Sightings.show_arrival(self, arrival: Arrival, was_moved: Bool) -> Bool {
+fn Sightings.show_arrival(self, arrival: Arrival, path: Str) -> Bool {
   @any(arrival.made, (place, entry) => {
-    if entry.born is not none or was_moved { return true }
-    if entry.is_folder { return names.last(place) == journal.name_in(arrival.key) }
-    entry.stamp.is_unedited_since(arrival.made.stamp)
+    if entry.born is not none { return true }
+    is_untouched = entry.stamp.is_unedited_since(arrival.made.stamp)
       and entry.stamp.changed.moment() <= arrival.noted + landing_time
+
+    place == path and (entry.is_folder or is_untouched)
   })
 }
 
 // Where the keys lead, now that the watcher has moved some things.
 type Layout {
   homes: Map<Text, Text> = Map(),  // where each of those went
-  ranks: Map<Text, Int> = Map(),   // how late each thing came to its place, if the watcher put it there
+  // how late each thing came to its place, if the watcher put it there
+  ranks: Map<Text, Int> = Map(),
   placed: Map<Text, Placed?> = Map(),
 }
 
@@ -92,7 +108,11 @@ fn Layout.place(edit self, key: Str) -> Placed? {
   @placed[key] = none
   home: Text = @homes.get(key) else key
   folder = try @place(names.parent(home))
-  placed = Placed { path: names.join(folder.path, journal.name_in(home)), rank: max(folder.rank, @rank(key)) }
+  placed = Placed {
+    path: names.join(folder.path, journal.name_in(home)),
+    rank: max(folder.rank, @rank(key)),
+  }
+
   @placed[key] = placed
   placed
 }

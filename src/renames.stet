@@ -4,7 +4,7 @@
 // A rename here never replaces anything. One that can't be made is left to the comparison, which
 // sees it as a new file and a deletion.
 import ./holds { Reason }
-import ./journal { Journal, Note, Spot }
+import ./journal { Arrival, Journal, Spot }
 import ./names
 import ./replica { Replica }
 import ./sides { Both, Side }
@@ -18,7 +18,7 @@ pub type Renames {
   pub postponed: Map<Text, Reason> = Map(),  // by origin, as the rest are
   pending: Map<Text, Side> = Map(),          // the side where someone made the rename
   rivals: Set<Text> = Set(),                 // renamed on both sides
-  noted: Set<Text> = Set(),  // already in the journal
+  noted: Set<Text> = Set(),                  // already in the journal
   ready: Deque<Text> = Deque(),
   waiters: Map<Text, List<Text>> = Map(),  // the renames that this one is in the way of
 }
@@ -108,7 +108,11 @@ fn Renames.attempt(edit self, origin: Str, edit log: Journal, replicas: Both<Rep
 // If that fails, it postpones them and returns false.
 fn Renames.note_pending(edit self, side: Side, edit log: Journal, replicas: Both<Replica>) -> Bool {
   origins = @pending.filter((origin, mover) => mover != side and not @noted.has(origin)).keys()
-  log.write(side, origins.map(origin => @note_for(side, origin, log)), replicas) catch e {
+  {
+    replicas.on(side.other())
+      .sync_with_ancestors(origins.map(origin => @place(side.other(), origin)))
+    log.note_moves(side, origins.map(origin => @note_for(side, origin, log)), replicas)
+  } catch e {
     for origin in origins { @postpone(origin, Reason.of(e.reason)) }
     return false
   }
@@ -117,14 +121,14 @@ fn Renames.note_pending(edit self, side: Side, edit log: Journal, replicas: Both
   true
 }
 
-fn Renames.note_for(self, side: Side, origin: Str, log: Journal) -> Note {
+fn Renames.note_for(self, side: Side, origin: Str, log: Journal) -> journal.Move {
   (mover, from) = (side.other(), @place(side, origin))
-  :move(journal.Move {
+  journal.Move {
     key: log.key_of(origin),
     to: @key_at(mover, @place(mover, origin), log),
     seen: @trees.on(side).entry(from),
     from: Spot.of(from, @trees.on(side)),
-  })
+  }
 }
 
 // The thing goes into the same folder as on the mover's side, whatever this side calls that.
@@ -209,7 +213,7 @@ fn Renames.make_waypoint(
   original = @trees.on(side.other()).entry(folder.like)
   draft = target.draft_folder(names.parent(folder.path), source, folder.like)
   {
-    log.write(side, [journal.arrival(key, original, draft.entry)], replicas)
+    log.note_arrivals(side, [(folder.path, Arrival(key, original, draft.entry))], replicas)
     target.make_folder(folder.path, draft, source, folder.like)
   } catch e {
     target.discard(draft)

@@ -2,6 +2,7 @@
 // scan, so each change looks again, and fails with :changed if the scan is out of date.
 import file_details
 import io
+import tasks
 import unix
 import ./names
 import ./spares
@@ -136,10 +137,12 @@ pub fn Replica.copy_from(
     draft = spares.draft_name()
     replacing: Str? = if occupant is :nobody { none } else { name }
     file = folder.create_new(draft, replacing, mode: source.mode_of(path) | 0o400)
+    var is_noted = false
     {
       entry = fill_draft(file, source, path, seen)
       file.close()  // A file that's open for writing can't be swapped back out.
       note(entry)
+      is_noted = true
 
       // A long copy leaves time for someone to mark a folder, or move it into a marked one.
       if source.metadata_of(path).inode != seen.inode { fail source.top.error(path, :changed) }
@@ -147,12 +150,18 @@ pub fn Replica.copy_from(
       @check_unrestricted(names.parent(path))
       Copied { kept: @publish(folder, draft, name, entry, occupant), entry }
     } catch e {
+      if is_noted { let_clock_tick() }
+
       // If this fails too, the next scan finds the draft.
       as_cleanup(() => spares.remove_draft(folder, draft)) catch _ {}
       fail e
     }
   })
 }
+
+// A noted draft has to outlast the tick in which it was made. Otherwise the next new file could get
+// both its inode and its time of creation, and be taken for it.
+fn let_clock_tick() { _ = as_cleanup(() => tasks.sleep(20ms)) }
 
 fn Replica.mode_of(self, path: Str) -> Int { @metadata_of(path).mode & 0o777 }
 
@@ -262,6 +271,7 @@ pub fn Replica.draft_folder(self, folder: Str, source: Replica, like: Str) -> Fo
 
 // If this fails, the next scan finds the draft.
 pub fn Replica.discard(self, draft: FolderDraft) {
+  let_clock_tick()
   as_cleanup(() => @top.with_parent(draft.path, spares.remove_draft)) catch _ {}
 }
 
@@ -316,6 +326,12 @@ pub fn Replica.rename(self, from: Str, to: Str, seen: Entry) {
 
 fn Replica.has_marker_below(self, folder: Str) -> Bool {
   @top.walk(folder, _ => true).any(found => names.last(found.name) == names.marker)
+}
+
+// Makes sure that a power cut can't undo these things, which would look like a person's change once
+// the journal has them.
+pub fn Replica.sync_with_ancestors(self, paths: [Text]) {
+  if not paths.is_empty() { @sync(names.with_ancestors(paths) + [""]) }
 }
 
 // Makes these paths durable. One that's now a link, or can't be read, doesn't stop the rest.

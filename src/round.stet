@@ -5,7 +5,7 @@
 import tasks
 import ./agreement { Agreement }
 import ./holds { Hold, Holds, Reason }
-import ./journal { Journal }
+import ./journal { Arrival, Journal }
 import ./names
 import ./plan { Comparison, Step }
 import ./record { Record }
@@ -48,8 +48,8 @@ pub fn run(replicas: Both<Replica>) -> Holds {
   trees = both(side => scan.scan(replicas.on(side), began, saved.on(side).known_files()))
   spec as_scanned = trees
   matching = both(side => saved.on(side).agreed_with(saved.on(side.other())))
-  Recovered { agreed, keys } = take recovery.recover(matching, notes, trees)
-  var log = Journal.new(saved, stamps, keys)
+  Recovered { agreed, keys, unconfirmed } = take recovery.recover(matching, notes, trees)
+  var log = Journal.new(saved, stamps, keys, unconfirmed)
   trails = both(side => Trail.new(agreed.on(side).entries, trees.on(side)))
 
   renamed = renames.carry(replicas, trees, trails, edit log)
@@ -252,7 +252,7 @@ fn take_step(
     :copy_file(occupant) => {
       seen = comparison.trees.on(side.other()).entry(path)
       copied = target.copy_from(source, path, seen.stamp, occupant, made => {
-        log.write(side, [journal.arrival(key_at(path, trails, log), seen, made)], replicas)
+        log.note_arrivals(side, [(path, Arrival(key_at(path, trails, log), seen, made))], replicas)
       })
 
       (written, labeled) = (copied.entry, copied.kept)
@@ -261,7 +261,11 @@ fn take_step(
       seen = comparison.trees.on(side.other()).entry(path)
       draft = target.draft_folder(names.parent(path), source, path)
       {
-        log.write(side, [journal.arrival(key_at(path, trails, log), seen, draft.entry)], replicas)
+        log.note_arrivals(
+          side,
+          [(path, Arrival(key_at(path, trails, log), seen, draft.entry))],
+          replicas,
+        )
         target.make_folder(path, draft, source, path)
       } catch e {
         target.discard(draft)
@@ -282,6 +286,7 @@ fn take_step(
     }
   }
 
+  if written is not none { log.confirm(side, path) }
   edit entries = comparison.trees.on(side).entries
   _ = if written is some(entry) { entries.put(path, entry) } else { entries.remove(path) }
   if labeled is some(name) { note_clash(edit comparison.holds, side, target, path, name) }

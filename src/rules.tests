@@ -5,7 +5,9 @@ import system { FakeDisk }
 import tasks
 import ./crashes { Ending, cut_short }
 import ./disks { Births }
+import ./names
 import ./round
+import ./spares
 import ./staff { Room, catch_up, contents, here }
 
 with Fs, Disk, FileInfo, FileControl = FakeDisk.new()
@@ -29,15 +31,22 @@ type Event =
   | in_gallery(Deed)
   | restrict(Room, Place)
   | lift_mark(Room, pick: u8)
+  | move_across(from: Room, Place)
   | watcher_looks(after_a_pause: Bool)
+  | watcher_is_cut_short(changes: u8, Ending)
 
 fn Place.path(self, room: Room) -> Text {
   match self {
-    :existing(pick) => picked(staff.paths(room.name), pick) else "{room}/a"
+    :existing(pick) => picked(visible_paths(room), pick) else "{room}/a"
     :one(first) => "{room}/{first}"
     :two(first, second) => "{room}/{first}/{second}"
     :three(first, second, third) => "{room}/{first}/{second}/{third}"
   }
+}
+
+// Nobody works on the hidden files that a crash leaves.
+fn visible_paths(room: Room) -> List<Text> {
+  staff.paths(room.name).filter(path => not spares.is_temporary(names.last(path)))
 }
 
 fn picked(paths: [Text], pick: u8) -> Text? {
@@ -61,8 +70,15 @@ fn start_alike() {
   catch_up()
 }
 
+// A crash may leave a draft half written, and a power cut may garble it.
+fn is_draft(line: Str) -> Bool { line.contains(".alike-draft-") }
+
 fn texts(lines: [Text]) -> Set<Text> {
-  Set.of(lines.filter_map(line => line.cut('=').1.map(text => copy text)))
+  Set.of(
+    lines
+      .filter(line => not is_draft(line))
+      .filter_map(line => line.cut('=').1.map(text => copy text))
+  )
 }
 
 fn restricted_folders(lines: [Text]) -> List<Text> {
@@ -73,7 +89,7 @@ fn is_in(line: Str, folders: [Text]) -> Bool { folders.any(folder => line.starts
 
 fn restricted_part(room: Room) -> List<Text> {
   lines = contents(room.name)
-  lines.filter(line => is_in(line, restricted_folders(lines)))
+  lines.filter(line => is_in(line, restricted_folders(lines)) and not is_draft(line))
 }
 
 // Returns the files that have no name in a restricted folder, and then those that have one.
@@ -110,6 +126,12 @@ fn Witness.watch_person(edit self, room: Room, text: Str, work: fn() fails io.Er
   if copies(after, text) > 0 { @owed.add(text) }
 }
 
+// What's moved by hand to a free name on the other side is still owed.
+fn Witness.watch_move_across(self, room: Room, path: Str) {
+  across = (if room is :studio { "gallery" } else { "studio" }) + path.trim_prefix(room.name)
+  here().rename_new(path, across) catch io.Error(_) {}
+}
+
 fn copies(lines: [Text], text: Str) -> Int { lines.count(line => line.ends_with("={text}")) }
 
 fn Witness.watch_watcher(self, work: fn() fails io.Error) {
@@ -141,6 +163,11 @@ test "no work is lost, nothing restricted moves, and the sides end up alike" (
         witness.watch_person(room, text, () => staff.save("{place.path(room)}/.restricted", text))
       }
       :lift_mark(room, pick) => witness.watch_person(room, text, () => lift_mark(room, pick))
+      :move_across(room, place) => witness.watch_move_across(room, place.path(room))
+      :watcher_is_cut_short(changes, ending) => {
+        here().sync_tree()
+        witness.watch_watcher(() => { _ = cut_short(changes % 50, ending) })
+      }
       :watcher_looks(after_a_pause) => {
         if after_a_pause { _ = tasks.sleep(5s) }
         witness.watch_watcher(() => { _ = round.run(staff.replicas()) })
@@ -246,7 +273,8 @@ test "nothing comes back to the one side that works, however its rounds end" (
     first.attempt(room, "{number} first")
     second.attempt(room, "{number} second")
     wanted = contents(room.name)
-    _ = cut_short(changes % 50, ending)
+    here().sync_tree()
+    if cut_short(changes % 50, ending) is :split_a_move { return }
     expect contents(room.name) == wanted
   }
 
