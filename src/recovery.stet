@@ -32,8 +32,8 @@ pub fn recover(take agreed: Both<Record>, notes: [Noted], trees: Both<Tree>) -> 
     Placed { path, .. } = layout.place(arrival.key) else continue
 
     // A later round has found it already, if that set out to move, replace or delete it.
-    was_found = layout.homes.has(arrival.key)
-      or recovered.agreed.on(side.other()).superseded.has(arrival.key)
+    was_found =
+      layout.homes.has(arrival.key) or recovered.agreed.on(side.other()).superseded.has(arrival.key)
 
     if was_found or sightings.on(side).show_arrival(arrival, path) {
       recovered.agreed.on(side).entries[arrival.key] = arrival.made

@@ -3,8 +3,9 @@
 //
 // A rename here never replaces anything. One that can't be made is left to the comparison, which
 // sees it as a new file and a deletion.
+import ./folders { Wanted }
 import ./holds { Reason }
-import ./journal { Arrival, Journal, Spot }
+import ./journal { Journal, Spot }
 import ./names
 import ./replica { Replica }
 import ./sides { Both, Side }
@@ -208,21 +209,12 @@ fn Renames.make_waypoint(
   edit log: Journal,
   replicas: Both<Replica>,
 ) -> Entry {
-  (target, source) = (replicas.on(side), replicas.on(side.other()))
-  key = @key_at(side.other(), folder.like, log)
-  original = @trees.on(side.other()).entry(folder.like)
-  draft = target.draft_folder(names.parent(folder.path), source, folder.like)
-  {
-    log.note_arrivals(side, [(folder.path, Arrival(key, original, draft.entry))], replicas)
-    target.make_folder(folder.path, draft, source, folder.like)
-  } catch e {
-    target.discard(draft)
-    fail e
-  }
-
-  // If a power cut undid the folder, it could take with it what had been moved in.
-  target.sync([names.parent(folder.path)])
-  draft.entry
+  Waypoint { path, like } = folder
+  key = @key_at(side.other(), like, log)
+  original = @trees.on(side.other()).entry(like)
+  batch = folders.make(side, [Wanted { path, key, like, original }], edit log, replicas)
+  if batch.failures.get(path) is some(reason) { fail replicas.on(side).top.error(path, reason) }
+  batch.made[path]
 }
 
 // What the journal would call a new thing at this place on the mover's side.

@@ -269,10 +269,12 @@ pub fn Replica.draft_folder(self, folder: Str, source: Replica, like: Str) -> Fo
   })
 }
 
-// If this fails, the next scan finds the draft.
-pub fn Replica.discard(self, draft: FolderDraft) {
-  let_clock_tick()
-  as_cleanup(() => @top.with_parent(draft.path, spares.remove_draft)) catch _ {}
+// If this fails, the next scan finds the drafts.
+pub fn Replica.discard(self, drafts: [FolderDraft]) {
+  if not drafts.is_empty() { let_clock_tick() }
+  for draft in drafts {
+    as_cleanup(() => @top.with_parent(draft.path, spares.remove_draft)) catch _ {}
+  }
 }
 
 // Gives the draft of the other side's folder `like` its name.

@@ -4,6 +4,7 @@
 // echoes are recognized: the watcher's own writes are in the record before it looks again.
 import tasks
 import ./agreement { Agreement }
+import ./folders { Wanted }
 import ./holds { Hold, Holds, Reason }
 import ./journal { Arrival, Journal }
 import ./names
@@ -194,7 +195,11 @@ fn take_steps(
 ) {
   claim before take_step(_, step, _, _, _) { steps.has(step) }
 
-  for step in steps {
+  for index, step in steps {
+    if not tasks.is_canceled() and can_make_folder(comparison, step) {
+      make_folders(edit comparison, steps[index..], trails, edit log, replicas)
+    }
+
     if comparison.holds.covers(step.path) { continue }
     if tasks.is_canceled() {
       comparison.holds.add(step.side, step.path, :changing)
@@ -203,6 +208,41 @@ fn take_steps(
 
     take_step(edit comparison, step, trails, edit log, replicas) catch e {
       comparison.holds.add(step.side, step.path, Reason.of(e.reason))
+    }
+  }
+}
+
+// Whether this step has a folder to make, and nothing has to happen first.
+fn can_make_folder(comparison: Comparison, step: Step) -> Bool {
+  entries = comparison.trees.on(step.side).entries
+  step.action is :make_folder
+    and not entries.has(step.path)
+    and entries.get(names.parent(step.path))?.is_folder == true
+    and not comparison.holds.covers(step.path)
+}
+
+// Makes these steps' folders ahead of their turns, a level at a time.
+fn make_folders(
+  edit comparison: Comparison,
+  steps: [Step],
+  trails: Both<Trail>,
+  edit log: Journal,
+  replicas: Both<Replica>,
+) {
+  levels = steps.filter(step => step.action is :make_folder).group_by(step => step.path.count("/"))
+  for depth in levels.keys().sorted() {
+    for side in Side.all {
+      due = levels[depth].filter(step => step.side == side and can_make_folder(comparison, step))
+      wanted = due.map(step => Wanted {
+        path: step.path,
+        key: key_at(step.path, trails, log),
+        like: step.path,
+        original: comparison.trees.on(side.other()).entry(step.path),
+      })
+
+      batch = folders.make(side, wanted, edit log, replicas)
+      for path, entry in batch.made { _ = comparison.trees.on(side).entries.put(path, entry) }
+      for path, failure in batch.failures { comparison.holds.add(side, path, Reason.of(failure)) }
     }
   }
 }
@@ -257,23 +297,7 @@ fn take_step(
 
       (written, labeled) = (copied.entry, copied.kept)
     }
-    :make_folder => {
-      seen = comparison.trees.on(side.other()).entry(path)
-      draft = target.draft_folder(names.parent(path), source, path)
-      {
-        log.note_arrivals(
-          side,
-          [(path, Arrival(key_at(path, trails, log), seen, draft.entry))],
-          replicas,
-        )
-        target.make_folder(path, draft, source, path)
-      } catch e {
-        target.discard(draft)
-        fail e
-      }
-
-      written = draft.entry
-    }
+    :make_folder => written = comparison.trees.on(side).entry(path)  // `make_folders` has made it.
     :set_aside => labeled = target.set_aside(path)
     :remove_file(digest) => target.remove_file(path, digest)
     :remove_folder => {
