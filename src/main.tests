@@ -144,3 +144,65 @@ test "a folder that's named like a draft is reported, and the rest is carried" w
     expect read_file("studio/.alike-draft-old/n.txt") == "n\n"
   })
 }
+
+test "a shared folder that's marked gets a marker on the other side, and so doesn't come back"
+    with scenarios {
+  files: [(Str, [u8])] = [
+    ("studio/donors/list.txt", "Abel\n"),
+    ("studio/donors/2026/gifts.txt", "100\n"),
+    ("gallery/hours.txt", "9 to 5\n"),
+  ]
+
+  scenarios.run(main, autostart: false, files: files, () => {
+    stdout = """
+      copied donors to gallery
+      copied donors/2026 to gallery
+      copied donors/2026/gifts.txt to gallery
+      copied donors/list.txt to gallery
+      copied hours.txt to studio
+
+      """
+    expect sync() == CommandResult { stdout }
+
+    both = "restricted: studio/donors\nrestricted: gallery/donors\n"
+    write_file("studio/donors/.restricted", "Ask first.\n")
+    write_file("studio/donors/2026/.restricted", "")
+    expect sync() == CommandResult { stdout: "marked donors in gallery\n{both}" }
+    expect main_host().run_function(() => staff.contents("gallery/donors"))
+      == [".restricted=", "2026/gifts.txt=100\n", "list.txt=Abel\n"]
+
+    write_file("gallery/donors/new.txt", "Baker\n")
+    write_file("studio/hours.txt", "10 to 6\n")
+    expect sync() == CommandResult { stdout: "copied hours.txt to gallery\n{both}" }
+
+    main_host().run_function(() => staff.rename("studio/donors", "studio/patrons"))
+    expect sync()
+      == CommandResult { stdout: "restricted: studio/patrons\nrestricted: gallery/donors\n" }
+  })
+}
+
+test "a folder that only has the same name gets no marker" with scenarios {
+  files: [(Str, [u8])] = [
+    ("studio/donors/.restricted", ""),
+    ("studio/donors/list.txt", "Abel\n"),
+    ("gallery/donors/own.txt", "Baker\n"),
+  ]
+
+  scenarios.run(main, autostart: false, files: files, () => {
+    expect sync() == CommandResult { stdout: "restricted: studio/donors\n" }
+  })
+}
+
+test "a top folder gets no marker" with scenarios {
+  files: [(Str, [u8])] = [
+    ("studio/loans/terms.txt", "One year\n"),
+    ("gallery/hours.txt", "9 to 5\n"),
+  ]
+  scenarios.run(main, autostart: false, files: files, () => {
+    stdout =
+      "copied hours.txt to studio\ncopied loans to gallery\ncopied loans/terms.txt to gallery\n"
+    expect sync() == CommandResult { stdout }
+    write_file("gallery/.restricted", "")
+    expect sync() == CommandResult { stdout: "restricted: gallery\n" }
+  })
+}
