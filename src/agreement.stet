@@ -1,5 +1,6 @@
 // The last agreed state as one round sees it, and how that round's work becomes the next one.
 import ./journal { Journal }
+import ./marks
 import ./names
 import ./plan { Comparison, Step }
 import ./record { Record }
@@ -125,7 +126,10 @@ pub fn Agreement.renew(self, comparison: Comparison, log: Journal, replicas: Bot
     else => record.save_both(next, replicas, log.stamps)
   }
 
-  for side in Side.all { journal.clear(replicas.on(side)) }
+  for side in Side.all {
+    journal.clear(replicas.on(side))
+    marks.clear(replicas.on(side), next.on(side))
+  }
 }
 
 spec fn remembers(next: Record, done: Comparison, path: Text) -> Bool {
@@ -135,7 +139,8 @@ spec fn remembers(next: Record, done: Comparison, path: Text) -> Bool {
 }
 
 // A held path keeps its old agreement. A restricted one loses it, so that deleting the other side's
-// old copy can't delete anything once the mark is lifted.
+// old copy can't delete anything once the mark is lifted. While that copy is owed a marker, just
+// the folder itself stays agreed.
 fn Agreement.next_record(self, comparison: Comparison, side: Side) -> Record {
   // Whatever is alike after a round is recorded, whoever wrote it.
   claim every path: Text { remembers(result, comparison, path) }
@@ -152,8 +157,13 @@ fn Agreement.next_record(self, comparison: Comparison, side: Side) -> Record {
   for origin, entry in @agreed.on(side).entries {
     Whereabouts { path, places } = @whereabouts[origin]
     paths: [Str; 3] = [path, places.left else path, places.right else path]
-    if paths.any(one => holds.covers(one)) and not paths.any(one => holds.restricts(one)) {
+    is_held = paths.any(one => holds.covers(one)) and not paths.any(one => holds.restricts(one))
+    if is_held or Side.all.any(either => @agreed.on(either).owed_markers.has(origin)) {
       next.entries[path] = entry
+      if @agreed.on(side).owed_markers.get(origin) is some(staged) {
+        next.owed_markers[path] = staged
+      }
+
       if @agreed.on(side).superseded.has(origin) { next.superseded.add(path) }
     }
   }
@@ -209,8 +219,10 @@ fn paths_to_sync(saved: Record, agreed: Record, next: Record) -> List<Text> {
     }
   }
 
-  for path, _ in agreed.entries {
-    if not next.entries.has(path) { paths.add(names.parent(path)) }
+  for path, entry in agreed.entries {
+    if next.entries.has(path) { continue }
+    paths.add(names.parent(path))
+    if entry.is_folder { paths.add(path) }  // It may have just got a marker.
   }
 
   paths.keys()

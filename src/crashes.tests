@@ -40,12 +40,9 @@ pub fn cut_short(changes: Int, ending: Ending) -> Cut {
 }
 
 // How many names each inode has.
-fn name_counts() -> Map<Int?, Int> {
-  var counts = Map<Int?, Int>()
-  for path in staff.paths("studio") + staff.paths("gallery") {
-    counts.increment(here().stat(path)?.inode)
-  }
-
+fn name_counts() -> Map<Int, Int> {
+  var counts = Map<Int, Int>()
+  for found in here().walk("", _ => true) { counts.increment(found.stat.inode) }
   counts
 }
 

@@ -156,7 +156,7 @@ test "what's written after a folder is marked stays there, whenever that happens
       })
 
       expect sync() == 0
-      expect on_disk(() => staff.contents("gallery")) is ["d/a=old"] | ["d/a=edit"]
+      expect on_disk(() => staff.contents("gallery")) is ["d/.restricted=", "d/a=old" | "d/a=edit"]
       expect scenarios.count_writes_containing("secret") == 0
     },
   )

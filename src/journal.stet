@@ -143,6 +143,14 @@ pub fn Journal.supersede(edit self, side: Side, origins: [Text], folder: Replica
   @save(side, folder)
 }
 
+// Makes sure that a side's record lists these owed markers.
+pub fn Journal.list_markers(edit self, side: Side, owed: Map<Text, Text?>, folder: Replica) {
+  by_key = Map.of_pairs(owed.map((origin, staged) => (@key_of(origin), copy staged)))
+  if by_key.all((key, staged) => @saved.on(side).owed_markers.get(key) == some(staged)) { return }
+  for key, staged in by_key { @saved.on(side).owed_markers[key] = staged }
+  @save(side, folder)
+}
+
 fn Journal.save(edit self, side: Side, folder: Replica) {
   edit rounds = @saved.on(side).open_rounds
   earlier = rounds.size

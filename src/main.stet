@@ -8,6 +8,7 @@ import sockets
 import tasks
 import unix
 import ./journal
+import ./marks
 import ./names
 import ./once
 import ./record
@@ -40,6 +41,8 @@ claim never uses files except [
   record.Record.save,
   journal.Journal.write,
   journal.clear,
+  marks.stage,
+  marks.clear,
   spares.tidy,
   Replica.copy_from,
   Replica.remove_file,
@@ -49,6 +52,7 @@ claim never uses files except [
   Replica.discard,
   Replica.remove_empty_folder,
   Replica.rename,
+  Replica.mark,
 ]
 
 // So the claims on `take_step` and on its callers cover every copy and deletion.

@@ -22,6 +22,8 @@ pub data Record {
   // Copies to and from this side that may have been made, at paths that the last round left alone.
   arriving: Set<Arrival> = Set(),
   leaving: Set<Arrival> = Set(),
+  // The folders that have yet to get a marker, and the path of each marker that has been staged.
+  owed_markers: Map<Text, Text?> = Map(),
 }
 
 pub Record is Bytes { is_saved = true }
@@ -149,6 +151,11 @@ pub fn Record.agreed_with(self, other: Record) -> Record {
     ..self,
     entries: @entries.filter((path, entry) => other.content_at(path) == entry.content()),
   }
+}
+
+// Ends the agreement on a folder and all that's in it.
+pub fn Record.forget(edit self, folder: Str) {
+  @entries.retain((path, _) => path != folder and not names.is_below(path, folder))
 }
 
 pub fn Record.content_at(self, path: Str) -> Content { @entries.get(path)?.content() else :absent }

@@ -58,6 +58,7 @@ fn Sightings.new(found: Tree) -> Sightings {
     places.get_or_insert(entry.stamp.inode, []).push(path)
   }
 
+  for path, entry in found.marked { places.get_or_insert(entry.stamp.inode, []).push(path) }
   Sightings { found, places }
 }
 
@@ -65,7 +66,7 @@ fn Sightings.new(found: Tree) -> Sightings {
 fn Sightings.any(self, noted: Entry, fits: fn(Str, Entry) -> Bool) -> Bool {
   places = @places.get(noted.stamp.inode) else return false
   places.any(place => {
-    entry = @found.entry(place)
+    entry = @found.marked.get(place) else @found.entry(place)
     entry.is_folder == noted.is_folder and entry.born == noted.born and fits(place, entry)
   })
 }
@@ -132,6 +133,7 @@ fn by_path(by_key: Record, keys: Map<Text, Text>) -> Record {
   for path, key in keys {
     if by_key.entries.get(key) is some(entry) { renamed.entries[path] = entry }
     if by_key.superseded.has(key) { renamed.superseded.add(path) }
+    if by_key.owed_markers.get(key) is some(staged) { renamed.owed_markers[path] = staged }
   }
 
   renamed

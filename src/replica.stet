@@ -293,6 +293,18 @@ pub fn Replica.make_folder(self, path: Str, draft: FolderDraft, source: Replica,
   }
 }
 
+// Moves an empty file from `staged` to be the marker of the folder that the scan saw at `path`.
+pub fn Replica.mark(self, path: Str, seen: Entry, staged: Str) {
+  @check_unrestricted(path)
+  if @metadata_of(path).inode != seen.stamp.inode { fail @top.error(path, :changed) }
+  marker = names.join(path, names.marker)
+  @top.rename_new(staged, marker) catch io.Error { reason: :cross_device, .. } {
+    @top.create_new(marker, none).sync()
+    @top.sync(path)
+    spares.remove_own_file(@top, staged)
+  }
+}
+
 pub fn Replica.remove_empty_folder(self, path: Str) {
   claim before io.Folder.remove_folder_if_empty(top, target, _) {
     identical(top, @top) and @was_cleared(names.parent(target))

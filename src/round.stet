@@ -7,6 +7,7 @@ import ./agreement { Agreement }
 import ./folders { Wanted }
 import ./holds { Hold, Holds, Reason }
 import ./journal { Arrival, Journal }
+import ./marks
 import ./names
 import ./plan { Comparison, Step }
 import ./record { Record }
@@ -49,7 +50,9 @@ pub fn run(replicas: Both<Replica>) -> Holds {
   trees = both(side => scan.scan(replicas.on(side), began, saved.on(side).known_files()))
   spec as_scanned = trees
   matching = both(side => saved.on(side).agreed_with(saved.on(side.other())))
-  Recovered { agreed, keys, unconfirmed } = take recovery.recover(matching, notes, trees)
+  var recovered = recovery.recover(matching, notes, trees)
+  marks.forget_marked(edit recovered.agreed, replicas)
+  Recovered { agreed, keys, unconfirmed } = take recovered
   var log = Journal.new(saved, stamps, keys, unconfirmed)
   trails = both(side => Trail.new(agreed.on(side).entries, trees.on(side)))
 
@@ -73,6 +76,17 @@ pub fn run(replicas: Both<Replica>) -> Holds {
     expected,
     replaced,
     made: take renamed.made,
+  }
+
+  for side in Side.all {
+    marks.carry(
+      side,
+      edit last,
+      comparison.trees,
+      edit comparison.holds,
+      edit log,
+      replicas.on(side),
+    )
   }
 
   hold_or_read(edit comparison, renamed.postponed, last.whereabouts, replicas)

@@ -114,7 +114,7 @@ test "nothing goes into or out of a restricted folder" {
   delete("gallery/donors/b")
   catch_up()
   expect contents("studio/donors") == [".restricted=secret", "a=secret", "b=old"]
-  expect contents("gallery/donors") == ["a=old", "c=theirs"]
+  expect contents("gallery/donors") == [".restricted=", "a=old", "c=theirs"]
 }
 
 test "lifting a restriction carries no deletion from that time" {
@@ -220,7 +220,7 @@ test "a restricted folder that's copied into a deleted one's place stays there"
   }
 
   catch_up()
-  expect contents("gallery") == ["donors/a=old"]
+  expect contents("gallery") == ["donors/.restricted=", "donors/a=old"]
 }
 
 test "the loser of a clash gets a label, even if its name is long" {

@@ -73,10 +73,11 @@ fn start_alike() {
 // A crash may leave a draft half written, and a power cut may garble it.
 fn is_draft(line: Str) -> Bool { line.contains(".alike-draft-") }
 
+// The watcher's own markers are empty, and a person's never are.
 fn texts(lines: [Text]) -> Set<Text> {
   Set.of(
     lines
-      .filter(line => not is_draft(line))
+      .filter(line => not is_draft(line) and not line.ends_with("/.restricted="))
       .filter_map(line => line.cut('=').1.map(text => copy text))
   )
 }
@@ -87,9 +88,8 @@ fn restricted_folders(lines: [Text]) -> List<Text> {
 
 fn is_in(line: Str, folders: [Text]) -> Bool { folders.any(folder => line.starts_with(folder)) }
 
-fn restricted_part(room: Room) -> List<Text> {
-  lines = contents(room.name)
-  lines.filter(line => is_in(line, restricted_folders(lines)) and not is_draft(line))
+fn part_in(room: Room, folders: [Text]) -> List<Text> {
+  contents(room.name).filter(line => is_in(line, folders) and not is_draft(line))
 }
 
 // Returns the files that have no name in a restricted folder, and then those that have one.
@@ -135,12 +135,13 @@ fn Witness.watch_move_across(self, room: Room, path: Str) {
 fn copies(lines: [Text], text: Str) -> Int { lines.count(line => line.ends_with("={text}")) }
 
 fn Witness.watch_watcher(self, work: fn() fails io.Error) {
-  restricted = Room.all.map(restricted_part)
+  marked = Room.all.map(room => restricted_folders(contents(room.name)))
+  restricted = Room.all.map(room => part_in(room, marked[Int(room)]))
   public = Room.all.map(public_texts)
   had = Room.all.map(room => texts(contents(room.name)))
   work()
   has = Room.all.map(room => texts(contents(room.name)))
-  expect Room.all.map(restricted_part) == restricted
+  expect Room.all.map(room => part_in(room, marked[Int(room)])) == restricted
   for index in 0..2 {
     expect public[1 - index].has_all(has[index].difference(had[index]))
   }

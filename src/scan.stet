@@ -64,6 +64,7 @@ fn Scan.add_folder(edit self, folder: io.Folder, path: Str) {
 
   listing = folder.list_names()
   if listing.has(names.marker) {
+    @found.marked[path] = @folder_entry(folder)
     @found.skipped[path] = :restricted
     return
   }
@@ -75,8 +76,7 @@ fn Scan.add_folder(edit self, folder: io.Folder, path: Str) {
   }
 
   // This comes after the listing, so that a change during it leaves the folder unsettled.
-  own = @entry_for(file_details.metadata_of(folder), tree.birth_of(folder.handle))
-  _ = @found.entries.put(path, own)
+  _ = @found.entries.put(path, @folder_entry(folder))
   for name in listing {
     below = names.join(path, name)
     if below == names.record_folder { continue }
@@ -102,6 +102,10 @@ fn Scan.skip_reserved(edit self, top: io.Folder, path: Str) {
       @found.skipped[names.parent(names.join(path, inside.name))] = :restricted
     }
   }
+}
+
+fn Scan.folder_entry(self, folder: io.Folder) -> Entry {
+  @entry_for(file_details.metadata_of(folder), tree.birth_of(folder.handle))
 }
 
 fn Scan.file_entry(self, folder: io.Folder, name: Str, metadata: unix.Metadata) -> Entry {

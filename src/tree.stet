@@ -62,6 +62,7 @@ pub fn Entry.content(self) -> Content {
 pub data Tree {
   entries: SortedMap<Text, Entry> = SortedMap.new(),
   skipped: Map<Text, Reason> = Map(),  // Nothing is known of what's at or below these.
+  marked: Map<Text, Entry> = Map(),    // The restricted folders themselves, as they were scanned.
 }
 
 // The first condition is SortedMap's own rule, which all of its methods keep.
@@ -91,6 +92,11 @@ pub fn Tree.below(self, folder: Str) -> List<Text> {
 
 pub fn Tree.entry(self, path: Str) -> Entry {
   @entries.get(path) else panic("this path came from the tree")
+}
+
+// Whether the scan skipped this path or a folder above it, for this reason.
+pub fn Tree.skips(self, path: Str, reason: Reason) -> Bool {
+  @skipped.get("") == reason or names.lineage(path).any(above => @skipped.get(above) == reason)
 }
 
 // Whether the scan missed a part that a later one may see. A folder that's denied doesn't count, or
