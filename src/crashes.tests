@@ -1,10 +1,12 @@
 // Cuts a round short at each change that it makes to the disk, and then lets people go on working.
 import file_details
-import system { FakeDisk }
+import system { FakeDisk, FileTime }
 import tasks
 import ./disks { Births }
+import ./journal
 import ./record
 import ./round
+import ./sides { both }
 import ./staff { contents, delete, here, make_folder, outcome, rename, save, share }
 
 with Fs, Disk, FileInfo, FileControl = FakeDisk.new()
@@ -12,15 +14,17 @@ with Fs, Disk, FileInfo, FileControl = FakeDisk.new()
 // A disk that stops taking changes is left as a kill would leave it.
 pub type Ending = disk_stops | one_error | power_cut(seed: u8)
 
-// The fake's power cut can leave a moved thing under both names, which a journaling disk's can't.
-// No program could tell that from a link that a person had made, so exact tests leave it out.
-pub type Cut = in_time | too_late | split_a_move
+// The fake's power cut does two things that a journaling disk's doesn't. It can leave a moved thing
+// under both names, or bring one back with a new inode. No program could tell those from a person's
+// link or copy, so exact tests leave them out.
+pub type Cut = in_time | too_late | garbled_a_move
 
 // Runs a round that meets `ending` after this many changes.
 pub fn cut_short(changes: Int, ending: Ending) -> Cut {
   _ = tasks.sleep(5s)
   replicas = staff.replicas()
-  (before, counts) = (Fs.changes_tried, name_counts())
+  (before, counts, identities) = (Fs.changes_tried, name_counts(), all_identities())
+  began = Clock.now()
   match ending {
     :disk_stops => Fs.failing_changes = [changes] + List.filled(1000, 0)
     :one_error => Fs.failing_changes = [changes]
@@ -33,10 +37,25 @@ pub fn cut_short(changes: Int, ending: Ending) -> Cut {
   if ending is :power_cut(seed) { Disk.restart(seed) }
   _ = tasks.sleep(5s)
   if name_counts().any((inode, count) => count > (counts.get(inode) else 1)) {
-    return :split_a_move
+    return :garbled_a_move
   }
 
+  is_renumbered = all_identities().any(one => one.1.moment() < began and not identities.has(one))
+  if is_renumbered and has_noted_a_move() { return :garbled_a_move }
   if was_cut { :in_time } else { :too_late }
+}
+
+// Each thing's inode, and when it was created.
+fn all_identities() -> List<(Int, FileTime)> {
+  (staff.paths("studio") + staff.paths("gallery"))
+    .filter_map(path => file_details.metadata_in(here(), path))
+    .map(found => (found.inode, found.accessed))
+}
+
+fn has_noted_a_move() -> Bool {
+  replicas = staff.replicas()
+  saved = both(side => record.load(replicas.on(side)))
+  journal.load(saved, replicas).any(noted => noted.note is :move(_))
 }
 
 // How many names each inode has.
@@ -63,7 +82,7 @@ test "wherever a round ends, the other side just follows what's done next"
   share(["a", "d/b", "d/c"])
   rename("studio/d", "studio/past/e")
   for path in ["a", "past/e/b", "past/e/new/x"] { save("studio/{path}", "first") }
-  if cut_short_anywhere(110) is :split_a_move { return }
+  if cut_short_anywhere(110) is :garbled_a_move { return }
   match each(Sequel.all) {
     :deletes => for path in ["a", "past"] { delete("studio/{path}") }
     :edits => for path in ["a", "past/e/b", "past/e/new/x"] { save("studio/{path}", "second") }
@@ -89,7 +108,7 @@ test "wherever a round ends, an edit that followed a rename can be edited again"
   (mover, editor) = each(("studio", "gallery"), ("gallery", "studio"))
   rename("{mover}/d/a", "{mover}/b")
   staff.write_in_place("{editor}/d/a", "first")
-  if cut_short_anywhere() is :split_a_move { return }
+  if cut_short_anywhere() is :garbled_a_move { return }
   staff.write_in_place("{editor}/{if here().exists("{editor}/b") { "b" } else { "d/a" }}", "second")
   expect outcome() == ["b=second", "d/"]
 }

@@ -72,7 +72,7 @@ test "wherever a round ends, a marker is written just once"
     with FileInfo = Births.new(each(disks.Kind.all)) {
   share(["donors/a"])
   save("studio/donors/.restricted", "")
-  if cut_short_anywhere() is :split_a_move { return }
+  if cut_short_anywhere() is :garbled_a_move { return }
   was_written = here().exists("gallery/donors/.restricted")
   delete("gallery/donors/.restricted")
   if was_written and each(true, false) {

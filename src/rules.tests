@@ -275,7 +275,7 @@ test "nothing comes back to the one side that works, however its rounds end" (
     second.attempt(room, "{number} second")
     wanted = contents(room.name)
     here().sync_tree()
-    if cut_short(changes % 50, ending) is :split_a_move { return }
+    if cut_short(changes % 50, ending) is :garbled_a_move { return }
     expect contents(room.name) == wanted
   }
 
