@@ -65,6 +65,11 @@ fn Comparison.unsettled_paths(self, side: Side) -> List<Text> {
     }
   }
 
+  // A folder that the other side has deleted isn't brought back for a part that's only unseen.
+  for gap in @trees.on(side).gaps() {
+    if @unit_of_waiting(gap) is some(unit) and @expected.on(side).has(unit) { paths.push(gap) }
+  }
+
   paths
 }
 

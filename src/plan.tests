@@ -75,6 +75,13 @@ test "a deletion waits until its folder has settled" {
   expect planned("d/ d/a=1", "d/*", "d/ d/a=1") == ""
 }
 
+test "a deleted folder doesn't come back because the scan of a part of it failed" {
+  var comparison = comparison_of("d/ d/e/ d/e/a=1", "", "d/")
+  comparison.trees.right.skipped["d/e"] = :failed(:other)
+  comparison.hold_unready()
+  expect comparison.steps().is_empty()
+}
+
 test "a new folder waits if a part of it went during the scan" {
   var comparison = comparison_of("", "d/ d/secret=1", "")
   comparison.trees.left.skipped["d/e"] = :changing

@@ -99,11 +99,13 @@ pub fn Tree.skips(self, path: Str, reason: Reason) -> Bool {
   @skipped.get("") == reason or names.lineage(path).any(above => @skipped.get(above) == reason)
 }
 
-// Whether the scan missed a part that a later one may see. A folder that's denied doesn't count, or
+// The parts that the scan missed and a later one may see. A folder that's denied doesn't count, or
 // lost+found would be a gap for good.
-pub fn Tree.has_gaps(self) -> Bool {
-  @skipped.any((_, reason) => reason.is_unfinished() and reason != :failed(:denied))
+pub fn Tree.gaps(self) -> List<Text> {
+  @skipped.filter((_, reason) => reason.is_unfinished() and reason != :failed(:denied)).keys()
 }
+
+pub fn Tree.has_gaps(self) -> Bool { not @gaps().is_empty() }
 
 // The paths of all that someone may be partway through changing.
 pub fn Tree.changing_paths(self) -> List<Text> {
