@@ -1,6 +1,6 @@
 // Cuts a round short at each change that it makes to the disk, and then lets people go on working.
 import file_details
-import system { FakeDisk, FileTime }
+import system { FakeDisk }
 import tasks
 import ./disks { Births }
 import ./journal
@@ -15,8 +15,8 @@ with Fs, Disk, FileInfo, FileControl = FakeDisk.new()
 pub type Ending = disk_stops | one_error | power_cut(seed: u8)
 
 // The fake's power cut does two things that a journaling disk's doesn't. It can leave a moved thing
-// under both names, or bring one back with a new inode. No program could tell those from a person's
-// link or copy, so exact tests leave them out.
+// under both names, or bring one back with another inode. No program could tell those from a
+// person's link or move, so exact tests leave them out.
 pub type Cut = in_time | too_late | garbled_a_move
 
 // Runs a round that meets `ending` after this many changes.
@@ -40,16 +40,25 @@ pub fn cut_short(changes: Int, ending: Ending) -> Cut {
     return :garbled_a_move
   }
 
-  is_renumbered = all_identities().any(one => one.1.moment() < began and not identities.has(one))
-  if is_renumbered and has_noted_a_move() { return :garbled_a_move }
+  if ending is :power_cut(_) and is_renumbered(identities, began) { return :garbled_a_move }
   if was_cut { :in_time } else { :too_late }
 }
 
-// Each thing's inode, and when it was created.
-fn all_identities() -> List<(Int, FileTime)> {
-  (staff.paths("studio") + staff.paths("gallery"))
-    .filter_map(path => file_details.metadata_in(here(), path))
-    .map(found => (found.inode, found.accessed))
+data Identity { inode: Int, born: Moment }
+
+fn all_identities() -> Map<Text, Identity> {
+  Map.of(staff.paths("studio") + staff.paths("gallery"), path => {
+    found = file_details.metadata_in(here(), path) else panic("it has just been listed")
+    (copy path, Identity { inode: found.inode, born: found.accessed.moment() })
+  })
+}
+
+// Whether an old thing now passes for another, or can't be known as the one that was moved.
+fn is_renumbered(before: Map<Text, Identity>, began: Moment) -> Bool {
+  all_identities().any((path, now) => {
+    if now.born >= began or before.get(path) == now { return false }
+    if before.values().has(now) { before.get(path)?.born == now.born } else { has_noted_a_move() }
+  })
 }
 
 fn has_noted_a_move() -> Bool {
