@@ -16,6 +16,11 @@ pub data Batch { made: Map<Text, Entry> = Map(), failures: Map<Text, FsError> = 
 
 // The folders around them have to be there already.
 pub fn make(side: Side, wanted: [Wanted], edit log: Journal, replicas: Both<Replica>) -> Batch {
+  // A folder is in the journal before it gets its name, and only those that are wanted get one.
+  claim before Replica.make_folder(_, path, _, _, _) {
+    Journal.note_arrivals returned _ and any folder in wanted { folder.path == path }
+  }
+
   (target, source) = (replicas.on(side), replicas.on(side.other()))
   var batch = Batch {}, drafts = List<(Wanted, FolderDraft)>()
   for folder in wanted {

@@ -18,6 +18,7 @@ import ./replica { Replica }
 import ./sides { Both, Side }
 import ./spares
 import ./tree { Entry, Stamp, Tree }
+import ./verdict { Content }
 
 // A file or a folder of the watcher's that's about to get its name.
 pub data Arrival { key: Text, original: Entry, made: Entry, noted: Moment }
@@ -43,6 +44,12 @@ pub Note is Bytes { is_saved = true }
 
 // `side` is the one that the watcher was changing.
 pub data Noted { side: Side, note: Note }
+
+pub spec fn has_copy_of(notes: [Noted], content: Content) -> Bool {
+  any noted in notes {
+    noted.note is :arrival(arrival) and (arrival.made.has(content) or arrival.original.has(content))
+  }
+}
 
 const file_prefix = "{names.record_folder}/journal-"
 

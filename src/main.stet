@@ -7,6 +7,7 @@ import io
 import sockets
 import tasks
 import unix
+import ./folders
 import ./journal
 import ./marks
 import ./names
@@ -59,6 +60,9 @@ claim never uses files except [
 claim never uses Replica.copy_from except [round.take_step]
 claim never uses Replica.remove_file except [round.take_step]
 claim never uses Replica.remove_empty_folder except [round.take_step]
+claim never uses Replica.make_folder except [folders.make]
+claim never uses folders.make except [round.make_folders, renames.Renames.make]
+claim never uses round.make_folders except [round.run]
 claim never uses round.take_step except [round.run]
 claim never uses Replica.rename except [renames.Renames.make]
 claim never uses spares.tidy except [scan.Scan.add_folder]

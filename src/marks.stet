@@ -14,11 +14,18 @@ import ./replica { Replica }
 import ./sides { Both, Side }
 import ./spares
 import ./tree { Tree }
+import ./verdict { Content }
 
 const staged_prefix = "{names.record_folder}/marker-"
 
 // Ends the agreement of each folder that a cut-off round has marked.
 pub fn forget_marked(edit agreed: Both<Record>, replicas: Both<Replica>) {
+  claim every side: Side {
+    every content: Content {
+      if agreed.on(side).has_anywhere(content) { (old agreed).on(side).has_anywhere(content) }
+    }
+  }
+
   for side in Side.all {
     for (folder, staged) in agreed.on(side).owed_markers
         .map((path, staged) => (copy path, copy staged)) {

@@ -98,8 +98,8 @@ fn check_unreplaced(folder: io.Folder, path: Str, seen: Stamp) {
 // A staged record's name says which record it goes with, and which it's to replace. So it's void if
 // either side is restored meanwhile.
 fn staged_path(partner: [u8], replacing: Stamp) -> Text {
-  Stamp { inode, modified, .. } = replacing
-  "{staged_prefix}{codec.hex(sha256.sha256(partner))}-{inode}-{modified}"
+  Stamp { size, modified, .. } = replacing
+  "{staged_prefix}{codec.hex(sha256.sha256(partner))}-{size}-{modified}"
 }
 
 // Puts a staged record in place if its partner was saved, and returns the stamp of the side's
@@ -155,6 +155,10 @@ pub fn Record.agreed_with(self, other: Record) -> Record {
 
 // Ends the agreement on a folder and all that's in it.
 pub fn Record.forget(edit self, folder: Str) {
+  claim every content: Content {
+    if @has_anywhere(content) { (old self).has_anywhere(content) }
+  }
+
   @entries.retain((path, _) => path != folder and not names.is_below(path, folder))
 }
 

@@ -2,8 +2,9 @@
 import ./journal { Arrival, Move, Noted, Spot }
 import ./names
 import ./record { Record }
-import ./sides { Both, both }
+import ./sides { Both, Side, both }
 import ./tree { Entry, Tree }
+import ./verdict { Content }
 
 pub data Recovered {
   agreed: Both<Record>,
@@ -15,6 +16,15 @@ pub data Recovered {
 const landing_time = 3s
 
 pub fn recover(take agreed: Both<Record>, notes: [Noted], trees: Both<Tree>) -> Recovered {
+  // It agrees to nothing but what was agreed already, or is in a note.
+  claim every side: Side {
+    every content: Content {
+      if result.agreed.on(side).has_anywhere(content) {
+        (old agreed).on(side).has_anywhere(content) or journal.has_copy_of(notes, content)
+      }
+    }
+  }
+
   var recovered = Recovered { agreed }
   if notes.is_empty() { return recovered }
   sightings = Both { left: Sightings.new(trees.left), right: Sightings.new(trees.right) }
@@ -129,6 +139,10 @@ fn Layout.keys_by_path(edit self, entries: Map<Text, Entry>) -> Map<Text, Text> 
 }
 
 fn by_path(by_key: Record, keys: Map<Text, Text>) -> Record {
+  claim every content: Content {
+    if result.has_anywhere(content) { by_key.has_anywhere(content) }
+  }
+
   var renamed = Record {}
   for path, key in keys {
     if by_key.entries.get(key) is some(entry) { renamed.entries[path] = entry }

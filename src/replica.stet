@@ -295,6 +295,10 @@ pub fn Replica.make_folder(self, path: Str, draft: FolderDraft, source: Replica,
 
 // Moves an empty file from `staged` to be the marker of the folder that the scan saw at `path`.
 pub fn Replica.mark(self, path: Str, seen: Entry, staged: Str) {
+  claim before io.Folder.rename_new(top, _, target, _, _) {
+    identical(top, @top) and target == names.join(path, names.marker) and @was_cleared(path)
+  }
+
   @check_unrestricted(path)
   if @metadata_of(path).inode != seen.stamp.inode { fail @top.error(path, :changed) }
   marker = names.join(path, names.marker)

@@ -30,13 +30,26 @@ pub fn run(replicas: Both<Replica>) -> Holds {
     }
   }
 
-  // Nothing is deleted or overwritten unless both sides' saved records have those very contents.
-  claim before take_step(_, step, _, _, _) {
-    step.gives_up() is :absent or every side: Side {
-      any record.load(loaded) returned saved {
-        identical(loaded, replicas.on(side)) and saved.has_anywhere(step.gives_up())
+  claim before make_folders(_, steps, _, _, _) {
+    every step in steps {
+      every side: Side {
+        any scan.scan(scanned, _, _) returned found {
+          identical(scanned, replicas.on(side)) and not found.restricts(step.path)
+        }
       }
     }
+  }
+
+  // Nothing is deleted or overwritten unless both sides' saved records have those very contents, or
+  // the journal says that the watcher was copying them.
+  claim before take_step(_, step, _, _, _) {
+    step.gives_up() is :absent
+      or (any journal.load(_, _) returned notes { journal.has_copy_of(notes, step.gives_up()) })
+      or every side: Side {
+        any record.load(loaded) returned saved {
+          identical(loaded, replicas.on(side)) and saved.has_anywhere(step.gives_up())
+        }
+      }
   }
 
   // A round only succeeds if it has recorded its work.
@@ -66,7 +79,8 @@ pub fn run(replicas: Both<Replica>) -> Holds {
 
   prove every side: Side {
     every _, content in expected.on(side) {
-      as_loaded.left.has_anywhere(content) and as_loaded.right.has_anywhere(content)
+      journal.has_copy_of(notes, content)
+        or (as_loaded.left.has_anywhere(content) and as_loaded.right.has_anywhere(content))
     }
   }
 
@@ -104,6 +118,7 @@ pub fn run(replicas: Both<Replica>) -> Holds {
 
   prove every step in steps {
     step.gives_up() is :absent
+      or journal.has_copy_of(notes, step.gives_up())
       or (as_loaded.left.has_anywhere(step.gives_up())
         and as_loaded.right.has_anywhere(step.gives_up()))
   }
@@ -208,6 +223,9 @@ fn take_steps(
   replicas: Both<Replica>,
 ) {
   claim before take_step(_, step, _, _, _) { steps.has(step) }
+  claim before make_folders(_, rest, _, _, _) {
+    every step in rest { steps.has(step) }
+  }
 
   for index, step in steps {
     if not tasks.is_canceled() and can_make_folder(comparison, step) {
@@ -243,6 +261,12 @@ fn make_folders(
   edit log: Journal,
   replicas: Both<Replica>,
 ) {
+  claim before folders.make(_, wanted, _, _) {
+    every folder in wanted {
+      any step in steps { step.path == folder.path }
+    }
+  }
+
   levels = steps.filter(step => step.action is :make_folder).group_by(step => step.path.count("/"))
   for depth in levels.keys().sorted() {
     for side in Side.all {
@@ -287,6 +311,9 @@ fn take_step(
   claim before Replica.remove_empty_folder(target, path) {
     is_aimed_at(step, target, path, replicas) and step.action is :remove_folder
   }
+
+  // A copy is in the journal before it gets its name.
+  claim before Replica.publish { Journal.note_arrivals returned _ }
 
   // A copy is noted in its side's tree, which is how it comes to be recorded.
   claim if succeeds

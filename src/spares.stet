@@ -37,7 +37,7 @@ pub fn is_leftover(folder: io.Folder, name: Str) -> Bool {
   if folder.stat(name)?.kind != :folder { return true }
   if name.strip_prefix(spare_prefix) is some(rest) { return rest.has('-') }
   codec.from_hex(name.trim_prefix(draft_prefix))?.size == draft_id_bytes
-    and folder.list_names(name).is_empty()
+    and folder.list(name).is_empty()
 }
 
 // Reads all of a file, and passes each chunk to `use_chunk` as well.
