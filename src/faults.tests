@@ -347,3 +347,34 @@ test "the gallery follows the studio's changes to what a killed round had copied
     },
   )
 }
+
+test "whatever fails, a copy follows the deletion of its original" with scenarios {
+  with_changes(
+    ["a"],
+    () => {
+      for path in ["a", "d/b"] { staff.save("studio/{path}", "new") }
+    },
+    () => {
+      _ = simulate(() => run_command("sync studio gallery"))
+      on_disk(() => for path in ["a", "d"] { staff.delete("studio/{path}") })
+      expect outcome().is_empty()
+    },
+  )
+}
+
+test "the copies that were made before the disk filled up don't come back" with scenarios {
+  with_changes(
+    ["old"],
+    () => {
+      for name in ["a", "b", "c"] { staff.save("studio/{name}", name.repeat(1000)) }
+    },
+    () => {
+      room = 100 * each(0..50)
+      main_host().edit_disk(disk => { disk.free_bytes = room })
+      _ = sync()
+      main_host().edit_disk(disk => { disk.free_bytes = 1_000_000 })
+      on_disk(() => for name in ["a", "b", "c"] { staff.delete("studio/{name}") })
+      expect outcome() == ["old=old"]
+    },
+  )
+}

@@ -35,3 +35,13 @@ ln studio/poster backup/poster
 grep -qx 'skipped: studio/gifts may have another name in a restricted folder' out
 test ! -e gallery/gifts
 cmp studio/poster gallery/poster
+
+mkdir -p studio/loans studio/.alike-draft-old
+echo terms | tee studio/loans/terms > studio/.alike-draft-old/terms
+"$PROGRAM" sync studio gallery > out
+grep -qx 'skipped: studio/.alike-draft-old has a reserved name' out
+echo 'Ask first.' > gallery/loans/.restricted
+"$PROGRAM" sync studio gallery > out
+grep -qx 'marked loans in studio' out
+test -f studio/loans/.restricted
+test ! -s studio/loans/.restricted
