@@ -194,6 +194,14 @@ test "wherever a round ends, what's then taken across by hand is kept"
   }
 }
 
+test "wherever a round ends, what's then copied by hand over the watcher's copy is kept"
+    with FileInfo = Births.new(each(disks.Kind.all)) {
+  if start_copying() { return }
+  staff.write_in_place("gallery/d/a", "new")
+  delete("studio/d")
+  expect outcome() == ["d/a=new", "empty/", "old=old"]
+}
+
 test "wherever a round ends, a side that's then wiped or restored deletes nothing"
     with FileInfo = Births.new(:with_births) {
   share(["old"])

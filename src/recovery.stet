@@ -49,6 +49,11 @@ pub fn recover(take agreed: Both<Record>, notes: [Noted], trees: Both<Tree>) -> 
       recovered.agreed.on(side).entries[arrival.key] = arrival.made
       recovered.agreed.on(side.other()).entries[arrival.key] = arrival.original
       _ = layout.ranks.get_or_insert(arrival.key, index + 1)
+
+      // Someone who copies the original over it changes only its time, but that's their work.
+      if sightings.on(side).any(arrival.made, (_, entry) => is_rewritten(entry, arrival.made)) {
+        recovered.agreed.on(side).superseded.add(arrival.key)
+      }
     } else {
       recovered.unconfirmed.on(side)[path] = arrival
     }
@@ -57,6 +62,10 @@ pub fn recover(take agreed: Both<Record>, notes: [Noted], trees: Both<Tree>) -> 
   recovered.keys = layout.keys_by_path(recovered.agreed.left.entries)
   recovered.agreed = both(side => by_path(recovered.agreed.on(side), recovered.keys))
   recovered
+}
+
+fn is_rewritten(entry: Entry, made: Entry) -> Bool {
+  not entry.is_folder and not entry.stamp.is_unedited_since(made.stamp)
 }
 
 // What a scan found, by inode.
