@@ -1,6 +1,5 @@
 // Makes new folders on one side. Each has to be noted before it gets its name, and that name has to
-// last before anything goes in it. Those syncs cost more than a folder does, so a batch shares
-// them.
+// last before anything goes in it. Those syncs cost more than a folder, so a batch shares them.
 import system { FsError }
 import ./journal { Arrival, Journal }
 import ./names
@@ -11,7 +10,7 @@ import ./tree { Entry }
 // `like` and `original` are the folder on the other side that it stands for.
 pub data Wanted { path: Text, key: Text, like: Text, original: Entry }
 
-// Each path that was wanted is in one or both.
+// A folder is in both if it was made, but its name couldn't be synced.
 pub data Batch { made: Map<Text, Entry> = Map(), failures: Map<Text, FsError> = Map() }
 
 // The folders around them have to be there already.

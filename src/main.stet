@@ -29,7 +29,7 @@ type Command =
 Command is cli.Cli
 
 // Whatever changes a person's files is one of these methods of Replica, which all look for markers
-// first, or is the tidying of an unmarked folder.
+// first, or is the tidying of an unmarked folder. The rest only touch the watcher's own files.
 claim never uses files except [
   files.read,
   io.Folder.open_to_edit,

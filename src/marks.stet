@@ -104,7 +104,7 @@ fn is_owed(side: Side, origin: Str, last: Agreement, trees: Both<Tree>) -> Bool 
   }
 }
 
-// A folder that has been restored from a backup is known by an untouched file in it.
+// A folder that has been restored from a backup is known by something in it that has kept its time.
 fn is_old_copy(origin: Str, agreed: Record, place: Str, found: Tree) -> Bool {
   found.entry(place).may_be(agreed.entries[origin]) or found.below(place).any(path => {
     recorded = agreed.entries.get(names.moved(path, place, origin)) else return false

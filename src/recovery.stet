@@ -113,8 +113,7 @@ fn Sightings.show_arrival(self, arrival: Arrival, path: Str) -> Bool {
 // Where the keys lead, now that the watcher has moved some things.
 type Layout {
   homes: Map<Text, Text> = Map(),  // where each of those went
-  // how late each thing came to its place, if the watcher put it there
-  ranks: Map<Text, Int> = Map(),
+  ranks: Map<Text, Int> = Map(),   // how late the watcher moved or made each thing
   placed: Map<Text, Placed?> = Map(),
 }
 

@@ -1,7 +1,8 @@
 // One round: scan both sides, carry what has changed, and record what they then agree on.
 //
 // A round never asks who made a change, only whether contents differ from the record. That's how
-// echoes are recognized: the watcher's own writes are in the record before it looks again.
+// echoes are recognized: the watcher's own writes are in the record before it looks again, or if
+// the round was cut off, in the journal.
 import tasks
 import ./agreement { Agreement }
 import ./folders { Wanted }
