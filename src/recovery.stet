@@ -50,8 +50,7 @@ pub fn recover(take agreed: Both<Record>, notes: [Noted], trees: Both<Tree>) -> 
       recovered.agreed.on(side.other()).entries[arrival.key] = arrival.original
       _ = layout.ranks.get_or_insert(arrival.key, index + 1)
 
-      // Someone who copies the original over it changes only its time, but that's their work.
-      if sightings.on(side).any(arrival.made, (_, entry) => is_rewritten(entry, arrival.made)) {
+      if sightings.on(side).show_rewrite(arrival, path) {
         recovered.agreed.on(side).superseded.add(arrival.key)
       }
     } else {
@@ -62,10 +61,6 @@ pub fn recover(take agreed: Both<Record>, notes: [Noted], trees: Both<Tree>) -> 
   recovered.keys = layout.keys_by_path(recovered.agreed.left.entries)
   recovered.agreed = both(side => by_path(recovered.agreed.on(side), recovered.keys))
   recovered
-}
-
-fn is_rewritten(entry: Entry, made: Entry) -> Bool {
-  not entry.is_folder and not entry.stamp.is_unedited_since(made.stamp)
 }
 
 // What a scan found, by inode.
@@ -107,6 +102,15 @@ fn Sightings.show_arrival(self, arrival: Arrival, path: Str) -> Bool {
       and entry.stamp.changed.moment() <= arrival.noted + landing_time
 
     place == path and (entry.is_folder or is_untouched)
+  })
+}
+
+// Someone who copies the original over the watcher's copy changes only its time, but that's their
+// work. Without times of creation, a file elsewhere may only have reused the inode.
+fn Sightings.show_rewrite(self, arrival: Arrival, path: Str) -> Bool {
+  not arrival.made.is_folder and @any(arrival.made, (place, entry) => {
+    (entry.born is not none or place == path)
+      and not entry.stamp.is_unedited_since(arrival.made.stamp)
   })
 }
 

@@ -262,6 +262,26 @@ test "nothing comes back to the one side that works, however soon a round follow
   expect staff.outcome() == wanted
 }
 
+test "a file that reuses a copy's inode doesn't make that copy someone's work" {
+  start_alike()
+  turns: List<(Str, Int, Ending)> = [
+    ("c", 0, :one_error),
+    ("a/c", 34, :one_error),
+    ("b/b", 25, :disk_stops),
+    ("a/c c", 38, :power_cut(6)),
+    ("a/a", 19, :one_error),
+  ]
+
+  for (paths, changes, ending) in turns {
+    for path in paths.words() { staff.save("studio/{path}", "{changes} {path}") }
+    here().sync_tree()
+    _ = cut_short(changes, ending)
+  }
+
+  wanted = contents("studio")
+  expect staff.outcome() == wanted
+}
+
 // Rounds that are cut short may follow each other, so one may carry on from another's work.
 test "nothing comes back to the one side that works, however its rounds end" (
   turns: List<(Deed, Deed, u8, Ending)>,
