@@ -116,11 +116,12 @@ pub fn Agreement.renew(self, comparison: Comparison, log: Journal, replicas: Bot
     leaving: log.in_doubt(side.other(), comparison.holds),
   })
 
-  for side in Side.all {
+  outdated = Side.all.filter(side => next.on(side) != log.saved.on(side))
+  for side in outdated {
     replicas.on(side).sync(paths_to_sync(log.saved.on(side), @agreed.on(side), next.on(side)))
   }
 
-  match Side.all.filter(side => next.on(side) != log.saved.on(side)) {
+  match outdated {
     [] => {}
     [side] => _ = next.on(side).save(replicas.on(side), log.stamps.on(side))
     else => record.save_both(next, replicas, log.stamps)
