@@ -1,21 +1,25 @@
 # Notes
 
 ## Open questions
-- **Is a restricted folder that's made in a shared one's place, between two rounds, that folder being marked?** Here it is, so the other side's old copy gets a marker. Otherwise that copy would come back unmarked when the new folder was renamed.
-- **Should deleted and replaced files be kept for a while?** The owner has left this for later, so they aren't. A slow `rm -r` of one side under a running watcher deletes from the other, and where Linux won't say that a file is open, later writes to a replaced one are lost.
+- **If a restricted folder is deleted, and an ordinary one is later made with its name, is "that folder" shared again?** Here it isn't, so the old folder's versions stay restricted until they're forgotten or dropped. Otherwise a `mkdir` would free them.
+- **Is a restore that prints `unchanged` an edit?** Here it isn't, just as saving the same bytes again is none. So a deletion that has yet to be carried still takes that file, and keeps it as a version.
 
 ## Rules that must always hold
 1. An edit always wins over a deletion.
 2. Two different edits both survive, one of them as a labeled copy.
-3. Nothing inside a restricted folder is ever copied across, and the folder stays where it is.
+3. Nothing inside a restricted folder is ever copied across, by way of a version either, and the folder stays where it is.
 4. The watcher's own writes never come back as new changes, however its round ended. Where it can't tell its own file from a person's, rule 6 wins.
 5. An edit follows its file when the other side renames the file or its folder.
 6. A crash, a failing disk or a save at the wrong moment loses nobody's work. What a person copied or moved across by hand is work, and a side that's wiped or restored deletes nothing.
 7. Once people stop, the two folders end up alike, however long the watcher was down.
+8. Whatever the program deletes or overwrites is kept byte for byte, even across a crash, until it's forgotten or 30 days old. If it can't be kept, it stays.
+9. Versions never cross, and keeping one never comes back as a change.
+10. No version's number is used twice, unless a side is wiped or comes from a backup.
 
 ## Other rules
 - A folder is restricted if it holds anything named `.restricted`, whatever its kind or contents.
 - If the other side renames or deletes the folder around a restricted one, everything else follows, and the restricted folder keeps its path.
+- A restricted folder that's made in a shared one's place, between two rounds, counts as that folder being marked.
 - Marking a folder doesn't take back the copy that the other side has. That copy only gains a marker.
 - Of nested folders that are marked together, only the outermost gets a marker, even if they're marked on different sides. No folder is made for a marker, and none goes in a top folder.
 - Only the very folder that was shared gets a marker, or one that still holds something from it with its old time, as after a restore. One that has been renamed, or that only has the same name, gets none.
@@ -42,3 +46,13 @@
 - A marker in a side's top folder restricts everything.
 - A deletion waits until its folder has been still for a second, and while a read on its side, or in the other side's copy, is failing for a reason other than permissions. On a disk with coarse times, such as FAT, these waits are three seconds.
 - Names that begin with `.alike-draft-` or `.alike-spare-` are the watcher's own, and it removes or renames such files. Such a folder is left alone like a link, except for two that a crash can leave: `.alike-spare-…-NAME` gets NAME back, and an empty draft with 16 hex digits is removed. Nothing named `.alike` is carried.
+- A file that gives way to a folder is a `deleted` version. The loser of a clash is no version, since it's still there.
+- A crash can leave one file kept as two versions.
+- Versions also follow a rename that both sides made alike. They don't follow one that's carried as a copy and a deletion, or rival renames. If a folder's contents are moved one by one, only their own versions follow.
+- A restricted version is freed when the very folder that was restricted is shared, under any name, and neither side's copy still has a marker. The version keeps its old path. A restricted folder that takes another's place between two rounds counts as that one.
+- On a disk that keeps no times of creation, that folder has to be shared under the name that it was last seen with, and a new one that gets both its name and its inode between two rounds passes for it.
+- If a side's list of versions is damaged, they're listed as `unknown` and restricted, and their contents stay in `.alike/versions/`.
+- If the oldest version of a path in a range is refused, no later one is used in its place.
+- A restore that writes a file is an edit even if the file then has the agreed contents.
+- `restore` refuses a path whose file, on either side, is restricted by a hard link.
+- A number or range is decimal digits, and a range's first number can't be above its last. `history` takes PATH from a side's top, and lists nothing if no version matches.
