@@ -8,6 +8,9 @@ pub const marker = ".restricted"
 // Where each side keeps its record of the last agreed state.
 pub const record_folder = ".alike"
 
+// Where each side keeps the files that the program has deleted or overwritten there.
+pub const versions_folder = "{record_folder}/versions"
+
 pub const max_name_bytes = 255  // This limit is Linux's.
 const max_label_bytes = 60
 const max_extension_bytes = 20

@@ -104,7 +104,7 @@ pub fn remove_draft(folder: io.Folder, draft: Str) {
 }
 
 pub fn remove_own_file(top: io.Folder, path: Str) {
-  require names.parent(path) == names.record_folder
+  require names.parent(path) == names.record_folder or names.parent(path) == names.versions_folder
 
   top.remove(path, durable: false)
 }

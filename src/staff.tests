@@ -8,6 +8,7 @@ import ./names
 import ./replica { Replica }
 import ./round
 import ./sides { Both, both }
+import ./versions { Store }
 
 pub type Room = studio | gallery
 
@@ -98,4 +99,15 @@ pub fn outcome() -> List<Text> {
   catch_up()
   expect contents("studio") == contents("gallery")
   contents("studio")
+}
+
+// Lists what has been kept, as "1 deleted studio/path=text".
+pub fn kept() -> List<Text> {
+  folders = replicas()
+  var store = Store.new(folders)
+  store.list().map(listed => {
+    (version, side) = (listed.version, folders.on(listed.version.side))
+    text = side.top.read_text(version.file())
+    "{version.number} {version.kind} {side.label}/{listed.path}={text}"
+  })
 }

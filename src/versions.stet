@@ -1,0 +1,172 @@
+// Keeps the files that the program deletes or overwrites, each on its own side.
+//
+// A version is a file in that side's versions folder, whose name has its number. One rename puts it
+// there, so there's a version exactly if that has happened, and a failure uses up no number.
+import codec
+import file_details
+import io
+import ./ledger { Ledger, Place }
+import ./names
+import ./replica { Replica }
+import ./sides { Both, Side }
+import ./spares
+
+pub type Kind = deleted | replaced
+
+// `place` is an id in the side's ledger.
+pub data Version { side: Side, number: Size, kind: Kind, kept: Moment, place: Text }
+
+fn Version.name(self) -> Text { "{@number}_{@kind}_{@kept.ms()}_{@place}" }
+
+// The path of its contents, from its side's top.
+pub fn Version.file(self) -> Text { names.join(names.versions_folder, @name()) }
+
+fn parse_name(side: Side, name: Str) -> Version? {
+  [number, kind, kept, place] = name.split('_').list() else return none
+  Version {
+    side,
+    number: try Size.of(try number.parse_digits(10)),
+    kind: try Kind.from_name(kind),
+    kept: try Moment.checked_from_ms(try kept.to_int()),
+    place,
+  }
+}
+
+// What one side has kept. `ids` finds a place's id, since versions with the same place share one.
+type Shelf { versions: List<Version>, ledger: Ledger, ids: Map<Place, Text>, last_number: Size }
+
+fn Shelf.load(side: Side, folder: Replica) -> Shelf {
+  listing = folder.top.list_names(names.versions_folder) catch io.Error { reason: :missing, .. } {
+    List<Text>()
+  }
+
+  versions = listing.filter_map(name => parse_name(side, name))
+  saved = ledger.load(folder)
+  Shelf {
+    last_number: versions.map(version => version.number).max() else 0,
+    ids: Map.of_pairs(saved.places.map((id, place) => (copy place, copy id))),
+    versions,
+    ledger: saved,
+  }
+}
+
+// Both sides' versions. It reads nothing until it's needed.
+pub type Store {
+  replicas: read Both<Replica>,
+  shelves: Both<Shelf?> = Both { left: none, right: none },
+  failures: Both<io.Error?> = Both { left: none, right: none },  // to save a ledger
+  unsynced: Set<Side> = Set(),
+}
+
+pub fn Store.new(replicas: Both<Replica>) -> Store { Store { replicas } }
+
+fn Store.load(edit self, side: Side) {
+  if @shelves.on(side) is none { @shelves.on(side) = Shelf.load(side, @replicas.on(side)) }
+}
+
+fn Store.shelf(self, side: Side) -> edit Shelf { @shelves.on(side) else panic("it's loaded first") }
+
+pub data Listed { version: Version, path: Text }
+
+// Returns both sides' versions, oldest first.
+pub fn Store.list(edit self) -> List<Listed> {
+  var all = List<Listed>()
+  for side in Side.all {
+    @load(side)
+    for version in @shelf(side).versions {
+      place = @shelf(side).ledger.places.get(version.place)
+      all.push(Listed { version, path: place?.path else "unknown" })
+    }
+  }
+
+  all.sort_by(listed => (listed.version.number, listed.version.kept))
+  all
+}
+
+// Gets ready to keep the files at these paths. That may take a save, so a batch should share it.
+pub fn Store.prepare(edit self, side: Side, paths: [Text]) {
+  if paths.is_empty() { return }
+  if @failures.on(side) is some(earlier) { fail earlier }
+  for either in Side.all { @load(either) }
+  places = paths.map(path => Place { path })
+  if places.all(place => @shelf(side).ids.has(place)) { return }
+  edit shelf = @shelf(side)
+  for place in places {
+    id = shelf.ids.get_or_insert_by(place, () => codec.hex(Random.bytes(8)))
+    shelf.ledger.places[id] = place
+  }
+
+  shelf.ledger.save(@replicas.on(side)) catch e {
+    @failures.on(side) = e
+    fail e
+  }
+}
+
+// Makes a version of the file that had `path`, and is now the spare in `folder`. Returns whether it
+// had to be copied, so that the spare is still there.
+pub fn Store.keep(
+  edit self,
+  side: Side,
+  path: Str,
+  kind: Kind,
+  folder: io.Folder,
+  spare: Str,
+) -> Bool {
+  @prepare(side, [copy path])
+  version = Version {
+    side,
+    number: max(@shelf(:left).last_number, @shelf(:right).last_number) + 1,
+    kind,
+    kept: Clock.now(),
+    place: @shelf(side).ids[Place { path }],
+  }
+
+  top = @replicas.on(side).top
+  @unsynced.add(side)
+  is_copied = move_or_copy(folder, spare, top, version.file()) catch e {
+    // After some failures it may be there even so.
+    if top.exists(version.file()) catch _ { true } { @shelf(side).add(version) }
+    fail e
+  }
+
+  @shelf(side).add(version)
+  is_copied
+}
+
+fn Shelf.add(edit self, version: Version) {
+  @versions.push(version)
+  @last_number = version.number
+}
+
+const draft_path = "{names.versions_folder}/draft"
+
+// A file that has another name is copied, since a write under that one would change the version. So
+// is a file on another disk.
+fn move_or_copy(folder: io.Folder, spare: Str, top: io.Folder, to: Str) -> Bool {
+  if file_details.metadata_in(folder, spare)?.links == 1 {
+    {
+      folder.rename_new(spare, to, durable: false, into: top)
+      return false
+    } catch io.Error { reason: :cross_device, .. } {}
+  }
+
+  spares.remove_own_file(top, draft_path)
+  {
+    draft = top.create_new(draft_path, spare, replacing_in: folder)
+    original = folder.open(spare)
+    original.fail_if_changed(() => original.read_with(chunk => draft.add(chunk)))
+    draft.sync()
+    draft.close()
+    top.rename_new(draft_path, to)
+  } catch e {
+    as_cleanup(() => spares.remove_own_file(top, draft_path)) catch _ {}
+    fail e
+  }
+
+  true
+}
+
+// Makes the versions that have been kept durable.
+pub fn Store.sync(self) {
+  for side in @unsynced { @replicas.on(side).top.sync(names.versions_folder) }
+}
