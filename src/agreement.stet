@@ -212,7 +212,9 @@ fn Agreement.next_record(self, comparison: Comparison, side: Side) -> Record {
 // Whole entries are compared, since a thing that has been put back has the contents that it had.
 // What only the journal had is in `agreed`, and its removal has to last too.
 fn paths_to_sync(saved: Record, agreed: Record, next: Record) -> List<Text> {
+  // The versions come first, and may be a cut-off round's.
   var paths = Set<Text>()
+  paths.add(names.versions_folder)
   for path in saved.entries.keys() + next.entries.keys() {
     if saved.entries.get(path) != next.entries.get(path) {
       if next.entries.has(path) { paths.add(path) }

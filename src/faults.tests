@@ -92,7 +92,7 @@ test "whatever fails, an edit that someone takes back isn't made again" with sce
   )
 }
 
-const usual_operations = 250
+const usual_operations = 350
 
 // Pauses `sync` before one of its file operations, and runs `interruption` then, or else after it.
 fn interrupt_sync<R: Owned>(

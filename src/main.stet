@@ -19,6 +19,7 @@ import ./round
 import ./scan
 import ./sides { Both }
 import ./spares
+import ./versions { Store }
 import ./watcher
 
 // Keeps two folders alike. A folder that holds a file named .restricted stays where it is.
@@ -45,6 +46,7 @@ claim never uses files except [
   marks.stage,
   marks.clear,
   spares.tidy,
+  Store.prepare,
   Replica.copy_from,
   Replica.remove_file,
   Replica.set_aside,
@@ -77,10 +79,12 @@ fn open(left: Path, right: Path) -> Both<Replica> {
   (left_place, right_place) = (io.real_path(left), io.real_path(right))
   Both {
     left: Replica {
+      side: :left,
       top: io.Folder.open_to_edit(left),
       label: names.label(left_place, right_place),
     },
     right: Replica {
+      side: :right,
       top: io.Folder.open_to_edit(right),
       label: names.label(right_place, left_place),
     },

@@ -14,7 +14,7 @@ fn file(number: u8, is_settled: Bool = true) -> Entry {
 }
 
 test "a record reads back, and a missing or damaged one agrees to nothing" {
-  side = Replica { top: here(), label: "studio" }
+  side = Replica { side: :left, top: here(), label: "studio" }
   expect load(side) == Record {}
   saved = Record { entries: Map.of_pairs([("a", file(1))]) }
   _ = saved.save(side, establish(side))
@@ -24,7 +24,7 @@ test "a record reads back, and a missing or damaged one agrees to nothing" {
 }
 
 test "a record only replaces the one that the round last saw" {
-  side = Replica { top: here(), label: "studio" }
+  side = Replica { side: :left, top: here(), label: "studio" }
   first = Record { entries: Map.of_pairs([("a", file(1))]) }
   empty_stamp = establish(side)
   first_stamp = first.save(side, empty_stamp)

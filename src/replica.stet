@@ -5,11 +5,13 @@ import io
 import tasks
 import unix
 import ./names
+import ./sides { Side }
 import ./spares
 import ./tree { Entry, Stamp }
 import ./verdict { Digest }
+import ./versions { Store }
 
-pub data Replica { top: io.Folder, label: Text }
+pub data Replica { side: Side, top: io.Folder, label: Text }
 
 // What a copy expects to find at its path, and so what becomes of that.
 pub type Occupant = nobody | outdated(Digest) | rival
@@ -105,6 +107,7 @@ pub fn Replica.copy_from(
   path: Str,
   seen: Stamp,
   occupant: Occupant,
+  edit store: Store,
   note: fn(Entry) fails io.Error,
 ) -> Copied {
   // Both sides are cleared before a copy begins, and again before it gets its name.
@@ -133,6 +136,7 @@ pub fn Replica.copy_from(
   source.check_unrestricted(names.parent(path))
   @check_unrestricted(names.parent(path))
   @check_closed(path)
+  if occupant is :outdated(_) { store.check_room(@side, path) }
   @top.with_parent(path, (folder, name) => {
     draft = spares.draft_name()
     replacing: Str? = if occupant is :nobody { none } else { name }
@@ -148,7 +152,7 @@ pub fn Replica.copy_from(
       if source.metadata_of(path).inode != seen.inode { fail source.top.error(path, :changed) }
       source.check_unrestricted(names.parent(path))
       @check_unrestricted(names.parent(path))
-      Copied { kept: @publish(folder, draft, name, entry, occupant), entry }
+      Copied { kept: @publish(folder, draft, path, entry, occupant, edit store), entry }
     } catch e {
       if is_noted { let_clock_tick() }
 
@@ -185,30 +189,42 @@ fn Replica.publish(
   self,
   folder: io.Folder,
   draft: Str,
-  name: Str,
+  path: Str,
   written: Entry,
   occupant: Occupant,
+  edit store: Store,
 ) -> Text? {
-  // The spare holds the new contents before the swap, and the old ones after it.
-  var expendable: List<Digest> = [written.digest else panic("a draft has a digest")]
-  match occupant {
+  (name, new_digest) = (names.last(path), written.digest else panic("a draft has a digest"))
+  old_digest = match occupant {
     :nobody => {
       folder.rename_new(draft, name, durable: false)
       return none
     }
-    :outdated(digest) => expendable.push(digest)
-    :rival => {}
+    :outdated(digest) => digest
+    :rival => new_digest  // Anything else is work.
   }
 
+  // The spare holds the new contents before the swap, and the old ones after it.
   check_is_file(folder, name)
-  spare = spares.spare_name(name, expendable)
+  spare = spares.spare_name(name, [new_digest, old_digest])
   folder.rename_new(draft, spare, durable: false)
   exchange(folder, spare, name, draft)
 
   // A folder that has only just taken the name gets it back.
   is_folder = folder.stat(spare)?.kind == :folder
   if is_folder { exchange(folder, spare, name, draft) }
-  kept = spares.dispose(folder, spare, @label, name)
+  kept = spares.dispose(folder, spare, self, path, edit store) catch e {
+    // What can't be kept gets its name back. If this fails too, the next scan finds the spare.
+    as_cleanup(() => {
+      if not Stamp.of(@metadata_of(path)).is_unedited_since(written.stamp) { return }
+      exchange(folder, spare, name, draft)
+      let_clock_tick()
+      _ = spares.dispose(folder, spare, self, path, edit store)
+    }) catch _ {}
+
+    fail e
+  }
+
   if is_folder { fail folder.error(name, :changed) }
   kept
 }
@@ -222,19 +238,26 @@ fn exchange(folder: io.Folder, spare: Str, name: Str, free_name: Str) {
   folder.rename_new(free_name, name, durable: false)
 }
 
-// Removes a file if it still has the contents that were deleted on the other side.
-pub fn Replica.remove_file(self, path: Str, deleted: Digest) {
+// Makes a version of a file, if it still has the contents that were deleted on the other side.
+pub fn Replica.remove_file(self, path: Str, deleted: Digest, edit store: Store) {
   claim before io.Folder.with_parent(top, target, _) {
     identical(top, @top) and target == path and @was_cleared(names.parent(path))
   }
 
   @check_unrestricted(names.parent(path))
   @check_closed(path)
+  store.check_room(@side, path)
   @top.with_parent(path, (folder, name) => {
     check_is_file(folder, name)
     spare = spares.spare_name(name, [deleted])
     folder.rename_new(name, spare, durable: false)
-    if spares.dispose(folder, spare, @label, name) is not none { fail folder.error(name, :changed) }
+    kept = spares.dispose(folder, spare, self, path, edit store) catch e {
+      // What can't be kept gets its name back. If this fails too, the next scan finds the spare.
+      as_cleanup(() => folder.rename_new(spare, name, durable: false)) catch _ {}
+      fail e
+    }
+
+    if kept is not none { fail folder.error(name, :changed) }
   })
 }
 

@@ -5,19 +5,33 @@ import system { Disk, FakeDisk, FileTime, OpenFile }
 import ./scan
 import ./spares
 import ./staff { contents, here, make_folder, save }
-import ./tree { Stamp }
+import ./tree { Stamp, Tree }
 
 with Fs, Disk, FileInfo, FileControl = FakeDisk.new()
 
 fn side(label: Str) -> Replica {
   make_folder(label)
-  Replica { top: here().subfolder(label), label }
+  Replica {
+    side: if label == "studio" { :left } else { :right },
+    top: here().subfolder(label),
+    label,
+  }
 }
 
 fn look(path: Str) -> Stamp { Stamp.of(side("studio").metadata_of(path)) }
 
 fn copy_over(path: Str, seen: Stamp, occupant: Occupant = :nobody) -> Copied {
-  side("gallery").copy_from(side("studio"), path, seen, occupant, _ => {})
+  staff.with_store((edit store) => {
+    side("gallery").copy_from(side("studio"), path, seen, occupant, edit store, _ => {})
+  })
+}
+
+fn remove(path: Str, deleted: Digest) {
+  staff.with_store((edit store) => side("gallery").remove_file(path, deleted, edit store))
+}
+
+fn scan_gallery() -> Tree {
+  staff.with_store((edit store) => scan.scan(side("gallery"), Clock.now(), edit store))
 }
 
 test "a copy has its source's bytes, mode and time" {
@@ -47,7 +61,7 @@ test "a file that's open for writing is neither replaced nor removed" {
   save("gallery/a", "old")
   _writer = here().open_to_write("gallery/a")
   expect copy_over("a", look("a"), :rival) fails io.Error { reason: :busy, .. }
-  expect side("gallery").remove_file("a", sha256.sha256("old")) fails io.Error { reason: :busy, .. }
+  expect remove("a", sha256.sha256("old")) fails io.Error { reason: :busy, .. }
   expect contents("gallery") == ["a=old"]
 }
 
@@ -84,13 +98,18 @@ MoveDuringSync is Disk {
 test "a file that's moved into a restricted folder while its draft is synced isn't copied" {
   for path in ["studio/d/a", "studio/donors/.restricted"] { save(path, "secret") }
   make_folder("gallery/d")
-  (studio, gallery, seen) = (side("studio"), side("gallery"), look("d/a"))
+  (replicas, seen) = (staff.replicas(), look("d/a"))
+  var store = Store.new(replicas)
   from = each("studio/d/a", "studio/d")
   with Disk = MoveDuringSync { from, is_replaced: each(true, false) } {
-    expect gallery.copy_from(studio, "d/a", seen, :nobody, _ => {}) fails io.Error {
-      reason: :changed,
-      ..,
-    }
+    expect replicas.right.copy_from(
+      replicas.left,
+      "d/a",
+      seen,
+      :nobody,
+      edit store,
+      _ => {},
+    ) fails io.Error { reason: :changed, .. }
   }
 
   expect here().exists("studio/donors/moved") and contents("gallery") == ["d/"]
@@ -107,7 +126,7 @@ test "a restricted folder that took a file's place after the scan isn't moved" {
     ..,
   }
 
-  expect gallery.remove_file("a", old_digest) fails io.Error { reason: :changed, .. }
+  expect remove("a", old_digest) fails io.Error { reason: :changed, .. }
   expect gallery.set_aside("a") fails io.Error { reason: :changed, .. }
   expect contents("gallery") == ["a/.restricted="]
 
@@ -118,7 +137,7 @@ test "a restricted folder that took a file's place after the scan isn't moved" {
 test "nothing is renamed out of, into or along with a folder that was marked after the scan" {
   for path in ["d/e/f/a", "x/b"] { save("gallery/{path}", "old") }
   gallery = side("gallery")
-  seen = scan.scan(gallery, Clock.now()).entry("d/e")
+  seen = scan_gallery().entry("d/e")
   save("gallery/{each("d", "d/e", "d/e/f", "x")}/.restricted", "")
   before = contents("gallery")
   expect gallery.rename("d/e", "x/e", seen) fails io.Error { reason: :changed, .. }
@@ -128,7 +147,7 @@ test "nothing is renamed out of, into or along with a folder that was marked aft
 test "a restricted folder that got a file's name and inode after the scan isn't renamed" {
   save("gallery/a", "old")
   gallery = side("gallery")
-  seen = scan.scan(gallery, Clock.now()).entry("a")
+  seen = scan_gallery().entry("a")
   here().remove("gallery/a")
   save("gallery/a/.restricted", "")
   expect gallery.metadata_of("a").inode == seen.stamp.inode
@@ -139,7 +158,7 @@ test "a restricted folder that got a file's name and inode after the scan isn't 
 test "a file that was replaced after the scan isn't renamed" {
   save("gallery/a", "old")
   gallery = side("gallery")
-  seen = scan.scan(gallery, Clock.now()).entry("a")
+  seen = scan_gallery().entry("a")
   save("gallery/a", "other")
   expect gallery.rename("a", "b", seen) fails io.Error { reason: :changed, .. }
 }
@@ -155,11 +174,11 @@ test "a full disk leaves no part of a copy" {
 test "a file that was edited after the scan isn't removed, and nor is its folder" {
   save("gallery/d/a", "edit")
   gallery = side("gallery")
-  expect gallery.remove_file("d/a", sha256.sha256("old")) fails io.Error { reason: :changed, .. }
+  expect remove("d/a", sha256.sha256("old")) fails io.Error { reason: :changed, .. }
   expect gallery.remove_empty_folder("d") fails io.Error { reason: :changed, .. }
   expect contents("gallery") == ["d/a=edit"]
 
-  gallery.remove_file("d/a", sha256.sha256("edit"))
+  remove("d/a", sha256.sha256("edit"))
   gallery.remove_empty_folder("d")
   expect contents("gallery").is_empty()
 }
@@ -178,9 +197,8 @@ test "a link doesn't keep other paths from being synced, even if the disk can't 
 test "a file that's kept has its whole name or a label, however long the name is" {
   name = "n".repeat(each(1..=255))
   (old_digest, label) = (sha256.sha256("old"), " (conflict from gallery)")
-  gallery = side("gallery")
   save("gallery/{name}", "edit")
-  expect gallery.remove_file(name, old_digest) fails io.Error { reason: :changed, .. }
+  expect remove(name, old_digest) fails io.Error { reason: :changed, .. }
   expect contents("gallery") == ["{name}=edit"]
 
   save("studio/{name}", "new")
@@ -192,7 +210,38 @@ test "a file that's kept has its whole name or a label, however long the name is
 test "a file that a crash left hidden comes back with its whole name or a label" {
   name = "{"n".repeat(each(0..=251))}{each("n", "🎨")}"
   save("gallery/{spares.spare_name(name, [sha256.sha256("old")])}", "edit")
-  _ = scan.scan(side("gallery"), Clock.now())
+  _ = scan_gallery()
   [kept] = contents("gallery") else panic("there's one file")
   expect kept == "{name}=edit" or kept.ends_with(" (conflict from gallery)=edit")
+}
+
+test "a file that a crash left hidden is kept under its whole path, however long the name is" {
+  name = "{"n".repeat(each(0..=251))}🎨"
+  staff.with_store((edit store) => store.prepare(:right, ["d/{name}", "d/other", "e/{name}"]))
+  save("gallery/d/{spares.spare_name(name, [sha256.sha256("old")])}", "old")
+  _ = scan_gallery()
+  expect contents("gallery") == ["d/"] and staff.kept() == ["1 deleted gallery/d/{name}=old"]
+}
+
+test "a file that can't be kept stays, whether or not the disk can swap" {
+  Fs.supports_swaps = each(true, false)
+  save("studio/a", "new")
+  save("gallery/a", "old")
+  staff.with_store((edit store) => store.prepare(:right, [copy each("a", "other")]))
+  file_details.chmod("gallery/.alike/versions", 0o500)
+  (before, old_digest) = (here().stat("gallery/a"), sha256.sha256("old"))
+  expect remove("a", old_digest) fails io.Error { reason: :denied, .. }
+  expect copy_over("a", look("a"), :outdated(old_digest)) fails io.Error { reason: :denied, .. }
+  expect contents("gallery") == ["a=old"] and here().stat("gallery/a") == before
+  expect staff.kept().is_empty()
+}
+
+test "a file that there's no room to copy isn't even hidden" {
+  text = "x".repeat(10_000)
+  save("gallery/a", text)
+  staff.link("gallery/a", "backup/a")
+  before = side("gallery").metadata_of("a")
+  Fs.free_bytes = 5000
+  expect remove("a", sha256.sha256(text)) fails io.Error { reason: :full, .. }
+  expect side("gallery").metadata_of("a").changed == before.changed
 }

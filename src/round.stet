@@ -19,13 +19,14 @@ import ./scan
 import ./sides { Both, Side, both }
 import ./trail { Trail, Whereabouts }
 import ./tree { Entry }
+import ./versions { Store }
 
 // Returns what it had to leave alone. A failure at one path only holds that path.
 pub fn run(replicas: Both<Replica>) -> Holds {
   // Nothing is copied, made or deleted in a folder that either side's scan found restricted.
-  claim before take_step(_, step, _, _, _) {
+  claim before take_step(_, step, _, _, _, _) {
     every side: Side {
-      any scan.scan(scanned, _, _) returned found {
+      any scan.scan(scanned, _, _, _) returned found {
         identical(scanned, replicas.on(side)) and not found.restricts(step.path)
       }
     }
@@ -34,7 +35,7 @@ pub fn run(replicas: Both<Replica>) -> Holds {
   claim before make_folders(_, steps, _, _, _) {
     every step in steps {
       every side: Side {
-        any scan.scan(scanned, _, _) returned found {
+        any scan.scan(scanned, _, _, _) returned found {
           identical(scanned, replicas.on(side)) and not found.restricts(step.path)
         }
       }
@@ -43,7 +44,7 @@ pub fn run(replicas: Both<Replica>) -> Holds {
 
   // Nothing is deleted or overwritten unless both sides' saved records have those very contents, or
   // the journal says that the watcher was copying them.
-  claim before take_step(_, step, _, _, _) {
+  claim before take_step(_, step, _, _, _, _) {
     step.gives_up() is :absent
       or (any journal.load(_, _) returned notes { journal.has_copy_of(notes, step.gives_up()) })
       or every side: Side {
@@ -61,7 +62,9 @@ pub fn run(replicas: Both<Replica>) -> Holds {
   saved = both(side => record.load(replicas.on(side)))
   spec as_loaded = saved
   notes = journal.load(saved, replicas)
-  trees = both(side => scan.scan(replicas.on(side), began, saved.on(side).known_files()))
+  var store = Store.new(replicas)
+  trees =
+    both(side => scan.scan(replicas.on(side), began, edit store, saved.on(side).known_files()))
   spec as_scanned = trees
   matching = both(side => saved.on(side).agreed_with(saved.on(side.other())))
   var recovered = recovery.recover(matching, notes, trees)
@@ -131,10 +134,21 @@ pub fn run(replicas: Both<Replica>) -> Holds {
     }
   }
 
-  take_steps(edit comparison, steps, renamed.trails, edit log, replicas)
+  for side in Side.all {
+    // If this fails, so does each of those steps.
+    store.prepare(side, paths_to_keep(steps, side)) catch _ {}
+  }
+
+  take_steps(edit comparison, steps, renamed.trails, edit log, edit store, replicas)
   for side in Side.all { make_way(edit comparison, side, replicas.on(side)) }
   as_cleanup(() => last.renew(comparison, log, replicas))
   comparison.holds
+}
+
+fn paths_to_keep(steps: [Step], side: Side) -> List<Text> {
+  steps
+    .filter(step => step.side == side and step.action is :remove_file(_) | :copy_file(:outdated(_)))
+    .map(step => copy step.path)
 }
 
 // Holds what can't be compared now, and reads the other files.
@@ -221,9 +235,10 @@ fn take_steps(
   steps: [Step],
   trails: Both<Trail>,
   edit log: Journal,
+  edit store: Store,
   replicas: Both<Replica>,
 ) {
-  claim before take_step(_, step, _, _, _) { steps.has(step) }
+  claim before take_step(_, step, _, _, _, _) { steps.has(step) }
   claim before make_folders(_, rest, _, _, _) {
     every step in rest { steps.has(step) }
   }
@@ -239,7 +254,7 @@ fn take_steps(
       continue
     }
 
-    take_step(edit comparison, step, trails, edit log, replicas) catch e {
+    take_step(edit comparison, step, trails, edit log, edit store, replicas) catch e {
       comparison.holds.add(step.side, step.path, Reason.of(e.reason))
     }
   }
@@ -296,16 +311,17 @@ fn take_step(
   step: Step,
   trails: Both<Trail>,
   edit log: Journal,
+  edit store: Store,
   replicas: Both<Replica>,
 ) {
   // It copies or deletes just what the step says.
-  claim before Replica.copy_from(target, source, path, _, occupant, _) {
+  claim before Replica.copy_from(target, source, path, _, occupant, _, _) {
     is_aimed_at(step, target, path, replicas)
       and identical(source, replicas.on(step.side.other()))
       and step.action == :copy_file(occupant)
   }
 
-  claim before Replica.remove_file(target, path, digest) {
+  claim before Replica.remove_file(target, path, digest, _) {
     is_aimed_at(step, target, path, replicas) and step.action == :remove_file(digest)
   }
 
@@ -320,7 +336,7 @@ fn take_step(
   claim if succeeds
       and step.action is :copy_file(_)
       and (old comparison.trees).on(step.side).entries.is_valid() {
-    any Replica.copy_from(target, _, path, _, _, _) returned copied {
+    any Replica.copy_from(target, _, path, _, _, _, _) returned copied {
       identical(target, replicas.on(step.side))
         and path == step.path
         and comparison.trees.on(step.side).entries.get(path) == copied.entry
@@ -333,7 +349,7 @@ fn take_step(
   match action {
     :copy_file(occupant) => {
       seen = comparison.trees.on(side.other()).entry(path)
-      copied = target.copy_from(source, path, seen.stamp, occupant, made => {
+      copied = target.copy_from(source, path, seen.stamp, occupant, edit store, made => {
         log.note_arrivals(side, [(path, Arrival(key_at(path, trails, log), seen, made))], replicas)
       })
 
@@ -341,7 +357,7 @@ fn take_step(
     }
     :make_folder => written = comparison.trees.on(side).entry(path)  // `make_folders` has made it.
     :set_aside => labeled = target.set_aside(path)
-    :remove_file(digest) => target.remove_file(path, digest)
+    :remove_file(digest) => target.remove_file(path, digest, edit store)
     :remove_folder => {
       // An earlier step may have failed to empty it.
       if not comparison.trees.on(side).below(path).is_empty() {

@@ -274,3 +274,34 @@ test "a hard link to a restricted file carries nothing, even from a folder with 
   catch_up()
   expect contents("gallery") == ["b=new"]
 }
+
+test "what a round deletes or overwrites is kept on that side, and nothing else is" {
+  share(["a", "b", "clash", "d/c", "e"])
+  for (path, text) in [("studio/a", "edit"), ("gallery/clash", "1"), ("studio/clash", "2")] {
+    save(path, text)
+  }
+
+  for path in ["gallery/b", "studio/d", "studio/e"] { delete(path) }
+  save("studio/e/f", "new")
+  expect outcome() == ["a=edit", "clash=2", "clash (conflict from gallery)=1", "e/f=new"]
+  expect staff.kept() == [
+    "1 deleted gallery/e=old",
+    "2 deleted gallery/d/c=old",
+    "3 deleted studio/b=old",
+    "4 replaced gallery/a=old",
+  ]
+}
+
+test "a file that can't be kept is held, and the rest is carried" {
+  share(["a", "b"])
+  save("gallery/.alike/versions", "in the way")
+  delete("studio/a")
+  for name in ["b", "c"] { save("studio/{name}", "new") }
+  held = run_round().all.filter(hold => hold.reason is :failed(_))
+  expect held.map(hold => copy hold.path).has("a") and held.map(hold => copy hold.path).has("b")
+  expect contents("gallery") == ["a=old", "b=old", "c=new"]
+
+  delete("gallery/.alike/versions")
+  expect outcome() == ["b=new", "c=new"]
+  expect staff.kept() == ["1 deleted gallery/a=old", "2 replaced gallery/b=old"]
+}

@@ -167,7 +167,7 @@ test "no work is lost, nothing restricted moves, and the sides end up alike" (
       :move_across(room, place) => witness.watch_move_across(room, place.path(room))
       :watcher_is_cut_short(changes, ending) => {
         here().sync_tree()
-        witness.watch_watcher(() => { _ = cut_short(changes % 50, ending) })
+        witness.watch_watcher(() => { _ = cut_short(changes % 70, ending) })
       }
       :watcher_looks(after_a_pause) => {
         if after_a_pause { _ = tasks.sleep(5s) }
@@ -295,7 +295,7 @@ test "nothing comes back to the one side that works, however its rounds end" (
     second.attempt(room, "{number} second")
     wanted = contents(room.name)
     here().sync_tree()
-    if cut_short(changes % 50, ending) is :garbled_a_move { return }
+    if cut_short(changes % 70, ending) is :garbled_a_move { return }
     expect contents(room.name) == wanted
   }
 

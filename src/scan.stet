@@ -10,6 +10,7 @@ import ./names
 import ./replica { Replica }
 import ./spares
 import ./tree { Entry, Stamp, Tree }
+import ./versions { Store }
 
 pub const settle_time = 1s
 
@@ -17,7 +18,6 @@ pub const settle_time = 1s
 const coarse_settle_time = 3s
 
 type Scan {
-  label: Str,
   began: Moment,
   known: Map<Stamp, Entry>,
   found: Tree = Tree {},
@@ -26,11 +26,16 @@ type Scan {
 }
 
 // `began` is when the round did. Fails only if the top can't be read, or the task is canceled.
-pub fn scan(side: Replica, began: Moment, take known: Map<Stamp, Entry> = Map()) -> Tree {
-  var progress = Scan { label: side.label, began, known }
-  progress.add_folder(side.top, "")
+pub fn scan(
+  side: Replica,
+  began: Moment,
+  edit store: Store,
+  take known: Map<Stamp, Entry> = Map(),
+) -> Tree {
+  var progress = Scan { began, known }
+  progress.add_folder(side.top, "", side, edit store)
   while progress.to_visit.pop() is some(path) {
-    progress.visit(side.top, path) catch e {
+    progress.visit(side, path, edit store) catch e {
       if e.reason is :canceled { fail e }
       progress.found.skipped[path] = Reason.of(e.reason)
     }
@@ -44,12 +49,12 @@ pub fn scan(side: Replica, began: Moment, take known: Map<Stamp, Entry> = Map())
   progress.found
 }
 
-fn Scan.visit(edit self, top: io.Folder, path: Str) {
-  if spares.is_temporary(names.last(path)) { return @skip_reserved(top, path) }
-  @add_folder(top.subfolder(path), path)
+fn Scan.visit(edit self, side: Replica, path: Str, edit store: Store) {
+  if spares.is_temporary(names.last(path)) { return @skip_reserved(side.top, path) }
+  @add_folder(side.top.subfolder(path), path, side, edit store)
 }
 
-fn Scan.add_folder(edit self, folder: io.Folder, path: Str) {
+fn Scan.add_folder(edit self, folder: io.Folder, path: Str, side: Replica, edit store: Store) {
   // A folder that has a marker is noted as restricted, and nothing in it is listed or tidied.
   claim if succeeds
       and any io.Folder.list_names(_, _) returned listing { listing.has(names.marker) } {
@@ -58,7 +63,7 @@ fn Scan.add_folder(edit self, folder: io.Folder, path: Str) {
       and @to_visit == old @to_visit
   }
 
-  claim before spares.tidy(_, _, _) {
+  claim before spares.tidy {
     last io.Folder.list_names returned listing and not listing.has(names.marker)
   }
 
@@ -71,8 +76,8 @@ fn Scan.add_folder(edit self, folder: io.Folder, path: Str) {
 
   leftovers = listing.filter(name => spares.is_leftover(folder, name))
   if not leftovers.is_empty() {
-    for name in leftovers { spares.tidy(folder, name, @label) }
-    return @add_folder(folder, path)
+    for name in leftovers { spares.tidy(folder, name, side, path, edit store) }
+    return @add_folder(folder, path, side, edit store)
   }
 
   // This comes after the listing, so that a change during it leaves the folder unsettled.

@@ -1,22 +1,29 @@
 import file_details
 import system { FakeDisk, FileTime }
 import ./replica { Replica }
+import ./sides
 import ./staff { here, save }
+import ./tree { Tree }
+import ./versions { Store }
 
 with Fs, Disk, FileInfo, FileControl = FakeDisk.new()
 
-fn studio() -> Replica { Replica { top: here(), label: "studio" } }
+fn scan_here() -> Tree {
+  replicas = sides.both(side => Replica { side, top: here(), label: "studio" })
+  var store = Store.new(replicas)
+  scan(replicas.left, Clock.now(), edit store)
+}
 
 test "a scan finds files and folders, but not the record" {
   for path in ["a", "d/e/f", ".hidden", ".alike/record"] { save(path, "x") }
-  found = scan(studio(), Clock.now())
+  found = scan_here()
   expect found.entries.keys() == ["", ".hidden", "a", "d", "d/e", "d/e/f"]
   expect found.skipped.is_empty()
 }
 
 test "a scan learns no name inside a restricted folder" {
   for path in ["d/private/.restricted", "d/private/a", "d/private/e/b"] { save(path, "x") }
-  found = scan(studio(), Clock.now())
+  found = scan_here()
   expect found.entries.keys() == ["", "d"]
   expect found.skipped == Map.of_pairs([("d/private", :restricted)])
 }
@@ -25,8 +32,7 @@ test "a link or an unreadable folder is skipped, and isn't taken for missing" {
   save("d/a", "x")
   file_details.make_symlink("d", "link")
   file_details.chmod("d", 0)
-  expect scan(studio(), Clock.now()).skipped
-    == Map.of_pairs([("link", :special), ("d", :failed(:denied))])
+  expect scan_here().skipped == Map.of_pairs([("link", :special), ("d", :failed(:denied))])
 }
 
 fn settles_in(changed: FileTime, pause: Duration) -> Bool {

@@ -2,14 +2,16 @@
 //
 // Someone may save a file between the last look at it and its removal. So a file is first given a
 // hidden name, where nobody will write to it any more, and is judged there. That spare's name lists
-// the contents that may be thrown away, and ends with the name that it had, so that a later run can
-// finish the job after a crash.
+// the contents that it's expected to have, and ends with the name that it had, so that a later run
+// can finish the job after a crash.
 import codec
 import io
 import sha256 { Sha256 }
 import time
 import ./names
+import ./replica { Replica }
 import ./verdict { Digest }
+import ./versions { Kind, Store }
 
 const draft_prefix = ".alike-draft-"
 const spare_prefix = ".alike-spare-"
@@ -19,8 +21,9 @@ const max_char_bytes = 4
 // A draft is a copy that's still being written. It's never anyone's only one.
 pub fn draft_name() -> Text { draft_prefix + codec.hex(Random.bytes(draft_id_bytes)) }
 
-pub fn spare_name(name: Str, expendable: [Digest]) -> Text {
-  start = "{spare_prefix}{expendable.map(tag).join(".")}-"
+// `expected` is the contents that are being deleted, or else a draft's and then those it replaces.
+pub fn spare_name(name: Str, expected: [Digest]) -> Text {
+  start = "{spare_prefix}{expected.map(tag).join(".")}-"
   start + name.last_bytes(names.max_name_bytes - start.size)
 }
 
@@ -51,30 +54,61 @@ pub fn digest_of(file: io.File, use_chunk: fn([u8]) fails io.Error) -> Digest {
   hash.digest()
 }
 
-// Removes a spare if it holds nobody's work. Otherwise gives it a visible name, and returns that.
-// `known_name` is the name that it had, since a spare's only has room for the end of a long one.
-pub fn dispose(folder: io.Folder, spare: Str, side_label: Str, known_name: Str? = none) -> Text? {
-  claim before io.Folder.remove(_, removed, _) {
-    removed == spare and last is_expendable(_, removed) returned true
+// What a spare turns out to hold.
+type Finding = work | own_draft | outdated(Kind)
+
+// Makes a version of a spare if it holds what was to be deleted or replaced, and removes it if it's
+// only a draft. Otherwise it's someone's work, so this gives it a visible name, and returns that.
+// `path` is the one that it had, though after a crash a long name may not be whole.
+pub fn dispose(
+  folder: io.Folder,
+  spare: Str,
+  owner: Replica,
+  path: Str,
+  edit store: Store,
+  is_whole: Bool = true,
+) -> Text? {
+  claim before Store.keep(_, _, _, kind, _, kept) {
+    kept == spare and last examine(_, spare) returned found and found == :outdated(kind)
   }
 
-  if is_expendable(folder, spare) {
-    folder.remove(spare, durable: false)
-    return none
+  // Nothing of a person's is removed until it has been kept.
+  claim before discard(_, removed) {
+    removed == spare
+      and (last examine(_, spare) returned :own_draft or Store.keep(spare: spare) returned _)
   }
 
-  name = known_name else former_name(spare)
-  is_whole = known_name is not none or spare.size + max_char_bytes <= names.max_name_bytes
-  if is_whole and take_name(folder, spare, name) { return name }
-  set_aside(folder, spare, name, side_label)
+  claim never uses io.Folder.remove except [discard, Store.keep]
+
+  match examine(folder, spare) {
+    :own_draft => discard(folder, spare)
+    :outdated(kind) => {
+      is_copied = store.keep(owner.side, path, kind, folder, spare)
+      if is_copied { discard(folder, spare) }
+    }
+    :work => {
+      name = names.last(path)
+      if is_whole and take_name(folder, spare, name) { return name }
+      return set_aside(folder, spare, name, owner.label)
+    }
+  }
+
+  none
 }
 
-fn is_expendable(folder: io.Folder, spare: Str) -> Bool {
+fn discard(folder: io.Folder, spare: Str) { folder.remove(spare, durable: false) }
+
+fn examine(folder: io.Folder, spare: Str) -> Finding {
   // This is asked before the file is read, so that no write can come after the reading.
-  if folder.stat(spare)?.kind != :file or folder.is_open_for_writing(spare) == true { return false }
-  file = folder.open(spare) catch io.Error { reason: :denied, .. } { return false }
-  (tags, _) = spare.trim_prefix(spare_prefix).cut('-')
-  tags.split('.').has(tag(digest_of(file, _ => {})))
+  if folder.stat(spare)?.kind != :file or folder.is_open_for_writing(spare) == true { return :work }
+  file = folder.open(spare) catch io.Error { reason: :denied, .. } { return :work }
+  found = tag(digest_of(file, _ => {}))
+  match spare.trim_prefix(spare_prefix).cut('-').0.split('.').list() {
+    [deleted] if deleted == found => :outdated(:deleted)
+    [draft, _] if draft == found => :own_draft
+    [_, replaced] if replaced == found => :outdated(:replaced)
+    else => :work
+  }
 }
 
 fn former_name(spare: Str) -> Str {
@@ -109,11 +143,16 @@ pub fn remove_own_file(top: io.Folder, path: Str) {
   top.remove(path, durable: false)
 }
 
-// Deals with a draft or a spare that a crash or a failure left behind.
-pub fn tidy(folder: io.Folder, name: Str, side_label: Str) {
-  if name.starts_with(draft_prefix) {
-    remove_draft(folder, name)
-  } else if dispose(folder, name, side_label) is some(kept) {
+// Deals with a draft or a spare that a crash or a failure left behind in the folder at `path`.
+pub fn tidy(folder: io.Folder, name: Str, owner: Replica, path: Str, edit store: Store) {
+  if name.starts_with(draft_prefix) { return remove_draft(folder, name) }
+  is_whole = name.size + max_char_bytes <= names.max_name_bytes
+  var former = names.join(path, former_name(name))
+  if not is_whole and examine(folder, name) is :outdated(_) {
+    former = store.complete(owner.side, former)
+  }
+
+  if dispose(folder, name, owner, former, edit store, is_whole) is some(kept) {
     Console.line("recovered {folder.name_of(kept)}")
   }
 }

@@ -5,6 +5,7 @@ import tasks
 import time
 import ./holds { Holds }
 import ./names
+import ./record
 import ./replica { Replica }
 import ./round
 import ./sides { Both, both }
@@ -68,8 +69,16 @@ pub fn replicas() -> Both<Replica> {
   both(side => {
     label = if side is :left { "studio" } else { "gallery" }
     make_folder(label)
-    Replica { top: here().subfolder(label), label }
+    Replica { side, top: here().subfolder(label), label }
   })
+}
+
+// Runs `work` with the versions of these folders, as a round does.
+pub fn with_store<R: Owned>(work: fn(edit Store) -> R fails io.Error) -> R {
+  folders = replicas()
+  _ = record.prepare(folders)
+  var store = Store.new(folders)
+  work(edit store)
 }
 
 pub fn run_round() -> Holds {

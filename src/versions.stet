@@ -5,6 +5,7 @@
 import codec
 import file_details
 import io
+import system { Disk }
 import ./ledger { Ledger, Place }
 import ./names
 import ./replica { Replica }
@@ -55,7 +56,6 @@ pub type Store {
   replicas: read Both<Replica>,
   shelves: Both<Shelf?> = Both { left: none, right: none },
   failures: Both<io.Error?> = Both { left: none, right: none },  // to save a ledger
-  unsynced: Set<Side> = Set(),
 }
 
 pub fn Store.new(replicas: Both<Replica>) -> Store { Store { replicas } }
@@ -102,8 +102,27 @@ pub fn Store.prepare(edit self, side: Side, paths: [Text]) {
   }
 }
 
+// Fails if the file at `path` plainly can't be kept. Otherwise it would be hidden and put back, and
+// that would start round after round.
+pub fn Store.check_room(edit self, side: Side, path: Str) {
+  @prepare(side, [copy path])
+  top = @replicas.on(side).top
+  file = file_details.metadata_in(top, path) else return
+  if file.links == 1 and file.device == top.stat(names.versions_folder)?.device { return }
+  if Disk.free_space(top.handle) is :ok(room) and room < file.size { fail top.error(path, :full) }
+}
+
+// Puts back the start of a name that has been cut off, if just one prepared path fits.
+pub fn Store.complete(edit self, side: Side, cut: Str) -> Text {
+  @load(side)
+  fitting = Set.of(@shelf(side).ledger.places.map((_, place) => copy place.path))
+    .filter(path => names.parent(path) == names.parent(cut) and path.ends_with(names.last(cut)))
+
+  if fitting.keys() is [path] { path } else { cut }
+}
+
 // Makes a version of the file that had `path`, and is now the spare in `folder`. Returns whether it
-// had to be copied, so that the spare is still there.
+// had to be copied, so that the spare is still there. If not, the versions folder has to be synced.
 pub fn Store.keep(
   edit self,
   side: Side,
@@ -122,7 +141,6 @@ pub fn Store.keep(
   }
 
   top = @replicas.on(side).top
-  @unsynced.add(side)
   is_copied = move_or_copy(folder, spare, top, version.file()) catch e {
     // After some failures it may be there even so.
     if top.exists(version.file()) catch _ { true } { @shelf(side).add(version) }
@@ -164,9 +182,4 @@ fn move_or_copy(folder: io.Folder, spare: Str, top: io.Folder, to: Str) -> Bool 
   }
 
   true
-}
-
-// Makes the versions that have been kept durable.
-pub fn Store.sync(self) {
-  for side in @unsynced { @replicas.on(side).top.sync(names.versions_folder) }
 }

@@ -7,11 +7,9 @@ import ./staff { here, save }
 with Fs, Disk, FileInfo, FileControl = FakeDisk.new()
 
 fn keep(side: Side, path: Str, kind: Kind = :deleted) -> Bool {
-  replicas = staff.replicas()
-  _ = record.prepare(replicas)
-  var store = Store.new(replicas)
-  replicas.on(side).top
-    .with_parent(path, (folder, name) => store.keep(side, path, kind, folder, name))
+  staff.replicas().on(side).top.with_parent(path, (folder, name) => {
+    staff.with_store((edit store) => store.keep(side, path, kind, folder, name))
+  })
 }
 
 test "versions are numbered in one count for both sides" {

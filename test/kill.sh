@@ -24,4 +24,4 @@ test "$(grep -v ' to gallery$' out)" = "renamed new/x0003 to new/renamed in gall
 deleted new/x0001 in gallery
 copied zoo/by-hand to studio"
 test "$(cat gallery/new/x0002 gallery/new/x0004 | tr '\n' ' ')" = "edit 5 "
-test "$(ls gallery/.alike)" = record
+test "$(ls gallery/.alike | tr '\n' ' ')" = "record versions "
