@@ -1,5 +1,6 @@
 // alike watch FOLDER OTHER
 // alike sync FOLDER OTHER
+// alike history FOLDER OTHER [PATH] [--times]
 //
 // Keeps two folders alike, without discarding anyone's work.
 import cli
@@ -8,6 +9,7 @@ import sockets
 import tasks
 import unix
 import ./folders
+import ./history
 import ./journal
 import ./marks
 import ./names
@@ -26,6 +28,12 @@ import ./watcher
 type Command =
   | watch(folder: cli.File, other: cli.File)  // keep the folders alike until stopped
   | sync(folder: cli.File, other: cli.File)   // make the folders alike, and exit
+  // list the versions that are kept of deleted and replaced files
+  | history(folder: cli.File, other: cli.File, path: Text?, Listing)
+
+data Listing {
+  times: Bool,  // show when each was kept, in UTC
+}
 
 Command is cli.Cli
 
@@ -91,34 +99,44 @@ fn open(left: Path, right: Path) -> Both<Replica> {
   }
 }
 
-// Runs `work` with both folders open and locked. It returns whether it finished.
-fn with_folders(left: Path, right: Path, work: fn(Both<Replica>) -> Bool fails io.Error) -> u8 {
+// Runs `work` with both folders open. It returns the exit code.
+fn with_folders(left: Path, right: Path, work: fn(Both<Replica>) -> u8 fails io.Error) -> u8 {
   replicas = open(left, right)
   if io.is_within(left, right) or io.is_within(right, left) {
     return io.report(cannot_start, "alike: neither folder may be the other, or be inside it")
   }
 
-  _locks = sides.both(side => replicas.on(side).top.lock(0s)) catch e {
-    if e.reason is not :busy { fail e }
-    return io.report(cannot_start, "alike: another alike is using {e.path}")
-  }
-
-  is_finished = work(replicas) catch e {
+  work(replicas) catch e {
     // A signal also makes file calls fail, which isn't worth reporting.
     if not tasks.is_canceled() { Log.line("alike: {e}") }
-    false
+    unfinished
   }
+}
 
-  if is_finished { 0 } else { unfinished }
+// Runs `work` unless something else is running rounds on either folder. It returns whether it
+// finished.
+fn run_rounds(left: Path, right: Path, work: fn(Both<Replica>) -> Bool fails io.Error) -> u8 {
+  with_folders(left, right, replicas => {
+    _locks = sides.both(side => replicas.on(side).top.lock(0s)) catch e {
+      if e.reason is not :busy { return io.report(cannot_start, "alike: {e}") }
+      return io.report(cannot_start, "alike: another alike is using {e.path}")
+    }
+
+    if work(replicas) { 0 } else { unfinished }
+  })
 }
 
 fn run(command: Command) -> u8 {
   match command {
-    :watch(left, right) => with_folders(left.path(), right.path(), replicas => {
+    :watch(left, right) => run_rounds(left.path(), right.path(), replicas => {
       watcher.watch(Both { left: left.path(), right: right.path() }, replicas)
       true
     })
-    :sync(left, right) => with_folders(left.path(), right.path(), once.sync)
+    :sync(left, right) => run_rounds(left.path(), right.path(), once.sync)
+    :history(left, right, path, listing) => with_folders(left.path(), right.path(), replicas => {
+      history.show(replicas, path else "", listing.times)
+      0
+    })
   }
 }
 

@@ -1,0 +1,68 @@
+import time
+import server/scenarios { CommandResult, main_host, run_command, start_command, wait, write_file }
+import ./main as program
+import ./staff
+
+fn alike(command: Str, rest: Str = "") -> CommandResult {
+  run_command("{command} studio gallery {rest}")
+}
+
+// Version 1 is spring/list.txt in gallery, 2 is hours.txt in studio, and 3 is springs in gallery.
+fn with_versions(scene: fn()) {
+  files: [(Str, [u8])] = [
+    ("gallery/hours.txt", "9 to 5\n"),
+    ("studio/spring/list.txt", "Heron\n"),
+    ("studio/springs", ""),
+  ]
+
+  scenarios.run(program.main, autostart: false, files: files, () => {
+    expect alike("history") == CommandResult {}
+    _ = alike("sync")
+    main_host().run_function(() => staff.delete("studio/spring"))
+    write_file("gallery/hours.txt", "10 to 6\n")
+    write_file("studio/springs", "new")
+    _ = alike("sync")
+    scene()
+  })
+}
+
+const lines = [
+  "1 deleted spring/list.txt in gallery, 6 B\n",
+  "2 replaced hours.txt in studio, 7 B\n",
+  "3 replaced springs in gallery, 0 B\n",
+]
+
+test "history lists the versions by number, whichever way round the folders are named"
+    with scenarios {
+  with_versions(() => {
+    stdout = lines.join("")
+    expect alike("history", each("", ".")) == CommandResult { stdout }
+    expect run_command("history gallery studio") == CommandResult { stdout }
+  })
+}
+
+test "history lists only what's at or below a path" with scenarios {
+  with_versions(() => {
+    for path in ["spring", "spring/", "./spring", "spring/list.txt"] {
+      expect alike("history", path) == CommandResult { stdout: lines[0] }
+    }
+
+    for path in ["spr", "list.txt", "spring/list.txt/a"] {
+      expect alike("history", path) == CommandResult {}
+    }
+  })
+}
+
+test "history gives the time of keeping, while the watcher runs" with scenarios {
+  with_versions(() => {
+    _ = start_command("watch studio gallery")
+    morning = time.date(Clock.now() + 24h).start_of_day() + 3h + 4m
+    wait(morning + 4500ms - Clock.now())
+    write_file("studio/hours.txt", "closed\n")
+    wait(1h)
+    expect alike("history", "hours.txt --times").stdout.lines().last()
+      == "4 {time.date(morning)} 03:04:05 replaced hours.txt in gallery, 8 B"
+  })
+}
+
+expect utc(Moment.from_seconds(1_799_420_645) + 999ms) == "2027-01-08 15:04:05"
