@@ -3,12 +3,12 @@ import server/scenarios { CommandResult, main_host, run_command, start_command, 
 import ./main as program
 import ./staff
 
-fn alike(command: Str, rest: Str = "") -> CommandResult {
+pub fn alike(command: Str, rest: Str = "") -> CommandResult {
   run_command("{command} studio gallery {rest}")
 }
 
 // Version 1 is spring/list.txt in gallery, 2 is hours.txt in studio, and 3 is springs in gallery.
-fn with_versions(scene: fn()) {
+pub fn with_versions(scene: fn()) {
   files: [(Str, [u8])] = [
     ("gallery/hours.txt", "9 to 5\n"),
     ("studio/spring/list.txt", "Heron\n"),

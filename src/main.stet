@@ -1,6 +1,7 @@
 // alike watch FOLDER OTHER
 // alike sync FOLDER OTHER
 // alike history FOLDER OTHER [PATH] [--times]
+// alike forget FOLDER OTHER RANGE
 //
 // Keeps two folders alike, without discarding anyone's work.
 import cli
@@ -9,11 +10,13 @@ import sockets
 import tasks
 import unix
 import ./folders
+import ./forget
 import ./history
 import ./journal
 import ./marks
 import ./names
 import ./once
+import ./ranges { Range }
 import ./record
 import ./renames
 import ./replica { Replica }
@@ -30,6 +33,8 @@ type Command =
   | sync(folder: cli.File, other: cli.File)   // make the folders alike, and exit
   // list the versions that are kept of deleted and replaced files
   | history(folder: cli.File, other: cli.File, path: Text?, Listing)
+  // remove a version, or a range such as 3-250, for good
+  | forget(folder: cli.File, other: cli.File, range: Range)
 
 data Listing {
   times: Bool,  // show when each was kept, in UTC
@@ -55,6 +60,8 @@ claim never uses files except [
   marks.clear,
   spares.tidy,
   Store.prepare,
+  Store.remove,
+  Store.finish_removing,
   Replica.copy_from,
   Replica.remove_file,
   Replica.set_aside,
@@ -126,6 +133,8 @@ fn run_rounds(left: Path, right: Path, work: fn(Both<Replica>) -> Bool fails io.
   })
 }
 
+fn report_empty(range: Range) -> u8 { io.report(cannot_start, "alike: there's no version {range}") }
+
 fn run(command: Command) -> u8 {
   match command {
     :watch(left, right) => run_rounds(left.path(), right.path(), replicas => {
@@ -135,6 +144,10 @@ fn run(command: Command) -> u8 {
     :sync(left, right) => run_rounds(left.path(), right.path(), once.sync)
     :history(left, right, path, listing) => with_folders(left.path(), right.path(), replicas => {
       history.show(replicas, path else "", listing.times)
+      0
+    })
+    :forget(left, right, range) => with_folders(left.path(), right.path(), replicas => {
+      forget.forget(replicas, range) catch ranges.Empty(_) { return report_empty(range) }
       0
     })
   }

@@ -10,7 +10,7 @@ import sha256
 import ./journal { Arrival }
 import ./names
 import ./replica { Replica }
-import ./sides { Both, both }
+import ./sides { Both, Side, both }
 import ./spares
 import ./tree { Entry, Stamp }
 import ./verdict { Content, Digest }
@@ -42,6 +42,24 @@ fn Record.is_whole(self) -> Bool {
   @entries.all(
     (path, entry) => not path.is_empty() and (entry.is_folder or entry.digest is not none)
   )
+}
+
+// Waits until nothing else is changing the records or the versions, and keeps it so until the
+// result is dropped. A side that has no record folder has neither.
+pub fn take_turn(replicas: Both<Replica>) -> List<io.Lock> {
+  // They're locked in the same order, whichever way round the sides are named.
+  var folders = List<(io.Stat, io.Folder)>()
+  for side in Side.all {
+    folder = replicas.on(side).top
+        .subfolder(names.record_folder) catch io.Error { reason: :missing, .. } {
+      continue
+    }
+
+    folders.push((folder.stat() else continue, folder))
+  }
+
+  folders.sort_by(((stat, _)) => (stat.device, stat.inode))
+  folders.map(((_, folder)) => folder.lock())
 }
 
 // Gets both records ready to be loaded, and returns their stamps.

@@ -57,6 +57,7 @@ pub fn run(replicas: Both<Replica>) -> Holds {
   // A round only succeeds if it has recorded its work.
   claim if succeeds { Agreement.renew returned _ }
 
+  _turn = record.take_turn(replicas)
   began = Clock.now()
   stamps = record.prepare(replicas)
   saved = both(side => record.load(replicas.on(side)))

@@ -1,13 +1,15 @@
 // Keeps the files that the program deletes or overwrites, each on its own side.
 //
 // A version is a file in that side's versions folder, whose name has its number. One rename puts it
-// there, so there's a version exactly if that has happened, and a failure uses up no number.
+// there, so there's a version exactly if that has happened, and a failure uses up no number. When a
+// side's latest version is removed, an empty file whose name is just that number stands in for it.
 import codec
 import file_details
 import io
 import system { Disk }
 import ./ledger { Ledger, Place }
 import ./names
+import ./ranges { Range }
 import ./replica { Replica }
 import ./sides { Both, Side }
 import ./spares
@@ -34,7 +36,14 @@ fn parse_name(side: Side, name: Str) -> Version? {
 }
 
 // What one side has kept. `ids` finds a place's id, since versions with the same place share one.
-type Shelf { versions: List<Version>, ledger: Ledger, ids: Map<Place, Text>, last_number: Size }
+type Shelf {
+  versions: Set<Version>,
+  ledger: Ledger,
+  ids: Map<Place, Text>,
+  last_number: Size,
+  stand_ins: List<Size>,
+  has_removals: Bool = false,
+}
 
 fn Shelf.load(side: Side, folder: Replica) -> Shelf {
   listing = folder.top.list_names(names.versions_folder) catch io.Error { reason: :missing, .. } {
@@ -42,11 +51,13 @@ fn Shelf.load(side: Side, folder: Replica) -> Shelf {
   }
 
   versions = listing.filter_map(name => parse_name(side, name))
+  stand_ins = listing.filter_map(name => Size.of(try name.parse_digits(10)))
   saved = ledger.load(folder)
   Shelf {
-    last_number: versions.map(version => version.number).max() else 0,
+    last_number: (versions.map(version => version.number) + stand_ins).max() else 0,
+    stand_ins,
     ids: Map.of_pairs(saved.places.map((id, place) => (copy place, copy id))),
-    versions,
+    versions: Set.of(versions),
     ledger: saved,
   }
 }
@@ -81,6 +92,16 @@ pub fn Store.list(edit self) -> List<Listed> {
 
   all.sort_by(listed => (listed.version.number, listed.version.kept))
   all
+}
+
+pub fn Store.list_in(edit self, range: Range) -> List<Listed> {
+  claim if succeeds {
+    every listed in result { range.first <= listed.version.number <= range.last }
+  }
+
+  chosen = @list().filter(listed => range.has(listed.version.number))
+  if chosen.is_empty() { fail ranges.Empty { range } }
+  chosen
 }
 
 // Gets ready to keep the files at these paths. That may take a save, so a batch should share it.
@@ -152,7 +173,7 @@ pub fn Store.keep(
 }
 
 fn Shelf.add(edit self, version: Version) {
-  @versions.push(version)
+  @versions.add(version)
   @last_number = version.number
 }
 
@@ -182,4 +203,40 @@ fn move_or_copy(folder: io.Folder, spare: Str, top: io.Folder, to: Str) -> Bool 
   }
 
   true
+}
+
+// Removes a version that has been listed. That needs no room, so it works on a full disk.
+pub fn Store.remove(edit self, version: Version) {
+  top = @replicas.on(version.side).top
+  edit shelf = @shelf(version.side)
+  if version.number == shelf.last_number {
+    _ = top.open_to_write(stand_in_path(version.number))
+    shelf.stand_ins.push(version.number)
+  }
+
+  spares.remove_own_file(top, version.file())
+  shelf.versions.swap_remove(version)
+  shelf.has_removals = true
+}
+
+fn stand_in_path(number: Int) -> Text { "{names.versions_folder}/{number}" }
+
+// Makes the removals durable, and clears away what only those versions needed.
+pub fn Store.finish_removing(edit self) {
+  for side in Side.all {
+    if @shelves.on(side)?.has_removals != true { continue }
+    folder = @replicas.on(side)
+    edit shelf = @shelf(side)
+    for number in shelf.stand_ins {
+      if number < shelf.last_number { spares.remove_own_file(folder.top, stand_in_path(number)) }
+    }
+
+    folder.top.sync(names.versions_folder)
+    in_use = Set.of(shelf.versions.map(version => copy version.place))
+    shelf.ledger.places.retain((id, _) => in_use.has(id))
+    shelf.ids.retain((_, id) => in_use.has(id))
+
+    // The saved ledger still serves, if there's no room for a new one.
+    shelf.ledger.save(folder) catch io.Error { reason: :full, .. } {}
+  }
 }
