@@ -12,6 +12,6 @@ pub fn forget(replicas: Both<Replica>, range: Range) {
   var store = Store.new(replicas)
   chosen = store.list_in(range)
   for listed in chosen { store.remove(listed.version) }
-  store.finish_removing()
+  for side in Set.of(chosen.map(listed => listed.version.side)) { store.finish_removing(side) }
   for listed in chosen { Console.line("forgot version {listed.version.number}") }
 }

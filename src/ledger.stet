@@ -7,17 +7,44 @@ import ./replica { Replica }
 
 pub data Place { path: Text }
 
-pub data Ledger { places: Map<Text, Place> = Map() }
+// All that a round needs to tell that there's nothing to do, however many versions there are.
+pub data Summary {
+  oldest: Moment? = none,  // No version was kept before this.
+}
+
+pub Summary is Bytes { is_saved = true }
+
+pub data Ledger { summary: Summary = Summary {}, places: Map<Text, Place> = Map() }
 
 pub Ledger is Bytes { is_saved = true }
 
+// The file has the size of the summary, a copy of the summary, and then the whole ledger.
 const ledger_path = "{names.versions_folder}/ledger"
+const header_size = 4
 
 pub fn load(side: Replica) -> Ledger {
   saved = side.top.read(ledger_path) catch io.Error { reason: :missing, .. } { return Ledger {} }
-  if bytes.try_decode<Ledger>(saved) is some(ledger) { return ledger }
+  if saved.le32(0) is some(size)
+      and saved.slice(header_size + size, saved.size) is some(whole)
+      and bytes.try_decode<Ledger>(whole) is some(ledger) {
+    return ledger
+  }
+
   Log.line("alike: {side.label}: the list of versions is damaged")
   Ledger {}
+}
+
+// A damaged summary says that some version is overdue, so that the ledger is saved anew.
+pub fn load_summary(side: Replica) -> Summary {
+  file = side.top.open(ledger_path) catch io.Error { reason: :missing, .. } { return Summary {} }
+  if file.read_exact(0, header_size)?.le32(0) is some(size)
+      and size <= file.size()
+      and file.read_exact(header_size, size) is some(saved)
+      and bytes.try_decode<Summary>(saved) is some(summary) {
+    return summary
+  }
+
+  Summary { oldest: Moment.epoch() }
 }
 
 pub fn Ledger.save(self, side: Replica) {
@@ -26,5 +53,6 @@ pub fn Ledger.save(self, side: Replica) {
     names.versions_folder,
     (above, name) => above.make_folders(name, mode: 0o700),
   )
-  side.top.save(ledger_path, bytes.encode(self))
+  summary = bytes.encode(@summary)
+  side.top.save(ledger_path, concat([u32(summary.size).le_bytes(), summary, bytes.encode(self)]))
 }

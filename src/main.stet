@@ -26,6 +26,7 @@ import ./sides { Both }
 import ./spares
 import ./versions { Store }
 import ./watcher
+import ./upkeep
 
 // Keeps two folders alike. A folder that holds a file named .restricted stays where it is.
 type Command =
@@ -82,6 +83,7 @@ claim never uses folders.make except [round.make_folders, renames.Renames.make]
 claim never uses round.make_folders except [round.run]
 claim never uses round.take_step except [round.run]
 claim never uses Replica.rename except [renames.Renames.make]
+claim never uses Store.remove except [forget.forget, upkeep.drop_expired]
 claim never uses spares.tidy except [scan.Scan.add_folder]
 
 const unfinished = 1

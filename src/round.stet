@@ -19,6 +19,7 @@ import ./scan
 import ./sides { Both, Side, both }
 import ./trail { Trail, Whereabouts }
 import ./tree { Entry }
+import ./upkeep
 import ./versions { Store }
 
 // Returns what it had to leave alone. A failure at one path only holds that path.
@@ -109,6 +110,7 @@ pub fn run(replicas: Both<Replica>) -> Holds {
   }
 
   hold_or_read(edit comparison, renamed.postponed, last.whereabouts, replicas)
+  tend_versions(edit comparison.holds, began, edit store, replicas)
 
   steps = comparison.steps()
   prove every side: Side {
@@ -144,6 +146,17 @@ pub fn run(replicas: Both<Replica>) -> Holds {
   for side in Side.all { make_way(edit comparison, side, replicas.on(side)) }
   as_cleanup(() => last.renew(comparison, log, replicas))
   comparison.holds
+}
+
+// A failure here doesn't stop the round, and the next one tries again.
+fn tend_versions(edit held: Holds, began: Moment, edit store: Store, replicas: Both<Replica>) {
+  claim held.includes(old held)
+
+  for side in Side.all {
+    upkeep.drop_expired(replicas.on(side), began, edit store) catch e {
+      held.add(side, names.versions_folder, Reason.of(e.reason))
+    }
+  }
 }
 
 fn paths_to_keep(steps: [Step], side: Side) -> List<Text> {

@@ -42,7 +42,6 @@ type Shelf {
   ids: Map<Place, Text>,
   last_number: Size,
   stand_ins: List<Size>,
-  has_removals: Bool = false,
 }
 
 fn Shelf.load(side: Side, folder: Replica) -> Shelf {
@@ -62,6 +61,15 @@ fn Shelf.load(side: Side, folder: Replica) -> Shelf {
   }
 }
 
+fn Shelf.save(edit self, folder: Replica) {
+  // Any place may get a version from now on, without another save.
+  now = Clock.now()
+  earliest = @versions.map(version => version.kept).min()
+  is_empty = earliest is none and @ledger.places.is_empty()
+  @ledger.summary.oldest = if is_empty { none } else { min(earliest else now, now) }
+  @ledger.save(folder)
+}
+
 // Both sides' versions. It reads nothing until it's needed.
 pub type Store {
   replicas: read Both<Replica>,
@@ -76,6 +84,11 @@ fn Store.load(edit self, side: Side) {
 }
 
 fn Store.shelf(self, side: Side) -> edit Shelf { @shelves.on(side) else panic("it's loaded first") }
+
+pub fn Store.versions(edit self, side: Side) -> List<Version> {
+  @load(side)
+  @shelf(side).versions.keys()
+}
 
 pub data Listed { version: Version, path: Text }
 
@@ -110,14 +123,15 @@ pub fn Store.prepare(edit self, side: Side, paths: [Text]) {
   if @failures.on(side) is some(earlier) { fail earlier }
   for either in Side.all { @load(either) }
   places = paths.map(path => Place { path })
-  if places.all(place => @shelf(side).ids.has(place)) { return }
   edit shelf = @shelf(side)
+  is_clock_set_back = shelf.ledger.summary.oldest is some(oldest) and Clock.now() < oldest
+  if places.all(place => shelf.ids.has(place)) and not is_clock_set_back { return }
   for place in places {
     id = shelf.ids.get_or_insert_by(place, () => codec.hex(Random.bytes(8)))
     shelf.ledger.places[id] = place
   }
 
-  shelf.ledger.save(@replicas.on(side)) catch e {
+  shelf.save(@replicas.on(side)) catch e {
     @failures.on(side) = e
     fail e
   }
@@ -216,27 +230,24 @@ pub fn Store.remove(edit self, version: Version) {
 
   spares.remove_own_file(top, version.file())
   shelf.versions.swap_remove(version)
-  shelf.has_removals = true
 }
 
 fn stand_in_path(number: Int) -> Text { "{names.versions_folder}/{number}" }
 
-// Makes the removals durable, and clears away what only those versions needed.
-pub fn Store.finish_removing(edit self) {
-  for side in Side.all {
-    if @shelves.on(side)?.has_removals != true { continue }
-    folder = @replicas.on(side)
-    edit shelf = @shelf(side)
-    for number in shelf.stand_ins {
-      if number < shelf.last_number { spares.remove_own_file(folder.top, stand_in_path(number)) }
-    }
-
-    folder.top.sync(names.versions_folder)
-    in_use = Set.of(shelf.versions.map(version => copy version.place))
-    shelf.ledger.places.retain((id, _) => in_use.has(id))
-    shelf.ids.retain((_, id) => in_use.has(id))
-
-    // The saved ledger still serves, if there's no room for a new one.
-    shelf.ledger.save(folder) catch io.Error { reason: :full, .. } {}
+// Makes a side's removals durable, and clears away what none of its versions needs.
+pub fn Store.finish_removing(edit self, side: Side) {
+  @load(side)
+  folder = @replicas.on(side)
+  edit shelf = @shelf(side)
+  for number in shelf.stand_ins {
+    if number < shelf.last_number { spares.remove_own_file(folder.top, stand_in_path(number)) }
   }
+
+  folder.top.sync(names.versions_folder)
+  in_use = Set.of(shelf.versions.map(version => copy version.place))
+  shelf.ledger.places.retain((id, _) => in_use.has(id))
+  shelf.ids.retain((_, id) => in_use.has(id))
+
+  // The saved ledger still serves, if there's no room for a new one.
+  shelf.save(folder) catch io.Error { reason: :full, .. } {}
 }
