@@ -87,11 +87,11 @@ type Sequel = deletes | edits | renames | takes_it_back
 
 test "wherever a round ends, the other side just follows what's done next"
     with FileInfo = Births.new(each(disks.Kind.all)) {
-  set_time_limit(120s)
+  set_time_limit(300s)
   share(["a", "d/b", "d/c"])
   rename("studio/d", "studio/past/e")
   for path in ["a", "past/e/b", "past/e/new/x"] { save("studio/{path}", "first") }
-  if cut_short_anywhere(110) is :garbled_a_move { return }
+  if cut_short_anywhere(125) is :garbled_a_move { return }
   match each(Sequel.all) {
     :deletes => for path in ["a", "past"] { delete("studio/{path}") }
     :edits => for path in ["a", "past/e/b", "past/e/new/x"] { save("studio/{path}", "second") }
@@ -117,7 +117,7 @@ test "wherever a round ends, an edit that followed a rename can be edited again"
   (mover, editor) = each(("studio", "gallery"), ("gallery", "studio"))
   rename("{mover}/d/a", "{mover}/b")
   staff.write_in_place("{editor}/d/a", "first")
-  if cut_short_anywhere() is :garbled_a_move { return }
+  if cut_short_anywhere(85) is :garbled_a_move { return }
   staff.write_in_place("{editor}/{if here().exists("{editor}/b") { "b" } else { "d/a" }}", "second")
   expect outcome() == ["b=second", "d/"]
 }

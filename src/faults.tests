@@ -230,7 +230,7 @@ test "an edit follows its folder, if that's moved to where a slow scan has alrea
 
 test "edits follow whatever is moved, wherever it goes, at any moment of a slow round"
     with scenarios {
-  set_time_limit(120s)
+  set_time_limit(300s)
   files = ["a/show/list", "z/b"]
   from = each("a", "a/show", "a/show/list", "z", "z/b")
   to = each("moved", "a/moved", "z/moved")

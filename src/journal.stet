@@ -63,6 +63,9 @@ fn key_in(folder_key: Str, name: Str, tag: Str) -> Text {
 // Returns the name in the last part of a key.
 pub fn name_in(key: Str) -> Str { names.last(key).cut(tag_start).0 }
 
+// Returns the path that a key stands for, if nothing has been renamed.
+pub fn path_in(key: Str) -> Text { key.split('/').map(name_in).join("/") }
+
 // Returns the notes that count, a round at a time. A round makes its renames before its copies.
 pub fn load(saved: Both<Record>, replicas: Both<Replica>) -> List<Noted> {
   var all = List<Noted>()
@@ -72,7 +75,7 @@ pub fn load(saved: Both<Record>, replicas: Both<Replica>) -> List<Noted> {
     }
   }
 
-  for round in saved.left.open_rounds.filter(round => saved.right.open_rounds.has(round)) {
+  for round in rounds_in(saved) {
     start = all.size
     for side in Side.all {
       path = file_prefix + round
@@ -87,6 +90,10 @@ pub fn load(saved: Both<Record>, replicas: Both<Replica>) -> List<Noted> {
   }
 
   all
+}
+
+fn rounds_in(saved: Both<Record>) -> List<Text> {
+  saved.left.open_rounds.filter(round => saved.right.open_rounds.has(round))
 }
 
 const header_size = 8
@@ -209,11 +216,20 @@ fn Journal.write(edit self, side: Side, notes: [Note], replicas: Both<Replica>) 
   }
 }
 
-fn Journal.open(edit self, side: Side, replicas: Both<Replica>) {
-  for either in Side.all {
-    if not @saved.on(either).open_rounds.has(@round) { @save(either, replicas.on(either)) }
+// Makes sure that both records name this round, and returns its id.
+pub fn Journal.open_round(edit self, replicas: Both<Replica>) -> Text {
+  for side in Side.all {
+    if not @saved.on(side).open_rounds.has(@round) { @save(side, replicas.on(side)) }
   }
 
+  @round
+}
+
+// The rounds that have yet to be recorded. The keys have meant the same in all of them.
+pub fn Journal.open_rounds(self) -> List<Text> { rounds_in(@saved) }
+
+fn Journal.open(edit self, side: Side, replicas: Both<Replica>) {
+  _ = @open_round(replicas)
   @files.on(side) = replicas.on(side).top.open_appender(file_prefix + @round)
 }
 

@@ -2,6 +2,7 @@
 // of a place here. The ledger is saved whole, and a place is in it before any version names it.
 import bytes { Bytes }
 import io
+import ./moves { Moves }
 import ./names
 import ./replica { Replica }
 
@@ -9,12 +10,17 @@ pub data Place { path: Text }
 
 // All that a round needs to tell that there's nothing to do, however many versions there are.
 pub data Summary {
-  oldest: Moment? = none,  // No version was kept before this.
+  oldest: Moment? = none,     // No version was kept before this.
+  followed_in: Text? = none,  // the round in which the paths last followed renames
 }
 
 pub Summary is Bytes { is_saved = true }
 
-pub data Ledger { summary: Summary = Summary {}, places: Map<Text, Place> = Map() }
+pub data Ledger {
+  summary: Summary = Summary {},
+  places: Map<Text, Place> = Map(),
+  followed: Moves = Moves {},  // from the journal's keys to the paths here, as of that round
+}
 
 pub Ledger is Bytes { is_saved = true }
 
@@ -22,8 +28,9 @@ pub Ledger is Bytes { is_saved = true }
 const ledger_path = "{names.versions_folder}/ledger"
 const header_size = 4
 
-pub fn load(side: Replica) -> Ledger {
-  saved = side.top.read(ledger_path) catch io.Error { reason: :missing, .. } { return Ledger {} }
+// Returns none if the side has never kept anything.
+pub fn load(side: Replica) -> Ledger? {
+  saved = side.top.read(ledger_path) catch io.Error { reason: :missing, .. } { return none }
   if saved.le32(0) is some(size)
       and saved.slice(header_size + size, saved.size) is some(whole)
       and bytes.try_decode<Ledger>(whole) is some(ledger) {

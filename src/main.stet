@@ -61,6 +61,7 @@ claim never uses files except [
   marks.clear,
   spares.tidy,
   Store.prepare,
+  Store.revise,
   Store.remove,
   Store.finish_removing,
   Replica.copy_from,

@@ -3,6 +3,7 @@
 // A round never asks who made a change, only whether contents differ from the record. That's how
 // echoes are recognized: the watcher's own writes are in the record before it looks again, or if
 // the round was cut off, in the journal.
+import io
 import tasks
 import ./agreement { Agreement }
 import ./folders { Wanted }
@@ -109,8 +110,14 @@ pub fn run(replicas: Both<Replica>) -> Holds {
     )
   }
 
+  tend_versions(
+    edit comparison.holds,
+    side => upkeep.drop_expired(replicas.on(side), began, edit store),
+  )
+
+  // If this fails, the round isn't recorded, so the next one finds those renames in the journal.
+  upkeep.follow_renames(last.whereabouts, edit log, edit store, replicas)
   hold_or_read(edit comparison, renamed.postponed, last.whereabouts, replicas)
-  tend_versions(edit comparison.holds, began, edit store, replicas)
 
   steps = comparison.steps()
   prove every side: Side {
@@ -149,13 +156,11 @@ pub fn run(replicas: Both<Replica>) -> Holds {
 }
 
 // A failure here doesn't stop the round, and the next one tries again.
-fn tend_versions(edit held: Holds, began: Moment, edit store: Store, replicas: Both<Replica>) {
+fn tend_versions(edit held: Holds, work: fn(Side) fails io.Error) {
   claim held.includes(old held)
 
   for side in Side.all {
-    upkeep.drop_expired(replicas.on(side), began, edit store) catch e {
-      held.add(side, names.versions_folder, Reason.of(e.reason))
-    }
+    work(side) catch e { held.add(side, names.versions_folder, Reason.of(e.reason)) }
   }
 }
 

@@ -1,7 +1,12 @@
 // What a round does about the versions that a side has already. Most rounds have nothing to do, and
 // read only the ledger's summary.
+import ./journal { Journal }
 import ./ledger
+import ./moves { Moves }
+import ./names
 import ./replica { Replica }
+import ./sides { Both, Side }
+import ./trail { Whereabouts }
 import ./versions { Store }
 
 const lifetime = 30 * 24h
@@ -16,4 +21,53 @@ pub fn drop_expired(side: Replica, now: Moment, edit store: Store) {
 
     store.finish_removing(side.side)
   }
+}
+
+// A thing that the sides have agreed on, with its key in the journal, and the path that a side's
+// versions know it by.
+data Known { key: Text, path: Text, thing: read Whereabouts }
+
+// Gives versions the paths that their files and folders have, now that the renames are carried.
+//
+// A cut-off round may or may not have got this far, and following a rename twice can go wrong. So
+// the ledger says what it has followed, which counts until the records are renewed.
+pub fn follow_renames(
+  whereabouts: Map<Text, Whereabouts>,
+  edit log: Journal,
+  edit store: Store,
+  replicas: Both<Replica>,
+) {
+  open = log.open_rounds()
+  if open.is_empty() and whereabouts.all((origin, thing) => thing.path == origin) { return }
+  for side in Side.all {
+    is_partway = ledger.load_summary(replicas.on(side)).followed_in is some(last) and open.has(last)
+    followed = if is_partway { store.followed(side) } else { Moves {} }
+    var all = List<Known>()
+    for origin, thing in whereabouts {
+      key = log.key_of(origin)
+      all.push(Known { path: journal.path_in(followed.apply(key)), key, thing })
+    }
+
+    renames =
+      Moves.of(all.filter(is_to_follow).map(known => (copy known.path, copy known.thing.path)))
+    if renames.targets.is_empty() { continue }
+
+    // A power cut mustn't undo a rename that the versions have followed.
+    folders = renames.targets.map((was, _) => renames.apply(names.parent(was)))
+      + renames.targets.map((_, now) => copy names.parent(now))
+
+    replicas.on(side).sync_with_ancestors(folders)
+    round = log.open_round(replicas)
+    store.revise(side, (edit saved) => {
+      for _, edit place in saved.places { place.path = renames.apply(place.path) }
+      saved.followed = Moves.of(all.map(known => (copy known.key, renames.apply(known.path))))
+      saved.summary.followed_in = round
+    })
+  }
+}
+
+// A rename that has been followed isn't undone because one side has since lost the thing.
+fn is_to_follow(known: Known) -> Bool {
+  Whereabouts { path, places } = known.thing
+  (places.left == path and places.right == path) or known.path == journal.path_in(known.key)
 }

@@ -1,9 +1,11 @@
 import file_details
 import system { FakeDisk, FakeLog }
 import tasks
+import ./crashes { cut_short_anywhere }
+import ./disks { Births }
 import ./holds { Hold }
 import ./round
-import ./staff { catch_up, delete, here, kept, outcome, run_round, save, share }
+import ./staff { catch_up, delete, here, kept, outcome, rename, run_round, save, share }
 
 with Fs, Disk, FileInfo, FileControl = FakeDisk.new(), Log = FakeLog.new()
 
@@ -64,4 +66,80 @@ test "an idle round doesn't look at the versions" {
   for _ in 0..2 { catch_up() }
   file_details.chmod("gallery/.alike/versions", 0o100)  // Now they can't be listed.
   expect run_round().all.is_empty() and here().exists("gallery/a")
+}
+
+// Gives each side a version of each of these files, which holds its path.
+fn share_with_versions(paths: [Str]) {
+  for turn, side in ["studio", "gallery", "studio"] {
+    for path in paths { save("{side}/{path}", "{turn} {path}") }
+    catch_up()
+  }
+}
+
+// Lists where the versions were and are, as "d/a>e/a". Both sides have to say the same.
+fn journeys() -> List<Text> {
+  sides = ["studio", "gallery"].map(side => Set.of(kept().filter_map(line => {
+    (path, some(text)) = (try line.cut_text(" {side}/").1).cut('=') else return none
+    "{try text.cut(' ').1}>{path}"
+  })))
+
+  expect sides[0] == sides[1]
+  sides[0].keys().sorted()
+}
+
+test "both sides' versions at or below a renamed path take the new one" {
+  share_with_versions(["a", "d/b", "d/gone/c", "dd"])
+  delete("studio/d/gone")
+  catch_up()
+  mover = each("studio", "gallery")
+  rename("{mover}/a", "{mover}/z")
+  rename("{mover}/d", "{mover}/past/e")
+  catch_up()
+  expect journeys() == ["a>z", "d/b>past/e/b", "d/gone/c>past/e/gone/c", "dd>dd"]
+}
+
+test "versions follow a file and its folder that are renamed on different sides" {
+  share_with_versions(["d/a", "d/b"])
+  (one, other) = each(("studio", "gallery"), ("gallery", "studio"))
+  rename("{one}/d", "{one}/e")
+  rename("{other}/d/a", "{other}/d/x")
+  catch_up()
+  expect journeys() == ["d/a>e/x", "d/b>e/b"]
+}
+
+test "versions stay put for a rename that isn't carried as one" {
+  share_with_versions(["a", "b"])
+  for (from, to) in [
+    ("studio/a", "studio/x"),
+    ("gallery/a", "gallery/y"),
+    ("studio/b", "studio/z"),
+  ] {
+    rename(from, to)
+  }
+
+  delete("gallery/b")
+  catch_up()
+  expect journeys() == ["a>a", "b>b"]
+}
+
+// Following these twice would take a's versions to c.
+test "wherever a round ends, versions follow each rename once"
+    with FileInfo = Births.new(:with_births) {
+  set_time_limit(120s)
+  for path in ["a/f", "b/f"] { share_with_versions([path]) }  // So their times of creation differ.
+  movers = each("studio", "studio gallery").words().list()
+  for side in movers {
+    rename("{side}/b", "{side}/c")
+    rename("{side}/a", "{side}/b")
+  }
+
+  save("studio/b/f", "edit")
+  if cut_short_anywhere(110) is :garbled_a_move { return }
+  last = each("b", "a", "x")
+  for side in movers {
+    if last != "b" { rename("{side}/b", "{side}/{last}") }
+  }
+
+  catch_up()
+  expect journeys() == ["a/f>{last}/f", "b/f>c/f"]
 }

@@ -8,6 +8,7 @@ import file_details
 import io
 import system { Disk }
 import ./ledger { Ledger, Place }
+import ./moves { Moves }
 import ./names
 import ./ranges { Range }
 import ./replica { Replica }
@@ -39,6 +40,7 @@ fn parse_name(side: Side, name: Str) -> Version? {
 type Shelf {
   versions: Set<Version>,
   ledger: Ledger,
+  is_on_disk: Bool,
   ids: Map<Place, Text>,
   last_number: Size,
   stand_ins: List<Size>,
@@ -55,10 +57,15 @@ fn Shelf.load(side: Side, folder: Replica) -> Shelf {
   Shelf {
     last_number: (versions.map(version => version.number) + stand_ins).max() else 0,
     stand_ins,
-    ids: Map.of_pairs(saved.places.map((id, place) => (copy place, copy id))),
+    ids: ids_in(saved else Ledger {}),
+    is_on_disk: saved is not none,
     versions: Set.of(versions),
-    ledger: saved,
+    ledger: saved else Ledger {},
   }
+}
+
+fn ids_in(saved: Ledger) -> Map<Place, Text> {
+  Map.of_pairs(saved.places.map((id, place) => (copy place, copy id)))
 }
 
 fn Shelf.save(edit self, folder: Replica) {
@@ -68,6 +75,7 @@ fn Shelf.save(edit self, folder: Replica) {
   is_empty = earliest is none and @ledger.places.is_empty()
   @ledger.summary.oldest = if is_empty { none } else { min(earliest else now, now) }
   @ledger.save(folder)
+  @is_on_disk = true
 }
 
 // Both sides' versions. It reads nothing until it's needed.
@@ -131,10 +139,30 @@ pub fn Store.prepare(edit self, side: Side, paths: [Text]) {
     shelf.ledger.places[id] = place
   }
 
-  shelf.save(@replicas.on(side)) catch e {
+  @save(side)
+}
+
+// After a failure, that side keeps nothing more, since its ledger isn't the one on disk.
+fn Store.save(edit self, side: Side) {
+  folder = @replicas.on(side)
+  @shelf(side).save(folder) catch e {
     @failures.on(side) = e
     fail e
   }
+}
+
+pub fn Store.followed(edit self, side: Side) -> Moves {
+  @load(side)
+  @shelf(side).ledger.followed
+}
+
+// Changes a side's ledger. If it has none yet, the change is saved if it comes to need one.
+pub fn Store.revise(edit self, side: Side, change: fn(edit Ledger)) {
+  @load(side)
+  edit shelf = @shelf(side)
+  change(edit shelf.ledger)
+  shelf.ids = ids_in(shelf.ledger)
+  if shelf.is_on_disk { @save(side) }
 }
 
 // Fails if the file at `path` plainly can't be kept. Otherwise it would be hidden and put back, and
