@@ -16,7 +16,10 @@ pub fn show(replicas: Both<Replica>, within: Str, with_times: Bool) {
     side = replicas.on(version.side)
     contents = side.top.stat(version.file()) else continue  // It has just been removed.
     when = system.unquoted_line(if with_times { " {utc(version.kept)}" } else { "" })
-    Console.line("{version.number}{when} {version.kind} {path} in {side.label}, {contents.size} B")
+    var line: LogLine =
+      "{version.number}{when} {version.kind} {path} in {side.label}, {contents.size} B"
+    if listed.is_restricted { line.add(", restricted") }
+    Console.line(line)
   }
 }
 

@@ -65,4 +65,16 @@ test "history gives the time of keeping, while the watcher runs" with scenarios 
   })
 }
 
+test "history says which versions are restricted, whichever way round the rounds name the folders"
+    with scenarios {
+  with_versions(() => {
+    write_file("studio/spring/.restricted", "")
+    for sides in ["studio gallery", "gallery studio"] {
+      _ = run_command("sync {sides}")
+      expect alike("history").stdout
+        == "1 deleted spring/list.txt in gallery, 6 B, restricted\n{lines[1]}{lines[2]}"
+    }
+  })
+}
+
 expect utc(Moment.from_seconds(1_799_420_645) + 999ms) == "2027-01-08 15:04:05"

@@ -5,13 +5,17 @@ import io
 import ./moves { Moves }
 import ./names
 import ./replica { Replica }
+import ./seals { Seals }
 
-pub data Place { path: Text }
+// A version is restricted if its place has any seal.
+pub data Place { path: Text, seals: List<Int> = [] }
 
 // All that a round needs to tell that there's nothing to do, however many versions there are.
 pub data Summary {
   oldest: Moment? = none,     // No version was kept before this.
   followed_in: Text? = none,  // the round in which the paths last followed renames
+  seals: Seals = Seals {},
+  needs_resealing: Bool = false,  // A path may have moved into a restricted folder.
 }
 
 pub Summary is Bytes { is_saved = true }
@@ -62,4 +66,17 @@ pub fn Ledger.save(self, side: Replica) {
   )
   summary = bytes.encode(@summary)
   side.top.save(ledger_path, concat([u32(summary.size).le_bytes(), summary, bytes.encode(self)]))
+}
+
+// Gives each place the seals of the restricted folders that it's in, and takes off those that
+// `next` has lifted.
+pub fn Ledger.reseal(edit self, next: Seals) {
+  cover = next.cover()
+  for _, edit place in @places {
+    place.seals.retain(id => next.folders.has(id))
+    for id in cover.over(place.path) { place.seals.push_unique(id) }
+  }
+
+  @summary.seals = next
+  @summary.needs_resealing = false
 }

@@ -118,6 +118,10 @@ pub fn run(replicas: Both<Replica>) -> Holds {
   // If this fails, the round isn't recorded, so the next one finds those renames in the journal.
   upkeep.follow_renames(last.whereabouts, edit log, edit store, replicas)
   hold_or_read(edit comparison, renamed.postponed, last.whereabouts, replicas)
+  unready = comparison.holds
+  tend_versions(edit comparison.holds, side => {
+    upkeep.review_seals(replicas.on(side), comparison.trees, unready, edit store)
+  })
 
   steps = comparison.steps()
   prove every side: Side {

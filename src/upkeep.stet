@@ -1,5 +1,6 @@
 // What a round does about the versions that a side has already. Most rounds have nothing to do, and
 // read only the ledger's summary.
+import ./holds { Holds }
 import ./journal { Journal }
 import ./ledger
 import ./moves { Moves }
@@ -7,6 +8,7 @@ import ./names
 import ./replica { Replica }
 import ./sides { Both, Side }
 import ./trail { Whereabouts }
+import ./tree { Tree }
 import ./versions { Store }
 
 const lifetime = 30 * 24h
@@ -20,6 +22,17 @@ pub fn drop_expired(side: Replica, now: Moment, edit store: Store) {
     }
 
     store.finish_removing(side.side)
+  }
+}
+
+// Restricts the versions that are in restricted folders, and frees those of folders that are shared
+// again.
+pub fn review_seals(side: Replica, trees: Both<Tree>, holds: Holds, edit store: Store) {
+  ledger.Summary { seals, needs_resealing, .. } = ledger.load_summary(side)
+  if needs_resealing or seals.after(side.side, trees, holds) != seals {
+    store.revise(side.side, (edit saved) => {
+      saved.reseal(saved.summary.seals.after(side.side, trees, holds))
+    })
   }
 }
 
@@ -62,6 +75,7 @@ pub fn follow_renames(
       for _, edit place in saved.places { place.path = renames.apply(place.path) }
       saved.followed = Moves.of(all.map(known => (copy known.key, renames.apply(known.path))))
       saved.summary.followed_in = round
+      saved.summary.needs_resealing = not saved.summary.seals.folders.is_empty()
     })
   }
 }

@@ -5,7 +5,7 @@ import ./crashes { cut_short_anywhere }
 import ./disks { Births }
 import ./holds { Hold }
 import ./round
-import ./staff { catch_up, delete, here, kept, outcome, rename, run_round, save, share }
+import ./staff { catch_up, delete, kept, outcome, rename, run_round, save, share }
 
 with Fs, Disk, FileInfo, FileControl = FakeDisk.new(), Log = FakeLog.new()
 
@@ -61,11 +61,11 @@ test "a version that can't be dropped is reported, and the rest is carried" {
 }
 
 test "an idle round doesn't look at the versions" {
-  share(["a", "d/b"])
+  share(["a", "d/b", "loans/.restricted"])
   delete("studio/d")
-  for _ in 0..2 { catch_up() }
+  catch_up()
   file_details.chmod("gallery/.alike/versions", 0o100)  // Now they can't be listed.
-  expect run_round().all.is_empty() and here().exists("gallery/a")
+  expect run_round().all.keys() == [Hold { side: :left, path: "loans", reason: :restricted }]
 }
 
 // Gives each side a version of each of these files, which holds its path.

@@ -12,6 +12,7 @@ import ./moves { Moves }
 import ./names
 import ./ranges { Range }
 import ./replica { Replica }
+import ./seals { Cover }
 import ./sides { Both, Side }
 import ./spares
 
@@ -42,6 +43,7 @@ type Shelf {
   ledger: Ledger,
   is_on_disk: Bool,
   ids: Map<Place, Text>,
+  cover: Cover,
   last_number: Size,
   stand_ins: List<Size>,
 }
@@ -53,16 +55,21 @@ fn Shelf.load(side: Side, folder: Replica) -> Shelf {
 
   versions = listing.filter_map(name => parse_name(side, name))
   stand_ins = listing.filter_map(name => Size.of(try name.parse_digits(10)))
-  saved = ledger.load(folder)
+  found = ledger.load(folder)
+  saved = found else Ledger {}
   Shelf {
     last_number: (versions.map(version => version.number) + stand_ins).max() else 0,
-    stand_ins,
-    ids: ids_in(saved else Ledger {}),
-    is_on_disk: saved is not none,
     versions: Set.of(versions),
-    ledger: saved else Ledger {},
+    stand_ins,
+    ids: ids_in(saved),
+    cover: saved.summary.seals.cover(),
+    ledger: saved,
+    is_on_disk: found is not none,
   }
 }
+
+// Where a file at this path belongs, if it's kept now.
+fn Shelf.place_for(self, path: Str) -> Place { Place { path, seals: @cover.over(path) } }
 
 fn ids_in(saved: Ledger) -> Map<Place, Text> {
   Map.of_pairs(saved.places.map((id, place) => (copy place, copy id)))
@@ -98,7 +105,7 @@ pub fn Store.versions(edit self, side: Side) -> List<Version> {
   @shelf(side).versions.keys()
 }
 
-pub data Listed { version: Version, path: Text }
+pub data Listed { version: Version, path: Text, is_restricted: Bool }
 
 // Returns both sides' versions, oldest first.
 pub fn Store.list(edit self) -> List<Listed> {
@@ -106,8 +113,10 @@ pub fn Store.list(edit self) -> List<Listed> {
   for side in Side.all {
     @load(side)
     for version in @shelf(side).versions {
-      place = @shelf(side).ledger.places.get(version.place)
-      all.push(Listed { version, path: place?.path else "unknown" })
+      // If the ledger has been damaged, nothing says that the version is free.
+      place: read Place? = @shelf(side).ledger.places.get(version.place)
+      is_restricted = place?.seals.is_empty() != true
+      all.push(Listed { version, path: place?.path else "unknown", is_restricted })
     }
   }
 
@@ -130,8 +139,8 @@ pub fn Store.prepare(edit self, side: Side, paths: [Text]) {
   if paths.is_empty() { return }
   if @failures.on(side) is some(earlier) { fail earlier }
   for either in Side.all { @load(either) }
-  places = paths.map(path => Place { path })
   edit shelf = @shelf(side)
+  places = paths.map(path => shelf.place_for(path))
   is_clock_set_back = shelf.ledger.summary.oldest is some(oldest) and Clock.now() < oldest
   if places.all(place => shelf.ids.has(place)) and not is_clock_set_back { return }
   for place in places {
@@ -161,7 +170,7 @@ pub fn Store.revise(edit self, side: Side, change: fn(edit Ledger)) {
   @load(side)
   edit shelf = @shelf(side)
   change(edit shelf.ledger)
-  shelf.ids = ids_in(shelf.ledger)
+  (shelf.ids, shelf.cover) = (ids_in(shelf.ledger), shelf.ledger.summary.seals.cover())
   if shelf.is_on_disk { @save(side) }
 }
 
@@ -200,7 +209,7 @@ pub fn Store.keep(
     number: max(@shelf(:left).last_number, @shelf(:right).last_number) + 1,
     kind,
     kept: Clock.now(),
-    place: @shelf(side).ids[Place { path }],
+    place: @shelf(side).ids[@shelf(side).place_for(path)],
   }
 
   top = @replicas.on(side).top
@@ -275,6 +284,8 @@ pub fn Store.finish_removing(edit self, side: Side) {
   in_use = Set.of(shelf.versions.map(version => copy version.place))
   shelf.ledger.places.retain((id, _) => in_use.has(id))
   shelf.ids.retain((_, id) => in_use.has(id))
+  seals_in_use = Set.of(shelf.ledger.places.values().flat_map(place => copy place.seals))
+  shelf.ledger.summary.seals.prune(seals_in_use)
 
   // The saved ledger still serves, if there's no room for a new one.
   shelf.save(folder) catch io.Error { reason: :full, .. } {}
