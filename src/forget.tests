@@ -24,9 +24,10 @@ test "forget removes a version or a range, and leaves nothing of them" with scen
 
 test "a range that's malformed or empty changes nothing" with scenarios {
   with_versions(() => {
+    command = each("forget", "restore")
     changes = main_host().edit_disk(disk => disk.changes_tried)
     for range in ["", "0", "4", "4-9", "3-1", "-3", "3-", "+3", "1-2-3", "1,2", "1.0", "x"] {
-      ran = alike("forget", range)
+      ran = alike(command, range)
       expect ran.exit_code == 2 and ran.stdout == "" and ran.stderr != ""
     }
 

@@ -1,6 +1,7 @@
 // alike watch FOLDER OTHER
 // alike sync FOLDER OTHER
 // alike history FOLDER OTHER [PATH] [--times]
+// alike restore FOLDER OTHER RANGE
 // alike forget FOLDER OTHER RANGE
 //
 // Keeps two folders alike, without discarding anyone's work.
@@ -20,6 +21,7 @@ import ./ranges { Range }
 import ./record
 import ./renames
 import ./replica { Replica }
+import ./restore
 import ./round
 import ./scan
 import ./sides { Both }
@@ -34,6 +36,8 @@ type Command =
   | sync(folder: cli.File, other: cli.File)   // make the folders alike, and exit
   // list the versions that are kept of deleted and replaced files
   | history(folder: cli.File, other: cli.File, path: Text?, Listing)
+  // put back a version, or a range such as 3-250
+  | restore(folder: cli.File, other: cli.File, range: Range)
   // remove a version, or a range such as 3-250, for good
   | forget(folder: cli.File, other: cli.File, range: Range)
 
@@ -65,6 +69,7 @@ claim never uses files except [
   Store.remove,
   Store.finish_removing,
   Replica.copy_from,
+  Replica.restore,
   Replica.remove_file,
   Replica.set_aside,
   Replica.draft_folder,
@@ -84,6 +89,7 @@ claim never uses folders.make except [round.make_folders, renames.Renames.make]
 claim never uses round.make_folders except [round.run]
 claim never uses round.take_step except [round.run]
 claim never uses Replica.rename except [renames.Renames.make]
+claim never uses Replica.restore except [restore.restore_one]
 claim never uses Store.remove except [forget.forget, upkeep.drop_expired]
 claim never uses spares.tidy except [scan.Scan.add_folder]
 
@@ -148,6 +154,13 @@ fn run(command: Command) -> u8 {
     :history(left, right, path, listing) => with_folders(left.path(), right.path(), replicas => {
       history.show(replicas, path else "", listing.times)
       0
+    })
+    :restore(left, right, range) => with_folders(left.path(), right.path(), replicas => {
+      is_complete = restore.restore(replicas, range) catch ranges.Empty(_) {
+        return report_empty(range)
+      }
+
+      if is_complete { 0 } else { unfinished }
     })
     :forget(left, right, range) => with_folders(left.path(), right.path(), replicas => {
       forget.forget(replicas, range) catch ranges.Empty(_) { return report_empty(range) }

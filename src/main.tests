@@ -206,3 +206,75 @@ test "a top folder gets no marker" with scenarios {
     expect sync() == CommandResult { stdout: "restricted: gallery\n" }
   })
 }
+
+test "versions are kept, restricted, restored and forgotten" with scenarios {
+  files: [(Str, [u8])] = [
+    ("studio/hours.txt", "9 to 5\n"),
+    ("gallery/loans/terms.txt", "One year\n"),
+    ("studio/spring/list.txt", "Heron\n"),
+  ]
+
+  scenarios.run(main, autostart: false, files: files, () => {
+    expect sync() == printing([
+      "copied hours.txt to gallery",
+      "copied loans to studio",
+      "copied loans/terms.txt to studio",
+      "copied spring to gallery",
+      "copied spring/list.txt to gallery",
+    ])
+
+    write_file("gallery/hours.txt", "10 to 6\n")
+    write_file("gallery/loans/terms.txt", "Two years\n")
+    write_file("studio/spring/list.txt", "")
+    expect sync() == printing([
+      "copied hours.txt to studio",
+      "copied loans/terms.txt to studio",
+      "copied spring/list.txt to gallery",
+    ])
+
+    write_file("gallery/loans/.restricted", "")
+    (in_studio, in_gallery) = ("restricted: studio/loans", "restricted: gallery/loans")
+    expect sync() == printing(["marked loans in studio", in_studio, in_gallery])
+    expect run_command("restore studio gallery 1-3") == CommandResult {
+      ..printing([
+        "restored hours.txt in studio from version 1",
+        "restored spring/list.txt in gallery from version 3",
+      ]),
+      exit_code: 1,
+      stderr: "alike: can't restore studio/loans/terms.txt from version 2: it's restricted\n",
+    }
+
+    expect sync() == printing([
+      "copied hours.txt to gallery",
+      "copied spring/list.txt to studio",
+      in_studio,
+      in_gallery,
+    ])
+
+    for side in ["studio", "gallery"] {
+      expect main_host().run_function(() => staff.contents(side)) == [
+        "hours.txt=9 to 5\n",
+        "loans/.restricted=",
+        "loans/terms.txt=Two years\n",
+        "spring/list.txt=Heron\n",
+      ]
+    }
+
+    expect run_command("forget studio gallery 4-5")
+      == printing(["forgot version 4", "forgot version 5"])
+    expect run_command("history studio gallery") == printing([
+      "1 replaced hours.txt in studio, 7 B",
+      "2 replaced loans/terms.txt in studio, 9 B, restricted",
+      "3 replaced spring/list.txt in gallery, 6 B",
+      "6 replaced hours.txt in gallery, 8 B",
+      "7 replaced spring/list.txt in studio, 0 B",
+    ])
+
+    expect run_command("restore studio gallery 3-99") == printing([
+      "unchanged spring/list.txt in gallery",
+      "restored hours.txt in gallery from version 6",
+    ])
+  })
+}
+
+fn printing(lines: [Str]) -> CommandResult { CommandResult { stdout: "{lines.join("\n")}\n" } }

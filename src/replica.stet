@@ -69,6 +69,27 @@ fn check_unmarked(folder: io.Folder) {
   if folder.exists(names.marker) { fail folder.error(names.marker, :changed) }
 }
 
+// The first path on the way down to `folder` that's missing, or is something else.
+pub fn Replica.first_non_folder(self, folder: Str) -> Text? {
+  for above in names.lineage(folder) {
+    if @top.stat(above)?.kind != :folder { return above }
+  }
+
+  none
+}
+
+// Whether any folder above `path` has a marker. Those folders needn't all be there.
+pub fn Replica.restricts(self, path: Str) -> Bool {
+  folder = names.parent(path)
+  missing = @first_non_folder(folder)
+  deepest: Str = if missing is some(above) { names.parent(above) } else { folder }
+  (names.lineage(deepest) + [""]).any(above => @top.exists(names.join(above, names.marker)))
+}
+
+pub spec fn Replica.was_found_open(self, path: Str) -> Bool {
+  any Replica.restricts(side, checked) returned false { identical(side, self) and checked == path }
+}
+
 // A folder that has taken a file's place may be restricted, or hold one that is.
 fn check_is_file(folder: io.Folder, name: Str) {
   if folder.stat(name)?.kind != :file { fail folder.error(name, :changed) }
@@ -180,6 +201,10 @@ fn fill_draft(draft: io.File, source: Replica, path: Str, seen: Stamp) -> Entry 
     if e.reason is not :denied | :unsupported { fail e }
   }
 
+  finish_draft(draft, digest)
+}
+
+fn finish_draft(draft: io.File, digest: Digest) -> Entry {
   draft.sync()
   stamp = Stamp.of(file_details.metadata_of(draft))
   Entry { is_folder: false, stamp, born: tree.birth_of(draft.handle), is_settled: false, digest }
@@ -236,6 +261,48 @@ fn exchange(folder: io.Folder, spare: Str, name: Str, free_name: Str) {
   folder.rename_new(spare, free_name, durable: false)
   folder.rename_new(name, spare, durable: false)
   folder.rename_new(free_name, name, durable: false)
+}
+
+// Puts a copy of the file `version` at `path`, with its permissions. It appears whole or not at
+// all. Returns the new name of the file that was there, if someone has only just saved that.
+pub fn Replica.restore(
+  self,
+  path: Str,
+  version: Str,
+  occupant: Occupant,
+  edit store: Store,
+) -> Text? {
+  claim before io.Folder.make_folders(top, _, _, _) {
+    not identical(top, @top) or @was_found_open(path)
+  }
+
+  claim before Replica.publish(_, _, _, published, _, _, _) {
+    published == path and after spares.digest_of returned _ { @was_cleared(names.parent(path)) }
+  }
+
+  if @restricts(path) { fail @top.error(path, :changed) }
+  if occupant is :outdated(_) {
+    store.check_room(@side, path)
+    @top.sync(path)  // No round may have seen it yet.
+  } else if path.has('/') {
+    @top.make_folders(names.parent(path), durable: false)
+  }
+
+  @top.with_parent(path, (folder, _) => {
+    draft = spares.draft_name()
+    original = @top.open(version)
+    file = folder.create_new(draft, version, replacing_in: @top)
+    {
+      digest = spares.digest_of(original, chunk => file.add(chunk))
+      entry = finish_draft(file, digest)
+      file.close()
+      @check_unrestricted(names.parent(path))
+      @publish(folder, draft, path, entry, occupant, edit store)
+    } catch e {
+      as_cleanup(() => spares.remove_draft(folder, draft)) catch _ {}
+      fail e
+    }
+  })
 }
 
 // Makes a version of a file, if it still has the contents that were deleted on the other side.

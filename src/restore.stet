@@ -1,0 +1,155 @@
+// Puts versions back, as a person would. The next round carries them.
+import file_details
+import io
+import tasks
+import ./names
+import ./ranges { Range }
+import ./record
+import ./replica { Occupant, Replica }
+import ./scan
+import ./sides { Both, Side }
+import ./spares
+import ./tree { Stamp, Tree }
+import ./versions { Listed, Store }
+
+table Refusal  | message: LogLine {
+  restricted   | "it's restricted"
+  linked       | "the file there may have another name in a restricted folder"
+  name_taken   | "something other than a file has its name"
+  folder_taken | "something is in place of one of its folders"
+  in_use       | "the file there is open for writing"
+}
+
+// Returns whether no version was refused.
+pub fn restore(replicas: Both<Replica>, range: Range) -> Bool {
+  _turn = record.take_turn(replicas)
+  var store = Store.new(replicas), scans = Scans {}
+  chosen = oldest_of_each_path(store.list_in(range))
+  for side in Side.all {
+    paths = chosen.filter(listed => listed.version.side == side).map(listed => copy listed.path)
+    taken = paths.filter(path => replicas.on(side).top.exists(path) catch _ { false })
+
+    // If this fails, so does each version that has a file to replace.
+    store.prepare(side, taken) catch _ {}
+  }
+
+  var is_complete = true, written = Both { left: List<Text>(), right: List<Text>() }
+  for listed in chosen {
+    if tasks.is_canceled() { break }
+    was_written = restore_one(listed, edit scans, edit store, replicas) catch e {
+      why: LogLine = match e {
+        Refusal(refusal) => refusal.message
+        io.Error(failure) => "{failure}"
+      }
+
+      place = replicas.on(listed.version.side).top.name_of(listed.path)
+      Log.line("alike: can't restore {place} from version {listed.version.number}: {why}")
+      is_complete = false
+      continue
+    }
+
+    if was_written { written.on(listed.version.side).push(listed.path) }
+  }
+
+  for side in Side.all {
+    if written.on(side).is_empty() { continue }
+    as_cleanup(() => {
+      replicas.on(side).sync([copy names.versions_folder])
+      replicas.on(side).sync_with_ancestors(written.on(side))
+    })
+  }
+
+  is_complete
+}
+
+fn oldest_of_each_path(take oldest_first: List<Listed>) -> List<Listed> {
+  var seen = Set<Text>(), chosen = List<Listed>()
+  for listed in take oldest_first {
+    if seen.add(listed.path) { chosen.push(listed) }
+  }
+
+  chosen
+}
+
+// Returns false if the file had those contents already.
+fn restore_one(
+  listed: Listed,
+  edit scans: Scans,
+  edit store: Store,
+  replicas: Both<Replica>,
+) -> Bool {
+  // A version is only put back if it's free, and neither side has just been found to restrict its
+  // path.
+  claim before Replica.restore(target, path, _, _, _) {
+    identical(target, replicas.on(listed.version.side))
+      and path == listed.path
+      and not listed.is_restricted
+      and replicas.left.was_found_open(path)
+      and replicas.right.was_found_open(path)
+  }
+
+  Listed { version, path, .. } = listed
+  target = replicas.on(version.side)
+  occupant = inspect(listed, edit scans, edit store, replicas) else {
+    Console.line("unchanged {path} in {target.label}")
+    return false
+  }
+
+  labeled = target.restore(path, version.file(), occupant, edit store)
+  if labeled is some(name) {
+    Console.line(
+      "clash: {path} from {target.label} is kept as {names.join(names.parent(path), name)}"
+    )
+  }
+
+  Console.line("restored {path} in {target.label} from version {version.number}")
+  true
+}
+
+// Returns what's in the version's place, or none if that has its contents. Fails if it's refused.
+fn inspect(
+  listed: Listed,
+  edit scans: Scans,
+  edit store: Store,
+  replicas: Both<Replica>,
+) -> Occupant? {
+  Listed { version, path, is_restricted } = listed
+  if is_restricted or replicas.left.restricts(path) or replicas.right.restricts(path) {
+    fail Refusal.restricted
+  }
+
+  for side in Side.all {
+    if scans.is_linked(replicas.on(side), path, edit store) { fail Refusal.linked }
+  }
+
+  target = replicas.on(version.side)
+  if target.first_non_folder(names.parent(path)) is some(above) {
+    if target.top.exists(above) { fail Refusal.folder_taken }
+    return :nobody
+  }
+
+  found = target.top.stat(path) else return :nobody
+  if found.kind is not :file { fail Refusal.name_taken }
+  if target.top.is_open_for_writing(path) == true { fail Refusal.in_use }
+  present = spares.digest_of(target.top.open(path), _ => {})
+  if present == spares.digest_of(target.top.open(version.file()), _ => {}) { return none }
+  :outdated(present)
+}
+
+// A side is only scanned if a file there has several names.
+type Scans { trees: Both<Tree?> = Both { left: none, right: none } }
+
+// Whether the file at `path` may be restricted by a hard link. If that became an ordinary version,
+// another restore could take it across.
+fn Scans.is_linked(edit self, side: Replica, path: Str, edit store: Store) -> Bool {
+  if side.first_non_folder(names.parent(path)) is not none { return false }
+  file = file_details.metadata_in(side.top, path) else return false
+  if file.kind is not :file or file.links == 1 { return false }
+  if @trees.on(side.side) is none {
+    @trees.on(side.side) = scan.scan(side, Clock.now(), edit store)
+  }
+
+  not (@trees.on(side.side) is some(found)
+    and found.entries.get(path) is some(entry)
+    and Stamp.of(file).is_unedited_since(entry.stamp))
+}
