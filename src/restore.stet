@@ -10,6 +10,7 @@ import ./scan
 import ./sides { Both, Side }
 import ./spares
 import ./tree { Stamp, Tree }
+import ./verdict { Digest }
 import ./versions { Listed, Store }
 
 table Refusal  | message: LogLine {
@@ -25,12 +26,16 @@ pub fn restore(replicas: Both<Replica>, range: Range) -> Bool {
   _turn = record.take_turn(replicas)
   var store = Store.new(replicas), scans = Scans {}
   chosen = oldest_of_each_path(store.list_in(range))
+  stamps = record.prepare(replicas)
   for side in Side.all {
-    paths = chosen.filter(listed => listed.version.side == side).map(listed => copy listed.path)
-    taken = paths.filter(path => replicas.on(side).top.exists(path) catch _ { false })
+    (target, ours) = (replicas.on(side), chosen.filter(listed => listed.version.side == side))
+    taken = ours.filter(listed => target.top.exists(listed.path) catch _ { false })
 
     // If this fails, so does each version that has a file to replace.
-    store.prepare(side, taken) catch _ {}
+    store.prepare(side, taken.map(listed => copy listed.path)) catch _ {}
+    note_edits(target, stamps.on(side), ours, listed => {
+      inspect(listed, edit scans, edit store, replicas) is not none
+    })
   }
 
   var is_complete = true, written = Both { left: List<Text>(), right: List<Text>() }
@@ -60,6 +65,51 @@ pub fn restore(replicas: Both<Replica>, range: Range) -> Bool {
   }
 
   is_complete
+}
+
+// A file that gets back its agreed contents would pass for untouched, and so lose to a deletion or
+// an edit. This notes in the side's record that those are changes.
+fn note_edits(
+  side: Replica,
+  stamp: Stamp,
+  chosen: [Listed],
+  will_be_written: fn(Listed) -> Bool fails Refusal | io.Error,
+) {
+  if chosen.is_empty() { return }
+  var saved = record.load(side), edited = List<Text>()
+  folders = saved.entries.filter((_, entry) => entry.is_folder)
+  folders_by_inode = Map.of_pairs(folders.map((path, entry) => (entry.stamp.inode, copy path)))
+  for listed in chosen {
+    {
+      for origin in possible_origins(side, listed.path, folders_by_inode) {
+        :file(agreed) = saved.content_at(origin) else continue
+        if agreed == digest_at(side, listed.version.file()) and will_be_written(listed) {
+          edited.push(origin)
+        }
+      }
+    } catch _ {}  // It will be refused in its turn.
+  }
+
+  if edited.is_empty() { return }
+  saved.superseded.extend(edited)
+  _ = saved.save(side, stamp)
+}
+
+// What the record may call a path. A folder above it may have been renamed since that was saved.
+fn possible_origins(side: Replica, path: Str, folders_by_inode: Map<Int, Text>) -> List<Text> {
+  var origins: List<Text> = [path]
+  for above in names.lineage(names.parent(path)) {
+    folder = side.top.stat(above) else break
+    if folders_by_inode.get(folder.inode) is some(origin) {
+      origins.push_unique(names.moved(path, above, origin))
+    }
+  }
+
+  origins
+}
+
+fn digest_at(side: Replica, path: Str) -> Digest {
+  spares.digest_of(side.top.open(path), _ => {})
 }
 
 fn oldest_of_each_path(take oldest_first: List<Listed>) -> List<Listed> {
@@ -131,8 +181,8 @@ fn inspect(
   found = target.top.stat(path) else return :nobody
   if found.kind is not :file { fail Refusal.name_taken }
   if target.top.is_open_for_writing(path) == true { fail Refusal.in_use }
-  present = spares.digest_of(target.top.open(path), _ => {})
-  if present == spares.digest_of(target.top.open(version.file()), _ => {}) { return none }
+  present = digest_at(target, path)
+  if present == digest_at(target, version.file()) { return none }
   :outdated(present)
 }
 

@@ -144,3 +144,45 @@ test "a power cut undoes no restore that has finished" {
   expect contents("gallery") == ["a=old", "d/e/b=old"]
   expect kept().last() == "3 replaced gallery/a=unsynced"
 }
+
+test "a restore beats a deletion and clashes with an edit, even if it has the agreed contents" {
+  share_and_delete(["d/a"])
+  save("studio/d/a", each("old", "newer"))
+  catch_up()
+  if each(true, false) {
+    save("gallery/d/a", "unsynced")
+  } else {
+    delete(each("gallery/d", "gallery/d/a"))
+  }
+
+  is_deleted = each(true, false)
+  if is_deleted { delete(each("studio/d", "studio/d/a")) } else { save("studio/d/a", "edit") }
+  expect put_back(1, 1)
+  expect outcome().join(" ")
+    == if is_deleted { "d/a=old" } else { "d/a=old d/a (conflict from studio)=edit" }
+
+  // It's only an edit once.
+  delete("studio/d")
+  expect outcome().is_empty()
+}
+
+test "a restore beats a deletion in a folder that has just been given the version's path" {
+  share_and_delete(["e/a"])
+  delete("studio/e")
+  share(["d/a", "d/b"])
+  staff.rename("gallery/d", "gallery/e")
+  for path in ["gallery/e/a", "studio/d/a"] { delete(path) }
+  expect put_back(1, 1)
+  expect outcome() == ["e/a=old", "e/b=old"]
+}
+
+test "a restore that's refused, or leaves the file unchanged, is no edit" {
+  share_and_delete(["a"])
+  share(["a"])
+  is_open = each(true, false)
+  writer = here().open_to_write(if is_open { "gallery/a" } else { "other" })
+  expect put_back(1, 1) != is_open
+  writer.close()
+  delete("studio/a")
+  expect outcome().is_empty()
+}
