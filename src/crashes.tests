@@ -223,3 +223,17 @@ test "wherever a round ends, a side that's then wiped or restored deletes nothin
 
   expect Set.of(outcome()).has_all(Set.of(kept))
 }
+
+test "wherever a round ends, each file that it deletes or overwrites is kept once"
+    with FileInfo = Births.new(each(disks.Kind.all)) {
+  share(["a", "d/b"])
+  Fs.supports_swaps = each(true, false)
+  save("studio/a", "edit")
+  delete("gallery/d")
+  if cut_short_anywhere(80) is :garbled_a_move { return }
+  seen = staff.kept()
+  expect outcome() == ["a=edit"]
+  expect staff.kept().first_items(seen.size) == seen
+  expect staff.kept() is ["1 deleted studio/d/b=old", "2 replaced gallery/a=old"]
+    | ["1 replaced gallery/a=old", "2 deleted studio/d/b=old"]
+}

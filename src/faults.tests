@@ -35,7 +35,13 @@ fn outcome() -> List<Text> {
   studio
 }
 
-test "whatever fails, an edit and a deletion are carried in the end" with scenarios {
+// A crash can leave one file kept twice, so this leaves out numbers and repeats.
+fn versions() -> List<Text> {
+  Set.of(on_disk(() => staff.kept()).map(line => copy line.cut(' ').1 else "")).keys().sorted()
+}
+
+test "whatever fails, an edit and a deletion are carried in the end, and the old files are kept"
+    with scenarios {
   with_changes(
     ["a", "b"],
     () => {
@@ -47,6 +53,7 @@ test "whatever fails, an edit and a deletion are carried in the end" with scenar
       main_host().edit_disk(disk => { disk.supports_swaps = supports_swaps })
       _ = simulate(() => run_command("sync studio gallery"))
       expect outcome() == ["a=edit"]
+      expect versions() == ["deleted studio/b=old", "replaced gallery/a=old"]
     },
   )
 }
@@ -377,4 +384,82 @@ test "the copies that were made before the disk filled up don't come back" with 
       expect outcome() == ["old=old"]
     },
   )
+}
+
+test "whatever fails, a file with another name is kept as it was" with scenarios {
+  with_changes(
+    ["a"],
+    () => {
+      staff.link("gallery/a", "backup/a")
+      staff.delete("studio/a")
+    },
+    () => {
+      _ = simulate(() => run_command("sync studio gallery"))
+      expect outcome().is_empty()
+      on_disk(() => staff.write_in_place("backup/a", "later"))
+      expect versions() == ["deleted gallery/a=old"]
+    },
+  )
+}
+
+// The gallery's version 1 is "old", and its file has an edit that no round has seen.
+fn with_version(scene: fn()) {
+  with_changes(
+    ["a"],
+    () => staff.save("studio/a", "second"),
+    () => {
+      expect sync() == 0
+      on_disk(() => staff.save("gallery/a", "third"))
+      scene()
+    },
+  )
+}
+
+test "whatever fails, a restore is whole or not at all, and keeps the file that it replaces"
+    with scenarios {
+  with_version(() => {
+    ran = simulate(() => run_command("restore studio gallery 1"))
+    is_restored = outcome() == ["a=old"]
+    expect is_restored or (outcome() == ["a=third"] and ran.exit_code != 0)
+    expect versions().has("replaced gallery/a=third") == is_restored
+  })
+}
+
+test "a save survives at any moment of a restore" with scenarios {
+  with_version(() => {
+    (operation, is_in_place) = (each(1..=150), each(true, false))
+    (_, interrupted) = sim.pause_at_file_operation(
+      operation,
+      1m,
+      () => run_command("restore studio gallery 1"),
+      _ => save_either_way("gallery/a", "late", is_in_place),
+    )
+
+    if operation == 150 { expect interrupted is none }
+    if interrupted is not none {
+      expect (outcome() + versions()).any(line => line.ends_with("=late"))
+    }
+  })
+}
+
+test "a restore, a forget and a round that start together each see the others whole or not at all"
+    with scenarios {
+  with_version(() => {
+    on_disk(() => staff.save("gallery/b", "new"))
+    wait(5s)
+    exit_codes = simulate(only: [], () => {
+      ["sync studio gallery", "restore gallery studio 1", "forget studio gallery 2"]
+        .map(command => start_command(command))
+        .map(process => process.wait_for_exit(1m))
+    })
+
+    expect exit_codes[0] == 0 and exit_codes[1] == 0
+    expect outcome() == ["a=old", "b=new"]
+    numbers = on_disk(() => staff.kept()).map(line => copy line.cut(' ').0).join(" ")
+    expect if exit_codes[2] == 0 {
+      numbers is "1 3" | "1 3 4"
+    } else {
+      numbers is "1 2 3" | "1 2 3 4"
+    }
+  })
 }

@@ -6,6 +6,7 @@ import tasks
 import ./crashes { Ending, cut_short }
 import ./disks { Births }
 import ./names
+import ./restore { put_back }
 import ./round
 import ./spares
 import ./staff { Room, catch_up, contents, here }
@@ -32,6 +33,7 @@ type Event =
   | restrict(Room, Place)
   | lift_mark(Room, pick: u8)
   | move_across(from: Room, Place)
+  | restore(pick: u8)
   | watcher_looks(after_a_pause: Bool)
   | watcher_is_cut_short(changes: u8, Ending)
 
@@ -139,6 +141,7 @@ fn Witness.watch_watcher(self, work: fn() fails io.Error) {
   restricted = Room.all.map(room => part_in(room, marked[Int(room)]))
   public = Room.all.map(public_texts)
   had = Room.all.map(room => texts(contents(room.name)))
+  versions = kept_files()
   work()
   has = Room.all.map(room => texts(contents(room.name)))
   expect Room.all.map(room => part_in(room, marked[Int(room)])) == restricted
@@ -147,6 +150,50 @@ fn Witness.watch_watcher(self, work: fn() fails io.Error) {
   }
 
   expect has[0].union(has[1]).has_all(@owed)
+  expect_kept(had, has, public, versions)
+}
+
+// Each version as its number, its side and its text.
+fn kept_files() -> List<(Int, Room, Text)> {
+  staff.kept().map(line => {
+    number = line.cut(' ').0.to_int() else panic("it begins with its number")
+    room = if line.contains(" studio/") { Room.studio } else { Room.gallery }
+    (number, room, copy line.cut('=').1 else "")
+  })
+}
+
+// What has gone from a side is kept there, nothing restricted is, and no version has changed.
+fn expect_kept(
+  had: [Set<Text>],
+  has: [Set<Text>],
+  public: [Set<Text>],
+  earlier: [(Int, Room, Text)],
+) {
+  versions = kept_files()
+  expect versions.first_items(earlier.size) == earlier
+  expect Set.of(versions.map(version => version.0)).size == versions.size
+  for room in Room.all {
+    kept = Set.of(versions.filter(version => version.1 == room).map(version => copy version.2))
+    expect kept.has_all(had[Int(room)].difference(has[Int(room)]))
+  }
+
+  for (_, room, text) in versions[earlier.size..] { expect public[Int(room)].has(text) }
+}
+
+// A file that a restore replaces is no longer owed, since it's kept.
+fn Witness.watch_restore(edit self, pick: u8) {
+  versions = kept_files()
+  if versions.is_empty() { return }
+  number = versions[pick % versions.size].0
+  (had, public) = (Room.all.map(room => texts(contents(room.name))), Room.all.map(public_texts))
+  before = contents("studio") + contents("gallery")
+  _ = put_back(number, number)
+  after = contents("studio") + contents("gallery")
+  expect_kept(had, Room.all.map(room => texts(contents(room.name))), public, versions)
+  replaced = kept_files()[versions.size..].map(version => copy version.2)
+  @owed.retain(text => not replaced.has(text))
+  apart = restricted_folders(before)
+  expect after.filter(line => is_in(line, apart)) == before.filter(line => is_in(line, apart))
 }
 
 test "no work is lost, nothing restricted moves, and the sides end up alike" (
@@ -165,6 +212,7 @@ test "no work is lost, nothing restricted moves, and the sides end up alike" (
       }
       :lift_mark(room, pick) => witness.watch_person(room, text, () => lift_mark(room, pick))
       :move_across(room, place) => witness.watch_move_across(room, place.path(room))
+      :restore(pick) => witness.watch_restore(pick)
       :watcher_is_cut_short(changes, ending) => {
         here().sync_tree()
         witness.watch_watcher(() => { _ = cut_short(changes % 70, ending) })
