@@ -60,10 +60,8 @@ pub fn load_summary(side: Replica) -> Summary {
 
 pub fn Ledger.save(self, side: Replica) {
   // This fails if the side has been wiped, and doesn't give it a new record folder.
-  side.top.with_parent(
-    names.versions_folder,
-    (above, name) => above.make_folders(name, mode: 0o700),
-  )
+  side.top.subfolder(names.record_folder)
+    .make_folders(names.last(names.versions_folder), mode: 0o700)
   summary = bytes.encode(@summary)
   side.top.save(ledger_path, concat([u32(summary.size).le_bytes(), summary, bytes.encode(self)]))
 }
@@ -71,6 +69,13 @@ pub fn Ledger.save(self, side: Replica) {
 // Gives each place the seals of the restricted folders that it's in, and takes off those that
 // `next` has lifted.
 pub fn Ledger.reseal(edit self, next: Seals) {
+  // No place loses a seal that hasn't been lifted.
+  claim every id, was in old @places {
+    @places.get(id) is some(place) and every seal in was.seals {
+      if next.folders.has(seal) { place.seals.has(seal) }
+    }
+  }
+
   cover = next.cover()
   for _, edit place in @places {
     place.seals.retain(id => next.folders.has(id))

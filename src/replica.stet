@@ -272,9 +272,7 @@ pub fn Replica.restore(
   occupant: Occupant,
   edit store: Store,
 ) -> Text? {
-  claim before io.Folder.make_folders(top, _, _, _) {
-    not identical(top, @top) or @was_found_open(path)
-  }
+  claim before io.Folder.make_folders { @was_found_open(path) }
 
   claim before Replica.publish(_, _, _, published, _, _, _) {
     published == path and after spares.digest_of returned _ { @was_cleared(names.parent(path)) }

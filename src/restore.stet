@@ -112,9 +112,9 @@ fn digest_at(side: Replica, path: Str) -> Digest {
   spares.digest_of(side.top.open(path), _ => {})
 }
 
-fn oldest_of_each_path(take oldest_first: List<Listed>) -> List<Listed> {
+fn oldest_of_each_path(oldest_first: [Listed]) -> List<Listed> {
   var seen = Set<Text>(), chosen = List<Listed>()
-  for listed in take oldest_first {
+  for listed in oldest_first {
     if seen.add(listed.path) { chosen.push(listed) }
   }
 

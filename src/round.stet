@@ -119,6 +119,12 @@ pub fn run(replicas: Both<Replica>) -> Holds {
   upkeep.follow_renames(last.whereabouts, edit log, edit store, replicas)
   hold_or_read(edit comparison, renamed.postponed, last.whereabouts, replicas)
   unready = comparison.holds
+  prove every side: Side {
+    every path, reason in as_scanned.on(side).skipped {
+      if reason is :restricted { unready.all.has(Hold { side, path, reason }) }
+    }
+  }
+
   tend_versions(edit comparison.holds, side => {
     upkeep.review_seals(replicas.on(side), comparison.trees, unready, edit store)
   })

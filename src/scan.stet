@@ -56,15 +56,19 @@ fn Scan.visit(edit self, side: Replica, path: Str, edit store: Store) {
 
 fn Scan.add_folder(edit self, folder: io.Folder, path: Str, side: Replica, edit store: Store) {
   // A folder that has a marker is noted as restricted, and nothing in it is listed or tidied.
-  claim if succeeds
-      and any io.Folder.list_names(_, _) returned listing { listing.has(names.marker) } {
+  claim if succeeds and any io.Folder.list_names(_, inside) returned listing {
+    inside == "" and listing.has(names.marker)
+  } {
     @found.skipped.get(path) == :restricted
       and identical(@found.entries, old @found.entries)
       and @to_visit == old @to_visit
   }
 
   claim before spares.tidy {
-    last io.Folder.list_names returned listing and not listing.has(names.marker)
+    io.Folder.list_names(path: "") returned _
+      and every io.Folder.list_names(_, inside) returned listing {
+        inside != "" or not listing.has(names.marker)
+      }
   }
 
   listing = folder.list_names()

@@ -87,6 +87,12 @@ fn Survey.track_all(self, known: [Folder]) -> List<Folder> {
 // A folder that's held may be restricted by the other side, or be partway through an `rm -r`. And
 // its other copy may be in a part that the scan missed.
 fn Survey.is_shared(self, folders: [Folder]) -> Bool {
+  claim if result {
+    (every folder in folders { not folder.is_marked }) and any folder in folders {
+      @unmarked.get(folder.key()) is some(path) and not @holds.is_over(path)
+    }
+  }
+
   not folders.any(folder => folder.is_marked)
     and folders.any(folder => @place_of(folder) is some(path) and not @holds.covers(path))
     and not (@trees.left.has_gaps() or @trees.right.has_gaps())

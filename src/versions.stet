@@ -203,6 +203,9 @@ pub fn Store.keep(
   folder: io.Folder,
   spare: Str,
 ) -> Bool {
+  claim if succeeds { move_or_copy(spare: spare) returned _ }
+  claim before move_or_copy { Store.prepare returned _ }
+
   @prepare(side, [copy path])
   version = Version {
     side,
@@ -233,6 +236,15 @@ const draft_path = "{names.versions_folder}/draft"
 // A file that has another name is copied, since a write under that one would change the version. So
 // is a file on another disk.
 fn move_or_copy(folder: io.Folder, spare: Str, top: io.Folder, to: Str) -> Bool {
+  // It only succeeds once the spare itself has that name, or a copy that has been synced.
+  claim if succeeds {
+    any io.Folder.rename_new(_, from, target, _, _) returned _ {
+      target == to and from == if result { draft_path } else { spare }
+    }
+  }
+
+  claim before io.Folder.rename_new(_, from, _, _, _) { from == spare or io.File.sync returned _ }
+
   if file_details.metadata_in(folder, spare)?.links == 1 {
     {
       folder.rename_new(spare, to, durable: false, into: top)

@@ -25,3 +25,10 @@ test "$(wc -l < out)" = 400
 rm -r studio/*
 sync_folders
 test "$(ls -A gallery)" = .alike
+test "$("$PROGRAM" history studio gallery | wc -l)" = 40001
+
+# The large file is the first to be deleted.
+timeout 120 "$PROGRAM" restore studio gallery 1-1001 > out
+test "$(wc -c < gallery/video)" = 104857600
+timeout 120 "$PROGRAM" forget studio gallery 1-40001 > out
+test "$(du -sm gallery/.alike | cut -f 1)" -lt 20
