@@ -47,7 +47,7 @@
 - A deletion waits until its folder has been still for a second, and while a read on its side, or in the other side's copy, is failing for a reason other than permissions. On a disk with coarse times, such as FAT, these waits are three seconds.
 - Names that begin with `.alike-draft-` or `.alike-spare-` are the watcher's own, and it removes or renames such files. Such a folder is left alone like a link, except for two that a crash can leave: `.alike-spare-…-NAME` gets NAME back, and an empty draft with 16 hex digits is removed. Nothing named `.alike` is carried.
 - A file that gives way to a folder is a `deleted` version. The loser of a clash is no version, since it's still there.
-- A crash can leave one file kept as two versions.
+- A crash can leave one file kept as two versions, if it had to be copied or the disk keeps no journal of its own.
 - Versions also follow a rename that both sides made alike. They don't follow one that's carried as a copy and a deletion, or rival renames. If a folder's contents are moved one by one, only their own versions follow.
 - A restricted version is freed when the very folder that was restricted is shared, under any name, and neither side's copy still has a marker. The version keeps its old path. A restricted folder that takes another's place between two rounds counts as that one.
 - On a disk that keeps no times of creation, that folder has to be shared under the name that it was last seen with, and a new one that gets both its name and its inode between two rounds passes for it.

@@ -11,7 +11,7 @@ import ./sides { Both, Side }
 import ./spares
 import ./tree { Stamp, Tree }
 import ./verdict { Digest }
-import ./versions { Listed, Store }
+import ./versions { Listed, Store, Version }
 
 table Refusal  | message: LogLine {
   restricted   | "it's restricted"
@@ -130,9 +130,10 @@ fn restore_one(
 ) -> Bool {
   // A version is only put back if it's free, and neither side has just been found to restrict its
   // path.
-  claim before Replica.restore(target, path, _, _, _) {
+  claim before Replica.restore(target, path, contents, _, _) {
     identical(target, replicas.on(listed.version.side))
       and path == listed.path
+      and (any Version.file(named) returned file { named == listed.version and file == contents })
       and not listed.is_restricted
       and replicas.left.was_found_open(path)
       and replicas.right.was_found_open(path)

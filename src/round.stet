@@ -129,6 +129,7 @@ pub fn run(replicas: Both<Replica>) -> Holds {
     upkeep.review_seals(replicas.on(side), comparison.trees, unready, edit store)
   })
 
+  prove comparison.holds.includes(unready)
   steps = comparison.steps()
   prove every side: Side {
     every path, reason in as_scanned.on(side).skipped {

@@ -204,7 +204,9 @@ pub fn Store.keep(
   spare: Str,
 ) -> Bool {
   claim if succeeds { move_or_copy(spare: spare) returned _ }
-  claim before move_or_copy { Store.prepare returned _ }
+  claim before move_or_copy(_, _, _, to) {
+    Store.prepare returned _ and any Version.file returned name { name == to }
+  }
 
   @prepare(side, [copy path])
   version = Version {
