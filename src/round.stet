@@ -117,8 +117,11 @@ pub fn run(replicas: Both<Replica>) -> Holds {
 
   // If this fails, the round isn't recorded, so the next one finds those renames in the journal.
   upkeep.follow_renames(last.whereabouts, edit log, edit store, replicas)
+  spec as_renamed = comparison.trees
+  prove every side: Side { as_renamed.on(side).keeps_restricted(as_scanned.on(side)) }
   hold_or_read(edit comparison, renamed.postponed, last.whereabouts, replicas)
   unready = comparison.holds
+  prove every side: Side { unready.has_skips(side, as_renamed.on(side).skipped) }
   prove every side: Side {
     every path, reason in as_scanned.on(side).skipped {
       if reason is :restricted { unready.all.has(Hold { side, path, reason }) }
