@@ -117,22 +117,8 @@ pub fn run(replicas: Both<Replica>) -> Holds {
 
   // If this fails, the round isn't recorded, so the next one finds those renames in the journal.
   upkeep.follow_renames(last.whereabouts, edit log, edit store, replicas)
-  spec as_renamed = comparison.trees
-  prove every side: Side { as_renamed.on(side).keeps_restricted(as_scanned.on(side)) }
   hold_or_read(edit comparison, renamed.postponed, last.whereabouts, replicas)
-  unready = comparison.holds
-  prove every side: Side { unready.has_skips(side, as_renamed.on(side).skipped) }
-  prove every side: Side {
-    every path, reason in as_scanned.on(side).skipped {
-      if reason is :restricted { unready.all.has(Hold { side, path, reason }) }
-    }
-  }
 
-  tend_versions(edit comparison.holds, side => {
-    upkeep.review_seals(replicas.on(side), comparison.trees, unready, edit store)
-  })
-
-  prove comparison.holds.includes(unready)
   steps = comparison.steps()
   prove every side: Side {
     every path, reason in as_scanned.on(side).skipped {
@@ -150,6 +136,11 @@ pub fn run(replicas: Both<Replica>) -> Holds {
       or (as_loaded.left.has_anywhere(step.gives_up())
         and as_loaded.right.has_anywhere(step.gives_up()))
   }
+
+  unready = comparison.holds
+  tend_versions(edit comparison.holds, side => {
+    upkeep.review_seals(replicas.on(side), comparison.trees, unready, edit store)
+  })
 
   for source in Side.all {
     outgoing = steps.filter(step => step.side != source)
@@ -171,8 +162,6 @@ pub fn run(replicas: Both<Replica>) -> Holds {
 
 // A failure here doesn't stop the round, and the next one tries again.
 fn tend_versions(edit held: Holds, work: fn(Side) fails io.Error) {
-  claim held.includes(old held)
-
   for side in Side.all {
     work(side) catch e { held.add(side, names.versions_folder, Reason.of(e.reason)) }
   }

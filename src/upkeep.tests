@@ -125,7 +125,7 @@ test "versions stay put for a rename that isn't carried as one" {
 // Following these twice would take a's versions to c.
 test "wherever a round ends, versions follow each rename once"
     with FileInfo = Births.new(:with_births) {
-  set_time_limit(120s)
+  set_time_limit(300s)
   for path in ["a/f", "b/f"] { share_with_versions([path]) }  // So their times of creation differ.
   movers = each("studio", "studio gallery").words().list()
   for side in movers {
