@@ -1,8 +1,8 @@
 # Notes
 
 ## Open questions
-- **If a restricted folder is deleted, and an ordinary one is later made with its name, is "that folder" shared again?** Here it isn't, so the old folder's versions stay restricted until they're forgotten or dropped. Otherwise a `mkdir` would free them.
-- **Is a restore that prints `unchanged` an edit?** Here it isn't, just as saving the same bytes again is none. So a deletion that has yet to be carried still takes that file, and keeps it as a version.
+- **May ignored things make other work wait?** Here writing to an ignored file never does, but ignored names that come and go do. A folder's time doesn't say which name changed, so its deletions wait for a second's quiet. A new folder also waits for the ignored folders in it, or `cp -r` and `rm -r` of a restricted one would break rule 3. If that goes on for ten seconds, `sync` reports the waiting work and exits with 1.
+- **If a renamed folder can't be moved whole, do its ignored things go along?** Here those that are directly in it stay, as if it had been deleted. That happens if it holds a restricted folder, or its new name is taken.
 
 ## Rules that must always hold
 1. An edit always wins over a deletion.
@@ -11,10 +11,12 @@
 4. The watcher's own writes never come back as new changes, however its round ended. Where it can't tell its own file from a person's, rule 6 wins.
 5. An edit follows its file when the other side renames the file or its folder.
 6. A crash, a failing disk or a save at the wrong moment loses nobody's work. What a person copied or moved across by hand is work, and a side that's wiped or restored deletes nothing.
-7. Once people stop, the two folders end up alike, however long the watcher was down.
+7. Once people stop, the two folders end up alike, however long the watcher was down, apart from what's ignored and the folders that stay for it.
 8. Whatever the program deletes or overwrites is kept byte for byte, even across a crash, until it's forgotten or 30 days old. If it can't be kept, it stays.
 9. Versions never cross, and keeping one never comes back as a change.
 10. No version's number is used twice, unless a side is wiped or comes from a backup.
+11. An ignored file is never copied, overwritten or deleted by a round.
+12. Without `--ignore`, nothing is ignored, whatever an earlier run was given.
 
 ## Other rules
 - A folder is restricted if it holds anything named `.restricted`, whatever its kind or contents.
@@ -42,7 +44,7 @@
 - When both marks are lifted, the two sides' copies are merged as if they had never met.
 - A folder that's made in place of a shared one waits like any new folder. On a disk that keeps no times of creation, it doesn't if it gets the old one's inode.
 - A move into a new folder waits until all of that folder has been still for a second.
-- The folders above a restricted one exist on both sides, so they come back empty if they're deleted.
+- The folders above a restricted one exist on both sides, so they come back empty if they're deleted, unless it's ignored.
 - A marker in a side's top folder restricts everything.
 - A deletion waits until its folder has been still for a second, and while a read on its side, or in the other side's copy, is failing for a reason other than permissions. On a disk with coarse times, such as FAT, these waits are three seconds.
 - Names that begin with `.alike-draft-` or `.alike-spare-` are the watcher's own, and it removes or renames such files. Such a folder is left alone like a link, except for two that a crash can leave: `.alike-spare-…-NAME` gets NAME back, and an empty draft with 16 hex digits is removed. Nothing named `.alike` is carried.
@@ -50,9 +52,17 @@
 - A crash can leave one file kept as two versions, if it had to be copied or the disk keeps no journal of its own.
 - Versions also follow a rename that both sides made alike. They don't follow one that's carried as a copy and a deletion, or rival renames. If a folder's contents are moved one by one, only their own versions follow.
 - A restricted version is freed when the very folder that was restricted is shared, under any name, and neither side's copy still has a marker. The version keeps its old path. A restricted folder that takes another's place between two rounds counts as that one.
+- If a restricted folder is deleted and an ordinary one later takes its name, the old one's versions stay restricted.
 - On a disk that keeps no times of creation, that folder has to be shared under the name that it was last seen with, and a new one that gets both its name and its inode between two rounds passes for it.
 - If a side's list of versions is damaged, they're listed as `unknown` and restricted, and their contents stay in `.alike/versions/`.
 - If the oldest version of a path in a range is refused, no later one is used in its place.
-- A restore that writes a file is an edit even if the file then has the agreed contents.
+- A restore that writes a file is an edit even if the file then has the agreed contents. One that prints `unchanged` is none, so a deletion that has yet to be carried still takes that file, and keeps it.
 - `restore` refuses a path whose file, on either side, is restricted by a hard link.
 - A number or range is decimal digits, and a range's first number can't be above its last. `history` takes PATH from a side's top, and lists nothing if no version matches.
+- A marker counts, and is written, even if a pattern matches `.restricted`.
+- A restricted folder that's ignored, or is in an ignored one, isn't reported, and its other copy gets no marker, even one that was owed. It still keeps its path, and restricts its versions and its files' hard links.
+- An ignored folder that can't be searched isn't reported, but may hold a restricted one. So it keeps its path too, and counts as a folder that can't be searched.
+- The hidden files that a crash leaves are tidied even if a pattern matches them, but not inside an ignored folder. A person's file that only begins like one can be ignored.
+- A folder that stays for ignored things keeps its name against the other side's file, which gets a label. New work in it, or a rename of it, brings it back.
+- A new folder is carried even if all that it holds is ignored. A labeled copy whose name matches a pattern stays on its side.
+- What was shared only loses its agreement once a round that ignores it has been recorded.
