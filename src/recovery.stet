@@ -1,6 +1,7 @@
 // Works out what the records would have said if the rounds in the journal had been recorded.
 import ./journal { Arrival, Move, Noted, Spot }
 import ./names
+import ./patterns { Patterns }
 import ./record { Record }
 import ./sides { Both, Side, both }
 import ./tree { Entry, Tree }
@@ -61,6 +62,21 @@ pub fn recover(take agreed: Both<Record>, notes: [Noted], trees: Both<Tree>) -> 
   recovered.keys = layout.keys_by_path(recovered.agreed.left.entries)
   recovered.agreed = both(side => by_path(recovered.agreed.on(side), recovered.keys))
   recovered
+}
+
+// What's ignored loses its agreement. So it isn't taken for deleted, and it's new on both sides
+// once its pattern is dropped.
+pub fn Recovered.forget_ignored(edit self, patterns: Patterns) {
+  claim every side: Side {
+    every content: Content {
+      if @agreed.on(side).has_anywhere(content) { (old @agreed).on(side).has_anywhere(content) }
+    }
+  }
+
+  for side in Side.all {
+    @agreed.on(side).entries.retain((path, _) => not patterns.ignore(path))
+    @unconfirmed.on(side).retain((path, _) => not patterns.ignore(path))
+  }
 }
 
 // What a scan found, by inode.

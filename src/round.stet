@@ -11,6 +11,7 @@ import ./holds { Hold, Holds, Reason }
 import ./journal { Arrival, Journal }
 import ./marks
 import ./names
+import ./patterns { Patterns }
 import ./plan { Comparison, Step }
 import ./record { Record }
 import ./recovery { Recovered }
@@ -24,11 +25,11 @@ import ./upkeep
 import ./versions { Store }
 
 // Returns what it had to leave alone. A failure at one path only holds that path.
-pub fn run(replicas: Both<Replica>) -> Holds {
+pub fn run(replicas: Both<Replica>, patterns: Patterns = Patterns {}) -> Holds {
   // Nothing is copied, made or deleted in a folder that either side's scan found restricted.
   claim before take_step(_, step, _, _, _, _) {
     every side: Side {
-      any scan.scan(scanned, _, _, _) returned found {
+      any scan.scan(scanned, _, _, _, _) returned found {
         identical(scanned, replicas.on(side)) and not found.restricts(step.path)
       }
     }
@@ -37,7 +38,7 @@ pub fn run(replicas: Both<Replica>) -> Holds {
   claim before make_folders(_, steps, _, _, _) {
     every step in steps {
       every side: Side {
-        any scan.scan(scanned, _, _, _) returned found {
+        any scan.scan(scanned, _, _, _, _) returned found {
           identical(scanned, replicas.on(side)) and not found.restricts(step.path)
         }
       }
@@ -66,12 +67,15 @@ pub fn run(replicas: Both<Replica>) -> Holds {
   spec as_loaded = saved
   notes = journal.load(saved, replicas)
   var store = Store.new(replicas)
-  trees =
-    both(side => scan.scan(replicas.on(side), began, edit store, saved.on(side).known_files()))
+  trees = both(side => {
+    scan.scan(replicas.on(side), began, edit store, saved.on(side).known_files(), patterns)
+  })
+
   spec as_scanned = trees
   matching = both(side => saved.on(side).agreed_with(saved.on(side.other())))
   var recovered = recovery.recover(matching, notes, trees)
   marks.forget_marked(edit recovered.agreed, replicas)
+  recovered.forget_ignored(patterns)
   Recovered { agreed, keys, unconfirmed } = take recovered
   var log = Journal.new(saved, stamps, keys, unconfirmed)
   trails = both(side => Trail.new(agreed.on(side).entries, trees.on(side)))

@@ -7,6 +7,7 @@ import unix
 import ./holds { Reason }
 import ./links { Links }
 import ./names
+import ./patterns { Patterns }
 import ./replica { Replica }
 import ./spares
 import ./tree { Entry, Stamp, Tree }
@@ -20,6 +21,7 @@ const coarse_settle_time = 3s
 type Scan {
   began: Moment,
   known: Map<Stamp, Entry>,
+  patterns: Patterns,
   found: Tree = Tree {},
   to_visit: List<Text> = [],
   links: Links = Links.new(),
@@ -31,8 +33,9 @@ pub fn scan(
   began: Moment,
   edit store: Store,
   take known: Map<Stamp, Entry> = Map(),
+  patterns: Patterns = Patterns {},
 ) -> Tree {
-  var progress = Scan { began, known }
+  var progress = Scan { began, known, patterns }
   progress.add_folder(side.top, "", side, edit store)
   while progress.to_visit.pop() is some(path) {
     progress.visit(side, path, edit store) catch e {
@@ -78,7 +81,7 @@ fn Scan.add_folder(edit self, folder: io.Folder, path: Str, side: Replica, edit 
     return
   }
 
-  leftovers = listing.filter(name => spares.is_leftover(folder, name))
+  leftovers = listing.filter(name => @is_to_tidy(folder, name))
   if not leftovers.is_empty() {
     for name in leftovers { spares.tidy(folder, name, side, path, edit store) }
     return @add_folder(folder, path, side, edit store)
@@ -89,6 +92,11 @@ fn Scan.add_folder(edit self, folder: io.Folder, path: Str, side: Replica, edit 
   for name in listing {
     below = names.join(path, name)
     if below == names.record_folder { continue }
+    if @patterns.has_match(name) {
+      _ = @found.ignored.put(below, ())
+      continue
+    }
+
     match file_details.metadata_in(folder, name) {
       none => @found.skipped[below] = :changing
       some(_) if name == names.record_folder => @found.skipped[below] = :special
@@ -100,6 +108,12 @@ fn Scan.add_folder(edit self, folder: io.Folder, path: Str, side: Replica, edit 
       some(_) => @found.skipped[below] = :special
     }
   }
+}
+
+// A pattern such as `.*` doesn't hide the watcher's own files from it, since a spare may be
+// someone's only copy.
+fn Scan.is_to_tidy(self, folder: io.Folder, name: Str) -> Bool {
+  (spares.is_own_name(name) or not @patterns.has_match(name)) and spares.is_leftover(folder, name)
 }
 
 // Nothing in such a folder is carried, but a restricted one there still mustn't be moved, or be

@@ -16,6 +16,7 @@ import ./versions { Kind, Store }
 const draft_prefix = ".alike-draft-"
 const spare_prefix = ".alike-spare-"
 const draft_id_bytes = 8
+const tag_bytes = 12
 const max_char_bytes = 4
 
 // A draft is a copy that's still being written. It's never anyone's only one.
@@ -27,11 +28,20 @@ pub fn spare_name(name: Str, expected: [Digest]) -> Text {
   start + name.last_bytes(names.max_name_bytes - start.size)
 }
 
-fn tag(digest: Digest) -> Text { codec.hex(digest[..12]) }
+fn tag(digest: Digest) -> Text { codec.hex(digest[..tag_bytes]) }
 
 pub fn is_temporary(name: Str) -> Bool {
   name.starts_with(draft_prefix) or name.starts_with(spare_prefix)
 }
+
+// Whether the watcher could have chosen this very name.
+pub fn is_own_name(name: Str) -> Bool {
+  if name.strip_prefix(draft_prefix) is some(id) { return is_hex(id, draft_id_bytes) }
+  (tags, some(_)) = name.strip_prefix(spare_prefix)?.cut('-') else return false
+  tags.split('.').all(one => is_hex(one, tag_bytes))
+}
+
+fn is_hex(text: Str, size: Int) -> Bool { codec.from_hex(text)?.size == size }
 
 // Whether an interrupted round may have left this. A folder only becomes a spare by taking a file's
 // place, and then its name says what it was called. The draft of a folder is empty.
@@ -39,8 +49,7 @@ pub fn is_leftover(folder: io.Folder, name: Str) -> Bool {
   if not is_temporary(name) { return false }
   if folder.stat(name)?.kind != :folder { return true }
   if name.strip_prefix(spare_prefix) is some(rest) { return rest.has('-') }
-  codec.from_hex(name.trim_prefix(draft_prefix))?.size == draft_id_bytes
-    and folder.list(name).is_empty()
+  is_own_name(name) and folder.list(name).is_empty()
 }
 
 // Reads all of a file, and passes each chunk to `use_chunk` as well.

@@ -5,6 +5,7 @@ import tasks
 import time
 import ./holds { Holds }
 import ./names
+import ./patterns { Patterns }
 import ./record
 import ./replica { Replica }
 import ./round
@@ -81,17 +82,17 @@ pub fn with_store<R: Owned>(work: fn(edit Store) -> R fails io.Error) -> R {
   work(edit store)
 }
 
-pub fn run_round() -> Holds {
+pub fn run_round(patterns: Patterns = Patterns {}) -> Holds {
   _ = tasks.sleep(5s)
-  held = round.run(replicas())
+  held = round.run(replicas(), patterns)
   _ = tasks.sleep(10ms)  // Nobody's next file is created at the same instant as the round's last.
   held
 }
 
 // Runs rounds until nothing is waiting. The second carries any labeled copies.
-pub fn catch_up() {
+pub fn catch_up(patterns: Patterns = Patterns {}) {
   for _ in 0..3 {
-    if not run_round().all.any(hold => hold.reason is :changing) { return }
+    if not run_round(patterns).all.any(hold => hold.reason is :changing) { return }
   }
 
   panic("the folders never came to rest")

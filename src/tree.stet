@@ -63,6 +63,8 @@ pub data Tree {
   entries: SortedMap<Text, Entry> = SortedMap.new(),
   skipped: Map<Text, Reason> = Map(),  // Nothing is known of what's at or below these.
   marked: Map<Text, Entry> = Map(),    // The restricted folders themselves, as they were scanned.
+  // Nothing at or below these is an entry, or skipped.
+  ignored: SortedMap<Text, ()> = SortedMap.new(),
 }
 
 // The first condition is SortedMap's own rule, which all of its methods keep.
@@ -88,6 +90,10 @@ pub spec fn Tree.has_restricted_below(self, folder: Str) -> Bool {
 // The paths of all the entries below a folder other than the top, in order.
 pub fn Tree.below(self, folder: Str) -> List<Text> {
   sorted.with_prefix(@entries.iter(), "{folder}/").map((path, _) => copy path)
+}
+
+fn Tree.ignored_below(self, folder: Str) -> sorted.Iter<Text, ()> {
+  sorted.with_prefix(@ignored.iter(), "{folder}/")
 }
 
 pub fn Tree.entry(self, path: Str) -> Entry {
@@ -134,6 +140,11 @@ pub fn Tree.rename(edit self, from: Str, to: Str) -> List<Text> {
   for path in paths {
     entry = @entries.remove(path) else panic("this path came from the tree")
     _ = @entries.put(names.moved(path, from, to), entry)
+  }
+
+  for path in @ignored_below(from).map((path, _) => copy path) {
+    _ = @ignored.remove(path)
+    _ = @ignored.put(names.moved(path, from, to), ())
   }
 
   for path, reason in @skipped.filter((path, _) => names.is_below(path, from)) {

@@ -1,0 +1,116 @@
+// What rounds do about ignored things.
+import file_details
+import sha256
+import system { FakeDisk }
+import tasks
+import ./disks { Births }
+import ./patterns { Patterns }
+import ./round
+import ./spares
+import ./staff { catch_up, contents, delete, here, outcome, rename, run_round, save, share }
+
+with Fs, Disk, FileInfo, FileControl = FakeDisk.new()
+
+const litter = Patterns { all: ["*.tmp", "cache", ".*"] }
+
+// Catches up with the litter ignored, and checks that nothing is held and what each side then has.
+fn expect_sides(studio: [Str], gallery: [Str]) {
+  catch_up(litter)
+  expect run_round(litter).all.is_empty()
+  expect contents("studio").join(" ") == studio.join(" ")
+  expect contents("gallery").join(" ") == gallery.join(" ")
+}
+
+test "what's ignored isn't copied or labeled, at any depth" {
+  for path in ["a.tmp", "d/a.tmp", "d/cache/e/b", "d/c"] { save("studio/{path}", "1") }
+  for path in ["a.tmp", "d/cache"] { save("gallery/{path}", "2") }
+  expect_sides(
+    ["a.tmp=1", "d/a.tmp=1", "d/c=1", "d/cache/e/b=1"],
+    ["a.tmp=2", "d/c=1", "d/cache=2"],
+  )
+}
+
+test "what was shared isn't replaced, deleted or renamed once it's ignored" {
+  share(["a.tmp", "b.tmp", "c.tmp", "cache/d"])
+  save("studio/a.tmp", "edit")
+  delete("studio/b.tmp")
+  rename("studio/c.tmp", "studio/e.tmp")
+  delete("gallery/cache")
+  expect_sides(["a.tmp=edit", "cache/d=old", "e.tmp=old"], ["a.tmp=old", "b.tmp=old", "c.tmp=old"])
+  expect staff.kept().is_empty()
+}
+
+test "once a pattern is dropped, what it matched is merged as if the sides had never met" {
+  share(["a.tmp", "b.tmp", "d/cache/c"])
+
+  // Not even a round that holds their folder remembers them.
+  file_details.chmod("gallery/d", each(0, 0o755))
+  _ = run_round(litter)
+  file_details.chmod("gallery/d", 0o755)
+  save("studio/a.tmp", "edit")
+  for path in ["studio/b.tmp", "studio/d/cache"] { delete(path) }
+  expect outcome()
+    == ["a (conflict from gallery).tmp=old", "a.tmp=edit", "b.tmp=old", "d/cache/c=old"]
+}
+
+test "a rename to an ignored name is a deletion, and the reverse is an addition"
+    with FileInfo = Births.new(each(disks.Kind.all)) {
+  share(["a", "b", "c.tmp", "d/e"])
+  for (from, to) in [("a", "a.tmp"), ("b", "b.tmp"), ("c.tmp", "c"), ("d", "cache")] {
+    rename("studio/{from}", "studio/{to}")
+  }
+
+  save("gallery/b", "edit")
+  expect_sides(
+    ["a.tmp=old", "b=edit", "b.tmp=old", "c=old", "cache/e=old"],
+    ["b=edit", "c=old", "c.tmp=old"],
+  )
+  expect staff.kept() == ["1 deleted gallery/d/e=old", "2 deleted gallery/a=old"]
+}
+
+test "ignored things go along with their folder's rename"
+    with FileInfo = Births.new(each(disks.Kind.all)) {
+  share(["d/a"])
+  for path in ["d/a.tmp", "d/cache/b"] { save("gallery/{path}", "litter") }
+  rename("studio/d", "studio/past/e")
+  expect_sides(["past/e/a=old"], ["past/e/a=old", "past/e/a.tmp=litter", "past/e/cache/b=litter"])
+}
+
+test "an ignored thing isn't reported, whatever it is" {
+  for path in ["a.tmp", "cache/b", "d/.alike", ".alike-draft-old/c"] { save("studio/{path}", "1") }
+  file_details.make_symlink_below(here(), "studio/link.tmp", "d")
+  for path in ["a.tmp", "cache"] { file_details.chmod("studio/{path}", 0) }
+  expect run_round(litter).all.is_empty()
+  expect contents("gallery") == ["d/"]
+}
+
+test "an ignored file that's being written holds up nothing, even in a new folder" {
+  for path in ["d/a", "d/log.tmp", "d/cache/log"] { save("studio/{path}", "1") }
+  _ = tasks.sleep(5s)
+  for path in ["d/log.tmp", "d/cache/log"] { staff.write_in_place("studio/{path}", "2") }
+  expect round.run(staff.replicas(), litter).all.is_empty()
+  expect contents("gallery") == ["d/a=1"]
+}
+
+test "a labeled copy whose name is ignored stays on its side" {
+  share(["a"])
+  save("gallery/a", "first")
+  save("studio/a", "second")
+  catch_up(Patterns { all: ["*conflict*"] })
+  expect contents("studio") == ["a=second"]
+  expect contents("gallery") == ["a=second", "a (conflict from gallery)=first"]
+}
+
+test "what a crash left is tidied though a pattern matches it, and a person's look-alike isn't" {
+  save("studio/{spares.draft_name()}", "half")
+  save("studio/{spares.spare_name("a", [sha256.sha256("old")])}", "edit")
+  for name in [".alike-draft-mine", ".alike-spare-my-notes"] { save("studio/{name}", "mine") }
+  expect_sides([".alike-draft-mine=mine", ".alike-spare-my-notes=mine", "a=edit"], ["a=edit"])
+}
+
+test "a marker counts, and is written, though a pattern matches it" {
+  share(["donors/a"])
+  for name in [".restricted", "a"] { save("studio/donors/{name}", "secret") }
+  catch_up(litter)
+  expect contents("gallery") == ["donors/.restricted=", "donors/a=old"]
+}
