@@ -4,6 +4,7 @@ import sha256
 import system { FakeDisk }
 import tasks
 import ./disks { Births }
+import ./holds { Hold }
 import ./patterns { Patterns }
 import ./round
 import ./spares
@@ -113,4 +114,37 @@ test "a marker counts, and is written, though a pattern matches it" {
   for name in [".restricted", "a"] { save("studio/donors/{name}", "secret") }
   catch_up(litter)
   expect contents("gallery") == ["donors/.restricted=", "donors/a=old"]
+}
+
+test "an ignored restricted folder isn't reported" {
+  save("gallery/d/{each("cache", "cache/donors")}/.restricted", "secret")
+  expect run_round(litter).all.is_empty()
+  expect contents("studio") == ["d/"]
+}
+
+test "a hard link to a restricted file carries nothing, even from an ignored folder" {
+  folder = "studio/cache{each("", "/donors")}"
+  for name in [".restricted", "a"] { save("{folder}/{name}", "secret") }
+  for name in ["a", "a.tmp"] { staff.link("{folder}/a", "studio/{name}") }
+  if each(true, false) { file_details.chmod("studio/cache", 0) }
+  expect run_round(litter).all.keys() == [Hold { side: :left, path: "a", reason: :linked }]
+  expect contents("gallery").is_empty()
+}
+
+test "a file whose other names are ignored is carried, even while a folder can't be searched" {
+  for path in ["a", "closed.tmp/b"] { save("studio/{path}", "new") }
+  staff.link("studio/a", each("studio/a.tmp", "studio/cache/a"))
+  file_details.chmod("studio/closed.tmp", 0)
+  expect run_round(litter).all.is_empty()
+  expect contents("gallery") == ["a=new"]
+}
+
+test "names that come and go in an ignored folder hold up nothing in a shared one" {
+  share(["d/a", "d/b"])
+  delete("studio/d/a")
+  save("studio/d/cache/1", "")
+  _ = tasks.sleep(5s)
+  save("studio/d/cache/2", "")
+  expect round.run(staff.replicas(), litter).all.is_empty()
+  expect contents("gallery") == ["d/b=old"]
 }

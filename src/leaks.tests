@@ -6,6 +6,7 @@ import tasks
 import server/scenarios { main_host, run_command, wait, write_file }
 import ./disks { Births }
 import ./main as program
+import ./patterns { Patterns }
 import ./round
 import ./staff { contents }
 
@@ -44,6 +45,26 @@ test "cp -r leaks nothing, whatever had the name before"
     staff.catch_up()
     expect not contents("gallery").any(line => line.ends_with("=secret"))
   }
+}
+
+test "cp -r and rm -r leak nothing while they're busy in an ignored folder"
+    with Fs, Disk, FileInfo, FileControl = FakeDisk.new() {
+  patterns = Patterns { all: ["cache"] }
+  cached = List.filled_by(8, number => "cache/2027/{number}")
+  for name in ["a"] + cached + [".restricted"] {
+    staff.save("studio/donors/{name}", "secret")
+    _ = tasks.sleep(pause)
+    _ = round.run(staff.replicas(), patterns)
+  }
+
+  staff.catch_up(patterns)
+  for name in [".restricted"] + cached + ["a"] {
+    staff.delete("studio/donors/{name}")
+    _ = tasks.sleep(pause)
+    _ = round.run(staff.replicas(), patterns)
+  }
+
+  expect contents("gallery").is_empty()
 }
 
 // The first round's scans are among this many file operations.

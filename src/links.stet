@@ -35,7 +35,8 @@ pub fn Links.restricted_paths(self, top: io.Folder, found: Tree) -> List<Text> {
 // Returns none if some folder can't be searched.
 fn restricted_files(top: io.Folder, found: Tree) -> Set<FileId>? {
   var ids = Set<FileId>()
-  for path, reason in found.skipped {
+  for part in found.skipped.entry_list() + found.unsearched.entry_list() {
+    (path, reason) = (part.key, part.value)
     if reason.is_unfinished() { return none }
     if reason is not :restricted { continue }
     inside = top.walk(path, _ => true) catch _ { return none }

@@ -1,4 +1,5 @@
-// Lists a side. It follows no link, and lists nothing that's in a restricted folder.
+// Lists a side. It follows no link, and lists nothing that's in a restricted folder. What's ignored
+// is only searched for markers and hard links.
 // On the way, it finishes or undoes whatever an interrupted round left there.
 import file_details
 import io
@@ -10,7 +11,7 @@ import ./names
 import ./patterns { Patterns }
 import ./replica { Replica }
 import ./spares
-import ./tree { Entry, Stamp, Tree }
+import ./tree { Entry, Ignored, Stamp, Tree }
 import ./versions { Store }
 
 pub const settle_time = 1s
@@ -24,6 +25,7 @@ type Scan {
   patterns: Patterns,
   found: Tree = Tree {},
   to_visit: List<Text> = [],
+  to_search: List<Text> = [],  // the ignored folders
   links: Links = Links.new(),
 }
 
@@ -44,9 +46,12 @@ pub fn scan(
     }
   }
 
+  while progress.to_search.pop() is some(path) {
+    progress.search(side.top, path) catch e { progress.note_unsearched(path, e) }
+  }
+
   for path in progress.links.restricted_paths(side.top, progress.found) {
-    _ = progress.found.entries.remove(path)
-    progress.found.skipped[path] = :linked
+    if progress.found.entries.remove(path) is not none { progress.found.skipped[path] = :linked }
   }
 
   progress.found
@@ -93,7 +98,8 @@ fn Scan.add_folder(edit self, folder: io.Folder, path: Str, side: Replica, edit 
     below = names.join(path, name)
     if below == names.record_folder { continue }
     if @patterns.has_match(name) {
-      _ = @found.ignored.put(below, ())
+      _ = @found.ignored.put(below, Ignored {})
+      @glance(folder, name, below)
       continue
     }
 
@@ -114,6 +120,45 @@ fn Scan.add_folder(edit self, folder: io.Folder, path: Str, side: Replica, edit 
 // someone's only copy.
 fn Scan.is_to_tidy(self, folder: io.Folder, name: Str) -> Bool {
   (spares.is_own_name(name) or not @patterns.has_match(name)) and spares.is_leftover(folder, name)
+}
+
+// Notes what matters about an ignored name.
+fn Scan.glance(edit self, folder: io.Folder, name: Str, path: Str) {
+  {
+    metadata = file_details.metadata_in(folder, name) else fail folder.error(name, :missing)
+    if metadata.kind is :file { @links.note(path, metadata) }
+    if metadata.kind is :folder { @to_search.push(path) }
+  } catch e {
+    @note_unsearched(path, e)
+  }
+}
+
+// A restricted folder mustn't be moved, or be copied through a hard link, even if it's ignored.
+fn Scan.search(edit self, top: io.Folder, path: Str) {
+  folder = top.subfolder(path)
+  listing = folder.list_names()
+  entry = @folder_entry(folder)
+  if listing.has(names.marker) {
+    @found.marked[path] = entry
+    @found.unsearched[path] = :restricted
+    return
+  }
+
+  if not entry.is_settled { @unsettle(path) }
+  for name in listing { @glance(folder, name, names.join(path, name)) }
+}
+
+fn Scan.note_unsearched(edit self, path: Str, failure: io.Error) {
+  if failure.reason is :canceled { fail failure }
+  reason = Reason.of(failure.reason)
+  @found.unsearched[path] = reason
+  if reason is :changing { @unsettle(path) }
+}
+
+fn Scan.unsettle(edit self, ignored_path: Str) {
+  for above in names.lineage(ignored_path) {
+    if edit @found.ignored.get(above) is some(thing) { thing.is_settled = false }
+  }
 }
 
 // Nothing in such a folder is carried, but a restricted one there still mustn't be moved, or be

@@ -62,8 +62,9 @@ fn Survey.place_of(self, folder: Folder) -> Text? {
 // Returns none if nothing could show the folder to be the same one any more.
 fn Survey.track(self, folder: Folder) -> Folder? {
   if @marked.get(folder.key()) is some(found) and found.born == folder.born { return found }
-  may_be_hidden = names.lineage(folder.path).any(above => @tree_of(folder).skipped.has(above))
-    or @tree_of(folder).skipped.has("")
+  ours = @tree_of(folder)
+  may_be_hidden = ours.skipped.has("")
+    or names.lineage(folder.path).any(above => ours.skipped.has(above) or ours.ignored.has(above))
 
   if folder.born is none and @place_of(folder) is none and not may_be_hidden { return none }
   Folder { ..folder, is_marked: false }
@@ -95,7 +96,7 @@ fn Survey.is_shared(self, folders: [Folder]) -> Bool {
 
   not folders.any(folder => folder.is_marked)
     and folders.any(folder => @place_of(folder) is some(path) and not @holds.covers(path))
-    and not (@trees.left.has_gaps() or @trees.right.has_gaps())
+    and not (@trees.left.may_have_missed_marker() or @trees.right.may_have_missed_marker())
 }
 
 // Returns a side's seals after a round that found these trees. Those that are lifted are left out,

@@ -4,6 +4,7 @@ import system { FakeDisk }
 import tasks
 import ./crashes { cut_short_anywhere }
 import ./disks { Births }
+import ./patterns { Patterns }
 import ./round
 import ./staff { catch_up, delete, rename, run_round, save, share }
 
@@ -201,4 +202,18 @@ test "wherever a round ends, the next leaves just the restricted folder's versio
   if cut_short_anywhere() is :garbled_a_move { return }
   catch_up()
   expect restricted() == "loans/a"
+}
+
+test "an ignored folder restricts its versions, and only frees them once it's shared again"
+    with FileInfo = Births.new(each(disks.Kind.all)) {
+  share_with_versions(["d/loans/terms"])
+  patterns = Patterns { all: [each("d", "loans")] }
+  save("studio/d/loans/.restricted", "")
+  catch_up(patterns)
+  expect restricted() == "d/loans/terms"
+  delete("studio/d/loans/.restricted")
+  catch_up(patterns)
+  expect restricted() == "d/loans/terms"
+  catch_up()
+  expect restricted() == ""
 }

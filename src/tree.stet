@@ -59,12 +59,17 @@ pub fn Entry.content(self) -> Content {
   }
 }
 
+// It's unsettled if it's a folder, and names have only just come or gone somewhere in it.
+pub data Ignored { is_settled: Bool = true }
+
 pub data Tree {
   entries: SortedMap<Text, Entry> = SortedMap.new(),
   skipped: Map<Text, Reason> = Map(),  // Nothing is known of what's at or below these.
   marked: Map<Text, Entry> = Map(),    // The restricted folders themselves, as they were scanned.
   // Nothing at or below these is an entry, or skipped.
-  ignored: SortedMap<Text, ()> = SortedMap.new(),
+  ignored: SortedMap<Text, Ignored> = SortedMap.new(),
+  // The parts of those that are restricted, or that couldn't be searched for markers.
+  unsearched: Map<Text, Reason> = Map(),
 }
 
 // The first condition is SortedMap's own rule, which all of its methods keep.
@@ -84,7 +89,8 @@ pub spec fn Tree.keeps_restricted(self, earlier: Tree) -> Bool {
 }
 
 pub spec fn Tree.has_restricted_below(self, folder: Str) -> Bool {
-  any top, reason in @skipped { reason is :restricted and names.is_below(top, folder) }
+  (any top, reason in @skipped { reason is :restricted and names.is_below(top, folder) })
+    or any top, reason in @unsearched { reason is :restricted and names.is_below(top, folder) }
 }
 
 // The paths of all the entries below a folder other than the top, in order.
@@ -92,7 +98,7 @@ pub fn Tree.below(self, folder: Str) -> List<Text> {
   sorted.with_prefix(@entries.iter(), "{folder}/").map((path, _) => copy path)
 }
 
-fn Tree.ignored_below(self, folder: Str) -> sorted.Iter<Text, ()> {
+fn Tree.ignored_below(self, folder: Str) -> sorted.Iter<Text, Ignored> {
   sorted.with_prefix(@ignored.iter(), "{folder}/")
 }
 
@@ -107,17 +113,27 @@ pub fn Tree.skips(self, path: Str, reason: Reason) -> Bool {
 
 // The parts that the scan missed and a later one may see. A folder that's denied doesn't count, or
 // lost+found would be a gap for good.
-pub fn Tree.gaps(self) -> List<Text> {
-  @skipped.filter((_, reason) => reason.is_unfinished() and reason != :failed(:denied)).keys()
-}
+pub fn Tree.gaps(self) -> List<Text> { @skipped.filter((_, reason) => is_gap(reason)).keys() }
+
+fn is_gap(reason: Reason) -> Bool { reason.is_unfinished() and reason != :failed(:denied) }
 
 pub fn Tree.has_gaps(self) -> Bool { not @gaps().is_empty() }
+
+// Whether a later scan may find a marker that this one missed, even in an ignored folder.
+pub fn Tree.may_have_missed_marker(self) -> Bool {
+  @has_gaps() or @unsearched.any((_, reason) => is_gap(reason))
+}
 
 // The paths of all that someone may be partway through changing.
 pub fn Tree.changing_paths(self) -> List<Text> {
   var paths = @skipped.filter((_, reason) => reason is :changing).keys()
   for (path, entry) in @entries.pairs() {
     if not entry.is_settled { paths.push(path) }
+  }
+
+  // `cp -r` or `rm -r` of a restricted folder may be busy in an ignored part of it.
+  for (path, thing) in @ignored.pairs() {
+    if not thing.is_settled { paths.push(names.parent(path)) }
   }
 
   paths
@@ -127,7 +143,7 @@ pub fn Tree.changing_paths(self) -> List<Text> {
 pub fn Tree.is_pinned(self, folder: Str) -> Bool {
   @skipped.any(
     (path, reason) => reason is not :linked | :special | :reserved and names.is_below(path, folder)
-  )
+  ) or @unsearched.any((path, reason) => reason is not :changing and names.is_below(path, folder))
 }
 
 // Moves an entry and all that's below it, and returns the paths that those entries had.
@@ -143,8 +159,8 @@ pub fn Tree.rename(edit self, from: Str, to: Str) -> List<Text> {
   }
 
   for path in @ignored_below(from).map((path, _) => copy path) {
-    _ = @ignored.remove(path)
-    _ = @ignored.put(names.moved(path, from, to), ())
+    thing = @ignored.remove(path) else panic("this path came from the tree")
+    _ = @ignored.put(names.moved(path, from, to), thing)
   }
 
   for path, reason in @skipped.filter((path, _) => names.is_below(path, from)) {
