@@ -149,6 +149,8 @@ fn Agreement.next_record(self, comparison: Comparison, side: Side) -> Record {
   // No agreement is invented. What's recorded is on both sides now, or was agreed before.
   claim every path, entry in result.entries {
     (any _, earlier in @agreed.on(side).entries { identical(earlier, entry) })
+      or (entry.is_folder
+        and any either: Side { comparison.expected.on(either).get(path) == :folder })
       or (comparison.trees.on(side.other()).entries.get(path) is some(theirs)
         and any content: Content { entry.has(content) and theirs.has(content) })
   }
@@ -176,6 +178,16 @@ fn Agreement.next_record(self, comparison: Comparison, side: Side) -> Record {
     if entry.is_folder and theirs.is_folder {
       next.entries[path] = entry
       next.superseded.swap_remove(path)
+    }
+  }
+
+  // A folder that stays for ignored things is still agreed, so that its deletion is still to be
+  // carried.
+  for keeper in Side.all {
+    for path in comparison.staying(keeper) {
+      entry = trees.on(keeper).entry(path)
+      next.entries[path] = if side == keeper { entry } else { entry.as_gone() }
+      if side != keeper { next.superseded.add(path) }
     }
   }
 

@@ -4,6 +4,7 @@ import system { FakeDisk }
 import tasks
 import ./disks { Births }
 import ./journal
+import ./patterns { Patterns }
 import ./record
 import ./round
 import ./sides { both }
@@ -20,7 +21,7 @@ pub type Ending = disk_stops | one_error | power_cut(seed: u8)
 pub type Cut = in_time | too_late | garbled_a_move
 
 // Runs a round that meets `ending` after this many changes.
-pub fn cut_short(changes: Int, ending: Ending) -> Cut {
+pub fn cut_short(changes: Int, ending: Ending, patterns: Patterns = Patterns {}) -> Cut {
   _ = tasks.sleep(5s)
   replicas = staff.replicas()
   (before, counts, identities) = (Fs.changes_tried, name_counts(), all_identities())
@@ -31,7 +32,7 @@ pub fn cut_short(changes: Int, ending: Ending) -> Cut {
     :power_cut(_) => Fs.power_loss_after = changes
   }
 
-  _ = round.run(replicas) catch _ {}
+  _ = round.run(replicas, patterns) catch _ {}
   was_cut = Fs.changes_tried - before >= changes
   Fs.failing_changes = []
   if ending is :power_cut(seed) { Disk.restart(seed) }
@@ -75,10 +76,10 @@ fn name_counts() -> Map<Int, Int> {
 }
 
 // Chooses each ending at each change in turn. What people have done so far is safely on disk.
-pub fn cut_short_anywhere(max_changes: Int = 70) -> Cut {
+pub fn cut_short_anywhere(max_changes: Int = 70, patterns: Patterns = Patterns {}) -> Cut {
   here().sync_tree()
   changes = each(0..=max_changes)
-  cut = cut_short(changes, each(:disk_stops, :one_error, :power_cut(0), :power_cut(1)))
+  cut = cut_short(changes, each(:disk_stops, :one_error, :power_cut(0), :power_cut(1)), patterns)
   if changes == max_changes { expect cut is :too_late }  // So no change was left out.
   cut
 }

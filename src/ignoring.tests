@@ -3,6 +3,7 @@ import file_details
 import sha256
 import system { FakeDisk }
 import tasks
+import ./crashes { cut_short_anywhere }
 import ./disks { Births }
 import ./holds { Hold }
 import ./patterns { Patterns }
@@ -147,4 +148,127 @@ test "names that come and go in an ignored folder hold up nothing in a shared on
   save("studio/d/cache/2", "")
   expect round.run(staff.replicas(), litter).all.is_empty()
   expect contents("gallery") == ["d/b=old"]
+}
+
+test "an ignored restricted folder isn't reported, and keeps its path when the rest is renamed" {
+  share(["d/a"])
+  marker = each("cache/.restricted", "cache/donors/.restricted")
+  save("gallery/d/{marker}", "secret")
+  expect run_round(litter).all.is_empty()
+  rename("studio/d", "studio/e")
+  catch_up(litter)
+  expect contents("gallery") == ["d/{marker}=secret", "e/a=old"]
+}
+
+// The studio has deleted d, and the gallery's stays for d/e/a.tmp.
+fn leave_a_folder_staying() {
+  share(["d/a", "d/e/b", "d/f/c"])
+  save("gallery/d/e/a.tmp", "litter")
+  delete("studio/d")
+  expect_sides([], ["d/e/a.tmp=litter"])
+}
+
+test "a deleted folder stays for its ignored things, and goes once they're gone"
+    with FileInfo = Births.new(each(disks.Kind.all)) {
+  leave_a_folder_staying()
+  expect staff.kept().size == 3
+  delete(each("gallery/d/e/a.tmp", "gallery/d/e", "gallery/d"))
+  expect_sides([], [])
+}
+
+test "a folder that stays comes back for new work, a rename or a dropped pattern"
+    with FileInfo = Births.new(each(disks.Kind.all)) {
+  leave_a_folder_staying()
+  match each(0..3) {
+    0 => {
+      save("{each("studio", "gallery")}/d/b", "new")
+      expect_sides(["d/b=new"], ["d/b=new", "d/e/a.tmp=litter"])
+    }
+    1 => {
+      rename("gallery/d", "gallery/g")
+      expect_sides(["g/e/"], ["g/e/a.tmp=litter"])
+    }
+    else => expect outcome() == ["d/e/a.tmp=litter"]
+  }
+}
+
+test "a folder that's made again isn't deleted along with the one that stayed" {
+  leave_a_folder_staying()
+  staff.make_folder("studio/d")
+  delete("gallery/d")
+  expect_sides(["d/"], ["d/"])
+}
+
+test "a folder that stays follows the rename of the one around it" {
+  share(["d/a", "d/e/b"])
+  save("gallery/d/e/a.tmp", "litter")
+  delete("studio/d/e")
+  if each(true, false) { catch_up(litter) }
+  rename("studio/d", "studio/g")
+  expect_sides(["g/a=old"], ["g/a=old", "g/e/a.tmp=litter"])
+  delete("gallery/g/e/a.tmp")
+  expect_sides(["g/a=old"], ["g/a=old"])
+}
+
+test "a folder that stays keeps its name against a file" {
+  share(["d/a"])
+  save("gallery/d/a.tmp", "litter")
+  delete("studio/d")
+  if each(true, false) { catch_up(litter) }
+  save("studio/d", "new")
+  labeled = "d (conflict from studio)=new"
+  expect_sides([labeled], [labeled, "d/a.tmp=litter"])
+}
+
+test "a folder that stays gets no marker from a later one of its name" {
+  leave_a_folder_staying()
+  save("studio/d/.restricted", "")
+  catch_up(litter)
+  expect contents("gallery") == ["d/e/a.tmp=litter"]
+}
+
+test "a folder that stays isn't waited for, however busy its litter is" {
+  leave_a_folder_staying()
+  for path in ["studio/a.tmp", "gallery/d/a.tmp", "gallery/d/e/cache/a"] { save(path, "litter") }
+  expect round.run(staff.replicas(), litter).all.is_empty()
+}
+
+test "an edit follows a file that has the inode of a deleted folder whose copy stays"
+    with FileInfo = Births.new(each(disks.Kind.all)) {
+  share(["d/a"])
+  inode = here().stat("studio/d")?.inode
+  save("gallery/d/a.tmp", "litter")
+  delete("studio/d")
+  catch_up(litter)
+  for number in 0..20 { staff.write_in_place("studio/{number}", "old") }
+  heir = staff.paths("studio").first_where(path => here().stat(path)?.inode == inode)
+    else panic("the fake reuses inodes")
+  catch_up(litter)
+  rename(heir, "studio/b")
+  save(heir.replace("studio", "gallery"), "edit")
+  catch_up(litter)
+  expect contents("studio").has("b=edit")
+}
+
+test "a folder that was renamed to an ignored name is new when it's renamed back"
+    with FileInfo = Births.new(:with_births) {
+  share(["d/a"])
+  save("gallery/d/a.tmp", "litter")
+  rename("studio/d", "studio/d.tmp")
+  catch_up(litter)
+  rename("studio/d.tmp", "studio/e")
+  expect_sides(["e/a=old"], ["d/a.tmp=litter", "e/a=old"])
+}
+
+test "wherever a round ends, ignored things are kept, and their folder isn't copied back"
+    with FileInfo = Births.new(each(disks.Kind.all)) {
+  set_time_limit(120s)
+  share(["a.tmp", "d/a", "e/b"])
+  for path in ["d/a.tmp", "e/b.tmp"] { save("gallery/{path}", "litter") }
+  for path in ["a.tmp", "d"] { delete("studio/{path}") }
+  rename("studio/e", "studio/f")
+  if cut_short_anywhere(90, litter) is :garbled_a_move { return }
+  expect_sides(["f/b=old"], ["a.tmp=old", "d/a.tmp=litter", "f/b=old", "f/b.tmp=litter"])
+  delete("gallery/d/a.tmp")
+  expect_sides(["f/b=old"], ["a.tmp=old", "f/b=old", "f/b.tmp=litter"])
 }

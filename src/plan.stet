@@ -58,10 +58,13 @@ fn Comparison.unsettled_paths(self, side: Side) -> List<Text> {
   entries = @trees.on(side).entries
   var paths = @trees.on(side).changing_paths()
 
+  // The ignored things that a folder stays for may never be still.
+  paths.retain(path => @replaced.has(path) or not @is_staying(side, path))
+
   // What has only just gone may be partway through a save, or may have moved during the scan.
   for path, _ in @expected.on(side.other()) {
     if not entries.has(path) and entries.get(names.parent(path))?.is_settled == false {
-      paths.push(path)
+      if not @is_emptied(side.other(), path) { paths.push(path) }
     }
   }
 
@@ -84,6 +87,26 @@ fn Comparison.is_shared_folder(self, path: Str) -> Bool {
   not @replaced.has(path) and Side.all.all(side => {
     @expected.on(side).get(path) == :folder and @trees.on(side).entries.get(path)?.is_folder == true
   })
+}
+
+// Whether the other side has deleted this folder, but it holds ignored things on this one.
+pub fn Comparison.is_staying(self, side: Side, path: Str) -> Bool {
+  @expected.on(side).get(path) == :folder
+    and @trees.on(side.other()).entries.get(path)?.is_folder != true
+    and @trees.on(side).has_ignored_below(path)
+}
+
+// Whether a folder is staying, and has nothing left in it to delete.
+fn Comparison.is_emptied(self, side: Side, path: Str) -> Bool {
+  @is_staying(side, path) and @trees.on(side).below(path).all(inside => @is_staying(side, inside))
+}
+
+// The folders that a side is left with for their ignored things, once the steps have been taken.
+pub fn Comparison.staying(self, side: Side) -> List<Text> {
+  claim every path in result { @expected.on(side).get(path) == :folder }
+
+  if @trees.on(side).ignored.is_empty() { return [] }
+  @expected.on(side).keys().filter(path => @is_staying(side, path) and not @holds.covers(path))
 }
 
 // Whether both sides have these contents at a path that isn't held.
@@ -117,14 +140,21 @@ pub spec fn Comparison.allows(self, step: Step) -> Bool {
 pub fn Comparison.steps(self) -> List<Step> {
   claim every step in result { @allows(step) }
 
-  // No difference is passed over, unless it's held.
+  // No difference is passed over, unless it's held, or is a folder that stays for ignored things.
   claim every path: Text {
-    if @differs_at(path) and not @holds.is_over(path) { has_step_at(result, path) }
+    if @differs_at(path) and not @holds.is_over(path) {
+      has_step_at(result, path) or @is_staying(:left, path) or @is_staying(:right, path)
+    }
   }
 
   needed = both(side => @needed_folders(side))
   var removals = List<Step>(), additions = List<Step>()
-  paths = @free_paths()
+
+  // If there's work in such a folder too, it's copied back for that.
+  paths = @free_paths().filter(path => {
+    Side.all.all(side => not @is_staying(side, path) or needed.on(side).has(path))
+  })
+
   for done, path in paths {
     invariant every step in removals + additions { @allows(step) }
 

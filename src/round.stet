@@ -245,11 +245,14 @@ fn read_files(edit comparison: Comparison, side: Side, source: Replica) {
   })
 }
 
-// A file that has the name of the other side's restricted folder can only cross with a label.
+// A file can only cross with a label if the other side has a folder of its name that's restricted,
+// or stays for ignored things.
 fn make_way(edit comparison: Comparison, side: Side, folder: Replica) {
-  for path, reason in comparison.trees.on(side.other()).skipped {
+  restricted =
+    comparison.trees.on(side.other()).skipped.filter((_, reason) => reason is :restricted)
+  for path in restricted.keys() + comparison.staying(side.other()) {
     entry = comparison.trees.on(side).entries.get(path) else continue
-    if reason is not :restricted or entry.is_folder or not entry.is_settled { continue }
+    if entry.is_folder or not entry.is_settled { continue }
     note_clash(edit comparison.holds, side, folder, path, folder.set_aside(path)) catch e {
       comparison.holds.add(side, path, Reason.of(e.reason))
     }

@@ -36,6 +36,16 @@ pub fn Entry.may_be(self, earlier: Entry) -> Bool {
   if @born is none { @stamp.inode == earlier.stamp.inode } else { @born == earlier.born }
 }
 
+const no_inode = -1
+
+// What a side records of a folder that it has deleted, while the other side's stays. Its own inode
+// may be reused, and then neither could be followed.
+pub fn Entry.as_gone(self) -> Entry {
+  Entry { ..self, stamp: Stamp { ..@stamp, inode: no_inode }, born: none }
+}
+
+pub fn Entry.is_gone(self) -> Bool { @stamp.inode == no_inode }
+
 // Returns none on a disk that doesn't keep such times.
 pub fn birth_of(handle: system.OpenFile) -> Int? {
   if unix.FileInfo.id_of(handle) is :ok(identity) { identity.created } else { none }
@@ -100,6 +110,10 @@ pub fn Tree.below(self, folder: Str) -> List<Text> {
 
 fn Tree.ignored_below(self, folder: Str) -> sorted.Iter<Text, Ignored> {
   sorted.with_prefix(@ignored.iter(), "{folder}/")
+}
+
+pub fn Tree.has_ignored_below(self, folder: Str) -> Bool {
+  not @ignored.is_empty() and @ignored_below(folder).any((_, _) => true)
 }
 
 pub fn Tree.entry(self, path: Str) -> Entry {
