@@ -1,5 +1,5 @@
-// alike watch FOLDER OTHER
-// alike sync FOLDER OTHER
+// alike watch FOLDER OTHER [--ignore PATTERN]...
+// alike sync FOLDER OTHER [--ignore PATTERN]...
 // alike history FOLDER OTHER [PATH] [--times]
 // alike restore FOLDER OTHER RANGE
 // alike forget FOLDER OTHER RANGE
@@ -17,6 +17,7 @@ import ./journal
 import ./marks
 import ./names
 import ./once
+import ./patterns { Patterns }
 import ./ranges { Range }
 import ./record
 import ./renames
@@ -32,14 +33,27 @@ import ./upkeep
 
 // Keeps two folders alike. A folder that holds a file named .restricted stays where it is.
 type Command =
-  | watch(folder: cli.File, other: cli.File)  // keep the folders alike until stopped
-  | sync(folder: cli.File, other: cli.File)   // make the folders alike, and exit
+  | watch(folder: cli.File, other: cli.File, Ignoring)  // keep the folders alike until stopped
+  | sync(folder: cli.File, other: cli.File, Ignoring)   // make the folders alike, and exit
   // list the versions that are kept of deleted and replaced files
   | history(folder: cli.File, other: cli.File, path: Text?, Listing)
   // put back a version, or a range such as 3-250
   | restore(folder: cli.File, other: cli.File, range: Range)
   // remove a version, or a range such as 3-250, for good
   | forget(folder: cli.File, other: cli.File, range: Range)
+
+data Ignoring {
+  // leave alone whatever has such a name, where * stands for any characters
+  ignore: List<cli.AnyText>,
+}
+  where ignore.all(given => patterns.is_pattern(given.text())),
+    "a pattern can't be empty or have a /"
+
+Ignoring is cli.Cli { ignore as "--ignore PATTERN" }
+
+fn Ignoring.patterns(self) -> Patterns {
+  Patterns { all: @ignore.map(given => patterns.Pattern(given.text())) }
+}
 
 data Listing {
   times: Bool,  // show when each was kept, in UTC
@@ -146,11 +160,13 @@ fn report_empty(range: Range) -> u8 { io.report(cannot_start, "alike: there's no
 
 fn run(command: Command) -> u8 {
   match command {
-    :watch(left, right) => run_rounds(left.path(), right.path(), replicas => {
-      watcher.watch(Both { left: left.path(), right: right.path() }, replicas)
+    :watch(left, right, ignoring) => run_rounds(left.path(), right.path(), replicas => {
+      watcher.watch(Both { left: left.path(), right: right.path() }, replicas, ignoring.patterns())
       true
     })
-    :sync(left, right) => run_rounds(left.path(), right.path(), once.sync)
+    :sync(left, right, ignoring) => run_rounds(left.path(), right.path(), replicas => {
+      once.sync(replicas, ignoring.patterns())
+    })
     :history(left, right, path, listing) => with_folders(left.path(), right.path(), replicas => {
       history.show(replicas, path else "", listing.times)
       0

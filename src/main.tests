@@ -1,7 +1,8 @@
 // These tests run the real main on a simulated machine.
 import file_details
 import server/scenarios {
-  CommandResult, main_host, read_file, run_command, start_command, wait, write_file,
+  CommandResult, main_host, read_file, read_file_bytes, run_command, start_command, wait,
+  write_file,
 }
 import ./staff
 
@@ -278,3 +279,125 @@ test "versions are kept, restricted, restored and forgotten" with scenarios {
 }
 
 fn printing(lines: [Str]) -> CommandResult { CommandResult { stdout: "{lines.join("\n")}\n" } }
+
+fn sync_ignoring(ignored: [Str]) -> CommandResult {
+  run_command("sync studio gallery {ignored.map(pattern => "--ignore '{pattern}'").join(" ")}")
+}
+
+test "lock and thumbnail files stay where they are" with scenarios {
+  files: [(Str, [u8])] = [
+    ("studio/spring/list.txt", "Heron\n"),
+    ("studio/spring/.DS_Store", "studio 1\n"),
+    ("studio/spring/.~lock.list.txt#", "open\n"),
+    ("gallery/spring/.DS_Store", "gallery 1\n"),
+  ]
+
+  scenarios.run(main, autostart: false, files: files, () => {
+    ignored = [".DS_Store", ".~lock.*#"]
+    expect sync_ignoring(ignored) == printing(["copied spring/list.txt to gallery"])
+
+    write_file("gallery/spring/list.txt", "Heron, oil\n")
+    write_file("studio/spring/.DS_Store", "studio 2\n")
+    write_file("gallery/spring/.DS_Store", "gallery 2\n")
+    write_file("gallery/autumn/.DS_Store", "gallery 3\n")
+    expect sync_ignoring(ignored)
+      == printing(["copied autumn to studio", "copied spring/list.txt to studio"])
+    for side in ["studio", "gallery"] {
+      expect read_file("{side}/spring/.DS_Store") == "{side} 2\n"
+    }
+  })
+}
+
+test "patterns match whole names, and aren't remembered" with scenarios {
+  files: [(Str, [u8])] = [
+    ("studio/.tmp", "1\n"),
+    ("studio/B.TMP", "2\n"),
+    ("studio/a.tmp", "3\n"),
+    ("studio/a.tmp.txt", "4\n"),
+    ("studio/a?c", "5\n"),
+    ("studio/abc", "6\n"),
+    ("studio/img/cache/heron.jpg", "7\n"),
+    ("studio/img/cached", "8\n"),
+    ("gallery/hours.txt", "9 to 5\n"),
+  ]
+
+  scenarios.run(main, autostart: false, files: files, () => {
+    expect sync_ignoring(["*.tmp", "cache", "a?c"]) == printing([
+      "copied B.TMP to gallery",
+      "copied a.tmp.txt to gallery",
+      "copied abc to gallery",
+      "copied hours.txt to studio",
+      "copied img to gallery",
+      "copied img/cached to gallery",
+    ])
+
+    write_file("gallery/hours.txt", "10 to 6\n")
+    write_file("gallery/abc", "six\n")
+    expect sync_ignoring(["*.tmp", "cache", "a?c", "h*r*.txt"])
+      == printing(["copied abc to studio"])
+    expect read_file("studio/hours.txt") == "9 to 5\n"
+
+    write_file("studio/hours.txt", "10 to 6\n")
+    expect sync_ignoring(["a?c"]) == printing([
+      "copied .tmp to gallery",
+      "copied a.tmp to gallery",
+      "copied img/cache to gallery",
+      "copied img/cache/heron.jpg to gallery",
+    ])
+
+    expect run_command("history studio gallery") == printing(["1 replaced abc in studio, 2 B"])
+  })
+}
+
+test "a pattern that's empty or has a slash changes nothing" with scenarios {
+  files: [(Str, [u8])] = [
+    ("studio/spring/list.txt", "Heron\n"),
+    ("studio/.thumbs/heron.png", "small\n"),
+    ("gallery/hours.txt", "9 to 5\n"),
+    ("gallery/.hours.txt.swp", "open\n"),
+  ]
+
+  scenarios.run(main, autostart: false, files: files, () => {
+    (command, pattern) = (each("sync", "watch"), each("spring/list.txt", "", "/"))
+    ran = run_command("{command} studio gallery --ignore '*.tmp' --ignore '{pattern}'")
+    expect ran.exit_code == 2
+      and ran.stdout == ""
+      and ran.stderr.contains("can't be empty or have a /")
+    expect read_file_bytes("studio/.alike/record") is none
+    expect sync_ignoring([".*"]) == printing([
+      "copied hours.txt to studio",
+      "copied spring to gallery",
+      "copied spring/list.txt to gallery",
+    ])
+  })
+}
+
+test "only sync and watch take patterns, which may begin with a dash" with scenarios {
+  with_folders_that_differ(() => {
+    write_file("studio/-a", "")
+    expect sync_ignoring(["-*", "d"]) == printing(["copied a to gallery"])
+    write_file("studio/a", "2")
+    _ = sync()
+    command = each("history studio gallery", "restore studio gallery 1", "forget studio gallery 1")
+    expect run_command("{command} --ignore b").exit_code == 2
+    expect run_command(command).exit_code == 0
+  })
+}
+
+test "the watcher removes a folder that has stayed, as soon as its ignored things go"
+    with scenarios {
+  with_folders_that_differ(() => {
+    process = start_command("watch studio gallery --ignore .DS_Store")
+    write_file("gallery/d/.DS_Store", "")
+    wait(10s)
+    caught_up = process.stdout()
+    main_host().run_function(() => staff.delete("studio/d"))
+    wait(5m)
+    expect process.stdout() == "{caught_up}deleted d/b in gallery\n"
+
+    main_host().run_function(() => staff.delete("gallery/d/.DS_Store"))
+    wait(5s)
+    expect process.stdout() == "{caught_up}deleted d/b in gallery\ndeleted d in gallery\n"
+    expect process.stderr() == ""
+  })
+}

@@ -1,5 +1,6 @@
 // Catches up once, without watching.
 import tasks
+import ./patterns { Patterns }
 import ./replica { Replica }
 import ./round
 import ./scan
@@ -9,12 +10,12 @@ import ./sides { Both }
 const max_retries = 10
 
 // Returns whether the folders are now as alike as they may be.
-pub fn sync(replicas: Both<Replica>) -> Bool {
-  var held = round.run(replicas).all
+pub fn sync(replicas: Both<Replica>, patterns: Patterns) -> Bool {
+  var held = round.run(replicas, patterns).all
   for _ in 0..max_retries {
     if not held.any(hold => hold.reason is :changing) { break }
     if tasks.sleep(scan.settle_time) is not :woke { return false }
-    held = round.run(replicas).all
+    held = round.run(replicas, patterns).all
   }
 
   for hold in held { round.report(hold, replicas) }

@@ -8,6 +8,7 @@ import tasks
 import unix
 import ./holds { Hold }
 import ./names
+import ./patterns { Patterns }
 import ./replica { Replica }
 import ./round
 import ./scan
@@ -24,12 +25,13 @@ const max_batch_time = 5s
 const rescan_time = 1m
 
 // Runs until the task is canceled. Fails if either folder goes away, or can't be watched.
-pub fn watch(paths: Both<Path>, replicas: Both<Replica>) {
+pub fn watch(paths: Both<Path>, replicas: Both<Replica>, patterns: Patterns) {
   _ = queue.Queue<()>.new(1).with_handle(
     bell => tasks.all(
       () => run_rounds(
         paths,
         replicas,
+        patterns,
         limit => tasks.limit_waits(limit, () => queue.pop(bell)) is :ok(_),
       ),
       () => listen(paths.left, () => { _ = queue.try_put(bell, ()) }),
@@ -52,11 +54,16 @@ fn is_worth_a_round(change: unix.Change) -> Bool {
   not spares.is_temporary(names.last(system.decode_file_name(change.name)))
 }
 
-fn run_rounds(paths: Both<Path>, replicas: Both<Replica>, rings_within: fn(Duration) -> Bool) {
+fn run_rounds(
+  paths: Both<Path>,
+  replicas: Both<Replica>,
+  patterns: Patterns,
+  rings_within: fn(Duration) -> Bool,
+) {
   var reported = Reported {}, retry_time = scan.settle_time
   while not tasks.is_canceled() {
     for side in Side.all { check_in_place(paths.on(side), replicas.on(side)) }
-    is_finished = reported.run_round(replicas)
+    is_finished = reported.run_round(replicas, patterns)
     if rings_within(if is_finished { rescan_time } else { retry_time }) {
       deadline = Clock.monotonic() + max_batch_time
       while Clock.monotonic() < deadline and rings_within(quiet_time) {}
@@ -77,8 +84,8 @@ fn check_in_place(path: Path, opened: Replica) {
 type Reported { held: Set<Hold> = Set(), failure: io.Error? = none }
 
 // Returns whether the round left nothing to try again.
-fn Reported.run_round(edit self, replicas: Both<Replica>) -> Bool {
-  held = round.run(replicas).all catch e {
+fn Reported.run_round(edit self, replicas: Both<Replica>, patterns: Patterns) -> Bool {
+  held = round.run(replicas, patterns).all catch e {
     if @failure != e and not tasks.is_canceled() { Log.line("alike: {e}") }
     @failure = e
     return false
