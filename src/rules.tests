@@ -6,6 +6,7 @@ import tasks
 import ./crashes { Ending, cut_short }
 import ./disks { Births }
 import ./names
+import ./patterns { Pattern, Patterns }
 import ./restore { put_back }
 import ./round
 import ./spares
@@ -196,35 +197,54 @@ fn Witness.watch_restore(edit self, pick: u8) {
   expect after.filter(line => is_in(line, apart)) == before.filter(line => is_in(line, apart))
 }
 
-test "no work is lost, nothing restricted moves, and the sides end up alike" (
-  events: List<Event>,
-  disk: disks.Kind,
-) with FileInfo = Births.new(disk) {
-  start_alike()
-  var witness = Witness { owed: texts(contents("studio")) }
-  for number, event in events {
-    text = "{number}"
-    match event {
-      :in_studio(deed) => witness.watch_person(:studio, text, () => deed.attempt(:studio, text))
-      :in_gallery(deed) => witness.watch_person(:gallery, text, () => deed.attempt(:gallery, text))
-      :restrict(room, place) => {
-        witness.watch_person(room, text, () => staff.save("{place.path(room)}/.restricted", text))
-      }
-      :lift_mark(room, pick) => witness.watch_person(room, text, () => lift_mark(room, pick))
-      :move_across(room, place) => witness.watch_move_across(room, place.path(room))
-      :restore(pick) => witness.watch_restore(pick)
-      :watcher_is_cut_short(changes, ending) => {
-        here().sync_tree()
-        witness.watch_watcher(() => { _ = cut_short(changes % 70, ending) })
-      }
-      :watcher_looks(after_a_pause) => {
-        if after_a_pause { _ = tasks.sleep(5s) }
-        witness.watch_watcher(() => { _ = round.run(staff.replicas()) })
-      }
+// A side's ignored files, each named from its first ignored name on, since the folders above may
+// move. The patterns here are plain names.
+fn ignored_files(room: Room, patterns: Patterns) -> List<Text> {
+  contents(room.name)
+    .filter_map(line => {
+      (path, some(text)) = line.cut('=') else return none
+      parts = path.split('/').list()
+      first = try parts.find_where(name => patterns.all.any(pattern => pattern == name))
+      "{parts[first..].join("/")}={text}"
+    })
+    .sorted()
+}
+
+// Only a file that a crash had hidden may come to be ignored.
+fn Witness.watch_round(self, patterns: Patterns, work: fn() fails io.Error) {
+  before = Room.all.map(room => ignored_files(room, patterns))
+  had_spares = Room.all.map(room => contents(room.name).any(line => line.contains(".alike-spare-")))
+  @watch_watcher(work)
+  for index, room in Room.all {
+    after = ignored_files(room, patterns)
+    expect Set.of(after).has_all(Set.of(before[index]))
+    if not had_spares[index] { expect Set.of(after) == Set.of(before[index]) }
+  }
+}
+
+fn Witness.watch(edit self, event: Event, text: Str, patterns: Patterns = Patterns {}) {
+  match event {
+    :in_studio(deed) => @watch_person(:studio, text, () => deed.attempt(:studio, text))
+    :in_gallery(deed) => @watch_person(:gallery, text, () => deed.attempt(:gallery, text))
+    :restrict(room, place) => {
+      @watch_person(room, text, () => staff.save("{place.path(room)}/.restricted", text))
+    }
+    :lift_mark(room, pick) => @watch_person(room, text, () => lift_mark(room, pick))
+    :move_across(room, place) => @watch_move_across(room, place.path(room))
+    :restore(pick) => @watch_restore(pick)
+    :watcher_is_cut_short(changes, ending) => {
+      here().sync_tree()
+      @watch_round(patterns, () => { _ = cut_short(changes % 70, ending, patterns) })
+    }
+    :watcher_looks(after_a_pause) => {
+      if after_a_pause { _ = tasks.sleep(5s) }
+      @watch_round(patterns, () => { _ = round.run(staff.replicas(), patterns) })
     }
   }
+}
 
-  witness.watch_watcher(catch_up)
+fn Witness.expect_alike_in_the_end(self) {
+  @watch_watcher(() => catch_up())
   (studio, gallery) = (contents("studio"), contents("gallery"))
   secret = Room.all.flat_map(secret_files).flat_map(path => ["{path}=", "{path}/"])
   apart = restricted_folders(studio + gallery) + secret
@@ -237,6 +257,38 @@ test "no work is lost, nothing restricted moves, and the sides end up alike" (
   catch_up()
   expect (contents("studio"), contents("gallery")) == (studio, gallery)
   expect Console.line.calls.size == printed
+}
+
+test "no work is lost, nothing restricted moves, and the sides end up alike" (
+  events: List<Event>,
+  disk: disks.Kind,
+) with FileInfo = Births.new(disk) {
+  start_alike()
+  var witness = Witness { owed: texts(contents("studio")) }
+  for number, event in events { witness.watch(event, "{number}") }
+  witness.expect_alike_in_the_end()
+}
+
+test "ignored files are left alone and no work is lost, as patterns come and go" (
+  spells: List<(Name, Event, Event, Event)>,
+  disk: disks.Kind,
+) with FileInfo = Births.new(disk) {
+  set_time_limit(120s)
+  start_alike()
+  var witness = Witness { owed: texts(contents("studio")) }
+  for number, (name, first, second, third) in spells {
+    patterns = Patterns { all: [Pattern(name.name)] }
+    for index, event in [first, second, third] {
+      witness.watch(event, "{number} {index}", patterns)
+    }
+
+    witness.watch_round(patterns, () => catch_up(patterns))
+    printed = Console.line.calls.size
+    catch_up(patterns)
+    expect Console.line.calls.size == printed
+  }
+
+  witness.expect_alike_in_the_end()
 }
 
 test "if only one side works, the other becomes its exact copy" (
@@ -348,4 +400,60 @@ test "nothing comes back to the one side that works, however its rounds end" (
   }
 
   expect staff.outcome() == wanted
+}
+
+const litter = Patterns { all: ["litter"] }
+
+fn without_litter(lines: [Text]) -> List<Text> {
+  lines.filter(line => line.has('=') and not line.contains("litter="))
+}
+
+// Leaves out the number that a label gets if its name is taken.
+fn unnumbered(lines: [Text]) -> List<Text> {
+  lines
+    .map(line => {
+      pieces = line.split(')').map(piece => copy piece.cut_text("from studio").0)
+      pieces.join(")")
+    })
+    .sorted()
+}
+
+test "litter brings nothing back to the one side that works, and once it's gone the sides are alike" (
+  turns: List<(Deed, Deed, u8, (u8, Ending)?)>,
+  disk: disks.Kind,
+) with FileInfo = Births.new(disk) {
+  set_time_limit(120s)
+  start_alike()
+  for number, (first, second, pick, cut) in turns {
+    folders = visible_paths(:gallery).filter(path => here().stat(path)?.kind == :folder)
+    staff.save("{picked(folders, pick) else "gallery"}/litter", "{number}")
+    first.attempt(:studio, "{number} first")
+    second.attempt(:studio, "{number} second")
+    wanted = contents("studio")
+    here().sync_tree()
+    if cut is some((changes, ending))
+        and cut_short(changes % 70, ending, litter) is :garbled_a_move {
+      return
+    }
+
+    catch_up(litter)
+
+    // A file gives way to a folder that stays, and that's the only change.
+    expected = wanted.map(line => {
+      (path, some(text)) = line.cut('=') else return copy line
+      is_taken = here().stat("gallery/{path}")?.kind == :folder
+      if is_taken { "{path} (conflict from studio)={text}" } else { copy line }
+    })
+
+    expect unnumbered(contents("studio")) == unnumbered(expected)
+    expect without_litter(contents("gallery")) == without_litter(contents("studio"))
+  }
+
+  wanted = contents("studio")
+  for path in staff.paths("gallery").filter(path => path.ends_with("/litter")) {
+    staff.delete(path)
+  }
+
+  catch_up(litter)
+  expect contents("studio") == wanted and contents("gallery") == wanted
 }
