@@ -139,6 +139,20 @@ spec fn remembers(next: Record, done: Comparison, path: Text) -> Bool {
   }
 }
 
+// Whether this was agreed before, or is on both sides now.
+spec fn Agreement.may_record(
+  self,
+  done: Comparison,
+  side: Side,
+  path: Text,
+  entry: tree.Entry,
+) -> Bool {
+  (any _, earlier in @agreed.on(side).entries { identical(earlier, entry) })
+    or (entry.is_folder and any either: Side { done.expected.on(either).get(path) == :folder })
+    or (done.trees.on(side.other()).entries.get(path) is some(theirs)
+      and any content: Content { entry.has(content) and theirs.has(content) })
+}
+
 // A held path keeps its old agreement. A restricted one loses it, so that deleting the other side's
 // old copy can't delete anything once the mark is lifted. While that copy is owed a marker, just
 // the folder itself stays agreed.
@@ -146,18 +160,14 @@ fn Agreement.next_record(self, comparison: Comparison, side: Side) -> Record {
   // Whatever is alike after a round is recorded, whoever wrote it.
   claim every path: Text { remembers(result, comparison, path) }
 
-  // No agreement is invented. What's recorded is on both sides now, or was agreed before.
-  claim every path, entry in result.entries {
-    (any _, earlier in @agreed.on(side).entries { identical(earlier, entry) })
-      or (entry.is_folder
-        and any either: Side { comparison.expected.on(either).get(path) == :folder })
-      or (comparison.trees.on(side.other()).entries.get(path) is some(theirs)
-        and any content: Content { entry.has(content) and theirs.has(content) })
-  }
+  // No agreement is invented.
+  claim every path, entry in result.entries { @may_record(comparison, side, path, entry) }
 
   Comparison { trees, holds, .. } = comparison
   var next = Record {}
   for origin, entry in @agreed.on(side).entries {
+    invariant every at, recorded in next.entries { @may_record(comparison, side, at, recorded) }
+
     Whereabouts { path, places } = @whereabouts[origin]
     paths: [Str; 3] = [path, places.left else path, places.right else path]
     is_held = paths.any(one => holds.covers(one)) and not paths.any(one => holds.restricts(one))
@@ -173,9 +183,13 @@ fn Agreement.next_record(self, comparison: Comparison, side: Side) -> Record {
 
   // Even in a held part, a folder that the watcher has made mustn't count as someone's work.
   for path in comparison.made {
+    invariant every at, recorded in next.entries { @may_record(comparison, side, at, recorded) }
+
     entry = trees.on(side).entries.get(path) else continue
     theirs = trees.on(side.other()).entries.get(path) else continue
     if entry.is_folder and theirs.is_folder {
+      prove entry.has(:folder) and theirs.has(:folder)
+      prove @may_record(comparison, side, path, entry)
       next.entries[path] = entry
       next.superseded.swap_remove(path)
     }
@@ -184,8 +198,14 @@ fn Agreement.next_record(self, comparison: Comparison, side: Side) -> Record {
   // A folder that stays for ignored things is still agreed, so that its deletion is still to be
   // carried.
   for keeper in Side.all {
+    invariant every at, recorded in next.entries { @may_record(comparison, side, at, recorded) }
+
     for path in comparison.staying(keeper) {
+      invariant every at, recorded in next.entries { @may_record(comparison, side, at, recorded) }
+
       entry = trees.on(keeper).entry(path)
+      prove @may_record(comparison, side, path, entry)
+        and @may_record(comparison, side, path, entry.as_gone())
       next.entries[path] = if side == keeper { entry } else { entry.as_gone() }
       if side != keeper { next.superseded.add(path) }
     }
@@ -194,6 +214,7 @@ fn Agreement.next_record(self, comparison: Comparison, side: Side) -> Record {
   spec is_valid = trees.on(side).entries.is_valid()
   spec listed = trees.on(side).entries.entries()
   for done, (path, entry) in trees.on(side).entries.pairs() {
+    invariant every at, recorded in next.entries { @may_record(comparison, side, at, recorded) }
     invariant if is_valid {
       _rest.is_valid() and done + _rest.remaining().size == listed.size
     }
@@ -213,6 +234,7 @@ fn Agreement.next_record(self, comparison: Comparison, side: Side) -> Record {
     prove if is_valid { trees.on(side).entries.get(path) == entry }
     if path.is_empty() or holds.covers(path) { continue }
     if trees.on(side.other()).entries.get(path)?.content() == entry.content() {
+      prove @may_record(comparison, side, path, entry)
       next.entries[path] = entry
       next.superseded.swap_remove(path)
     }

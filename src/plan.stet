@@ -2,6 +2,7 @@
 import ./holds { Holds }
 import ./names
 import ./outcome
+import ./patterns { Patterns }
 import ./replica { Occupant }
 import ./sides { Both, Side, both }
 import ./tree { Tree }
@@ -93,6 +94,7 @@ fn Comparison.is_shared_folder(self, path: Str) -> Bool {
 pub fn Comparison.is_staying(self, side: Side, path: Str) -> Bool {
   @expected.on(side).get(path) == :folder
     and @trees.on(side.other()).entries.get(path)?.is_folder != true
+    and @trees.on(side).entries.get(path)?.is_folder == true
     and @trees.on(side).has_ignored_below(path)
 }
 
@@ -103,7 +105,9 @@ fn Comparison.is_emptied(self, side: Side, path: Str) -> Bool {
 
 // The folders that a side is left with for their ignored things, once the steps have been taken.
 pub fn Comparison.staying(self, side: Side) -> List<Text> {
-  claim every path in result { @expected.on(side).get(path) == :folder }
+  claim every path in result {
+    @expected.on(side).get(path) == :folder and @trees.on(side).entries.get(path)?.is_folder == true
+  }
 
   if @trees.on(side).ignored.is_empty() { return [] }
   @expected.on(side).keys().filter(path => @is_staying(side, path) and not @holds.covers(path))
@@ -137,12 +141,15 @@ pub spec fn Comparison.allows(self, step: Step) -> Bool {
 
 // Removals come first and from the bottom up, so that a folder is empty and a name is free in time.
 // Every file that isn't held has to have been read.
-pub fn Comparison.steps(self) -> List<Step> {
+pub fn Comparison.steps(self, patterns: Patterns = Patterns {}) -> List<Step> {
   claim every step in result { @allows(step) }
 
-  // No difference is passed over, unless it's held, or is a folder that stays for ignored things.
+  // This holds whatever the scans and the renames have put in the trees.
+  claim every step in result { not patterns.ignore(step.path) }
+
+  // No difference is passed over, unless it's held or ignored, or is a folder that's staying.
   claim every path: Text {
-    if @differs_at(path) and not @holds.is_over(path) {
+    if @differs_at(path) and not @holds.is_over(path) and not patterns.ignore(path) {
       has_step_at(result, path) or @is_staying(:left, path) or @is_staying(:right, path)
     }
   }
@@ -150,13 +157,15 @@ pub fn Comparison.steps(self) -> List<Step> {
   needed = both(side => @needed_folders(side))
   var removals = List<Step>(), additions = List<Step>()
 
-  // If there's work in such a folder too, it's copied back for that.
+  // A folder that's staying is only copied back if there's work in it too.
   paths = @free_paths().filter(path => {
-    Side.all.all(side => not @is_staying(side, path) or needed.on(side).has(path))
+    not patterns.ignore(path)
+      and Side.all.all(side => not @is_staying(side, path) or needed.on(side).has(path))
   })
 
   for done, path in paths {
     invariant every step in removals + additions { @allows(step) }
+    invariant every step in removals + additions { not patterns.ignore(step.path) }
 
     steps = steps_at(path, both(side => @version(side, path, needed.on(side))))
     prove if @differs_at(path) { not steps.is_empty() }
@@ -169,6 +178,7 @@ pub fn Comparison.steps(self) -> List<Step> {
 
       invariant taken == 0 or has_step_at(removals, path) or has_step_at(additions, path)
       invariant every earlier in removals + additions { @allows(earlier) }
+      invariant every earlier in removals + additions { not patterns.ignore(earlier.path) }
 
       is_removal = step.action is :remove_file(_) | :remove_folder
       if is_removal { removals.push(step) } else { additions.push(step) }

@@ -45,6 +45,13 @@ pub fn run(replicas: Both<Replica>, patterns: Patterns = Patterns {}) -> Holds {
     }
   }
 
+  // Nothing that's ignored is copied, overwritten or deleted, and no folder is made with such a
+  // path.
+  claim before take_step(_, step, _, _, _, _) { not patterns.ignore(step.path) }
+  claim before make_folders(_, steps, _, _, _) {
+    every step in steps { not patterns.ignore(step.path) }
+  }
+
   // Nothing is deleted or overwritten unless both sides' saved records have those very contents, or
   // the journal says that the watcher was copying them.
   claim before take_step(_, step, _, _, _, _) {
@@ -123,7 +130,7 @@ pub fn run(replicas: Both<Replica>, patterns: Patterns = Patterns {}) -> Holds {
   upkeep.follow_renames(last.whereabouts, edit log, edit store, replicas)
   hold_or_read(edit comparison, renamed.postponed, last.whereabouts, replicas)
 
-  steps = comparison.steps()
+  steps = comparison.steps(patterns)
   prove every side: Side {
     every path, reason in as_scanned.on(side).skipped {
       if reason is :restricted { comparison.holds.all.has(Hold { side, path, reason }) }
