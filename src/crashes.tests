@@ -9,6 +9,7 @@ import ./record
 import ./round
 import ./sides { both }
 import ./staff { contents, delete, here, make_folder, outcome, rename, save, share }
+import ./tree
 
 with Fs, Disk, FileInfo, FileControl = FakeDisk.new()
 
@@ -45,12 +46,19 @@ pub fn cut_short(changes: Int, ending: Ending, patterns: Patterns = Patterns {})
   if was_cut { :in_time } else { :too_late }
 }
 
-data Identity { inode: Int, born: Moment }
+data Identity { inode: Int, born: Moment, is_folder: Bool }
 
 fn all_identities() -> Map<Text, Identity> {
   Map.of(staff.paths("studio") + staff.paths("gallery"), path => {
     found = file_details.metadata_in(here(), path) else panic("it has just been listed")
-    (copy path, Identity { inode: found.inode, born: found.accessed.moment() })
+    (
+      copy path,
+      Identity {
+        inode: found.inode,
+        born: found.accessed.moment(),
+        is_folder: found.kind is :folder,
+      },
+    )
   })
 }
 
@@ -58,8 +66,16 @@ fn all_identities() -> Map<Text, Identity> {
 fn is_renumbered(before: Map<Text, Identity>, began: Moment) -> Bool {
   all_identities().any((path, now) => {
     if now.born >= began or before.get(path) == now { return false }
+    if passes_for_another_folder(now, before) { return true }
     if before.values().has(now) { before.get(path)?.born == now.born } else { has_noted_a_move() }
   })
+}
+
+// Without times of creation, a folder is known by its inode alone.
+fn passes_for_another_folder(now: Identity, before: Map<Text, Identity>) -> Bool {
+  now.is_folder
+    and tree.birth_of(here().handle) is none
+    and before.any((_, was) => was.is_folder and was.inode == now.inode and was.born != now.born)
 }
 
 fn has_noted_a_move() -> Bool {

@@ -382,6 +382,30 @@ test "a file that reuses a copy's inode doesn't make that copy someone's work" {
   expect staff.outcome() == wanted
 }
 
+test "a power cut that swaps two folders' inodes only looks like work without times of creation" {
+  disk = each(disks.Kind.all)
+  with FileInfo = Births.new(disk) {
+    start_alike()
+    turns: List<(Str, Int, Ending)> = [
+      ("a", 0, :disk_stops),
+      ("b", 0, :power_cut(0)),
+      ("c", 25, :power_cut(0)),
+    ]
+    folders = ["gallery/a/b", "gallery/b"]
+    inodes = folders.map(inode)
+    cuts = turns.map(((path, changes, ending)) => {
+      staff.delete("studio/{path}")
+      here().sync_tree()
+      cut_short(changes, ending)
+    })
+
+    expect folders.map(inode) == inodes.reversed()
+    expect cuts.has(:garbled_a_move) == (disk is :without_births)
+    _ = cut_short(23, :disk_stops)
+    expect staff.outcome() == if disk is :with_births { [] } else { ["a/b/", "b/"] }
+  }
+}
+
 // Rounds that are cut short may follow each other, so one may carry on from another's work.
 test "nothing comes back to the one side that works, however its rounds end" (
   turns: List<(Deed, Deed, u8, Ending)>,
