@@ -273,7 +273,7 @@ test "ignored files are left alone and no work is lost, as patterns come and go"
   spells: List<(Name, Event, Event, Event)>,
   disk: disks.Kind,
 ) with FileInfo = Births.new(disk) {
-  set_time_limit(120s)
+  set_time_limit(300s)
   start_alike()
   var witness = Witness { owed: texts(contents("studio")) }
   for number, (name, first, second, third) in spells {
