@@ -98,3 +98,18 @@ test "rm -r leaks nothing, wherever a round stalls" with scenarios {
     expect scenarios.count_writes_containing("secret") == 0
   })
 }
+
+test "a new folder doesn't cross while an ignored file in it is being written" with scenarios {
+  scenarios.run(program.main, autostart: false, files: [("gallery/a", "old")], () => {
+    write_file("studio/donors/gifts.txt", "secret")
+    _ = scenarios.start_command("{each("watch", "sync")} studio gallery --ignore '*.tmp'")
+    for count in 0..100 {
+      main_host().run_function(() => staff.write_in_place("studio/donors/big.tmp", "{count}"))
+      wait(100ms)
+    }
+
+    write_file("studio/donors/.restricted", "")
+    wait(10s)
+    expect main_host().run_function(() => contents("gallery")) == ["a=old"]
+  })
+}
