@@ -6,7 +6,7 @@ import tasks
 import server/scenarios { main_host, run_command, wait, write_file }
 import ./disks { Births }
 import ./main as program
-import ./patterns { Patterns }
+import ./patterns { Pattern, Patterns }
 import ./round
 import ./staff { contents }
 
@@ -112,4 +112,69 @@ test "a new folder doesn't cross while an ignored file in it is being written" w
     wait(10s)
     expect main_host().run_function(() => contents("gallery")) == ["a=old"]
   })
+}
+
+// The kinds of file that a copy can be busy with. A round doesn't list most of them.
+table Part     | path: Str {
+  plain        | "big"
+  scratch      | "big.tmp"
+  cached       | "cache/2027/big"
+  linked       | "linked"
+  restricted   | "inner/2027/big"
+  reserved     | ".alike-draft-old/big"
+  other_record | ".alike/versions/big"
+}
+
+// What the folder that's being filled was before.
+type Start = new | remade | given_a_shared_folder | staying
+
+fn Start.prepare(self, patterns: Patterns) {
+  staff.share(["show/a", "vault/.restricted"])
+  if self is :remade | :staying { staff.share(["donors/d/a"]) }
+  match self {
+    :new => {}
+    :remade => staff.delete("studio/donors")
+    :given_a_shared_folder => staff.rename("studio/show", "studio/donors/show")
+    :staying => {
+      staff.save("studio/donors/d/litter", "")
+      staff.delete("gallery/donors")
+      staff.catch_up(patterns)
+    }
+  }
+}
+
+const some_patterns: List<Text> = ["*.tmp", "cache", "big", "linked", "inner", "2027", ".*", "d"]
+
+test "whatever a folder is being filled with, and whatever is ignored, it waits for its marker" (
+  parts: List<(Part, Bool)>,
+  picks: List<u8>,
+  start: Start,
+) with Fs, Disk, FileInfo, FileControl = FakeDisk.new() {
+  with FileInfo = Births.new(:with_births) {
+    var patterns = Patterns { all: ["litter"] }
+    for pick in picks.first_items(3) {
+      patterns.all.push(Pattern(some_patterns[pick % some_patterns.size]))
+    }
+
+    start.prepare(patterns)
+    staff.save("studio/donors/gifts", "secret")
+    for number, folder in ["studio/donors", "studio/donors/d"] {
+      for part in Part.all { staff.save("{folder}/{part.path}", "secret") }
+      staff.save("{folder}/inner/.restricted", "")
+      staff.link("{folder}/linked", "studio/vault/{number}")
+    }
+
+    for (part, is_deep) in parts {
+      for _ in 0..3 {
+        staff.write_in_place("studio/donors/{if is_deep { "d/" } else { "" }}{part.path}", "secret")
+        _ = tasks.sleep(pause)
+        _ = round.run(staff.replicas(), patterns)
+      }
+    }
+
+    // Without a marker, it has to cross once it's still.
+    expect not contents("gallery").any(line => line.ends_with("=secret"))
+    staff.catch_up(patterns)
+    expect contents("gallery").has("donors/gifts=secret")
+  }
 }
