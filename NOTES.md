@@ -1,13 +1,12 @@
 # Notes
 
 ## Open questions
-- **May ignored things make other work wait?** Here writing to an ignored file never does, but ignored names that come and go do. A folder's time doesn't say which name changed, so its deletions wait for a second's quiet. A new folder also waits for the ignored folders in it, or `cp -r` and `rm -r` of a restricted one would break rule 3. If that goes on for ten seconds, `sync` reports the waiting work and exits with 1.
-- **If a renamed folder can't be moved whole, do its ignored things go along?** Here those that are directly in it stay, as if it had been deleted. That happens if it holds a restricted folder, or its new name is taken.
+None.
 
 ## Rules that must always hold
 1. An edit always wins over a deletion.
 2. Two different edits both survive, one of them as a labeled copy.
-3. Nothing inside a restricted folder is ever copied across, by way of a version either, and the folder stays where it is.
+3. Nothing inside a restricted folder is ever copied across, by way of a version or a pattern either, and the folder stays where it is.
 4. The watcher's own writes never come back as new changes, however its round ended. Where it can't tell its own file from a person's, rule 6 wins.
 5. An edit follows its file when the other side renames the file or its folder.
 6. A crash, a failing disk or a save at the wrong moment loses nobody's work. What a person copied or moved across by hand is work, and a side that's wiped or restored deletes nothing.
@@ -63,6 +62,6 @@
 - A restricted folder that's ignored, or is in an ignored one, isn't reported, and its other copy gets no marker, even one that was owed. It still keeps its path, and restricts its versions and its files' hard links.
 - An ignored folder that can't be searched isn't reported, but may hold a restricted one. So it keeps its path too, and counts as a folder that can't be searched.
 - The hidden files that a crash leaves are tidied even if a pattern matches them, but not inside an ignored folder. A person's file that only begins like one can be ignored.
-- A folder that stays for ignored things keeps its name against the other side's file, which gets a label. New work in it, or a rename of it, brings it back.
+- A folder that stays for ignored things keeps its name against the other side's file, which gets a label. New work in it, or a rename of it, brings it back. Once something is added to it, it waits like a new folder.
 - A new folder is carried even if all that it holds is ignored. A labeled copy whose name matches a pattern stays on its side.
 - What was shared only loses its agreement once a round that ignores it has been recorded.

@@ -86,12 +86,19 @@ test "an ignored thing isn't reported, whatever it is" {
   expect contents("gallery") == ["d/"]
 }
 
-test "an ignored file that's being written holds up nothing, even in a new folder" {
+test "an ignored file that's being written holds up a new folder, and nothing in a shared one" {
+  is_new = each(true, false)
+  if not is_new { share(["d/a"]) }
   for path in ["d/a", "d/log.tmp", "d/cache/log"] { save("studio/{path}", "1") }
   _ = tasks.sleep(5s)
-  for path in ["d/log.tmp", "d/cache/log"] { staff.write_in_place("studio/{path}", "2") }
-  expect round.run(staff.replicas(), litter).all.is_empty()
-  expect contents("gallery") == ["d/a=1"]
+  staff.write_in_place(each("studio/d/log.tmp", "studio/d/cache/log"), "2")
+  held = round.run(staff.replicas(), litter).all
+  if is_new {
+    expect held.keys() == [Hold { side: :left, path: "d", reason: :changing }]
+    expect contents("gallery").is_empty()
+  } else {
+    expect held.is_empty() and contents("gallery") == ["d/a=1"]
+  }
 }
 
 test "a labeled copy whose name is ignored stays on its side" {

@@ -401,3 +401,35 @@ test "the watcher removes a folder that has stayed, as soon as its ignored thing
     expect process.stderr() == ""
   })
 }
+
+test "new folders with ignored files cross once they're still, unless they're restricted"
+    with scenarios {
+  files: [(Str, [u8])] = [
+    ("studio/spring/list.txt", "Heron\n"),
+    ("studio/spring/big.tmp", "half\n"),
+    ("studio/donors/gifts.txt", "100\n"),
+    ("studio/donors/big.tmp", "half\n"),
+    ("studio/donors/.restricted", ""),
+    ("gallery/hours.txt", "9 to 5\n"),
+  ]
+
+  scenarios.run(main, autostart: false, files: files, () => {
+    expect sync_ignoring(["*.tmp"]) == printing([
+      "copied hours.txt to studio",
+      "copied spring to gallery",
+      "copied spring/list.txt to gallery",
+      "restricted: studio/donors",
+    ])
+
+    write_file("studio/spring/big.tmp", "whole\n")
+    write_file("studio/spring/list.txt", "Heron, oil\n")
+    write_file("gallery/autumn/work.tmp/part", "half\n")
+    write_file("gallery/autumn/list.txt", "Wren\n")
+    expect sync_ignoring(["*.tmp"]) == printing([
+      "copied autumn to studio",
+      "copied autumn/list.txt to studio",
+      "copied spring/list.txt to gallery",
+      "restricted: studio/donors",
+    ])
+  })
+}

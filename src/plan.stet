@@ -59,8 +59,14 @@ fn Comparison.unsettled_paths(self, side: Side) -> List<Text> {
   entries = @trees.on(side).entries
   var paths = @trees.on(side).changing_paths()
 
-  // The ignored things that a folder stays for may never be still.
-  paths.retain(path => @replaced.has(path) or not @is_staying(side, path))
+  // The ignored things that a folder stays for may never be still, so only new work waits for them.
+  if paths.any(path => @is_staying(side, path)) {
+    added = entries.keys().filter(path => not @expected.on(side).has(path) or @replaced.has(path))
+    filling = Set.of(added.filter_map(path => @unit_of_waiting(path)))
+    paths.retain(path => {
+      not @is_staying(side, path) or (@unit_of_waiting(path) is some(unit) and filling.has(unit))
+    })
+  }
 
   // What has only just gone may be partway through a save, or may have moved during the scan.
   for path, _ in @expected.on(side.other()) {

@@ -74,7 +74,7 @@ pub fn run(replicas: Both<Replica>, patterns: Patterns = Patterns {}) -> Holds {
   spec as_loaded = saved
   notes = journal.load(saved, replicas)
   var store = Store.new(replicas)
-  trees = both(side => {
+  var trees = both(side => {
     scan.scan(replicas.on(side), began, edit store, saved.on(side).known_files(), patterns)
   })
 
@@ -84,6 +84,10 @@ pub fn run(replicas: Both<Replica>, patterns: Patterns = Patterns {}) -> Holds {
   marks.forget_marked(edit recovered.agreed, replicas)
   recovered.forget_ignored(patterns)
   Recovered { agreed, keys, unconfirmed } = take recovered
+  for side in Side.all {
+    scan.check_unlisted(edit trees, replicas.on(side), agreed.on(side), began)
+  }
+
   var log = Journal.new(saved, stamps, keys, unconfirmed)
   trails = both(side => Trail.new(agreed.on(side).entries, trees.on(side)))
 

@@ -9,7 +9,9 @@ import ./holds { Reason }
 import ./links { Links }
 import ./names
 import ./patterns { Patterns }
+import ./record { Record }
 import ./replica { Replica }
+import ./sides { Both, Side }
 import ./spares
 import ./tree { Entry, Ignored, Stamp, Tree }
 import ./versions { Store }
@@ -126,6 +128,7 @@ fn Scan.is_to_tidy(self, folder: io.Folder, name: Str) -> Bool {
 fn Scan.glance(edit self, folder: io.Folder, name: Str, path: Str) {
   {
     metadata = file_details.metadata_in(folder, name) else fail folder.error(name, :missing)
+    if not is_still(metadata, @began) { @unsettle(path) }
     if metadata.kind is :file { @links.note(path, metadata) }
     if metadata.kind is :folder { @to_search.push(path) }
   } catch e {
@@ -189,8 +192,55 @@ fn Scan.entry_for(self, metadata: unix.Metadata, born: Int?) -> Entry {
     is_folder: metadata.kind is :folder,
     stamp: Stamp.of(metadata),
     born,
-    is_settled: has_settled(metadata.changed, @began, Clock.now()),
+    is_settled: is_still(metadata, @began),
   }
+}
+
+// A new folder waits until all of it is still, even the parts that the scan didn't list. Those may
+// be large, so they aren't looked into anywhere else.
+pub fn check_unlisted(edit trees: Both<Tree>, owner: Replica, agreed: Record, began: Moment) {
+  side = owner.side
+  for part in trees.on(side).skipped.entry_list() + trees.on(side).unsearched.entry_list() {
+    (path, reason) = (part.key, part.value)
+    if reason.is_unfinished() { continue }
+    above = names.lineage(names.parent(path))
+    folder = above.last_where(one => may_be_new(side, one, trees, agreed)) else continue
+    entry = trees.on(side).entry(folder)
+    if entry.is_settled and not is_all_still(owner.top, path, began) {
+      _ = trees.on(side).entries.put(folder, Entry { ..entry, is_settled: false })
+    }
+  }
+}
+
+// A folder that only stays for its ignored things is new to the other side.
+fn may_be_new(side: Side, folder: Str, trees: Both<Tree>, agreed: Record) -> Bool {
+  entry = trees.on(side).entries.get(folder) else return false
+  recorded = agreed.entries.get(folder) else return true
+  not (recorded.is_folder and entry.may_be(recorded))
+    or (trees.on(side).has_ignored_below(folder)
+      and trees.on(side.other()).entries.get(folder)?.is_folder != true)
+}
+
+// What the watcher may not read isn't waited for, since that wait would never end.
+fn is_all_still(top: io.Folder, path: Str, began: Moment) -> Bool {
+  var to_check: List<Text> = [path]
+  while to_check.pop() is some(next) {
+    {
+      metadata = file_details.metadata_in(top, next) else return false
+      if not is_still(metadata, began) { return false }
+      if metadata.kind is :folder {
+        for name in top.list_names(next) { to_check.push(names.join(next, name)) }
+      }
+    } catch e {
+      if e.reason is not :denied { return false }
+    }
+  }
+
+  true
+}
+
+fn is_still(metadata: unix.Metadata, began: Moment) -> Bool {
+  has_settled(metadata.changed, began, Clock.now())
 }
 
 // The wait has to be over when the round begins. However long ago a change during it was, the round

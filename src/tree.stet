@@ -69,7 +69,7 @@ pub fn Entry.content(self) -> Content {
   }
 }
 
-// It's unsettled if it's a folder, and names have only just come or gone somewhere in it.
+// It's unsettled if it has only just changed, or anything in it has.
 pub data Ignored { is_settled: Bool = true }
 
 pub data Tree {

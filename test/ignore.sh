@@ -12,15 +12,19 @@ echo old | tee studio/spring/list studio/old/list "studio/$latin" > studio/sprin
 mkfifo studio/pipe.tmp
 ln -s .. studio/.link
 
-# This is written to all through the first sync, in a folder that's new.
-(for _ in $(seq 300); do echo line; sleep 0.1; done >> studio/spring/log.tmp) &
+# This is written to all through the first sync, so its new folder waits.
+(for _ in $(seq 1200); do echo line; sleep 0.1; done >> studio/spring/log.tmp) &
 writer=$!
 trap 'kill "$writer" 2> /dev/null || true' EXIT
-sync_folders
+code=0
+sync_folders 2> err || code=$?
 kill "$writer"
+test $code = 1
+test "$(cat err)" = "alike: studio/spring: still changing"
 test "$(cat out)" = "copied old to gallery
-copied old/list to gallery
-copied spring to gallery
+copied old/list to gallery"
+sync_folders
+test "$(cat out)" = "copied spring to gallery
 copied spring/list to gallery"
 
 echo litter > studio/old/.DS_Store
