@@ -254,3 +254,16 @@ test "wherever a round ends, each file that it deletes or overwrites is kept onc
   expect staff.kept() is ["1 deleted studio/d/b=old", "2 replaced gallery/a=old"]
     | ["1 replaced gallery/a=old", "2 deleted studio/d/b=old"]
 }
+
+test "a replacement that fails, and fails again two changes later, loses no edit" {
+  share(["a"])
+  Fs.supports_swaps = false
+  save("gallery/a", "theirs")
+  save("studio/a", "ours")
+  replicas = staff.replicas()
+  _ = tasks.sleep(5s)
+  Fs.failing_changes = [each(0..70), 1]
+  _ = round.run(replicas) catch _ {}
+  Fs.failing_changes = []
+  expect outcome() == ["a=ours", "a (conflict from gallery)=theirs"]
+}
