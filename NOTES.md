@@ -54,6 +54,7 @@ None.
 - If a restricted folder is deleted and an ordinary one later takes its name, the old one's versions stay restricted.
 - On a disk that keeps no times of creation, that folder has to be shared under the name that it was last seen with, and a new one that gets both its name and its inode between two rounds passes for it.
 - If a side's list of versions is damaged, they're listed as `unknown` and restricted, and their contents stay in `.alike/versions/`.
+- On a disk that can't swap two names, a `restore` that's cut off can leave a file whose name has over 187 bytes only as a version.
 - If the oldest version of a path in a range is refused, no later one is used in its place.
 - A restore that writes a file is an edit even if the file then has the agreed contents. One that prints `unchanged` is none, so a deletion that has yet to be carried still takes that file, and keeps it.
 - `restore` refuses a path whose file, on either side, is restricted by a hard link.

@@ -233,16 +233,16 @@ fn Replica.publish(
   check_is_file(folder, name)
   spare = spares.spare_name(name, [new_digest, old_digest])
   folder.rename_new(draft, spare, durable: false)
-  exchange(folder, spare, name, draft)
+  spares.exchange(folder, spare, name)
 
   // A folder that has only just taken the name gets it back.
   is_folder = folder.stat(spare)?.kind == :folder
-  if is_folder { exchange(folder, spare, name, draft) }
+  if is_folder { spares.exchange(folder, spare, name) }
   kept = spares.dispose(folder, spare, self, path, edit store) catch e {
     // What can't be kept gets its name back. If this fails too, the next scan finds the spare.
     as_cleanup(() => {
       if not Stamp.of(@metadata_of(path)).is_unedited_since(written.stamp) { return }
-      exchange(folder, spare, name, draft)
+      spares.exchange(folder, spare, name)
       let_clock_tick()
       _ = spares.dispose(folder, spare, self, path, edit store)
     }) catch _ {}
@@ -252,15 +252,6 @@ fn Replica.publish(
 
   if is_folder { fail folder.error(name, :changed) }
   kept
-}
-
-fn exchange(folder: io.Folder, spare: Str, name: Str, free_name: Str) {
-  if folder.swap(spare, name, durable: false) { return }
-
-  // This disk can't swap, so the name is free for a moment.
-  folder.rename_new(spare, free_name, durable: false)
-  folder.rename_new(name, spare, durable: false)
-  folder.rename_new(free_name, name, durable: false)
 }
 
 // Puts a copy of the file `version` at `path`, with its permissions. It appears whole or not at

@@ -30,6 +30,39 @@ pub fn spare_name(name: Str, expected: [Digest]) -> Text {
 
 fn tag(digest: Digest) -> Text { codec.hex(digest[..tag_bytes]) }
 
+// A spare's *twin* is a second name that means the same. It has a + between its tags.
+const tag_separators = ascii_set(".+")
+
+fn tags_in(spare: Str) -> List<Str> {
+  spare.trim_prefix(spare_prefix).cut('-').0.split_in(tag_separators).list()
+}
+
+fn with_separator(spare: Str, separator: Str) -> Text {
+  start = spare_prefix + tags_in(spare).join(separator)
+  start + spare[start.size..]
+}
+
+// Swaps a spare that has two tags with what has `name`. Either may be someone's only copy, so
+// neither is ever given a draft's name.
+pub fn exchange(folder: io.Folder, spare: Str, name: Str) {
+  if folder.swap(spare, name, durable: false) { return }
+
+  // This disk can't swap, so the name is free for a moment.
+  twin = with_separator(spare, "+")
+  folder.rename_new(spare, twin, durable: false)
+  folder.rename_new(name, spare, durable: false)
+  folder.rename_new(twin, name, durable: false)
+}
+
+// If an exchange stopped while the name was free, that would look like a person's deletion. So what
+// had the name gets it back, unless the twin is work, which takes it itself.
+fn refill_name(folder: io.Folder, leftover: Str) {
+  spare = with_separator(leftover, ".")
+  if spare != leftover and folder.exists(spare) and examine(folder, leftover) is not :work {
+    _ = take_name(folder, spare, former_name(spare))
+  }
+}
+
 pub fn is_temporary(name: Str) -> Bool {
   name.starts_with(draft_prefix) or name.starts_with(spare_prefix)
 }
@@ -37,8 +70,8 @@ pub fn is_temporary(name: Str) -> Bool {
 // Whether the watcher could have chosen this very name.
 pub fn is_own_name(name: Str) -> Bool {
   if name.strip_prefix(draft_prefix) is some(id) { return is_hex(id, draft_id_bytes) }
-  (tags, some(_)) = name.strip_prefix(spare_prefix)?.cut('-') else return false
-  tags.split('.').all(one => is_hex(one, tag_bytes))
+  name.strip_prefix(spare_prefix)?.has('-') == true
+    and tags_in(name).all(one => is_hex(one, tag_bytes))
 }
 
 fn is_hex(text: Str, size: Int) -> Bool { codec.from_hex(text)?.size == size }
@@ -112,7 +145,7 @@ fn examine(folder: io.Folder, spare: Str) -> Finding {
   if folder.stat(spare)?.kind != :file or folder.is_open_for_writing(spare) == true { return :work }
   file = folder.open(spare) catch io.Error { reason: :denied, .. } { return :work }
   found = tag(digest_of(file, _ => {}))
-  match spare.trim_prefix(spare_prefix).cut('-').0.split('.').list() {
+  match tags_in(spare) {
     [deleted] if deleted == found => :outdated(:deleted)
     [draft, _] if draft == found => :own_draft
     [_, replaced] if replaced == found => :outdated(:replaced)
@@ -155,7 +188,9 @@ pub fn remove_own_file(top: io.Folder, path: Str) {
 // Deals with a draft or a spare that a crash or a failure left behind in the folder at `path`.
 pub fn tidy(folder: io.Folder, name: Str, owner: Replica, path: Str, edit store: Store) {
   if name.starts_with(draft_prefix) { return remove_draft(folder, name) }
+  if not folder.exists(name) { return }  // Its twin came first, and gave it its name back.
   is_whole = name.size + max_char_bytes <= names.max_name_bytes
+  if is_whole { refill_name(folder, name) }
   var former = names.join(path, former_name(name))
   if not is_whole and examine(folder, name) is :outdated(_) {
     former = store.complete(owner.side, former)
