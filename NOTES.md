@@ -31,6 +31,9 @@ None.
 - A rename is someone's work. If the two sides give one thing different names, it's kept under both, with no label.
 - When two files swap names, that's carried as two edits, so an edit on the other side clashes under the old name. When two folders swap names, edits follow.
 - If a round wasn't recorded, a write in place to one of its copies, or a rename of one, is carried back. Such a write is work even if the bytes are the same.
+- A side that has been copied to another disk counts as restored. What was renamed there since its record was saved ends up under both names.
+- A restored side's unrecorded rounds are forgotten, so their copies count as a person's.
+- On a disk that keeps no times of creation and numbers its inodes anew, a record that has since been linked to or given another mode passes for a copy.
 - In a clash of two edits with the same time, the folder that's named first keeps the name.
 - A folder keeps its name against a file, even if the folder is restricted. The file gets the label.
 - A label has the last part of the side's path that differs from the other's, and the date in UTC. A number is added if that name is taken, and a long name is shortened to fit. If a crash leaves a file with a long name hidden, it comes back with the end of that name and a label.

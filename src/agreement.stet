@@ -24,25 +24,37 @@ pub spec fn Agreement.is_superseded(self, origin: Text) -> Bool {
   @agreed.left.superseded.has(origin) or @agreed.right.superseded.has(origin)
 }
 
+// Whether a side lacks this thing, and may only have lost it by being restored.
+fn Agreement.was_missed(self, side: Side, origin: Str) -> Bool {
+  @agreed.on(side).unseen.has(origin) and @whereabouts[origin].places.on(side) is none
+}
+
 // What a side would have at each path if nobody had changed it.
 pub fn Agreement.expected(self, side: Side, found: Tree) -> Map<Text, Content> {
-  // Only the agreed contents of the thing that belongs at a path are expected there.
+  // Only the agreed contents of the thing that belongs at a path are expected there. What the other
+  // side's backup missed never is, so it counts as work.
   claim every path, content in result {
     any origin, entry in @agreed.on(side).entries {
-      entry.has(content) and @is_in_place(side, origin, path)
+      entry.has(content)
+        and @is_in_place(side, origin, path)
+        and not @was_missed(side.other(), origin)
     }
   }
 
-  // Something is expected wherever an agreed thing is in place, unless a round was cut off.
+  // Something is expected wherever an agreed thing is in place, unless a round was cut off or the
+  // other side's backup missed it.
   claim every origin, _ in @agreed.on(side).entries {
     every path: Text {
-      if @is_in_place(side, origin, path) and not @is_superseded(origin) { result.has(path) }
+      if @is_in_place(side, origin, path) and not @is_superseded(origin) {
+        result.has(path) or @was_missed(side.other(), origin)
+      }
     }
   }
 
   var expected = Map<Text, Content>()
   for origin, entry in @agreed.on(side).entries {
     Whereabouts { path, places } = @whereabouts[origin]
+    if @was_missed(side.other(), origin) { continue }
     if places.on(side) == path and not @may_be_put_back(side, origin, found.entry(path)) {
       expected[path] = entry.content()
     }
@@ -114,9 +126,11 @@ pub fn Agreement.renew(self, comparison: Comparison, log: Journal, replicas: Bot
     ..@next_record(comparison, side),
     arriving: log.in_doubt(side, comparison.holds),
     leaving: log.in_doubt(side.other(), comparison.holds),
+    home: log.saved.on(side).home,
   })
 
-  outdated = Side.all.filter(side => next.on(side) != log.saved.on(side))
+  outdated =
+    Side.all.filter(side => next.on(side) != log.saved.on(side) or next.on(side).home is none)
   for side in outdated {
     replicas.on(side).sync(paths_to_sync(log.saved.on(side), @agreed.on(side), next.on(side)))
   }
@@ -178,6 +192,7 @@ fn Agreement.next_record(self, comparison: Comparison, side: Side) -> Record {
       }
 
       if @agreed.on(side).superseded.has(origin) { next.superseded.add(path) }
+      if @was_missed(side, origin) { next.unseen.add(path) }
     }
   }
 

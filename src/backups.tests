@@ -160,3 +160,12 @@ test "a folder that's marked on a restored side still gets its marker across"
   staff.catch_up()
   expect contents("studio") == ["donors/.restricted=", "donors/a=old"]
 }
+
+test "without times of creation, a copy is known by its folder's inode" {
+  share(["list.txt", "heron.tif"])
+  backup = back_up("gallery", path => path.ends_with(".tif"))
+  staff.rename("gallery", "attic/gallery")
+  _ = tasks.sleep(2s)
+  backup.unpack()
+  expect outcome() == ["heron.tif=old", "list.txt=old"]
+}

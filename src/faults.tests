@@ -99,7 +99,7 @@ test "whatever fails, an edit that someone takes back isn't made again" with sce
   )
 }
 
-const usual_operations = 350
+const usual_operations = 420
 
 // Pauses `sync` before one of its file operations, and runs `interruption` then, or else after it.
 fn interrupt_sync<R: Owned>(
@@ -322,7 +322,7 @@ test "a round's copies don't come back, whatever is put out of its reach meanwhi
         } else {
           file_details.set_metadata(staff.here(), path, mode: 0)
         }
-      }, 350)
+      })
 
       on_disk(() => staff.delete("studio/a"))
       _ = sync()

@@ -2,11 +2,15 @@
 // both records say the same. So a side that's wiped, swapped or restored from a backup can make the
 // watcher forget an agreement but never invent one. What's forgotten counts as new work, and so is
 // kept.
+//
+// A backup may have missed things that its record lists. So a record says which very file it was
+// written to, and what a side lacks is no deletion if its record is a copy.
 import bytes { Bytes }
 import codec
 import file_details
 import io
 import sha256
+import system
 import ./journal { Arrival }
 import ./names
 import ./replica { Replica }
@@ -24,18 +28,67 @@ pub data Record {
   leaving: Set<Arrival> = Set(),
   // The folders that have yet to get a marker, and the path of each marker that has been staged.
   owed_markers: Map<Text, Text?> = Map(),
+  // What this side hasn't been seen to have since its record was found to be a copy.
+  unseen: Set<Text> = Set(),
+  home: Home? = none,
+}
+
+// Identifies a record's file, and the folder that it's in.
+pub data Home { born: Int?, changed: Moment, folder_born: Int?, folder_inode: Int }
+
+fn Home.of(folder: io.Folder, file: io.File) -> Home {
+  Home {
+    born: tree.birth_of(file.handle),
+    changed: file_details.metadata_of(file).changed.moment(),
+    folder_born: tree.birth_of(folder.handle),
+    folder_inode: file_details.metadata_of(folder).inode,
+  }
+}
+
+// A record's file is usually written and given its name within this time.
+const saving_time = 1s
+
+fn Home.is_copy_of(self, original: Home) -> Bool {
+  if @born is not none and original.born is not none {
+    return @born != original.born or @folder_born != original.folder_born
+  }
+
+  // Some disks number their inodes anew after a restart, but that doesn't change the file.
+  @folder_inode != original.folder_inode and @changed - original.changed > saving_time
 }
 
 pub Record is Bytes { is_saved = true }
 
 const record_path = "{names.record_folder}/record"
 const staged_prefix = "{names.record_folder}/next-"
+const draft_path = "{staged_prefix}draft"
 
 pub fn load(side: Replica) -> Record {
   saved = side.top.read(record_path) catch io.Error { reason: :missing, .. } { return Record {} }
-  if bytes.try_decode<Record>(saved) is some(record) and record.is_whole() { return record }
+  if bytes.try_decode<Record>(saved) is some(record) and record.is_whole() {
+    return if record.is_copy(side) { record.as_restored() } else { record }
+  }
+
   Log.line("alike: {side.label}: the record is damaged, so every file counts as new")
   Record {}
+}
+
+// Whether the side's record file, which this was read from, isn't the one that it was written to.
+fn Record.is_copy(self, side: Replica) -> Bool {
+  side.top.with_parent(record_path, (folder, name) => {
+    file = folder.open(name)
+    if @home is some(home) { return Home.of(folder, file).is_copy_of(home) }
+
+    // An earlier release's names no home, but only a copy can be created after it was last written.
+    tree.birth_of(file.handle) is some(born)
+      and system.FileTime.from_nanos(born) > file.stat().modified
+  })
+}
+
+// It names no round and no copy, since the backup may have missed what those had noted too.
+fn Record.as_restored(take self) -> Record {
+  Record { entries, superseded, owed_markers, .. } = take self
+  Record { unseen: Set.of(entries.keys()), entries, superseded, owed_markers }
 }
 
 fn Record.is_whole(self) -> Bool {
@@ -90,27 +143,52 @@ pub fn own_files(side: Replica, prefix: Str) -> List<Text> {
 // Returns the new stamp. Fails unless the record is still the one that `replacing` is the stamp of:
 // if the side has been wiped or restored since, this one would make its missing files deletions.
 pub fn Record.save(self, side: Replica, replacing: Stamp) -> Stamp {
-  side.top.with_parent(record_path, (folder, name) => {
-    check_unreplaced(folder, name, replacing)
-    folder.save(name, bytes.encode(self))
-    stamp_of(folder, name)
-  })
+  _ = @draft(side)
+  put_in_place(side, draft_path, replacing)
 }
 
 // Saves both records or neither, since one alone would make the watcher forget its own work. The
 // right one waits under another name until the left is saved, so the next round can finish the job.
 pub fn save_both(next: Both<Record>, replicas: Both<Replica>, replacing: Both<Stamp>) {
   Both { left, right } = replicas
-  staged = staged_path(bytes.encode(next.left), replacing.right)
-  check_unreplaced(right.top, record_path, replacing.right)
-  right.top.save(staged, bytes.encode(next.right))
-  _ = next.left.save(left, replacing.left)
-  check_unreplaced(right.top, record_path, replacing.right)
-  right.top.rename(staged, record_path)
+  staged = staged_path(next.left.draft(left), replacing.right)
+  _ = next.right.draft(right)
+  check_unreplaced(right, replacing.right)
+  right.top.rename(draft_path, staged)
+  _ = put_in_place(left, draft_path, replacing.left)
+  _ = put_in_place(right, staged, replacing.right)
 }
 
-fn check_unreplaced(folder: io.Folder, path: Str, seen: Stamp) {
-  if not stamp_of(folder, path).is_unedited_since(seen) { fail folder.error(path, :changed) }
+// Writes this to a new file at `draft_path`, which it names as its home, and returns those bytes.
+// Renaming the draft syncs it.
+fn Record.draft(self, side: Replica) -> List<u8> {
+  if side.top.exists(draft_path) { spares.remove_own_file(side.top, draft_path) }
+  folder = side.top.subfolder(names.record_folder)
+  file = folder.create_new(names.last(draft_path), names.last(record_path))
+  {
+    encoded = bytes.encode(Record { ..self, home: Home.of(folder, file) })
+    file.add(encoded)
+    encoded
+  } catch e {
+    // It may have filled the disk. If this fails too, the next round removes it.
+    as_cleanup(() => spares.remove_own_file(side.top, draft_path)) catch _ {}
+    fail e
+  }
+}
+
+fn put_in_place(side: Replica, written: Str, replacing: Stamp) -> Stamp {
+  side.top.with_parent(record_path, (folder, name) => {
+    check_unreplaced(side, replacing)
+    folder.rename(names.last(written), name)
+    stamp_of(folder, name)
+  })
+}
+
+fn check_unreplaced(side: Replica, seen: Stamp) {
+  // A restored record can have the same inode, size and time as one that has only been linked to.
+  now = stamp_of(side.top, record_path)
+  is_same = now == seen or (now.is_unedited_since(seen) and load(side).home is not none)
+  if not is_same { fail side.top.error(record_path, :changed) }
 }
 
 // A staged record's name says which record it goes with, and which it's to replace. So it's void if

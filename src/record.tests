@@ -1,5 +1,8 @@
+import bytes
 import io
 import system { FakeDisk, FakeLog, FileTime }
+import ./backups
+import ./disks { Births }
 import ./replica { Replica }
 import ./sides { Both, both }
 import ./staff { here }
@@ -13,12 +16,15 @@ fn file(number: u8, is_settled: Bool = true) -> Entry {
   Entry { is_folder: false, stamp, is_settled, digest: [number; 32] }
 }
 
+// Saving gives a record its home.
+fn read_back(side: Replica) -> Record { Record { ..load(side), home: none } }
+
 test "a record reads back, and a missing or damaged one agrees to nothing" {
   side = Replica { side: :left, top: here(), label: "studio" }
   expect load(side) == Record {}
   saved = Record { entries: Map.of_pairs([("a", file(1))]) }
   _ = saved.save(side, establish(side))
-  expect load(side) == saved
+  expect read_back(side) == saved
   staff.save(record_path, "damage")
   expect load(side) == Record {}
 }
@@ -29,7 +35,7 @@ test "a record only replaces the one that the round last saw" {
   empty_stamp = establish(side)
   first_stamp = first.save(side, empty_stamp)
   expect Record {}.save(side, empty_stamp) fails io.Error { reason: :changed, .. }
-  expect load(side) == first and establish(side) == first_stamp
+  expect read_back(side) == first and establish(side) == first_stamp
 
   staff.delete(each(".alike", record_path))
   expect first.save(side, first_stamp) fails io.Error { reason: :missing, .. }
@@ -55,7 +61,7 @@ test "both records are saved or neither, wherever the power fails" {
   var reopened = staff.replicas()
   if each(true, false) { swap(edit reopened.left, edit reopened.right) }
   _ = prepare(reopened)
-  loaded = both(side => load(staff.replicas().on(side)))
+  loaded = both(side => read_back(staff.replicas().on(side)))
   expect loaded == next or (not is_saved and loaded == both(_ => Record {}))
   expect here().list_names("gallery/.alike").all(name => not name.starts_with("next-"))
 }
@@ -69,4 +75,20 @@ test "only what both records say is agreed" {
 test "a stamp that hadn't settled doesn't stand for its file's contents" {
   saved = Record { entries: Map.of_pairs([("a", file(1)), ("b", file(2, is_settled: false))]) }
   expect saved.known_files().keys() == [file(1).stamp]
+}
+
+test "a restored record is known for a copy, even an earlier release's, and isn't saved over"
+    with FileInfo = Births.new(:with_births) {
+  replicas = staff.replicas()
+  side = replicas.left
+  saved = Record { entries: Map.of_pairs([("a", file(1))]), open_rounds: ["cut off"] }
+  _ = saved.save(side, establish(side))
+  if each(true, false) { side.top.save(record_path, bytes.encode(saved)) }
+  expect read_back(side) == saved
+
+  stamp = establish(side)
+  backups.back_up("studio", _ => false).unpack()
+  expect establish(side).is_unedited_since(stamp)
+  expect saved.save(side, stamp) fails io.Error { reason: :changed, .. }
+  expect load(side) == Record { entries: saved.entries, unseen: Set.of(["a"]) }
 }

@@ -175,6 +175,7 @@ fn by_path(by_key: Record, keys: Map<Text, Text>) -> Record {
   for path, key in keys {
     if by_key.entries.get(key) is some(entry) { renamed.entries[path] = entry }
     if by_key.superseded.has(key) { renamed.superseded.add(path) }
+    if by_key.unseen.has(key) { renamed.unseen.add(path) }
     if by_key.owed_markers.get(key) is some(staged) { renamed.owed_markers[path] = staged }
   }
 
