@@ -69,3 +69,4 @@ None.
 - A folder that stays for ignored things keeps its name against the other side's file, which gets a label. New work in it, or a rename of it, brings it back. Once something is added to it, it waits like a new folder.
 - A new folder is carried even if all that it holds is ignored. A labeled copy whose name matches a pattern stays on its side.
 - What was shared only loses its agreement once a round that ignores it has been recorded.
+- The program's output is known under any of its hard links, and only for that run. To a later run that writes elsewhere, it's an ordinary file. Like a link, it goes along with its folder's rename, and brings back a folder that the other side deletes.

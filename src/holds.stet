@@ -8,6 +8,7 @@ pub type Reason =
   | linked  // a file that has another name in a restricted folder, or may have
   | special
   | reserved  // a folder that has the kind of name that the watcher gives its own files
+  | output    // a file that this run's standard output or standard error goes to
   | changing
   | failed(FsError)
 
@@ -18,8 +19,8 @@ pub fn Reason.of(failure: FsError) -> Reason {
 
 // Whether there's work left that a later round may manage.
 pub table Reason.is_unfinished(self) -> Bool {
-  :restricted or :linked or :special or :reserved => false
-  :changing or :failed(_)                         => true
+  :restricted or :linked or :special or :reserved or :output => false
+  :changing or :failed(_)                                    => true
 }
 
 pub data Hold { side: Side, path: Text, reason: Reason }

@@ -17,6 +17,7 @@ import ./journal
 import ./marks
 import ./names
 import ./once
+import ./output { Output }
 import ./patterns { Patterns }
 import ./ranges { Range }
 import ./record
@@ -113,25 +114,27 @@ const cannot_start = 2
 // Time enough to finish one change and save the records.
 const shutdown_grace = 10s
 
-fn open(left: Path, right: Path) -> Both<Replica> {
+fn open(left: Path, right: Path, own: Output) -> Both<Replica> {
   (left_place, right_place) = (io.real_path(left), io.real_path(right))
   Both {
     left: Replica {
       side: :left,
       top: io.Folder.open_to_edit(left),
       label: names.label(left_place, right_place),
+      output: own,
     },
     right: Replica {
       side: :right,
       top: io.Folder.open_to_edit(right),
       label: names.label(right_place, left_place),
+      output: own,
     },
   }
 }
 
 // Runs `work` with both folders open. It returns the exit code.
 fn with_folders(left: Path, right: Path, work: fn(Both<Replica>) -> u8 fails io.Error) -> u8 {
-  replicas = open(left, right)
+  replicas = open(left, right, Output.find())
   if io.is_within(left, right) or io.is_within(right, left) {
     return io.report(cannot_start, "alike: neither folder may be the other, or be inside it")
   }

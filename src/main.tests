@@ -433,3 +433,34 @@ test "new folders with ignored files cross once they're still, unless they're re
     ])
   })
 }
+
+test "a log that isn't this run's output is carried, and so is an edit back to older bytes"
+    with scenarios {
+  files: [(Str, [u8])] = [
+    ("studio/list.txt", "old\n"),
+    ("studio/alike.log", "copied alike.log to gallery\n"),
+    ("gallery/nohup.out", "done\n"),
+  ]
+
+  scenarios.run(main, autostart: false, files: files, () => {
+    expect sync() == printing([
+      "copied alike.log to gallery",
+      "copied list.txt to gallery",
+      "copied nohup.out to studio",
+    ])
+
+    write_file("studio/list.txt", "new\n")
+    write_file("gallery/list.txt", "old\n")
+    write_file("gallery/alike.log", "cleared\n")
+    expect sync() == printing(["copied alike.log to studio", "copied list.txt to gallery"])
+
+    write_file("studio/list.txt", "new\n")
+    write_file("gallery/list.txt", "old\n")
+    expect sync() == printing(["copied list.txt to studio"])
+    expect run_command("history studio gallery") == printing([
+      "1 replaced alike.log in studio, 28 B",
+      "2 replaced list.txt in gallery, 4 B",
+      "3 replaced list.txt in studio, 4 B",
+    ])
+  })
+}

@@ -56,3 +56,19 @@ test "wherever the log is, the watcher comes to rest, and leaves it alone on bot
     },
   )
 }
+
+test "a write to the log starts no round, and its new folder doesn't wait for one" with scenarios {
+  scenarios.run(program.main, autostart: false, files: [("gallery/a", "1")], () => {
+    for name in ["log", "b"] { write_file("studio/d/{name}", "") }
+    on_disk(() => file_details.make_symlink("/here/studio/d/log", "/dev/stdout"))
+    _ = start_command("watch studio gallery --ignore {each("log", "other")}")
+    for count in 0..70 {
+      if count == 50 { write_file("gallery/a", "2") }
+      on_disk(() => staff.write_in_place("studio/d/log", "{count}"))
+      wait(100ms)
+    }
+
+    // A busy file would have held up the edit for five seconds.
+    expect read_file("gallery/d/b") == "" and read_file("studio/a") == "2"
+  })
+}

@@ -5,13 +5,14 @@ import io
 import tasks
 import unix
 import ./names
+import ./output { Output }
 import ./sides { Side }
 import ./spares
 import ./tree { Entry, Stamp }
 import ./verdict { Digest }
 import ./versions { Store }
 
-pub data Replica { side: Side, top: io.Folder, label: Text }
+pub data Replica { side: Side, top: io.Folder, label: Text, output: Output = Output {} }
 
 // What a copy expects to find at its path, and so what becomes of that.
 pub type Occupant = nobody | outdated(Digest) | rival

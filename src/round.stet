@@ -441,6 +441,7 @@ pub fn report(hold: Hold, replicas: Both<Replica>) {
     :linked => Console.line("skipped: {place} may have another name in a restricted folder")
     :special => Console.line("skipped: {place} isn't an ordinary file or folder")
     :reserved => Console.line("skipped: {place} has a reserved name")
+    :output => Console.line("skipped: {place} is this program's output")
     :changing => Log.line("alike: {place}: still changing")
     :failed(:busy) => Log.line("alike: {place}: in use, so it's left for later")
     :failed(failure) => Log.line("alike: {place}: {failure}")

@@ -8,6 +8,7 @@ import unix
 import ./holds { Reason }
 import ./links { Links }
 import ./names
+import ./output { Output }
 import ./patterns { Patterns }
 import ./record { Record }
 import ./replica { Replica }
@@ -25,6 +26,7 @@ type Scan {
   began: Moment,
   known: Map<Stamp, Entry>,
   patterns: Patterns,
+  output: Output,
   found: Tree = Tree {},
   to_visit: List<Text> = [],
   to_search: List<Text> = [],  // the ignored folders
@@ -39,7 +41,7 @@ pub fn scan(
   take known: Map<Stamp, Entry> = Map(),
   patterns: Patterns = Patterns {},
 ) -> Tree {
-  var progress = Scan { began, known, patterns }
+  var progress = Scan { began, known, patterns, output: side.output }
   progress.add_folder(side.top, "", side, edit store)
   while progress.to_visit.pop() is some(path) {
     progress.visit(side, path, edit store) catch e {
@@ -108,6 +110,7 @@ fn Scan.add_folder(edit self, folder: io.Folder, path: Str, side: Replica, edit 
     match file_details.metadata_in(folder, name) {
       none => @found.skipped[below] = :changing
       some(_) if name == names.record_folder => @found.skipped[below] = :special
+      some(metadata) if @output.goes_to(metadata) => @found.skipped[below] = :output
       some(metadata) if metadata.kind is :file => {
         _ = @found.entries.put(below, @file_entry(folder, name, metadata))
         @links.note(below, metadata)
@@ -128,7 +131,7 @@ fn Scan.is_to_tidy(self, folder: io.Folder, name: Str) -> Bool {
 fn Scan.glance(edit self, folder: io.Folder, name: Str, path: Str) {
   {
     metadata = file_details.metadata_in(folder, name) else fail folder.error(name, :missing)
-    if not is_still(metadata, @began) { @unsettle(path) }
+    if not is_still(metadata, @began, @output) { @unsettle(path) }
     if metadata.kind is :file { @links.note(path, metadata) }
     if metadata.kind is :folder { @to_search.push(path) }
   } catch e {
@@ -192,7 +195,7 @@ fn Scan.entry_for(self, metadata: unix.Metadata, born: Int?) -> Entry {
     is_folder: metadata.kind is :folder,
     stamp: Stamp.of(metadata),
     born,
-    is_settled: is_still(metadata, @began),
+    is_settled: is_still(metadata, @began, @output),
   }
 }
 
@@ -206,7 +209,7 @@ pub fn check_unlisted(edit trees: Both<Tree>, owner: Replica, agreed: Record, be
     above = names.lineage(names.parent(path))
     folder = above.last_where(one => may_be_new(side, one, trees, agreed)) else continue
     entry = trees.on(side).entry(folder)
-    if entry.is_settled and not is_all_still(owner.top, path, began) {
+    if entry.is_settled and not is_all_still(owner, path, began) {
       _ = trees.on(side).entries.put(folder, Entry { ..entry, is_settled: false })
     }
   }
@@ -222,14 +225,14 @@ fn may_be_new(side: Side, folder: Str, trees: Both<Tree>, agreed: Record) -> Boo
 }
 
 // What the watcher may not read isn't waited for, since that wait would never end.
-fn is_all_still(top: io.Folder, path: Str, began: Moment) -> Bool {
+fn is_all_still(side: Replica, path: Str, began: Moment) -> Bool {
   var to_check: List<Text> = [path]
   while to_check.pop() is some(next) {
     {
-      metadata = file_details.metadata_in(top, next) else return false
-      if not is_still(metadata, began) { return false }
+      metadata = file_details.metadata_in(side.top, next) else return false
+      if not is_still(metadata, began, side.output) { return false }
       if metadata.kind is :folder {
-        for name in top.list_names(next) { to_check.push(names.join(next, name)) }
+        for name in side.top.list_names(next) { to_check.push(names.join(next, name)) }
       }
     } catch e {
       if e.reason is not :denied { return false }
@@ -239,8 +242,9 @@ fn is_all_still(top: io.Folder, path: Str, began: Moment) -> Bool {
   true
 }
 
-fn is_still(metadata: unix.Metadata, began: Moment) -> Bool {
-  has_settled(metadata.changed, began, Clock.now())
+// Nothing waits for the program's own output.
+fn is_still(metadata: unix.Metadata, began: Moment, own: Output) -> Bool {
+  own.goes_to(metadata) or has_settled(metadata.changed, began, Clock.now())
 }
 
 // The wait has to be over when the round begins. However long ago a change during it was, the round

@@ -156,7 +156,8 @@ pub fn Tree.changing_paths(self) -> List<Text> {
 // Whether a folder has to stay where it is, since something in it is restricted or may be.
 pub fn Tree.is_pinned(self, folder: Str) -> Bool {
   @skipped.any(
-    (path, reason) => reason is not :linked | :special | :reserved and names.is_below(path, folder)
+    (path, reason) => reason is not :linked | :special | :reserved | :output
+      and names.is_below(path, folder)
   ) or @unsearched.any((path, reason) => reason is not :changing and names.is_below(path, folder))
 }
 

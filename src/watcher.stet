@@ -1,5 +1,6 @@
 // Runs a round whenever the kernel reports a change. An event only says that it's time to look, so
 // one that's lost, repeated or caused by the watcher itself does no harm.
+import file_details
 import file_watch
 import io
 import queue
@@ -34,24 +35,28 @@ pub fn watch(paths: Both<Path>, replicas: Both<Replica>, patterns: Patterns) {
         patterns,
         limit => tasks.limit_waits(limit, () => queue.pop(bell)) is :ok(_),
       ),
-      () => listen(paths.left, () => { _ = queue.try_put(bell, ()) }),
-      () => listen(paths.right, () => { _ = queue.try_put(bell, ()) }),
+      () => listen(paths.left, replicas.left, () => { _ = queue.try_put(bell, ()) }),
+      () => listen(paths.right, replicas.right, () => { _ = queue.try_put(bell, ()) }),
     )
   )
 }
 
-fn listen(top: Path, ring: fn()) {
+fn listen(top: Path, side: Replica, ring: fn()) {
   var changes = file_watch.watch_tree(top, [names.record_folder])
   ring()  // The first round may have begun before the watch did.
   while changes.next() is some(batch) {
     if batch.any(change => change.kind is :watch_ended) { fail io.error(top, :missing) }
-    if batch.any(is_worth_a_round) { ring() }
+    if batch.any(change => is_worth_a_round(change, side)) { ring() }
   }
 }
 
-// Otherwise the draft of a copy that keeps failing would start round after round.
-fn is_worth_a_round(change: unix.Change) -> Bool {
-  not spares.is_temporary(names.last(system.decode_file_name(change.name)))
+// Otherwise the draft of a copy that keeps failing would start round after round, and so would a
+// line that each round prints.
+fn is_worth_a_round(change: unix.Change, side: Replica) -> Bool {
+  path = system.decode_file_name(change.name)
+  if spares.is_temporary(names.last(path)) { return false }
+  written = file_details.metadata_in(side.top, path) catch _ { return true }
+  not (written is some(file) and side.output.goes_to(file))
 }
 
 fn run_rounds(
