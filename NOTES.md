@@ -7,7 +7,7 @@ None.
 1. An edit always wins over a deletion.
 2. Two different edits both survive, one of them as a labeled copy.
 3. Nothing inside a restricted folder is ever copied across, by way of a version or a pattern either, and the folder stays where it is.
-4. The watcher's own writes never come back as new changes, however its round ended. Where it can't tell its own file from a person's, rule 6 wins.
+4. The watcher's own writes, its output included, never come back as new changes, however its round ended. Where it can't tell its own file from a person's, rule 6 wins.
 5. An edit follows its file when the other side renames the file or its folder.
 6. A crash, a failing disk or a save at the wrong moment loses nobody's work. What a person copied or moved across by hand is work, and a side that's wiped or restored deletes nothing.
 7. Once people stop, the two folders end up alike, however long the watcher was down, apart from what's ignored and the folders that stay for it.
@@ -16,6 +16,7 @@ None.
 10. No version's number is used twice, unless a side is wiped or comes from a backup.
 11. An ignored file is never copied, overwritten or deleted by a round.
 12. Without `--ignore`, nothing is ignored, whatever an earlier run was given.
+13. Saving the same bytes again is no edit, however long the other side's change has waited. Where a cut-off round leaves that in doubt, rule 6 wins.
 
 ## Other rules
 - A folder is restricted if it holds anything named `.restricted`, whatever its kind or contents.
@@ -38,7 +39,7 @@ None.
 - A folder keeps its name against a file, even if the folder is restricted. The file gets the label.
 - A label has the last part of the side's path that differs from the other's, and the date in UTC. A number is added if that name is taken, and a long name is shortened to fit. If a crash leaves a file with a long name hidden, it comes back with the end of that name and a label.
 - An edit inside a deleted folder brings back the folder, but not its untouched files. A rename of the folder brings back all of it.
-- Saving the same bytes again is no edit, and nor is a change of mode, owner or time.
+- A change of mode, owner or time is no edit.
 - If a file is renamed and a new one takes its name, as when an editor makes a backup, that's an edit and a new file.
 - A rename onto a name that's taken, or of a file with several hard links, is carried as a copy and a deletion. An edit on the other side then survives under the old name.
 - The same goes for a file that one side both renames and saves by replacing it, before the watcher has seen either. On a disk that keeps no times of creation, it goes for a write in place too, and a renamed folder is only recognized if something in it has kept its name.

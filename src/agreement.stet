@@ -13,6 +13,8 @@ import ./verdict { Content }
 pub data Agreement {
   agreed: Both<Record>,  // the parts of the records that match, and what the journal adds
   whereabouts: Map<Text, Whereabouts>,
+  // The superseded origins whose changes no round before this one has carried.
+  announced: Both<List<Text>> = Both { left: [], right: [] },
 }
 
 // Whether this side has the thing at `path`, and the sides agree that it belongs there.
@@ -68,10 +70,14 @@ pub fn Agreement.expected(self, side: Side, found: Tree) -> Map<Text, Content> {
 fn Agreement.may_be_put_back(self, side: Side, origin: Str, entry: tree.Entry) -> Bool {
   if @agreed.on(side).superseded.has(origin) { return true }
   if entry.is_folder or not @agreed.on(side.other()).superseded.has(origin) { return false }
+  may_be_remade(entry, @agreed.on(side).entries[origin])
+}
 
-  // Inodes aren't compared, since some disks number them anew after a restart.
-  recorded = @agreed.on(side).entries[origin]
-  entry.born != recorded.born or entry.stamp.modified != recorded.stamp.modified
+// Carrying a change always takes the old file away, so one that's still there wasn't put back.
+// Inodes aren't compared, since some disks number them anew after a restart.
+fn may_be_remade(file: tree.Entry, recorded: tree.Entry) -> Bool {
+  file.born != recorded.born
+    or (file.born is none and file.stamp.modified != recorded.stamp.modified)
 }
 
 // The places where either side has made a new folder instead of an agreed one.
@@ -94,18 +100,55 @@ pub fn Agreement.announce(
   edit self,
   source: Side,
   steps: [Step],
+  theirs: Tree,
   edit log: Journal,
-  folder: Replica,
+  replicas: Both<Replica>,
 ) {
+  (folder, target) = (replicas.on(source), source.other())
   copies = steps.filter(step => step.action is :copy_file(_) | :make_folder)
   folder.sync_with_ancestors(copies.map(step => copy step.path))
   paths = Set.of(steps.map(step => copy step.path))
-  var origins = List<Text>()
+  outdated = Set.of(plan.paths_to_keep(steps, target))
+  var origins = List<Text>(), resaved = Map<Text, tree.Entry>()
   for origin, thing in @whereabouts {
-    if paths.has(thing.path) and @agreed.on(source).superseded.add(origin) { origins.push(origin) }
+    if not paths.has(thing.path) { continue }
+    is_new = @agreed.on(source).superseded.add(origin)
+    if is_new { origins.push(origin) }
+    is_untouched = outdated.has(thing.path) and thing.places.on(target) == thing.path
+    if is_new or is_untouched { @announced.on(source).push(origin) }
+    if is_untouched
+        and may_be_remade(theirs.entry(thing.path), @agreed.on(target).entries[origin]) {
+      resaved[origin] = theirs.entry(thing.path)
+    }
+  }
+
+  // Otherwise they'd pass for put back if the round were cut off. That loses nothing, so a failure
+  // here needn't stop the steps.
+  for origin, file in resaved { @agreed.on(target).entries[origin] = file }
+  if not resaved.is_empty() {
+    log.refresh(target, resaved, replicas.on(target)) catch _ {}
   }
 
   if not origins.is_empty() { log.supersede(source, origins, folder) }
+}
+
+// Takes back what was announced, except at the paths that the round's steps may have changed. It
+// doesn't wait for `renew`, which fails if the other side's disk is full.
+pub fn Agreement.retract(
+  edit self,
+  source: Side,
+  reached: Set<Text>,
+  edit log: Journal,
+  replicas: Both<Replica>,
+) {
+  origins = @announced.on(source).filter(origin => not reached.has(@whereabouts[origin].path))
+  if origins.is_empty() { return }
+
+  // A step may have hidden a file and put it back.
+  folders = Set.of(origins.map(origin => copy names.parent(@whereabouts[origin].path)))
+  replicas.on(source.other()).sync(folders.keys())
+  for origin in origins { @agreed.on(source).superseded.swap_remove(origin) }
+  log.retract(source, origins, replicas.on(source))
 }
 
 // Records what the sides agree on after a round. The disks are synced first, since if a power cut

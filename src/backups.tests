@@ -169,3 +169,12 @@ test "without times of creation, a copy is known by its folder's inode" {
   backup.unpack()
   expect outcome() == ["heron.tif=old", "list.txt=old"]
 }
+
+test "wherever a round ends, the other side's deletion reaches a restored file"
+    with FileInfo = Births.new(:with_births) {
+  share(["a", "b"])
+  back_up("gallery", _ => false).unpack()
+  delete("studio/a")
+  if cut_short_anywhere() is :garbled_a_move { return }
+  expect outcome() == ["b=old"]
+}

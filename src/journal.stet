@@ -157,6 +157,22 @@ pub fn Journal.supersede(edit self, side: Side, origins: [Text], folder: Replica
   @save(side, folder)
 }
 
+// Undoes `supersede`.
+pub fn Journal.retract(edit self, side: Side, origins: [Text], folder: Replica) {
+  for origin in origins { @saved.on(side).superseded.swap_remove(@key_of(origin)) }
+  @save(side, folder)
+}
+
+// Puts these files in a side's record, in place of earlier ones that had the same contents.
+pub fn Journal.refresh(edit self, side: Side, files: Map<Text, Entry>, folder: Replica) {
+  for origin, file in files {
+    key = @key_of(origin)
+    if edit @saved.on(side).entries.get(key) is some(entry) { entry = file }
+  }
+
+  @save(side, folder)
+}
+
 // Makes sure that a side's record lists these owed markers.
 pub fn Journal.list_markers(edit self, side: Side, owed: Map<Text, Text?>, folder: Replica) {
   by_key = Map.of_pairs(owed.map((origin, staged) => (@key_of(origin), copy staged)))
@@ -191,6 +207,10 @@ pub fn Journal.note_arrivals(
 }
 
 pub fn Journal.confirm(edit self, side: Side, path: Str) { @unconfirmed.on(side).swap_remove(path) }
+
+pub fn Journal.is_unconfirmed(self, side: Side, path: Str) -> Bool {
+  @unconfirmed.on(side).has(path)
+}
 
 // The notes that the next records have to keep. At a held path, a step may have failed after its
 // copy got its name, or an earlier round's copy may be out of sight.

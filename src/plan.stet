@@ -36,6 +36,13 @@ pub spec fn Step.gives_up(self) -> Content {
   }
 }
 
+// The files that these steps make versions of on one side.
+pub fn paths_to_keep(steps: [Step], side: Side) -> List<Text> {
+  steps
+    .filter(step => step.side == side and step.action is :remove_file(_) | :copy_file(:outdated(_)))
+    .map(step => copy step.path)
+}
+
 // Holds what the scans skipped, and what people may be partway through changing.
 pub fn Comparison.hold_unready(edit self) {
   claim every side: Side { @holds.has_skips(side, (old @trees).on(side).skipped) }

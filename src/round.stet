@@ -159,17 +159,28 @@ pub fn run(replicas: Both<Replica>, patterns: Patterns = Patterns {}) -> Holds {
 
   for source in Side.all {
     outgoing = steps.filter(step => step.side != source)
-    last.announce(source, outgoing, edit log, replicas.on(source)) catch e {
+    last.announce(
+      source,
+      outgoing,
+      comparison.trees.on(source.other()),
+      edit log,
+      replicas,
+    ) catch e {
       for step in outgoing { comparison.holds.add(source, step.path, Reason.of(e.reason)) }
     }
   }
 
   for side in Side.all {
     // If this fails, so does each of those steps.
-    store.prepare(side, paths_to_keep(steps, side)) catch _ {}
+    store.prepare(side, plan.paths_to_keep(steps, side)) catch _ {}
   }
 
-  take_steps(edit comparison, steps, renamed.trails, edit log, edit store, replicas)
+  reached = take_steps(edit comparison, steps, renamed.trails, edit log, edit store, replicas)
+  for source in Side.all {
+    // If this fails, those changes only count as they would after a crash.
+    as_cleanup(() => last.retract(source, reached, edit log, replicas)) catch _ {}
+  }
+
   for side in Side.all { make_way(edit comparison, side, replicas.on(side)) }
   as_cleanup(() => last.renew(comparison, log, replicas))
   comparison.holds
@@ -180,12 +191,6 @@ fn tend_versions(edit held: Holds, work: fn(Side) fails io.Error) {
   for side in Side.all {
     work(side) catch e { held.add(side, names.versions_folder, Reason.of(e.reason)) }
   }
-}
-
-fn paths_to_keep(steps: [Step], side: Side) -> List<Text> {
-  steps
-    .filter(step => step.side == side and step.action is :remove_file(_) | :copy_file(:outdated(_)))
-    .map(step => copy step.path)
 }
 
 // Holds what can't be compared now, and reads the other files.
@@ -270,6 +275,7 @@ fn make_way(edit comparison: Comparison, side: Side, folder: Replica) {
   }
 }
 
+// Returns the paths that it may have changed.
 fn take_steps(
   edit comparison: Comparison,
   steps: [Step],
@@ -277,17 +283,20 @@ fn take_steps(
   edit log: Journal,
   edit store: Store,
   replicas: Both<Replica>,
-) {
+) -> Set<Text> {
   claim before take_step(_, step, _, _, _, _) { steps.has(step) }
   claim before make_folders(_, rest, _, _, _) {
     every step in rest { steps.has(step) }
   }
 
+  var reached = Set<Text>()
   for index, step in steps {
     if not tasks.is_canceled() and can_make_folder(comparison, step) {
       make_folders(edit comparison, steps[index..], trails, edit log, replicas)
     }
 
+    occupant: Entry? = comparison.trees.on(step.side).entries.get(step.path)
+    if step.action is :make_folder and occupant?.is_folder == true { reached.add(step.path) }
     if comparison.holds.covers(step.path) { continue }
     if tasks.is_canceled() {
       comparison.holds.add(step.side, step.path, :changing)
@@ -296,8 +305,19 @@ fn take_steps(
 
     take_step(edit comparison, step, trails, edit log, edit store, replicas) catch e {
       comparison.holds.add(step.side, step.path, Reason.of(e.reason))
+      if has_changed_nothing(step, occupant, log, replicas.on(step.side)) { continue }
     }
+
+    reached.add(step.path)
   }
+
+  reached
+}
+
+// Whether a step that failed is known to have left its path alone. `occupant` is what was there.
+fn has_changed_nothing(step: Step, occupant: Entry?, log: Journal, target: Replica) -> Bool {
+  if step.action is :copy_file(_) and not log.is_unconfirmed(step.side, step.path) { return true }
+  (target.top.stat(step.path)?.inode == occupant?.stamp.inode) catch _ { false }
 }
 
 // Whether this step has a folder to make, and nothing has to happen first.
