@@ -192,7 +192,9 @@ pub fn Agreement.renew(self, comparison: Comparison, log: Journal, replicas: Bot
 
 spec fn remembers(next: Record, done: Comparison, path: Text) -> Bool {
   every content: Content {
-    if done.is_alike(path, content) { next.has(path, content) and not next.superseded.has(path) }
+    if done.is_alike(path, content) {
+      next.has(path, content) and not next.superseded.has(path) and not next.unseen.has(path)
+    }
   }
 }
 
@@ -295,6 +297,7 @@ fn Agreement.next_record(self, comparison: Comparison, side: Side) -> Record {
       prove @may_record(comparison, side, path, entry)
       next.entries[path] = entry
       next.superseded.swap_remove(path)
+      next.unseen.swap_remove(path)
     }
   }
 

@@ -222,7 +222,7 @@ pub spec fn Record.has(self, path: Text, content: Content) -> Bool {
 }
 
 pub spec fn Record.agrees_as(self, other: Record) -> Bool {
-  @entries == other.entries and @superseded == other.superseded
+  @entries == other.entries and @superseded == other.superseded and @unseen == other.unseen
 }
 
 pub spec fn Record.has_anywhere(self, content: Content) -> Bool {
@@ -241,7 +241,7 @@ pub fn Record.agreed_with(self, other: Record) -> Record {
     if result.has_anywhere(content) { @has_anywhere(content) and other.has_anywhere(content) }
   }
 
-  claim result.superseded == @superseded
+  claim result.superseded == @superseded and result.unseen == @unseen
 
   Record {
     ..self,
