@@ -29,14 +29,7 @@ pub fn recover(take agreed: Both<Record>, notes: [Noted], trees: Both<Tree>) -> 
   var recovered = Recovered { agreed }
   if notes.is_empty() { return recovered }
   sightings = Both { left: Sightings.new(trees.left), right: Sightings.new(trees.right) }
-  var layout = Layout {}
-  for index, noted in notes {
-    if noted.note is :move(move) and sightings.on(noted.side).show_move(move) {
-      layout.homes[move.key] = move.to
-      layout.ranks[move.key] = index + 1
-    }
-  }
-
+  var layout = Layout.after(notes, sightings)
   for index, noted in notes {
     Noted { side, note } = noted
     :arrival(arrival) = note else continue
@@ -132,9 +125,52 @@ fn Sightings.show_rewrite(self, arrival: Arrival, path: Str) -> Bool {
 
 // Where the keys lead, now that the watcher has moved some things.
 type Layout {
-  homes: Map<Text, Text> = Map(),  // where each of those went
-  ranks: Map<Text, Int> = Map(),   // how late the watcher moved or made each thing
+  homes: Map<Text, Text> = Map(),   // where each of those went
+  ranks: Map<Text, Int> = Map(),    // how late the watcher moved or made each thing
+  merged: Map<Text, Text> = Map(),  // the old folder that a new one's contents were put in
   placed: Map<Text, Placed?> = Map(),
+}
+
+// A new folder isn't made if the side has one at that path already. What's put in it then goes
+// wherever the watcher moves that one.
+fn Layout.after(notes: [Noted], sightings: Both<Sightings>) -> Layout {
+  made =
+    Set.of(notes.filter_map(noted => if noted.note is :arrival(one) { copy one.key } else { none }))
+  var layout = Layout {}, unmade = Map<(Side, Text), Set<Text>>()  // by name
+  for index, noted in notes {
+    Noted { side, note } = noted
+    if note is :move(move) {
+      if not sightings.on(side).show_move(move) { continue }
+      if unmade.get((side, copy move.from.name)) is some(keys) { layout.merge(keys, move.key) }
+      layout.homes[move.key] = move.to
+      layout.ranks[move.key] = index + 1
+    }
+
+    key: Str = match note {
+      :move(move) => move.to
+      :arrival(arrival) => arrival.key
+    }
+
+    for folder in names.lineage(names.parent(key)) {
+      name = journal.name_in(folder)
+      if name != names.last(folder) and not made.has(folder) {
+        unmade.get_or_insert((side, copy name), Set()).add(folder)
+      }
+    }
+  }
+
+  layout
+}
+
+// Merges into `folder` those of these new ones that have its path at this point.
+fn Layout.merge(edit self, keys: Set<Text>, folder: Str) {
+  if @place(folder) is some(placed) {
+    for key in keys {
+      if @place(key)?.path == placed.path { _ = @merged.get_or_insert(key, folder) }
+    }
+  }
+
+  @placed.clear()
 }
 
 // `rank` is the highest on the way down to it.
@@ -143,6 +179,7 @@ data Placed { path: Text, rank: Int }
 // Returns none if the moves put the thing inside itself, so that its agreement is forgotten.
 fn Layout.place(edit self, key: Str) -> Placed? {
   if key.is_empty() { return Placed { path: "", rank: 0 } }
+  if @merged.get(key) is some(folder) { return @place(folder) }
   if @placed.get(key) is some(known) { return known }
   @placed[key] = none
   home: Text = @homes.get(key) else key
