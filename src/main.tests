@@ -464,3 +464,73 @@ test "a log that isn't this run's output is carried, and so is an edit back to o
     ])
   })
 }
+
+test "sides are named by what sets their paths apart, and bad ranges and nested folders are refused"
+    with scenarios {
+  files: [(Str, [u8])] = [
+    ("studio/catalog/price list.txt", "100\n"),
+    ("studio/catalog/hours.txt", "9 to 5\n"),
+    ("gallery/catalog/hours.txt", "9 to 5\n"),
+    ("gallery/catalog/spring/list.txt", "Heron\n"),
+    ("studio/catalog/springs.txt", "Three\n"),
+  ]
+
+  scenarios.run(main, autostart: false, files: files, () => {
+    expect run_command("sync studio/catalog gallery/catalog") == printing([
+      `copied "price list.txt" to gallery`,
+      "copied spring to studio",
+      "copied spring/list.txt to studio",
+      "copied springs.txt to gallery",
+    ])
+
+    for side in ["studio", "gallery"] { write_file("{side}/catalog/hours.txt", "10 to 6\n") }
+    write_file("studio/catalog/spring/list.txt", "Heron, oil\n")
+    write_file("gallery/catalog/springs.txt", "Four\n")
+    expect run_command("sync gallery/catalog studio/catalog")
+      == printing(["copied spring/list.txt to gallery", "copied springs.txt to studio"])
+    expect run_command("history studio/catalog gallery/catalog ./spring/")
+      == printing(["1 replaced spring/list.txt in gallery, 6 B"])
+
+    for (command, complaint) in [
+      ("forget studio/catalog gallery/catalog 3-9", "version"),
+      ("restore studio/catalog gallery/catalog 2-1", "range"),
+      ("sync studio studio/catalog", "inside"),
+    ] {
+      ran = run_command(command)
+      expect ran.exit_code == 2 and ran.stdout == "" and ran.stderr.contains(complaint)
+    }
+  })
+}
+
+test "a marker may be a folder, and another pair's record folder is skipped" with scenarios {
+  files: [(Str, [u8])] = [
+    ("studio/donors/.restricted/why.txt", "Ask first.\n"),
+    ("studio/donors/gifts.txt", "100\n"),
+    ("gallery/spring/.alike/record", "other\n"),
+    ("gallery/spring/list.txt", "Heron\n"),
+  ]
+
+  scenarios.run(main, autostart: false, files: files, () => {
+    expect sync() == printing([
+      "copied spring to studio",
+      "copied spring/list.txt to studio",
+      "restricted: studio/donors",
+      "skipped: gallery/spring/.alike isn't an ordinary file or folder",
+    ])
+  })
+}
+
+test "a file that's named like a spare is recovered, and then carried" with scenarios {
+  files: [(Str, [u8])] = [
+    ("studio/.alike-spare-00-notes.txt", "mine\n"),
+    ("gallery/hours.txt", "9 to 5\n"),
+  ]
+
+  scenarios.run(main, autostart: false, files: files, () => {
+    expect sync() == printing([
+      "recovered studio/notes.txt",
+      "copied hours.txt to studio",
+      "copied notes.txt to gallery",
+    ])
+  })
+}
