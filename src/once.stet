@@ -2,6 +2,7 @@
 import tasks
 import ./patterns { Patterns }
 import ./replica { Replica }
+import ./report
 import ./round
 import ./scan
 import ./sides { Both }
@@ -18,6 +19,6 @@ pub fn sync(replicas: Both<Replica>, patterns: Patterns) -> Bool {
     held = round.run(replicas, patterns).all
   }
 
-  for hold in held { round.report(hold, replicas) }
+  for hold in held { report.held(hold, replicas) }
   not held.any(hold => hold.reason.is_unfinished())
 }

@@ -6,6 +6,7 @@ import ./names
 import ./ranges { Range }
 import ./record
 import ./replica { Occupant, Replica }
+import ./report
 import ./scan
 import ./sides { Both, Side }
 import ./spares
@@ -147,12 +148,7 @@ fn restore_one(
   }
 
   labeled = target.restore(path, version.file(), occupant, edit store)
-  if labeled is some(name) {
-    Console.line(
-      "clash: {path} from {target.label} is kept as {names.join(names.parent(path), name)}"
-    )
-  }
-
+  if labeled is some(name) { report.clash(target, path, name) }
   Console.line("restored {path} in {target.label} from version {version.number}")
   true
 }

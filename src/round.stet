@@ -17,6 +17,7 @@ import ./record { Record }
 import ./recovery { Recovered }
 import ./renames
 import ./replica { Replica }
+import ./report
 import ./scan
 import ./sides { Both, Side, both }
 import ./trail { Trail, Whereabouts }
@@ -449,21 +450,6 @@ fn key_at(path: Str, trails: Both<Trail>, log: Journal) -> Text {
 
 // The next round finds the labeled copy, and carries it like any new file.
 fn note_clash(edit held: Holds, side: Side, folder: Replica, path: Str, labeled: Str) {
-  kept = names.join(names.parent(path), labeled)
-  held.add(side, kept, :changing)
-  Console.line("clash: {path} from {folder.label} is kept as {kept}")
-}
-
-pub fn report(hold: Hold, replicas: Both<Replica>) {
-  place = replicas.on(hold.side).top.name_of(hold.path)
-  match hold.reason {
-    :restricted => Console.line("restricted: {place}")
-    :linked => Console.line("skipped: {place} may have another name in a restricted folder")
-    :special => Console.line("skipped: {place} isn't an ordinary file or folder")
-    :reserved => Console.line("skipped: {place} has a reserved name")
-    :output => Console.line("skipped: {place} is this program's output")
-    :changing => Log.line("alike: {place}: still changing")
-    :failed(:busy) => Log.line("alike: {place}: in use, so it's left for later")
-    :failed(failure) => Log.line("alike: {place}: {failure}")
-  }
+  held.add(side, names.join(names.parent(path), labeled), :changing)
+  report.clash(folder, path, labeled)
 }

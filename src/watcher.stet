@@ -11,6 +11,7 @@ import ./holds { Hold }
 import ./names
 import ./patterns { Patterns }
 import ./replica { Replica }
+import ./report
 import ./round
 import ./scan
 import ./sides { Both, Side }
@@ -97,7 +98,7 @@ fn Reported.run_round(edit self, replicas: Both<Replica>, patterns: Patterns) ->
   }
 
   for hold in held {
-    if hold.reason is not :changing and not @held.has(hold) { round.report(hold, replicas) }
+    if hold.reason is not :changing and not @held.has(hold) { report.held(hold, replicas) }
   }
 
   self = Reported { held }
