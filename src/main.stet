@@ -96,13 +96,13 @@ claim never uses files except [
 ]
 
 // So the claims on `take_step` and on its callers cover every copy and deletion.
-claim never uses Replica.copy_from except [round.take_step]
-claim never uses Replica.remove_file except [round.take_step]
-claim never uses Replica.remove_empty_folder except [round.take_step]
+claim never uses Replica.copy_from except [round.Round.take_step]
+claim never uses Replica.remove_file except [round.Round.take_step]
+claim never uses Replica.remove_empty_folder except [round.Round.take_step]
 claim never uses Replica.make_folder except [folders.make]
-claim never uses folders.make except [round.make_folders, renames.Renames.make]
-claim never uses round.make_folders except [round.run]
-claim never uses round.take_step except [round.run]
+claim never uses folders.make except [round.Round.make_folders, renames.Renames.make]
+claim never uses round.Round.make_folders except [round.run]
+claim never uses round.Round.take_step except [round.run]
 claim never uses Replica.rename except [renames.Renames.make]
 claim never uses Replica.restore except [restore.restore_one]
 claim never uses Store.remove except [forget.forget, upkeep.drop_expired]
