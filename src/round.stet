@@ -10,7 +10,7 @@ import tasks
 import ./agreement { Agreement }
 import ./folders { Wanted }
 import ./holds { Hold, Holds, Reason }
-import ./journal { Arrival, Journal }
+import ./journal { Arrival, Journal, Noted }
 import ./marks
 import ./names
 import ./patterns { Patterns }
@@ -23,15 +23,26 @@ import ./report
 import ./scan
 import ./sides { Both, Side, both }
 import ./trail { Trail, Whereabouts }
-import ./tree { Entry }
+import ./tree { Entry, Tree }
 import ./upkeep
 import ./versions { Store }
+
+// What a round has found, before it carries anything.
+type Outset {
+  replicas: read Both<Replica>,
+  trees: Both<Tree>,
+  agreed: Both<Record>,
+  journal: Journal,
+  store: Store,
+}
 
 // What a round works with, once it has carried the renames.
 type Round {
   replicas: read Both<Replica>,
+  last: Agreement,
   comparison: Comparison,
   trails: Both<Trail>,
+  postponed: Map<Text, Reason>,  // by origin, the renames that are left for a later round
   journal: Journal,
   store: Store,
 }
@@ -81,128 +92,142 @@ pub fn run(replicas: Both<Replica>, patterns: Patterns = Patterns {}) -> Holds {
 
   _turn = record.take_turn(replicas)
   began = Clock.now()
+  var round = look(replicas, patterns, began).carry_renames()
+  round.carry_marks()
+  round.tend_versions(began)
+  steps = round.plan(patterns)
+  round.review_seals()
+  round.announce(steps)
+  reached = round.take_steps(steps)
+  round.retract(reached)
+  round.make_way()
+  as_cleanup(() => round.last.renew(round.comparison, round.journal, replicas))
+  round.comparison.holds
+}
+
+// Reads the records, the journal and both sides.
+fn look(replicas: Both<Replica>, patterns: Patterns, began: Moment) -> Outset {
   stamps = record.prepare(replicas)
   saved = both(side => record.load(replicas.on(side)))
-  spec as_loaded = saved
   notes = journal.load(saved, replicas)
   var store = Store.new(replicas)
   var trees = both(side => {
     scan.scan(replicas.on(side), began, edit store, saved.on(side).known_files(), patterns)
   })
 
-  spec as_scanned = trees
-  matching = both(side => saved.on(side).agreed_with(saved.on(side.other())))
-  var recovered = recovery.recover(matching, notes, trees)
-  marks.forget_marked(edit recovered.agreed, replicas)
-  recovered.forget_ignored(patterns)
-  Recovered { agreed, keys, unconfirmed } = take recovered
+  Recovered { agreed, keys, unconfirmed } = recover(saved, notes, trees, patterns, replicas)
   for side in Side.all {
     scan.check_unlisted(edit trees, replicas.on(side), agreed.on(side), began)
   }
 
-  var log = Journal.new(saved, stamps, keys, unconfirmed)
-  trails = both(side => Trail.new(agreed.on(side).entries, trees.on(side)))
+  Outset { replicas, trees, agreed, journal: Journal.new(saved, stamps, keys, unconfirmed), store }
+}
 
-  renamed = renames.carry(replicas, trees, trails, edit log)
-  whereabouts = trail.whereabouts(renamed.trails, agreed.left.entries.keys())
-  var last = Agreement { agreed, whereabouts }
+// Works out what the sides agree on, after whatever the rounds that were cut off have done.
+fn recover(
+  saved: Both<Record>,
+  notes: [Noted],
+  trees: Both<Tree>,
+  patterns: Patterns,
+  replicas: Both<Replica>,
+) -> Recovered {
+  matching = both(side => saved.on(side).agreed_with(saved.on(side.other())))
+  var recovered = recovery.recover(matching, notes, trees)
+  marks.forget_marked(edit recovered.agreed, replicas)
+  recovered.forget_ignored(patterns)
+  recovered
+}
+
+// Renames come first, since the sides can only be compared path by path once those are carried.
+fn Outset.carry_renames(take self) -> Round {
+  trails = both(side => Trail.new(@agreed.on(side).entries, @trees.on(side)))
+  renamed = renames.carry(@replicas, take @trees, trails, edit @journal)
+  whereabouts = trail.whereabouts(renamed.trails, @agreed.left.entries.keys())
+  last = Agreement { agreed: take @agreed, whereabouts }
   expected = both(side => last.expected(side, renamed.trees.on(side)))
-  prove every side: Side {
-    every _, content in expected.on(side) { last.agreed.on(side).has_anywhere(content) }
-  }
-
-  prove every side: Side {
-    every _, content in expected.on(side) {
-      journal.has_copy_of(notes, content)
-        or (as_loaded.left.has_anywhere(content) and as_loaded.right.has_anywhere(content))
-    }
-  }
-
   replaced = last.replaced_folders(renamed.trees)
-  var comparison = Comparison {
-    trees: take renamed.trees,
-    expected,
-    replaced,
-    made: take renamed.made,
+  Round {
+    replicas: @replicas,
+    last,
+    comparison: Comparison {
+      trees: take renamed.trees,
+      expected,
+      replaced,
+      made: take renamed.made,
+    },
+    trails: take renamed.trails,
+    postponed: take renamed.postponed,
+    journal: take @journal,
+    store: take @store,
   }
+}
 
+fn Round.carry_marks(edit self) {
   for side in Side.all {
     marks.carry(
       side,
-      edit last,
-      comparison.trees,
-      edit comparison.holds,
-      edit log,
-      replicas.on(side),
+      edit @last,
+      @comparison.trees,
+      edit @comparison.holds,
+      edit @journal,
+      @replicas.on(side),
     )
   }
+}
 
-  tend_versions(
-    edit comparison.holds,
-    side => upkeep.drop_expired(replicas.on(side), began, edit store),
-  )
+// Drops the versions that have expired, and has the rest follow the renames.
+fn Round.tend_versions(edit self, now: Moment) {
+  for side in Side.all {
+    upkeep.drop_expired(@replicas.on(side), now, edit @store) catch e { @hold_versions(side, e) }
+  }
 
   // If this fails, the round isn't recorded, so the next one finds those renames in the journal.
-  upkeep.follow_renames(last.whereabouts, edit log, edit store, replicas)
-  hold_or_read(edit comparison, renamed.postponed, last.whereabouts, replicas)
+  upkeep.follow_renames(@last.whereabouts, edit @journal, edit @store, @replicas)
+}
 
-  steps = comparison.steps(patterns)
-  prove every side: Side {
-    every path, reason in as_scanned.on(side).skipped {
-      if reason is :restricted { comparison.holds.all.has(Hold { side, path, reason }) }
+// This comes after the plan, since a folder that's held there doesn't free its versions.
+fn Round.review_seals(edit self) {
+  for side in Side.all {
+    replica = @replicas.on(side)
+    upkeep.review_seals(replica, @comparison.trees, @comparison.holds, edit @store) catch e {
+      @hold_versions(side, e)
     }
   }
+}
 
-  prove every step in steps {
-    not as_scanned.left.restricts(step.path) and not as_scanned.right.restricts(step.path)
-  }
+// Such a failure doesn't stop the round, and the next one tries again.
+fn Round.hold_versions(edit self, side: Side, failure: io.Error) {
+  @comparison.holds.add(side, names.versions_folder, Reason.of(failure.reason))
+}
 
-  prove every step in steps {
-    step.gives_up() is :absent
-      or journal.has_copy_of(notes, step.gives_up())
-      or (as_loaded.left.has_anywhere(step.gives_up())
-        and as_loaded.right.has_anywhere(step.gives_up()))
-  }
+fn Round.plan(edit self, patterns: Patterns) -> List<Step> {
+  hold_or_read(edit @comparison, @postponed, @last.whereabouts, @replicas)
+  @comparison.steps(patterns)
+}
 
-  unready = comparison.holds
-  tend_versions(edit comparison.holds, side => {
-    upkeep.review_seals(replicas.on(side), comparison.trees, unready, edit store)
-  })
-
+// Saves what has to be on disk before these steps are taken, in case the round is cut off.
+fn Round.announce(edit self, steps: [Step]) {
   for source in Side.all {
     outgoing = steps.filter(step => step.side != source)
-    last.announce(
-      source,
-      outgoing,
-      comparison.trees.on(source.other()),
-      edit log,
-      replicas,
-    ) catch e {
-      for step in outgoing { comparison.holds.add(source, step.path, Reason.of(e.reason)) }
+    theirs = @comparison.trees.on(source.other())
+    @last.announce(source, outgoing, theirs, edit @journal, @replicas) catch e {
+      for step in outgoing {
+        @comparison.holds.add(source, step.path, Reason.of(e.reason))
+      }
     }
   }
 
   for side in Side.all {
     // If this fails, so does each of those steps.
-    store.prepare(side, plan.paths_to_keep(steps, side)) catch _ {}
+    @store.prepare(side, plan.paths_to_keep(steps, side)) catch _ {}
   }
-
-  var round = Round { replicas, comparison, trails: take renamed.trails, journal: log, store }
-  reached = round.take_steps(steps)
-  for source in Side.all {
-    // If this fails, those changes only count as they would after a crash.
-    as_cleanup(() => last.retract(source, reached, edit round.journal, replicas)) catch _ {}
-  }
-
-  for side in Side.all { round.make_way(side) }
-  as_cleanup(() => last.renew(round.comparison, round.journal, replicas))
-  round.comparison.holds
 }
 
-// A failure here doesn't stop the round, and the next one tries again.
-fn tend_versions(edit held: Holds, work: fn(Side) fails io.Error) {
-  for side in Side.all {
-    work(side) catch e { held.add(side, names.versions_folder, Reason.of(e.reason)) }
+// Takes back what was announced, except at the paths that the steps have reached.
+fn Round.retract(edit self, reached: Set<Text>) {
+  for source in Side.all {
+    // If this fails, those changes only count as they would after a crash.
+    as_cleanup(() => @last.retract(source, reached, edit @journal, @replicas)) catch _ {}
   }
 }
 

@@ -153,14 +153,16 @@ fn Round.key_at(self, path: Str) -> Text {
 
 // A file can only cross with a label if the other side has a folder of its name that's restricted,
 // or stays for ignored things.
-fn Round.make_way(edit self, side: Side) {
-  restricted =
-    @comparison.trees.on(side.other()).skipped.filter((_, reason) => reason is :restricted)
-  for path in restricted.keys() + @comparison.staying(side.other()) {
-    entry = @comparison.trees.on(side).entries.get(path) else continue
-    if entry.is_folder or not entry.is_settled { continue }
-    @note_clash(side, path, @replicas.on(side).set_aside(path)) catch e {
-      @comparison.holds.add(side, path, Reason.of(e.reason))
+fn Round.make_way(edit self) {
+  for side in Side.all {
+    restricted =
+      @comparison.trees.on(side.other()).skipped.filter((_, reason) => reason is :restricted)
+    for path in restricted.keys() + @comparison.staying(side.other()) {
+      entry = @comparison.trees.on(side).entries.get(path) else continue
+      if entry.is_folder or not entry.is_settled { continue }
+      @note_clash(side, path, @replicas.on(side).set_aside(path)) catch e {
+        @comparison.holds.add(side, path, Reason.of(e.reason))
+      }
     }
   }
 }
