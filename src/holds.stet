@@ -23,6 +23,9 @@ pub table Reason.is_unfinished(self) -> Bool {
   :changing or :failed(_)                                    => true
 }
 
+// Whether what was left out for this reason is a restricted folder, or may have one in it.
+pub fn Reason.may_be_restricted(self) -> Bool { self is :restricted or @is_unfinished() }
+
 pub data Hold { side: Side, path: Text, reason: Reason }
 
 pub type Holds { pub readonly all: Set<Hold>, paths: Set<Text>, restricted: Set<Text> }

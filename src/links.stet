@@ -35,8 +35,7 @@ pub fn Links.restricted_paths(self, top: io.Folder, found: Tree) -> List<Text> {
 // Returns none if some folder can't be searched.
 fn restricted_files(top: io.Folder, found: Tree) -> Set<FileId>? {
   var ids = Set<FileId>()
-  for part in found.skipped.entry_list() + found.unsearched.entry_list() {
-    (path, reason) = (part.key, part.value)
+  for (path, reason) in found.left_out() {
     if reason.is_unfinished() { return none }
     if reason is not :restricted { continue }
     inside = top.walk(path, _ => true) catch _ { return none }

@@ -5,7 +5,7 @@ import ./tree { Entry, Stamp, Tree }
 
 // Reads a listing such as "d/ d/a=1 b=2*", where a star marks what hasn't settled.
 fn tree_of(listing: Str) -> Tree {
-  var built = Tree {}
+  var built = Tree.new()
   zero = FileTime.from_seconds(0)
   for word in "/ {listing}".words() {
     (path, text) = word.trim_suffix("*").cut('=')

@@ -1,5 +1,6 @@
 // Lists a side. It follows no link, and lists nothing that's in a restricted folder. What's ignored
-// is only searched for markers and hard links.
+// isn't listed either, but it's searched for markers, hard links and recent changes.
+//
 // On the way, it finishes or undoes whatever an interrupted round left there.
 import file_details
 import io
@@ -14,7 +15,7 @@ import ./record { Record }
 import ./replica { Replica }
 import ./sides { Both, Side }
 import ./spares
-import ./tree { Entry, Ignored, Stamp, Tree }
+import ./tree { Entry, Stamp, Tree }
 import ./versions { Store }
 
 pub const settle_time = 1s
@@ -27,7 +28,7 @@ type Scan {
   known: Map<Stamp, Entry>,
   patterns: Patterns,
   output: Output,
-  found: Tree = Tree {},
+  found: Tree = Tree.new(),
   to_visit: List<Text> = [],
   to_search: List<Text> = [],  // the ignored folders
   links: Links = Links.new(),
@@ -51,7 +52,7 @@ pub fn scan(
   }
 
   while progress.to_search.pop() is some(path) {
-    progress.search(side.top, path) catch e { progress.note_unsearched(path, e) }
+    progress.search(side.top, path) catch e { progress.note_failed_search(path, e) }
   }
 
   for path in progress.links.restricted_paths(side.top, progress.found) {
@@ -102,7 +103,7 @@ fn Scan.add_folder(edit self, folder: io.Folder, path: Str, side: Replica, edit 
     below = names.join(path, name)
     if below == names.record_folder { continue }
     if @patterns.has_match(name) {
-      _ = @found.ignored.put(below, Ignored {})
+      @found.note_ignored(below)
       @glance(folder, name, below)
       continue
     }
@@ -131,11 +132,11 @@ fn Scan.is_to_tidy(self, folder: io.Folder, name: Str) -> Bool {
 fn Scan.glance(edit self, folder: io.Folder, name: Str, path: Str) {
   {
     metadata = file_details.metadata_in(folder, name) else fail folder.error(name, :missing)
-    if not is_still(metadata, @began, @output) { @unsettle(path) }
+    if not is_still(metadata, @began, @output) { @found.note_ignored_change(path) }
     if metadata.kind is :file { @links.note(path, metadata) }
     if metadata.kind is :folder { @to_search.push(path) }
   } catch e {
-    @note_unsearched(path, e)
+    @note_failed_search(path, e)
   }
 }
 
@@ -146,25 +147,17 @@ fn Scan.search(edit self, top: io.Folder, path: Str) {
   entry = @folder_entry(folder)
   if listing.has(names.marker) {
     @found.marked[path] = entry
-    @found.unsearched[path] = :restricted
+    @found.note_unsearched(path, :restricted)
     return
   }
 
-  if not entry.is_settled { @unsettle(path) }
+  if not entry.is_settled { @found.note_ignored_change(path) }
   for name in listing { @glance(folder, name, names.join(path, name)) }
 }
 
-fn Scan.note_unsearched(edit self, path: Str, failure: io.Error) {
+fn Scan.note_failed_search(edit self, path: Str, failure: io.Error) {
   if failure.reason is :canceled { fail failure }
-  reason = Reason.of(failure.reason)
-  @found.unsearched[path] = reason
-  if reason is :changing { @unsettle(path) }
-}
-
-fn Scan.unsettle(edit self, ignored_path: Str) {
-  for above in names.lineage(ignored_path) {
-    if edit @found.ignored.get(above) is some(thing) { thing.is_settled = false }
-  }
+  @found.note_unsearched(path, Reason.of(failure.reason))
 }
 
 // Nothing in such a folder is carried, but a restricted one there still mustn't be moved, or be
@@ -203,8 +196,7 @@ fn Scan.entry_for(self, metadata: unix.Metadata, born: Int?) -> Entry {
 // be large, so they aren't looked into anywhere else.
 pub fn check_unlisted(edit trees: Both<Tree>, owner: Replica, agreed: Record, began: Moment) {
   side = owner.side
-  for part in trees.on(side).skipped.entry_list() + trees.on(side).unsearched.entry_list() {
-    (path, reason) = (part.key, part.value)
+  for (path, reason) in trees.on(side).left_out() {
     if reason.is_unfinished() { continue }
     above = names.lineage(names.parent(path))
     folder = above.last_where(one => may_be_new(side, one, trees, agreed)) else continue

@@ -21,7 +21,7 @@ fn entries_of(listing: Str) -> Map<Text, Entry> {
 }
 
 fn trail_of(before: Str, after: Str) -> Trail {
-  var found = Tree {}
+  var found = Tree.new()
   for path, entry in entries_of(after) { _ = found.entries.put(path, entry) }
   Trail.new(entries_of(before), found)
 }

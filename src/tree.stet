@@ -72,14 +72,38 @@ pub fn Entry.content(self) -> Content {
 // It's unsettled if it has only just changed, or anything in it has.
 pub data Ignored { is_settled: Bool = true }
 
-pub data Tree {
-  entries: SortedMap<Text, Entry> = SortedMap.new(),
-  skipped: Map<Text, Reason> = Map(),  // Nothing is known of what's at or below these.
-  marked: Map<Text, Entry> = Map(),    // The restricted folders themselves, as they were scanned.
+// A scan leaves things out in two ways. What's *skipped* is held and reported. What's *ignored*
+// isn't, but it's searched, so `left_out` has the parts of it that are restricted or unknown.
+pub type Tree {
+  pub entries: SortedMap<Text, Entry> = SortedMap.new(),
+  pub skipped: Map<Text, Reason> = Map(),  // Nothing is known of what's at or below these.
+  pub marked: Map<Text, Entry> = Map(),  // The restricted folders themselves, as they were scanned.
   // Nothing at or below these is an entry, or skipped.
-  ignored: SortedMap<Text, Ignored> = SortedMap.new(),
+  pub readonly ignored: SortedMap<Text, Ignored> = SortedMap.new(),
   // The parts of those that are restricted, or that couldn't be searched for markers.
   unsearched: Map<Text, Reason> = Map(),
+}
+
+pub fn Tree.new() -> Tree { Tree {} }
+
+pub fn Tree.note_ignored(edit self, path: Str) { _ = @ignored.put(path, Ignored {}) }
+
+// `path` is ignored, or is in an ignored folder.
+pub fn Tree.note_ignored_change(edit self, path: Str) {
+  for above in names.lineage(path) {
+    if edit @ignored.get(above) is some(thing) { thing.is_settled = false }
+  }
+}
+
+pub fn Tree.note_unsearched(edit self, path: Str, reason: Reason) {
+  @unsearched[path] = reason
+  if reason is :changing { @note_ignored_change(path) }
+}
+
+// Each part that the scan didn't look into, whether or not it's ignored, and why.
+pub fn Tree.left_out(self) -> List<(Text, Reason)> {
+  @skipped.map((path, reason) => (copy path, reason))
+    + @unsearched.map((path, reason) => (copy path, reason))
 }
 
 // The first condition is SortedMap's own rule, which all of its methods keep.
@@ -135,7 +159,7 @@ pub fn Tree.has_gaps(self) -> Bool { not @gaps().is_empty() }
 
 // Whether a later scan may find a marker that this one missed, even in an ignored folder.
 pub fn Tree.may_have_missed_marker(self) -> Bool {
-  @has_gaps() or @unsearched.any((_, reason) => is_gap(reason))
+  @left_out().any(((_, reason)) => is_gap(reason))
 }
 
 // The paths of all that someone may be partway through changing.
@@ -153,12 +177,11 @@ pub fn Tree.changing_paths(self) -> List<Text> {
   paths
 }
 
-// Whether a folder has to stay where it is, since something in it is restricted or may be.
+// Whether a folder has to stay where it is, since something in it is restricted or may be. Ignored
+// things that come and go don't count.
 pub fn Tree.is_pinned(self, folder: Str) -> Bool {
-  @skipped.any(
-    (path, reason) => reason is not :linked | :special | :reserved | :output
-      and names.is_below(path, folder)
-  ) or @unsearched.any((path, reason) => reason is not :changing and names.is_below(path, folder))
+  @skipped.any((path, reason) => reason.may_be_restricted() and names.is_below(path, folder))
+    or @unsearched.any((path, reason) => reason is not :changing and names.is_below(path, folder))
 }
 
 // Moves an entry and all that's below it, and returns the paths that those entries had.
