@@ -43,66 +43,6 @@ pub fn paths_to_keep(steps: [Step], side: Side) -> List<Text> {
     .map(step => copy step.path)
 }
 
-// Holds what the scans skipped, and what people may be partway through changing.
-pub fn Comparison.hold_unready(edit self) {
-  claim every side: Side { @holds.has_skips(side, (old @trees).on(side).skipped) }
-
-  for done, side in Side.all {
-    invariant every earlier in Side.all[..done] {
-      @holds.has_skips(earlier, @trees.on(earlier).skipped)
-    }
-
-    spec before = @holds
-    @holds.add_skips(side, @trees.on(side).skipped)
-    for path in @unsettled_paths(side) {
-      invariant @holds.includes(before) and @holds.has_skips(side, @trees.on(side).skipped)
-
-      if @unit_of_waiting(path) is some(unit) { @holds.add(side, unit, :changing) }
-    }
-  }
-}
-
-fn Comparison.unsettled_paths(self, side: Side) -> List<Text> {
-  entries = @trees.on(side).entries
-  var paths = @trees.on(side).changing_paths()
-
-  // The ignored things that a folder stays for may never be still, so only new work waits for them.
-  if paths.any(path => @is_staying(side, path)) {
-    added = entries.keys().filter(path => not @expected.on(side).has(path) or @replaced.has(path))
-    filling = Set.of(added.filter_map(path => @unit_of_waiting(path)))
-    paths.retain(path => {
-      not @is_staying(side, path) or (@unit_of_waiting(path) is some(unit) and filling.has(unit))
-    })
-  }
-
-  // What has only just gone may be partway through a save, or may have moved during the scan.
-  for path, _ in @expected.on(side.other()) {
-    if not entries.has(path) and entries.get(names.parent(path))?.is_settled == false {
-      if not @is_emptied(side.other(), path) { paths.push(path) }
-    }
-  }
-
-  // A folder that the other side has deleted isn't brought back for a part that's only unseen.
-  for gap in @trees.on(side).gaps() {
-    if @unit_of_waiting(gap) is some(unit) and @expected.on(side).has(unit) { paths.push(gap) }
-  }
-
-  paths
-}
-
-// Returns what has to wait while `path` is changing, which is nothing if it's a shared folder.
-// A folder that's arriving or leaving waits as a whole. That keeps a restricted one from being
-// copied while `cp -r` has yet to write its marker, or `rm -r` has already removed it.
-pub fn Comparison.unit_of_waiting(self, path: Str) -> Text? {
-  names.lineage(path).first_where(above => not @is_shared_folder(above))
-}
-
-fn Comparison.is_shared_folder(self, path: Str) -> Bool {
-  not @replaced.has(path) and Side.all.all(side => {
-    @expected.on(side).get(path) == :folder and @trees.on(side).entries.get(path)?.is_folder == true
-  })
-}
-
 // Whether the other side has deleted this folder, but it holds ignored things on this one.
 pub fn Comparison.is_staying(self, side: Side, path: Str) -> Bool {
   @expected.on(side).get(path) == :folder
@@ -112,7 +52,7 @@ pub fn Comparison.is_staying(self, side: Side, path: Str) -> Bool {
 }
 
 // Whether a folder is staying, and has nothing left in it to delete.
-fn Comparison.is_emptied(self, side: Side, path: Str) -> Bool {
+pub fn Comparison.is_emptied(self, side: Side, path: Str) -> Bool {
   @is_staying(side, path) and @trees.on(side).below(path).all(inside => @is_staying(side, inside))
 }
 

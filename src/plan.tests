@@ -2,6 +2,7 @@ import sha256
 import system { FileTime }
 import ./sides { Both, both }
 import ./tree { Entry, Stamp, Tree }
+import ./waiting { Activity }
 
 // Reads a listing such as "d/ d/a=1 b=2*", where a star marks what hasn't settled.
 fn tree_of(listing: Str) -> Tree {
@@ -32,7 +33,7 @@ fn comparison_of(agreed: Str, left: Str, right: Str) -> Comparison {
 
 fn planned(agreed: Str, left: Str, right: Str) -> Text {
   var comparison = comparison_of(agreed, left, right)
-  comparison.hold_unready()
+  waiting.hold_unready(edit comparison, Activity {})
   comparison.steps().map(step => "{step.side} {verb(step.action)} {step.path}").join(", ")
 }
 
@@ -78,13 +79,13 @@ test "a deletion waits until its folder has settled" {
 test "a deleted folder doesn't come back because the scan of a part of it failed" {
   var comparison = comparison_of("d/ d/e/ d/e/a=1", "", "d/")
   comparison.trees.right.skipped["d/e"] = :failed(:other)
-  comparison.hold_unready()
+  waiting.hold_unready(edit comparison, Activity {})
   expect comparison.steps().is_empty()
 }
 
 test "a new folder waits if a part of it went during the scan" {
   var comparison = comparison_of("", "d/ d/secret=1", "")
   comparison.trees.left.skipped["d/e"] = :changing
-  comparison.hold_unready()
+  waiting.hold_unready(edit comparison, Activity {})
   expect comparison.steps().is_empty()
 }

@@ -32,10 +32,12 @@ data Waypoint { path: Text, like: Text }
 // `side` is the one that has yet to make the move.
 data Move { side: Side, from: Text, to: Text, through: List<Waypoint> }
 
+// `filling` has the folders that nothing may be moved into yet.
 pub fn carry(
   replicas: Both<Replica>,
   take trees: Both<Tree>,
   take trails: Both<Trail>,
+  filling: Both<Set<Text>>,
   edit log: Journal,
 ) -> Renames {
   claim every side: Side { result.trees.on(side).keeps_restricted((old trees).on(side)) }
@@ -45,7 +47,7 @@ pub fn carry(
     Set.of(renames.trails.left.moved()).intersection(Set.of(renames.trails.right.moved()))
   for side in Side.all {
     for origin in renames.trails.on(side).moved() { renames.add(origin, side) }
-    renames.wait_for_new_folders(side)
+    renames.postpone_moves_into(filling.on(side), side)
   }
 
   while not renames.pending.is_empty() {
@@ -71,13 +73,9 @@ fn Renames.add(edit self, origin: Str, mover: Side) {
   @ready.push_back(origin)
 }
 
-// A new folder waits until all of it has settled, and so does whatever has been moved into it.
-fn Renames.wait_for_new_folders(edit self, mover: Side) {
-  changing = Set.of(names.with_ancestors(@trees.on(mover).changing_paths()))
+fn Renames.postpone_moves_into(edit self, filling: Set<Text>, mover: Side) {
   for origin, _ in @pending.filter((_, side) => side == mover) {
-    is_early = names.lineage(@place(mover, origin))
-      .any(above => changing.has(above) and @trails.on(mover).origin(above) is none)
-
+    is_early = names.lineage(@place(mover, origin)).any(above => filling.has(above))
     if is_early { @postpone(origin, :changing) }
   }
 }

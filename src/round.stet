@@ -22,15 +22,17 @@ import ./replica { Replica }
 import ./report
 import ./scan
 import ./sides { Both, Side, both }
-import ./trail { Trail, Whereabouts }
+import ./trail { Trail }
 import ./tree { Entry, Tree }
 import ./upkeep
 import ./versions { Store }
+import ./waiting { Activity }
 
 // What a round has found, before it carries anything.
 type Outset {
   replicas: read Both<Replica>,
   trees: Both<Tree>,
+  activity: Activity,
   agreed: Both<Record>,
   journal: Journal,
   store: Store,
@@ -41,6 +43,7 @@ type Round {
   replicas: read Both<Replica>,
   last: Agreement,
   comparison: Comparison,
+  activity: Activity,
   trails: Both<Trail>,
   postponed: Map<Text, Reason>,  // by origin, the renames that are left for a later round
   journal: Journal,
@@ -111,16 +114,19 @@ fn look(replicas: Both<Replica>, patterns: Patterns, began: Moment) -> Outset {
   saved = both(side => record.load(replicas.on(side)))
   notes = journal.load(saved, replicas)
   var store = Store.new(replicas)
-  var trees = both(side => {
+  trees = both(side => {
     scan.scan(replicas.on(side), began, edit store, saved.on(side).known_files(), patterns)
   })
 
   Recovered { agreed, keys, unconfirmed } = recover(saved, notes, trees, patterns, replicas)
-  for side in Side.all {
-    scan.check_unlisted(edit trees, replicas.on(side), agreed.on(side), began)
+  Outset {
+    replicas,
+    activity: Activity.survey(trees, agreed, replicas, began),
+    trees,
+    agreed,
+    journal: Journal.new(saved, stamps, keys, unconfirmed),
+    store,
   }
-
-  Outset { replicas, trees, agreed, journal: Journal.new(saved, stamps, keys, unconfirmed), store }
 }
 
 // Works out what the sides agree on, after whatever the rounds that were cut off have done.
@@ -141,7 +147,8 @@ fn recover(
 // Renames come first, since the sides can only be compared path by path once those are carried.
 fn Outset.carry_renames(take self) -> Round {
   trails = both(side => Trail.new(@agreed.on(side).entries, @trees.on(side)))
-  renamed = renames.carry(@replicas, take @trees, trails, edit @journal)
+  filling = both(side => @activity.filling_folders(side, @trees.on(side), trails.on(side)))
+  renamed = renames.carry(@replicas, take @trees, trails, filling, edit @journal)
   whereabouts = trail.whereabouts(renamed.trails, @agreed.left.entries.keys())
   last = Agreement { agreed: take @agreed, whereabouts }
   expected = both(side => last.expected(side, renamed.trees.on(side)))
@@ -155,6 +162,7 @@ fn Outset.carry_renames(take self) -> Round {
       replaced,
       made: take renamed.made,
     },
+    activity: take @activity,
     trails: take renamed.trails,
     postponed: take renamed.postponed,
     journal: take @journal,
@@ -185,6 +193,58 @@ fn Round.tend_versions(edit self, now: Moment) {
   upkeep.follow_renames(@last.whereabouts, edit @journal, edit @store, @replicas)
 }
 
+// Such a failure doesn't stop the round, and the next one tries again.
+fn Round.hold_versions(edit self, side: Side, failure: io.Error) {
+  @comparison.holds.add(side, names.versions_folder, Reason.of(failure.reason))
+}
+
+fn Round.plan(edit self, patterns: Patterns) -> List<Step> {
+  @hold_or_read()
+  @comparison.steps(patterns)
+}
+
+// Holds what can't be compared now, and reads the other files.
+fn Round.hold_or_read(edit self) {
+  claim every side: Side {
+    @comparison.holds.has_skips(side, (old @comparison.trees).on(side).skipped)
+  }
+
+  claim identical(@comparison.expected, old @comparison.expected)
+
+  waiting.hold_unready(edit @comparison, @activity)
+  spec skips = @comparison.holds
+  for origin, reason in @postponed {
+    invariant @comparison.holds.includes(skips)
+
+    waiting.hold_rename(edit @comparison, @last.whereabouts[origin], reason)
+  }
+
+  for side in Side.all {
+    invariant @comparison.holds.includes(skips)
+
+    waiting.hold_unseen(edit @comparison, side, @last.whereabouts)
+  }
+
+  for side in Side.all {
+    invariant @comparison.holds.includes(skips)
+
+    read_files(edit @comparison, side, @replicas.on(side))
+  }
+}
+
+fn read_files(edit comparison: Comparison, side: Side, source: Replica) {
+  claim comparison.holds.includes(old comparison.holds)
+
+  comparison.trees.on(side).entries.update_all((path, edit entry) => {
+    if entry.is_folder or entry.digest is not none or comparison.holds.covers(path) { return }
+    entry.digest = source.read(path, entry.stamp, _ => {}) catch e {
+      if tasks.is_canceled() { fail e }
+      comparison.holds.add(side, path, Reason.of(e.reason))
+      return
+    }
+  })
+}
+
 // This comes after the plan, since a folder that's held there doesn't free its versions.
 fn Round.review_seals(edit self) {
   for side in Side.all {
@@ -193,16 +253,6 @@ fn Round.review_seals(edit self) {
       @hold_versions(side, e)
     }
   }
-}
-
-// Such a failure doesn't stop the round, and the next one tries again.
-fn Round.hold_versions(edit self, side: Side, failure: io.Error) {
-  @comparison.holds.add(side, names.versions_folder, Reason.of(failure.reason))
-}
-
-fn Round.plan(edit self, patterns: Patterns) -> List<Step> {
-  hold_or_read(edit @comparison, @postponed, @last.whereabouts, @replicas)
-  @comparison.steps(patterns)
 }
 
 // Saves what has to be on disk before these steps are taken, in case the round is cut off.
@@ -229,72 +279,4 @@ fn Round.retract(edit self, reached: Set<Text>) {
     // If this fails, those changes only count as they would after a crash.
     as_cleanup(() => @last.retract(source, reached, edit @journal, @replicas)) catch _ {}
   }
-}
-
-// Holds what can't be compared now, and reads the other files.
-fn hold_or_read(
-  edit comparison: Comparison,
-  postponed: Map<Text, Reason>,
-  whereabouts: Map<Text, Whereabouts>,
-  replicas: Both<Replica>,
-) {
-  claim every side: Side {
-    comparison.holds.has_skips(side, (old comparison.trees).on(side).skipped)
-  }
-
-  claim identical(comparison.expected, old comparison.expected)
-
-  comparison.hold_unready()
-  spec skips = comparison.holds
-  for origin, reason in postponed {
-    invariant comparison.holds.includes(skips)
-
-    hold_rename(edit comparison, whereabouts[origin], reason)
-  }
-
-  for side in Side.all {
-    invariant comparison.holds.includes(skips)
-
-    hold_unseen(edit comparison, side, whereabouts)
-  }
-
-  for side in Side.all {
-    invariant comparison.holds.includes(skips)
-
-    read_files(edit comparison, side, replicas.on(side))
-  }
-}
-
-fn hold_rename(edit comparison: Comparison, renamed: Whereabouts, reason: Reason) {
-  claim comparison.holds.includes(old comparison.holds)
-
-  for side in Side.all {
-    place = renamed.places.on(side) else panic("both sides have what's being renamed")
-    comparison.holds.add(side, comparison.unit_of_waiting(place) else place, reason)
-  }
-}
-
-// What seems to be gone from a side may only be in a part that the scan missed.
-fn hold_unseen(edit comparison: Comparison, side: Side, whereabouts: Map<Text, Whereabouts>) {
-  claim comparison.holds.includes(old comparison.holds)
-
-  if not comparison.trees.on(side).has_gaps() { return }
-  for _, thing in whereabouts {
-    if thing.places.on(side) is none and thing.places.on(side.other()) is some(place) {
-      comparison.holds.add(side, comparison.unit_of_waiting(place) else place, :changing)
-    }
-  }
-}
-
-fn read_files(edit comparison: Comparison, side: Side, source: Replica) {
-  claim comparison.holds.includes(old comparison.holds)
-
-  comparison.trees.on(side).entries.update_all((path, edit entry) => {
-    if entry.is_folder or entry.digest is not none or comparison.holds.covers(path) { return }
-    entry.digest = source.read(path, entry.stamp, _ => {}) catch e {
-      if tasks.is_canceled() { fail e }
-      comparison.holds.add(side, path, Reason.of(e.reason))
-      return
-    }
-  })
 }

@@ -1,5 +1,6 @@
 // Lists a side. It follows no link, and lists nothing that's in a restricted folder. What's ignored
-// isn't listed either, but it's searched for markers, hard links and recent changes.
+// isn't listed either, but it's searched for markers, hard links and recent changes, which
+// src/waiting needs.
 //
 // On the way, it finishes or undoes whatever an interrupted round left there.
 import file_details
@@ -11,9 +12,7 @@ import ./links { Links }
 import ./names
 import ./output { Output }
 import ./patterns { Patterns }
-import ./record { Record }
 import ./replica { Replica }
-import ./sides { Both, Side }
 import ./spares
 import ./tree { Entry, Stamp, Tree }
 import ./versions { Store }
@@ -192,50 +191,8 @@ fn Scan.entry_for(self, metadata: unix.Metadata, born: Int?) -> Entry {
   }
 }
 
-// A new folder waits until all of it is still, even the parts that the scan didn't list. Those may
-// be large, so they aren't looked into anywhere else.
-pub fn check_unlisted(edit trees: Both<Tree>, owner: Replica, agreed: Record, began: Moment) {
-  side = owner.side
-  for (path, reason) in trees.on(side).left_out() {
-    if reason.is_unfinished() { continue }
-    above = names.lineage(names.parent(path))
-    folder = above.last_where(one => may_be_new(side, one, trees, agreed)) else continue
-    entry = trees.on(side).entry(folder)
-    if entry.is_settled and not is_all_still(owner, path, began) {
-      _ = trees.on(side).entries.put(folder, Entry { ..entry, is_settled: false })
-    }
-  }
-}
-
-// A folder that only stays for its ignored things is new to the other side.
-fn may_be_new(side: Side, folder: Str, trees: Both<Tree>, agreed: Record) -> Bool {
-  entry = trees.on(side).entries.get(folder) else return false
-  recorded = agreed.entries.get(folder) else return true
-  not (recorded.is_folder and entry.may_be(recorded))
-    or (trees.on(side).has_ignored_below(folder)
-      and trees.on(side.other()).entries.get(folder)?.is_folder != true)
-}
-
-// What the watcher may not read isn't waited for, since that wait would never end.
-fn is_all_still(side: Replica, path: Str, began: Moment) -> Bool {
-  var to_check: List<Text> = [path]
-  while to_check.pop() is some(next) {
-    {
-      metadata = file_details.metadata_in(side.top, next) else return false
-      if not is_still(metadata, began, side.output) { return false }
-      if metadata.kind is :folder {
-        for name in side.top.list_names(next) { to_check.push(names.join(next, name)) }
-      }
-    } catch e {
-      if e.reason is not :denied { return false }
-    }
-  }
-
-  true
-}
-
 // Nothing waits for the program's own output.
-fn is_still(metadata: unix.Metadata, began: Moment, own: Output) -> Bool {
+pub fn is_still(metadata: unix.Metadata, began: Moment, own: Output) -> Bool {
   own.goes_to(metadata) or has_settled(metadata.changed, began, Clock.now())
 }
 

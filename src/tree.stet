@@ -162,21 +162,6 @@ pub fn Tree.may_have_missed_marker(self) -> Bool {
   @left_out().any(((_, reason)) => is_gap(reason))
 }
 
-// The paths of all that someone may be partway through changing.
-pub fn Tree.changing_paths(self) -> List<Text> {
-  var paths = @skipped.filter((_, reason) => reason is :changing).keys()
-  for (path, entry) in @entries.pairs() {
-    if not entry.is_settled { paths.push(path) }
-  }
-
-  // `cp -r` or `rm -r` of a restricted folder may be busy in an ignored part of it.
-  for (path, thing) in @ignored.pairs() {
-    if not thing.is_settled { paths.push(names.parent(path)) }
-  }
-
-  paths
-}
-
 // Whether a folder has to stay where it is, since something in it is restricted or may be. Ignored
 // things that come and go don't count.
 pub fn Tree.is_pinned(self, folder: Str) -> Bool {
