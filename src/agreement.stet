@@ -4,6 +4,7 @@ import ./marks
 import ./names
 import ./plan { Comparison, Step }
 import ./record { Record }
+import ./record_files { RecordFiles }
 import ./replica { Replica }
 import ./sides { Both, Side, both }
 import ./trail { Whereabouts }
@@ -101,18 +102,18 @@ pub fn Agreement.announce(
   source: Side,
   steps: [Step],
   theirs: Tree,
-  edit log: Journal,
+  edit records: RecordFiles,
   replicas: Both<Replica>,
 ) {
-  (folder, target) = (replicas.on(source), source.other())
+  target = source.other()
   copies = steps.filter(step => step.action is :copy_file(_) | :make_folder)
-  folder.sync_with_ancestors(copies.map(step => copy step.path))
+  replicas.on(source).sync_with_ancestors(copies.map(step => copy step.path))
   paths = Set.of(steps.map(step => copy step.path))
   outdated = Set.of(plan.paths_to_keep(steps, target))
   var origins = List<Text>(), resaved = Map<Text, tree.Entry>()
   for origin, thing in @whereabouts {
     if not paths.has(thing.path) { continue }
-    is_new = @agreed.on(source).superseded.add(origin)
+    is_new = not @agreed.on(source).superseded.has(origin)
     if is_new { origins.push(origin) }
     is_untouched = outdated.has(thing.path) and thing.places.on(target) == thing.path
     if is_new or is_untouched { @announced.on(source).push(origin) }
@@ -124,12 +125,11 @@ pub fn Agreement.announce(
 
   // Otherwise they'd pass for put back if the round were cut off. That loses nothing, so a failure
   // here needn't stop the steps.
-  for origin, file in resaved { @agreed.on(target).entries[origin] = file }
-  if not resaved.is_empty() {
-    log.refresh(target, resaved, replicas.on(target)) catch _ {}
-  }
+  @amend(target, resaved.keys(), edit records, (edit amended, name, origin) => {
+    if edit amended.entries.get(name) is some(entry) { entry = resaved[origin] }
+  }) catch _ {}
 
-  if not origins.is_empty() { log.supersede(source, origins, folder) }
+  @amend(source, origins, edit records, (edit amended, name, _) => { amended.superseded.add(name) })
 }
 
 // Takes back what was announced, except at the paths that the round's steps may have changed. It
@@ -138,7 +138,7 @@ pub fn Agreement.retract(
   edit self,
   source: Side,
   reached: Set<Text>,
-  edit log: Journal,
+  edit records: RecordFiles,
   replicas: Both<Replica>,
 ) {
   origins = @announced.on(source).filter(origin => not reached.has(@whereabouts[origin].path))
@@ -147,8 +147,23 @@ pub fn Agreement.retract(
   // A step may have hidden a file and put it back.
   folders = Set.of(origins.map(origin => copy names.parent(@whereabouts[origin].path)))
   replicas.on(source.other()).sync(folders.keys())
-  for origin in origins { @agreed.on(source).superseded.swap_remove(origin) }
-  log.retract(source, origins, replicas.on(source))
+  @amend(source, origins, edit records, (edit amended, name, _) => {
+    amended.superseded.swap_remove(name)
+  })
+}
+
+// Changes what a side has agreed of each origin, both for this round and on disk. `change` is given
+// a record, what that record calls the thing, and its origin.
+fn Agreement.amend(
+  edit self,
+  side: Side,
+  origins: [Text],
+  edit records: RecordFiles,
+  change: fn(edit Record, Str, Str),
+) {
+  if origins.is_empty() { return }
+  for origin in origins { change(edit @agreed.on(side), origin, origin) }
+  records.amend(side, origins, change)
 }
 
 // Records what the sides agree on after a round. The disks are synced first, since if a power cut
@@ -157,7 +172,7 @@ pub fn Agreement.renew(self, comparison: Comparison, log: Journal, replicas: Bot
   claim if succeeds {
     every side: Side {
       wanted = @next_record(comparison, side)
-      log.saved.on(side).agrees_as(wanted)
+      log.records.saved.on(side).agrees_as(wanted)
         or any Record.save(written, folder, _) returned _ {
           written.agrees_as(wanted) and identical(folder, replicas.on(side))
         }
@@ -169,19 +184,21 @@ pub fn Agreement.renew(self, comparison: Comparison, log: Journal, replicas: Bot
     ..@next_record(comparison, side),
     arriving: log.in_doubt(side, comparison.holds),
     leaving: log.in_doubt(side.other(), comparison.holds),
-    home: log.saved.on(side).home,
+    home: log.records.saved.on(side).home,
   })
 
-  outdated =
-    Side.all.filter(side => next.on(side) != log.saved.on(side) or next.on(side).home is none)
+  outdated = Side.all.filter(
+    side => next.on(side) != log.records.saved.on(side) or next.on(side).home is none
+  )
   for side in outdated {
-    replicas.on(side).sync(paths_to_sync(log.saved.on(side), @agreed.on(side), next.on(side)))
+    replicas.on(side)
+      .sync(paths_to_sync(log.records.saved.on(side), @agreed.on(side), next.on(side)))
   }
 
   match outdated {
     [] => {}
-    [side] => _ = next.on(side).save(replicas.on(side), log.stamps.on(side))
-    else => record.save_both(next, replicas, log.stamps)
+    [side] => _ = next.on(side).save(replicas.on(side), log.records.stamps.on(side))
+    else => record.save_both(next, replicas, log.records.stamps)
   }
 
   for side in Side.all {

@@ -33,13 +33,9 @@ pub fn make(side: Side, wanted: [Wanted], edit log: Journal, replicas: Both<Repl
 
   if drafts.is_empty() { return batch }
   {
-    log.note_arrivals(
-      side,
-      drafts.map(((folder, draft)) => {
-        (copy folder.path, Arrival(folder.key, folder.original, draft.entry))
-      }),
-      replicas,
-    )
+    log.note_arrivals(side, drafts.map(((folder, draft)) => {
+      (copy folder.path, Arrival(folder.key, folder.original, draft.entry))
+    }))
 
     for (folder, draft) in drafts {
       target.make_folder(folder.path, draft, source, folder.like) catch e {

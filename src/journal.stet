@@ -8,16 +8,16 @@
 // Paths shift as things are renamed, so a note names a thing by a *key*. That's its path in the
 // saved records, or for a new thing, its folder's key and then its name with the round's tag.
 import bytes { Bytes }
-import codec
 import crc
 import io
 import ./holds { Holds }
 import ./names
 import ./record { Record }
+import ./record_files { RecordFiles }
 import ./replica { Replica }
 import ./sides { Both, Side }
 import ./spares
-import ./tree { Entry, Stamp, Tree }
+import ./tree { Entry, Tree }
 import ./verdict { Content }
 
 // A file or a folder of the watcher's that's about to get its name.
@@ -75,7 +75,7 @@ pub fn load(saved: Both<Record>, replicas: Both<Replica>) -> List<Noted> {
     }
   }
 
-  for round in rounds_in(saved) {
+  for round in record.open_rounds(saved) {
     start = all.size
     for side in Side.all {
       path = file_prefix + round
@@ -90,10 +90,6 @@ pub fn load(saved: Both<Record>, replicas: Both<Replica>) -> List<Noted> {
   }
 
   all
-}
-
-fn rounds_in(saved: Both<Record>) -> List<Text> {
-  saved.left.open_rounds.filter(round => saved.right.open_rounds.has(round))
 }
 
 const header_size = 8
@@ -117,92 +113,42 @@ fn decode(written: [u8]) -> List<Note> {
 
 // One round's part of the journal.
 pub type Journal {
-  pub readonly saved: Both<Record>,       // as they are on disk
-  pub readonly stamps: Both<Stamp>,       // of the files that they're in
-  keys: Map<Text, Text>,                  // by origin, unless that's the key
+  replicas: read Both<Replica>,
+  pub records: RecordFiles,               // Its notes only count while these name the round.
   unconfirmed: Both<Map<Text, Arrival>>,  // by path, the copies that aren't known to have been made
-  round: Text,
   files: Both<io.Appender?> = Both { left: none, right: none },
   failures: Both<io.Error?> = Both { left: none, right: none },
 }
 
 pub fn Journal.new(
-  take saved: Both<Record>,
-  stamps: Both<Stamp>,
-  take keys: Map<Text, Text>,
+  replicas: Both<Replica>,
+  take records: RecordFiles,
   take unconfirmed: Both<Map<Text, Arrival>>,
 ) -> Journal {
-  Journal { saved, stamps, keys, unconfirmed, round: codec.hex(Random.bytes(8)) }
+  Journal { replicas, records, unconfirmed }
 }
-
-pub fn Journal.key_of(self, origin: Str) -> Text { @keys.get(origin) else origin }
 
 // Returns the key for a new thing at `place`. `origin_at` knows the agreed folders above it.
 pub fn Journal.new_key(self, place: Str, origin_at: fn(Str) -> Text?) -> Text {
   var key = ""
   for path in names.lineage(place) {
     key = if path != place and origin_at(path) is some(origin) {
-      @key_of(origin)
+      @records.key_of(origin)
     } else {
-      key_in(key, names.last(path), @round)
+      key_in(key, names.last(path), @records.round)
     }
   }
 
   key
 }
 
-// Adds these to the superseded things in a side's record.
-pub fn Journal.supersede(edit self, side: Side, origins: [Text], folder: Replica) {
-  for origin in origins { @saved.on(side).superseded.add(@key_of(origin)) }
-  @save(side, folder)
-}
-
-// Undoes `supersede`.
-pub fn Journal.retract(edit self, side: Side, origins: [Text], folder: Replica) {
-  for origin in origins { @saved.on(side).superseded.swap_remove(@key_of(origin)) }
-  @save(side, folder)
-}
-
-// Puts these files in a side's record, in place of earlier ones that had the same contents.
-pub fn Journal.refresh(edit self, side: Side, files: Map<Text, Entry>, folder: Replica) {
-  for origin, file in files {
-    key = @key_of(origin)
-    if edit @saved.on(side).entries.get(key) is some(entry) { entry = file }
-  }
-
-  @save(side, folder)
-}
-
-// Makes sure that a side's record lists these owed markers.
-pub fn Journal.list_markers(edit self, side: Side, owed: Map<Text, Text?>, folder: Replica) {
-  by_key = Map.of_pairs(owed.map((origin, staged) => (@key_of(origin), copy staged)))
-  if by_key.all((key, staged) => @saved.on(side).owed_markers.get(key) == some(staged)) { return }
-  for key, staged in by_key { @saved.on(side).owed_markers[key] = staged }
-  @save(side, folder)
-}
-
-fn Journal.save(edit self, side: Side, folder: Replica) {
-  edit rounds = @saved.on(side).open_rounds
-  earlier = rounds.size
-  rounds.push_unique(@round)
-  @stamps.on(side) = @saved.on(side).save(folder, @stamps.on(side)) catch e {
-    @saved.on(side).open_rounds.truncate(earlier)
-    fail e
-  }
-}
-
-pub fn Journal.note_moves(edit self, side: Side, moves: [Move], replicas: Both<Replica>) {
-  @write(side, moves.map(move => Note.move(move)), replicas)
+pub fn Journal.note_moves(edit self, side: Side, moves: [Move]) {
+  @write(side, moves.map(move => Note.move(move)))
 }
 
 // Each arrival comes with the path that it's to have.
-pub fn Journal.note_arrivals(
-  edit self,
-  side: Side,
-  arrivals: [(Text, Arrival)],
-  replicas: Both<Replica>,
-) {
-  @write(side, arrivals.map(((_, arrival)) => Note.arrival(arrival)), replicas)
+pub fn Journal.note_arrivals(edit self, side: Side, arrivals: [(Text, Arrival)]) {
+  @write(side, arrivals.map(((_, arrival)) => Note.arrival(arrival)))
   for (path, arrival) in arrivals { @unconfirmed.on(side)[path] = arrival }
 }
 
@@ -223,10 +169,10 @@ pub fn Journal.in_doubt(self, side: Side, holds: Holds) -> Set<Arrival> {
 
 // Once this returns, the notes count, whatever becomes of the round. After a failure it takes no
 // more for that side, since it may take a save of both records to find that the disk is still full.
-fn Journal.write(edit self, side: Side, notes: [Note], replicas: Both<Replica>) {
+fn Journal.write(edit self, side: Side, notes: [Note]) {
   if @failures.on(side) is some(earlier) { fail earlier }
   {
-    if @files.on(side) is none { @open(side, replicas) }
+    if @files.on(side) is none { @open(side) }
     edit file = @files.on(side) else panic("it has just been opened")
     file.add(notes.flat_map(encode))
     file.sync()
@@ -236,21 +182,9 @@ fn Journal.write(edit self, side: Side, notes: [Note], replicas: Both<Replica>) 
   }
 }
 
-// Makes sure that both records name this round, and returns its id.
-pub fn Journal.open_round(edit self, replicas: Both<Replica>) -> Text {
-  for side in Side.all {
-    if not @saved.on(side).open_rounds.has(@round) { @save(side, replicas.on(side)) }
-  }
-
-  @round
-}
-
-// The rounds that have yet to be recorded. The keys have meant the same in all of them.
-pub fn Journal.open_rounds(self) -> List<Text> { rounds_in(@saved) }
-
-fn Journal.open(edit self, side: Side, replicas: Both<Replica>) {
-  _ = @open_round(replicas)
-  @files.on(side) = replicas.on(side).top.open_appender(file_prefix + @round)
+fn Journal.open(edit self, side: Side) {
+  @records.open_round()
+  @files.on(side) = @replicas.on(side).top.open_appender(file_prefix + @records.round)
 }
 
 // Removes a side's notes, once the records have been renewed.

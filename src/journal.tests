@@ -2,7 +2,7 @@ import system { FileTime }
 
 fn note_of(key: Str) -> Note {
   zero = FileTime.from_seconds(0)
-  stamp = Stamp { inode: 1, size: 0, modified: zero, changed: zero }
+  stamp = tree.Stamp { inode: 1, size: 0, modified: zero, changed: zero }
   folder = Entry { is_folder: true, stamp, is_settled: true }
   :arrival(Arrival(key, folder, folder))
 }

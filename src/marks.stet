@@ -7,9 +7,9 @@
 import codec
 import ./agreement { Agreement }
 import ./holds { Holds, Reason }
-import ./journal { Journal }
 import ./names
 import ./record { Record }
+import ./record_files { RecordFiles }
 import ./replica { Replica }
 import ./sides { Both, Side }
 import ./spares
@@ -42,7 +42,7 @@ pub fn carry(
   edit last: Agreement,
   trees: Both<Tree>,
   edit held: Holds,
-  edit log: Journal,
+  edit records: RecordFiles,
   target: Replica,
 ) {
   var owed = Map<Text, Text?>()
@@ -53,7 +53,7 @@ pub fn carry(
   }
 
   due = owed.keys().filter(origin => last.whereabouts[origin].places.on(side) is not none)
-  stage(side, due, edit owed, edit log, target) catch e {
+  stage(side, due, edit owed, edit records, target) catch e {
     for origin in due {
       held.add(side, last.whereabouts[origin].path, Reason.of(e.reason))
     }
@@ -112,7 +112,13 @@ fn is_old_copy(origin: Str, agreed: Record, place: Str, found: Tree) -> Bool {
   })
 }
 
-fn stage(side: Side, due: [Text], edit owed: Map<Text, Text?>, edit log: Journal, target: Replica) {
+fn stage(
+  side: Side,
+  due: [Text],
+  edit owed: Map<Text, Text?>,
+  edit records: RecordFiles,
+  target: Replica,
+) {
   if due.is_empty() { return }
   for origin in due {
     if owed[origin] is none {
@@ -122,7 +128,7 @@ fn stage(side: Side, due: [Text], edit owed: Map<Text, Text?>, edit log: Journal
     }
   }
 
-  log.list_markers(side, owed, target)
+  records.list_markers(side, owed)
 }
 
 // Removes the staged markers that a side's renewed record doesn't list.

@@ -97,6 +97,11 @@ fn Record.is_whole(self) -> Bool {
   )
 }
 
+// The rounds that have yet to be recorded. The journal's keys have meant the same in all of them.
+pub fn open_rounds(saved: Both<Record>) -> List<Text> {
+  saved.left.open_rounds.filter(round => saved.right.open_rounds.has(round))
+}
+
 // Waits until nothing else is changing the records or the versions, and keeps it so until the
 // result is dropped. A side that has no record folder has neither.
 pub fn take_turn(replicas: Both<Replica>) -> List<io.Lock> {

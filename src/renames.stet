@@ -110,7 +110,7 @@ fn Renames.note_pending(edit self, side: Side, edit log: Journal, replicas: Both
   {
     replicas.on(side.other())
       .sync_with_ancestors(origins.map(origin => @place(side.other(), origin)))
-    log.note_moves(side, origins.map(origin => @note_for(side, origin, log)), replicas)
+    log.note_moves(side, origins.map(origin => @note_for(side, origin, log)))
   } catch e {
     for origin in origins { @postpone(origin, Reason.of(e.reason)) }
     return false
@@ -123,7 +123,7 @@ fn Renames.note_pending(edit self, side: Side, edit log: Journal, replicas: Both
 fn Renames.note_for(self, side: Side, origin: Str, log: Journal) -> journal.Move {
   (mover, from) = (side.other(), @place(side, origin))
   journal.Move {
-    key: log.key_of(origin),
+    key: log.records.key_of(origin),
     to: @key_at(mover, @place(mover, origin), log),
     seen: @trees.on(side).entry(from),
     from: Spot.of(from, @trees.on(side)),

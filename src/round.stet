@@ -16,6 +16,7 @@ import ./names
 import ./patterns { Patterns }
 import ./plan { Comparison, Step }
 import ./record { Record }
+import ./record_files { RecordFiles }
 import ./recovery { Recovered }
 import ./renames
 import ./replica { Replica }
@@ -124,7 +125,7 @@ fn look(replicas: Both<Replica>, patterns: Patterns, began: Moment) -> Outset {
     activity: Activity.survey(trees, agreed, replicas, began),
     trees,
     agreed,
-    journal: Journal.new(saved, stamps, keys, unconfirmed),
+    journal: Journal.new(replicas, RecordFiles.new(replicas, saved, stamps, keys), unconfirmed),
     store,
   }
 }
@@ -177,7 +178,7 @@ fn Round.carry_marks(edit self) {
       edit @last,
       @comparison.trees,
       edit @comparison.holds,
-      edit @journal,
+      edit @journal.records,
       @replicas.on(side),
     )
   }
@@ -190,7 +191,7 @@ fn Round.tend_versions(edit self, now: Moment) {
   }
 
   // If this fails, the round isn't recorded, so the next one finds those renames in the journal.
-  upkeep.follow_renames(@last.whereabouts, edit @journal, edit @store, @replicas)
+  upkeep.follow_renames(@last.whereabouts, edit @journal.records, edit @store, @replicas)
 }
 
 // Such a failure doesn't stop the round, and the next one tries again.
@@ -260,7 +261,7 @@ fn Round.announce(edit self, steps: [Step]) {
   for source in Side.all {
     outgoing = steps.filter(step => step.side != source)
     theirs = @comparison.trees.on(source.other())
-    @last.announce(source, outgoing, theirs, edit @journal, @replicas) catch e {
+    @last.announce(source, outgoing, theirs, edit @journal.records, @replicas) catch e {
       for step in outgoing {
         @comparison.holds.add(source, step.path, Reason.of(e.reason))
       }
@@ -277,6 +278,6 @@ fn Round.announce(edit self, steps: [Step]) {
 fn Round.retract(edit self, reached: Set<Text>) {
   for source in Side.all {
     // If this fails, those changes only count as they would after a crash.
-    as_cleanup(() => @last.retract(source, reached, edit @journal, @replicas)) catch _ {}
+    as_cleanup(() => @last.retract(source, reached, edit @journal.records, @replicas)) catch _ {}
   }
 }

@@ -114,7 +114,7 @@ fn Round.take_step(edit self, step: Step) {
     :copy_file(occupant) => {
       (seen, key) = (@comparison.trees.on(side.other()).entry(path), @key_at(path))
       copied = target.copy_from(source, path, seen.stamp, occupant, edit @store, made => {
-        @journal.note_arrivals(side, [(path, Arrival(key, seen, made))], @replicas)
+        @journal.note_arrivals(side, [(path, Arrival(key, seen, made))])
       })
 
       (written, labeled) = (copied.entry, copied.kept)

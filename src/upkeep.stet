@@ -1,10 +1,12 @@
 // What a round does about the versions that a side has already. Most rounds have nothing to do, and
 // read only the ledger's summary.
 import ./holds { Holds }
-import ./journal { Journal }
+import ./journal
 import ./ledger
 import ./moves { Moves }
 import ./names
+import ./record
+import ./record_files { RecordFiles }
 import ./replica { Replica }
 import ./sides { Both, Side }
 import ./trail { Whereabouts }
@@ -46,18 +48,18 @@ data Known { key: Text, path: Text, thing: read Whereabouts }
 // the ledger says what it has followed, which counts until the records are renewed.
 pub fn follow_renames(
   whereabouts: Map<Text, Whereabouts>,
-  edit log: Journal,
+  edit records: RecordFiles,
   edit store: Store,
   replicas: Both<Replica>,
 ) {
-  open = log.open_rounds()
+  open = record.open_rounds(records.saved)
   if open.is_empty() and whereabouts.all((origin, thing) => thing.path == origin) { return }
   for side in Side.all {
     is_partway = ledger.load_summary(replicas.on(side)).followed_in is some(last) and open.has(last)
     followed = if is_partway { store.followed(side) } else { Moves {} }
     var all = List<Known>()
     for origin, thing in whereabouts {
-      key = log.key_of(origin)
+      key = records.key_of(origin)
       all.push(Known { path: journal.path_in(followed.apply(key)), key, thing })
     }
 
@@ -70,11 +72,11 @@ pub fn follow_renames(
       + renames.targets.map((_, now) => copy names.parent(now))
 
     replicas.on(side).sync_with_ancestors(folders)
-    round = log.open_round(replicas)
+    records.open_round()
     store.revise(side, (edit saved) => {
       for _, edit place in saved.places { place.path = renames.apply(place.path) }
       saved.followed = Moves.of(all.map(known => (copy known.key, renames.apply(known.path))))
-      saved.summary.followed_in = round
+      saved.summary.followed_in = records.round
       saved.summary.needs_resealing = not saved.summary.seals.folders.is_empty()
     })
   }
