@@ -14,7 +14,7 @@ import ./verdict { Content }
 pub data Agreement {
   agreed: Both<Record>,  // the parts of the records that match, and what the journal adds
   whereabouts: Map<Text, Whereabouts>,
-  // The superseded origins whose changes no round before this one has carried.
+  // The altered origins whose changes this round is to carry, and no earlier one has.
   announced: Both<List<Text>> = Both { left: [], right: [] },
 }
 
@@ -23,8 +23,8 @@ pub spec fn Agreement.is_in_place(self, side: Side, origin: Text, path: Text) ->
   @whereabouts.get(origin) is some(thing) and thing.path == path and thing.places.on(side) == path
 }
 
-pub spec fn Agreement.is_superseded(self, origin: Text) -> Bool {
-  @agreed.left.superseded.has(origin) or @agreed.right.superseded.has(origin)
+pub spec fn Agreement.is_altered(self, origin: Text) -> Bool {
+  @agreed.left.altered.has(origin) or @agreed.right.altered.has(origin)
 }
 
 // Whether a side lacks this thing, and may only have lost it by being restored.
@@ -44,11 +44,11 @@ pub fn Agreement.expected(self, side: Side, found: Tree) -> Map<Text, Content> {
     }
   }
 
-  // Something is expected wherever an agreed thing is in place, unless a round was cut off or the
-  // other side's backup missed it.
+  // Something is expected wherever an agreed thing is in place, unless a side has altered it or
+  // the other side's backup missed it.
   claim every origin, _ in @agreed.on(side).entries {
     every path: Text {
-      if @is_in_place(side, origin, path) and not @is_superseded(origin) {
+      if @is_in_place(side, origin, path) and not @is_altered(origin) {
         result.has(path) or @was_missed(side.other(), origin)
       }
     }
@@ -66,11 +66,12 @@ pub fn Agreement.expected(self, side: Side, found: Tree) -> Map<Text, Content> {
   expected
 }
 
-// If a round was cut off after it carried a change, someone may since have put the old contents
-// back. That's new work, though it matches the record.
+// Old contents that someone has put back are new work, though they match the record. That may have
+// happened wherever this side has altered the thing, or a cut-off round may have carried the other
+// side's alteration here.
 fn Agreement.may_be_put_back(self, side: Side, origin: Str, entry: tree.Entry) -> Bool {
-  if @agreed.on(side).superseded.has(origin) { return true }
-  if entry.is_folder or not @agreed.on(side.other()).superseded.has(origin) { return false }
+  if @agreed.on(side).altered.has(origin) { return true }
+  if entry.is_folder or not @agreed.on(side.other()).altered.has(origin) { return false }
   may_be_remade(entry, @agreed.on(side).entries[origin])
 }
 
@@ -95,8 +96,8 @@ pub fn Agreement.replaced_folders(self, trees: Both<Tree>) -> Set<Text> {
   places
 }
 
-// Notes in the record of `source` that these steps are about to carry its changes across, and
-// makes durable what they'll copy.
+// Notes in the record of `source` that it has altered what these steps are about to carry across,
+// and makes durable what they'll copy.
 pub fn Agreement.announce(
   edit self,
   source: Side,
@@ -113,7 +114,7 @@ pub fn Agreement.announce(
   var origins = List<Text>(), resaved = Map<Text, tree.Entry>()
   for origin, thing in @whereabouts {
     if not paths.has(thing.path) { continue }
-    is_new = not @agreed.on(source).superseded.has(origin)
+    is_new = not @agreed.on(source).altered.has(origin)
     if is_new { origins.push(origin) }
     is_untouched = outdated.has(thing.path) and thing.places.on(target) == thing.path
     if is_new or is_untouched { @announced.on(source).push(origin) }
@@ -129,7 +130,7 @@ pub fn Agreement.announce(
     if edit amended.entries.get(name) is some(entry) { entry = resaved[origin] }
   }) catch _ {}
 
-  @amend(source, origins, edit records, (edit amended, name, _) => { amended.superseded.add(name) })
+  @amend(source, origins, edit records, (edit amended, name, _) => { amended.altered.add(name) })
 }
 
 // Takes back what was announced, except at the paths that the round's steps may have changed. It
@@ -148,7 +149,7 @@ pub fn Agreement.retract(
   folders = Set.of(origins.map(origin => copy names.parent(@whereabouts[origin].path)))
   replicas.on(source.other()).sync(folders.keys())
   @amend(source, origins, edit records, (edit amended, name, _) => {
-    amended.superseded.swap_remove(name)
+    amended.altered.swap_remove(name)
   })
 }
 
@@ -210,7 +211,7 @@ pub fn Agreement.renew(self, comparison: Comparison, log: Journal, replicas: Bot
 spec fn remembers(next: Record, done: Comparison, path: Text) -> Bool {
   every content: Content {
     if done.is_alike(path, content) {
-      next.has(path, content) and not next.superseded.has(path) and not next.unseen.has(path)
+      next.has(path, content) and not next.altered.has(path) and not next.unseen.has(path)
     }
   }
 }
@@ -253,7 +254,7 @@ fn Agreement.next_record(self, comparison: Comparison, side: Side) -> Record {
         next.owed_markers[path] = staged
       }
 
-      if @agreed.on(side).superseded.has(origin) { next.superseded.add(path) }
+      if @agreed.on(side).altered.has(origin) { next.altered.add(path) }
       if @was_missed(side, origin) { next.unseen.add(path) }
     }
   }
@@ -268,7 +269,7 @@ fn Agreement.next_record(self, comparison: Comparison, side: Side) -> Record {
       prove entry.has(:folder) and theirs.has(:folder)
       prove @may_record(comparison, side, path, entry)
       next.entries[path] = entry
-      next.superseded.swap_remove(path)
+      next.altered.swap_remove(path)
     }
   }
 
@@ -281,10 +282,7 @@ fn Agreement.next_record(self, comparison: Comparison, side: Side) -> Record {
       invariant every at, recorded in next.entries { @may_record(comparison, side, at, recorded) }
 
       entry = trees.on(keeper).entry(path)
-      prove @may_record(comparison, side, path, entry)
-        and @may_record(comparison, side, path, entry.as_gone())
-      next.entries[path] = if side == keeper { entry } else { entry.as_gone() }
-      if side != keeper { next.superseded.add(path) }
+      if side == keeper { next.entries[path] = entry } else { next.add_stand_in(path, entry) }
     }
   }
 
@@ -313,7 +311,7 @@ fn Agreement.next_record(self, comparison: Comparison, side: Side) -> Record {
     if trees.on(side.other()).entries.get(path)?.content() == entry.content() {
       prove @may_record(comparison, side, path, entry)
       next.entries[path] = entry
-      next.superseded.swap_remove(path)
+      next.altered.swap_remove(path)
       next.unseen.swap_remove(path)
     }
   }
@@ -368,5 +366,5 @@ pub proof fn what_was_left_alike_is_expected(
   claim if next.expected(side, found) returns expected { expected.get(path) == content }
 
   prove next.agreed.on(side).has(path, content)
-  prove not next.is_superseded(path)
+  prove not next.is_altered(path)
 }

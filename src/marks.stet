@@ -85,11 +85,12 @@ fn is_owed(side: Side, origin: Str, last: Agreement, trees: Both<Tree>) -> Bool 
   thing = last.whereabouts[origin]
   (ours, theirs) = (trees.on(side), trees.on(side.other()))
   was_owed = last.agreed.on(side).owed_markers.has(origin)
-  recorded = last.agreed.on(side.other()).entries[origin]
+  their_record = last.agreed.on(side.other())
   is_marked = match thing.places.on(side.other()) {
-    none => was_owed or (theirs.skipped.get(thing.path) == :restricted and not recorded.is_gone())
+    none => was_owed
+      or (theirs.skipped.get(thing.path) == :restricted and not their_record.has_stand_in(origin))
     // If they have that very folder again, its mark has been lifted.
-    some(place) => was_owed and not theirs.entry(place).may_be(recorded)
+    some(place) => was_owed and not theirs.entry(place).may_be(their_record.entries[origin])
   }
 
   if not is_marked

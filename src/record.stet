@@ -21,8 +21,10 @@ import ./verdict { Content, Digest }
 
 pub data Record {
   entries: Map<Text, Entry> = Map(),
-  superseded: Set<Text> = Set(),  // where a change of this side's may have been carried already
-  open_rounds: List<Text> = [],   // those since the record was renewed that may be in the journal
+  // What this side is known to have altered since it was agreed. Whatever it has there counts as
+  // work, even with the agreed contents, until the two sides are found alike there again.
+  altered: Set<Text> = Set(),
+  open_rounds: List<Text> = [],  // those since the record was renewed that may be in the journal
   // Copies to and from this side that may have been made, at paths that the last round left alone.
   arriving: Set<Arrival> = Set(),
   leaving: Set<Arrival> = Set(),
@@ -57,7 +59,10 @@ fn Home.is_copy_of(self, original: Home) -> Bool {
   @folder_inode != original.folder_inode and @changed - original.changed > saving_time
 }
 
-pub Record is Bytes { is_saved = true }
+pub Record is Bytes {
+  is_saved = true
+  altered as "superseded"
+}
 
 const record_path = "{names.record_folder}/record"
 const staged_prefix = "{names.record_folder}/next-"
@@ -87,8 +92,8 @@ fn Record.is_copy(self, side: Replica) -> Bool {
 
 // It names no round and no copy, since the backup may have missed what those had noted too.
 fn Record.as_restored(take self) -> Record {
-  Record { entries, superseded, owed_markers, .. } = take self
-  Record { unseen: Set.of(entries.keys()), entries, superseded, owed_markers }
+  Record { entries, altered, owed_markers, .. } = take self
+  Record { unseen: Set.of(entries.keys()), entries, altered, owed_markers }
 }
 
 fn Record.is_whole(self) -> Bool {
@@ -227,7 +232,7 @@ pub spec fn Record.has(self, path: Text, content: Content) -> Bool {
 }
 
 pub spec fn Record.agrees_as(self, other: Record) -> Bool {
-  @entries == other.entries and @superseded == other.superseded and @unseen == other.unseen
+  @entries == other.entries and @altered == other.altered and @unseen == other.unseen
 }
 
 pub spec fn Record.has_anywhere(self, content: Content) -> Bool {
@@ -246,13 +251,26 @@ pub fn Record.agreed_with(self, other: Record) -> Record {
     if result.has_anywhere(content) { @has_anywhere(content) and other.has_anywhere(content) }
   }
 
-  claim result.superseded == @superseded and result.unseen == @unseen
+  claim result.altered == @altered and result.unseen == @unseen
 
   Record {
     ..self,
     entries: @entries.filter((path, entry) => other.content_at(path) == entry.content()),
   }
 }
+
+// No real folder has this inode.
+const no_inode = -1
+
+// Goes on agreeing to a folder that this side has deleted, while `theirs` stays on the other. The
+// deletion is an alteration like any other. The entry only stands in for the folder, so it has no
+// identity: the old inode may be reused, and then neither thing could be followed.
+pub fn Record.add_stand_in(edit self, path: Str, theirs: Entry) {
+  @entries[path] = Entry { ..theirs, stamp: Stamp { ..theirs.stamp, inode: no_inode }, born: none }
+  @altered.add(path)
+}
+
+pub fn Record.has_stand_in(self, path: Str) -> Bool { @entries.get(path)?.stamp.inode == no_inode }
 
 // Ends the agreement on a folder and all that's in it.
 pub fn Record.forget(edit self, folder: Str) {

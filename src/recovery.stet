@@ -35,9 +35,10 @@ pub fn recover(take agreed: Both<Record>, notes: [Noted], trees: Both<Tree>) -> 
     :arrival(arrival) = note else continue
     Placed { path, .. } = layout.place(arrival.key) else continue
 
-    // A later round has found it already, if that set out to move, replace or delete it.
+    // A later round has found it already, if that set out to move it, or knew its original to have
+    // been altered.
     was_found =
-      layout.homes.has(arrival.key) or recovered.agreed.on(side.other()).superseded.has(arrival.key)
+      layout.homes.has(arrival.key) or recovered.agreed.on(side.other()).altered.has(arrival.key)
 
     if was_found or sightings.on(side).show_arrival(arrival, path) {
       recovered.agreed.on(side).entries[arrival.key] = arrival.made
@@ -45,7 +46,7 @@ pub fn recover(take agreed: Both<Record>, notes: [Noted], trees: Both<Tree>) -> 
       _ = layout.ranks.get_or_insert(arrival.key, index + 1)
 
       if sightings.on(side).show_rewrite(arrival, path) {
-        recovered.agreed.on(side).superseded.add(arrival.key)
+        recovered.agreed.on(side).altered.add(arrival.key)
       }
     } else {
       recovered.unconfirmed.on(side)[path] = arrival
@@ -211,7 +212,7 @@ fn by_path(by_key: Record, keys: Map<Text, Text>) -> Record {
   var renamed = Record {}
   for path, key in keys {
     if by_key.entries.get(key) is some(entry) { renamed.entries[path] = entry }
-    if by_key.superseded.has(key) { renamed.superseded.add(path) }
+    if by_key.altered.has(key) { renamed.altered.add(path) }
     if by_key.unseen.has(key) { renamed.unseen.add(path) }
     if by_key.owed_markers.get(key) is some(staged) { renamed.owed_markers[path] = staged }
   }

@@ -69,7 +69,7 @@ pub fn restore(replicas: Both<Replica>, range: Range) -> Bool {
 }
 
 // A file that gets back its agreed contents would pass for untouched, and so lose to a deletion or
-// an edit. This notes in the side's record that those are changes.
+// an edit. This notes in the side's record that it has altered those.
 fn note_edits(
   side: Replica,
   stamp: Stamp,
@@ -92,7 +92,7 @@ fn note_edits(
   }
 
   if edited.is_empty() { return }
-  saved.superseded.extend(edited)
+  saved.altered.extend(edited)
   _ = saved.save(side, stamp)
 }
 

@@ -91,7 +91,7 @@ test "a file that's put back with its old time, after a round was cut off, stays
   // This is the record of a round that stopped just after it had carried the deletion.
   both = staff.replicas()
   studio = both.left
-  cut_off = Record { ..record.load(studio), superseded: Set.of(["a"]) }
+  cut_off = Record { ..record.load(studio), altered: Set.of(["a"]) }
   _ = cut_off.save(studio, record.prepare(both).left)
   save("gallery/a", "old")
   file_details.set_metadata(here(), "gallery/a", modified: modified)

@@ -36,16 +36,6 @@ pub fn Entry.may_be(self, earlier: Entry) -> Bool {
   if @born is none { @stamp.inode == earlier.stamp.inode } else { @born == earlier.born }
 }
 
-const no_inode = -1
-
-// What a side records of a folder that it has deleted, while the other side's stays. Its own inode
-// may be reused, and then neither could be followed.
-pub fn Entry.as_gone(self) -> Entry {
-  Entry { ..self, stamp: Stamp { ..@stamp, inode: no_inode }, born: none }
-}
-
-pub fn Entry.is_gone(self) -> Bool { @stamp.inode == no_inode }
-
 // Returns none on a disk that doesn't keep such times.
 pub fn birth_of(handle: system.OpenFile) -> Int? {
   if unix.FileInfo.id_of(handle) is :ok(identity) { identity.created } else { none }
