@@ -230,9 +230,11 @@ spec fn Agreement.may_record(
       and any content: Content { entry.has(content) and theirs.has(content) })
 }
 
-// A held path keeps its old agreement. A restricted one loses it, so that deleting the other side's
-// old copy can't delete anything once the mark is lifted. While that copy is owed a marker, just
-// the folder itself stays agreed.
+spec fn Agreement.invents_nothing(self, next: Record, done: Comparison, side: Side) -> Bool {
+  every path, entry in next.entries { @may_record(done, side, path, entry) }
+}
+
+// Where two of these parts have the same path, the later one counts.
 fn Agreement.next_record(self, comparison: Comparison, side: Side) -> Record {
   // Whatever is alike after a round is recorded, whoever wrote it.
   claim every path: Text { remembers(result, comparison, path) }
@@ -240,10 +242,23 @@ fn Agreement.next_record(self, comparison: Comparison, side: Side) -> Record {
   // No agreement is invented.
   claim every path, entry in result.entries { @may_record(comparison, side, path, entry) }
 
-  Comparison { trees, holds, .. } = comparison
+  var next = @held_part(comparison, side)
+  @add_made_folders(edit next, comparison, side)
+  @add_staying_folders(edit next, comparison, side)
+  @add_alike(edit next, comparison, side)
+  next
+}
+
+// A held path keeps its old agreement. A restricted one loses it, so that deleting the other side's
+// old copy can't delete anything once the mark is lifted. While that copy is owed a marker, just
+// the folder itself stays agreed.
+fn Agreement.held_part(self, comparison: Comparison, side: Side) -> Record {
+  claim @invents_nothing(result, comparison, side)
+
+  holds = comparison.holds
   var next = Record {}
   for origin, entry in @agreed.on(side).entries {
-    invariant every at, recorded in next.entries { @may_record(comparison, side, at, recorded) }
+    invariant @invents_nothing(next, comparison, side)
 
     Whereabouts { path, places } = @whereabouts[origin]
     paths: [Str; 3] = [path, places.left else path, places.right else path]
@@ -259,12 +274,19 @@ fn Agreement.next_record(self, comparison: Comparison, side: Side) -> Record {
     }
   }
 
-  // Even in a held part, a folder that the watcher has made mustn't count as someone's work.
-  for path in comparison.made {
-    invariant every at, recorded in next.entries { @may_record(comparison, side, at, recorded) }
+  next
+}
 
-    entry = trees.on(side).entries.get(path) else continue
-    theirs = trees.on(side.other()).entries.get(path) else continue
+// Even in a held part, a folder that the watcher has made mustn't count as someone's work.
+fn Agreement.add_made_folders(self, edit next: Record, comparison: Comparison, side: Side) {
+  proved require @invents_nothing(next, comparison, side)
+  claim @invents_nothing(next, comparison, side)
+
+  for path in comparison.made {
+    invariant @invents_nothing(next, comparison, side)
+
+    entry = comparison.trees.on(side).entries.get(path) else continue
+    theirs = comparison.trees.on(side.other()).entries.get(path) else continue
     if entry.is_folder and theirs.is_folder {
       prove entry.has(:folder) and theirs.has(:folder)
       prove @may_record(comparison, side, path, entry)
@@ -272,24 +294,37 @@ fn Agreement.next_record(self, comparison: Comparison, side: Side) -> Record {
       next.altered.swap_remove(path)
     }
   }
+}
 
-  // A folder that stays for ignored things is still agreed, so that its deletion is still to be
-  // carried.
+// A folder that stays for ignored things is still agreed, so that its deletion is still to be
+// carried.
+fn Agreement.add_staying_folders(self, edit next: Record, comparison: Comparison, side: Side) {
+  proved require @invents_nothing(next, comparison, side)
+  claim @invents_nothing(next, comparison, side)
+
   for keeper in Side.all {
-    invariant every at, recorded in next.entries { @may_record(comparison, side, at, recorded) }
+    invariant @invents_nothing(next, comparison, side)
 
     for path in comparison.staying(keeper) {
-      invariant every at, recorded in next.entries { @may_record(comparison, side, at, recorded) }
+      invariant @invents_nothing(next, comparison, side)
 
-      entry = trees.on(keeper).entry(path)
+      entry = comparison.trees.on(keeper).entry(path)
       if side == keeper { next.entries[path] = entry } else { next.add_stand_in(path, entry) }
     }
   }
+}
 
+// Agrees afresh to whatever both sides now have, unless it's held.
+fn Agreement.add_alike(self, edit next: Record, comparison: Comparison, side: Side) {
+  proved require @invents_nothing(next, comparison, side)
+  claim @invents_nothing(next, comparison, side)
+  claim every path: Text { remembers(next, comparison, path) }
+
+  Comparison { trees, holds, .. } = comparison
   spec is_valid = trees.on(side).entries.is_valid()
   spec listed = trees.on(side).entries.entries()
   for done, (path, entry) in trees.on(side).entries.pairs() {
-    invariant every at, recorded in next.entries { @may_record(comparison, side, at, recorded) }
+    invariant @invents_nothing(next, comparison, side)
     invariant if is_valid {
       _rest.is_valid() and done + _rest.remaining().size == listed.size
     }
@@ -315,8 +350,6 @@ fn Agreement.next_record(self, comparison: Comparison, side: Side) -> Record {
       next.unseen.swap_remove(path)
     }
   }
-
-  next
 }
 
 // Whole entries are compared, since a thing that has been put back has the contents that it had.
