@@ -2,7 +2,7 @@
 // of a place here. The ledger is saved whole, and a place is in it before any version names it.
 import bytes { Bytes }
 import io
-import ./moves { Moves }
+import ./path_map { PathMap }
 import ./names
 import ./replica { Replica }
 import ./seals { Seals }
@@ -23,7 +23,7 @@ pub Summary is Bytes { is_saved = true }
 pub data Ledger {
   summary: Summary = Summary {},
   places: Map<Text, Place> = Map(),
-  followed: Moves = Moves {},  // from the journal's keys to the paths here, as of that round
+  followed: PathMap = PathMap {},  // from the journal's keys to the paths here, as of that round
 }
 
 pub Ledger is Bytes { is_saved = true }

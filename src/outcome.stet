@@ -1,13 +1,13 @@
 // Says what a path's steps come to, so that the plan's claims can be about that. None of this runs.
 import ./plan { Step }
 import ./sides { Both }
-import ./verdict { Content, Version }
+import ./verdict { Content, PathState }
 
-// What each side has at the path, and the version that has become a labeled copy, if one has.
+// What each side has at the path, and the file that has become a labeled copy, if one has.
 pub spec data Outcome { left: Content, right: Content, labeled: Content = :absent }
 
-// Returns none if a step doesn't fit what it finds, or would label a second version.
-pub spec fn of_steps(steps: [Step], start: Both<Version>) -> Outcome? {
+// Returns none if a step doesn't fit what it finds, or would label a second file.
+pub spec fn of_steps(steps: [Step], start: Both<PathState>) -> Outcome? {
   last = steps.last() else return Outcome { left: start.left.content, right: start.right.content }
   of_step(last, try of_steps(steps[..steps.size - 1], start))
 }

@@ -6,7 +6,7 @@ import ./patterns { Patterns }
 import ./replica { Occupant }
 import ./sides { Both, Side, both }
 import ./tree { Tree }
-import ./verdict { Content, Digest, Version }
+import ./verdict { Content, Digest, PathState }
 
 // `expected` is what each side would have at a path if nobody had changed it.
 pub data Comparison {
@@ -120,7 +120,7 @@ pub fn Comparison.steps(self, patterns: Patterns = Patterns {}) -> List<Step> {
     invariant every step in removals + additions { @allows(step) }
     invariant every step in removals + additions { not patterns.ignore(step.path) }
 
-    steps = steps_at(path, both(side => @version(side, path, needed.on(side))))
+    steps = steps_at(path, both(side => @state_at(side, path, needed.on(side))))
     prove if @differs_at(path) { not steps.is_empty() }
     for taken, step in steps {
       invariant every earlier in paths[..done] {
@@ -187,7 +187,7 @@ fn Comparison.needed_folders(self, side: Side) -> Set<Text> {
   folders
 }
 
-fn Comparison.version(self, side: Side, path: Str, needed_folders: Set<Text>) -> Version {
+fn Comparison.state_at(self, side: Side, path: Str, needed_folders: Set<Text>) -> PathState {
   claim if @trees.on(side).entries.get(path) is some(entry) {
     entry.has(result.content)
   } else {
@@ -201,20 +201,20 @@ fn Comparison.version(self, side: Side, path: Str, needed_folders: Set<Text>) ->
       == (@expected.on(side).get(path) != result.content
         or (result.content is :folder and needed_folders.has(path)))
 
-  entry = @trees.on(side).entries.get(path) else return Version { content: :absent }
+  entry = @trees.on(side).entries.get(path) else return PathState { content: :absent }
   content = entry.content()
   is_needed = entry.is_folder and needed_folders.has(path)
   is_changed = is_needed or @expected.on(side).get(path) != content
-  Version { content, is_changed, modified: entry.stamp.modified.moment() }
+  PathState { content, is_changed, modified: entry.stamp.modified.moment() }
 }
 
-fn steps_at(path: Str, versions: Both<Version>) -> List<Step> {
+fn steps_at(path: Str, states: Both<PathState>) -> List<Step> {
   // Sides that are alike are left alone, whoever wrote them, and sides that differ never are.
-  claim result.is_empty() == (versions.left.content == versions.right.content)
+  claim result.is_empty() == (states.left.content == states.right.content)
 
   // A step only gives up what nobody has changed, and it names exactly those contents.
   claim every step in result {
-    ours = versions.on(step.side)
+    ours = states.on(step.side)
     match step.action {
       :remove_file(digest) | :copy_file(:outdated(digest)) => {
         ours.content == :file(digest) and not ours.is_changed
@@ -226,15 +226,16 @@ fn steps_at(path: Str, versions: Both<Version>) -> List<Step> {
 
   // Each step fits what it finds, and after the last the sides are alike.
   claim every step in result { step.path == path }
-  claim outcome.of_steps(result, versions) is some(end) and end.left == end.right
+  claim outcome.of_steps(result, states) is some(end) and end.left == end.right
 
-  // Work keeps its name, unless the other side has different work there. Then both versions are
-  // kept, one under the name and the other with a label. Nothing else that's changed gets a label.
+  // Work keeps its name, unless the other side has different work there. Then both
+  // survive, one under the name and the other with a label. Nothing else that's changed gets a
+  // label.
   claim every side: Side {
-    (ours, theirs) = (versions.on(side), versions.on(side.other()))
+    (ours, theirs) = (states.on(side), states.on(side.other()))
     if ours.is_changed
         and ours.content is not :absent
-        and outcome.of_steps(result, versions) is some(end) {
+        and outcome.of_steps(result, states) is some(end) {
       if theirs.is_changed and theirs.content is not :absent and theirs.content != ours.content {
         (end.left == ours.content and end.labeled == theirs.content)
           or (end.left == theirs.content and end.labeled == ours.content)
@@ -246,20 +247,20 @@ fn steps_at(path: Str, versions: Both<Version>) -> List<Step> {
 
   // What one side has deleted and the other hasn't touched is gone from both.
   claim every side: Side {
-    is_deleted = versions.on(side).content is :absent and not versions.on(side.other()).is_changed
-    if is_deleted and outcome.of_steps(result, versions) is some(end) {
+    is_deleted = states.on(side).content is :absent and not states.on(side.other()).is_changed
+    if is_deleted and outcome.of_steps(result, states) is some(end) {
       end.left is :absent and end.labeled is :absent
     }
   }
 
-  (source, is_clash) = match verdict.decide(versions) {
+  (source, is_clash) = match verdict.decide(states) {
     :alike => return []
     :carry(from) => (from, false)
     :clash(winner) => (winner, true)
   }
 
   side = source.other()
-  (wanted, present) = (versions.on(source).content, versions.on(side).content)
+  (wanted, present) = (states.on(source).content, states.on(side).content)
   actions(wanted, present, is_clash).map(action => Step { side, path, action })
 }
 

@@ -29,8 +29,8 @@ type Obstacle = behind(origin: Text) | not_now(Reason) | impossible
 // A folder that a rename needs, and the one on the other side that it stands for.
 data Waypoint { path: Text, like: Text }
 
-// `side` is the one that has yet to make the move.
-data Move { side: Side, from: Text, to: Text, through: List<Waypoint> }
+// How a rename is to be carried. `side` is the one that has yet to make it.
+data Route { side: Side, from: Text, to: Text, through: List<Waypoint> }
 
 // `filling` has the folders that nothing may be moved into yet.
 pub fn carry(
@@ -89,15 +89,15 @@ fn Renames.first_in_the_way(self) -> Text { @waiters.key_at(0) }
 fn Renames.attempt(edit self, origin: Str, edit log: Journal, replicas: Both<Replica>) {
   claim every side: Side { @trees.on(side).keeps_restricted((old @trees).on(side)) }
 
-  move = @move_for(origin)
-  if move.from == move.to { return @finish(origin) }
-  match @obstacle(origin, move) {
+  route = @route_for(origin)
+  if route.from == route.to { return @finish(origin) }
+  match @obstacle(origin, route) {
     some(:behind(other)) => @waiters.get_or_insert(other, []).push(origin)
     some(:not_now(reason)) => @postpone(origin, reason)
     some(:impossible) => @give_up(origin)
     none => {
-      if not @noted.has(origin) and not @note_pending(move.side, edit log, replicas) { return }
-      @make(move, edit log, replicas) catch e { return @postpone(origin, Reason.of(e.reason)) }
+      if not @noted.has(origin) and not @note_pending(route.side, edit log, replicas) { return }
+      @make(route, edit log, replicas) catch e { return @postpone(origin, Reason.of(e.reason)) }
       @finish(origin)
     }
   }
@@ -131,7 +131,7 @@ fn Renames.note_for(self, side: Side, origin: Str, log: Journal) -> journal.Move
 }
 
 // The thing goes into the same folder as on the mover's side, whatever this side calls that.
-fn Renames.move_for(self, origin: Str) -> Move {
+fn Renames.route_for(self, origin: Str) -> Route {
   mover = @pending[origin]
   (side, wanted) = (mover.other(), @place(mover, origin))
   var folder = "", through = List<Waypoint>()
@@ -146,58 +146,58 @@ fn Renames.move_for(self, origin: Str) -> Move {
     }
   }
 
-  Move { side, from: @place(side, origin), to: names.join(folder, names.last(wanted)), through }
+  Route { side, from: @place(side, origin), to: names.join(folder, names.last(wanted)), through }
 }
 
-fn Renames.obstacle(self, origin: Str, move: Move) -> Obstacle? {
-  claim if @trees.on(move.side).has_restricted_below(move.from) { result is not none }
+fn Renames.obstacle(self, origin: Str, route: Route) -> Obstacle? {
+  claim if @trees.on(route.side).has_restricted_below(route.from) { result is not none }
 
-  (mover, target) = (move.side.other(), @trees.on(move.side))
+  (mover, target) = (route.side.other(), @trees.on(route.side))
 
   // This may be the first half of an editor's save.
   renamed = @trees.on(mover).entry(@place(mover, origin))
   if not renamed.is_folder and not renamed.is_settled { return :not_now(:changing) }
-  if target.is_pinned(move.from) { return :impossible }
+  if target.is_pinned(route.from) { return :impossible }
 
   // The deepest rename on the way is waited for, since it may leave the folders above it behind.
-  way = names.lineage(move.to)
+  way = names.lineage(route.to)
   for path in reverse way {
-    if path != move.from and @trails.on(move.side).origin(path) is some(other) {
+    if path != route.from and @trails.on(route.side).origin(path) is some(other) {
       if @pending.get(other) == mover { return :behind(other) }
       if @postponed.get(other) is some(reason) { return :not_now(reason) }
     }
   }
 
   for path in way {
-    if path == move.from or target.skipped.has(path) { return :impossible }
+    if path == route.from or target.skipped.has(path) { return :impossible }
     entry = try target.entries.get(path)
-    if path == move.to or not entry.is_folder { return :impossible }
+    if path == route.to or not entry.is_folder { return :impossible }
   }
 
   none
 }
 
-fn Renames.make(edit self, move: Move, edit log: Journal, replicas: Both<Replica>) {
+fn Renames.make(edit self, route: Route, edit log: Journal, replicas: Both<Replica>) {
   // A folder is never moved with a restricted one in it.
-  proved require not @trees.on(move.side).has_restricted_below(move.from)
+  proved require not @trees.on(route.side).has_restricted_below(route.from)
   claim every side: Side { @trees.on(side).keeps_restricted((old @trees).on(side)) }
 
-  for folder in move.through {
-    if not @trees.on(move.side).entries.has(folder.path) {
-      made = @make_waypoint(move.side, folder, edit log, replicas)
-      _ = @trees.on(move.side).entries.put(folder.path, made)
+  for folder in route.through {
+    if not @trees.on(route.side).entries.has(folder.path) {
+      made = @make_waypoint(route.side, folder, edit log, replicas)
+      _ = @trees.on(route.side).entries.put(folder.path, made)
       @made.add(folder.path)
     }
   }
 
-  target = replicas.on(move.side)
-  edit changed = @trees.on(move.side)
-  target.rename(move.from, move.to, changed.entry(move.from))
-  for path in changed.rename(move.from, move.to) {
-    @trails.on(move.side).relocate(path, names.moved(path, move.from, move.to))
+  target = replicas.on(route.side)
+  edit changed = @trees.on(route.side)
+  target.rename(route.from, route.to, changed.entry(route.from))
+  for path in changed.rename(route.from, route.to) {
+    @trails.on(route.side).relocate(path, names.moved(path, route.from, route.to))
   }
 
-  Console.line("renamed {move.from} to {move.to} in {target.label}")
+  Console.line("renamed {route.from} to {route.to} in {target.label}")
 }
 
 fn Renames.make_waypoint(

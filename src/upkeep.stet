@@ -3,7 +3,7 @@
 import ./holds { Holds }
 import ./journal
 import ./ledger
-import ./moves { Moves }
+import ./path_map { PathMap }
 import ./names
 import ./record
 import ./record_files { RecordFiles }
@@ -56,7 +56,7 @@ pub fn follow_renames(
   if open.is_empty() and whereabouts.all((origin, thing) => thing.path == origin) { return }
   for side in Side.all {
     is_partway = ledger.load_summary(replicas.on(side)).followed_in is some(last) and open.has(last)
-    followed = if is_partway { store.followed(side) } else { Moves {} }
+    followed = if is_partway { store.followed(side) } else { PathMap {} }
     var all = List<Known>()
     for origin, thing in whereabouts {
       key = records.key_of(origin)
@@ -64,7 +64,7 @@ pub fn follow_renames(
     }
 
     renames =
-      Moves.of(all.filter(is_to_follow).map(known => (copy known.path, copy known.thing.path)))
+      PathMap.of(all.filter(is_to_follow).map(known => (copy known.path, copy known.thing.path)))
     if renames.targets.is_empty() { continue }
 
     // A power cut mustn't undo a rename that the versions have followed.
@@ -75,7 +75,7 @@ pub fn follow_renames(
     records.open_round()
     store.revise(side, (edit saved) => {
       for _, edit place in saved.places { place.path = renames.apply(place.path) }
-      saved.followed = Moves.of(all.map(known => (copy known.key, renames.apply(known.path))))
+      saved.followed = PathMap.of(all.map(known => (copy known.key, renames.apply(known.path))))
       saved.summary.followed_in = records.round
       saved.summary.needs_resealing = not saved.summary.seals.folders.is_empty()
     })

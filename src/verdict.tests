@@ -1,12 +1,12 @@
-const absent = Version { content: :absent }
+const absent = PathState { content: :absent }
 
-fn untouched(byte: u8) -> Version { Version { content: :file([byte; 32]) } }
+fn untouched(byte: u8) -> PathState { PathState { content: :file([byte; 32]) } }
 
-fn edited(byte: u8, at: Duration = 0s) -> Version {
-  Version { content: :file([byte; 32]), is_changed: true, modified: Moment.epoch() + at }
+fn edited(byte: u8, at: Duration = 0s) -> PathState {
+  PathState { content: :file([byte; 32]), is_changed: true, modified: Moment.epoch() + at }
 }
 
-fn verdict_on(left: Version, right: Version) -> Verdict { decide(Both { left, right }) }
+fn verdict_on(left: PathState, right: PathState) -> Verdict { decide(Both { left, right }) }
 
 test "a change on one side is carried to the other" {
   expect verdict_on(edited(2), untouched(1)) == :carry(:left)
@@ -26,5 +26,6 @@ test "in a clash the later edit keeps the name, or else the first folder's" {
 }
 
 test "a folder keeps its name against a later file" {
-  expect verdict_on(edited(2, 9s), Version { content: :folder, is_changed: true }) == :clash(:right)
+  expect verdict_on(edited(2, 9s), PathState { content: :folder, is_changed: true })
+    == :clash(:right)
 }

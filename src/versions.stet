@@ -8,7 +8,7 @@ import file_details
 import io
 import system { Disk }
 import ./ledger { Ledger, Place }
-import ./moves { Moves }
+import ./path_map { PathMap }
 import ./names
 import ./ranges { Range }
 import ./replica { Replica }
@@ -160,7 +160,7 @@ fn Store.save(edit self, side: Side) {
   }
 }
 
-pub fn Store.followed(edit self, side: Side) -> Moves {
+pub fn Store.followed(edit self, side: Side) -> PathMap {
   @load(side)
   @shelf(side).ledger.followed
 }

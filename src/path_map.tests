@@ -6,10 +6,10 @@ fn path_of(parts: (Name, List<Name>)) -> Text {
 
 test "each thing ends up where it is now" (pairs: List<((Name, List<Name>), (Name, List<Name>))>) {
   places = Map.of(pairs, ((was, now)) => (path_of(was), path_of(now)))
-  moves = Moves.of(places.map((was, now) => (copy was, copy now)))
+  paths = PathMap.of(places.map((was, now) => (copy was, copy now)))
   for was, now in places {
-    expect moves.apply(was) == now and moves.apply("{was}/gone") == "{now}/gone"
+    expect paths.apply(was) == now and paths.apply("{was}/gone") == "{now}/gone"
   }
 }
 
-expect Moves.of([("a", "b")]).apply("ab/a") == "ab/a"
+expect PathMap.of([("a", "b")]).apply("ab/a") == "ab/a"
