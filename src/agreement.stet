@@ -169,11 +169,11 @@ fn Agreement.amend(
 
 // Records what the sides agree on after a round. The disks are synced first, since if a power cut
 // undid something that the records count as agreed, that would look like a person's change.
-pub fn Agreement.renew(self, comparison: Comparison, log: Journal, replicas: Both<Replica>) {
+pub fn Agreement.renew(self, comparison: Comparison, journal: Journal, replicas: Both<Replica>) {
   claim if succeeds {
     every side: Side {
       wanted = @next_record(comparison, side)
-      log.records.saved.on(side).agrees_as(wanted)
+      journal.records.saved.on(side).agrees_as(wanted)
         or any Record.save(written, folder, _) returned _ {
           written.agrees_as(wanted) and identical(folder, replicas.on(side))
         }
@@ -183,27 +183,27 @@ pub fn Agreement.renew(self, comparison: Comparison, log: Journal, replicas: Bot
 
   next = both(side => Record {
     ..@next_record(comparison, side),
-    arriving: log.in_doubt(side, comparison.holds),
-    leaving: log.in_doubt(side.other(), comparison.holds),
-    home: log.records.saved.on(side).home,
+    arriving: journal.in_doubt(side, comparison.holds),
+    leaving: journal.in_doubt(side.other(), comparison.holds),
+    home: journal.records.saved.on(side).home,
   })
 
   outdated = Side.all.filter(
-    side => next.on(side) != log.records.saved.on(side) or next.on(side).home is none
+    side => next.on(side) != journal.records.saved.on(side) or next.on(side).home is none
   )
   for side in outdated {
     replicas.on(side)
-      .sync(paths_to_sync(log.records.saved.on(side), @agreed.on(side), next.on(side)))
+      .sync(paths_to_sync(journal.records.saved.on(side), @agreed.on(side), next.on(side)))
   }
 
   match outdated {
     [] => {}
-    [side] => _ = next.on(side).save(replicas.on(side), log.records.stamps.on(side))
-    else => record.save_both(next, replicas, log.records.stamps)
+    [side] => _ = next.on(side).save(replicas.on(side), journal.records.stamps.on(side))
+    else => record.save_both(next, replicas, journal.records.stamps)
   }
 
   for side in Side.all {
-    journal.clear(replicas.on(side))
+    journal.clear(side)
     marks.clear(replicas.on(side), next.on(side))
   }
 }

@@ -226,7 +226,7 @@ test "wherever a round ends, a side that's then wiped or restored deletes nothin
   save("studio/d/a", "new")
   _ = cut_short_anywhere()
   (index, side, other) = each((0, "studio", "gallery"), (1, "gallery", "studio"))
-  kept = contents(other).filter(line => line is "old=old" | "d/a=new")
+  remaining = contents(other).filter(line => line is "old=old" | "d/a=new")
   if each(true, false) {
     delete(side)
   } else {
@@ -238,7 +238,7 @@ test "wherever a round ends, a side that's then wiped or restored deletes nothin
     here().save("{side}/.alike/record", backups[index])
   }
 
-  expect Set.of(outcome()).has_all(Set.of(kept))
+  expect Set.of(outcome()).has_all(Set.of(remaining))
 }
 
 test "wherever a round ends, each file that it deletes or overwrites is kept once"
@@ -248,10 +248,10 @@ test "wherever a round ends, each file that it deletes or overwrites is kept onc
   save("studio/a", "edit")
   delete("gallery/d")
   if cut_short_anywhere(80) is :garbled_a_move { return }
-  seen = staff.kept()
+  seen = staff.list_versions()
   expect outcome() == ["a=edit"]
-  expect staff.kept().first_items(seen.size) == seen
-  expect staff.kept() is ["1 deleted studio/d/b=old", "2 replaced gallery/a=old"]
+  expect staff.list_versions().first_items(seen.size) == seen
+  expect staff.list_versions() is ["1 deleted studio/d/b=old", "2 replaced gallery/a=old"]
     | ["1 replaced gallery/a=old", "2 deleted studio/d/b=old"]
 }
 

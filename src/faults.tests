@@ -37,7 +37,9 @@ fn outcome() -> List<Text> {
 
 // A crash can leave one file kept twice, so this leaves out numbers and repeats.
 fn versions() -> List<Text> {
-  Set.of(on_disk(() => staff.kept()).map(line => copy line.cut(' ').1 else "")).keys().sorted()
+  Set.of(on_disk(() => staff.list_versions()).map(line => copy line.cut(' ').1 else ""))
+    .keys()
+    .sorted()
 }
 
 test "whatever fails, an edit and a deletion are carried in the end, and the old files are kept"
@@ -275,18 +277,18 @@ test "a side that's emptied during a round, record and all, is filled again" wit
 // The other side gains a file before each round. A backup from before the first round is empty.
 test "a side that's put back as it once was costs the other nothing, whenever that happens"
     with scenarios {
-  (restored, kept) = each(("gallery", "studio"), ("studio", "gallery"))
+  (restored, other) = each(("gallery", "studio"), ("studio", "gallery"))
   (backup_round, restore_round) = each((0, 0), (0, 1), (1, 1), (1, 2))
   scenarios.run(program.main, autostart: false, () => {
     on_disk(() => staff.make_folder(restored))
     var backup = List<(Text, List<u8>)>()
     for round in 0..=restore_round {
       if round == backup_round { backup = on_disk(() => back_up(restored)) }
-      write_file("{kept}/{round}", "work")
+      write_file("{other}/{round}", "work")
       if round < restore_round { expect sync() == 0 }
     }
 
-    wanted = on_disk(() => staff.contents(kept))
+    wanted = on_disk(() => staff.contents(other))
     wait(5s)
     during_slow_sync(() => {
       empty_out(restored)
@@ -455,7 +457,7 @@ test "a restore, a forget and a round that start together each see the others wh
 
     expect exit_codes[0] == 0 and exit_codes[1] == 0
     expect outcome() == ["a=old", "b=new"]
-    numbers = on_disk(() => staff.kept()).map(line => copy line.cut(' ').0).join(" ")
+    numbers = on_disk(() => staff.list_versions()).map(line => copy line.cut(' ').0).join(" ")
     expect if exit_codes[2] == 0 {
       numbers is "1 3" | "1 3 4"
     } else {

@@ -14,7 +14,7 @@ pub data Wanted { path: Text, key: Text, like: Text, original: Entry }
 pub data Batch { made: Map<Text, Entry> = Map(), failures: Map<Text, FsError> = Map() }
 
 // The folders around them have to be there already.
-pub fn make(side: Side, wanted: [Wanted], edit log: Journal, replicas: Both<Replica>) -> Batch {
+pub fn make(side: Side, wanted: [Wanted], edit journal: Journal, replicas: Both<Replica>) -> Batch {
   // A folder is in the journal before it gets its name, and only those that are wanted get one.
   claim before Replica.make_folder(_, path, _, _, _) {
     Journal.note_arrivals returned _ and any folder in wanted { folder.path == path }
@@ -33,7 +33,7 @@ pub fn make(side: Side, wanted: [Wanted], edit log: Journal, replicas: Both<Repl
 
   if drafts.is_empty() { return batch }
   {
-    log.note_arrivals(side, drafts.map(((folder, draft)) => {
+    journal.note_arrivals(side, drafts.map(((folder, draft)) => {
       (copy folder.path, Arrival(folder.key, folder.original, draft.entry))
     }))
 

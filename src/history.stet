@@ -13,11 +13,11 @@ pub fn show(replicas: Both<Replica>, within: Str, with_times: Bool) {
   for listed in store.list() {
     (version, path) = (listed.version, listed.path)
     if not (top.is_empty() or path == top or names.is_below(path, top)) { continue }
-    side = replicas.on(version.side)
-    contents = side.top.stat(version.file()) else continue  // It has just been removed.
-    when = system.unquoted_line(if with_times { " {utc(version.kept)}" } else { "" })
+    replica = replicas.on(version.side)
+    contents = replica.top.stat(version.file()) else continue  // It has just been removed.
+    when = system.unquoted_line(if with_times { " {utc(version.kept_at)}" } else { "" })
     var line: LogLine =
-      "{version.number}{when} {version.kind} {path} in {side.label}, {contents.size} B"
+      "{version.number}{when} {version.kind} {path} in {replica.label}, {contents.size} B"
     if listed.is_restricted { line.add(", restricted") }
     Console.line(line)
   }

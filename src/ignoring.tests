@@ -39,7 +39,7 @@ test "what was shared isn't replaced, deleted or renamed once it's ignored" {
   rename("studio/c.tmp", "studio/e.tmp")
   delete("gallery/cache")
   expect_sides(["a.tmp=edit", "cache/d=old", "e.tmp=old"], ["a.tmp=old", "b.tmp=old", "c.tmp=old"])
-  expect staff.kept().is_empty()
+  expect staff.list_versions().is_empty()
 }
 
 test "once a pattern is dropped, what it matched is merged as if the sides had never met" {
@@ -67,7 +67,7 @@ test "a rename to an ignored name is a deletion, and the reverse is an addition"
     ["a.tmp=old", "b=edit", "b.tmp=old", "c=old", "cache/e=old"],
     ["b=edit", "c=old", "c.tmp=old"],
   )
-  expect staff.kept() == ["1 deleted gallery/d/e=old", "2 deleted gallery/a=old"]
+  expect staff.list_versions() == ["1 deleted gallery/d/e=old", "2 deleted gallery/a=old"]
 }
 
 test "ignored things go along with their folder's rename"
@@ -178,7 +178,7 @@ fn leave_a_folder_staying() {
 test "a deleted folder stays for its ignored things, and goes once they're gone"
     with FileInfo = Births.new(each(disks.Kind.all)) {
   leave_a_folder_staying()
-  expect staff.kept().size == 3
+  expect staff.list_versions().size == 3
   delete(each("gallery/d/e/a.tmp", "gallery/d/e", "gallery/d"))
   expect_sides([], [])
 }

@@ -188,6 +188,7 @@ fn Journal.open(edit self, side: Side) {
 }
 
 // Removes a side's notes, once the records have been renewed.
-pub fn clear(side: Replica) {
-  for path in record.own_files(side, file_prefix) { spares.remove_own_file(side.top, path) }
+pub fn Journal.clear(self, side: Side) {
+  replica = @replicas.on(side)
+  for path in record.own_files(replica, file_prefix) { spares.remove_own_file(replica.top, path) }
 }

@@ -33,21 +33,21 @@ const ledger_path = "{names.versions_folder}/ledger"
 const header_size = 4
 
 // Returns none if the side has never kept anything.
-pub fn load(side: Replica) -> Ledger? {
-  saved = side.top.read(ledger_path) catch io.Error { reason: :missing, .. } { return none }
+pub fn load(replica: Replica) -> Ledger? {
+  saved = replica.top.read(ledger_path) catch io.Error { reason: :missing, .. } { return none }
   if saved.le32(0) is some(size)
       and saved.slice(header_size + size, saved.size) is some(whole)
       and bytes.try_decode<Ledger>(whole) is some(ledger) {
     return ledger
   }
 
-  Log.line("alike: {side.label}: the list of versions is damaged")
+  Log.line("alike: {replica.label}: the list of versions is damaged")
   Ledger {}
 }
 
 // A damaged summary says that some version is overdue, so that the ledger is saved anew.
-pub fn load_summary(side: Replica) -> Summary {
-  file = side.top.open(ledger_path) catch io.Error { reason: :missing, .. } { return Summary {} }
+pub fn load_summary(replica: Replica) -> Summary {
+  file = replica.top.open(ledger_path) catch io.Error { reason: :missing, .. } { return Summary {} }
   if file.read_exact(0, header_size)?.le32(0) is some(size)
       and size <= file.size()
       and file.read_exact(header_size, size) is some(saved)
@@ -58,12 +58,12 @@ pub fn load_summary(side: Replica) -> Summary {
   Summary { oldest: Moment.epoch() }
 }
 
-pub fn Ledger.save(self, side: Replica) {
+pub fn Ledger.save(self, replica: Replica) {
   // This fails if the side has been wiped, and doesn't give it a new record folder.
-  side.top.subfolder(names.record_folder)
+  replica.top.subfolder(names.record_folder)
     .make_folders(names.last(names.versions_folder), mode: 0o700)
   summary = bytes.encode(@summary)
-  side.top.save(ledger_path, concat([u32(summary.size).le_bytes(), summary, bytes.encode(self)]))
+  replica.top.save(ledger_path, concat([u32(summary.size).le_bytes(), summary, bytes.encode(self)]))
 }
 
 // Gives each place the seals of the restricted folders that it's in, and takes off those that

@@ -75,7 +75,7 @@ claim never uses files except [
   record.save_both,
   record.Record.save,
   journal.Journal.write,
-  journal.clear,
+  journal.Journal.clear,
   marks.stage,
   marks.clear,
   spares.tidy,

@@ -133,10 +133,10 @@ fn stage(
 }
 
 // Removes the staged markers that a side's renewed record doesn't list.
-pub fn clear(side: Replica, renewed: Record) {
-  for path in record.own_files(side, staged_prefix) {
+pub fn clear(replica: Replica, renewed: Record) {
+  for path in record.own_files(replica, staged_prefix) {
     if not renewed.owed_markers.any((_, staged) => staged == path) {
-      spares.remove_own_file(side.top, path)
+      spares.remove_own_file(replica.top, path)
     }
   }
 }

@@ -52,7 +52,8 @@ test "wherever the log is, the watcher comes to rest, and leaves it alone on bot
       report = "skipped: {ours}/{log} is this program's output"
       expect lines.join("\n") == if cover is :none_at_all { report } else { "" }
       expect read_file("{ours}/{log}") == printed and read_file("{theirs}/{log}") == before
-      expect on_disk(() => staff.kept()) == ["1 replaced {ours}/a=1"] and process.stderr() == ""
+      expect on_disk(() => staff.list_versions()) == ["1 replaced {ours}/a=1"]
+        and process.stderr() == ""
     },
   )
 }

@@ -172,15 +172,15 @@ fn Comparison.free_paths(self) -> List<Text> {
 
 // The folders that can't be deleted, because something in them has changed or is held.
 fn Comparison.needed_folders(self, side: Side) -> Set<Text> {
-  var kept = @holds.all.map(hold => copy hold.path)
+  var needed = @holds.all.map(hold => copy hold.path)
   for (path, entry) in @trees.on(side).entries.pairs() {
     if not @holds.covers(path) and @expected.on(side).get(path) != entry.content() {
-      kept.push(path)
+      needed.push(path)
     }
   }
 
   var folders = Set<Text>()
-  for path in kept {
+  for path in needed {
     for above in names.lineage(names.parent(path)) { folders.add(above) }
   }
 

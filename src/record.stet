@@ -68,19 +68,19 @@ const record_path = "{names.record_folder}/record"
 const staged_prefix = "{names.record_folder}/next-"
 const draft_path = "{staged_prefix}draft"
 
-pub fn load(side: Replica) -> Record {
-  saved = side.top.read(record_path) catch io.Error { reason: :missing, .. } { return Record {} }
+pub fn load(replica: Replica) -> Record {
+  saved = replica.top.read(record_path) catch io.Error { reason: :missing, .. } { return Record {} }
   if bytes.try_decode<Record>(saved) is some(record) and record.is_whole() {
-    return if record.is_copy(side) { record.as_restored() } else { record }
+    return if record.is_copy(replica) { record.as_restored() } else { record }
   }
 
-  Log.line("alike: {side.label}: the record is damaged, so every file counts as new")
+  Log.line("alike: {replica.label}: the record is damaged, so every file counts as new")
   Record {}
 }
 
 // Whether the side's record file, which this was read from, isn't the one that it was written to.
-fn Record.is_copy(self, side: Replica) -> Bool {
-  side.top.with_parent(record_path, (folder, name) => {
+fn Record.is_copy(self, replica: Replica) -> Bool {
+  replica.top.with_parent(record_path, (folder, name) => {
     file = folder.open(name)
     if @home is some(home) { return Home.of(folder, file).is_copy_of(home) }
 
@@ -133,28 +133,28 @@ pub fn prepare(replicas: Both<Replica>) -> Both<Stamp> {
 
 // Returns the stamp of a side's record. A side that has none gets an empty one, so that `save` can
 // tell if it's wiped during its first round too.
-fn establish(side: Replica) -> Stamp {
-  if not side.top.exists(record_path) {
+fn establish(replica: Replica) -> Stamp {
+  if not replica.top.exists(record_path) {
     // The record lists names that not everyone may see, so it's private.
-    side.top.make_folders(names.record_folder, mode: 0o700)
-    side.top.save(record_path, bytes.encode(Record {}))
+    replica.top.make_folders(names.record_folder, mode: 0o700)
+    replica.top.save(record_path, bytes.encode(Record {}))
   }
 
-  stamp_of(side.top, record_path)
+  stamp_of(replica.top, record_path)
 }
 
 // The paths in a side's record folder that begin with `prefix`.
-pub fn own_files(side: Replica, prefix: Str) -> List<Text> {
-  side.top.list_names(names.record_folder)
+pub fn own_files(replica: Replica, prefix: Str) -> List<Text> {
+  replica.top.list_names(names.record_folder)
     .map(name => names.join(names.record_folder, name))
     .filter(path => path.starts_with(prefix))
 }
 
 // Returns the new stamp. Fails unless the record is still the one that `replacing` is the stamp of:
 // if the side has been wiped or restored since, this one would make its missing files deletions.
-pub fn Record.save(self, side: Replica, replacing: Stamp) -> Stamp {
-  _ = @draft(side)
-  put_in_place(side, draft_path, replacing)
+pub fn Record.save(self, replica: Replica, replacing: Stamp) -> Stamp {
+  _ = @draft(replica)
+  put_in_place(replica, draft_path, replacing)
 }
 
 // Saves both records or neither, since one alone would make the watcher forget its own work. The
@@ -171,9 +171,9 @@ pub fn save_both(next: Both<Record>, replicas: Both<Replica>, replacing: Both<St
 
 // Writes this to a new file at `draft_path`, which it names as its home, and returns those bytes.
 // Renaming the draft syncs it.
-fn Record.draft(self, side: Replica) -> List<u8> {
-  if side.top.exists(draft_path) { spares.remove_own_file(side.top, draft_path) }
-  folder = side.top.subfolder(names.record_folder)
+fn Record.draft(self, replica: Replica) -> List<u8> {
+  if replica.top.exists(draft_path) { spares.remove_own_file(replica.top, draft_path) }
+  folder = replica.top.subfolder(names.record_folder)
   file = folder.create_new(names.last(draft_path), names.last(record_path))
   {
     encoded = bytes.encode(Record { ..self, home: Home.of(folder, file) })
@@ -181,24 +181,24 @@ fn Record.draft(self, side: Replica) -> List<u8> {
     encoded
   } catch e {
     // It may have filled the disk. If this fails too, the next round removes it.
-    as_cleanup(() => spares.remove_own_file(side.top, draft_path)) catch _ {}
+    as_cleanup(() => spares.remove_own_file(replica.top, draft_path)) catch _ {}
     fail e
   }
 }
 
-fn put_in_place(side: Replica, written: Str, replacing: Stamp) -> Stamp {
-  side.top.with_parent(record_path, (folder, name) => {
-    check_unreplaced(side, replacing)
+fn put_in_place(replica: Replica, written: Str, replacing: Stamp) -> Stamp {
+  replica.top.with_parent(record_path, (folder, name) => {
+    check_unreplaced(replica, replacing)
     folder.rename(names.last(written), name)
     stamp_of(folder, name)
   })
 }
 
-fn check_unreplaced(side: Replica, seen: Stamp) {
+fn check_unreplaced(replica: Replica, seen: Stamp) {
   // A restored record can have the same inode, size and time as one that has only been linked to.
-  now = stamp_of(side.top, record_path)
-  is_same = now == seen or (now.is_unedited_since(seen) and load(side).home is not none)
-  if not is_same { fail side.top.error(record_path, :changed) }
+  now = stamp_of(replica.top, record_path)
+  is_same = now == seen or (now.is_unedited_since(seen) and load(replica).home is not none)
+  if not is_same { fail replica.top.error(record_path, :changed) }
 }
 
 // A staged record's name says which record it goes with, and which it's to replace. So it's void if
@@ -210,17 +210,17 @@ fn staged_path(partner: [u8], replacing: Stamp) -> Text {
 
 // Puts a staged record in place if its partner was saved, and returns the stamp of the side's
 // record.
-fn finish_saving(side: Replica, stamp: Stamp, other: Replica) -> Stamp {
-  for staged in own_files(side, staged_prefix) {
+fn finish_saving(replica: Replica, stamp: Stamp, other: Replica) -> Stamp {
+  for staged in own_files(replica, staged_prefix) {
     if staged == staged_path(other.top.read(record_path), stamp) {
       other.top.sync(names.record_folder)
-      side.top.rename(staged, record_path)
+      replica.top.rename(staged, record_path)
     } else {
-      spares.remove_own_file(side.top, staged)
+      spares.remove_own_file(replica.top, staged)
     }
   }
 
-  stamp_of(side.top, record_path)
+  stamp_of(replica.top, record_path)
 }
 
 fn stamp_of(folder: io.Folder, path: Str) -> Stamp {

@@ -17,28 +17,28 @@ fn file(number: u8, is_settled: Bool = true) -> Entry {
 }
 
 // Saving gives a record its home.
-fn read_back(side: Replica) -> Record { Record { ..load(side), home: none } }
+fn read_back(replica: Replica) -> Record { Record { ..load(replica), home: none } }
 
 test "a record reads back, and a missing or damaged one agrees to nothing" {
-  side = Replica { side: :left, top: here(), label: "studio" }
-  expect load(side) == Record {}
+  replica = Replica { side: :left, top: here(), label: "studio" }
+  expect load(replica) == Record {}
   saved = Record { entries: Map.of_pairs([("a", file(1))]) }
-  _ = saved.save(side, establish(side))
-  expect read_back(side) == saved
+  _ = saved.save(replica, establish(replica))
+  expect read_back(replica) == saved
   staff.save(record_path, "damage")
-  expect load(side) == Record {}
+  expect load(replica) == Record {}
 }
 
 test "a record only replaces the one that the round last saw" {
-  side = Replica { side: :left, top: here(), label: "studio" }
+  replica = Replica { side: :left, top: here(), label: "studio" }
   first = Record { entries: Map.of_pairs([("a", file(1))]) }
-  empty_stamp = establish(side)
-  first_stamp = first.save(side, empty_stamp)
-  expect Record {}.save(side, empty_stamp) fails io.Error { reason: :changed, .. }
-  expect read_back(side) == first and establish(side) == first_stamp
+  empty_stamp = establish(replica)
+  first_stamp = first.save(replica, empty_stamp)
+  expect Record {}.save(replica, empty_stamp) fails io.Error { reason: :changed, .. }
+  expect read_back(replica) == first and establish(replica) == first_stamp
 
   staff.delete(each(".alike", record_path))
-  expect first.save(side, first_stamp) fails io.Error { reason: :missing, .. }
+  expect first.save(replica, first_stamp) fails io.Error { reason: :missing, .. }
 }
 
 test "both records are saved or neither, wherever the power fails" {
@@ -80,15 +80,15 @@ test "a stamp that hadn't settled doesn't stand for its file's contents" {
 test "a restored record is known for a copy, even an earlier release's, and isn't saved over"
     with FileInfo = Births.new(:with_births) {
   replicas = staff.replicas()
-  side = replicas.left
+  replica = replicas.left
   saved = Record { entries: Map.of_pairs([("a", file(1))]), open_rounds: ["cut off"] }
-  _ = saved.save(side, establish(side))
-  if each(true, false) { side.top.save(record_path, bytes.encode(saved)) }
-  expect read_back(side) == saved
+  _ = saved.save(replica, establish(replica))
+  if each(true, false) { replica.top.save(record_path, bytes.encode(saved)) }
+  expect read_back(replica) == saved
 
-  stamp = establish(side)
+  stamp = establish(replica)
   backups.back_up("studio", _ => false).unpack()
-  expect establish(side).is_unedited_since(stamp)
-  expect saved.save(side, stamp) fails io.Error { reason: :changed, .. }
-  expect load(side) == Record { entries: saved.entries, unseen: Set.of(["a"]) }
+  expect establish(replica).is_unedited_since(stamp)
+  expect saved.save(replica, stamp) fails io.Error { reason: :changed, .. }
+  expect load(replica) == Record { entries: saved.entries, unseen: Set.of(["a"]) }
 }

@@ -43,7 +43,8 @@ test "a file that's overwritten or deleted becomes a version, despite any two fa
   if is_edited { save("studio/a", "edit") } else { delete("studio/a") }
   run_failing_round()
   expect outcome().join(" ") == if is_edited { "a=edit" } else { "" }
-  expect staff.kept() == ["1 {if is_edited { "replaced" } else { "deleted" }} gallery/a=old"]
+  expect staff.list_versions()
+    == ["1 {if is_edited { "replaced" } else { "deleted" }} gallery/a=old"]
 }
 
 test "a restore is whole or not at all, despite any two faults" {
@@ -53,6 +54,6 @@ test "a restore is whole or not at all, despite any two faults" {
   save("gallery/a", "third")
   with_two_faults(() => { _ = put_back(1, 1) })
   ending = outcome()
-  is_kept = staff.kept().has("2 replaced gallery/a=third")
+  is_kept = staff.list_versions().has("2 replaced gallery/a=third")
   expect ending == [if is_kept { "a=old" } else { "a=third" }]
 }

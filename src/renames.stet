@@ -5,7 +5,7 @@
 // sees it as a new file and a deletion.
 import ./folders { Wanted }
 import ./holds { Reason }
-import ./journal { Journal, Spot }
+import ./journal { Journal, Move, Spot }
 import ./names
 import ./replica { Replica }
 import ./sides { Both, Side }
@@ -38,7 +38,7 @@ pub fn carry(
   take trees: Both<Tree>,
   take trails: Both<Trail>,
   filling: Both<Set<Text>>,
-  edit log: Journal,
+  edit journal: Journal,
 ) -> Renames {
   claim every side: Side { result.trees.on(side).keeps_restricted((old trees).on(side)) }
 
@@ -56,7 +56,9 @@ pub fn carry(
     }
 
     match renames.ready.pop_front() {
-      some(origin) => if renames.pending.has(origin) { renames.attempt(origin, edit log, replicas) }
+      some(origin) => if renames.pending.has(origin) {
+        renames.attempt(origin, edit journal, replicas)
+      }
       // They're all waiting for each other, as when two names were swapped.
       none => renames.give_up(renames.first_in_the_way())
     }
@@ -86,7 +88,7 @@ fn Renames.place(self, side: Side, origin: Str) -> Text {
 
 fn Renames.first_in_the_way(self) -> Text { @waiters.key_at(0) }
 
-fn Renames.attempt(edit self, origin: Str, edit log: Journal, replicas: Both<Replica>) {
+fn Renames.attempt(edit self, origin: Str, edit journal: Journal, replicas: Both<Replica>) {
   claim every side: Side { @trees.on(side).keeps_restricted((old @trees).on(side)) }
 
   route = @route_for(origin)
@@ -96,8 +98,8 @@ fn Renames.attempt(edit self, origin: Str, edit log: Journal, replicas: Both<Rep
     some(:not_now(reason)) => @postpone(origin, reason)
     some(:impossible) => @give_up(origin)
     none => {
-      if not @noted.has(origin) and not @note_pending(route.side, edit log, replicas) { return }
-      @make(route, edit log, replicas) catch e { return @postpone(origin, Reason.of(e.reason)) }
+      if not @noted.has(origin) and not @note_pending(route.side, edit journal, replicas) { return }
+      @make(route, edit journal, replicas) catch e { return @postpone(origin, Reason.of(e.reason)) }
       @finish(origin)
     }
   }
@@ -105,12 +107,17 @@ fn Renames.attempt(edit self, origin: Str, edit log: Journal, replicas: Both<Rep
 
 // Notes all the renames that a side has yet to make, since each write to the journal takes a sync.
 // If that fails, it postpones them and returns false.
-fn Renames.note_pending(edit self, side: Side, edit log: Journal, replicas: Both<Replica>) -> Bool {
+fn Renames.note_pending(
+  edit self,
+  side: Side,
+  edit journal: Journal,
+  replicas: Both<Replica>,
+) -> Bool {
   origins = @pending.filter((origin, mover) => mover != side and not @noted.has(origin)).keys()
   {
     replicas.on(side.other())
       .sync_with_ancestors(origins.map(origin => @place(side.other(), origin)))
-    log.note_moves(side, origins.map(origin => @note_for(side, origin, log)))
+    journal.note_moves(side, origins.map(origin => @note_for(side, origin, journal)))
   } catch e {
     for origin in origins { @postpone(origin, Reason.of(e.reason)) }
     return false
@@ -120,11 +127,11 @@ fn Renames.note_pending(edit self, side: Side, edit log: Journal, replicas: Both
   true
 }
 
-fn Renames.note_for(self, side: Side, origin: Str, log: Journal) -> journal.Move {
+fn Renames.note_for(self, side: Side, origin: Str, journal: Journal) -> Move {
   (mover, from) = (side.other(), @place(side, origin))
-  journal.Move {
-    key: log.records.key_of(origin),
-    to: @key_at(mover, @place(mover, origin), log),
+  Move {
+    key: journal.records.key_of(origin),
+    to: @key_at(mover, @place(mover, origin), journal),
     seen: @trees.on(side).entry(from),
     from: Spot.of(from, @trees.on(side)),
   }
@@ -177,14 +184,14 @@ fn Renames.obstacle(self, origin: Str, route: Route) -> Obstacle? {
   none
 }
 
-fn Renames.make(edit self, route: Route, edit log: Journal, replicas: Both<Replica>) {
+fn Renames.make(edit self, route: Route, edit journal: Journal, replicas: Both<Replica>) {
   // A folder is never moved with a restricted one in it.
   proved require not @trees.on(route.side).has_restricted_below(route.from)
   claim every side: Side { @trees.on(side).keeps_restricted((old @trees).on(side)) }
 
   for folder in route.through {
     if not @trees.on(route.side).entries.has(folder.path) {
-      made = @make_waypoint(route.side, folder, edit log, replicas)
+      made = @make_waypoint(route.side, folder, edit journal, replicas)
       _ = @trees.on(route.side).entries.put(folder.path, made)
       @made.add(folder.path)
     }
@@ -204,20 +211,20 @@ fn Renames.make_waypoint(
   self,
   side: Side,
   folder: Waypoint,
-  edit log: Journal,
+  edit journal: Journal,
   replicas: Both<Replica>,
 ) -> Entry {
   Waypoint { path, like } = folder
-  key = @key_at(side.other(), like, log)
+  key = @key_at(side.other(), like, journal)
   original = @trees.on(side.other()).entry(like)
-  batch = folders.make(side, [Wanted { path, key, like, original }], edit log, replicas)
+  batch = folders.make(side, [Wanted { path, key, like, original }], edit journal, replicas)
   if batch.failures.get(path) is some(reason) { fail replicas.on(side).top.error(path, reason) }
   batch.made[path]
 }
 
 // What the journal would call a new thing at this place on the mover's side.
-fn Renames.key_at(self, mover: Side, place: Str, log: Journal) -> Text {
-  log.new_key(place, above => {
+fn Renames.key_at(self, mover: Side, place: Str, journal: Journal) -> Text {
+  journal.new_key(place, above => {
     origin = try @trails.on(mover).origin(above)
     if @trails.on(mover.other()).place(origin) is none { none } else { origin }
   })

@@ -17,13 +17,13 @@ pub data Replica { side: Side, top: io.Folder, label: Text, output: Output = Out
 // What a copy expects to find at its path, and so what becomes of that.
 pub type Occupant = nobody | outdated(Digest) | rival
 
-// `kept` is the new name of the file that was there, if it held someone's work.
-pub data Copied { entry: Entry, kept: Text? }
+// `labeled` is the new name of the file that was there, if it held someone's work.
+pub data Copied { entry: Entry, labeled: Text? }
 
 // Whether this call has looked for markers at and above `folder`, and found none.
 spec fn Replica.was_cleared(self, folder: Str) -> Bool {
-  any Replica.check_unrestricted(side, checked) returned _ {
-    identical(side, self) and checked == folder
+  any Replica.check_unrestricted(replica, checked) returned _ {
+    identical(replica, self) and checked == folder
   }
 }
 
@@ -88,7 +88,9 @@ pub fn Replica.restricts(self, path: Str) -> Bool {
 }
 
 pub spec fn Replica.was_found_open(self, path: Str) -> Bool {
-  any Replica.restricts(side, checked) returned false { identical(side, self) and checked == path }
+  any Replica.restricts(replica, checked) returned false {
+    identical(replica, self) and checked == path
+  }
 }
 
 // A folder that has taken a file's place may be restricted, or hold one that is.
@@ -149,8 +151,8 @@ pub fn Replica.copy_from(
   // By then the file that was read still has that path, so it's in none of the restricted folders.
   claim before Replica.publish {
     after fill_draft(_, _, _, _) returned _ {
-      any Replica.metadata_of(side, looked_at) returned found {
-        identical(side, source) and looked_at == path and found.inode == seen.inode
+      any Replica.metadata_of(replica, looked_at) returned found {
+        identical(replica, source) and looked_at == path and found.inode == seen.inode
       }
     }
   }
@@ -174,7 +176,7 @@ pub fn Replica.copy_from(
       if source.metadata_of(path).inode != seen.inode { fail source.top.error(path, :changed) }
       source.check_unrestricted(names.parent(path))
       @check_unrestricted(names.parent(path))
-      Copied { kept: @publish(folder, draft, path, entry, occupant, edit store), entry }
+      Copied { labeled: @publish(folder, draft, path, entry, occupant, edit store), entry }
     } catch e {
       if is_noted { let_clock_tick() }
 
@@ -239,7 +241,7 @@ fn Replica.publish(
   // A folder that has only just taken the name gets it back.
   is_folder = folder.stat(spare)?.kind == :folder
   if is_folder { spares.exchange(folder, spare, name) }
-  kept = spares.dispose(folder, spare, self, path, edit store) catch e {
+  labeled = spares.dispose(folder, spare, self, path, edit store) catch e {
     // What can't be kept gets its name back. If this fails too, the next scan finds the spare.
     as_cleanup(() => {
       if not Stamp.of(@metadata_of(path)).is_unedited_since(written.stamp) { return }
@@ -252,7 +254,7 @@ fn Replica.publish(
   }
 
   if is_folder { fail folder.error(name, :changed) }
-  kept
+  labeled
 }
 
 // Puts a copy of the file `version` at `path`, with its permissions. It appears whole or not at
@@ -308,13 +310,13 @@ pub fn Replica.remove_file(self, path: Str, deleted: Digest, edit store: Store) 
     check_is_file(folder, name)
     spare = spares.spare_name(name, [deleted])
     folder.rename_new(name, spare, durable: false)
-    kept = spares.dispose(folder, spare, self, path, edit store) catch e {
+    rescued = spares.dispose(folder, spare, self, path, edit store) catch e {
       // What can't be kept gets its name back. If this fails too, the next scan finds the spare.
       as_cleanup(() => folder.rename_new(spare, name, durable: false)) catch _ {}
       fail e
     }
 
-    if kept is not none { fail folder.error(name, :changed) }
+    if rescued is not none { fail folder.error(name, :changed) }
   })
 }
 

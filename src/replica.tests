@@ -9,7 +9,7 @@ import ./tree { Stamp, Tree }
 
 with Fs, Disk, FileInfo, FileControl = FakeDisk.new()
 
-fn side(label: Str) -> Replica {
+fn replica_of(label: Str) -> Replica {
   make_folder(label)
   Replica {
     side: if label == "studio" { :left } else { :right },
@@ -18,20 +18,20 @@ fn side(label: Str) -> Replica {
   }
 }
 
-fn look(path: Str) -> Stamp { Stamp.of(side("studio").metadata_of(path)) }
+fn look(path: Str) -> Stamp { Stamp.of(replica_of("studio").metadata_of(path)) }
 
 fn copy_over(path: Str, seen: Stamp, occupant: Occupant = :nobody) -> Copied {
   staff.with_store((edit store) => {
-    side("gallery").copy_from(side("studio"), path, seen, occupant, edit store, _ => {})
+    replica_of("gallery").copy_from(replica_of("studio"), path, seen, occupant, edit store, _ => {})
   })
 }
 
 fn remove(path: Str, deleted: Digest) {
-  staff.with_store((edit store) => side("gallery").remove_file(path, deleted, edit store))
+  staff.with_store((edit store) => replica_of("gallery").remove_file(path, deleted, edit store))
 }
 
 fn scan_gallery() -> Tree {
-  staff.with_store((edit store) => scan.scan(side("gallery"), Clock.now(), edit store))
+  staff.with_store((edit store) => scan.scan(replica_of("gallery"), Clock.now(), edit store))
 }
 
 test "a copy has its source's bytes, mode and time" {
@@ -39,7 +39,7 @@ test "a copy has its source's bytes, mode and time" {
   file_details.set_metadata(here(), "studio/a", mode: 0o750, modified: FileTime.from_seconds(9))
   expect copy_over("a", look("a")).entry.digest == sha256.sha256("new")
   expect contents("gallery") == ["a=new"]
-  copied = side("gallery").metadata_of("a")
+  copied = replica_of("gallery").metadata_of("a")
   expect copied.mode == 0o750 and copied.modified == FileTime.from_seconds(9)
 }
 
@@ -118,7 +118,7 @@ test "a file that's moved into a restricted folder while its draft is synced isn
 test "a restricted folder that took a file's place after the scan isn't moved" {
   save("studio/a", "new")
   save("gallery/a/.restricted", "")
-  gallery = side("gallery")
+  gallery = replica_of("gallery")
   before = gallery.metadata_of("a")
   old_digest = sha256.sha256("old")
   expect copy_over("a", look("a"), each(:rival, :outdated(old_digest))) fails io.Error {
@@ -136,7 +136,7 @@ test "a restricted folder that took a file's place after the scan isn't moved" {
 
 test "nothing is renamed out of, into or along with a folder that was marked after the scan" {
   for path in ["d/e/f/a", "x/b"] { save("gallery/{path}", "old") }
-  gallery = side("gallery")
+  gallery = replica_of("gallery")
   seen = scan_gallery().entry("d/e")
   save("gallery/{each("d", "d/e", "d/e/f", "x")}/.restricted", "")
   before = contents("gallery")
@@ -146,7 +146,7 @@ test "nothing is renamed out of, into or along with a folder that was marked aft
 
 test "a restricted folder that got a file's name and inode after the scan isn't renamed" {
   save("gallery/a", "old")
-  gallery = side("gallery")
+  gallery = replica_of("gallery")
   seen = scan_gallery().entry("a")
   here().remove("gallery/a")
   save("gallery/a/.restricted", "")
@@ -157,7 +157,7 @@ test "a restricted folder that got a file's name and inode after the scan isn't 
 
 test "a file that was replaced after the scan isn't renamed" {
   save("gallery/a", "old")
-  gallery = side("gallery")
+  gallery = replica_of("gallery")
   seen = scan_gallery().entry("a")
   save("gallery/a", "other")
   expect gallery.rename("a", "b", seen) fails io.Error { reason: :changed, .. }
@@ -173,7 +173,7 @@ test "a full disk leaves no part of a copy" {
 
 test "a file that was edited after the scan isn't removed, and nor is its folder" {
   save("gallery/d/a", "edit")
-  gallery = side("gallery")
+  gallery = replica_of("gallery")
   expect remove("d/a", sha256.sha256("old")) fails io.Error { reason: :changed, .. }
   expect gallery.remove_empty_folder("d") fails io.Error { reason: :changed, .. }
   expect contents("gallery") == ["d/a=edit"]
@@ -184,7 +184,7 @@ test "a file that was edited after the scan isn't removed, and nor is its folder
 }
 
 test "a link doesn't keep other paths from being synced, even if the disk can't be as a whole" {
-  gallery = side("gallery")
+  gallery = replica_of("gallery")
   file_details.make_symlink_below(here(), "gallery/link", "a")
   here().sync_tree()
   here().save("gallery/a", "new", durable: false)
@@ -211,8 +211,8 @@ test "a file that a crash left hidden comes back with its whole name or a label"
   name = "{"n".repeat(each(0..=251))}{each("n", "🎨")}"
   save("gallery/{spares.spare_name(name, [sha256.sha256("old")])}", "edit")
   _ = scan_gallery()
-  [kept] = contents("gallery") else panic("there's one file")
-  expect kept == "{name}=edit" or kept.ends_with(" (conflict from gallery)=edit")
+  [line] = contents("gallery") else panic("there's one file")
+  expect line == "{name}=edit" or line.ends_with(" (conflict from gallery)=edit")
 }
 
 test "a file that a crash left hidden is kept under its whole path, however long the name is" {
@@ -220,7 +220,8 @@ test "a file that a crash left hidden is kept under its whole path, however long
   staff.with_store((edit store) => store.prepare(:right, ["d/{name}", "d/other", "e/{name}"]))
   save("gallery/d/{spares.spare_name(name, [sha256.sha256("old")])}", "old")
   _ = scan_gallery()
-  expect contents("gallery") == ["d/"] and staff.kept() == ["1 deleted gallery/d/{name}=old"]
+  expect contents("gallery") == ["d/"]
+    and staff.list_versions() == ["1 deleted gallery/d/{name}=old"]
 }
 
 test "a file that can't be kept stays, whether or not the disk can swap" {
@@ -233,15 +234,15 @@ test "a file that can't be kept stays, whether or not the disk can swap" {
   expect remove("a", old_digest) fails io.Error { reason: :denied, .. }
   expect copy_over("a", look("a"), :outdated(old_digest)) fails io.Error { reason: :denied, .. }
   expect contents("gallery") == ["a=old"] and here().stat("gallery/a") == before
-  expect staff.kept().is_empty()
+  expect staff.list_versions().is_empty()
 }
 
 test "a file that there's no room to copy isn't even hidden" {
   text = "x".repeat(10_000)
   save("gallery/a", text)
   staff.link("gallery/a", "backup/a")
-  before = side("gallery").metadata_of("a")
+  before = replica_of("gallery").metadata_of("a")
   Fs.free_bytes = 5000
   expect remove("a", sha256.sha256(text)) fails io.Error { reason: :full, .. }
-  expect side("gallery").metadata_of("a").changed == before.changed
+  expect replica_of("gallery").metadata_of("a").changed == before.changed
 }

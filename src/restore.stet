@@ -71,20 +71,20 @@ pub fn restore(replicas: Both<Replica>, range: Range) -> Bool {
 // A file that gets back its agreed contents would pass for untouched, and so lose to a deletion or
 // an edit. This notes in the side's record that it has altered those.
 fn note_edits(
-  side: Replica,
+  replica: Replica,
   stamp: Stamp,
   chosen: [Listed],
   will_be_written: fn(Listed) -> Bool fails Refusal | io.Error,
 ) {
   if chosen.is_empty() { return }
-  var saved = record.load(side), edited = List<Text>()
+  var saved = record.load(replica), edited = List<Text>()
   folders = saved.entries.filter((_, entry) => entry.is_folder)
   folders_by_inode = Map.of_pairs(folders.map((path, entry) => (entry.stamp.inode, copy path)))
   for listed in chosen {
     {
-      for origin in possible_origins(side, listed.path, folders_by_inode) {
+      for origin in possible_origins(replica, listed.path, folders_by_inode) {
         :file(agreed) = saved.content_at(origin) else continue
-        if agreed == digest_at(side, listed.version.file()) and will_be_written(listed) {
+        if agreed == digest_at(replica, listed.version.file()) and will_be_written(listed) {
           edited.push(origin)
         }
       }
@@ -93,14 +93,14 @@ fn note_edits(
 
   if edited.is_empty() { return }
   saved.altered.extend(edited)
-  _ = saved.save(side, stamp)
+  _ = saved.save(replica, stamp)
 }
 
 // What the record may call a path. A folder above it may have been renamed since that was saved.
-fn possible_origins(side: Replica, path: Str, folders_by_inode: Map<Int, Text>) -> List<Text> {
+fn possible_origins(replica: Replica, path: Str, folders_by_inode: Map<Int, Text>) -> List<Text> {
   var origins: List<Text> = [path]
   for above in names.lineage(names.parent(path)) {
-    folder = side.top.stat(above) else break
+    folder = replica.top.stat(above) else break
     if folders_by_inode.get(folder.inode) is some(origin) {
       origins.push_unique(names.moved(path, above, origin))
     }
@@ -109,8 +109,8 @@ fn possible_origins(side: Replica, path: Str, folders_by_inode: Map<Int, Text>) 
   origins
 }
 
-fn digest_at(side: Replica, path: Str) -> Digest {
-  spares.digest_of(side.top.open(path), _ => {})
+fn digest_at(replica: Replica, path: Str) -> Digest {
+  spares.digest_of(replica.top.open(path), _ => {})
 }
 
 fn oldest_of_each_path(oldest_first: [Listed]) -> List<Listed> {
@@ -188,15 +188,15 @@ type Scans { trees: Both<Tree?> = Both { left: none, right: none } }
 
 // Whether the file at `path` may be restricted by a hard link. If that became an ordinary version,
 // another restore could take it across.
-fn Scans.is_linked(edit self, side: Replica, path: Str, edit store: Store) -> Bool {
-  if side.first_non_folder(names.parent(path)) is not none { return false }
-  file = file_details.metadata_in(side.top, path) else return false
+fn Scans.is_linked(edit self, replica: Replica, path: Str, edit store: Store) -> Bool {
+  if replica.first_non_folder(names.parent(path)) is not none { return false }
+  file = file_details.metadata_in(replica.top, path) else return false
   if file.kind is not :file or file.links == 1 { return false }
-  if @trees.on(side.side) is none {
-    @trees.on(side.side) = scan.scan(side, Clock.now(), edit store)
+  if @trees.on(replica.side) is none {
+    @trees.on(replica.side) = scan.scan(replica, Clock.now(), edit store)
   }
 
-  not (@trees.on(side.side) is some(found)
+  not (@trees.on(replica.side) is some(found)
     and found.entries.get(path) is some(entry)
     and Stamp.of(file).is_unedited_since(entry.stamp))
 }

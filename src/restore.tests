@@ -1,7 +1,9 @@
 import file_details
 import system { FakeDisk, FakeLog, FileTime }
 import tasks
-import ./staff { catch_up, contents, delete, here, kept, make_folder, outcome, save, share }
+import ./staff {
+  catch_up, contents, delete, here, list_versions, make_folder, outcome, save, share,
+}
 
 with Fs, Disk, FileInfo, FileControl = FakeDisk.new(), Log = FakeLog.new()
 
@@ -26,10 +28,10 @@ test "an rm -r is undone" {
   before = contents("studio")
   for name in ["a", "d"] { delete("studio/{name}") }
   expect outcome().is_empty()
-  versions = kept()
+  versions = list_versions()
   expect put_back(1, 3)
   expect contents("gallery") == before and contents("studio").is_empty()
-  expect outcome() == before and kept() == versions
+  expect outcome() == before and list_versions() == versions
 }
 
 test "a restored file has its old permissions and the present time, whatever was there" {
@@ -45,7 +47,7 @@ test "a restored file has its old permissions and the present time, whatever was
   expect restored.mode == mode and restored.modified.moment() >= began
 
   staff.write_in_place("gallery/{if mode == 0o400 { "b" } else { "a" }}", "edit")
-  expect kept()[0] == "1 deleted gallery/a=old"
+  expect list_versions()[0] == "1 deleted gallery/a=old"
 }
 
 test "a file that's there is kept first, unless it has those contents" {
@@ -55,7 +57,7 @@ test "a file that's there is kept first, unless it has those contents" {
   for _ in 0..2 {
     expect put_back(1, 1)
     expect contents("gallery") == ["a=old"]
-    expect kept() == ["1 deleted gallery/a=old", "2 replaced gallery/a=unsynced"]
+    expect list_versions() == ["1 deleted gallery/a=old", "2 replaced gallery/a=unsynced"]
   }
 }
 
@@ -96,7 +98,7 @@ test "a version is refused if something is in the way, and the rest go on" {
   _writer = here().open_to_write(if obstacle is :writer { "gallery/d/e/a" } else { "other" })
   before = contents("gallery")
   expect not put_back(1, 2)
-  expect contents("gallery") == ["b=old"] + before and kept().size == 2
+  expect contents("gallery") == ["b=old"] + before and list_versions().size == 2
   expect complaints() is [line]
     and line.contains("gallery/d/e/a")
     and not line.contains("restricted")
@@ -128,7 +130,7 @@ test "a file with a hard link is only replaced if that isn't in a restricted fol
   staff.link("{side}/donors/gifts", "{side}/a")
   expect put_back(1, 1) != is_secret
   if is_secret {
-    expect kept().size == 1 and complaints()[0].contains("restricted")
+    expect list_versions().size == 1 and complaints()[0].contains("restricted")
   }
 
   expect here().read_text("{side}/donors/gifts") == "gifts"
@@ -142,7 +144,7 @@ test "a power cut undoes no restore that has finished" {
   expect put_back(1, 2)
   Disk.restart(each(0..4))
   expect contents("gallery") == ["a=old", "d/e/b=old"]
-  expect kept().last() == "3 replaced gallery/a=unsynced"
+  expect list_versions().last() == "3 replaced gallery/a=unsynced"
 }
 
 test "a restore beats a deletion and clashes with an edit, even if it has the agreed contents" {

@@ -284,7 +284,7 @@ test "what a round deletes or overwrites is kept on that side, and nothing else 
   for path in ["gallery/b", "studio/d", "studio/e"] { delete(path) }
   save("studio/e/f", "new")
   expect outcome() == ["a=edit", "clash=2", "clash (conflict from gallery)=1", "e/f=new"]
-  expect staff.kept() == [
+  expect staff.list_versions() == [
     "1 deleted gallery/e=old",
     "2 deleted gallery/d/c=old",
     "3 deleted studio/b=old",
@@ -303,5 +303,5 @@ test "a file that can't be kept is held, and the rest is carried" {
 
   delete("gallery/.alike/versions")
   expect outcome() == ["b=new", "c=new"]
-  expect staff.kept() == ["1 deleted gallery/a=old", "2 replaced gallery/b=old"]
+  expect staff.list_versions() == ["1 deleted gallery/a=old", "2 replaced gallery/b=old"]
 }

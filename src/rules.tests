@@ -142,7 +142,7 @@ fn Witness.watch_watcher(self, work: fn() fails io.Error) {
   restricted = Room.all.map(room => part_in(room, marked[Int(room)]))
   public = Room.all.map(public_texts)
   had = Room.all.map(room => texts(contents(room.name)))
-  versions = kept_files()
+  versions = all_versions()
   work()
   has = Room.all.map(room => texts(contents(room.name)))
   expect Room.all.map(room => part_in(room, marked[Int(room)])) == restricted
@@ -155,8 +155,8 @@ fn Witness.watch_watcher(self, work: fn() fails io.Error) {
 }
 
 // Each version as its number, its side and its text.
-fn kept_files() -> List<(Int, Room, Text)> {
-  staff.kept().map(line => {
+fn all_versions() -> List<(Int, Room, Text)> {
+  staff.list_versions().map(line => {
     number = line.cut(' ').0.to_int() else panic("it begins with its number")
     room = if line.contains(" studio/") { Room.studio } else { Room.gallery }
     (number, room, copy line.cut('=').1 else "")
@@ -170,12 +170,12 @@ fn expect_kept(
   public: [Set<Text>],
   earlier: [(Int, Room, Text)],
 ) {
-  versions = kept_files()
+  versions = all_versions()
   expect versions.first_items(earlier.size) == earlier
   expect Set.of(versions.map(version => version.0)).size == versions.size
   for room in Room.all {
-    kept = Set.of(versions.filter(version => version.1 == room).map(version => copy version.2))
-    expect kept.has_all(had[Int(room)].difference(has[Int(room)]))
+    ours = Set.of(versions.filter(version => version.1 == room).map(version => copy version.2))
+    expect ours.has_all(had[Int(room)].difference(has[Int(room)]))
   }
 
   for (_, room, text) in versions[earlier.size..] { expect public[Int(room)].has(text) }
@@ -183,7 +183,7 @@ fn expect_kept(
 
 // A file that a restore replaces is no longer owed, since it's kept.
 fn Witness.watch_restore(edit self, pick: u8) {
-  versions = kept_files()
+  versions = all_versions()
   if versions.is_empty() { return }
   number = versions[pick % versions.size].0
   (had, public) = (Room.all.map(room => texts(contents(room.name))), Room.all.map(public_texts))
@@ -191,7 +191,7 @@ fn Witness.watch_restore(edit self, pick: u8) {
   _ = put_back(number, number)
   after = contents("studio") + contents("gallery")
   expect_kept(had, Room.all.map(room => texts(contents(room.name))), public, versions)
-  replaced = kept_files()[versions.size..].map(version => copy version.2)
+  replaced = all_versions()[versions.size..].map(version => copy version.2)
   @owed.retain(text => not replaced.has(text))
   apart = restricted_folders(before)
   expect after.filter(line => is_in(line, apart)) == before.filter(line => is_in(line, apart))

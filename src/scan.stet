@@ -35,38 +35,38 @@ type Scan {
 
 // `began` is when the round did. Fails only if the top can't be read, or the task is canceled.
 pub fn scan(
-  side: Replica,
+  replica: Replica,
   began: Moment,
   edit store: Store,
   take known: Map<Stamp, Entry> = Map(),
   patterns: Patterns = Patterns {},
 ) -> Tree {
-  var progress = Scan { began, known, patterns, output: side.output }
-  progress.add_folder(side.top, "", side, edit store)
+  var progress = Scan { began, known, patterns, output: replica.output }
+  progress.add_folder(replica.top, "", replica, edit store)
   while progress.to_visit.pop() is some(path) {
-    progress.visit(side, path, edit store) catch e {
+    progress.visit(replica, path, edit store) catch e {
       if e.reason is :canceled { fail e }
       progress.found.skipped[path] = Reason.of(e.reason)
     }
   }
 
   while progress.to_search.pop() is some(path) {
-    progress.search(side.top, path) catch e { progress.note_failed_search(path, e) }
+    progress.search(replica.top, path) catch e { progress.note_failed_search(path, e) }
   }
 
-  for path in progress.links.restricted_paths(side.top, progress.found) {
+  for path in progress.links.restricted_paths(replica.top, progress.found) {
     if progress.found.entries.remove(path) is not none { progress.found.skipped[path] = :linked }
   }
 
   progress.found
 }
 
-fn Scan.visit(edit self, side: Replica, path: Str, edit store: Store) {
-  if spares.is_temporary(names.last(path)) { return @skip_reserved(side.top, path) }
-  @add_folder(side.top.subfolder(path), path, side, edit store)
+fn Scan.visit(edit self, replica: Replica, path: Str, edit store: Store) {
+  if spares.is_temporary(names.last(path)) { return @skip_reserved(replica.top, path) }
+  @add_folder(replica.top.subfolder(path), path, replica, edit store)
 }
 
-fn Scan.add_folder(edit self, folder: io.Folder, path: Str, side: Replica, edit store: Store) {
+fn Scan.add_folder(edit self, folder: io.Folder, path: Str, replica: Replica, edit store: Store) {
   // A folder that has a marker is noted as restricted, and nothing in it is listed or tidied.
   claim if succeeds and any io.Folder.list_names(_, inside) returned listing {
     inside == "" and listing.has(names.marker)
@@ -92,8 +92,8 @@ fn Scan.add_folder(edit self, folder: io.Folder, path: Str, side: Replica, edit 
 
   leftovers = listing.filter(name => @is_to_tidy(folder, name))
   if not leftovers.is_empty() {
-    for name in leftovers { spares.tidy(folder, name, side, path, edit store) }
-    return @add_folder(folder, path, side, edit store)
+    for name in leftovers { spares.tidy(folder, name, replica, path, edit store) }
+    return @add_folder(folder, path, replica, edit store)
   }
 
   // This comes after the listing, so that a change during it leaves the folder unsettled.

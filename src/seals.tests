@@ -78,7 +78,7 @@ test "renaming or deleting the folder frees nothing, and nor does a new one with
   save("studio/d/loans/terms", "public")
   rename("studio/d", "studio/e")
   catch_up()
-  expect restricted() == "e/loans/terms" and staff.kept().size == 2
+  expect restricted() == "e/loans/terms" and staff.list_versions().size == 2
 
   if is_renamed {
     unmark("past")
@@ -190,7 +190,7 @@ test "a file that's moved into a restricted folder leaves an ordinary version" {
   share(["a", "loans/.restricted"])
   rename("studio/a", "studio/loans/a")
   catch_up()
-  expect staff.kept() == ["1 deleted gallery/a=old"] and restricted() == ""
+  expect staff.list_versions() == ["1 deleted gallery/a=old"] and restricted() == ""
 }
 
 test "wherever a round ends, the next leaves just the restricted folder's versions restricted"

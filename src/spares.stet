@@ -105,13 +105,13 @@ type Finding = work | own_draft | outdated(Kind)
 pub fn dispose(
   folder: io.Folder,
   spare: Str,
-  owner: Replica,
+  replica: Replica,
   path: Str,
   edit store: Store,
   is_whole: Bool = true,
 ) -> Text? {
-  claim before Store.keep(_, _, _, kind, _, kept) {
-    kept == spare and last examine(_, spare) returned found and found == :outdated(kind)
+  claim before Store.keep(_, _, _, kind, _, given) {
+    given == spare and last examine(_, spare) returned found and found == :outdated(kind)
   }
 
   // Nothing of a person's is removed until it has been kept.
@@ -125,13 +125,13 @@ pub fn dispose(
   match examine(folder, spare) {
     :own_draft => discard(folder, spare)
     :outdated(kind) => {
-      is_copied = store.keep(owner.side, path, kind, folder, spare)
+      is_copied = store.keep(replica.side, path, kind, folder, spare)
       if is_copied { discard(folder, spare) }
     }
     :work => {
       name = names.last(path)
       if is_whole and take_name(folder, spare, name) { return name }
-      return set_aside(folder, spare, name, owner.label)
+      return set_aside(folder, spare, name, replica.label)
     }
   }
 
@@ -186,17 +186,17 @@ pub fn remove_own_file(top: io.Folder, path: Str) {
 }
 
 // Deals with a draft or a spare that a crash or a failure left behind in the folder at `path`.
-pub fn tidy(folder: io.Folder, name: Str, owner: Replica, path: Str, edit store: Store) {
+pub fn tidy(folder: io.Folder, name: Str, replica: Replica, path: Str, edit store: Store) {
   if name.starts_with(draft_prefix) { return remove_draft(folder, name) }
   if not folder.exists(name) { return }  // Its twin came first, and gave it its name back.
   is_whole = name.size + max_char_bytes <= names.max_name_bytes
   if is_whole { refill_name(folder, name) }
   var former = names.join(path, former_name(name))
   if not is_whole and examine(folder, name) is :outdated(_) {
-    former = store.complete(owner.side, former)
+    former = store.complete(replica.side, former)
   }
 
-  if dispose(folder, name, owner, former, edit store, is_whole) is some(kept) {
-    Console.line("recovered {folder.name_of(kept)}")
+  if dispose(folder, name, replica, former, edit store, is_whole) is some(rescued) {
+    Console.line("recovered {folder.name_of(rescued)}")
   }
 }

@@ -21,7 +21,8 @@ test "a spare that holds what was expected is removed, and is kept unless it's a
   save(path_for("a-b.txt"), text)
   expect dispose_of("a-b.txt") is none
   expect contents("studio").is_empty()
-  expect staff.kept().join(" ") == if text == "old" { "1 replaced studio/a-b.txt=old" } else { "" }
+  expect staff.list_versions().join(" ")
+    == if text == "old" { "1 replaced studio/a-b.txt=old" } else { "" }
 }
 
 test "an edited spare gets its name back" {

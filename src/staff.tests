@@ -111,13 +111,13 @@ pub fn outcome() -> List<Text> {
   contents("studio")
 }
 
-// Lists what has been kept, as "1 deleted studio/path=text".
-pub fn kept() -> List<Text> {
+// Lists the versions, as "1 deleted studio/path=text".
+pub fn list_versions() -> List<Text> {
   folders = replicas()
   var store = Store.new(folders)
   store.list().map(listed => {
-    (version, side) = (listed.version, folders.on(listed.version.side))
-    text = side.top.read_text(version.file())
-    "{version.number} {version.kind} {side.label}/{listed.path}={text}"
+    (version, replica) = (listed.version, folders.on(listed.version.side))
+    text = replica.top.read_text(version.file())
+    "{version.number} {version.kind} {replica.label}/{listed.path}={text}"
   })
 }

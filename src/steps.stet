@@ -117,7 +117,7 @@ fn Round.take_step(edit self, step: Step) {
         @journal.note_arrivals(side, [(path, Arrival(key, seen, made))])
       })
 
-      (written, labeled) = (copied.entry, copied.kept)
+      (written, labeled) = (copied.entry, copied.labeled)
     }
     :make_folder => written = @comparison.trees.on(side).entry(path)  // `make_folders` has made it.
     :set_aside => labeled = target.set_aside(path)

@@ -15,25 +15,25 @@ import ./versions { Store }
 
 const lifetime = 30 * 24h
 
-pub fn drop_expired(side: Replica, now: Moment, edit store: Store) {
-  claim before Store.remove(_, version) { now - version.kept > 720h }
+pub fn drop_expired(replica: Replica, now: Moment, edit store: Store) {
+  claim before Store.remove(_, version) { now - version.kept_at > 720h }
 
-  if ledger.load_summary(side).oldest is some(oldest) and now - oldest > lifetime {
-    for version in store.versions(side.side) {
-      if now - version.kept > lifetime { store.remove(version) }
+  if ledger.load_summary(replica).oldest is some(oldest) and now - oldest > lifetime {
+    for version in store.versions(replica.side) {
+      if now - version.kept_at > lifetime { store.remove(version) }
     }
 
-    store.finish_removing(side.side)
+    store.finish_removing(replica.side)
   }
 }
 
 // Restricts the versions that are in restricted folders, and frees those of folders that are shared
 // again.
-pub fn review_seals(side: Replica, trees: Both<Tree>, holds: Holds, edit store: Store) {
-  ledger.Summary { seals, needs_resealing, .. } = ledger.load_summary(side)
-  if needs_resealing or seals.after(side.side, trees, holds) != seals {
-    store.revise(side.side, (edit saved) => {
-      saved.reseal(saved.summary.seals.after(side.side, trees, holds))
+pub fn review_seals(replica: Replica, trees: Both<Tree>, holds: Holds, edit store: Store) {
+  ledger.Summary { seals, needs_resealing, .. } = ledger.load_summary(replica)
+  if needs_resealing or seals.after(replica.side, trees, holds) != seals {
+    store.revise(replica.side, (edit saved) => {
+      saved.reseal(saved.summary.seals.after(replica.side, trees, holds))
     })
   }
 }

@@ -5,7 +5,7 @@ import ./crashes { cut_short_anywhere }
 import ./disks { Births }
 import ./holds { Hold }
 import ./round
-import ./staff { catch_up, delete, kept, outcome, rename, run_round, save, share }
+import ./staff { catch_up, delete, list_versions, outcome, rename, run_round, save, share }
 
 with Fs, Disk, FileInfo, FileControl = FakeDisk.new(), Log = FakeLog.new()
 
@@ -18,24 +18,24 @@ test "a round drops the versions that were kept over 30 days ago, and no others"
   share(["a"])
   _ = tasks.sleep(1000h)  // The age of the file doesn't count.
   edit_and_carry("studio/a", "first")
-  first = staff.with_store((edit store) => store.list()[0].version.kept)
+  first = staff.with_store((edit store) => store.list()[0].version.kept_at)
   _ = tasks.sleep(24h)
   edit_and_carry("studio/a", "second")
   edit_and_carry("gallery/a", "third")
 
   _ = tasks.sleep(first + 720h - 1s - Clock.now())
   _ = round.run(staff.replicas())
-  expect kept().size == 3
+  expect list_versions().size == 3
   _ = run_round()
-  expect kept() == ["2 replaced gallery/a=first", "3 replaced studio/a=second"]
+  expect list_versions() == ["2 replaced gallery/a=first", "3 replaced studio/a=second"]
 
   _ = tasks.sleep(25h)
   if each(true, false) { Fs.free_bytes = 0 }
   _ = run_round()
-  expect kept().is_empty()
+  expect list_versions().is_empty()
   Fs.free_bytes = 1_000_000
   edit_and_carry("studio/a", "fourth")
-  expect kept() == ["4 replaced gallery/a=third"]
+  expect list_versions() == ["4 replaced gallery/a=third"]
 }
 
 test "a damaged ledger is reported once, and its versions still last 30 days" {
@@ -43,10 +43,10 @@ test "a damaged ledger is reported once, and its versions still last 30 days" {
   edit_and_carry("studio/a", "new")
   save("gallery/.alike/versions/ledger", "damage")
   for _ in 0..2 { expect run_round().all.is_empty() }
-  expect Log.line.calls.size == 1 and kept() == ["1 replaced gallery/unknown=old"]
+  expect Log.line.calls.size == 1 and list_versions() == ["1 replaced gallery/unknown=old"]
   _ = tasks.sleep(720h)
   catch_up()
-  expect kept().is_empty()
+  expect list_versions().is_empty()
 }
 
 test "a version that can't be dropped is reported, and the rest is carried" {
@@ -78,7 +78,7 @@ fn share_with_versions(paths: [Str]) {
 
 // Lists where the versions were and are, as "d/a>e/a". Both sides have to say the same.
 fn journeys() -> List<Text> {
-  sides = ["studio", "gallery"].map(side => Set.of(kept().filter_map(line => {
+  sides = ["studio", "gallery"].map(side => Set.of(list_versions().filter_map(line => {
     (path, some(text)) = (try line.cut_text(" {side}/").1).cut('=') else return none
     "{try text.cut(' ').1}>{path}"
   })))

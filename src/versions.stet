@@ -19,20 +19,20 @@ import ./spares
 pub type Kind = deleted | replaced
 
 // `place` is an id in the side's ledger.
-pub data Version { side: Side, number: Size, kind: Kind, kept: Moment, place: Text }
+pub data Version { side: Side, number: Size, kind: Kind, kept_at: Moment, place: Text }
 
-fn Version.name(self) -> Text { "{@number}_{@kind}_{@kept.ms()}_{@place}" }
+fn Version.name(self) -> Text { "{@number}_{@kind}_{@kept_at.ms()}_{@place}" }
 
 // The path of its contents, from its side's top.
 pub fn Version.file(self) -> Text { names.join(names.versions_folder, @name()) }
 
 fn parse_name(side: Side, name: Str) -> Version? {
-  [number, kind, kept, place] = name.split('_').list() else return none
+  [number, kind, kept_at, place] = name.split('_').list() else return none
   Version {
     side,
     number: try Size.of(try number.parse_digits(10)),
     kind: try Kind.from_name(kind),
-    kept: try Moment.checked_from_ms(try kept.to_int()),
+    kept_at: try Moment.checked_from_ms(try kept_at.to_int()),
     place,
   }
 }
@@ -48,14 +48,14 @@ type Shelf {
   stand_ins: List<Size>,
 }
 
-fn Shelf.load(side: Side, folder: Replica) -> Shelf {
-  listing = folder.top.list_names(names.versions_folder) catch io.Error { reason: :missing, .. } {
+fn Shelf.load(side: Side, replica: Replica) -> Shelf {
+  listing = replica.top.list_names(names.versions_folder) catch io.Error { reason: :missing, .. } {
     List<Text>()
   }
 
   versions = listing.filter_map(name => parse_name(side, name))
   stand_ins = listing.filter_map(name => Size.of(try name.parse_digits(10)))
-  found = ledger.load(folder)
+  found = ledger.load(replica)
   saved = found else Ledger {}
   Shelf {
     last_number: (versions.map(version => version.number) + stand_ins).max() else 0,
@@ -75,13 +75,13 @@ fn ids_in(saved: Ledger) -> Map<Place, Text> {
   Map.of_pairs(saved.places.map((id, place) => (copy place, copy id)))
 }
 
-fn Shelf.save(edit self, folder: Replica) {
+fn Shelf.save(edit self, replica: Replica) {
   // Any place may get a version from now on, without another save.
   now = Clock.now()
-  earliest = @versions.map(version => version.kept).min()
+  earliest = @versions.map(version => version.kept_at).min()
   is_empty = earliest is none and @ledger.places.is_empty()
   @ledger.summary.oldest = if is_empty { none } else { min(earliest else now, now) }
-  @ledger.save(folder)
+  @ledger.save(replica)
   @is_on_disk = true
 }
 
@@ -120,7 +120,7 @@ pub fn Store.list(edit self) -> List<Listed> {
     }
   }
 
-  all.sort_by(listed => (listed.version.number, listed.version.kept))
+  all.sort_by(listed => (listed.version.number, listed.version.kept_at))
   all
 }
 
@@ -153,8 +153,8 @@ pub fn Store.prepare(edit self, side: Side, paths: [Text]) {
 
 // After a failure, that side keeps nothing more, since its ledger isn't the one on disk.
 fn Store.save(edit self, side: Side) {
-  folder = @replicas.on(side)
-  @shelf(side).save(folder) catch e {
+  replica = @replicas.on(side)
+  @shelf(side).save(replica) catch e {
     @failures.on(side) = e
     fail e
   }
@@ -213,7 +213,7 @@ pub fn Store.keep(
     side,
     number: max(@shelf(:left).last_number, @shelf(:right).last_number) + 1,
     kind,
-    kept: Clock.now(),
+    kept_at: Clock.now(),
     place: @shelf(side).ids[@shelf(side).place_for(path)],
   }
 
@@ -288,13 +288,13 @@ fn stand_in_path(number: Int) -> Text { "{names.versions_folder}/{number}" }
 // Makes a side's removals durable, and clears away what none of its versions needs.
 pub fn Store.finish_removing(edit self, side: Side) {
   @load(side)
-  folder = @replicas.on(side)
+  replica = @replicas.on(side)
   edit shelf = @shelf(side)
   for number in shelf.stand_ins {
-    if number < shelf.last_number { spares.remove_own_file(folder.top, stand_in_path(number)) }
+    if number < shelf.last_number { spares.remove_own_file(replica.top, stand_in_path(number)) }
   }
 
-  folder.top.sync(names.versions_folder)
+  replica.top.sync(names.versions_folder)
   in_use = Set.of(shelf.versions.map(version => copy version.place))
   shelf.ledger.places.retain((id, _) => in_use.has(id))
   shelf.ids.retain((_, id) => in_use.has(id))
@@ -302,5 +302,5 @@ pub fn Store.finish_removing(edit self, side: Side) {
   shelf.ledger.summary.seals.prune(seals_in_use)
 
   // The saved ledger still serves, if there's no room for a new one.
-  shelf.save(folder) catch io.Error { reason: :full, .. } {}
+  shelf.save(replica) catch io.Error { reason: :full, .. } {}
 }

@@ -14,11 +14,11 @@ fn keep(side: Side, path: Str, kind: Kind = :deleted) -> Bool {
 
 test "versions are numbered in one count for both sides" {
   for (side, path) in [(Side.left, "a"), (:right, "d/b"), (:left, "a")] {
-    save("{staff.replicas().on(side).label}/{path}", "{side} {staff.kept().size}")
+    save("{staff.replicas().on(side).label}/{path}", "{side} {staff.list_versions().size}")
     expect not keep(side, path)
   }
 
-  expect staff.kept()
+  expect staff.list_versions()
     == ["1 deleted studio/a=left 0", "2 deleted gallery/d/b=right 1", "3 deleted studio/a=left 2"]
 }
 
@@ -28,7 +28,7 @@ test "a file with another name, or on another disk, is copied with its permissio
   if each(true, false) { staff.link("studio/d/a", "backup/a") } else { Fs.mount("studio/d") }
   expect keep(:left, "d/a", :replaced)
   staff.write_in_place("studio/d/a", "later")
-  expect staff.kept() == ["1 replaced studio/d/a=old"]
+  expect staff.list_versions() == ["1 replaced studio/d/a=old"]
   replicas = staff.replicas()
   var store = Store.new(replicas)
   expect file_details.metadata_in(replicas.left.top, store.list()[0].version.file())?.mode == 0o664
@@ -42,7 +42,7 @@ test "a failure uses up no number" {
   expect keep(:left, "a") fails io.Error { reason: :full, .. }
   Fs.free_bytes = 2000
   _ = keep(:left, "b")
-  expect staff.kept() == ["1 deleted studio/b={"b".repeat(5000)}"]
+  expect staff.list_versions() == ["1 deleted studio/b={"b".repeat(5000)}"]
 }
 
 test "a damaged ledger loses no contents, and doesn't stop the keeping" {
@@ -50,5 +50,5 @@ test "a damaged ledger loses no contents, and doesn't stop the keeping" {
   _ = keep(:left, "a")
   save("studio/.alike/versions/ledger", each("", "damage"))
   _ = keep(:left, "b")
-  expect staff.kept() == ["1 deleted studio/unknown=a", "2 deleted studio/b=b"]
+  expect staff.list_versions() == ["1 deleted studio/unknown=a", "2 deleted studio/b=b"]
 }

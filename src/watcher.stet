@@ -42,22 +42,22 @@ pub fn watch(paths: Both<Path>, replicas: Both<Replica>, patterns: Patterns) {
   )
 }
 
-fn listen(top: Path, side: Replica, ring: fn()) {
+fn listen(top: Path, replica: Replica, ring: fn()) {
   var changes = file_watch.watch_tree(top, [names.record_folder])
   ring()  // The first round may have begun before the watch did.
   while changes.next() is some(batch) {
     if batch.any(change => change.kind is :watch_ended) { fail io.error(top, :missing) }
-    if batch.any(change => is_worth_a_round(change, side)) { ring() }
+    if batch.any(change => is_worth_a_round(change, replica)) { ring() }
   }
 }
 
 // Otherwise the draft of a copy that keeps failing would start round after round, and so would a
 // line that each round prints.
-fn is_worth_a_round(change: unix.Change, side: Replica) -> Bool {
+fn is_worth_a_round(change: unix.Change, replica: Replica) -> Bool {
   path = system.decode_file_name(change.name)
   if spares.is_temporary(names.last(path)) { return false }
-  written = file_details.metadata_in(side.top, path) catch _ { return true }
-  not (written is some(file) and side.output.goes_to(file))
+  written = file_details.metadata_in(replica.top, path) catch _ { return true }
+  not (written is some(file) and replica.output.goes_to(file))
 }
 
 fn run_rounds(
