@@ -4,7 +4,6 @@ import system { FakeDisk, FileTime }
 import tasks
 import ./crashes { Ending, cut_short, cut_short_anywhere }
 import ./disks { Births }
-import ./round
 import ./staff { Room, contents, delete, here, outcome, save, share }
 
 with Fs, Disk, FileInfo, FileControl = FakeDisk.new()
@@ -66,7 +65,7 @@ type Hitch = too_soon | cut_off(changes: u8, Ending) | unreadable(Room) | read_o
 
 fn Hitch.run_round(self) {
   match self {
-    :too_soon => _ = round.run(staff.replicas())
+    :too_soon => _ = staff.run_round_at_once()
     :cut_off(changes, ending) => {
       here().sync_tree()
       _ = cut_short(changes % 100, ending)

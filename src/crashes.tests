@@ -263,7 +263,7 @@ test "a replacement that fails, and fails again two changes later, loses no edit
   replicas = staff.replicas()
   _ = tasks.sleep(5s)
   Fs.failing_changes = [each(0..70), 1]
-  _ = round.run(replicas) catch _ {}
+  _ = round.run(replicas, Patterns {}) catch _ {}
   Fs.failing_changes = []
   expect outcome() == ["a=ours", "a (conflict from gallery)=theirs"]
 }

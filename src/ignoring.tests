@@ -7,7 +7,6 @@ import ./crashes { cut_short_anywhere }
 import ./disks { Births }
 import ./holds { Hold }
 import ./patterns { Patterns }
-import ./round
 import ./spares
 import ./staff { catch_up, contents, delete, here, outcome, rename, run_round, save, share }
 
@@ -92,7 +91,7 @@ test "an ignored file that's being written holds up a new folder, and nothing in
   for path in ["d/a", "d/log.tmp", "d/cache/log"] { save("studio/{path}", "1") }
   _ = tasks.sleep(5s)
   staff.write_in_place(each("studio/d/log.tmp", "studio/d/cache/log"), "2")
-  held = round.run(staff.replicas(), litter).all
+  held = staff.run_round_at_once(litter).all
   if is_new {
     expect held.keys() == [Hold { side: :left, path: "d", reason: :changing }]
     expect contents("gallery").is_empty()
@@ -153,7 +152,7 @@ test "names that come and go in an ignored folder hold up nothing in a shared on
   save("studio/d/cache/1", "")
   _ = tasks.sleep(5s)
   save("studio/d/cache/2", "")
-  expect round.run(staff.replicas(), litter).all.is_empty()
+  expect staff.run_round_at_once(litter).all.is_empty()
   expect contents("gallery") == ["d/b=old"]
 }
 
@@ -237,7 +236,7 @@ test "a folder that stays gets no marker from a later one of its name" {
 test "a folder that stays isn't waited for, however busy its litter is" {
   leave_a_folder_staying()
   for path in ["studio/a.tmp", "gallery/d/a.tmp", "gallery/d/e/cache/a"] { save(path, "litter") }
-  expect round.run(staff.replicas(), litter).all.is_empty()
+  expect staff.run_round_at_once(litter).all.is_empty()
 }
 
 test "an edit follows a file that has the inode of a deleted folder whose copy stays"

@@ -7,7 +7,6 @@ import server/scenarios { main_host, run_command, wait, write_file }
 import ./disks { Births }
 import ./main as program
 import ./patterns { Pattern, Patterns }
-import ./round
 import ./staff { contents }
 
 const pause = 400ms
@@ -39,7 +38,7 @@ test "cp -r leaks nothing, whatever had the name before"
     for name in ["a", "b", "2027/a", "2027/b", "2027/c", "2027/d", "2027/e", ".restricted"] {
       staff.save("studio/donors/{name}", "secret")
       _ = tasks.sleep(pause)
-      _ = round.run(staff.replicas())
+      _ = staff.run_round_at_once()
     }
 
     staff.catch_up()
@@ -54,14 +53,14 @@ test "cp -r and rm -r leak nothing while they're busy in an ignored folder"
   for name in ["a"] + cached + [".restricted"] {
     staff.save("studio/donors/{name}", "secret")
     _ = tasks.sleep(pause)
-    _ = round.run(staff.replicas(), patterns)
+    _ = staff.run_round_at_once(patterns)
   }
 
   staff.catch_up(patterns)
   for name in [".restricted"] + cached + ["a"] {
     staff.delete("studio/donors/{name}")
     _ = tasks.sleep(pause)
-    _ = round.run(staff.replicas(), patterns)
+    _ = staff.run_round_at_once(patterns)
   }
 
   expect contents("gallery").is_empty()
@@ -168,7 +167,7 @@ test "whatever a folder is being filled with, and whatever is ignored, it waits 
       for _ in 0..3 {
         staff.write_in_place("studio/donors/{if is_deep { "d/" } else { "" }}{part.path}", "secret")
         _ = tasks.sleep(pause)
-        _ = round.run(staff.replicas(), patterns)
+        _ = staff.run_round_at_once(patterns)
       }
     }
 

@@ -94,7 +94,7 @@ pub spec fn Comparison.allows(self, step: Step) -> Bool {
 
 // Removals come first and from the bottom up, so that a folder is empty and a name is free in time.
 // Every file that isn't held has to have been read.
-pub fn Comparison.steps(self, patterns: Patterns = Patterns {}) -> List<Step> {
+pub fn Comparison.steps(self, patterns: Patterns) -> List<Step> {
   claim every step in result { @allows(step) }
 
   // This holds whatever the scans and the renames have put in the trees.

@@ -34,7 +34,9 @@ fn comparison_of(agreed: Str, left: Str, right: Str) -> Comparison {
 fn planned(agreed: Str, left: Str, right: Str) -> Text {
   var comparison = comparison_of(agreed, left, right)
   waiting.hold_unready(edit comparison, Activity {})
-  comparison.steps().map(step => "{step.side} {verb(step.action)} {step.path}").join(", ")
+  comparison.steps(Patterns {})
+    .map(step => "{step.side} {verb(step.action)} {step.path}")
+    .join(", ")
 }
 
 table verb(action: Action) -> Str {
@@ -80,12 +82,12 @@ test "a deleted folder doesn't come back because the scan of a part of it failed
   var comparison = comparison_of("d/ d/e/ d/e/a=1", "", "d/")
   comparison.trees.right.skipped["d/e"] = :failed(:other)
   waiting.hold_unready(edit comparison, Activity {})
-  expect comparison.steps().is_empty()
+  expect comparison.steps(Patterns {}).is_empty()
 }
 
 test "a new folder waits if a part of it went during the scan" {
   var comparison = comparison_of("", "d/ d/secret=1", "")
   comparison.trees.left.skipped["d/e"] = :changing
   waiting.hold_unready(edit comparison, Activity {})
-  expect comparison.steps().is_empty()
+  expect comparison.steps(Patterns {}).is_empty()
 }

@@ -1,6 +1,7 @@
 // An error starts some undoing or tidying, and here a second fault cuts that short.
 import system { FakeDisk }
 import tasks
+import ./patterns { Patterns }
 import ./restore { put_back }
 import ./round
 import ./staff { delete, outcome, save, share }
@@ -26,7 +27,7 @@ fn with_two_faults<E>(work: fn() fails E) {
 
 fn run_failing_round() {
   replicas = staff.replicas()
-  with_two_faults(() => { _ = round.run(replicas) })
+  with_two_faults(() => { _ = round.run(replicas, Patterns {}) })
 }
 
 test "two edits both survive any two faults" {

@@ -2,7 +2,6 @@ import file_details
 import system { FakeDisk }
 import tasks
 import ./disks { Births }
-import ./round
 import ./staff { catch_up, contents, delete, here, outcome, rename, run_round, save, share }
 
 with Fs, Disk, FileInfo, FileControl = FakeDisk.new()
@@ -137,7 +136,7 @@ test "a round in the middle of an editor's save doesn't take its backup for a re
   save("gallery/a", "theirs")
   _ = tasks.sleep(5s)
   rename("studio/a", "studio/a~")
-  _ = round.run(staff.replicas())
+  _ = staff.run_round_at_once()
   save("studio/a", "ours")
   expect outcome() == ["a=ours", "a (conflict from gallery)=theirs", "a~=old"]
 }
@@ -183,7 +182,7 @@ test "a new file that gets a deleted one's inode is no rename"
 test "a folder that the watcher made for a rename doesn't come back" {
   share(["spring/a"])
   rename("studio/spring", "studio/new folder/spring")
-  _ = round.run(staff.replicas())
+  _ = staff.run_round_at_once()
   rename("studio/new folder", "studio/past")
   expect outcome() == ["past/spring/a=old"]
 }
@@ -193,7 +192,7 @@ test "a folder that was made for a rename is recorded, even while someone writes
   rename("studio/spring", "studio/new folder/spring")
   _ = tasks.sleep(5s)
   save("gallery/spring/a", "edit")
-  _ = round.run(staff.replicas())
+  _ = staff.run_round_at_once()
   rename("studio/new folder", "studio/past")
   expect outcome() == ["past/spring/a=edit"]
 }

@@ -20,6 +20,11 @@ pub type Occupant = nobody | outdated(Digest) | rival
 // `labeled` is the new name of the file that was there, if it held someone's work.
 pub data Copied { entry: Entry, labeled: Text? }
 
+// A copy belongs to the watcher's user, who may only have reached the original through its group's
+// or others' bits. Without these, the watcher couldn't read its own copy, or fill its own folder.
+const owner_reads = 0o400
+const owner_has_all = 0o700
+
 // Whether this call has looked for markers at and above `folder`, and found none.
 spec fn Replica.was_cleared(self, folder: Str) -> Bool {
   any Replica.check_unrestricted(replica, checked) returned _ {
@@ -164,7 +169,7 @@ pub fn Replica.copy_from(
   @top.with_parent(path, (folder, name) => {
     draft = spares.draft_name()
     replacing: Str? = if occupant is :nobody { none } else { name }
-    file = folder.create_new(draft, replacing, mode: source.mode_of(path) | 0o400)
+    file = folder.create_new(draft, replacing, mode: source.mode_of(path) | owner_reads)
     var is_noted = false
     {
       entry = fill_draft(file, source, path, seen)
@@ -341,7 +346,7 @@ pub fn Replica.draft_folder(self, folder: Str, source: Replica, like: Str) -> Fo
   claim before io.Folder.with_parent(top, _, _) { identical(top, @top) and @was_cleared(folder) }
 
   @check_unrestricted(folder)
-  (path, mode) = (names.join(folder, spares.draft_name()), source.mode_of(like) | 0o700)
+  (path, mode) = (names.join(folder, spares.draft_name()), source.mode_of(like) | owner_has_all)
   @top.with_parent(path, (above, name) => {
     above.make_folders(name, mode: mode, durable: false)
     made = above.subfolder(name)

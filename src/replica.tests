@@ -2,6 +2,7 @@ import file_details
 import io
 import sha256
 import system { Disk, FakeDisk, FileTime, OpenFile }
+import ./patterns { Patterns }
 import ./scan
 import ./spares
 import ./staff { contents, here, make_folder, save }
@@ -31,7 +32,9 @@ fn remove(path: Str, deleted: Digest) {
 }
 
 fn scan_gallery() -> Tree {
-  staff.with_store((edit store) => scan.scan(replica_of("gallery"), Clock.now(), edit store))
+  staff.with_store(
+    (edit store) => scan.scan(replica_of("gallery"), Clock.now(), edit store, Map(), Patterns {})
+  )
 }
 
 test "a copy has its source's bytes, mode and time" {

@@ -3,6 +3,7 @@ import file_details
 import io
 import tasks
 import ./names
+import ./patterns { Patterns }
 import ./ranges { Range }
 import ./record
 import ./replica { Occupant, Replica }
@@ -193,7 +194,7 @@ fn Scans.is_linked(edit self, replica: Replica, path: Str, edit store: Store) ->
   file = file_details.metadata_in(replica.top, path) else return false
   if file.kind is not :file or file.links == 1 { return false }
   if @trees.on(replica.side) is none {
-    @trees.on(replica.side) = scan.scan(replica, Clock.now(), edit store)
+    @trees.on(replica.side) = scan.scan(replica, Clock.now(), edit store, Map(), Patterns {})
   }
 
   not (@trees.on(replica.side) is some(found)

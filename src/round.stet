@@ -52,7 +52,7 @@ type Round {
 }
 
 // Returns what it had to leave alone. A failure at one path only holds that path.
-pub fn run(replicas: Both<Replica>, patterns: Patterns = Patterns {}) -> Holds {
+pub fn run(replicas: Both<Replica>, patterns: Patterns) -> Holds {
   // Nothing is copied, made or deleted in a folder that either side's scan found restricted.
   claim before Round.take_step(_, step) {
     every side: Side {

@@ -61,7 +61,7 @@ test "the watcher's own writes don't come back" {
   changes = Fs.changes_tried
   both_sides = staff.replicas()
   changes_to_open = Fs.changes_tried - changes
-  _ = run(both_sides)
+  _ = run(both_sides, Patterns {})
   expect Fs.changes_tried == changes + changes_to_open
 }
 
@@ -216,7 +216,7 @@ test "a restricted folder that's copied into a deleted one's place stays there"
   for name in ["a", "b", "c", "d", "e", ".restricted"] {
     save("studio/donors/{name}", "secret")
     _ = tasks.sleep(400ms)
-    _ = run(staff.replicas())
+    _ = staff.run_round_at_once()
   }
 
   catch_up()

@@ -8,7 +8,6 @@ import ./disks { Births }
 import ./names
 import ./patterns { Pattern, Patterns }
 import ./restore { put_back }
-import ./round
 import ./spares
 import ./staff { Room, catch_up, contents, here }
 
@@ -238,7 +237,7 @@ fn Witness.watch(edit self, event: Event, text: Str, patterns: Patterns = Patter
     }
     :watcher_looks(after_a_pause) => {
       if after_a_pause { _ = tasks.sleep(5s) }
-      @watch_round(patterns, () => { _ = round.run(staff.replicas(), patterns) })
+      @watch_round(patterns, () => { _ = staff.run_round_at_once(patterns) })
     }
   }
 }
@@ -354,7 +353,7 @@ test "nothing comes back to the one side that works, however soon a round follow
     deed.attempt(room, "{number}")
     wanted = contents(room.name)
     if haste is :round_after_a_pause { _ = tasks.sleep(5s) }
-    if haste is not :no_round { _ = round.run(staff.replicas()) }
+    if haste is not :no_round { _ = staff.run_round_at_once() }
     _ = tasks.sleep(10ms)  // Nobody's next file is created at the same instant as the round's last.
     expect contents(room.name) == wanted
   }

@@ -38,8 +38,8 @@ pub fn scan(
   replica: Replica,
   began: Moment,
   edit store: Store,
-  take known: Map<Stamp, Entry> = Map(),
-  patterns: Patterns = Patterns {},
+  take known: Map<Stamp, Entry>,
+  patterns: Patterns,
 ) -> Tree {
   var progress = Scan { began, known, patterns, output: replica.output }
   progress.add_folder(replica.top, "", replica, edit store)

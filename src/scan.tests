@@ -11,7 +11,7 @@ with Fs, Disk, FileInfo, FileControl = FakeDisk.new()
 fn scan_here() -> Tree {
   replicas = sides.both(side => Replica { side, top: here(), label: "studio" })
   var store = Store.new(replicas)
-  scan(replicas.left, Clock.now(), edit store)
+  scan(replicas.left, Clock.now(), edit store, Map(), Patterns {})
 }
 
 test "a scan finds files and folders, but not the record" {

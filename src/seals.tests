@@ -5,7 +5,6 @@ import tasks
 import ./crashes { cut_short_anywhere }
 import ./disks { Births }
 import ./patterns { Patterns }
-import ./round
 import ./staff { catch_up, delete, rename, run_round, save, share }
 
 with Fs, Disk, FileInfo, FileControl = FakeDisk.new()
@@ -133,7 +132,7 @@ test "a slow rm -r that takes the marker first frees nothing"
   for path in ["loans/.restricted", "loans/a", "loans/b", "loans"] {
     delete("studio/{path}")
     _ = tasks.sleep(400ms)
-    _ = round.run(staff.replicas())
+    _ = staff.run_round_at_once()
   }
 
   catch_up()

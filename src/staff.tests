@@ -82,9 +82,14 @@ pub fn with_store<R: Owned>(work: fn(edit Store) -> R fails io.Error) -> R {
   work(edit store)
 }
 
+// Runs a round without waiting for the latest changes to settle.
+pub fn run_round_at_once(patterns: Patterns = Patterns {}) -> Holds {
+  round.run(replicas(), patterns)
+}
+
 pub fn run_round(patterns: Patterns = Patterns {}) -> Holds {
   _ = tasks.sleep(5s)
-  held = round.run(replicas(), patterns)
+  held = run_round_at_once(patterns)
   _ = tasks.sleep(10ms)  // Nobody's next file is created at the same instant as the round's last.
   held
 }

@@ -4,7 +4,6 @@ import tasks
 import ./crashes { cut_short_anywhere }
 import ./disks { Births }
 import ./holds { Hold }
-import ./round
 import ./staff { catch_up, delete, list_versions, outcome, rename, run_round, save, share }
 
 with Fs, Disk, FileInfo, FileControl = FakeDisk.new(), Log = FakeLog.new()
@@ -24,7 +23,7 @@ test "a round drops the versions that were kept over 30 days ago, and no others"
   edit_and_carry("gallery/a", "third")
 
   _ = tasks.sleep(first + 720h - 1s - Clock.now())
-  _ = round.run(staff.replicas())
+  _ = staff.run_round_at_once()
   expect list_versions().size == 3
   _ = run_round()
   expect list_versions() == ["2 replaced gallery/a=first", "3 replaced studio/a=second"]
