@@ -26,6 +26,7 @@ import ./sides { Both, Side, both }
 import ./trail { Trail }
 import ./tree { Entry, Tree }
 import ./upkeep
+import ./verdict { Content }
 import ./versions { Store }
 import ./waiting { Activity }
 
@@ -49,6 +50,16 @@ type Round {
   postponed: Map<Text, Reason>,  // by origin, the renames that are left for a later round
   journal: Journal,
   store: Store,
+}
+
+// Whether this call has loaded these contents from both sides' records, or from the journal.
+spec fn was_on_record(content: Content, replicas: Both<Replica>) -> Bool {
+  (any journal.load(_, _) returned notes { journal.has_copy_of(notes, content) })
+    or every side: Side {
+      any record.load(loaded) returned saved {
+        identical(loaded, replicas.on(side)) and saved.has_anywhere(content)
+      }
+    }
 }
 
 // Returns what it had to leave alone. A failure at one path only holds that path.
@@ -82,13 +93,7 @@ pub fn run(replicas: Both<Replica>, patterns: Patterns) -> Holds {
   // Nothing is deleted or overwritten unless both sides' saved records have those very contents, or
   // the journal says that the watcher was copying them.
   claim before Round.take_step(_, step) {
-    step.gives_up() is :absent
-      or (any journal.load(_, _) returned notes { journal.has_copy_of(notes, step.gives_up()) })
-      or every side: Side {
-        any record.load(loaded) returned saved {
-          identical(loaded, replicas.on(side)) and saved.has_anywhere(step.gives_up())
-        }
-      }
+    step.gives_up() is :absent or was_on_record(step.gives_up(), replicas)
   }
 
   // A round only succeeds if it has recorded its work.
@@ -111,6 +116,22 @@ pub fn run(replicas: Both<Replica>, patterns: Patterns) -> Holds {
 
 // Reads the records, the journal and both sides.
 fn look(replicas: Both<Replica>, patterns: Patterns, began: Moment) -> Outset {
+  claim if succeeds {
+    every side: Side {
+      any scan.scan(scanned, _, _, _, _) returned found {
+        identical(scanned, replicas.on(side)) and identical(found, result.trees.on(side))
+      }
+    }
+  }
+
+  claim if succeeds {
+    every side: Side {
+      every content: Content {
+        if result.agreed.on(side).has_anywhere(content) { was_on_record(content, replicas) }
+      }
+    }
+  }
+
   stamps = record.prepare(replicas)
   saved = both(side => record.load(replicas.on(side)))
   notes = journal.load(saved, replicas)
@@ -138,6 +159,17 @@ fn recover(
   patterns: Patterns,
   replicas: Both<Replica>,
 ) -> Recovered {
+  claim if succeeds {
+    every side: Side {
+      every content: Content {
+        if result.agreed.on(side).has_anywhere(content) {
+          journal.has_copy_of(notes, content)
+            or (saved.left.has_anywhere(content) and saved.right.has_anywhere(content))
+        }
+      }
+    }
+  }
+
   matching = both(side => saved.on(side).agreed_with(saved.on(side.other())))
   var recovered = recovery.recover(matching, notes, trees)
   marks.forget_marked(edit recovered.agreed, replicas)
@@ -147,6 +179,16 @@ fn recover(
 
 // Renames come first, since the sides can only be compared path by path once those are carried.
 fn Outset.carry_renames(take self) -> Round {
+  claim every side: Side {
+    result.comparison.trees.on(side).keeps_restricted((old @trees).on(side))
+  }
+
+  claim every side: Side {
+    every _, content in result.comparison.expected.on(side) {
+      (old @agreed).on(side).has_anywhere(content)
+    }
+  }
+
   trails = both(side => Trail.new(@agreed.on(side).entries, @trees.on(side)))
   filling = both(side => @activity.filling_folders(side, @trees.on(side), trails.on(side)))
   renamed = renames.carry(@replicas, take @trees, trails, filling, edit @journal)
@@ -200,6 +242,21 @@ fn Round.hold_versions(edit self, side: Side, failure: io.Error) {
 }
 
 fn Round.plan(edit self, patterns: Patterns) -> List<Step> {
+  claim if succeeds {
+    every step in result {
+      not patterns.ignore(step.path)
+        and not (old @comparison.trees).left.restricts(step.path)
+        and not (old @comparison.trees).right.restricts(step.path)
+    }
+  }
+
+  claim if succeeds {
+    every step in result {
+      step.gives_up() is :absent
+        or (old @comparison.expected).on(step.side).get(step.path) == step.gives_up()
+    }
+  }
+
   @hold_or_read()
   @comparison.steps(patterns)
 }
