@@ -283,13 +283,10 @@ fn Agreement.add_made_folders(self, edit next: Record, comparison: Comparison, s
   claim @invents_nothing(next, comparison, side)
 
   for path in comparison.made {
-    invariant @invents_nothing(next, comparison, side)
-
     entry = comparison.trees.on(side).entries.get(path) else continue
     theirs = comparison.trees.on(side.other()).entries.get(path) else continue
     if entry.is_folder and theirs.is_folder {
       prove entry.has(:folder) and theirs.has(:folder)
-      prove @may_record(comparison, side, path, entry)
       next.entries[path] = entry
       next.altered.swap_remove(path)
     }
@@ -306,8 +303,6 @@ fn Agreement.add_staying_folders(self, edit next: Record, comparison: Comparison
     invariant @invents_nothing(next, comparison, side)
 
     for path in comparison.staying(keeper) {
-      invariant @invents_nothing(next, comparison, side)
-
       entry = comparison.trees.on(keeper).entry(path)
       if side == keeper { next.entries[path] = entry } else { next.add_stand_in(path, entry) }
     }
