@@ -1,43 +1,13 @@
 // Restores a side, record and all, from a backup that missed some files.
 import file_details
-import system { FakeDisk, FileTime }
+import system { FakeDisk }
 import tasks
-import ./crashes { Ending, cut_short, cut_short_anywhere }
-import ./disks { Births }
-import ./staff { Room, contents, delete, here, outcome, save, share }
+import ./testing/archives { back_up }
+import ./testing/cuts { Ending, cut_short, cut_short_anywhere }
+import ./testing/disks { Births }
+import ./testing/staff { Room, contents, delete, here, outcome, save, share }
 
 with Fs, Disk, FileInfo, FileControl = FakeDisk.new()
-
-// `bytes` is none for a folder.
-data Archived { path: Text, bytes: List<u8>?, modified: FileTime }
-
-pub type Backup { things: List<Archived> }
-
-pub fn back_up(top: Str, misses: fn(Str) -> Bool) -> Backup {
-  things = here().walk(top, below => not misses(below)).filter_map(found => {
-    if misses(found.name) { return none }
-    path = "{top}/{found.name}"
-    bytes: List<u8>? = if found.stat.kind is :file { here().read(path) } else { none }
-    Archived { path, bytes, modified: found.stat.modified }
-  })
-
-  Backup { things }
-}
-
-// As tar does, it makes each file anew, with its old time.
-pub fn Backup.unpack(self) {
-  _ = tasks.sleep(10ms)
-  for thing in @things {
-    bytes = thing.bytes else {
-      staff.make_folder(thing.path)
-      continue
-    }
-
-    here().remove(thing.path)
-    here().create_new(thing.path, none).add(bytes)
-    file_details.set_metadata(here(), thing.path, modified: thing.modified)
-  }
-}
 
 test "what a backup missed is copied back" with FileInfo = Births.new(:with_births) {
   share(["list.txt", "heron.tif"])
@@ -60,6 +30,9 @@ fn Clearing.clear(self, top: Str) {
 // What's done to a file after the restore.
 type Sequel = nothing | edited_here | edited_there | deleted_there
 
+// A round that copies back all that a backup missed is longer than a small one.
+const max_round_changes = 100
+
 // Something that keeps a round from finishing the job.
 type Hitch = too_soon | cut_off(changes: u8, Ending) | unreadable(Room) | read_only(Room)
 
@@ -68,7 +41,7 @@ fn Hitch.run_round(self) {
     :too_soon => _ = staff.run_round_at_once()
     :cut_off(changes, ending) => {
       here().sync_tree()
-      _ = cut_short(changes % 100, ending)
+      _ = cut_short(changes % max_round_changes, ending)
     }
     :unreadable(room) | :read_only(room) => {
       if not here().exists("{room}/d") { return }

@@ -4,7 +4,7 @@ import sim
 import server/scenarios { main_host, read_file, run_command, start_command, wait, write_file }
 import ./main as program
 import ./names
-import ./staff
+import ./testing/staff
 
 fn on_disk<R>(work: fn() -> R) -> R { main_host().run_function(work) }
 

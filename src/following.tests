@@ -4,8 +4,8 @@
 // No two things ever have the same name, and each is only moved by one side and edited by one side
 // between two rounds. NOTES.md says what happens otherwise, and rules.tests tries that.
 import system { FakeDisk }
-import ./disks { Births }
-import ./staff { Room, here }
+import ./testing/disks { Births }
+import ./testing/staff { Room, here }
 
 with Fs, Disk, FileInfo, FileControl = FakeDisk.new()
 

@@ -1,7 +1,7 @@
 import sim
 import server/scenarios { CommandResult, main_host, run_command, start_command, wait, write_file }
 import ./history { alike, with_versions }
-import ./staff
+import ./testing/staff
 
 fn numbers() -> Text {
   alike("history").stdout.lines().map(line => copy line.cut(' ').0).join(" ")

@@ -1,7 +1,7 @@
 import time
 import server/scenarios { CommandResult, main_host, run_command, start_command, wait, write_file }
 import ./main as program
-import ./staff
+import ./testing/staff
 
 pub fn alike(command: Str, rest: Str = "") -> CommandResult {
   run_command("{command} studio gallery {rest}")

@@ -3,12 +3,12 @@ import file_details
 import sha256
 import system { FakeDisk }
 import tasks
-import ./crashes { cut_short_anywhere }
-import ./disks { Births }
 import ./holds { Hold }
 import ./patterns { Patterns }
 import ./spares
-import ./staff { catch_up, contents, delete, here, outcome, rename, run_round, save, share }
+import ./testing/cuts { cut_short_anywhere }
+import ./testing/disks { Births }
+import ./testing/staff { catch_up, contents, delete, here, outcome, rename, run_round, save, share }
 
 with Fs, Disk, FileInfo, FileControl = FakeDisk.new()
 

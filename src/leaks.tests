@@ -4,10 +4,10 @@ import sim
 import system { FakeDisk }
 import tasks
 import server/scenarios { main_host, run_command, wait, write_file }
-import ./disks { Births }
 import ./main as program
 import ./patterns { Pattern, Patterns }
-import ./staff { contents }
+import ./testing/disks { Births }
+import ./testing/staff { contents }
 
 const pause = 400ms
 

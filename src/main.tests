@@ -4,7 +4,7 @@ import server/scenarios {
   CommandResult, main_host, read_file, read_file_bytes, run_command, start_command, wait,
   write_file,
 }
-import ./staff
+import ./testing/staff
 
 fn with_folders_that_differ(scene: fn()) {
   scenarios.run(main, autostart: false, files: [("studio/a", "1"), ("gallery/d/b", "2")], scene)

@@ -1,8 +1,8 @@
 import file_details
 import system { FakeDisk }
-import ./crashes { cut_short_anywhere }
-import ./disks { Births }
-import ./staff { catch_up, contents, delete, here, outcome, rename, run_round, save, share }
+import ./testing/cuts { cut_short_anywhere }
+import ./testing/disks { Births }
+import ./testing/staff { catch_up, contents, delete, here, outcome, rename, run_round, save, share }
 
 with Fs, Disk, FileInfo, FileControl = FakeDisk.new()
 

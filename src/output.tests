@@ -3,7 +3,7 @@
 import file_details
 import server/scenarios { main_host, read_file, start_command, wait, write_file }
 import ./main as program
-import ./staff { Room }
+import ./testing/staff { Room }
 
 fn on_disk<R>(work: fn() -> R) -> R { main_host().run_function(work) }
 

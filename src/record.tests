@@ -1,11 +1,11 @@
 import bytes
 import io
 import system { FakeDisk, FakeLog, FileTime }
-import ./backups
-import ./disks { Births }
 import ./replica { Replica }
 import ./sides { Both, both }
-import ./staff { here }
+import ./testing/archives
+import ./testing/disks { Births }
+import ./testing/staff { here }
 import ./tree { Entry, Stamp }
 
 with Fs, Disk, FileInfo, FileControl = FakeDisk.new(), Log = FakeLog.new()
@@ -87,7 +87,7 @@ test "a restored record is known for a copy, even an earlier release's, and isn'
   expect read_back(replica) == saved
 
   stamp = establish(replica)
-  backups.back_up("studio", _ => false).unpack()
+  archives.back_up("studio", _ => false).unpack()
   expect establish(replica).is_unedited_since(stamp)
   expect saved.save(replica, stamp) fails io.Error { reason: :changed, .. }
   expect load(replica) == Record { entries: saved.entries, unseen: Set.of(["a"]) }

@@ -2,13 +2,11 @@
 import system { FakeDisk }
 import tasks
 import ./patterns { Patterns }
-import ./restore { put_back }
 import ./round
-import ./staff { delete, outcome, save, share }
+import ./testing/cuts { small_round_changes }
+import ./testing/staff { delete, outcome, put_back, save, share }
 
 with Fs, Disk, FileInfo, FileControl = FakeDisk.new()
-
-const max_changes = 70
 
 // No undoing takes more changes than this.
 const max_gap = 6
@@ -18,10 +16,12 @@ const max_gap = 6
 fn with_two_faults<E>(work: fn() fails E) {
   Fs.supports_swaps = each(true, false)
   _ = tasks.sleep(5s)
-  (first, before) = (each(0..=max_changes), Fs.changes_tried)
+  (first, before) = (each(0..=small_round_changes), Fs.changes_tried)
   Fs.failing_changes = [first, each(0..=max_gap)] + List.filled(each(0, 1000), 0)
   work() catch _ {}
-  if first == max_changes { expect Fs.changes_tried - before < first }  // So none was left out.
+
+  // So none was left out.
+  if first == small_round_changes { expect Fs.changes_tried - before < first }
   Fs.failing_changes = []
 }
 

@@ -1,8 +1,8 @@
 import file_details
 import system { FakeDisk }
 import tasks
-import ./disks { Births }
-import ./staff { catch_up, contents, delete, here, outcome, rename, run_round, save, share }
+import ./testing/disks { Births }
+import ./testing/staff { catch_up, contents, delete, here, outcome, rename, run_round, save, share }
 
 with Fs, Disk, FileInfo, FileControl = FakeDisk.new()
 

@@ -5,7 +5,7 @@ import system { Disk, FakeDisk, FileTime, OpenFile }
 import ./patterns { Patterns }
 import ./scan
 import ./spares
-import ./staff { contents, here, make_folder, save }
+import ./testing/staff { contents, here, make_folder, save }
 import ./tree { Stamp, Tree }
 
 with Fs, Disk, FileInfo, FileControl = FakeDisk.new()

@@ -1,9 +1,9 @@
 // Saves a file with the same bytes again, while the other side's change has yet to reach it.
 import file_details
 import system { FakeDisk, FileTime }
-import ./crashes { cut_short_anywhere }
-import ./disks { Births }
-import ./staff { delete, here, outcome, run_round, save, share }
+import ./testing/cuts { cut_short_anywhere }
+import ./testing/disks { Births }
+import ./testing/staff { delete, here, outcome, run_round, save, share }
 
 with Fs, Disk, FileInfo, FileControl = FakeDisk.new()
 

@@ -1,19 +1,13 @@
 import file_details
 import system { FakeDisk, FakeLog, FileTime }
-import tasks
-import ./staff {
-  catch_up, contents, delete, here, list_versions, make_folder, outcome, save, share,
+import ./testing/staff {
+  catch_up, contents, delete, here, list_versions, make_folder, outcome, put_back, save, share,
 }
 
 with Fs, Disk, FileInfo, FileControl = FakeDisk.new(), Log = FakeLog.new()
 
-pub fn put_back(first: Size, last: Size) -> Bool {
-  _ = tasks.sleep(10ms)
-  restore(staff.replicas(), Range { first, last })
-}
-
 // Leaves the gallery with a version of each of these files, in this order.
-pub fn share_and_delete(paths: [Str]) {
+fn share_and_delete(paths: [Str]) {
   for path in paths {
     share([path])
     delete("studio/{path}")

@@ -1,10 +1,12 @@
 import file_details
 import system { FakeDisk }
 import tasks
-import ./disks { Births }
 import ./holds { Hold }
 import ./record { Record }
-import ./staff { catch_up, contents, delete, here, make_folder, outcome, run_round, save, share }
+import ./testing/disks { Births }
+import ./testing/staff {
+  catch_up, contents, delete, here, make_folder, outcome, run_round, save, share,
+}
 
 with Fs, Disk, FileInfo, FileControl = FakeDisk.new()
 

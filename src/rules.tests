@@ -3,13 +3,12 @@
 import io
 import system { FakeDisk }
 import tasks
-import ./crashes { Ending, cut_short }
-import ./disks { Births }
 import ./names
 import ./patterns { Pattern, Patterns }
-import ./restore { put_back }
 import ./spares
-import ./staff { Room, catch_up, contents, here }
+import ./testing/cuts { Ending, cut_short, small_round_changes }
+import ./testing/disks { Births }
+import ./testing/staff { Room, catch_up, contents, here, put_back }
 
 with Fs, Disk, FileInfo, FileControl = FakeDisk.new()
 
@@ -233,7 +232,9 @@ fn Witness.watch(edit self, event: Event, text: Str, patterns: Patterns = Patter
     :restore(pick) => @watch_restore(pick)
     :watcher_is_cut_short(changes, ending) => {
       here().sync_tree()
-      @watch_round(patterns, () => { _ = cut_short(changes % 70, ending, patterns) })
+      @watch_round(patterns, () => {
+        _ = cut_short(changes % small_round_changes, ending, patterns)
+      })
     }
     :watcher_looks(after_a_pause) => {
       if after_a_pause { _ = tasks.sleep(5s) }
@@ -418,7 +419,7 @@ test "nothing comes back to the one side that works, however its rounds end" (
     second.attempt(room, "{number} second")
     wanted = contents(room.name)
     here().sync_tree()
-    if cut_short(changes % 70, ending) is :garbled_a_move { return }
+    if cut_short(changes % small_round_changes, ending) is :garbled_a_move { return }
     expect contents(room.name) == wanted
   }
 
@@ -455,7 +456,7 @@ test "litter brings nothing back to the one side that works, and once it's gone 
     wanted = contents("studio")
     here().sync_tree()
     if cut is some((changes, ending))
-        and cut_short(changes % 70, ending, litter) is :garbled_a_move {
+        and cut_short(changes % small_round_changes, ending, litter) is :garbled_a_move {
       return
     }
 
@@ -530,7 +531,7 @@ test "what a cut-off round put in a folder of the same name goes along when that
     second.attempt(:gallery, "")
     wanted = contents("gallery")
     here().sync_tree()
-    _ = cut_short(changes % 70, ending)
+    _ = cut_short(changes % small_round_changes, ending)
     expect contents("gallery") == wanted
   }
 

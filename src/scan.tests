@@ -2,7 +2,7 @@ import file_details
 import system { FakeDisk, FileTime }
 import ./replica { Replica }
 import ./sides
-import ./staff { here, save }
+import ./testing/staff { here, save }
 import ./tree { Tree }
 import ./versions { Store }
 

@@ -2,10 +2,10 @@ import file_details
 import io
 import system { FakeDisk }
 import tasks
-import ./crashes { cut_short_anywhere }
-import ./disks { Births }
 import ./patterns { Patterns }
-import ./staff { catch_up, delete, rename, run_round, save, share }
+import ./testing/cuts { cut_short_anywhere }
+import ./testing/disks { Births }
+import ./testing/staff { catch_up, delete, rename, run_round, save, share }
 
 with Fs, Disk, FileInfo, FileControl = FakeDisk.new()
 

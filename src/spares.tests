@@ -1,6 +1,6 @@
 import sha256
 import system { FakeDisk }
-import ./staff { contents, here, make_folder, save }
+import ./testing/staff { contents, here, make_folder, save }
 
 with Fs, Disk, FileInfo, FileControl = FakeDisk.new()
 

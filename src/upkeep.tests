@@ -1,10 +1,10 @@
 import file_details
 import system { FakeDisk, FakeLog }
 import tasks
-import ./crashes { cut_short_anywhere }
-import ./disks { Births }
 import ./holds { Hold }
-import ./staff { catch_up, delete, list_versions, outcome, rename, run_round, save, share }
+import ./testing/cuts { cut_short_anywhere }
+import ./testing/disks { Births }
+import ./testing/staff { catch_up, delete, list_versions, outcome, rename, run_round, save, share }
 
 with Fs, Disk, FileInfo, FileControl = FakeDisk.new(), Log = FakeLog.new()
 

@@ -2,7 +2,7 @@ import file_details
 import io
 import system { FakeDisk }
 import ./record
-import ./staff { here, save }
+import ./testing/staff { here, save }
 
 with Fs, Disk, FileInfo, FileControl = FakeDisk.new()
 

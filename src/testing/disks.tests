@@ -3,8 +3,8 @@
 import system { FakeDisk, OpenFile }
 import tasks
 import unix { FileIdentity, FileInfo }
+import ../tree
 import ./staff { here }
-import ./tree
 
 pub type Kind = with_births | without_births
 

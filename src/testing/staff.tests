@@ -3,14 +3,16 @@ import file_details
 import io
 import tasks
 import time
-import ./holds { Holds }
-import ./names
-import ./patterns { Patterns }
-import ./record
-import ./replica { Replica }
-import ./round
-import ./sides { Both, both }
-import ./versions { Store }
+import ../holds { Holds }
+import ../names
+import ../patterns { Patterns }
+import ../ranges { Range }
+import ../record
+import ../replica { Replica }
+import ../restore
+import ../round
+import ../sides { Both, both }
+import ../versions { Store }
 
 pub type Room = studio | gallery
 
@@ -114,6 +116,12 @@ pub fn outcome() -> List<Text> {
   catch_up()
   expect contents("studio") == contents("gallery")
   contents("studio")
+}
+
+// Restores these versions, and returns whether none was refused.
+pub fn put_back(first: Size, last: Size) -> Bool {
+  _ = tasks.sleep(10ms)
+  restore.restore(replicas(), Range { first, last })
 }
 
 // Lists the versions, as "1 deleted studio/path=text".
