@@ -3,14 +3,14 @@ import file_details
 import sim
 import server/scenarios { main_host, read_file, run_command, start_command, wait, write_file }
 import ./main as program
-import ./names
+import ./testing/archives { Backup, back_up }
+import ./testing/machine { on_disk, sync }
 import ./testing/staff
 
-fn on_disk<R>(work: fn() -> R) -> R { main_host().run_function(work) }
-
-fn sync() -> Int {
+// Lets the latest changes settle first, and returns the exit code.
+fn settle_and_sync() -> Int {
   wait(5s)
-  run_command("sync studio gallery").exit_code
+  sync().exit_code
 }
 
 // Starts with these files on both sides, then makes `changes`, and syncs the disk.
@@ -20,7 +20,7 @@ fn with_changes(shared: [Str], changes: fn(), scene: fn()) {
       for side in ["studio", "gallery"] { write_file("{side}/{path}", "old") }
     }
 
-    expect sync() == 0
+    expect settle_and_sync() == 0
     on_disk(changes)
     on_disk(() => staff.here().sync_tree())
     wait(5s)
@@ -28,15 +28,15 @@ fn with_changes(shared: [Str], changes: fn(), scene: fn()) {
   })
 }
 
-fn outcome() -> List<Text> {
-  expect sync() == 0
+fn synced_outcome() -> List<Text> {
+  expect settle_and_sync() == 0
   studio = on_disk(() => staff.contents("studio"))
   expect on_disk(() => staff.contents("gallery")) == studio
   studio
 }
 
 // A crash can leave one file kept twice, so this leaves out numbers and repeats.
-fn versions() -> List<Text> {
+fn distinct_versions() -> List<Text> {
   Set.of(on_disk(() => staff.list_versions()).map(line => copy line.cut(' ').1 else ""))
     .keys()
     .sorted()
@@ -53,9 +53,9 @@ test "whatever fails, an edit and a deletion are carried in the end, and the old
     () => {
       supports_swaps = each(true, false)
       main_host().edit_disk(disk => { disk.supports_swaps = supports_swaps })
-      _ = simulate(() => run_command("sync studio gallery"))
-      expect outcome() == ["a=edit"]
-      expect versions() == ["deleted studio/b=old", "replaced gallery/a=old"]
+      _ = simulate(() => sync())
+      expect synced_outcome() == ["a=edit"]
+      expect distinct_versions() == ["deleted studio/b=old", "replaced gallery/a=old"]
     },
   )
 }
@@ -69,8 +69,8 @@ test "whatever fails, two edits in a renamed folder both survive" with scenarios
       staff.save("studio/e/a", "ours")
     },
     () => {
-      _ = simulate(() => run_command("sync studio gallery"))
-      expect outcome() == ["e/a=ours", "e/a (conflict from gallery)=theirs"]
+      _ = simulate(() => sync())
+      expect synced_outcome() == ["e/a=ours", "e/a (conflict from gallery)=theirs"]
     },
   )
 }
@@ -81,10 +81,10 @@ test "whatever fails, a deleted file that someone puts back stays" with scenario
     () => staff.delete("studio/a"),
     () => {
       path = each("studio/a", "gallery/a")
-      _ = simulate(() => run_command("sync studio gallery"))
+      _ = simulate(() => sync())
       is_gone = read_file(path) is none
       if is_gone { on_disk(() => staff.save(path, "old")) }
-      expect outcome().join(" ") == if is_gone { "a=old" } else { "" }
+      expect synced_outcome().join(" ") == if is_gone { "a=old" } else { "" }
     },
   )
 }
@@ -94,9 +94,9 @@ test "whatever fails, an edit that someone takes back isn't made again" with sce
     ["a"],
     () => staff.save("studio/a", "edit"),
     () => {
-      _ = simulate(() => run_command("sync studio gallery"))
+      _ = simulate(() => sync())
       write_file("studio/a", "old")
-      expect outcome().first() == "a=old"
+      expect synced_outcome().first() == "a=old"
     },
   )
 }
@@ -109,12 +109,7 @@ fn interrupt_sync<R: Owned>(
   operations: Int = usual_operations,
 ) -> R {
   operation = each(1..=operations)
-  (_, interrupted) = sim.pause_at_file_operation(
-    operation,
-    1m,
-    () => run_command("sync studio gallery"),
-    _ => interruption(),
-  )
+  (_, interrupted) = sim.pause_at_file_operation(operation, 1m, () => sync(), _ => interruption())
 
   if operation == operations { expect interrupted is none }  // So no operation was left out.
   interrupted else interruption()
@@ -137,7 +132,7 @@ test "a save survives at any moment of a replacement" with scenarios {
       })
 
       // Once the edit has arrived, a save over it is just the next edit.
-      texts = outcome().map(line => copy line.cut('=').1 else "").sorted().join(" ")
+      texts = synced_outcome().map(line => copy line.cut('=').1 else "").sorted().join(" ")
       expect texts == if overwritten == "edit" { "late" } else { "edit late" }
     },
   )
@@ -150,7 +145,7 @@ test "a save survives at any moment of a deletion" with scenarios {
     () => {
       is_in_place = each(true, false)
       interrupt_sync(() => save_either_way("gallery/d/a", "late", is_in_place))
-      expect outcome() == ["d/a=late"]
+      expect synced_outcome() == ["d/a=late"]
     },
   )
 }
@@ -164,7 +159,7 @@ test "what's written after a folder is marked stays there, whenever that happens
         for name in [".restricted", "a", "b"] { write_file("studio/d/{name}", "secret") }
       })
 
-      expect sync() == 0
+      expect settle_and_sync() == 0
       expect on_disk(() => staff.contents("gallery")) is ["d/.restricted=", "d/a=old" | "d/a=edit"]
       expect scenarios.count_writes_containing("secret") == 0
     },
@@ -191,7 +186,7 @@ test "what's written to a file after it's moved or linked into a restricted fold
         staff.write_in_place("studio/donors/a", "secret")
       }))
 
-      expect sync() == 0
+      expect settle_and_sync() == 0
       expect on_disk(() => staff.contents("gallery")).all(line => line is "a=old" | "a=edit")
     },
   )
@@ -210,7 +205,7 @@ test "a restricted folder that takes a file's place keeps it, whenever that happ
         staff.save("gallery/a/.restricted", "secret")
       }))
 
-      expect sync() == 0
+      expect settle_and_sync() == 0
       expect on_disk(() => staff.contents("gallery"))
         == ["a (conflict from studio)=edit", "a/.restricted=secret"]
     },
@@ -232,7 +227,7 @@ test "an edit follows its folder, if that's moved to where a slow scan has alrea
     () => staff.save("gallery/a/show/list", "edit"),
     () => {
       during_slow_sync(() => staff.rename("studio/a/show", "studio/z/show"))
-      expect outcome() == ["a/", "z/b=old", "z/show/list=edit"]
+      expect synced_outcome() == ["a/", "z/b=old", "z/show/list=edit"]
     },
   )
 }
@@ -254,7 +249,7 @@ test "edits follow whatever is moved, wherever it goes, at any moment of a slow 
       })
 
       wanted = on_disk(() => staff.contents("studio")).map(line => line.replace("=old", "=edit"))
-      expect outcome() == wanted
+      expect synced_outcome() == wanted
     },
   )
 }
@@ -269,7 +264,7 @@ test "a side that's emptied during a round, record and all, is filled again" wit
     () => staff.save("studio/c", "new"),
     () => {
       during_slow_sync(() => empty_out("gallery"))
-      expect outcome() == ["a=old", "c=new", "d/b=old"]
+      expect synced_outcome() == ["a=old", "c=new", "d/b=old"]
     },
   )
 }
@@ -281,30 +276,22 @@ test "a side that's put back as it once was costs the other nothing, whenever th
   (backup_round, restore_round) = each((0, 0), (0, 1), (1, 1), (1, 2))
   scenarios.run(program.main, autostart: false, () => {
     on_disk(() => staff.make_folder(restored))
-    var backup = List<(Text, List<u8>)>()
+    var backup = Backup {}
     for round in 0..=restore_round {
-      if round == backup_round { backup = on_disk(() => back_up(restored)) }
+      if round == backup_round { backup = on_disk(() => back_up(restored, _ => false)) }
       write_file("{other}/{round}", "work")
-      if round < restore_round { expect sync() == 0 }
+      if round < restore_round { expect settle_and_sync() == 0 }
     }
 
     wanted = on_disk(() => staff.contents(other))
     wait(5s)
     during_slow_sync(() => {
       empty_out(restored)
-      for (path, bytes) in backup {
-        staff.make_folder(names.parent(path))
-        staff.here().save(path, bytes)
-      }
+      backup.copy_files_back()
     })
 
-    expect outcome() == wanted
+    expect synced_outcome() == wanted
   })
-}
-
-fn back_up(top: Str) -> List<(Text, List<u8>)> {
-  files = staff.here().walk(top, _ => true).filter(entry => entry.stat.kind is :file)
-  files.map(file => ("{top}/{file.name}", staff.here().read("{top}/{file.name}")))
 }
 
 test "a round's copies don't come back, whatever is put out of its reach meanwhile" with scenarios {
@@ -327,7 +314,7 @@ test "a round's copies don't come back, whatever is put out of its reach meanwhi
       })
 
       on_disk(() => staff.delete("studio/a"))
-      _ = sync()
+      _ = settle_and_sync()
       expect read_file("studio/a") is none and read_file("gallery/a") is none
     },
   )
@@ -352,7 +339,7 @@ test "the gallery follows the studio's changes to what a killed round had copied
         staff.contents("studio")
       })
 
-      expect outcome() == wanted
+      expect synced_outcome() == wanted
     },
   )
 }
@@ -364,9 +351,9 @@ test "whatever fails, a copy follows the deletion of its original" with scenario
       for path in ["a", "d/b"] { staff.save("studio/{path}", "new") }
     },
     () => {
-      _ = simulate(() => run_command("sync studio gallery"))
+      _ = simulate(() => sync())
       on_disk(() => for path in ["a", "d"] { staff.delete("studio/{path}") })
-      expect outcome().is_empty()
+      expect synced_outcome().is_empty()
     },
   )
 }
@@ -380,10 +367,10 @@ test "the copies that were made before the disk filled up don't come back" with 
     () => {
       room = 100 * each(0..50)
       main_host().edit_disk(disk => { disk.free_bytes = room })
-      _ = sync()
+      _ = settle_and_sync()
       main_host().edit_disk(disk => { disk.free_bytes = 1_000_000 })
       on_disk(() => for name in ["a", "b", "c"] { staff.delete("studio/{name}") })
-      expect outcome() == ["old=old"]
+      expect synced_outcome() == ["old=old"]
     },
   )
 }
@@ -396,10 +383,10 @@ test "whatever fails, a file with another name is kept as it was" with scenarios
       staff.delete("studio/a")
     },
     () => {
-      _ = simulate(() => run_command("sync studio gallery"))
-      expect outcome().is_empty()
+      _ = simulate(() => sync())
+      expect synced_outcome().is_empty()
       on_disk(() => staff.write_in_place("backup/a", "later"))
-      expect versions() == ["deleted gallery/a=old"]
+      expect distinct_versions() == ["deleted gallery/a=old"]
     },
   )
 }
@@ -410,7 +397,7 @@ fn with_version(scene: fn()) {
     ["a"],
     () => staff.save("studio/a", "second"),
     () => {
-      expect sync() == 0
+      expect settle_and_sync() == 0
       on_disk(() => staff.save("gallery/a", "third"))
       scene()
     },
@@ -421,9 +408,9 @@ test "whatever fails, a restore is whole or not at all, and keeps the file that 
     with scenarios {
   with_version(() => {
     ran = simulate(() => run_command("restore studio gallery 1"))
-    is_restored = outcome() == ["a=old"]
-    expect is_restored or (outcome() == ["a=third"] and ran.exit_code != 0)
-    expect versions().has("replaced gallery/a=third") == is_restored
+    is_restored = synced_outcome() == ["a=old"]
+    expect is_restored or (synced_outcome() == ["a=third"] and ran.exit_code != 0)
+    expect distinct_versions().has("replaced gallery/a=third") == is_restored
   })
 }
 
@@ -439,7 +426,7 @@ test "a save survives at any moment of a restore" with scenarios {
 
     if operation == 150 { expect interrupted is none }
     if interrupted is not none {
-      expect (outcome() + versions()).any(line => line.ends_with("=late"))
+      expect (synced_outcome() + distinct_versions()).any(line => line.ends_with("=late"))
     }
   })
 }
@@ -456,7 +443,7 @@ test "a restore, a forget and a round that start together each see the others wh
     })
 
     expect exit_codes[0] == 0 and exit_codes[1] == 0
-    expect outcome() == ["a=old", "b=new"]
+    expect synced_outcome() == ["a=old", "b=new"]
     numbers = on_disk(() => staff.list_versions()).map(line => copy line.cut(' ').0).join(" ")
     expect if exit_codes[2] == 0 {
       numbers is "1 3" | "1 3 4"

@@ -1,6 +1,6 @@
 import sim
 import server/scenarios { CommandResult, main_host, run_command, start_command, wait, write_file }
-import ./history { alike, with_versions }
+import ./testing/machine { alike, on_disk, sync, with_versions }
 import ./testing/staff
 
 fn numbers() -> Text {
@@ -38,10 +38,10 @@ test "a range that's malformed or empty changes nothing" with scenarios {
 test "whatever fails, a version that's said to be forgotten stays so, and no number is used again"
     with scenarios {
   with_versions(() => {
-    main_host().run_function(() => staff.here().sync_tree())
+    on_disk(() => staff.here().sync_tree())
     ran = simulate(() => run_command("forget studio gallery 1-3"))
     write_file("gallery/springs", "newer")
-    _ = alike("sync")
+    _ = sync()
     expect numbers().ends_with("4")
     if ran.stdout != "" { expect numbers() == "4" }
   })

@@ -1,30 +1,6 @@
 import time
-import server/scenarios { CommandResult, main_host, run_command, start_command, wait, write_file }
-import ./main as program
-import ./testing/staff
-
-pub fn alike(command: Str, rest: Str = "") -> CommandResult {
-  run_command("{command} studio gallery {rest}")
-}
-
-// Version 1 is spring/list.txt in gallery, 2 is hours.txt in studio, and 3 is springs in gallery.
-pub fn with_versions(scene: fn()) {
-  files: [(Str, [u8])] = [
-    ("gallery/hours.txt", "9 to 5\n"),
-    ("studio/spring/list.txt", "Heron\n"),
-    ("studio/springs", ""),
-  ]
-
-  scenarios.run(program.main, autostart: false, files: files, () => {
-    expect alike("history") == CommandResult {}
-    _ = alike("sync")
-    main_host().run_function(() => staff.delete("studio/spring"))
-    write_file("gallery/hours.txt", "10 to 6\n")
-    write_file("studio/springs", "new")
-    _ = alike("sync")
-    scene()
-  })
-}
+import server/scenarios { CommandResult, run_command, start_command, wait, write_file }
+import ./testing/machine { alike, with_versions }
 
 const lines = [
   "1 deleted spring/list.txt in gallery, 6 B\n",

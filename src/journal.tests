@@ -1,8 +1,7 @@
-import system { FileTime }
+import ./testing/samples { blank_stamp }
 
 fn note_of(key: Str) -> Note {
-  zero = FileTime.from_seconds(0)
-  stamp = tree.Stamp { inode: 1, size: 0, modified: zero, changed: zero }
+  stamp = blank_stamp(1)
   folder = Entry { is_folder: true, stamp, is_settled: true }
   :arrival(Arrival(key, folder, folder))
 }

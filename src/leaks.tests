@@ -3,10 +3,11 @@
 import sim
 import system { FakeDisk }
 import tasks
-import server/scenarios { main_host, run_command, wait, write_file }
+import server/scenarios { wait, write_file }
 import ./main as program
 import ./patterns { Pattern, Patterns }
 import ./testing/disks { Births }
+import ./testing/machine { on_disk, sync }
 import ./testing/staff { contents }
 
 const pause = 400ms
@@ -81,15 +82,10 @@ test "rm -r leaks nothing, wherever a round stalls" with scenarios {
     _ = tasks.all(
       () => {
         wait(start)
-        sim.pause_at_file_operation(
-          operation,
-          1m,
-          () => run_command("sync studio gallery"),
-          _ => wait(3 * pause),
-        )
+        sim.pause_at_file_operation(operation, 1m, () => sync(), _ => wait(3 * pause))
       },
       () => for path in order.flat_map(paths => copy paths) {
-        main_host().run_function(() => staff.delete(path))
+        on_disk(() => staff.delete(path))
         wait(pause)
       },
     )
@@ -103,13 +99,13 @@ test "a new folder doesn't cross while an ignored file in it is being written" w
     write_file("studio/donors/gifts.txt", "secret")
     _ = scenarios.start_command("{each("watch", "sync")} studio gallery --ignore '*.tmp'")
     for count in 0..100 {
-      main_host().run_function(() => staff.write_in_place("studio/donors/big.tmp", "{count}"))
+      on_disk(() => staff.write_in_place("studio/donors/big.tmp", "{count}"))
       wait(100ms)
     }
 
     write_file("studio/donors/.restricted", "")
     wait(10s)
-    expect main_host().run_function(() => contents("gallery")) == ["a=old"]
+    expect on_disk(() => contents("gallery")) == ["a=old"]
   })
 }
 

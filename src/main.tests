@@ -4,13 +4,12 @@ import server/scenarios {
   CommandResult, main_host, read_file, read_file_bytes, run_command, start_command, wait,
   write_file,
 }
+import ./testing/machine { on_disk, sync }
 import ./testing/staff
 
 fn with_folders_that_differ(scene: fn()) {
   scenarios.run(main, autostart: false, files: [("studio/a", "1"), ("gallery/d/b", "2")], scene)
 }
-
-fn sync() -> CommandResult { run_command("sync studio gallery") }
 
 test "sync says what it carries, and has nothing to do a second time" with scenarios {
   with_folders_that_differ(() => {
@@ -28,7 +27,7 @@ test "sync finishes a clash, whichever way round the folders are named" with sce
     write_file("gallery/a", "second")
     expect sync().stdout.starts_with("clash: a from studio is kept as \"a (conflict from studio ")
     for side in ["studio", "gallery"] {
-      expect main_host().run_function(() => staff.contents(side))
+      expect on_disk(() => staff.contents(side))
         == ["a=second", "a (conflict from studio)=first", "d/b=2"]
     }
   })
@@ -36,7 +35,7 @@ test "sync finishes a clash, whichever way round the folders are named" with sce
 
 test "sync carries what it can, and exits with 1 for the rest" with scenarios {
   with_folders_that_differ(() => {
-    main_host().run_function(() => file_details.chmod("studio/a", 0))
+    on_disk(() => file_details.chmod("studio/a", 0))
     ran = sync()
     expect ran.exit_code == 1 and ran.stderr == "alike: studio/a: access is denied\n"
     expect read_file("studio/d/b") == "2"
@@ -118,7 +117,7 @@ test "the watcher stops, and deletes nothing, if a folder goes away" with scenar
   with_folders_that_differ(() => {
     process = start_watcher()
     is_moved = each(true, false)
-    main_host().run_function(() => {
+    on_disk(() => {
       if is_moved { staff.rename("gallery", "attic/gallery") } else { staff.delete("gallery") }
     })
 
@@ -169,14 +168,14 @@ test "a shared folder that's marked gets a marker on the other side, and so does
     write_file("studio/donors/.restricted", "Ask first.\n")
     write_file("studio/donors/2026/.restricted", "")
     expect sync() == CommandResult { stdout: "marked donors in gallery\n{both}" }
-    expect main_host().run_function(() => staff.contents("gallery/donors"))
+    expect on_disk(() => staff.contents("gallery/donors"))
       == [".restricted=", "2026/gifts.txt=100\n", "list.txt=Abel\n"]
 
     write_file("gallery/donors/new.txt", "Baker\n")
     write_file("studio/hours.txt", "10 to 6\n")
     expect sync() == CommandResult { stdout: "copied hours.txt to gallery\n{both}" }
 
-    main_host().run_function(() => staff.rename("studio/donors", "studio/patrons"))
+    on_disk(() => staff.rename("studio/donors", "studio/patrons"))
     expect sync()
       == CommandResult { stdout: "restricted: studio/patrons\nrestricted: gallery/donors\n" }
   })
@@ -253,7 +252,7 @@ test "versions are kept, restricted, restored and forgotten" with scenarios {
     ])
 
     for side in ["studio", "gallery"] {
-      expect main_host().run_function(() => staff.contents(side)) == [
+      expect on_disk(() => staff.contents(side)) == [
         "hours.txt=9 to 5\n",
         "loans/.restricted=",
         "loans/terms.txt=Two years\n",
@@ -391,11 +390,11 @@ test "the watcher removes a folder that has stayed, as soon as its ignored thing
     write_file("gallery/d/.DS_Store", "")
     wait(10s)
     caught_up = process.stdout()
-    main_host().run_function(() => staff.delete("studio/d"))
+    on_disk(() => staff.delete("studio/d"))
     wait(5m)
     expect process.stdout() == "{caught_up}deleted d/b in gallery\n"
 
-    main_host().run_function(() => staff.delete("gallery/d/.DS_Store"))
+    on_disk(() => staff.delete("gallery/d/.DS_Store"))
     wait(5s)
     expect process.stdout() == "{caught_up}deleted d/b in gallery\ndeleted d in gallery\n"
     expect process.stderr() == ""

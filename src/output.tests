@@ -1,11 +1,10 @@
 // Runs the real main with a log inside a folder. The simulated machine's streams aren't files, so
 // these tests point their names at one, and write to it what the program has printed.
 import file_details
-import server/scenarios { main_host, read_file, start_command, wait, write_file }
+import server/scenarios { read_file, start_command, wait, write_file }
 import ./main as program
+import ./testing/machine { on_disk, sync }
 import ./testing/staff { Room }
-
-fn on_disk<R>(work: fn() -> R) -> R { main_host().run_function(work) }
 
 // What the other side has under the log's name.
 type Counterpart = nothing | own_file | shared_copy | edited_copy | deleted_copy
@@ -24,9 +23,7 @@ test "wherever the log is, the watcher comes to rest, and leaves it alone on bot
     () => {
       write_file("{ours}/{log}", "old")
       if cover is :marker { write_file("{ours}/d/.restricted", "") }
-      if counterpart is not :nothing | :own_file {
-        _ = scenarios.run_command("sync studio gallery")
-      }
+      if counterpart is not :nothing | :own_file { _ = sync() }
 
       if counterpart is :own_file | :edited_copy { write_file("{theirs}/{log}", "theirs") }
       if counterpart is :deleted_copy { on_disk(() => staff.delete("{theirs}/{log}")) }

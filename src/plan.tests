@@ -1,18 +1,17 @@
 import sha256
-import system { FileTime }
 import ./sides { Both, both }
-import ./tree { Entry, Stamp, Tree }
+import ./testing/samples { blank_stamp }
+import ./tree { Entry, Tree }
 import ./waiting { Activity }
 
 // Reads a listing such as "d/ d/a=1 b=2*", where a star marks what hasn't settled.
 fn tree_of(listing: Str) -> Tree {
   var built = Tree.new()
-  zero = FileTime.from_seconds(0)
   for word in "/ {listing}".words() {
     (path, text) = word.trim_suffix("*").cut('=')
     _ = built.entries.put(path.trim_suffix("/"), Entry {
       is_folder: text is none,
-      stamp: Stamp { inode: 0, size: 0, modified: zero, changed: zero },
+      stamp: blank_stamp(0),
       is_settled: not word.ends_with("*"),
       digest: text.map(bytes => sha256.sha256(bytes)),
     })

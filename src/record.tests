@@ -1,18 +1,18 @@
 import bytes
 import io
-import system { FakeDisk, FakeLog, FileTime }
+import system { FakeDisk, FakeLog }
 import ./replica { Replica }
 import ./sides { Both, both }
 import ./testing/archives
 import ./testing/disks { Births }
+import ./testing/samples { blank_stamp }
 import ./testing/staff { here }
-import ./tree { Entry, Stamp }
+import ./tree { Entry }
 
 with Fs, Disk, FileInfo, FileControl = FakeDisk.new(), Log = FakeLog.new()
 
 fn file(number: u8, is_settled: Bool = true) -> Entry {
-  zero = FileTime.from_seconds(0)
-  stamp = Stamp { inode: number, size: 0, modified: zero, changed: zero }
+  stamp = blank_stamp(number)
   Entry { is_folder: false, stamp, is_settled, digest: [number; 32] }
 }
 

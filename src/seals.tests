@@ -15,8 +15,8 @@ fn restricted() -> Text {
   })
 }
 
-// The gallery has a version of each of these.
-fn share_with_versions(paths: [Str]) {
+// Shares these files, and leaves the gallery with a version of each.
+fn give_gallery_versions(paths: [Str]) {
   share(paths)
   for path in paths { save("studio/{path}", "new") }
   catch_up()
@@ -36,7 +36,7 @@ fn unmark(folder: Str) { on_both_sides(side => delete("{side}/{folder}/.restrict
 
 test "a version is restricted from the marking of its folder until both markers are gone"
     with FileInfo = Births.new(each(disks.Kind.all)) {
-  share_with_versions(["loans/2026/terms", "loans2/terms"])
+  give_gallery_versions(["loans/2026/terms", "loans2/terms"])
   (first, second) = each(("studio", "gallery"), ("gallery", "studio"))
   save("{each(first, second)}/loans/.restricted", "")
   expect restricted() == ""
@@ -53,7 +53,7 @@ test "a version is restricted from the marking of its folder until both markers 
 }
 
 test "a marker in a top folder restricts every version, until it's gone" {
-  share_with_versions(["a", "d/b"])
+  give_gallery_versions(["a", "d/b"])
   side = each("studio", "gallery")
   mark(side)
   expect restricted() == "a d/b"
@@ -64,7 +64,7 @@ test "a marker in a top folder restricts every version, until it's gone" {
 
 test "renaming or deleting the folder frees nothing, and nor does a new one with its name"
     with FileInfo = Births.new(each(disks.Kind.all)) {
-  share_with_versions(["d/loans/terms"])
+  give_gallery_versions(["d/loans/terms"])
   mark("gallery/d/loans")
   is_renamed = each(true, false)
   on_both_sides(side => {
@@ -87,7 +87,7 @@ test "renaming or deleting the folder frees nothing, and nor does a new one with
 
 test "a new folder that's made at once in a deleted one's place frees nothing"
     with FileInfo = Births.new(:with_births) {
-  share_with_versions(["loans/terms"])
+  give_gallery_versions(["loans/terms"])
   mark("gallery/loans")
   on_both_sides(side => {
     delete("{side}/loans")
@@ -99,7 +99,7 @@ test "a new folder that's made at once in a deleted one's place frees nothing"
 
 test "one copy's being shared frees nothing while the other has its marker, under any name"
     with FileInfo = Births.new(each(disks.Kind.all)) {
-  share_with_versions(["loans/terms"])
+  give_gallery_versions(["loans/terms"])
   mark("gallery/loans")
   (renamer, other) = each(("studio", "gallery"), ("gallery", "studio"))
   rename("{renamer}/loans", "{renamer}/past")
@@ -113,7 +113,7 @@ test "one copy's being shared frees nothing while the other has its marker, unde
 
 test "nested folders each hold their own versions"
     with FileInfo = Births.new(each(disks.Kind.all)) {
-  share_with_versions(["d/a", "d/e/b"])
+  give_gallery_versions(["d/a", "d/e/b"])
   (first, second) = each(("d", "d/e"), ("d/e", "d"))
   for folder in [first, second] { mark("studio/{folder}") }
   expect restricted() == "d/a d/e/b"
@@ -125,7 +125,7 @@ test "nested folders each hold their own versions"
 
 test "a slow rm -r that takes the marker first frees nothing"
     with FileInfo = Births.new(:with_births) {
-  share_with_versions(["loans/a", "loans/b"])
+  give_gallery_versions(["loans/a", "loans/b"])
   mark("gallery/loans")
   delete("gallery/loans")
   catch_up()
@@ -141,7 +141,7 @@ test "a slow rm -r that takes the marker first frees nothing"
 
 test "a folder that can't be seen for a while frees nothing, until it's shared"
     with FileInfo = Births.new(each(disks.Kind.all)) {
-  share_with_versions(["d/loans/terms"])
+  give_gallery_versions(["d/loans/terms"])
   mark("gallery/d/loans")
   delete("studio/d/loans/.restricted")
   file_details.chmod("gallery/d", 0)
@@ -154,14 +154,14 @@ test "a folder that can't be seen for a while frees nothing, until it's shared"
 }
 
 test "a version that follows a rename into a restricted folder is restricted" {
-  share_with_versions(["d/a", "d/loans/terms"])
+  give_gallery_versions(["d/a", "d/loans/terms"])
   rename("studio/d", "studio/e")
   mark("studio/e/loans")
   expect restricted() == "e/loans/terms"
 }
 
 test "a folder that takes a restricted one's old name keeps its versions free" {
-  share_with_versions(["loans/a", "open/b"])
+  give_gallery_versions(["loans/a", "open/b"])
   mark("studio/loans")
   on_both_sides(side => {
     rename("{side}/loans", "{side}/past")
@@ -173,7 +173,7 @@ test "a folder that takes a restricted one's old name keeps its versions free" {
 
 test "a version is restricted if it moves into a folder that has been restricted all along"
     with FileInfo = Births.new(:with_births) {
-  share_with_versions(["d/loans/a"])
+  give_gallery_versions(["d/loans/a"])
   delete("studio/d/loans")
   mark("studio/e/loans")
   on_both_sides(side => {
@@ -194,7 +194,7 @@ test "a file that's moved into a restricted folder leaves an ordinary version" {
 
 test "wherever a round ends, the next leaves just the restricted folder's versions restricted"
     with FileInfo = Births.new(:with_births) {
-  share_with_versions(["loans/a", "open/b"])
+  give_gallery_versions(["loans/a", "open/b"])
   mark("studio/open")
   for side in ["studio", "gallery"] { delete("{side}/open/.restricted") }
   save("studio/loans/.restricted", "")
@@ -205,7 +205,7 @@ test "wherever a round ends, the next leaves just the restricted folder's versio
 
 test "an ignored folder restricts its versions, and only frees them once it's shared again"
     with FileInfo = Births.new(each(disks.Kind.all)) {
-  share_with_versions(["d/loans/terms"])
+  give_gallery_versions(["d/loans/terms"])
   patterns = Patterns { all: [each("d", "loans")] }
   save("studio/d/loans/.restricted", "")
   catch_up(patterns)

@@ -1,9 +1,8 @@
-import system { FileTime }
-import ./tree { Entry, Stamp, Tree }
+import ./testing/samples { blank_stamp }
+import ./tree { Entry, Tree }
 
 // Reads a listing such as "d/#1 d/a#2@7", which gives each inode and perhaps a time of birth.
 fn entries_of(listing: Str) -> Map<Text, Entry> {
-  zero = FileTime.from_seconds(0)
   var entries = Map<Text, Entry>()
   for word in listing.words() {
     (named, born) = word.cut('@')
@@ -11,7 +10,7 @@ fn entries_of(listing: Str) -> Map<Text, Entry> {
     inode = number?.to_int() else panic("each entry has an inode")
     entries[path.trim_suffix("/")] = Entry {
       is_folder: path.ends_with("/"),
-      stamp: Stamp { inode, size: 0, modified: zero, changed: zero },
+      stamp: blank_stamp(inode),
       born: born?.to_int(),
       is_settled: true,
     }

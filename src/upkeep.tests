@@ -68,7 +68,7 @@ test "an idle round doesn't look at the versions" {
 }
 
 // Gives each side a version of each of these files, which holds its path.
-fn share_with_versions(paths: [Str]) {
+fn give_both_sides_versions(paths: [Str]) {
   for turn, side in ["studio", "gallery", "studio"] {
     for path in paths { save("{side}/{path}", "{turn} {path}") }
     catch_up()
@@ -87,7 +87,7 @@ fn journeys() -> List<Text> {
 }
 
 test "both sides' versions at or below a renamed path take the new one" {
-  share_with_versions(["a", "d/b", "d/gone/c", "dd"])
+  give_both_sides_versions(["a", "d/b", "d/gone/c", "dd"])
   delete("studio/d/gone")
   catch_up()
   mover = each("studio", "gallery")
@@ -98,7 +98,7 @@ test "both sides' versions at or below a renamed path take the new one" {
 }
 
 test "versions follow a file and its folder that are renamed on different sides" {
-  share_with_versions(["d/a", "d/b"])
+  give_both_sides_versions(["d/a", "d/b"])
   (one, other) = each(("studio", "gallery"), ("gallery", "studio"))
   rename("{one}/d", "{one}/e")
   rename("{other}/d/a", "{other}/d/x")
@@ -107,7 +107,7 @@ test "versions follow a file and its folder that are renamed on different sides"
 }
 
 test "versions stay put for a rename that isn't carried as one" {
-  share_with_versions(["a", "b"])
+  give_both_sides_versions(["a", "b"])
   for (from, to) in [
     ("studio/a", "studio/x"),
     ("gallery/a", "gallery/y"),
@@ -125,7 +125,9 @@ test "versions stay put for a rename that isn't carried as one" {
 test "wherever a round ends, versions follow each rename once"
     with FileInfo = Births.new(:with_births) {
   set_time_limit(300s)
-  for path in ["a/f", "b/f"] { share_with_versions([path]) }  // So their times of creation differ.
+
+  // So their times of creation differ.
+  for path in ["a/f", "b/f"] { give_both_sides_versions([path]) }
   movers = each("studio", "studio gallery").words().list()
   for side in movers {
     rename("{side}/b", "{side}/c")

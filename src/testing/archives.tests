@@ -2,12 +2,13 @@
 import file_details
 import system { FileTime }
 import tasks
+import ../names
 import ./staff { here }
 
 // `bytes` is none for a folder.
-data Archived { path: Text, bytes: List<u8>?, modified: FileTime }
+pub data Archived { path: Text, bytes: List<u8>?, modified: FileTime }
 
-pub type Backup { things: List<Archived> }
+pub data Backup { things: List<Archived> = [] }
 
 pub fn back_up(top: Str, misses: fn(Str) -> Bool) -> Backup {
   things = here().walk(top, below => not misses(below)).filter_map(found => {
@@ -32,5 +33,14 @@ pub fn Backup.unpack(self) {
     here().remove(thing.path)
     here().create_new(thing.path, none).add(bytes)
     file_details.set_metadata(here(), thing.path, modified: thing.modified)
+  }
+}
+
+// Unlike `unpack`, this takes no pause, gives each file the present time and makes no empty folder.
+pub fn Backup.copy_files_back(self) {
+  for thing in @things {
+    bytes = thing.bytes else continue
+    staff.make_folder(names.parent(thing.path))
+    here().save(thing.path, bytes)
   }
 }
