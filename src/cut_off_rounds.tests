@@ -1,10 +1,8 @@
 // Cuts a round short at each change that it makes to the disk, and then lets people go on working.
+// A test belongs here if it's about what later rounds make of that.
 import file_details
 import system { FakeDisk }
-import tasks
-import ./patterns { Patterns }
 import ./record
-import ./round
 import ./testing/cuts { cut_short, cut_short_anywhere, small_round_changes }
 import ./testing/disks { Births }
 import ./testing/staff { contents, delete, here, make_folder, outcome, rename, save, share }
@@ -164,17 +162,4 @@ test "wherever a round ends, each file that it deletes or overwrites is kept onc
   expect staff.list_versions().first_items(seen.size) == seen
   expect staff.list_versions() is ["1 deleted studio/d/b=old", "2 replaced gallery/a=old"]
     | ["1 replaced gallery/a=old", "2 deleted studio/d/b=old"]
-}
-
-test "a replacement that fails, and fails again two changes later, loses no edit" {
-  share(["a"])
-  Fs.supports_swaps = false
-  save("gallery/a", "theirs")
-  save("studio/a", "ours")
-  replicas = staff.replicas()
-  _ = tasks.sleep(5s)
-  Fs.failing_changes = [each(0..small_round_changes), 1]
-  _ = round.run(replicas, Patterns {}) catch _ {}
-  Fs.failing_changes = []
-  expect outcome() == ["a=ours", "a (conflict from gallery)=theirs"]
 }

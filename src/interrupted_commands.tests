@@ -1,4 +1,5 @@
 // Interrupts the real main at each of its file operations, with a fault or with a person's save.
+// A test belongs here if it needs a whole command, or someone who acts while that's running.
 import file_details
 import sim
 import server/scenarios { main_host, read_file, run_command, start_command, wait, write_file }

@@ -1,4 +1,5 @@
-// An error starts some undoing or tidying, and here a second fault cuts that short.
+// An error starts some undoing or tidying, and here a second fault cuts that short. A test
+// belongs here if it takes two faults in one round or restore.
 import system { FakeDisk }
 import tasks
 import ./patterns { Patterns }
@@ -57,4 +58,17 @@ test "a restore is whole or not at all, despite any two faults" {
   ending = outcome()
   is_kept = staff.list_versions().has("2 replaced gallery/a=third")
   expect ending == [if is_kept { "a=old" } else { "a=third" }]
+}
+
+test "a replacement that fails, and fails again two changes later, loses no edit" {
+  share(["a"])
+  Fs.supports_swaps = false
+  save("gallery/a", "theirs")
+  save("studio/a", "ours")
+  replicas = staff.replicas()
+  _ = tasks.sleep(5s)
+  Fs.failing_changes = [each(0..small_round_changes), 1]
+  _ = round.run(replicas, Patterns {}) catch _ {}
+  Fs.failing_changes = []
+  expect outcome() == ["a=ours", "a (conflict from gallery)=theirs"]
 }
