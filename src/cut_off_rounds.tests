@@ -150,6 +150,43 @@ test "wherever a round ends, a side that's then wiped or restored deletes nothin
   expect Set.of(outcome()).has_all(Set.of(remaining))
 }
 
+// Runs a round that's killed after this many changes, and checks that the gallery stays as it is.
+fn kill_round_after(changes: Int) {
+  before = contents("gallery")
+  here().sync_tree()
+  _ = cut_short(changes, :disk_stops)
+  expect contents("gallery") == before
+}
+
+// Kills each round a little later than the last, until one has got as far as making this path.
+fn kill_rounds_until(path: Str) {
+  for changes in 0..small_round_changes {
+    if not here().exists(path) { kill_round_after(changes) }
+  }
+
+  expect here().exists(path)
+}
+
+test "what a cut-off round put in a folder of the same name goes along when that's moved"
+    with FileInfo = Births.new(:with_births) {
+  // The folder was shared as show, or was moved there by a round that wasn't recorded.
+  first_path = each("show", "archive/show")
+  share(["archive/index", "{first_path}/list"])
+  rename("gallery/{first_path}", "gallery/show")
+  kill_rounds_until("studio/show")
+
+  // It goes inside a new folder of its own name. The studio's can't be moved into itself, so a
+  // round makes show/past in the old show.
+  rename("gallery/show", "gallery/aside")
+  rename("gallery/aside", "gallery/show/past/2026")
+  kill_rounds_until("studio/show/past")
+
+  // Now the old one can be moved, and takes past along. That mustn't pass for a person's move.
+  rename("gallery/show/past/2026", "gallery/closed/show")
+  kill_round_after(each(0..small_round_changes))
+  expect outcome() == ["archive/index=old", "closed/show/list=old", "show/past/"]
+}
+
 test "wherever a round ends, each file that it deletes or overwrites is kept once"
     with FileInfo = Births.new(each(disks.Kind.all)) {
   share(["a", "d/b"])

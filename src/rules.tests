@@ -481,60 +481,3 @@ test "litter brings nothing back to the one side that works, and once it's gone 
   catch_up(litter)
   expect contents("studio") == wanted and contents("gallery") == wanted
 }
-
-// The gallery's a/c/c is new, and the studio's is an old one that can't be moved yet. A round makes
-// a/c/c/b in that, and the next moves it.
-test "what a cut-off round put in a folder of the same name goes along when that's moved"
-    with FileInfo = Births.new(:with_births) {
-  start_alike()
-  turns: List<(Deed, Deed, u8, Ending)> = [
-    (:rename(:existing(255), :two(:a, :a)), :rename(:existing(0), :existing(0)), 0, :disk_stops),
-    (
-      :rename(:one(:b), :three(:a, :c, :c)),
-      :rename(:three(:a, :b, :a), :three(:c, :c, :b)),
-      0,
-      :disk_stops,
-    ),
-    (
-      :rename(:two(:c, :b), :three(:b, :c, :b)),
-      :rename(:existing(0), :three(:a, :b, :b)),
-      0,
-      :disk_stops,
-    ),
-    (:rename(:existing(0), :existing(0)), :rename(:existing(0), :one(:a)), 26, :disk_stops),
-    (
-      :rename(:one(:c), :three(:a, :c, :b)),
-      :rename(:existing(5), :three(:c, :b, :a)),
-      0,
-      :disk_stops,
-    ),
-    (
-      :rename(:one(:b), :three(:a, :a, :c)),
-      :rename(:three(:a, :a, :b), :three(:b, :a, :a)),
-      0,
-      :disk_stops,
-    ),
-    (:rename(:one(:c), :three(:b, :b, :a)), :rename(:one(:a), :existing(0)), 0, :disk_stops),
-    (:rename(:one(:a), :one(:a)), :rename(:existing(17), :two(:c, :a)), 0, :disk_stops),
-    (:rename(:one(:c), :two(:b, :c)), :rename(:one(:c), :one(:c)), 0, :disk_stops),
-    (:rename(:one(:b), :three(:a, :b, :a)), :rename(:existing(17), :two(:b, :c)), 0, :disk_stops),
-    (:rename(:existing(18), :two(:c, :b)), :rename(:one(:a), :existing(64)), 0, :disk_stops),
-    (:rename(:one(:b), :one(:c)), :rename(:one(:c), :three(:a, :c, :c)), 0, :disk_stops),
-    (:rename(:existing(46), :two(:c, :c)), :rename(:one(:c), :existing(0)), 0, :disk_stops),
-    (:rename(:existing(0), :existing(0)), :rename(:three(:a, :b, :c), :one(:c)), 254, :disk_stops),
-    (:rename(:existing(46), :two(:b, :b)), :rename(:one(:c), :two(:c, :a)), 0, :disk_stops),
-    (:rename(:three(:a, :b, :c), :existing(0)), :rename(:one(:c), :two(:b, :b)), 254, :disk_stops),
-    (:rename(:one(:c), :two(:a, :b)), :rename(:two(:a, :a), :three(:a, :c, :b)), 22, :disk_stops),
-  ]
-  for (first, second, changes, ending) in turns {
-    first.attempt(:gallery, "")
-    second.attempt(:gallery, "")
-    wanted = contents("gallery")
-    here().sync_tree()
-    _ = cut_short(changes % small_round_changes, ending)
-    expect contents("gallery") == wanted
-  }
-
-  wanted = contents("gallery")
-  expect staff.outcome() == wanted
-}
