@@ -7,7 +7,7 @@
 // A round comes here three times:
 // 1. `Activity.survey` adds what the scans couldn't see to what they saw changing.
 // 2. `Activity.filling_folders` says where nothing may be moved yet.
-// 3. `hold_unready` holds what has to wait.
+// 3. `hold_unready`, `hold_rename` and `hold_unseen` hold what has to wait.
 //
 // `is_shared_folder` is the one test of what waits as a whole, but it needs the renames to have
 // been carried. So the first two go by what's known before that, and neither can stand in for it.
