@@ -110,8 +110,7 @@ pub fn run(replicas: Both<Replica>, patterns: Patterns) -> Holds {
   reached = round.take_steps(steps)
   round.retract(reached)
   round.make_way()
-  as_cleanup(() => round.last.renew(round.comparison, round.journal, replicas))
-  round.comparison.holds
+  round.finish()
 }
 
 // Reads the records, the journal and both sides.
@@ -337,4 +336,12 @@ fn Round.retract(edit self, reached: Set<Text>) {
     // If this fails, those changes only count as they would after a crash.
     as_cleanup(() => @last.retract(source, reached, edit @journal.records, @replicas)) catch _ {}
   }
+}
+
+// Records the round, and returns what it left alone. The rest is let go first, since this is when
+// a round needs the most memory.
+fn Round.finish(take self) -> Holds {
+  Round { replicas, last, comparison, journal, .. } = take self
+  as_cleanup(() => last.renew(comparison, journal, replicas))
+  comparison.holds
 }
